@@ -1,0 +1,93 @@
+// The linguist's table, with a row for each language and a column for each meaning. Related words
+// have the same label within a column, and are said to be in one class.
+import csv
+import ./input { Mistake, normalize }
+
+// A language's row in the table, counted from 0.
+pub type Language = Size
+
+// Each meaning numbers its own classes from 0, in the order that they first appear.
+pub type Class = Size
+
+// The classes that one language uses for one meaning. It's empty if the word is unknown.
+pub type Cell = List<Class>
+
+// There's a cell for each language.
+pub data Meaning { class_count: Size, cells: List<Cell> }
+
+pub data Wordlist { names: List<Text>, languages: Map<Text, Language>, meanings: List<Meaning> }
+
+const unknown_marks: List<Text> = ["", "?", "-"]
+
+pub fn parse(text: Str) -> Wordlist {
+  read_rows(text) catch csv.ParseError(error) {
+    fail Mistake.on_line(error.line, error.kind.message().text())
+  }
+}
+
+fn read_rows(text: Str) -> Wordlist {
+  var reader = csv.reader(text, csv.guess_separator(text))
+  if not reader.next() or reader.row.size < 2 {
+    fail Mistake { message: "expected a header with a column of languages, and then the meanings" }
+  }
+
+  width = reader.row.size
+  var languages = Map<Text, Language>(), columns = List.filled(width - 1, Column {})
+  while reader.next() {
+    row = reader.row
+    if row.all(cell => cell.is_blank()) { continue }
+    if row.size != width {
+      fail Mistake.on_line(reader.line, "expected {width} cells, but found {row.size}")
+    }
+
+    name = parse_name(row[0], reader.line)
+    if languages.has(name) {
+      fail Mistake.on_line(reader.line, "{name} already has a row")
+    }
+
+    languages.put(name, languages.size)
+    for i, edit column in columns { column.add(row[i + 1], reader.line) }
+  }
+
+  if languages.size < 2 {
+    fail Mistake { message: "a family tree needs at least two languages" }
+  }
+
+  var meanings = List<Meaning>()
+  for column in take columns {
+    meanings.push(Meaning { class_count: column.classes.size, cells: column.cells })
+  }
+
+  Wordlist { names: languages.keys(), languages, meanings }
+}
+
+// Reads the name of a language or a group.
+pub fn parse_name(text: Str, line: Int) -> Text {
+  name = normalize(text)
+  if name.is_empty() { fail Mistake.on_line(line, "a name is missing") }
+  if name.chars.any(char => char.is_unsafe_to_print()) {
+    fail Mistake.on_line(line, "a name has a control character in it")
+  }
+
+  name
+}
+
+// A meaning that's still being read.
+type Column { classes: Map<Text, Class> = Map(), cells: List<Cell> = [] }
+
+fn Column.add(edit self, text: Str, line: Int) {
+  labels = text.split('/').map(label => normalize(label))
+  if labels.size > 1 and labels.has("") {
+    fail Mistake.on_line(line, "expected a label on each side of the slash in {text}")
+  }
+
+  // If even one of several words is unknown, then the language may have any class.
+  var cell = Cell()
+  if not labels.any(label => unknown_marks.has(label)) {
+    for label in labels {
+      cell.push_unique(@classes.get_or_insert(label, @classes.size))
+    }
+  }
+
+  @cells.push(cell)
+}

@@ -1,0 +1,41 @@
+fn mistake_in(text: Str) -> Text {
+  _ = parse(text) catch mistake { return mistake.message }
+  "none"
+}
+
+test "related words share a class, within their own column" {
+  separator = each(",", "\t", ";")
+  text = "language,dog,two\nEnglish,b,a\nGerman,a,a\nDutch, a ,a\n".replace(",", separator)
+  words = parse(text)
+  expect words.names == ["English", "German", "Dutch"]
+  expect words.languages.get("Dutch") == 2
+  expect words.meanings[0] == Meaning { class_count: 2, cells: [[0], [1], [1]] }
+  expect words.meanings[1] == Meaning { class_count: 1, cells: [[0], [0], [0]] }
+}
+
+test "a word may be unknown, or one of several" {
+  words = parse("language,dog\nA,?\nB,\nC,-\nD,x/y/x\nE,y / z\nF,w/?\n")
+  expect words.meanings == [Meaning { class_count: 3, cells: [[], [], [], [0, 1], [1, 2], []] }]
+}
+
+test "a spreadsheet's mark, quotes, line endings and empty rows are read" {
+  words = parse("\u{feff},dog\r\n\"Greek, Ancient\",a\r\n,\r\nLatin,a\r\n")
+  expect words.names == ["Greek, Ancient", "Latin"]
+}
+
+test "an accent is the same however it's encoded, but case matters" {
+  words = parse("language,dog\nA,\u{101}\nB,a\u{304}\nC,\u{100}\n")
+  expect words.meanings[0].cells == [[0], [0], [1]]
+}
+
+test mistake_in {
+  ""                       => "expected a header with a column of languages, and then the meanings"
+  "language\nA\nB"         => "expected a header with a column of languages, and then the meanings"
+  "l,dog\nA,x"             => "a family tree needs at least two languages"
+  "l,dog\nA,x\nA ,y"       => "line 3: A already has a row"
+  "l,dog\nA,x\nB,x,y"      => "line 3: expected 2 cells, but found 3"
+  "l,dog\nA,x\n,y"         => "line 3: a name is missing"
+  "l,dog\nA,x\n\"B\nC\",y" => "line 3: a name has a control character in it"
+  "l,dog\nA,x\nB,x/"       => "line 3: expected a label on each side of the slash in x/"
+  "l,dog\nA,x\nB,\"x"      => "line 3: a quote isn't closed"
+}

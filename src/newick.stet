@@ -1,0 +1,87 @@
+// Reads trees in the Newick format, such as ((English,German),French);
+import scan
+import ./input { Mistake, normalize }
+import ./tree { Tree }
+import ./wordlist { Language, Wordlist }
+
+// A label has to be in quotes if it has one of these.
+const delimiters = ascii_set("()[]':;, \t\r\n")
+
+// Reads a tree that has each of the table's languages exactly once. Branch lengths, comments and
+// the labels of families are ignored.
+pub fn parse(text: Str, words: Wordlist) -> Tree {
+  var scanner = scan.new(text, scan.Comments { open: "[", close: "]" })
+  tree = read_tree(edit scanner, words) catch error {
+    fail Mistake { message: "line {error.line}, column {error.column}: {error.message}" }
+  }
+
+  var counts = List.filled(words.names.size, 0)
+  for language in tree.languages() { counts[language] += 1 }
+  for language, name in words.names {
+    if counts[language] == 0 { fail Mistake { message: "{name} is missing from the tree" } }
+    if counts[language] > 1 {
+      fail Mistake { message: "{name} is in the tree more than once" }
+    }
+  }
+
+  tree
+}
+
+// This keeps its own stack, so that a file full of parentheses can't overflow the real one.
+fn read_tree(edit scanner: scan.Scanner, words: Wordlist) -> Tree {
+  var open_families = List<List<Tree>>()
+  loop {
+    while scanner.eat_token("(") { open_families.push([]) }
+    var finished = Tree.language(read_language(edit scanner, words))
+    loop {
+      skip_length(edit scanner)
+      var children = open_families.pop() else {
+        scanner.expect_token(";")
+        scanner.expect_end()
+        return finished
+      }
+
+      children.push(finished)
+      if scanner.eat_token(",") {
+        open_families.push(children)
+        break
+      }
+
+      scanner.expect_token(")")
+      _ = read_label(edit scanner)
+      finished = if children.size == 1 { children.remove(0) } else { :family(children) }
+    }
+  }
+}
+
+fn read_language(edit scanner: scan.Scanner, words: Wordlist) -> Language {
+  _ = scanner.skip_to_token()
+  start = scanner.offset()
+  name = read_label(edit scanner)
+  if name.is_empty() {
+    fail scanner.error_at(start, "expected the name of a language")
+  }
+
+  // Many programs write a space as an underscore.
+  found = words.languages.get(name) else words.languages.get(name.replace("_", " "))
+  found else fail scanner.error_at(start, "{name} isn't in the table")
+}
+
+// Returns an empty text if there's no label. Inside quotes, two quotes stand for one.
+fn read_label(edit scanner: scan.Scanner) -> Text {
+  if not scanner.eat_token("'") { return normalize(scanner.eat_until_one_of(delimiters)) }
+
+  var label = ""
+  loop {
+    label.add(scanner.eat_until('\''))
+    if not scanner.eat("'") { fail scanner.error("a quote isn't closed") }
+    if not scanner.eat("'") { return normalize(label) }
+    label.push('\'')
+  }
+}
+
+fn skip_length(edit scanner: scan.Scanner) {
+  if scanner.eat_token(":") and read_label(edit scanner).to_float() is none {
+    fail scanner.error("expected the length of a branch")
+  }
+}

@@ -1,0 +1,43 @@
+import ./wordlist
+
+fn words() -> Wordlist { wordlist.parse("l,dog\nA,x\nOld B,x\nK'iche',y") }
+
+fn mistake_in(text: Str) -> Text {
+  known = words()
+  _ = parse(text, known) catch mistake { return mistake.message }
+  "none"
+}
+
+test "lengths, labels, comments and families of one make no difference" {
+  text = each(
+    "((A,Old_B),'K''iche''');",
+    "[&R] ( (A:0.1, 'Old B' : 2e-3)West:1 ,\n 'K''iche''' [note] )'the root';\n",
+    "((((A),Old_B)95),'K''iche''');",
+  )
+  expect parse(text, words()) == :family([:family([:language(0), :language(1)]), :language(2)])
+}
+
+test "a family may have more than two children" {
+  expect parse("(Old_B,A,'K''iche''');", words())
+    == :family([:language(1), :language(0), :language(2)])
+}
+
+test mistake_in {
+  ""                         => "line 1, column 1: expected the name of a language"
+  "(A,,Old_B);"              => "line 1, column 4: expected the name of a language"
+  "(A,\n Z);"                => "line 2, column 2: Z isn't in the table"
+  "(A,'Old B);"              => "line 1, column 12: a quote isn't closed"
+  "(A:,Old_B);"              => "line 1, column 4: expected the length of a branch"
+  "(A,Old_B;"                => "line 1, column 9: expected `)`"
+  "(A,Old_B);"               => "K'iche' is missing from the tree"
+  "(A,Old_B,A,'K''iche''');" => "A is in the tree more than once"
+}
+
+test "a second tree is refused" {
+  expect mistake_in("(A,Old_B,'K''iche''');\n".repeat(2)).starts_with("line 2, column 1: ")
+}
+
+test "deep nesting doesn't overflow the stack" {
+  text = "{"(".repeat(100_000)}A,Old_B,'K''iche'''{")".repeat(100_000)};"
+  expect parse(text, words()).languages() == [0, 1, 2]
+}

@@ -3,16 +3,21 @@ import cli
 import io
 import system
 import ./input { Mistake }
+import ./newick
+import ./parsimony
 import ./wordlist
 
-// Reads a table of related words.
-data Options { wordlist: cli.File }
+// Finds the language family tree that needs the fewest word replacements.
+data Options { command: Command }
 
-Options is cli.Cli { wordlist as "TABLE" }
+type Command =
+  | score(words: cli.File, tree: cli.File)  // count the fewest changes that a Newick tree needs
+
+Options is cli.Cli { command as "COMMAND" }
 
 fn main() -> u8 {
   options = cli.read<Options>("famtree") catch error { return cli.report(error) }
-  output = run(options) catch mistake {
+  output = run(options.command) catch mistake {
     return io.report(2, "famtree: {system.unquoted_line(mistake.message)}")
   }
 
@@ -23,9 +28,14 @@ fn main() -> u8 {
   0
 }
 
-fn run(options: Options) -> Text {
-  words = load(options.wordlist, text => wordlist.parse(text))
-  "{words.names.size} languages, {words.meanings.size} meanings\n"
+fn run(command: Command) -> Text {
+  match command {
+    :score(words_file, tree_file) => {
+      words = load(words_file, text => wordlist.parse(text))
+      tree = load(tree_file, text => newick.parse(text, words))
+      "{parsimony.score(tree, words.meanings)}\n"
+    }
+  }
 }
 
 // Reads and parses a file, and puts its name before any mistake.

@@ -13,7 +13,12 @@ fn with_files(scene: fn()) {
   scenarios.run(
     main,
     autostart: false,
-    files: [("words.csv", words), ("bad.csv", "l,dog\nA,x\nA,y")],
+    files: [
+      ("words.csv", words),
+      ("good.nwk", "((English,German),(French,Italian));"),
+      ("poor.nwk", "((English,French),(German,Italian));"),
+      ("bad.csv", "l,dog\nA,x\nA,y"),
+    ],
     scene,
   )
 }
@@ -22,15 +27,17 @@ fn refusal(message: Str) -> CommandResult {
   CommandResult { exit_code: 2, stderr: "famtree: {message}\n" }
 }
 
-test "a table is read" with scenarios {
+test "a tree is scored" with scenarios {
   with_files(() => {
-    expect run_command("words.csv") == CommandResult { stdout: "4 languages, 3 meanings\n" }
+    expect run_command("score words.csv good.nwk") == CommandResult { stdout: "3\n" }
+    expect run_command("score words.csv poor.nwk") == CommandResult { stdout: "4\n" }
   })
 }
 
 test "a mistake is reported with its file" with scenarios {
   with_files(() => {
-    expect run_command("bad.csv") == refusal("bad.csv: line 3: A already has a row")
-    expect run_command("missing.csv") == refusal("missing.csv: no such file or folder")
+    expect run_command("score bad.csv good.nwk") == refusal("bad.csv: line 3: A already has a row")
+    expect run_command("score missing.csv good.nwk")
+      == refusal("missing.csv: no such file or folder")
   })
 }

@@ -3,4 +3,5 @@ set -eu
 # Tries the built program on a small table.
 
 printf 'language,hand\nEnglish,hand\nFrench,manus\n' > words.csv
-test "$("$PROGRAM" words.csv)" = "2 languages, 1 meanings"
+echo '(English,French);' > tree.nwk
+test "$("$PROGRAM" score words.csv tree.nwk)" = 1

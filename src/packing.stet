@@ -1,0 +1,125 @@
+// Turns a table into the planes that the fitch module works on.
+import ./fitch { Block, Row, block_size, empty_row, max_weight, row_size }
+import ./wordlist { Class, Language, Meaning }
+
+// A meaning, less the classes that only one language has. Those cost the same on every tree, and in
+// a real table they're a large share of the classes.
+type Pattern {
+  class_count: Size = 0,
+  words: List<(Language, Class)> = [],
+  unavoidable_changes: Size = 0,
+}
+
+// This is worked out once, and then packed again for each resample.
+pub type Patterns { pub readonly language_count: Size, by_meaning: List<Pattern> }
+
+pub data Packed {
+  language_count: Size,
+  blocks: List<Block>,
+  width: Size,       // the number of rows in one subtree's sets
+  known: List<Row>,  // each language's sets, in which an unknown word has no class
+  unavoidable_changes: Int,
+}
+
+// What one bit of a block stands for.
+type Slot { meaning: Size, weight: Int }
+
+pub fn Patterns.new(language_count: Size, meanings: [Meaning]) -> Patterns {
+  Patterns { language_count, by_meaning: meanings.map(meaning => Pattern.of(meaning)) }
+}
+
+pub fn Patterns.meaning_count(self) -> Size { @by_meaning.size }
+
+// Packs the table with each meaning counted as many times as its weight.
+pub fn Patterns.pack(self, weights: [Int]) -> Packed {
+  require weights.size == @meaning_count()
+
+  slots = @slots(weights)
+  var blocks = List<Block>(), width: Size = 0
+  for chunk in slots.chunks(block_size) {
+    row_count = @by_meaning[chunk[0].meaning].class_count.ceil_div(row_size)
+    var block = Block { first_row: width, end_row: width + row_count, ones: 0, twos: 0 }
+    for bit, slot in chunk {
+      block.ones |= u64(slot.weight % 2) << bit
+      block.twos |= u64(slot.weight / 2) << bit
+    }
+
+    blocks.push(block)
+    width += row_count
+  }
+
+  var known = List.filled(@language_count * width, empty_row)
+  for i, slot in slots {
+    first_row = blocks[i / block_size].first_row
+    bit = u64(1) << (i % block_size)
+    for (language, class) in @by_meaning[slot.meaning].words {
+      known[language * width + first_row + class / row_size][class % row_size] |= bit
+    }
+  }
+
+  var unavoidable_changes = 0
+  for i, pattern in @by_meaning {
+    unavoidable_changes += weights[i] * pattern.unavoidable_changes
+  }
+
+  Packed { language_count: @language_count, blocks, width, known, unavoidable_changes }
+}
+
+// Writes a language's sets. An unknown word gets every class, so it agrees with any neighbor.
+pub fn Packed.write_sets(self, language: Language, edit sets: [Row]) {
+  known = @known.chunk(language, @width)
+  for block in @blocks {
+    var has_word: u64 = 0
+    for row in known[block.first_row..block.end_row] {
+      for plane in row { has_word |= plane }
+    }
+
+    for row in block.first_row..block.end_row {
+      for k in 0..row_size { sets[row][k] = known[row][k] | ~has_word }
+    }
+  }
+}
+
+// A block needs planes for its meaning with the most classes, so they're sorted by that, most
+// first.
+fn Patterns.slots(self, weights: [Int]) -> List<Slot> {
+  var slots = List<Slot>()
+  for meaning, pattern in @by_meaning {
+    if pattern.class_count < 2 { continue }
+    for counted in 0..weights[meaning] by max_weight {
+      slots.push(Slot { meaning, weight: min(weights[meaning] - counted, max_weight) })
+    }
+  }
+
+  slots.sort_by(slot => -@by_meaning[slot.meaning].class_count)
+  slots
+}
+
+// A language whose words are all its own needs one change wherever it goes, and is otherwise like
+// one whose word is unknown.
+fn Pattern.of(meaning: Meaning) -> Pattern {
+  var speakers = List.filled(meaning.class_count, List<Language>())
+  for language, cell in meaning.cells {
+    for class in cell { speakers[class].push(language) }
+  }
+
+  var pattern = Pattern {}
+  for languages in speakers {
+    if languages.size < 2 { continue }
+    for language in languages { pattern.words.push((language, pattern.class_count)) }
+    pattern.class_count += 1
+  }
+
+  loners = meaning.cells.count(
+    cell => not cell.is_empty() and cell.all(class => speakers[class].size == 1)
+  )
+
+  // If no class is shared, then one of those languages can have kept the original word.
+  pattern.unavoidable_changes = if pattern.class_count == 0 and loners > 0 {
+    loners - 1
+  } else {
+    loners
+  }
+
+  pattern
+}

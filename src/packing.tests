@@ -1,0 +1,50 @@
+import random
+import ./parsimony
+import ./samples { random_meanings, random_tree }
+import ./tree { Tree }
+
+fn sets_of(tree: Tree, packed: Packed, edit changes: Int) -> List<Row> {
+  var sets = List.filled(packed.width, empty_row)
+  match tree {
+    :language(language) => packed.write_sets(language, edit sets)
+    :family(children) => {
+      left = sets_of(children[0], packed, edit changes)
+      right = sets_of(children[1], packed, edit changes)
+      changes += fitch.join(packed.blocks, left, right, edit sets)
+    }
+  }
+
+  sets
+}
+
+test "the packed score is the proved one, for any weights" (seed: u32) {
+  var rng = random.new(seed)
+  language_count = rng.between(2, 24)
+  meanings = random_meanings(edit rng, language_count, rng.between(1, 150), 14)
+  weights = meanings.map(_ => rng.below(8))
+  tree = random_tree(edit rng, language_count)
+
+  var expected = 0
+  for i, meaning in meanings { expected += weights[i] * parsimony.score(tree, [meaning]) }
+
+  packed = Patterns(language_count, meanings).pack(weights)
+  var changes = packed.unavoidable_changes
+  _ = sets_of(tree, packed, edit changes)
+  expect changes == expected
+}
+
+test "64 meanings fit in a block" {
+  meaning = Meaning { class_count: 2, cells: [[0], [0], [1], [1]] }
+  (count, blocks) = each((1, 1), (64, 1), (65, 2))
+  expect Patterns(4, List.filled(count, meaning)).pack(List.filled(count, 1)).blocks.size == blocks
+}
+
+test "meanings that cost the same on every tree take no room" {
+  meanings = [
+    Meaning { class_count: 3, cells: [[0], [1], [2], []] },
+    Meaning { class_count: 3, cells: [[0], [0], [1], [0, 2]] },
+    Meaning { class_count: 0, cells: [[], [], [], []] },
+  ]
+  packed = Patterns(4, meanings).pack([1, 1, 1])
+  expect packed.width == 0 and packed.unavoidable_changes == 3
+}

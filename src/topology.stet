@@ -1,0 +1,83 @@
+// The shape of an unrooted tree, in which moving a branch takes constant time.
+import ./tree { Tree }
+import ./wordlist { Language }
+
+// Each branch has two ends. An end also stands for a subtree: all that would stay with it if its
+// branch were cut. The first ends are the languages, and after those each fork has three in a row.
+pub type End = Size
+
+// A language that hasn't been added yet is across from itself.
+pub type Topology { pub readonly language_count: Size, far_ends: List<End> }
+
+// Starts with one branch, between two languages.
+pub fn Topology.new(language_count: Size, first: Language, second: Language) -> Topology {
+  var topology = Topology {
+    language_count,
+    far_ends: List.filled_by(language_count, end => End(end)),
+  }
+
+  topology.link(first, second)
+  topology
+}
+
+pub fn Topology.end_count(self) -> Size { @far_ends.size }
+
+pub inline fn Topology.is_language(self, end: End) -> Bool { end < @language_count }
+
+// Returns the other end of the same branch, which stands for the rest of the tree.
+pub inline fn Topology.across(self, end: End) -> End { @far_ends[end] }
+
+// Returns the other two ends at the same fork.
+pub inline fn Topology.beside(self, end: End) -> (End, End) {
+  require not @is_language(end)
+
+  turn = (end - @language_count) % 3
+  (end + 1 - 3 * Int(turn == 2), end - 1 + 3 * Int(turn == 0))
+}
+
+// Returns the two subtrees that this one is made of.
+pub inline fn Topology.children(self, end: End) -> (End, End) {
+  (left, right) = @beside(end)
+  (@across(left), @across(right))
+}
+
+// Attaches a new language to the middle of the target's branch.
+pub fn Topology.add(edit self, language: Language, target: End) {
+  require @across(language) == language
+
+  fork = @far_ends.size
+  @far_ends.grow_by(3, fork)
+  @link(language, fork)
+  @insert_fork(fork, target)
+}
+
+// Cuts off a subtree, with the fork that holds it, and attaches it to the middle of the target's
+// branch. That branch has to be outside the subtree, and not at that fork.
+pub fn Topology.move(edit self, subtree: End, target: End) {
+  fork = @across(subtree)
+  (left, right) = @children(fork)
+  @link(left, right)
+  @insert_fork(fork, target)
+}
+
+// Returns the tree with its root in the middle of this end's branch.
+pub fn Topology.rooted_at(self, end: End) -> Tree {
+  :family([@subtree(end), @subtree(@across(end))])
+}
+
+fn Topology.subtree(self, end: End) -> Tree {
+  if @is_language(end) { return :language(end) }
+  (left, right) = @children(end)
+  :family([@subtree(left), @subtree(right)])
+}
+
+fn Topology.insert_fork(edit self, fork: End, target: End) {
+  (left, right) = @beside(fork)
+  @link(right, @across(target))
+  @link(left, target)
+}
+
+fn Topology.link(edit self, one: End, other: End) {
+  @far_ends[one] = other
+  @far_ends[other] = one
+}

@@ -1,0 +1,31 @@
+fn shape(tree: Tree) -> Text {
+  match tree {
+    :language(language) => "{language}"
+    :family(children) => "({children.map(child => shape(child)).sorted().join(" ")})"
+  }
+}
+
+fn five_languages() -> Topology {
+  var topology = Topology(5, 0, 1)
+  for language in 2..5 { topology.add(language, language - 1) }
+  topology
+}
+
+test "a tree can be rooted on any branch" {
+  topology = five_languages()
+  expect shape(topology.rooted_at(0)) == "((((3 4) 2) 1) 0)"
+  expect shape(topology.rooted_at(2)) == "(((0 1) (3 4)) 2)"
+}
+
+test "a language is moved" {
+  var topology = five_languages()
+  topology.move(1, 4)
+  expect shape(topology.rooted_at(0)) == "((((1 4) 3) 2) 0)"
+}
+
+test "a family is moved" {
+  var topology = five_languages()
+  shapes = List.filled_by(topology.end_count(), end => shape(topology.subtree(end)))
+  topology.move(shapes.find("(3 4)") else panic("it's in the tree"), 1)
+  expect shape(topology.rooted_at(0)) == "((((3 4) 1) 2) 0)"
+}

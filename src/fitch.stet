@@ -34,6 +34,14 @@ pub simd fn join(blocks: [Block], left: [Row], right: [Row], edit parent: [Row])
   changes
 }
 
+pub simd fn unite(left: [Row], right: [Row], edit union: [Row]) {
+  require left.size == union.size, right.size == union.size
+
+  for row in 0..union.size {
+    for k in 0..row_size { union[row][k] = left[row][k] | right[row][k] }
+  }
+}
+
 // Returns the meanings whose two sets have no class in common.
 inline fn Block.disjoint(self, left: [Row], right: [Row]) -> u64 {
   var shared = empty_row

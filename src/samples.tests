@@ -1,5 +1,7 @@
 // Random tables and trees for the other tests.
 import random { Rng }
+import ./packing { Packed, Patterns }
+import ./topology { End, Topology }
 import ./tree { Tree }
 import ./wordlist { Meaning }
 
@@ -33,4 +35,28 @@ pub fn random_tree(edit rng: Rng, language_count: Size, max_children: Size = 2) 
   }
 
   trees.remove(0)
+}
+
+pub fn pack_unweighted(language_count: Size, meanings: [Meaning]) -> Packed {
+  Patterns(language_count, meanings).pack(List.filled(meanings.size, 1))
+}
+
+// Returns every way to cut off a subtree and attach it somewhere else, as (subtree, target).
+pub fn all_moves(topology: Topology) -> List<(End, End)> {
+  var moves = List<(End, End)>()
+  for fork in topology.language_count..topology.end_count() {
+    (left, right) = topology.children(fork)
+    for target in ends_inside(topology, left) + ends_inside(topology, right) {
+      moves.push((topology.across(fork), target))
+    }
+  }
+
+  moves
+}
+
+// Returns one end of each branch that's inside a subtree.
+pub fn ends_inside(topology: Topology, end: End) -> List<End> {
+  if topology.is_language(end) { return [] }
+  (left, right) = topology.children(end)
+  ends_inside(topology, left) + ends_inside(topology, right) + [left, right]
 }

@@ -42,6 +42,43 @@ pub simd fn unite(left: [Row], right: [Row], edit union: [Row]) {
   }
 }
 
+// Returns the changes that are added by attaching a subtree to the branch between two others.
+pub inline fn attachment_cost(blocks: [Block], moved: [Row], left: [Row], right: [Row]) -> Int {
+  require left.size == moved.size, right.size == moved.size
+
+  var changes = 0
+  for block in blocks {
+    disjoint = block.disjoint(left, right)
+    var shared = empty_row
+    for row in block.first_row..block.end_row {
+      branch = join_rows(left[row], right[row], disjoint)
+      for k in 0..row_size { shared[k] |= moved[row][k] & branch[k] }
+    }
+
+    changes += block.weigh(in_no_plane(shared))
+  }
+
+  changes
+}
+
+// Returns the weight of the meanings in which `moved` has no class in common with either of the
+// others.
+pub inline fn unmatched(blocks: [Block], moved: [Row], left: [Row], right: [Row]) -> Int {
+  require left.size == moved.size, right.size == moved.size
+
+  var changes = 0
+  for block in blocks {
+    var shared = empty_row
+    for row in block.first_row..block.end_row {
+      for k in 0..row_size { shared[k] |= moved[row][k] & (left[row][k] | right[row][k]) }
+    }
+
+    changes += block.weigh(in_no_plane(shared))
+  }
+
+  changes
+}
+
 // Returns the meanings whose two sets have no class in common.
 inline fn Block.disjoint(self, left: [Row], right: [Row]) -> u64 {
   var shared = empty_row

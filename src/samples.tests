@@ -3,7 +3,7 @@ import random { Rng }
 import ./packing { Packed, Patterns }
 import ./topology { End, Topology }
 import ./tree { Tree }
-import ./wordlist { Meaning }
+import ./wordlist { Class, Meaning }
 
 // Some words are unknown and some languages have two, and meanings differ in their number of
 // classes.
@@ -59,4 +59,37 @@ pub fn ends_inside(topology: Topology, end: End) -> List<End> {
   if topology.is_language(end) { return [] }
   (left, right) = topology.children(end)
   ends_inside(topology, left) + ends_inside(topology, right) + [left, right]
+}
+
+// Words that are handed down a random tree and sometimes replaced, so that they're confined to
+// families as real ones are. A few are borrowed or unknown.
+pub fn inherited_meanings(edit rng: Rng, tree: Tree, count: Size) -> List<Meaning> {
+  language_count = tree.languages().size
+  List.filled_by(count, _ => {
+    var meaning = Meaning { class_count: 1, cells: List.filled(language_count, []) }
+    hand_down(edit rng, tree, 0, edit meaning)
+    meaning
+  })
+}
+
+fn hand_down(edit rng: Rng, tree: Tree, inherited: Class, edit meaning: Meaning) {
+  var class = inherited
+  if rng.chance(0.15) {
+    class = meaning.class_count
+    meaning.class_count += 1
+  } else if rng.chance(0.03) {
+    class = rng.below(meaning.class_count)
+  }
+
+  match tree {
+    :language(language) => if rng.chance(0.9) { meaning.cells[language].push(class) }
+    :family(children) => for child in children { hand_down(edit rng, child, class, edit meaning) }
+  }
+}
+
+// Returns a table of either kind.
+pub fn any_meanings(edit rng: Rng, language_count: Size, count: Size) -> List<Meaning> {
+  if rng.chance(0.5) { return random_meanings(edit rng, language_count, count, 6) }
+  tree = random_tree(edit rng, language_count)
+  inherited_meanings(edit rng, tree, count)
 }

@@ -59,7 +59,7 @@ pub fn ScoredTree.changes_in(self, end: End) -> Int {
   @changes[end]
 }
 
-// The score of the whole tree, once it has every language and is refreshed.
+// The score of the whole tree, which has to have language 0 in it.
 pub fn ScoredTree.score(self) -> Int {
   rest = @topology.across(0)
   var root = List.filled(@packed.width, empty_row)

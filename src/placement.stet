@@ -1,0 +1,74 @@
+// Finds the cheapest branch to attach a subtree to. A search spends most of its time here.
+//
+// The tree is only read, so threads can share it. A walk goes outward from where the subtree was
+// cut off, and carries the sets of all that's behind it. With the stored sets of what's ahead,
+// those give the exact cost of each branch, without scoring the tree again.
+import ./fitch { Row, empty_row }
+import ./scored_tree { ScoredTree }
+import ./topology { End }
+
+// The cost is the number of changes beyond those that the two parts need by themselves.
+pub data Place { target: End, cost: Int }
+
+// A branch that's still to be tried, and the other one that leads on from the same fork.
+type Visit { target: End, sibling: End, depth: Size }
+
+// One thread's scratch space. `trail` has the sets of what's behind the walk, for each depth.
+pub type Walker { trail: List<Row>, pending: List<Visit> }
+
+pub fn Walker.new() -> Walker { Walker { trail: [], pending: [] } }
+
+// Looks inside `ahead` for the cheapest place for `moved`, in the tree that's made by joining
+// `behind` to `ahead`. Returns none unless some place costs less than the limit.
+pub simd fn Walker.cheapest_place(
+  edit self,
+  tree: ScoredTree,
+  moved: End,
+  behind: End,
+  ahead: End,
+  limit: Int,
+) -> Place? {
+  blocks = tree.packed.blocks
+  width = tree.packed.width
+  moved_sets = tree.sets_of(moved)
+  @trail.grow_to(width, empty_row)
+  @trail[..width].copy_from(tree.sets_of(behind))
+  @enter(tree, ahead, 1)
+
+  var best: Place? = none, cost_to_beat = limit
+  while @pending.pop() is some(Visit { target, sibling, depth }) {
+    start = depth * width
+    end = start + width
+    @trail.grow_to(end, empty_row)
+    _ = fitch.join(
+      blocks,
+      @trail[start - width..start],
+      tree.sets_of(sibling),
+      edit @trail[start..end],
+    )
+
+    // From here on, a branch's sets can only have classes from behind, or ones that are known
+    // ahead. Most words are confined to one family, so this rules out most of the tree.
+    passed = @trail[start..end]
+    if fitch.unmatched(blocks, moved_sets, passed, tree.known_in(target)) >= cost_to_beat {
+      continue
+    }
+
+    cost = fitch.attachment_cost(blocks, moved_sets, passed, tree.sets_of(target))
+    if cost < cost_to_beat {
+      best = Place { target, cost }
+      cost_to_beat = cost
+    }
+
+    @enter(tree, target, depth + 1)
+  }
+
+  best
+}
+
+inline fn Walker.enter(edit self, tree: ScoredTree, subtree: End, depth: Size) {
+  if tree.topology.is_language(subtree) { return }
+  (left, right) = tree.topology.children(subtree)
+  @pending.push(Visit { target: right, sibling: left, depth })
+  @pending.push(Visit { target: left, sibling: right, depth })
+}

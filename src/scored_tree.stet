@@ -53,19 +53,18 @@ pub inline fn ScoredTree.known_in(self, end: End) -> [Row] {
   @known.chunk(end, @packed.width)
 }
 
-pub fn ScoredTree.changes_in(self, end: End) -> Int {
-  require @is_fresh[end]
-
-  @changes[end]
-}
-
 // The score of the whole tree, which has to have language 0 in it.
 pub fn ScoredTree.score(self) -> Int {
   rest = @topology.across(0)
   var root = List.filled(@packed.width, empty_row)
   @packed.unavoidable_changes
-    + @changes_in(rest)
+    + @changes[rest]
     + fitch.join(@packed.blocks, @sets_of(0), @sets_of(rest), edit root)
+}
+
+// The changes that are added by attaching `moved` to a branch between the other two subtrees.
+pub simd fn ScoredTree.attachment_cost(self, moved: End, left: End, right: End) -> Int {
+  fitch.attachment_cost(@packed.blocks, @sets_of(moved), @sets_of(left), @sets_of(right))
 }
 
 pub fn ScoredTree.add(edit self, language: Language, target: End) {

@@ -1,0 +1,105 @@
+// The search for a short tree. It adds the languages in a random order, each in its cheapest place,
+// and then improves the tree by cutting and reattaching branches (subtree pruning and regrafting).
+//
+// The result doesn't depend on the threads. Work is split into the same pieces however many there
+// are, each start has its own random numbers, and every tie goes to the earliest piece.
+import parallel
+import random { Rng }
+import ./packing { Packed }
+import ./placement { Walker }
+import ./scored_tree { ScoredTree }
+import ./topology { End, Topology }
+import ./wordlist { Language }
+
+// This is enough work to be worth handing to another thread.
+const cuts_per_batch = 64
+
+// Starts and resamples are shared out in at most this many parts, which bounds the results in
+// memory.
+pub const max_parts = 256
+
+pub data Found { topology: Topology, score: Int }
+
+type Move { subtree: End, target: End, saving: Int }
+
+// Returns the best tree from several random starts.
+pub fn best_of(packed: Packed, seed: u64, starts: Int) -> Found {
+  require starts >= 1
+
+  nothing: Found? = none
+  best = parallel.fold(
+    starts,
+    max_parts,
+    nothing,
+    (edit kept, start) => keep_shorter(
+      edit kept,
+      from_random_start(packed, random.stream(seed, start)),
+    ),
+    (edit kept, take later) => keep_shorter(edit kept, later),
+  )
+
+  best else panic("every start finds a tree")
+}
+
+fn keep_shorter(edit kept: Found?, take later: Found?) {
+  if later is some(found) and (kept is not some(best) or found.score < best.score) { kept = later }
+}
+
+pub fn from_random_start(packed: Packed, take rng: Rng) -> Found {
+  var order = List.filled_by(packed.language_count, language => Language(language))
+  rng.shuffle(edit order)
+  var tree = add_in_order(packed, order)
+  while best_move(tree) is some(move) {
+    expected = tree.score() - move.saving
+    tree.move(move.subtree, move.target)
+    tree.refresh_all()
+    if tree.score() != expected { panic("a move didn't save the changes that it promised") }
+  }
+
+  Found { topology: tree.topology, score: tree.score() }
+}
+
+fn add_in_order(packed: Packed, order: [Language]) -> ScoredTree {
+  anchor = order[0]
+  var tree = ScoredTree(packed, anchor, order[1]), walker = Walker()
+  for language in order[2..] {
+    rest = tree.topology.across(anchor)
+    tree.refresh(rest)
+    cost_at_anchor = tree.attachment_cost(language, anchor, rest)
+    place = walker.cheapest_place(tree, language, anchor, rest, cost_at_anchor)
+    tree.add(language, place?.target else anchor)
+  }
+
+  tree.refresh_all()
+  tree
+}
+
+// One round: tries every cut, on all threads, and returns the move that saves the most changes.
+fn best_move(tree: ScoredTree) -> Move? {
+  first_fork = tree.topology.language_count
+  end_count = tree.topology.end_count()
+  moves = parallel.filled_by((end_count - first_fork).ceil_div(cuts_per_batch), batch => {
+    start = first_fork + batch * cuts_per_batch
+    best_move_among(tree, start, min(start + cuts_per_batch, end_count))
+  })
+
+  moves.filter_map(move => move).min_by(move => -move.saving)
+}
+
+// Tries cutting off the subtree that's across from each of these ends.
+fn best_move_among(tree: ScoredTree, start: End, stop: End) -> Move? {
+  var walker = Walker(), best: Move? = none
+  for fork in start..stop {
+    subtree = tree.topology.across(fork)
+    (left, right) = tree.topology.children(fork)
+    cost_now = tree.attachment_cost(subtree, left, right)
+    for (behind, ahead) in [(left, right), (right, left)] {
+      limit = cost_now - (best?.saving else 0)
+      if walker.cheapest_place(tree, subtree, behind, ahead, limit) is some(place) {
+        best = Move { subtree, target: place.target, saving: cost_now - place.cost }
+      }
+    }
+  }
+
+  best
+}

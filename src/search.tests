@@ -1,0 +1,56 @@
+import ./parsimony
+import ./samples { all_moves, any_meanings, pack_unweighted }
+import ./wordlist { Meaning }
+
+// The plain version of a round: makes every move, and scores each tree from scratch.
+fn largest_saving(topology: Topology, meanings: [Meaning]) -> Int {
+  before = parsimony.score(topology.rooted_at(0), meanings)
+  var largest = 0
+  for (subtree, target) in all_moves(topology) {
+    var moved = copy topology
+    moved.move(subtree, target)
+    largest = max(largest, before - parsimony.score(moved.rooted_at(0), meanings))
+  }
+
+  largest
+}
+
+test "each round takes the best move, until there's none" (seed: u32) {
+  var rng = random.new(seed)
+  language_count = rng.between(2, 9)
+  meanings = any_meanings(edit rng, language_count, 8)
+  packed = pack_unweighted(language_count, meanings)
+  var tree = ScoredTree(packed, 0, 1)
+  for language in 2..language_count { tree.add(language, rng.below(language)) }
+  loop {
+    tree.refresh_all()
+    found = best_move(tree)
+    expect (found?.saving else 0) == largest_saving(tree.topology, meanings)
+    move = found else break
+    tree.move(move.subtree, move.target)
+  }
+}
+
+test "batches find the very move that one pass over all the cuts does" (seed: u32) {
+  var rng = random.new(seed)
+  packed = pack_unweighted(50, any_meanings(edit rng, 50, 5))
+  var tree = ScoredTree(packed, 0, 1)
+  for language in 2..50 { tree.add(language, rng.below(language)) }
+  tree.refresh_all()
+  expect best_move(tree) == best_move_among(tree, 50, tree.topology.end_count())
+}
+
+test "a search keeps its earliest best start, with every language and an exact score" (seed: u32) {
+  var rng = random.new(seed)
+  language_count = rng.between(2, 16)
+  meanings = any_meanings(edit rng, language_count, rng.between(1, 80))
+  packed = pack_unweighted(language_count, meanings)
+  found = best_of(packed, seed, 3)
+  tree = found.topology.rooted_at(0)
+  expect tree.languages().sorted() == List.filled_by(language_count, i => Language(i))
+  expect found.score == parsimony.score(tree, meanings)
+
+  starts = List.filled_by(3, start => from_random_start(packed, random.stream(seed, start)))
+  expect starts.first_where(start => start.score <= found.score) == found
+  expect starts.all(start => start.score >= found.score)
+}

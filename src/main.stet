@@ -1,19 +1,33 @@
 // The command line. Only this module reads files or prints.
 import cli
+import cores
 import io
 import system
+import ./analysis
 import ./input { Mistake }
 import ./newick
 import ./parsimony
+import ./report
 import ./wordlist
 
 // Finds the language family tree that needs the fewest word replacements.
 data Options { command: Command }
 
 type Command =
+  | search(words: cli.File, SearchOptions)  // find a short tree for a table of related words
   | score(words: cli.File, tree: cli.File)  // count the fewest changes that a Newick tree needs
 
+type Positive = Int where it >= 1
+
+data SearchOptions {
+  outgroup: Text?,        // the language that branches off first (default: the first row)
+  seed: u64 = 1,          // the seed for all random choices
+  starts: Positive = 20,  // how many random starting trees to improve
+  threads: Positive?,     // use at most N threads (default: one for each core)
+}
+
 Options is cli.Cli { command as "COMMAND" }
+SearchOptions is cli.Cli { outgroup as "--outgroup NAME" }
 
 fn main() -> u8 {
   options = cli.read<Options>("famtree") catch error { return cli.report(error) }
@@ -30,12 +44,25 @@ fn main() -> u8 {
 
 fn run(command: Command) -> Text {
   match command {
+    :search(words_file, options) => run_search(words_file, options)
     :score(words_file, tree_file) => {
       words = load(words_file, text => wordlist.parse(text))
       tree = load(tree_file, text => newick.parse(text, words))
       "{parsimony.score(tree, words.meanings)}\n"
     }
   }
+}
+
+fn run_search(words_file: cli.File, options: SearchOptions) -> Text {
+  if options.threads is some(threads) { cores.at_most(threads) }
+  words = load(words_file, text => wordlist.parse(text))
+  settings = analysis.Settings {
+    outgroup: options.outgroup,
+    seed: options.seed,
+    starts: options.starts,
+  }
+
+  report.as_newick(analysis.analyze(words, settings), words)
 }
 
 // Reads and parses a file, and puts its name before any mistake.

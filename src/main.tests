@@ -41,3 +41,22 @@ test "a mistake is reported with its file" with scenarios {
       == refusal("missing.csv: no such file or folder")
   })
 }
+
+test "a search prints the best tree, rooted at the outgroup" with scenarios {
+  with_files(() => {
+    expect run_command("search words.csv")
+      == CommandResult { stdout: "(English,((French,Italian),German));\n" }
+    expect run_command("search words.csv --outgroup Italian --threads 2").stdout
+      == "(((English,German),French),Italian);\n"
+    expect run_command("search words.csv --outgroup Basque")
+      == refusal("the outgroup Basque isn't in the table")
+  })
+}
+
+test "a number that's out of range is refused" with scenarios {
+  with_files(() => {
+    for option in ["--starts 0", "--threads 0", "--seed -1", "--seed 18446744073709551616"] {
+      expect run_command("search words.csv {option}").exit_code == 2
+    }
+  })
+}

@@ -1,11 +1,31 @@
-// Reads trees in the Newick format, such as ((English,German),French);
+// Reads and writes trees in the Newick format, such as ((English,German),French);
 import scan
 import ./input { Mistake, normalize }
-import ./tree { Tree }
+import ./tree { Labeled, Tree }
 import ./wordlist { Language, Wordlist }
 
 // A label has to be in quotes if it has one of these.
 const delimiters = ascii_set("()[]':;, \t\r\n")
+
+pub fn write(tree: Labeled) -> Text {
+  var text = ""
+  add_tree(edit text, tree)
+  text + ";\n"
+}
+
+fn add_tree(edit text: Text, tree: Labeled) {
+  for i, child in tree.children {
+    text.push(if i == 0 { '(' } else { ',' })
+    add_tree(edit text, child)
+  }
+
+  if not tree.children.is_empty() { text.push(')') }
+  if tree.label.find_in(delimiters) is none {
+    text.add(tree.label)
+  } else {
+    text.add("'{tree.label.replace("'", "''")}'")
+  }
+}
 
 // Reads a tree that has each of the table's languages exactly once. Branch lengths, comments and
 // the labels of families are ignored.

@@ -41,3 +41,15 @@ test "deep nesting doesn't overflow the stack" {
   text = "{"(".repeat(100_000)}A,Old_B,'K''iche'''{")".repeat(100_000)};"
   expect parse(text, words()).languages() == [0, 1, 2]
 }
+
+test "labels are quoted only if they need it" {
+  pair = Labeled { label: "95", children: [Labeled { label: "A" }, Labeled { label: "Old B" }] }
+  tree = Labeled { label: "", children: [pair, Labeled { label: "K'iche'" }] }
+  expect write(tree) == "((A,'Old B')95,'K''iche''');\n"
+}
+
+test "any name that a table allows reads back the same" (text: Text) {
+  name = wordlist.parse_name(text + each("x", "_x", "(,):;", "[x]", "'"), 1) catch _ { return }
+  table_of_one = Wordlist { names: [name], languages: Map.of_pairs([(name, 0)]), meanings: [] }
+  expect parse(write(Labeled { label: name }), table_of_one) == :language(0)
+}

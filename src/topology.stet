@@ -1,4 +1,5 @@
 // The shape of an unrooted tree, in which moving a branch takes constant time.
+import bitset { BitSet }
 import ./tree { Tree }
 import ./wordlist { Language }
 
@@ -60,15 +61,67 @@ pub fn Topology.move(edit self, subtree: End, target: End) {
   @insert_fork(fork, target)
 }
 
-// Returns the tree with its root in the middle of this end's branch.
-pub fn Topology.rooted_at(self, end: End) -> Tree {
-  :family([@subtree(end), @subtree(@across(end))])
+// Calls `visit` for each branch, with the subtree that leads away from language 0, and its
+// languages.
+pub fn Topology.each_branch(self, visit: fn(End, BitSet)) {
+  var ends: List<End> = [@across(0)], parents_first = List<End>()
+  while ends.pop() is some(end) {
+    parents_first.push(end)
+    if @is_language(end) { continue }
+    (left, right) = @children(end)
+    ends.extend([left, right])
+  }
+
+  var finished = List<BitSet>()
+  for end in reverse parents_first {
+    if @is_language(end) {
+      finished.push(BitSet.of([end]))
+    } else {
+      sibling = finished.remove(finished.size - 1)
+      finished[finished.size - 1].add_all(sibling)
+    }
+
+    visit(end, finished[finished.size - 1])
+  }
 }
 
-fn Topology.subtree(self, end: End) -> Tree {
-  if @is_language(end) { return :language(end) }
+// A branch divides the languages in two. Given either part, returns the one that `each_branch`
+// reports.
+pub fn branch_side(part: BitSet, language_count: Size) -> BitSet {
+  if part.has(0) { part.complement(language_count) } else { part }
+}
+
+// Returns the branch that divides these languages from all the others, if there is one.
+pub fn Topology.find_branch(self, languages: BitSet) -> End? {
+  wanted = branch_side(languages, @language_count)
+  var found: End? = none
+  @each_branch((end, side) => {
+    if side.key() == wanted.key() { found = end }
+  })
+
+  found
+}
+
+// Returns the tree with its root in the middle of this end's branch. Children are in the order of
+// their earliest languages, so one tree is always printed in one way.
+pub fn Topology.rooted_at(self, end: End) -> Tree {
+  (root, _) = family_of(@subtree(end), @subtree(@across(end)))
+  root
+}
+
+// Also returns the subtree's earliest language.
+fn Topology.subtree(self, end: End) -> (Tree, Language) {
+  if @is_language(end) { return (:language(end), end) }
   (left, right) = @children(end)
-  :family([@subtree(left), @subtree(right)])
+  family_of(@subtree(left), @subtree(right))
+}
+
+fn family_of(take one: (Tree, Language), take other: (Tree, Language)) -> (Tree, Language) {
+  if one.1 < other.1 {
+    (:family([one.0, other.0]), one.1)
+  } else {
+    (:family([other.0, one.0]), other.1)
+  }
 }
 
 fn Topology.insert_fork(edit self, fork: End, target: End) {

@@ -1,7 +1,7 @@
 fn shape(tree: Tree) -> Text {
   match tree {
     :language(language) => "{language}"
-    :family(children) => "({children.map(child => shape(child)).sorted().join(" ")})"
+    :family(children) => "({children.map(child => shape(child)).join(" ")})"
   }
 }
 
@@ -13,19 +13,25 @@ fn five_languages() -> Topology {
 
 test "a tree can be rooted on any branch" {
   topology = five_languages()
-  expect shape(topology.rooted_at(0)) == "((((3 4) 2) 1) 0)"
+  expect shape(topology.rooted_at(0)) == "(0 (1 (2 (3 4))))"
   expect shape(topology.rooted_at(2)) == "(((0 1) (3 4)) 2)"
 }
 
 test "a language is moved" {
   var topology = five_languages()
   topology.move(1, 4)
-  expect shape(topology.rooted_at(0)) == "((((1 4) 3) 2) 0)"
+  expect shape(topology.rooted_at(0)) == "(0 (((1 4) 3) 2))"
 }
 
 test "a family is moved" {
   var topology = five_languages()
-  shapes = List.filled_by(topology.end_count(), end => shape(topology.subtree(end)))
-  topology.move(shapes.find("(3 4)") else panic("it's in the tree"), 1)
-  expect shape(topology.rooted_at(0)) == "((((3 4) 1) 2) 0)"
+  topology.move(topology.find_branch(BitSet.of([3, 4])) else panic("it's in the tree"), 1)
+  expect shape(topology.rooted_at(0)) == "(0 ((1 (3 4)) 2))"
+}
+
+test "a branch is found by the languages on either side of it" {
+  topology = five_languages()
+  expect topology.find_branch(BitSet.of([0, 1, 2, 3])) == 4
+  expect topology.find_branch(BitSet.of([0])) == topology.across(0)
+  expect topology.find_branch(BitSet.of([1, 2])) is none
 }

@@ -1,4 +1,5 @@
 // What the readers of tables, groups and trees have in common.
+import csv
 import unicode
 
 // A mistake in what the user gave us, worded for them.
@@ -6,6 +7,10 @@ pub data Mistake { message: Text }
 
 pub fn Mistake.on_line(line: Int, message: Str) -> Mistake {
   Mistake { message: "line {line}: {message}" }
+}
+
+pub fn Mistake.in_csv(error: csv.ParseError) -> Mistake {
+  Mistake.on_line(error.line, error.kind.message().text())
 }
 
 // Names and labels are compared in this form, so that two spellings that look alike are equal.

@@ -20,9 +20,7 @@ pub data Wordlist { names: List<Text>, languages: Map<Text, Language>, meanings:
 const unknown_marks: List<Text> = ["", "?", "-"]
 
 pub fn parse(text: Str) -> Wordlist {
-  read_rows(text) catch csv.ParseError(error) {
-    fail Mistake.on_line(error.line, error.kind.message().text())
-  }
+  read_rows(text) catch csv.ParseError(error) { fail Mistake.in_csv(error) }
 }
 
 fn read_rows(text: Str) -> Wordlist {

@@ -1,0 +1,100 @@
+// The groups that the linguist has fixed. Each has to be one whole branch of the tree.
+import bitset { BitSet }
+import csv
+import ./input { Mistake, normalize }
+import ./tree { Tree }
+import ./wordlist { Wordlist, parse_name }
+
+pub data Group { name: Text, members: BitSet }
+
+// Two groups either have no language in common, or the later one is inside the earlier. So some
+// tree always keeps them all.
+pub type Groups { pub readonly largest_first: List<Group> }
+
+const separators = ascii_set(",;\t")
+
+pub fn Groups.empty() -> Groups { Groups { largest_first: [] } }
+
+// Each row has a group's name and then its members, which are languages or groups from earlier
+// rows.
+pub fn parse(text: Str, words: Wordlist) -> Groups {
+  var groups = read_rows(text, words) catch csv.ParseError(error) { fail Mistake.in_csv(error) }
+  groups.sort_by(group => -group.members.count())
+  Groups { largest_first: groups }
+}
+
+pub fn Groups.are_kept_by(self, tree: Tree) -> Bool {
+  @largest_first.all(group => is_family(tree, group.members))
+}
+
+// Returns the languages that the name of a language or a group stands for.
+pub fn languages_named(name: Str, words: Wordlist, groups: [Group]) -> BitSet? {
+  if words.languages.get(name) is some(language) { return BitSet.of([language]) }
+  groups.first_where(group => group.name == name)?.members
+}
+
+fn read_rows(text: Str, words: Wordlist) -> List<Group> {
+  // The library's guess needs a header, so this takes whatever ends the first name.
+  separator = if text.find_in(separators) is some(at) { csv.Separator(text[at]) } else { ',' }
+  var reader = csv.reader(text, separator), groups = List<Group>()
+  while reader.next() {
+    if reader.row.all(cell => cell.is_blank()) { continue }
+    group = read_group(reader.row, reader.line, words, groups)
+    if groups.first_where(earlier => overlap(earlier.members, group.members)) is some(other) {
+      fail Mistake.on_line(
+        reader.line,
+        "{group.name} overlaps {other.name}, and neither is inside the other",
+      )
+    }
+
+    groups.push(group)
+  }
+
+  groups
+}
+
+fn read_group(row: [Text], line: Int, words: Wordlist, earlier: [Group]) -> Group {
+  name = parse_name(row[0], line)
+  if languages_named(name, words, earlier) is not none {
+    fail Mistake.on_line(line, "a row begins with a new name for its group, but {name} is taken")
+  }
+
+  var members = BitSet()
+  for cell in row[1..] {
+    member = normalize(cell)
+    if member.is_empty() { continue }  // A spreadsheet pads its short rows.
+    languages = languages_named(member, words, earlier)
+      else fail Mistake.on_line(line, "{member} isn't a language or an earlier group")
+    members.add_all(languages)
+  }
+
+  if members.is_empty() { fail Mistake.on_line(line, "{name} has no members") }
+  Group { name, members }
+}
+
+fn overlap(one: BitSet, other: BitSet) -> Bool {
+  one.has_any(other) and not one.has_all(other) and not other.has_all(one)
+}
+
+fn is_family(tree: Tree, members: BitSet) -> Bool {
+  var found = false
+  _ = count_members(tree, members, members.count(), edit found)
+  found
+}
+
+// Returns how many members and outsiders a tree has, and notes any subtree that's exactly the
+// group.
+fn count_members(tree: Tree, members: BitSet, size: Size, edit found: Bool) -> (Int, Int) {
+  var inside = 0, outside = 0
+  match tree {
+    :language(language) => if members.has(language) { inside = 1 } else { outside = 1 }
+    :family(children) => for child in children {
+      counts = count_members(child, members, size, edit found)
+      inside += counts.0
+      outside += counts.1
+    }
+  }
+
+  if inside == size and outside == 0 { found = true }
+  (inside, outside)
+}

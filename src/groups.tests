@@ -1,0 +1,36 @@
+import ./newick
+
+fn words() -> Wordlist { wordlist.parse("l,dog\nA,x\nB,x\nC,y\nD,y") }
+
+fn mistake_in(text: Str) -> Text {
+  known = words()
+  _ = parse(text, known) catch mistake { return mistake.message }
+  "none"
+}
+
+test "a group may contain an earlier one" {
+  text = "West,A, B,\n,,,\n\nNorth,West,D,A\n".replace(",", each(",", ";", "\t"))
+  listed = parse(text, words()).largest_first.map(group => "{group.name} {group.members.list()}")
+  expect listed == ["North [0, 1, 3]", "West [0, 1]"]
+}
+
+test mistake_in {
+  ""             => "none"
+  "West,A,Z"     => "line 1: Z isn't a language or an earlier group"
+  "West"         => "line 1: West has no members"
+  "A,B,C"        => "line 1: a row begins with a new name for its group, but A is taken"
+  "X,A,B\nX,C,D" => "line 2: a row begins with a new name for its group, but X is taken"
+  "X,A,B\nY,B,C" => "line 2: Y overlaps X, and neither is inside the other"
+  "X,\"A"        => "line 1: a quote isn't closed"
+}
+
+fn keeps_a_with_b(tree: Str) -> Bool {
+  parse("West,A,B\nAll,A,B,C,D\nAlone,D", words()).are_kept_by(newick.parse(tree, words()))
+}
+
+test keeps_a_with_b {
+  "(((B,A),C),D);" => true
+  "(((A,C),B),D);" => false
+  "((A,B,C),D);"   => false
+  "(A,(B,(C,D)));" => false
+}

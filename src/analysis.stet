@@ -1,6 +1,7 @@
 // A whole search, from the table to a rooted tree. The fast code only proposes a tree. It's checked
 // here, and scored again by the proved code, before anyone sees it.
 import bitset { BitSet }
+import ./groups { Groups }
 import ./input { Mistake, normalize }
 import ./packing { Patterns }
 import ./parsimony
@@ -12,14 +13,15 @@ pub data Settings { outgroup: Text?, seed: u64, starts: Int }
 
 pub data Analysis { tree: Tree, score: Int }
 
-pub fn analyze(words: Wordlist, settings: Settings) -> Analysis {
+pub fn analyze(words: Wordlist, fixed: Groups, settings: Settings) -> Analysis {
   claim if succeeds { has_each_once(result.tree.languages(), words.names.size) }
   claim if succeeds { result.score == parsimony.score(result.tree, words.meanings) }
+  claim if succeeds { fixed.are_kept_by(result.tree) }
 
-  outgroup = find_outgroup(words, settings.outgroup)
+  outgroup = find_outgroup(words, fixed, settings.outgroup)
   patterns = Patterns(words.names.size, words.meanings)
   packed = patterns.pack(List.filled(words.meanings.size, 1))
-  found = search.best_of(packed, settings.seed, settings.starts)
+  found = search.best_of(packed, fixed, settings.seed, settings.starts)
 
   root = found.topology.find_branch(outgroup) else panic("the outgroup is one branch")
   tree = found.topology.rooted_at(root)
@@ -28,15 +30,31 @@ pub fn analyze(words: Wordlist, settings: Settings) -> Analysis {
   }
 
   if found.score != parsimony.score(tree, words.meanings) { panic("the packed score is wrong") }
+  if not fixed.are_kept_by(tree) { panic("a fixed group was broken up") }
 
   Analysis { tree, score: found.score }
 }
 
-fn find_outgroup(words: Wordlist, name: Text?) -> BitSet {
-  given = name else return BitSet.of([0])
-  language = words.languages.get(normalize(given))
-    else fail Mistake { message: "the outgroup {given} isn't in the table" }
-  BitSet.of([language])
+// Returns the languages that go on one side of the root.
+fn find_outgroup(words: Wordlist, fixed: Groups, name: Text?) -> BitSet {
+  branches = fixed.largest_first.filter(group => group.members.count() < words.names.size)
+  given = name else {
+    return branches.first_where(group => group.members.has(0))?.members else BitSet.of([0])
+  }
+
+  outgroup = groups.languages_named(normalize(given), words, fixed.largest_first)
+    else fail Mistake { message: "the outgroup {given} isn't a language or a fixed group" }
+  if outgroup.count() == words.names.size {
+    fail Mistake { message: "the outgroup {given} has every language in it" }
+  }
+
+  for group in branches {
+    if group.members.has_any(outgroup) and not outgroup.has_all(group.members) {
+      fail Mistake { message: "a root at {given} would split the fixed group {group.name}" }
+    }
+  }
+
+  outgroup
 }
 
 fn has_each_once(languages: [Language], language_count: Size) -> Bool {

@@ -7,20 +7,36 @@ import ./wordlist { Wordlist, parse_name }
 
 pub data Group { name: Text, members: BitSet }
 
+// The linguist's groups are numbered from 1, largest first. Group 0 is the whole table.
+pub type GroupId = Size
+pub const whole_table: GroupId = 0
+
 // Two groups either have no language in common, or the later one is inside the earlier. So some
 // tree always keeps them all.
-pub type Groups { pub readonly largest_first: List<Group> }
+pub type Groups {
+  pub readonly largest_first: List<Group>,
+  pub readonly of_language: List<List<GroupId>>,  // each language's groups, largest first
+}
 
 const separators = ascii_set(",;\t")
 
-pub fn Groups.empty() -> Groups { Groups { largest_first: [] } }
+pub fn Groups.empty(language_count: Size) -> Groups { Groups.of(language_count, []) }
+
+fn Groups.of(language_count: Size, take groups: List<Group>) -> Groups {
+  groups.sort_by(group => -group.members.count())
+  var of_language = List<List<GroupId>>.filled(language_count, [whole_table])
+  for i, group in groups {
+    for language in group.members.iter() { of_language[language].push(i + 1) }
+  }
+
+  Groups { largest_first: groups, of_language }
+}
 
 // Each row has a group's name and then its members, which are languages or groups from earlier
 // rows.
 pub fn parse(text: Str, words: Wordlist) -> Groups {
-  var groups = read_rows(text, words) catch csv.ParseError(error) { fail Mistake.in_csv(error) }
-  groups.sort_by(group => -group.members.count())
-  Groups { largest_first: groups }
+  groups = read_rows(text, words) catch csv.ParseError(error) { fail Mistake.in_csv(error) }
+  Groups.of(words.names.size, groups)
 }
 
 pub fn Groups.are_kept_by(self, tree: Tree) -> Bool {

@@ -4,6 +4,7 @@ import cores
 import io
 import system
 import ./analysis
+import ./groups { Groups }
 import ./input { Mistake }
 import ./newick
 import ./parsimony
@@ -20,10 +21,11 @@ type Command =
 type Positive = Int where it >= 1
 
 data SearchOptions {
-  outgroup: Text?,        // the language that branches off first (default: the first row)
+  groups: cli.File?,      // groups to keep together: a name and its members on each row
+  outgroup: Text?,        // the language or group that branches off first
   seed: u64 = 1,          // the seed for all random choices
   starts: Positive = 20,  // how many random starting trees to improve
-  threads: Positive?,     // use at most N threads (default: one for each core)
+  threads: Positive?,     // use no more than N threads, instead of one for each core
 }
 
 Options is cli.Cli { command as "COMMAND" }
@@ -56,13 +58,19 @@ fn run(command: Command) -> Text {
 fn run_search(words_file: cli.File, options: SearchOptions) -> Text {
   if options.threads is some(threads) { cores.at_most(threads) }
   words = load(words_file, text => wordlist.parse(text))
+  fixed = if options.groups is some(file) {
+    load(file, text => groups.parse(text, words))
+  } else {
+    Groups.empty(words.names.size)
+  }
+
   settings = analysis.Settings {
     outgroup: options.outgroup,
     seed: options.seed,
     starts: options.starts,
   }
 
-  report.as_newick(analysis.analyze(words, settings), words)
+  report.as_newick(analysis.analyze(words, fixed, settings), words)
 }
 
 // Reads and parses a file, and puts its name before any mistake.

@@ -17,6 +17,7 @@ fn with_files(scene: fn()) {
       ("words.csv", words),
       ("good.nwk", "((English,German),(French,Italian));"),
       ("poor.nwk", "((English,French),(German,Italian));"),
+      ("groups.csv", "Channel,English,French\nAll,Channel,German,Italian"),
       ("bad.csv", "l,dog\nA,x\nA,y"),
     ],
     scene,
@@ -49,7 +50,7 @@ test "a search prints the best tree, rooted at the outgroup" with scenarios {
     expect run_command("search words.csv --outgroup Italian --threads 2").stdout
       == "(((English,German),French),Italian);\n"
     expect run_command("search words.csv --outgroup Basque")
-      == refusal("the outgroup Basque isn't in the table")
+      == refusal("the outgroup Basque isn't a language or a fixed group")
   })
 }
 
@@ -58,5 +59,18 @@ test "a number that's out of range is refused" with scenarios {
     for option in ["--starts 0", "--threads 0", "--seed -1", "--seed 18446744073709551616"] {
       expect run_command("search words.csv {option}").exit_code == 2
     }
+  })
+}
+
+test "a fixed group stays together against the words, and no root may split it" with scenarios {
+  with_files(() => {
+    command = "search words.csv --groups groups.csv"
+    expect run_command(command).stdout == "((English,French),(German,Italian));\n"
+    expect run_command("{command} --outgroup German").stdout
+      == "(((English,French),Italian),German);\n"
+    expect run_command("{command} --outgroup French")
+      == refusal("a root at French would split the fixed group Channel")
+    expect run_command("{command} --outgroup All")
+      == refusal("the outgroup All has every language in it")
   })
 }

@@ -4,8 +4,13 @@
 // cut off, and carries the sets of all that's behind it. With the stored sets of what's ahead,
 // those give the exact cost of each branch, without scoring the tree again.
 import ./fitch { Row, empty_row }
+import ./groups { GroupId, whole_table }
 import ./scored_tree { ScoredTree }
 import ./topology { End }
+
+// A walk looks inside `ahead` for a place for `moved`, in the tree that's made by joining `behind`
+// to `ahead`. It only passes forks of its own group, because passing any other would break a group.
+pub data Walk { moved: End, behind: End, ahead: End, group: GroupId = whole_table }
 
 // The cost is the number of changes beyond those that the two parts need by themselves.
 pub data Place { target: End, cost: Int }
@@ -18,22 +23,15 @@ pub type Walker { trail: List<Row>, pending: List<Visit> }
 
 pub fn Walker.new() -> Walker { Walker { trail: [], pending: [] } }
 
-// Looks inside `ahead` for the cheapest place for `moved`, in the tree that's made by joining
-// `behind` to `ahead`. Returns none unless some place costs less than the limit.
-pub simd fn Walker.cheapest_place(
-  edit self,
-  tree: ScoredTree,
-  moved: End,
-  behind: End,
-  ahead: End,
-  limit: Int,
-) -> Place? {
+// Returns none unless some place costs less than the limit.
+pub simd fn Walker.cheapest_place(edit self, tree: ScoredTree, walk: Walk, limit: Int) -> Place? {
+  Walk { moved, behind, ahead, group } = walk
   blocks = tree.packed.blocks
   width = tree.packed.width
   moved_sets = tree.sets_of(moved)
   @trail.grow_to(width, empty_row)
   @trail[..width].copy_from(tree.sets_of(behind))
-  @enter(tree, ahead, 1)
+  @enter(tree, group, ahead, 1)
 
   var best: Place? = none, cost_to_beat = limit
   while @pending.pop() is some(Visit { target, sibling, depth }) {
@@ -60,14 +58,14 @@ pub simd fn Walker.cheapest_place(
       cost_to_beat = cost
     }
 
-    @enter(tree, target, depth + 1)
+    @enter(tree, group, target, depth + 1)
   }
 
   best
 }
 
-inline fn Walker.enter(edit self, tree: ScoredTree, subtree: End, depth: Size) {
-  if tree.topology.is_language(subtree) { return }
+inline fn Walker.enter(edit self, tree: ScoredTree, group: GroupId, subtree: End, depth: Size) {
+  if tree.topology.is_language(subtree) or tree.topology.group_at(subtree) != group { return }
   (left, right) = tree.topology.children(subtree)
   @pending.push(Visit { target: right, sibling: left, depth })
   @pending.push(Visit { target: left, sibling: right, depth })

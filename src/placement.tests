@@ -20,10 +20,11 @@ test "a walk finds the cheapest place, as trying every branch does" (seed: u32) 
   })
 
   lowest = places.map(place => place.cost).min() else panic("three languages have a fork")
+  walk = Walk { moved: newcomer, behind: 0, ahead }
   var walker = Walker()
-  expect walker.cheapest_place(tree, newcomer, 0, ahead, lowest) is none
+  expect walker.cheapest_place(tree, walk, lowest) is none
   for limit in [lowest + 1, Int.max_value()] {
-    found = walker.cheapest_place(tree, newcomer, 0, ahead, limit)
+    found = walker.cheapest_place(tree, walk, limit)
     expect found is some(place) and place.cost == lowest and places.has(place)
   }
 }

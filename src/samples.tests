@@ -1,9 +1,10 @@
 // Random tables and trees for the other tests.
 import random { Rng }
+import ./groups { Groups }
 import ./packing { Packed, Patterns }
 import ./topology { End, Topology }
 import ./tree { Tree }
-import ./wordlist { Class, Meaning }
+import ./wordlist { Class, Language, Meaning, Wordlist }
 
 // Some words are unknown and some languages have two, and meanings differ in their number of
 // classes.
@@ -92,4 +93,26 @@ pub fn any_meanings(edit rng: Rng, language_count: Size, count: Size) -> List<Me
   if rng.chance(0.5) { return random_meanings(edit rng, language_count, count, 6) }
   tree = random_tree(edit rng, language_count)
   inherited_meanings(edit rng, tree, count)
+}
+
+// The languages are called L0, L1 and so on.
+pub fn wordlist_of(language_count: Size, meanings: [Meaning]) -> Wordlist {
+  var languages = Map<Text, Language>()
+  for language in 0..language_count { languages.put("L{language}", language) }
+  Wordlist { names: languages.keys(), languages, meanings }
+}
+
+// Fixes some subtrees of a random tree, which the words will seldom agree with. There may be none,
+// or groups of one language or of all, or two with the same members.
+pub fn random_groups(edit rng: Rng, language_count: Size) -> Groups {
+  share = rng.float().powi(2) * 0.6
+  var rows = List<Text>(), pending: List<Tree> = [random_tree(edit rng, language_count)]
+  while pending.pop() is some(subtree) {
+    members = subtree.languages().map(language => "L{language}").join(",")
+    while rng.chance(share) { rows.push("G{rows.size},{members}") }
+    if subtree is :family(children) { pending.extend(children) }
+  }
+
+  rng.shuffle(edit rows)
+  groups.parse(rows.join("\n"), wordlist_of(language_count, []))
 }

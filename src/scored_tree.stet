@@ -3,6 +3,7 @@
 // An edit only marks the subtrees that it changes as stale, so refresh an end before reading it. If
 // a subtree is stale, so is every subtree that contains it.
 import ./fitch { Row, empty_row }
+import ./groups { GroupId, whole_table }
 import ./packing { Packed }
 import ./topology { End, Topology }
 import ./wordlist { Language }
@@ -67,8 +68,8 @@ pub simd fn ScoredTree.attachment_cost(self, moved: End, left: End, right: End) 
   fitch.attachment_cost(@packed.blocks, @sets_of(moved), @sets_of(left), @sets_of(right))
 }
 
-pub fn ScoredTree.add(edit self, language: Language, target: End) {
-  @topology.add(language, target)
+pub fn ScoredTree.add(edit self, language: Language, target: End, group: GroupId = whole_table) {
+  @topology.add(language, target, group)
   @mark_fork_stale(@topology.across(language))
 }
 

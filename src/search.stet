@@ -1,15 +1,16 @@
-// The search for a short tree. It adds the languages in a random order, each in its cheapest place,
-// and then improves the tree by cutting and reattaching branches (subtree pruning and regrafting).
+// The search for a short tree. It improves a starting tree by cutting and reattaching branches,
+// which is known as subtree pruning and regrafting.
 //
 // The result doesn't depend on the threads. Work is split into the same pieces however many there
 // are, each start has its own random numbers, and every tie goes to the earliest piece.
 import parallel
 import random { Rng }
+import ./addition
+import ./groups { Groups }
 import ./packing { Packed }
-import ./placement { Walker }
+import ./placement { Walk, Walker }
 import ./scored_tree { ScoredTree }
 import ./topology { End, Topology }
-import ./wordlist { Language }
 
 // This is enough work to be worth handing to another thread.
 const cuts_per_batch = 64
@@ -23,7 +24,7 @@ pub data Found { topology: Topology, score: Int }
 type Move { subtree: End, target: End, saving: Int }
 
 // Returns the best tree from several random starts.
-pub fn best_of(packed: Packed, seed: u64, starts: Int) -> Found {
+pub fn best_of(packed: Packed, fixed: Groups, seed: u64, starts: Int) -> Found {
   require starts >= 1
 
   nothing: Found? = none
@@ -31,10 +32,10 @@ pub fn best_of(packed: Packed, seed: u64, starts: Int) -> Found {
     starts,
     max_parts,
     nothing,
-    (edit kept, start) => keep_shorter(
-      edit kept,
-      from_random_start(packed, random.stream(seed, start)),
-    ),
+    (edit kept, start) => {
+      var rng = random.stream(seed, start)
+      keep_shorter(edit kept, from_random_start(packed, fixed, edit rng))
+    },
     (edit kept, take later) => keep_shorter(edit kept, later),
   )
 
@@ -45,10 +46,8 @@ fn keep_shorter(edit kept: Found?, take later: Found?) {
   if later is some(found) and (kept is not some(best) or found.score < best.score) { kept = later }
 }
 
-pub fn from_random_start(packed: Packed, take rng: Rng) -> Found {
-  var order = List.filled_by(packed.language_count, language => Language(language))
-  rng.shuffle(edit order)
-  var tree = add_in_order(packed, order)
+pub fn from_random_start(packed: Packed, fixed: Groups, edit rng: Rng) -> Found {
+  var tree = addition.starting_tree(packed, fixed, edit rng)
   while best_move(tree) is some(move) {
     expected = tree.score() - move.saving
     tree.move(move.subtree, move.target)
@@ -57,21 +56,6 @@ pub fn from_random_start(packed: Packed, take rng: Rng) -> Found {
   }
 
   Found { topology: tree.topology, score: tree.score() }
-}
-
-fn add_in_order(packed: Packed, order: [Language]) -> ScoredTree {
-  anchor = order[0]
-  var tree = ScoredTree(packed, anchor, order[1]), walker = Walker()
-  for language in order[2..] {
-    rest = tree.topology.across(anchor)
-    tree.refresh(rest)
-    cost_at_anchor = tree.attachment_cost(language, anchor, rest)
-    place = walker.cheapest_place(tree, language, anchor, rest, cost_at_anchor)
-    tree.add(language, place?.target else anchor)
-  }
-
-  tree.refresh_all()
-  tree
 }
 
 // One round: tries every cut, on all threads, and returns the move that saves the most changes.
@@ -94,8 +78,9 @@ fn best_move_among(tree: ScoredTree, start: End, stop: End) -> Move? {
     (left, right) = tree.topology.children(fork)
     cost_now = tree.attachment_cost(subtree, left, right)
     for (behind, ahead) in [(left, right), (right, left)] {
+      walk = Walk { moved: subtree, behind, ahead, group: tree.topology.group_at(fork) }
       limit = cost_now - (best?.saving else 0)
-      if walker.cheapest_place(tree, subtree, behind, ahead, limit) is some(place) {
+      if walker.cheapest_place(tree, walk, limit) is some(place) {
         best = Move { subtree, target: place.target, saving: cost_now - place.cost }
       }
     }

@@ -1,34 +1,54 @@
 import ./parsimony
-import ./samples { all_moves, any_meanings, pack_unweighted }
-import ./wordlist { Meaning }
+import ./samples { all_moves, any_meanings, pack_unweighted, random_groups }
+import ./wordlist { Language, Meaning }
+
+fn has_branches_for(topology: Topology, fixed: Groups) -> Bool {
+  fixed.largest_first.all(
+    group => group.members.count() == topology.language_count
+      or topology.find_branch(group.members) is not none
+  )
+}
 
 // The plain version of a round: makes every move, and scores each tree from scratch.
-fn largest_saving(topology: Topology, meanings: [Meaning]) -> Int {
+fn largest_saving(topology: Topology, fixed: Groups, meanings: [Meaning]) -> Int {
   before = parsimony.score(topology.rooted_at(0), meanings)
   var largest = 0
   for (subtree, target) in all_moves(topology) {
     var moved = copy topology
     moved.move(subtree, target)
+    if not has_branches_for(moved, fixed) { continue }
     largest = max(largest, before - parsimony.score(moved.rooted_at(0), meanings))
   }
 
   largest
 }
 
-test "each round takes the best move, until there's none" (seed: u32) {
+test "each round takes the best move that keeps the groups, until there's none" (seed: u32) {
   var rng = random.new(seed)
   language_count = rng.between(2, 9)
   meanings = any_meanings(edit rng, language_count, 8)
   packed = pack_unweighted(language_count, meanings)
-  var tree = ScoredTree(packed, 0, 1)
-  for language in 2..language_count { tree.add(language, rng.below(language)) }
+  fixed = random_groups(edit rng, language_count)
+  var tree = addition.starting_tree(packed, fixed, edit rng)
+
+  // A starting tree this small is usually the best already, so it's scrambled first.
+  for _ in 0..20 {
+    (subtree, target) = rng.choice(all_moves(tree.topology)) else break
+    var moved = copy tree.topology
+    moved.move(subtree, target)
+    if has_branches_for(moved, fixed) { tree.move(subtree, target) }
+  }
+
   loop {
+    expect has_branches_for(tree.topology, fixed)
     tree.refresh_all()
     found = best_move(tree)
-    expect (found?.saving else 0) == largest_saving(tree.topology, meanings)
+    expect (found?.saving else 0) == largest_saving(tree.topology, fixed, meanings)
     move = found else break
     tree.move(move.subtree, move.target)
   }
+
+  expect largest_saving(best_of(packed, fixed, seed, 1).topology, fixed, meanings) == 0
 }
 
 test "batches find the very move that one pass over all the cuts does" (seed: u32) {
@@ -45,12 +65,17 @@ test "a search keeps its earliest best start, with every language and an exact s
   language_count = rng.between(2, 16)
   meanings = any_meanings(edit rng, language_count, rng.between(1, 80))
   packed = pack_unweighted(language_count, meanings)
-  found = best_of(packed, seed, 3)
+  fixed = random_groups(edit rng, language_count)
+  found = best_of(packed, fixed, seed, 3)
   tree = found.topology.rooted_at(0)
   expect tree.languages().sorted() == List.filled_by(language_count, i => Language(i))
   expect found.score == parsimony.score(tree, meanings)
 
-  starts = List.filled_by(3, start => from_random_start(packed, random.stream(seed, start)))
+  starts = List.filled_by(3, start => {
+    var stream = random.stream(seed, start)
+    from_random_start(packed, fixed, edit stream)
+  })
+
   expect starts.first_where(start => start.score <= found.score) == found
   expect starts.all(start => start.score >= found.score)
 }

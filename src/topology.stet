@@ -1,5 +1,6 @@
 // The shape of an unrooted tree, in which moving a branch takes constant time.
 import bitset { BitSet }
+import ./groups { GroupId, whole_table }
 import ./tree { Tree }
 import ./wordlist { Language }
 
@@ -7,14 +8,20 @@ import ./wordlist { Language }
 // branch were cut. The first ends are the languages, and after those each fork has three in a row.
 pub type End = Size
 
-// A language that hasn't been added yet is across from itself.
-pub type Topology { pub readonly language_count: Size, far_ends: List<End> }
+// A language that hasn't been added yet is across from itself. Each fork belongs to the smallest
+// fixed group that it's inside, and a move that keeps the groups never changes which that is.
+pub type Topology {
+  pub readonly language_count: Size,
+  far_ends: List<End>,
+  fork_groups: List<GroupId>,
+}
 
 // Starts with one branch, between two languages.
 pub fn Topology.new(language_count: Size, first: Language, second: Language) -> Topology {
   var topology = Topology {
     language_count,
     far_ends: List.filled_by(language_count, end => End(end)),
+    fork_groups: [],
   }
 
   topology.link(first, second)
@@ -42,12 +49,19 @@ pub inline fn Topology.children(self, end: End) -> (End, End) {
   (@across(left), @across(right))
 }
 
+pub inline fn Topology.group_at(self, fork: End) -> GroupId {
+  require not @is_language(fork)
+
+  @fork_groups[(fork - @language_count) / 3]
+}
+
 // Attaches a new language to the middle of the target's branch.
-pub fn Topology.add(edit self, language: Language, target: End) {
+pub fn Topology.add(edit self, language: Language, target: End, group: GroupId = whole_table) {
   require @across(language) == language
 
   fork = @far_ends.size
   @far_ends.grow_by(3, fork)
+  @fork_groups.push(group)
   @link(language, fork)
   @insert_fork(fork, target)
 }

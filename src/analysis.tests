@@ -1,0 +1,34 @@
+import random
+import ./samples { any_meanings, random_groups, wordlist_of }
+
+fn subtrees_of(tree: Tree) -> List<List<Language>> {
+  var found: List<List<Language>> = [tree.languages().sorted()]
+  if tree is :family(children) { found.append(children.flat_map(child => subtrees_of(child))) }
+  found
+}
+
+test "every group is a subtree, with any outgroup that's allowed" (seed: u32) {
+  var rng = random.new(seed)
+  language_count = rng.between(2, 12)
+  words = wordlist_of(language_count, any_meanings(edit rng, language_count, 10))
+  fixed = random_groups(edit rng, language_count)
+
+  var outgroups: List<Text?> = [none]
+  for name in words.names + fixed.largest_first.map(group => group.name) {
+    _ = find_outgroup(words, fixed, name) catch _ { continue }
+    outgroups.push(name)
+  }
+
+  for outgroup in outgroups {
+    subtrees = subtrees_of(analyze(words, fixed, Settings { outgroup, seed, starts: 1 }).tree)
+    expect subtrees[0] == words.languages.values()
+    for group in fixed.largest_first { expect subtrees.has(group.members.list()) }
+  }
+}
+
+test has_each_once {
+  [2, 0, 1], 3 => true
+  [0, 1], 3    => false
+  [0, 1, 1], 3 => false
+  [0, 1, 3], 3 => false
+}

@@ -6,12 +6,13 @@ import ./input { Mistake, normalize }
 import ./packing { Patterns }
 import ./parsimony
 import ./search
+import ./support { Support }
 import ./tree { Tree }
 import ./wordlist { Language, Wordlist }
 
-pub data Settings { outgroup: Text?, seed: u64, starts: Int }
+pub data Settings { outgroup: Text?, seed: u64, starts: Int, resamples: Int }
 
-pub data Analysis { tree: Tree, score: Int }
+pub data Analysis { tree: Tree, score: Int, support: Support }
 
 pub fn analyze(words: Wordlist, fixed: Groups, settings: Settings) -> Analysis {
   claim if succeeds { has_each_once(result.tree.languages(), words.names.size) }
@@ -32,7 +33,8 @@ pub fn analyze(words: Wordlist, fixed: Groups, settings: Settings) -> Analysis {
   if found.score != parsimony.score(tree, words.meanings) { panic("the packed score is wrong") }
   if not fixed.are_kept_by(tree) { panic("a fixed group was broken up") }
 
-  Analysis { tree, score: found.score }
+  measured = support.measure(found.topology, patterns, fixed, settings.seed, settings.resamples)
+  Analysis { tree, score: found.score, support: measured }
 }
 
 // Returns the languages that go on one side of the root.

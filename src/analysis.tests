@@ -20,7 +20,8 @@ test "every group is a subtree, with any outgroup that's allowed" (seed: u32) {
   }
 
   for outgroup in outgroups {
-    subtrees = subtrees_of(analyze(words, fixed, Settings { outgroup, seed, starts: 1 }).tree)
+    subtrees =
+      subtrees_of(analyze(words, fixed, Settings { outgroup, seed, starts: 1, resamples: 1 }).tree)
     expect subtrees[0] == words.languages.values()
     for group in fixed.largest_first { expect subtrees.has(group.members.list()) }
   }

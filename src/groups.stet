@@ -39,6 +39,10 @@ pub fn parse(text: Str, words: Wordlist) -> Groups {
   Groups.of(words.names.size, groups)
 }
 
+pub fn Groups.name_of(self, members: BitSet) -> Text? {
+  @largest_first.first_where(group => group.members.key() == members.key())?.name
+}
+
 pub fn Groups.are_kept_by(self, tree: Tree) -> Bool {
   @largest_first.all(group => is_family(tree, group.members))
 }

@@ -18,14 +18,16 @@ type Command =
   | search(words: cli.File, SearchOptions)  // find a short tree for a table of related words
   | score(words: cli.File, tree: cli.File)  // count the fewest changes that a Newick tree needs
 
+type Count = Int where it >= 0
 type Positive = Int where it >= 1
 
 data SearchOptions {
-  groups: cli.File?,      // groups to keep together: a name and its members on each row
-  outgroup: Text?,        // the language or group that branches off first
-  seed: u64 = 1,          // the seed for all random choices
-  starts: Positive = 20,  // how many random starting trees to improve
-  threads: Positive?,     // use no more than N threads, instead of one for each core
+  groups: cli.File?,       // groups to keep together: a name and its members on each row
+  outgroup: Text?,         // the language or group that branches off first
+  seed: u64 = 1,           // the seed for all random choices
+  starts: Positive = 20,   // how many random starting trees to improve
+  resamples: Count = 100,  // how many resampled tables to measure support on
+  threads: Positive?,      // use no more than N threads, instead of one for each core
 }
 
 Options is cli.Cli { command as "COMMAND" }
@@ -68,9 +70,10 @@ fn run_search(words_file: cli.File, options: SearchOptions) -> Text {
     outgroup: options.outgroup,
     seed: options.seed,
     starts: options.starts,
+    resamples: options.resamples,
   }
 
-  report.as_newick(analysis.analyze(words, fixed, settings), words)
+  report.as_newick(analysis.analyze(words, fixed, settings), words, fixed)
 }
 
 // Reads and parses a file, and puts its name before any mistake.

@@ -43,12 +43,13 @@ test "a mistake is reported with its file" with scenarios {
   })
 }
 
+// Only "hand" shows the branch, and 70% of resamples have it. With the default seed, 67 of 100 do.
 test "a search prints the best tree, rooted at the outgroup" with scenarios {
   with_files(() => {
     expect run_command("search words.csv")
-      == CommandResult { stdout: "(English,((French,Italian),German));\n" }
+      == CommandResult { stdout: "(English,((French,Italian)67,German));\n" }
     expect run_command("search words.csv --outgroup Italian --threads 2").stdout
-      == "(((English,German),French),Italian);\n"
+      == "(((English,German)67,French),Italian);\n"
     expect run_command("search words.csv --outgroup Basque")
       == refusal("the outgroup Basque isn't a language or a fixed group")
   })
@@ -65,9 +66,9 @@ test "a number that's out of range is refused" with scenarios {
 test "a fixed group stays together against the words, and no root may split it" with scenarios {
   with_files(() => {
     command = "search words.csv --groups groups.csv"
-    expect run_command(command).stdout == "((English,French),(German,Italian));\n"
+    expect run_command(command).stdout == "((English,French)Channel,(German,Italian))All;\n"
     expect run_command("{command} --outgroup German").stdout
-      == "(((English,French),Italian),German);\n"
+      == "(((English,French)Channel,Italian),German)All;\n"
     expect run_command("{command} --outgroup French")
       == refusal("a root at French would split the fixed group Channel")
     expect run_command("{command} --outgroup All")

@@ -68,6 +68,22 @@ pub simd fn ScoredTree.attachment_cost(self, moved: End, left: End, right: End) 
   fitch.attachment_cost(@packed.blocks, @sets_of(moved), @sets_of(left), @sets_of(right))
 }
 
+// Four subtrees meet at an inner branch, and can be paired in three ways. Returns whether this way
+// needs fewer changes than both of the others.
+pub fn ScoredTree.beats_rivals(self, end: End) -> Bool {
+  (a, b) = @topology.children(end)
+  (c, d) = @topology.children(@topology.across(end))
+  @pairing_cost(a, b, c, d) < min(@pairing_cost(a, c, b, d), @pairing_cost(a, d, b, c))
+}
+
+fn ScoredTree.pairing_cost(self, a: End, b: End, c: End, d: End) -> Int {
+  blocks = @packed.blocks
+  var left = List.filled(@packed.width, empty_row), right = copy left, root = copy left
+  within_pairs = fitch.join(blocks, @sets_of(a), @sets_of(b), edit left)
+    + fitch.join(blocks, @sets_of(c), @sets_of(d), edit right)
+  within_pairs + fitch.join(blocks, left, right, edit root)
+}
+
 pub fn ScoredTree.add(edit self, language: Language, target: End, group: GroupId = whole_table) {
   @topology.add(language, target, group)
   @mark_fork_stale(@topology.across(language))

@@ -34,7 +34,8 @@ pub fn best_of(packed: Packed, fixed: Groups, seed: u64, starts: Int) -> Found {
     nothing,
     (edit kept, start) => {
       var rng = random.stream(seed, start)
-      keep_shorter(edit kept, from_random_start(packed, fixed, edit rng))
+      tree = from_random_start(packed, fixed, edit rng)
+      keep_shorter(edit kept, Found { topology: tree.topology, score: tree.score() })
     },
     (edit kept, take later) => keep_shorter(edit kept, later),
   )
@@ -46,7 +47,9 @@ fn keep_shorter(edit kept: Found?, take later: Found?) {
   if later is some(found) and (kept is not some(best) or found.score < best.score) { kept = later }
 }
 
-pub fn from_random_start(packed: Packed, fixed: Groups, edit rng: Rng) -> Found {
+pub fn from_random_start(packed: Packed, fixed: Groups, edit rng: Rng) -> ScoredTree {
+  from packed
+
   var tree = addition.starting_tree(packed, fixed, edit rng)
   while best_move(tree) is some(move) {
     expected = tree.score() - move.saving
@@ -55,7 +58,7 @@ pub fn from_random_start(packed: Packed, fixed: Groups, edit rng: Rng) -> Found 
     if tree.score() != expected { panic("a move didn't save the changes that it promised") }
   }
 
-  Found { topology: tree.topology, score: tree.score() }
+  tree
 }
 
 // One round: tries every cut, on all threads, and returns the move that saves the most changes.

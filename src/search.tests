@@ -73,7 +73,8 @@ test "a search keeps its earliest best start, with every language and an exact s
 
   starts = List.filled_by(3, start => {
     var stream = random.stream(seed, start)
-    from_random_start(packed, fixed, edit stream)
+    one = from_random_start(packed, fixed, edit stream)
+    Found { topology: one.topology, score: one.score() }
   })
 
   expect starts.first_where(start => start.score <= found.score) == found

@@ -1,0 +1,37 @@
+import ./wordlist
+
+// Each column has a letter for each of the languages A to E. Returns the support for A with B, in
+// the tree ((A,B),C,(D,E)).
+fn support_for_pair(columns: Str, fixed_rows: Str, resamples: Int) -> Int? {
+  rows = List.filled_by(5, row => {
+    "{Char("ABCDE"[row])},{columns.words().map(column => column[row..row + 1]).join(",")}"
+  })
+
+  words = wordlist.parse("{",meaning".repeat(columns.words().count())}\n{rows.join("\n")}")
+  var best = Topology(5, 0, 1)
+  for language in 2..5 { best.add(language, language - 1) }
+  support =
+    measure(best, Patterns(5, words.meanings), groups.parse(fixed_rows, words), 1, resamples)
+  support.percent_for(BitSet.of([0, 1]))
+}
+
+test "a branch that every meaning shows has full support" {
+  expect support_for_pair("xxyyy xxyyy", "", 300) == 100
+}
+
+test "a branch that the words say nothing about, or contradict, has none" {
+  columns = each("xxxxx", "?????", "vwxyz", "xxxyy", "x?yyy", "??xyy", "xyxyy")
+  expect support_for_pair(columns, "", 50) == 0
+}
+
+test "a branch that one meaning of ten shows is backed as often as that's drawn" {
+  // The chance is 1 - 0.9^10, or 65%, and 1,000 resamples have a standard error of 1.5 points.
+  percent = support_for_pair("xxyyy" + " xxxxx".repeat(9), "", 1000) else panic("it was measured")
+  expect 61 <= percent <= 69
+}
+
+test "a fixed branch has no figure, from either side" {
+  expect support_for_pair("xxyyy", each("G,A,B", "G,C,D,E"), 5) is none
+}
+
+test "there's no figure without resamples" { expect support_for_pair("xxyyy", "", 0) is none }

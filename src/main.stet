@@ -27,6 +27,7 @@ data SearchOptions {
   seed: u64 = 1,           // the seed for all random choices
   starts: Positive = 20,   // how many random starting trees to improve
   resamples: Count = 100,  // how many resampled tables to measure support on
+  newick: Bool,            // print the tree in the Newick format, and its score on standard error
   threads: Positive?,      // use no more than N threads, instead of one for each core
 }
 
@@ -73,7 +74,11 @@ fn run_search(words_file: cli.File, options: SearchOptions) -> Text {
     resamples: options.resamples,
   }
 
-  report.as_newick(analysis.analyze(words, fixed, settings), words, fixed)
+  found = analysis.analyze(words, fixed, settings)
+  if not options.newick { return report.as_drawing(found, words, fixed) }
+
+  io.print_error(report.summary(found, words))
+  report.as_newick(found, words, fixed)
 }
 
 // Reads and parses a file, and puts its name before any mistake.

@@ -46,9 +46,12 @@ test "a mistake is reported with its file" with scenarios {
 // Only "hand" shows the branch, and 70% of resamples have it. With the default seed, 67 of 100 do.
 test "a search prints the best tree, rooted at the outgroup" with scenarios {
   with_files(() => {
-    expect run_command("search words.csv")
-      == CommandResult { stdout: "(English,((French,Italian)67,German));\n" }
-    expect run_command("search words.csv --outgroup Italian --threads 2").stdout
+    expect run_command("search words.csv --newick") == CommandResult {
+      stdout: "(English,((French,Italian)67,German));\n",
+      stderr: "3 changes for 4 languages and 3 meanings, with support from 100 resamples\n",
+    }
+
+    expect run_command("search words.csv --outgroup Italian --threads 2 --newick").stdout
       == "(((English,German)67,French),Italian);\n"
     expect run_command("search words.csv --outgroup Basque")
       == refusal("the outgroup Basque isn't a language or a fixed group")
@@ -57,7 +60,13 @@ test "a search prints the best tree, rooted at the outgroup" with scenarios {
 
 test "a number that's out of range is refused" with scenarios {
   with_files(() => {
-    for option in ["--starts 0", "--threads 0", "--seed -1", "--seed 18446744073709551616"] {
+    for option in [
+      "--starts 0",
+      "--resamples -1",
+      "--threads 0",
+      "--seed -1",
+      "--seed 18446744073709551616",
+    ] {
       expect run_command("search words.csv {option}").exit_code == 2
     }
   })
@@ -65,7 +74,7 @@ test "a number that's out of range is refused" with scenarios {
 
 test "a fixed group stays together against the words, and no root may split it" with scenarios {
   with_files(() => {
-    command = "search words.csv --groups groups.csv"
+    command = "search words.csv --groups groups.csv --newick"
     expect run_command(command).stdout == "((English,French)Channel,(German,Italian))All;\n"
     expect run_command("{command} --outgroup German").stdout
       == "(((English,French)Channel,Italian),German)All;\n"
@@ -73,5 +82,23 @@ test "a fixed group stays together against the words, and no root may split it" 
       == refusal("a root at French would split the fixed group Channel")
     expect run_command("{command} --outgroup All")
       == refusal("the outgroup All has every language in it")
+  })
+}
+
+test "a search draws its tree" with scenarios {
+  drawing = """
+    3 changes for 4 languages and 3 meanings, with support from 100 resamples
+
+    ┐
+    ├── English
+    └─┐
+      ├─┐ 67%
+      │ ├── French
+      │ └── Italian
+      └── German
+
+    """
+  with_files(() => {
+    expect run_command("search words.csv") == CommandResult { stdout: drawing }
   })
 }

@@ -6,15 +6,53 @@ import ./newick
 import ./tree { Labeled, Tree }
 import ./wordlist { Wordlist }
 
-// Each family is labeled with its support in percent, or with its name if it's a fixed group.
+pub fn summary(analysis: Analysis, words: Wordlist) -> Text {
+  changes = analysis.score.with_noun("change", "changes")
+  meanings = words.meanings.size.with_noun("meaning", "meanings")
+  var text = "{changes} for {words.names.size.with_commas()} languages and {meanings}"
+  resamples = analysis.support.resamples
+  if resamples > 0 {
+    text.add(", with support from {resamples.with_noun("resample", "resamples")}")
+  }
+
+  text
+}
+
+pub fn as_drawing(analysis: Analysis, words: Wordlist, fixed: Groups) -> Text {
+  var text = "{summary(analysis, words)}\n\n", margin = ""
+  draw(edit text, edit margin, labeled_tree(analysis, words, fixed, "%"))
+  text
+}
+
 pub fn as_newick(analysis: Analysis, words: Wordlist, fixed: Groups) -> Text {
+  newick.write(labeled_tree(analysis, words, fixed, ""))
+}
+
+// Finishes the tree's own line, and adds its children's lines after the margin.
+fn draw(edit text: Text, edit margin: Text, tree: Labeled) {
+  text.add(if tree.children.is_empty() { "─" } else { "┐" })
+  text.add(if tree.label.is_empty() { "\n" } else { " {tree.label}\n" })
+
+  margin_size = margin.size
+  for i, child in tree.children {
+    is_last = i == tree.children.size - 1
+    text.add("{margin}{if is_last { "└─" } else { "├─" }}")
+    margin.add(if is_last { "  " } else { "│ " })
+    draw(edit text, edit margin, child)
+    margin.truncate(margin_size)
+  }
+}
+
+// Each family is labeled with its support, or with its name if it's a fixed group.
+fn labeled_tree(analysis: Analysis, words: Wordlist, fixed: Groups, percent_sign: Str) -> Labeled {
   (labeled, _) = with_labels(analysis.tree, words, family => {
-    fixed.name_of(family)
-      else analysis.support.percent_for(family).map(percent => "{percent}")
-      else ""
+    match analysis.support.percent_for(family) {
+      some(percent) => "{percent}{percent_sign}"
+      none => fixed.name_of(family) else ""
+    }
   })
 
-  newick.write(labeled)
+  labeled
 }
 
 // Also returns the tree's languages.

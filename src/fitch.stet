@@ -61,22 +61,36 @@ pub inline fn attachment_cost(blocks: [Block], moved: [Row], left: [Row], right:
   changes
 }
 
-// Returns the weight of the meanings in which `moved` has no class in common with either of the
-// others.
-pub inline fn unmatched(blocks: [Block], moved: [Row], left: [Row], right: [Row]) -> Int {
-  require left.size == moved.size, right.size == moved.size
+// Writes the parent's sets as `join` does, and meanwhile weighs the meanings in which `moved` has
+// no class in common with either the parent or `known`. Returns false as soon as that reaches the
+// limit, and then leaves the parent unfinished.
+pub inline fn join_within_limit(
+  blocks: [Block],
+  left: [Row],
+  right: [Row],
+  edit parent: [Row],
+  moved: [Row],
+  known: [Row],
+  limit: Int,
+) -> Bool {
+  require left.size == parent.size, right.size == parent.size
+  require moved.size == parent.size, known.size == parent.size
 
-  var changes = 0
+  var unmatched = 0
   for block in blocks {
+    disjoint = block.disjoint(left, right)
     var shared = empty_row
     for row in block.first_row..block.end_row {
-      for k in 0..row_size { shared[k] |= moved[row][k] & (left[row][k] | right[row][k]) }
+      joined = join_rows(left[row], right[row], disjoint)
+      parent[row] = joined
+      for k in 0..row_size { shared[k] |= moved[row][k] & (joined[k] | known[row][k]) }
     }
 
-    changes += block.weigh(in_no_plane(shared))
+    unmatched += block.weigh(in_no_plane(shared))
+    if unmatched >= limit { return false }
   }
 
-  changes
+  true
 }
 
 // Returns the meanings whose two sets have no class in common.

@@ -25,6 +25,8 @@ pub fn Walker.new() -> Walker { Walker { trail: [], pending: [] } }
 
 // Returns none unless some place costs less than the limit.
 pub simd fn Walker.cheapest_place(edit self, tree: ScoredTree, walk: Walk, limit: Int) -> Place? {
+  if limit <= 0 { return none }
+
   Walk { moved, behind, ahead, group } = walk
   blocks = tree.packed.blocks
   width = tree.packed.width
@@ -38,21 +40,21 @@ pub simd fn Walker.cheapest_place(edit self, tree: ScoredTree, walk: Walk, limit
     start = depth * width
     end = start + width
     @trail.grow_to(end, empty_row)
-    _ = fitch.join(
+
+    // From here on, a branch's sets can only have classes from behind, or ones that are known
+    // ahead. Most words are confined to one family, so this rules out most of the tree.
+    is_promising = fitch.join_within_limit(
       blocks,
       @trail[start - width..start],
       tree.sets_of(sibling),
       edit @trail[start..end],
+      moved_sets,
+      tree.known_in(target),
+      cost_to_beat,
     )
+    if not is_promising { continue }
 
-    // From here on, a branch's sets can only have classes from behind, or ones that are known
-    // ahead. Most words are confined to one family, so this rules out most of the tree.
-    passed = @trail[start..end]
-    if fitch.unmatched(blocks, moved_sets, passed, tree.known_in(target)) >= cost_to_beat {
-      continue
-    }
-
-    cost = fitch.attachment_cost(blocks, moved_sets, passed, tree.sets_of(target))
+    cost = fitch.attachment_cost(blocks, moved_sets, @trail[start..end], tree.sets_of(target))
     if cost < cost_to_beat {
       best = Place { target, cost }
       cost_to_beat = cost

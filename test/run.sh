@@ -1,7 +1,16 @@
 #!/bin/sh
 set -eu
-# Tries the built program on a small table.
+# Tries the built program on the example files.
+examples=$(dirname "$0")/../examples
 
-printf 'language,hand\nEnglish,hand\nFrench,manus\n' > words.csv
-echo '(English,French);' > tree.nwk
-test "$("$PROGRAM" score words.csv tree.nwk)" = 1
+"$PROGRAM" search "$examples/europe.csv" --groups "$examples/groups.csv" --newick > tree.nwk 2> summary
+grep -qF '(Swedish,Icelandic)Nordic' tree.nwk
+score=$("$PROGRAM" score "$examples/europe.csv" tree.nwk)
+test "$(cat summary)" = "$score changes for 18 languages and 23 meanings, with support from 100 resamples"
+
+# Output that can't be written is an error.
+if [ -e /dev/full ]; then
+  code=0
+  "$PROGRAM" search "$examples/europe.csv" > /dev/full 2> error || code=$?
+  test "$code" = 3
+fi

@@ -1,0 +1,2 @@
+Nordic,Swedish,Icelandic
+Germanic,Nordic,English,German,Dutch

@@ -1,0 +1,97 @@
+#!/usr/bin/env python3
+"""Runs the built program on large tables, with real threads and real vector instructions."""
+import os
+import re
+import subprocess
+
+import simulated
+
+
+def run(*arguments):
+    done = subprocess.run([os.environ["PROGRAM"], *arguments], capture_output=True, text=True)
+    assert done.returncode == 0, done.stderr
+    return done
+
+
+def search(*options):
+    """Returns the tree in Newick, and its stated score."""
+    done = run("search", "words.csv", "--newick", *options)
+    return done.stdout, int(done.stderr.split()[0].replace(",", ""))
+
+
+def check(newick, score, rows):
+    """Checks the languages, and the score by the textbook's rule. Returns each family's label."""
+    stack, labels, changes = [], {}, 0
+    for label, number in re.findall(r"\)(\w*)|L(\d+)", newick):
+        if number:
+            sets = [None if cell == "?" else set(cell.split("/")) for cell in rows[int(number)]]
+            stack.append(([int(number)], sets))
+            continue
+        (left, left_sets), (right, right_sets) = stack.pop(), stack.pop()
+        sets = []
+        for a, b in zip(left_sets, right_sets):
+            if a is None or b is None:
+                sets.append(a or b)
+            else:
+                sets.append(a & b or a | b)
+                changes += not a & b
+        stack.append((left + right, sets))
+        if label:
+            labels[frozenset(left + right)] = label
+
+    [(languages, _)] = stack
+    assert sorted(languages) == list(range(len(rows)))
+    assert changes == score, (changes, score)
+    with open("tree.nwk", "w") as file:
+        file.write(newick)
+    assert int(run("score", "words.csv", "tree.nwk").stdout) == score
+    return labels
+
+
+def the_true_families_are_found():
+    rows, families = simulated.family(languages=1000, meanings=200, seed=1)
+    simulated.save("words.csv", rows)
+    labels = check(*search("--starts", "4", "--resamples", "20"), rows)
+
+    # The printed tree is rooted at L0, so a true family that has L0 is seen from its other side.
+    everyone = frozenset(range(len(rows)))
+    found = {everyone - family if 0 in family else family for family in families} & set(labels)
+    assert len(found) >= 0.95 * len(families), len(found)
+    confident = {family for family, percent in labels.items() if int(percent) >= 90}
+    assert len(confident) >= 500 and len(confident - found) <= 5, len(confident - found)
+
+
+def threads_make_no_difference():
+    # With few meanings and much borrowing, many moves tie.
+    rows, _ = simulated.family(languages=200, meanings=30, seed=2, noise=0.1)
+    simulated.save("words.csv", rows)
+    for work in ["--starts 1 --resamples 0", "--starts 5 --resamples 12"]:
+        results = {search(*work.split(), "--threads", count) for count in ["1", "2", "3", "64"]}
+        assert len(results) == 1
+        assert search(*work.split(), "--seed", "2") not in results
+        check(*results.pop(), rows)
+
+
+def groups_hold_against_the_words():
+    rows, _ = simulated.family(languages=200, meanings=700, seed=3)
+    simulated.save("words.csv", rows)
+    groups = {"Pair": range(2), "Outer": range(120), "Inner": range(40), "Apart": range(150, 170)}
+    with open("groups.csv", "w") as file:
+        for name, members in groups.items():
+            print(name, *(f"L{member}" for member in members), sep=",", file=file)
+    labels = check(*search("--groups", "groups.csv", "--starts", "2", "--resamples", "4"), rows)
+    for name, members in groups.items():
+        assert labels[frozenset(members)] == name
+
+
+def the_deepest_tree_fits_on_the_stack():
+    # Identical languages end up in one long chain. This is more than the world has.
+    rows = [["a"]] * 10_000
+    simulated.save("words.csv", rows)
+    check(*search("--starts", "4", "--resamples", "0"), rows)
+
+
+the_true_families_are_found()
+threads_make_no_difference()
+groups_hold_against_the_words()
+the_deepest_tree_fits_on_the_stack()

@@ -8,8 +8,15 @@ import ./packing { Patterns }
 import ./search
 import ./topology { Topology, branch_side }
 
-// A branch is known by the key of the languages on one side of it.
-pub type Support { language_count: Size, pub readonly resamples: Int, votes: Map<List<u64>, Int> }
+// Each branch's position in a tally of votes, by the key of the languages on one side of it.
+type Ballot = Map<List<u64>, Size>
+
+pub type Support {
+  language_count: Size,
+  pub readonly resamples: Int,
+  ballot: Ballot,
+  votes: List<Int>,
+}
 
 pub fn measure(
   best: Topology,
@@ -18,26 +25,28 @@ pub fn measure(
   seed: u64,
   resamples: Int,
 ) -> Support {
+  ballot = ballot_for(best, fixed)
   votes = parallel.fold(
     resamples,
     search.max_parts,
-    empty_ballot(best, fixed),
+    List.filled(ballot.size, 0),
     (edit tally, resample) => {
       var rng = random.stream(seed, -1 - resample)  // The starts have the streams from 0 up.
-      vote(edit tally, patterns, fixed, edit rng)
+      vote(edit tally, ballot, patterns, fixed, edit rng)
     },
     (edit tally, take later) => {
-      for branch, count in later { tally.get_or_insert(branch, 0) += count }
+      for branch, count in later { tally[branch] += count }
     },
   )
 
-  Support { language_count: best.language_count, resamples, votes }
+  Support { language_count: best.language_count, resamples, ballot, votes }
 }
 
 // Returns none if there were no resamples, or if every tree has to have the family's branch.
 pub fn Support.percent_for(self, family: BitSet) -> Int? {
   if @resamples == 0 { return none }
-  percent(try @votes.get(branch_side(family, @language_count).key()), @resamples)
+  branch = try @ballot.get(branch_side(family, @language_count).key())
+  percent(@votes[branch], @resamples)
 }
 
 fn percent(votes: Int, resamples: Int) -> Int {
@@ -52,26 +61,28 @@ fn percent(votes: Int, resamples: Int) -> Int {
 
 // A vote for the branch of one language or of a fixed group would mean nothing, so those are left
 // out.
-fn empty_ballot(best: Topology, fixed: Groups) -> Map<List<u64>, Int> {
-  var ballot = Map<List<u64>, Int>()
-  best.each_branch((_, side) => {
-    if 1 < side.count() < best.language_count - 1 { ballot.put(side.key(), 0) }
-  })
-
+fn ballot_for(best: Topology, fixed: Groups) -> Ballot {
+  var forced = Set<List<u64>>(), ballot = Ballot()
   for group in fixed.largest_first {
-    _ = ballot.swap_remove(branch_side(group.members, best.language_count).key())
+    forced.add(branch_side(group.members, best.language_count).key())
   }
+
+  best.each_branch((_, side) => {
+    if 1 < side.count() < best.language_count - 1 and not forced.has(side.key()) {
+      ballot.put(side.key(), ballot.size)
+    }
+  })
 
   ballot
 }
 
-fn vote(edit tally: Map<List<u64>, Int>, patterns: Patterns, fixed: Groups, edit rng: Rng) {
+fn vote(edit tally: [Int], ballot: Ballot, patterns: Patterns, fixed: Groups, edit rng: Rng) {
   packed = patterns.pack(draw_weights(edit rng, patterns.meaning_count()))
   tree = search.from_random_start(packed, fixed, edit rng)
 
   // A search settles ties by chance, so a branch that's only there by a tie gets no vote.
   tree.topology.each_branch((end, side) => {
-    if edit tally.get(side.key()) is some(count) { count += Int(tree.beats_rivals(end)) }
+    if ballot.get(side.key()) is some(branch) { tally[branch] += Int(tree.beats_rivals(end)) }
   })
 }
 

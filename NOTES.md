@@ -3,6 +3,8 @@
 ## Open questions
 - SPEC.md gives no file formats. A table is taken to be CSV or TSV with a row for each language,
   and a tree to be Newick.
+- Should `NA` or `0` mean unknown, as they do in some data sets? Here they're ordinary labels, since
+  other data sets use them that way.
 - What does a language with two words for one meaning count as? Here either word may be the
   inherited one, and the other costs nothing.
 - Parsimony can't tell where a tree's root is. Here the linguist names an outgroup, and otherwise
@@ -17,4 +19,23 @@
 5. One seed gives one result, at any thread count.
 6. Each round takes the best move, and a search stops only when no cutting and reattaching of one
    branch that keeps my groups would save a change.
-7. A branch that my table says nothing about gets no support.
+7. A branch gets no support from a resample in which the subtrees around it could just as well be
+   paired another way.
+
+## Other rules
+- A table needs at least two languages and one meaning, and every row has as many cells as the header.
+- Names and labels are trimmed and compared in Unicode's composed form (NFC). Case matters.
+- A cell such as `a/?` is unknown as a whole.
+- A language with no known words still appears. Its place is arbitrary, which lowers the support of
+  other branches.
+- Of several equally short trees, the earliest start's is printed. `--resamples` never changes the
+  tree, and `--outgroup` only changes its root.
+- An outgroup that's only part of a fixed group is refused, unless that group is the whole table.
+- A group can't have the name of a language or of another group.
+- The first comma, semicolon or tab in a file of groups is its separator.
+- The root's two children share one branch, so they show the same support. A branch that every
+  allowed tree has shows none.
+- Children are printed in the order of their earliest rows in the table.
+- `score` takes one tree that has each language exactly once, and ignores its branch lengths and
+  labels. A family with more than two children is scored as one ancestor of them all.
+- In a tree's names, underscores are read as spaces, unless the table has the name as it's written.

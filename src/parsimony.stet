@@ -1,5 +1,5 @@
 // The score of a tree, worked out one meaning at a time. It's proved to be the exact minimum, and
-// every score that the program prints comes from here.
+// every score that the program prints comes from here or is checked against it.
 import ./tree { Tree }
 import ./wordlist { Meaning }
 

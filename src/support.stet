@@ -25,6 +25,9 @@ pub fn measure(
   seed: u64,
   resamples: Int,
 ) -> Support {
+  require best.language_count == patterns.language_count
+  require best.language_count == fixed.of_language.size
+
   ballot = ballot_for(best, fixed)
   votes = parallel.fold(
     resamples,

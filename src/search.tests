@@ -1,4 +1,5 @@
 import ./parsimony
+import ./plain
 import ./samples { all_moves, any_meanings, pack_unweighted, random_groups }
 import ./wordlist { Language, Meaning }
 
@@ -79,4 +80,16 @@ test "a search keeps its earliest best start, with every language and an exact s
 
   expect starts.first_where(start => start.score <= found.score) == found
   expect starts.all(start => start.score >= found.score)
+}
+
+test "a search finds the very tree that the plain one does" (seed: u32) {
+  var rng = random.new(seed)
+  language_count = rng.between(2, 11)
+  meanings = any_meanings(edit rng, language_count, rng.between(1, 8))
+  fixed = random_groups(edit rng, language_count)
+  packed = pack_unweighted(language_count, meanings)
+
+  var stream = random.stream(seed, 0)
+  expect best_of(packed, fixed, seed, 1).topology
+    == plain.from_random_start(meanings, fixed, edit stream)
 }

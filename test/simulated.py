@@ -1,4 +1,5 @@
 """Makes up language families for the scripts in this folder."""
+import math
 import random
 
 
@@ -34,6 +35,57 @@ def family(languages, meanings, seed, rate=0.03, noise=0.02):
         return rng.choice(["?", f"{borrowed}", f"{word}/{borrowed}"])
 
     return [[cell(meaning, word) for meaning, word in enumerate(row)] for row in rows], families
+
+
+def word_list(languages, meanings, seed, rate=0.04):
+    """Like `family`, but as untidy as a real word list.
+
+    Many branches have hardly any replacements, and the least stable meanings have over a hundred
+    classes. One cell in eight is unknown, mostly in a few languages. Words are borrowed from near
+    relatives.
+    """
+    rng = random.Random(seed)
+    instability = [min(rng.lognormvariate(-0.3, 1.0), 6) for _ in range(meanings)]
+    newest = [0] * meanings
+    row_of = rng.sample(range(languages), languages)
+    inherited, families = [None] * languages, []
+
+    def new_word(meaning):
+        newest[meaning] += 1
+        return newest[meaning]
+
+    pending = [(0, languages, [0] * meanings)]
+    while pending:
+        start, end, words = pending.pop()
+        length = rate * rng.gammavariate(0.6, 1 / 0.6)
+        for meaning in range(meanings):
+            if rng.random() < 1 - math.exp(-length * instability[meaning]):
+                words[meaning] = new_word(meaning)
+        if end - start == 1:
+            inherited[start] = words
+        else:
+            families.append(frozenset(row_of[start:end]))
+            cut = rng.randrange(start + 1, end)
+            pending += [(start, cut, words[:]), (cut, end, words[:])]
+
+    def borrowed(place, meaning):
+        lender = place + rng.choice([-1, 1]) * rng.randint(1, 12)
+        return inherited[min(max(lender, 0), languages - 1)][meaning]
+
+    def cell(place, meaning, unknown_share):
+        if rng.random() < unknown_share:
+            return "?"
+        word = borrowed(place, meaning) if rng.random() < 0.03 else inherited[place][meaning]
+        if rng.random() >= 0.04:
+            return str(word)
+        other = borrowed(place, meaning)
+        return f"{word}/{new_word(meaning) if other == word else other}"
+
+    rows = [None] * languages
+    for place in range(languages):
+        share = rng.uniform(0.5, 0.8) if rng.random() < 0.09 else rng.expovariate(1 / 0.07)
+        rows[row_of[place]] = [cell(place, meaning, share) for meaning in range(meanings)]
+    return rows, families
 
 
 def save(path, rows):

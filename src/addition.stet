@@ -24,9 +24,8 @@ pub fn starting_tree(packed: Packed, fixed: Groups, edit rng: Rng) -> ScoredTree
   for Addition { language, group, founder } in additions[1..] {
     rest = tree.topology.across(founder)
     tree.refresh(rest)
-    cost_at_founder = tree.attachment_cost(language, founder, rest)
-    walk = placement.Walk { moved: language, behind: founder, ahead: rest, group }
-    place = walker.cheapest_place(tree, walk, cost_at_founder)
+    walk = placement.Walk { moved: language, left: founder, right: rest, group }
+    place = walker.best_place(tree, walk, 0)
     tree.add(language, place?.target else founder, group)
   }
 

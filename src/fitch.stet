@@ -1,126 +1,256 @@
-// Fitch's rule, on 64 meanings in each machine word.
+// Fitch's rule, on 32 meanings at once.
 //
 // For each meaning, a subtree has the set of classes that its root may have in a shortest history.
-// A
-// *plane* is a u64 whose bit m says whether one class is in the set of meaning m. A *block* has all
-// the planes of up to 64 meanings, and a subtree's sets are its blocks, one after another.
+// A *row* is a vector with a 16-bit lane for each of 32 meanings, and each bit says whether one
+// class is in that meaning's set. A *block* has enough rows for all the classes of those meanings,
+// and a subtree's sets are its blocks, one after another.
+//
+// An unknown word has the empty set. Fitch's rule then takes the other child's set, just as if it
+// had every class. It does make a cost too high, but by the same amount at every place that a
+// subtree could go, so only ever compare costs for one subtree.
+import masks
 
-// A row is as many planes as fit in a vector register.
-pub const row_size = 4
-pub type Row = [u64; row_size]
-pub const empty_row: Row = [0; row_size]
+pub const block_size = 32
+pub const classes_per_row = 16
+pub type Row = [u16; block_size]
+pub const empty_row: Row = [0; block_size]
 
-pub const block_size = 64
+// A bit for each meaning in a block.
+pub type Meanings = u32
 
 // A meaning counts as many times as it was drawn in a resample. Its bits in `ones` and `twos` are
-// the binary digits of that weight, so unused bits weigh nothing.
+// the binary digits of that weight, so unused lanes weigh nothing.
 pub const max_weight = 3
-pub data Block { first_row: Size, end_row: Size, ones: u64, twos: u64 }
+pub data Block { first_row: Size, end_row: Size, ones: Meanings, twos: Meanings }
 
-// Writes the sets of the parent of two subtrees, and returns the changes that joining them adds.
-pub simd fn join(blocks: [Block], left: [Row], right: [Row], edit parent: [Row]) -> Int {
-  require left.size == parent.size, right.size == parent.size
+// A subtree's sets, and the classes that any language in it is known to have.
+pub data Subtree { sets: [Row], known: [Row] }
 
-  var changes = 0
-  for block in blocks {
-    disjoint = block.disjoint(left, right)
-    for row in block.first_row..block.end_row {
-      parent[row] = join_rows(left[row], right[row], disjoint)
-    }
+// What it costs to attach a subtree to one branch, and the least that it can cost on or inside
+// each of the two subtrees that come next.
+pub data Costs { here: Int, left_bound: Int, right_bound: Int }
 
-    changes += block.weigh(disjoint)
-  }
-
-  changes
-}
-
-pub simd fn unite(left: [Row], right: [Row], edit union: [Row]) {
-  require left.size == union.size, right.size == union.size
-
-  for row in 0..union.size {
-    for k in 0..row_size { union[row][k] = left[row][k] | right[row][k] }
-  }
-}
-
-// Returns the changes that are added by attaching a subtree to the branch between two others.
-pub inline fn attachment_cost(blocks: [Block], moved: [Row], left: [Row], right: [Row]) -> Int {
-  require left.size == moved.size, right.size == moved.size
-
-  var changes = 0
-  for block in blocks {
-    disjoint = block.disjoint(left, right)
-    var shared = empty_row
-    for row in block.first_row..block.end_row {
-      branch = join_rows(left[row], right[row], disjoint)
-      for k in 0..row_size { shared[k] |= moved[row][k] & branch[k] }
-    }
-
-    changes += block.weigh(in_no_plane(shared))
-  }
-
-  changes
-}
-
-// Writes the parent's sets as `join` does, and meanwhile weighs the meanings in which `moved` has
-// no class in common with either the parent or `known`. Returns false as soon as that reaches the
-// limit, and then leaves the parent unfinished.
-pub inline fn join_within_limit(
+// Writes the sets of the parent of two subtrees, and returns whether that changed them. The
+// numbers say where in `rows` each one's sets start.
+pub inline fn join(
   blocks: [Block],
-  left: [Row],
-  right: [Row],
-  edit parent: [Row],
-  moved: [Row],
-  known: [Row],
-  limit: Int,
+  edit rows: [Row],
+  left: Size,
+  right: Size,
+  parent: Size,
 ) -> Bool {
-  require left.size == parent.size, right.size == parent.size
-  require moved.size == parent.size, known.size == parent.size
-
-  var unmatched = 0
+  var difference = empty_row
   for block in blocks {
-    disjoint = block.disjoint(left, right)
     var shared = empty_row
     for row in block.first_row..block.end_row {
-      joined = join_rows(left[row], right[row], disjoint)
-      parent[row] = joined
-      for k in 0..row_size { shared[k] |= moved[row][k] & (joined[k] | known[row][k]) }
+      shared = either(shared, both(rows[left + row], rows[right + row]))
     }
 
-    unmatched += block.weigh(in_no_plane(shared))
-    if unmatched >= limit { return false }
+    disjoint = fill_empty(shared)
+    for row in block.first_row..block.end_row {
+      joined = two_of(rows[left + row], rows[right + row], disjoint)
+      before = rows[parent + row]
+      for k in 0..block_size { difference[k] |= joined[k] ^ before[k] }
+      rows[parent + row] = joined
+    }
   }
 
-  true
+  empty_lanes(difference) != Meanings.max_value()
 }
 
-// Returns the meanings whose two sets have no class in common.
-inline fn Block.disjoint(self, left: [Row], right: [Row]) -> u64 {
-  var shared = empty_row
-  for row in @first_row..@end_row {
-    for k in 0..row_size { shared[k] |= left[row][k] & right[row][k] }
+pub inline fn unite(width: Size, edit rows: [Row], left: Size, right: Size, union: Size) {
+  for row in 0..width {
+    rows[union + row] = either(rows[left + row], rows[right + row])
+  }
+}
+
+// Returns the changes that joining two subtrees adds to the score. This one is exact.
+pub inline fn changes(blocks: [Block], left: [Row], right: [Row]) -> Int {
+  require left.size == right.size
+
+  var total = 0
+  for block in blocks {
+    var shared = empty_row, on_left = empty_row, on_right = empty_row
+    for row in block.first_row..block.end_row {
+      shared = either(shared, both(left[row], right[row]))
+      on_left = either(on_left, left[row])
+      on_right = either(on_right, right[row])
+    }
+
+    total += block.weigh(empty_lanes(shared) & ~empty_lanes(on_left) & ~empty_lanes(on_right))
   }
 
-  in_no_plane(shared)
+  total
 }
 
-inline fn join_rows(left: Row, right: Row, disjoint: u64) -> Row {
-  var joined = empty_row
-  for k in 0..row_size { joined[k] = join_planes(left[k], right[k], disjoint) }
-  joined
+// Tries attaching `moved` to the branch between two subtrees. Writes the meanings that would need
+// a change there.
+//
+// Further inside a subtree, a shortest history can only have a class that it can have here, or one
+// that a language in that subtree is known to have. That gives the bounds. Most words are confined
+// to one family, so they rule out nearly all of the tree.
+pub inline fn try_branch(
+  blocks: [Block],
+  moved: [Row],
+  left: Subtree,
+  right: Subtree,
+  edit missed: [Meanings],
+) -> Costs {
+  require left.sets.size == moved.size, left.known.size == moved.size
+  require right.sets.size == moved.size, right.known.size == moved.size
+  require missed.size == blocks.size
+
+  var costs = Costs { here: 0, left_bound: 0, right_bound: 0 }
+  for i, block in blocks {
+    var in_two = Tally {}, moved_in_one = empty_row, on_left = empty_row, on_right = empty_row
+    for row in block.first_row..block.end_row {
+      in_two.add(both(left.sets[row], right.sets[row]), moved[row])
+      moved_in_one = either(moved_in_one, both(either(left.sets[row], right.sets[row]), moved[row]))
+      on_left = either(on_left, both(left.known[row], moved[row]))
+      on_right = either(on_right, both(right.known[row], moved[row]))
+    }
+
+    missed[i] = empty_lanes(in_two.matches_or(moved_in_one))
+    costs.here += block.weigh(missed[i])
+    costs.left_bound += block.weigh(missed[i] & empty_lanes(on_left))
+    costs.right_bound += block.weigh(missed[i] & empty_lanes(on_right))
+  }
+
+  costs
 }
 
-// Fitch's rule: the parent gets the classes that its children share, or if there are none, all of
-// them.
-inline fn join_planes(left: u64, right: u64, disjoint: u64) -> u64 {
-  (left & right) | ((left | right) & disjoint)
+// Like `try_branch`, for the branch from a fork that a walk has passed to the fork of `left` and
+// `right`. The passed fork's other subtree is `sibling`. `trail` has the sets of all that's behind
+// the walk, and `missed` the meanings that would need a change right at a fork. This reads their
+// first halves, which are for the passed fork, and writes their second halves.
+//
+// A shortest history can give a fork any class that's in the most of its three neighbors' sets, and
+// can give the middle of a branch any class that either of its forks can have.
+pub inline fn try_fork(
+  blocks: [Block],
+  moved: [Row],
+  sibling: [Row],
+  left: Subtree,
+  right: Subtree,
+  edit trail: [Row],
+  edit missed: [Meanings],
+) -> Costs {
+  require sibling.size == moved.size, trail.size == 2 * moved.size
+  require left.sets.size == moved.size, left.known.size == moved.size
+  require right.sets.size == moved.size, right.known.size == moved.size
+  require missed.size == 2 * blocks.size
+
+  var costs = Costs { here: 0, left_bound: 0, right_bound: 0 }
+  for i, block in blocks {
+    var shared = empty_row
+    for row in block.first_row..block.end_row {
+      shared = either(shared, both(trail[row], sibling[row]))
+    }
+
+    disjoint = fill_empty(shared)
+    var in_three = Tally {}, in_two = Tally {}, moved_in_one = empty_row
+    var on_left = empty_row, on_right = empty_row
+    for row in block.first_row..block.end_row {
+      joined = two_of(trail[row], sibling[row], disjoint)
+      (one, other, wanted) = (left.sets[row], right.sets[row], moved[row])
+      in_three.add(both(joined, both(one, other)), wanted)
+      in_two.add(two_of(joined, one, other), wanted)
+      moved_in_one = either(moved_in_one, both(either(joined, either(one, other)), wanted))
+      on_left = either(on_left, both(left.known[row], wanted))
+      on_right = either(on_right, both(right.known[row], wanted))
+      trail[moved.size + row] = joined
+    }
+
+    at_fork = empty_lanes(in_three.matches_or(in_two.matches_or(moved_in_one)))
+    missed[blocks.size + i] = at_fork
+    costs.here += block.weigh(at_fork & missed[i])
+    costs.left_bound += block.weigh(at_fork & empty_lanes(on_left))
+    costs.right_bound += block.weigh(at_fork & empty_lanes(on_right))
+  }
+
+  costs
 }
 
-inline fn in_no_plane(row: Row) -> u64 {
-  var found: u64 = 0
-  for k in 0..row_size { found |= row[k] }
-  ~found
+// Four subtrees can be paired in three ways. Returns whether pairing `first` with `a` needs fewer
+// changes than pairing it with `b` or with `c`.
+pub inline fn is_best_pairing(blocks: [Block], first: [Row], a: [Row], b: [Row], c: [Row]) -> Bool {
+  require a.size == first.size, b.size == first.size, c.size == first.size
+
+  // Next to one of the three, `first` can match what their fork has. It can also match that
+  // subtree's own set, but only if the subtree's branch has a change.
+  var gain_at_a = 0, gain_at_b = 0, gain_at_c = 0
+  for block in blocks {
+    var in_three = Tally {}, in_two = Tally {}
+    var with_a = empty_row, with_b = empty_row, with_c = empty_row
+    var b_and_c = empty_row, a_and_c = empty_row, a_and_b = empty_row
+    for row in block.first_row..block.end_row {
+      in_three.add(both(a[row], both(b[row], c[row])), first[row])
+      in_two.add(two_of(a[row], b[row], c[row]), first[row])
+      with_a = either(with_a, both(first[row], a[row]))
+      with_b = either(with_b, both(first[row], b[row]))
+      with_c = either(with_c, both(first[row], c[row]))
+      b_and_c = either(b_and_c, both(b[row], c[row]))
+      a_and_c = either(a_and_c, both(a[row], c[row]))
+      a_and_b = either(a_and_b, both(a[row], b[row]))
+    }
+
+    at_fork = in_two.matches_or(either(with_a, either(with_b, with_c)))
+    missed = empty_lanes(either(in_three.classes, at_fork))
+    gain_at_a += block.weigh(missed & ~empty_lanes(with_a) & ~empty_lanes(b_and_c))
+    gain_at_b += block.weigh(missed & ~empty_lanes(with_b) & ~empty_lanes(a_and_c))
+    gain_at_c += block.weigh(missed & ~empty_lanes(with_c) & ~empty_lanes(a_and_b))
+  }
+
+  gain_at_a > max(gain_at_b, gain_at_c)
 }
 
-inline fn Block.weigh(self, meanings: u64) -> Int {
+// The rows of a block's sets, merged so that a lane is empty only if its whole set is. `matches` is
+// the same for the classes that the sets share with the moved subtree.
+type Tally { classes: Row = empty_row, matches: Row = empty_row }
+
+inline fn Tally.add(edit self, classes: Row, moved: Row) {
+  @classes = either(@classes, classes)
+  @matches = either(@matches, both(classes, moved))
+}
+
+// Returns the matches, but for a meaning whose set is empty, those of the next best classes.
+inline fn Tally.matches_or(self, next_best: Row) -> Row {
+  var chosen = empty_row
+  for k in 0..block_size {
+    chosen[k] = if @classes[k] == 0 { next_best[k] } else { @matches[k] }
+  }
+
+  chosen
+}
+
+inline fn both(one: Row, other: Row) -> Row {
+  var row = empty_row
+  for k in 0..block_size { row[k] = one[k] & other[k] }
+  row
+}
+
+inline fn either(one: Row, other: Row) -> Row {
+  var row = empty_row
+  for k in 0..block_size { row[k] = one[k] | other[k] }
+  row
+}
+
+// With a third row that's full in the lanes of the disjoint meanings, this is Fitch's rule: the
+// parent gets the classes that its children share, or if there are none, all of them.
+inline fn two_of(a: Row, b: Row, c: Row) -> Row { either(both(a, b), both(either(a, b), c)) }
+
+// Fills the empty lanes, and empties the rest.
+inline fn fill_empty(row: Row) -> Row {
+  var filled = empty_row
+  for k in 0..block_size {
+    filled[k] = if row[k] == 0 { u16.max_value() } else { 0 }
+  }
+
+  filled
+}
+
+inline fn empty_lanes(row: Row) -> Meanings { masks.bitmask_x32(k => row[k] == 0) }
+
+inline fn Block.weigh(self, meanings: Meanings) -> Int {
   (meanings & @ones).count_ones() + 2 * (meanings & @twos).count_ones()
 }

@@ -1,5 +1,5 @@
-// Turns a table into the planes that the fitch module works on.
-import ./fitch { Block, Row, block_size, empty_row, max_weight, row_size }
+// Turns a table into the rows that the fitch module works on.
+import ./fitch { Block, Meanings, Row, block_size, classes_per_row, empty_row, max_weight }
 import ./wordlist { Class, Language, Meaning }
 
 // A meaning, less the classes that only one language has. Those cost the same on every tree, and in
@@ -16,12 +16,12 @@ pub type Patterns { pub readonly language_count: Size, by_meaning: List<Pattern>
 pub data Packed {
   language_count: Size,
   blocks: List<Block>,
-  width: Size,       // the number of rows in one subtree's sets
-  known: List<Row>,  // each language's sets, in which an unknown word has no class
+  width: Size,      // the number of rows in one subtree's sets
+  sets: List<Row>,  // each language's
   unavoidable_changes: Int,
 }
 
-// What one bit of a block stands for.
+// What one lane of a block stands for.
 type Slot { meaning: Size, weight: Int }
 
 pub fn Patterns.new(language_count: Size, meanings: [Meaning]) -> Patterns {
@@ -37,23 +37,23 @@ pub fn Patterns.pack(self, weights: [Int]) -> Packed {
   slots = @slots(weights)
   var blocks = List<Block>(), width: Size = 0
   for chunk in slots.chunks(block_size) {
-    row_count = @by_meaning[chunk[0].meaning].class_count.ceil_div(row_size)
+    row_count = @by_meaning[chunk[0].meaning].class_count.ceil_div(classes_per_row)
     var block = Block { first_row: width, end_row: width + row_count, ones: 0, twos: 0 }
-    for bit, slot in chunk {
-      block.ones |= u64(slot.weight % 2) << bit
-      block.twos |= u64(slot.weight / 2) << bit
+    for lane, slot in chunk {
+      block.ones |= Meanings(slot.weight % 2) << lane
+      block.twos |= Meanings(slot.weight / 2) << lane
     }
 
     blocks.push(block)
     width += row_count
   }
 
-  var known = List.filled(@language_count * width, empty_row)
+  var sets = List.filled(@language_count * width, empty_row)
   for i, slot in slots {
     first_row = blocks[i / block_size].first_row
-    bit = u64(1) << (i % block_size)
     for (language, class) in @by_meaning[slot.meaning].words {
-      known[language * width + first_row + class / row_size][class % row_size] |= bit
+      edit row = sets[language * width + first_row + class / classes_per_row]
+      row[i % block_size] |= u16(1) << (class % classes_per_row)
     }
   }
 
@@ -62,26 +62,10 @@ pub fn Patterns.pack(self, weights: [Int]) -> Packed {
     unavoidable_changes += weights[i] * pattern.unavoidable_changes
   }
 
-  Packed { language_count: @language_count, blocks, width, known, unavoidable_changes }
+  Packed { language_count: @language_count, blocks, width, sets, unavoidable_changes }
 }
 
-// Writes a language's sets. An unknown word gets every class, so it agrees with any neighbor.
-pub fn Packed.write_sets(self, language: Language, edit sets: [Row]) {
-  known = @known.chunk(language, @width)
-  for block in @blocks {
-    var has_word: u64 = 0
-    for row in known[block.first_row..block.end_row] {
-      for plane in row { has_word |= plane }
-    }
-
-    for row in block.first_row..block.end_row {
-      for k in 0..row_size { sets[row][k] = known[row][k] | ~has_word }
-    }
-  }
-}
-
-// A block needs planes for its meaning with the most classes, so they're sorted by that, most
-// first.
+// A block needs rows for its meaning with the most classes, so they're sorted by that, most first.
 fn Patterns.slots(self, weights: [Int]) -> List<Slot> {
   var slots = List<Slot>()
   for meaning, pattern in @by_meaning {

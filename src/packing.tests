@@ -3,18 +3,21 @@ import ./parsimony
 import ./samples { random_meanings, random_tree }
 import ./tree { Tree }
 
-fn sets_of(tree: Tree, packed: Packed, edit changes: Int) -> List<Row> {
-  var sets = List.filled(packed.width, empty_row)
+// Adds the tree's sets to the rows, and returns where they start.
+fn add_sets(tree: Tree, packed: Packed, edit rows: List<Row>, edit changes: Int) -> Size {
+  width = packed.width
   match tree {
-    :language(language) => packed.write_sets(language, edit sets)
+    :language(language) => language * width
     :family(children) => {
-      left = sets_of(children[0], packed, edit changes)
-      right = sets_of(children[1], packed, edit changes)
-      changes += fitch.join(packed.blocks, left, right, edit sets)
+      left = add_sets(children[0], packed, edit rows, edit changes)
+      right = add_sets(children[1], packed, edit rows, edit changes)
+      changes += fitch.changes(packed.blocks, rows[left..left + width], rows[right..right + width])
+      parent = rows.size
+      rows.grow_by(width, empty_row)
+      _ = fitch.join(packed.blocks, edit rows, left, right, parent)
+      parent
     }
   }
-
-  sets
 }
 
 test "the packed score is the proved one, for any weights" (seed: u32) {
@@ -28,14 +31,14 @@ test "the packed score is the proved one, for any weights" (seed: u32) {
   for i, meaning in meanings { expected += weights[i] * parsimony.score(tree, [meaning]) }
 
   packed = Patterns(language_count, meanings).pack(weights)
-  var changes = packed.unavoidable_changes
-  _ = sets_of(tree, packed, edit changes)
+  var changes = packed.unavoidable_changes, rows = copy packed.sets
+  _ = add_sets(tree, packed, edit rows, edit changes)
   expect changes == expected
 }
 
-test "64 meanings fit in a block" {
+test "32 meanings fit in a block" {
   meaning = Meaning { class_count: 2, cells: [[0], [0], [1], [1]] }
-  (count, blocks) = each((1, 1), (64, 1), (65, 2))
+  (count, blocks) = each((1, 1), (32, 1), (33, 2))
   expect Patterns(4, List.filled(count, meaning)).pack(List.filled(count, 1)).blocks.size == blocks
 }
 

@@ -1,6 +1,13 @@
 import random
 import ./samples { any_meanings, ends_inside, pack_unweighted }
 
+fn score_with(tree: ScoredTree, language: End, target: End) -> Int {
+  var trial = copy tree
+  trial.add(language, target)
+  trial.refresh_all()
+  trial.score()
+}
+
 test "a walk finds the cheapest place, as trying every branch does" (seed: u32) {
   var rng = random.new(seed)
   language_count = rng.between(4, 20)
@@ -12,19 +19,16 @@ test "a walk finds the cheapest place, as trying every branch does" (seed: u32) 
   tree.refresh_all()
 
   ahead = tree.topology.across(0)
-  places = ends_inside(tree.topology, ahead).map(target => {
-    var trial = copy tree
-    trial.add(newcomer, target)
-    trial.refresh_all()
-    Place { target, cost: trial.score() - tree.score() }
-  })
+  at_start = score_with(tree, newcomer, 0)
+  places = ends_inside(tree.topology, ahead)
+    .map(target => Place { target, saving: at_start - score_with(tree, newcomer, target) })
 
-  lowest = places.map(place => place.cost).min() else panic("three languages have a fork")
-  walk = Walk { moved: newcomer, behind: 0, ahead }
+  most = places.map(place => place.saving).max() else panic("three languages have a fork")
+  walk = Walk { moved: newcomer, left: 0, right: ahead }
   var walker = Walker()
-  expect walker.cheapest_place(tree, walk, lowest) is none
-  for limit in [lowest + 1, Int.max_value()] {
-    found = walker.cheapest_place(tree, walk, limit)
-    expect found is some(place) and place.cost == lowest and places.has(place)
+  expect walker.best_place(tree, walk, max(most, 0)) is none
+  for to_beat in 0..most {
+    found = walker.best_place(tree, walk, to_beat)
+    expect found is some(place) and place.saving == most and places.has(place)
   }
 }

@@ -2,7 +2,7 @@
 //
 // An edit only marks the subtrees that it changes as stale, so refresh an end before reading it. If
 // a subtree is stale, so is every subtree that contains it.
-import ./fitch { Row, empty_row }
+import ./fitch { Row, Subtree, empty_row }
 import ./groups { GroupId, whole_table }
 import ./packing { Packed }
 import ./topology { End, Topology }
@@ -13,9 +13,7 @@ pub type ScoredTree {
   pub readonly topology: Topology,
   sets: List<Row>,
   known: List<Row>,
-  changes: List<Int>,
   is_fresh: List<Bool>,
-  scratch: List<Row>,
 }
 
 // Starts with one branch, between two languages.
@@ -23,20 +21,13 @@ pub fn ScoredTree.new(packed: Packed, first: Language, second: Language) -> Scor
   language_count = packed.language_count
   end_count = language_count + 3 * (language_count - 2)
   var sets = List.filled(end_count * packed.width, empty_row)
-  for language in 0..language_count {
-    packed.write_sets(language, edit sets.chunk(language, packed.width))
-  }
-
-  var known = List.filled(sets.size, empty_row)
-  known[..packed.known.size].copy_from(packed.known)
+  sets[..packed.sets.size].copy_from(packed.sets)
   ScoredTree {
     packed,
     topology: Topology(language_count, first, second),
     sets,
-    known,
-    changes: List.filled(end_count, 0),
+    known: sets,
     is_fresh: List.filled_by(end_count, end => end < language_count),
-    scratch: List.filled(packed.width, empty_row),
   }
 }
 
@@ -47,41 +38,29 @@ pub inline fn ScoredTree.sets_of(self, end: End) -> [Row] {
   @sets.chunk(end, @packed.width)
 }
 
-// The classes that any language in the subtree is known to have.
-pub inline fn ScoredTree.known_in(self, end: End) -> [Row] {
-  require @is_fresh[end]
-
-  @known.chunk(end, @packed.width)
+pub inline fn ScoredTree.subtree(self, end: End) -> Subtree {
+  Subtree { sets: @sets_of(end), known: @known.chunk(end, @packed.width) }
 }
 
 // The score of the whole tree, which has to have language 0 in it.
-pub fn ScoredTree.score(self) -> Int {
-  rest = @topology.across(0)
-  var root = List.filled(@packed.width, empty_row)
-  @packed.unavoidable_changes
-    + @changes[rest]
-    + fitch.join(@packed.blocks, @sets_of(0), @sets_of(rest), edit root)
-}
+pub simd fn ScoredTree.score(self) -> Int {
+  var total = @packed.unavoidable_changes, pairs: List<(End, End)> = [(0, @topology.across(0))]
+  while pairs.pop() is some((left, right)) {
+    total += fitch.changes(@packed.blocks, @sets_of(left), @sets_of(right))
+    for end in [left, right] {
+      if not @topology.is_language(end) { pairs.push(@topology.children(end)) }
+    }
+  }
 
-// The changes that are added by attaching `moved` to a branch between the other two subtrees.
-pub simd fn ScoredTree.attachment_cost(self, moved: End, left: End, right: End) -> Int {
-  fitch.attachment_cost(@packed.blocks, @sets_of(moved), @sets_of(left), @sets_of(right))
+  total
 }
 
 // Four subtrees meet at an inner branch, and can be paired in three ways. Returns whether this way
 // needs fewer changes than both of the others.
-pub fn ScoredTree.beats_rivals(self, end: End) -> Bool {
+pub simd fn ScoredTree.beats_rivals(self, end: End) -> Bool {
   (a, b) = @topology.children(end)
   (c, d) = @topology.children(@topology.across(end))
-  @pairing_cost(a, b, c, d) < min(@pairing_cost(a, c, b, d), @pairing_cost(a, d, b, c))
-}
-
-fn ScoredTree.pairing_cost(self, a: End, b: End, c: End, d: End) -> Int {
-  blocks = @packed.blocks
-  var left = List.filled(@packed.width, empty_row), right = copy left, root = copy left
-  within_pairs = fitch.join(blocks, @sets_of(a), @sets_of(b), edit left)
-    + fitch.join(blocks, @sets_of(c), @sets_of(d), edit right)
-  within_pairs + fitch.join(blocks, left, right, edit root)
+  fitch.is_best_pairing(@packed.blocks, @sets_of(a), @sets_of(b), @sets_of(c), @sets_of(d))
 }
 
 pub fn ScoredTree.add(edit self, language: Language, target: End, group: GroupId = whole_table) {
@@ -100,19 +79,15 @@ pub fn ScoredTree.refresh_all(edit self) {
   for end in 0..@topology.end_count() { @refresh(end) }
 }
 
-pub fn ScoredTree.refresh(edit self, end: End) {
+pub simd fn ScoredTree.refresh(edit self, end: End) {
   if @is_fresh[end] { return }
   (left, right) = @topology.children(end)
   @refresh(left)
   @refresh(right)
 
   width = @packed.width
-  added =
-    fitch.join(@packed.blocks, @sets.chunk(left, width), @sets.chunk(right, width), edit @scratch)
-  @sets.chunk(end, width).copy_from(@scratch)
-  fitch.unite(@known.chunk(left, width), @known.chunk(right, width), edit @scratch)
-  @known.chunk(end, width).copy_from(@scratch)
-  @changes[end] = @changes[left] + @changes[right] + added
+  _ = fitch.join(@packed.blocks, edit @sets, left * width, right * width, end * width)
+  fitch.unite(width, edit @known, left * width, right * width, end * width)
   @is_fresh[end] = true
 }
 

@@ -8,7 +8,7 @@ import random { Rng }
 import ./addition
 import ./groups { Groups }
 import ./packing { Packed }
-import ./placement { Walk, Walker }
+import ./placement { Place, Walk, Walker }
 import ./scored_tree { ScoredTree }
 import ./topology { End, Topology }
 
@@ -79,13 +79,9 @@ fn best_move_among(tree: ScoredTree, start: End, stop: End) -> Move? {
   for fork in start..stop {
     subtree = tree.topology.across(fork)
     (left, right) = tree.topology.children(fork)
-    cost_now = tree.attachment_cost(subtree, left, right)
-    for (behind, ahead) in [(left, right), (right, left)] {
-      walk = Walk { moved: subtree, behind, ahead, group: tree.topology.group_at(fork) }
-      limit = cost_now - (best?.saving else 0)
-      if walker.cheapest_place(tree, walk, limit) is some(place) {
-        best = Move { subtree, target: place.target, saving: cost_now - place.cost }
-      }
+    walk = Walk { moved: subtree, left, right, group: tree.topology.group_at(fork) }
+    if walker.best_place(tree, walk, best?.saving else 0) is some(Place { target, saving }) {
+      best = Move { subtree, target, saving }
     }
   }
 

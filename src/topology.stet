@@ -55,6 +55,10 @@ pub inline fn Topology.group_at(self, fork: End) -> GroupId {
   @fork_groups[(fork - @language_count) / 3]
 }
 
+pub inline fn Topology.is_fork_of(self, end: End, group: GroupId) -> Bool {
+  not @is_language(end) and @group_at(end) == group
+}
+
 // Attaches a new language to the middle of the target's branch.
 pub fn Topology.add(edit self, language: Language, target: End, group: GroupId = whole_table) {
   require @across(language) == language

@@ -5,8 +5,8 @@
 // of each branch, without scoring the tree again.
 import ./fitch { Costs, Meanings, Row, empty_row }
 import ./groups { GroupId, whole_table }
-import ./scored_tree { ScoredTree }
-import ./topology { End }
+import ./subtrees { Subtrees }
+import ./topology { End, Topology }
 
 // A walk looks for a place for `moved`, in the tree that's made by joining `left` to `right`. It
 // only passes forks of its own group, because passing any other would break a group.
@@ -28,90 +28,147 @@ pub fn Walker.new() -> Walker { Walker { trail: [], missed: [], pending: [] } }
 
 // Returns none unless some place saves more than `to_beat`. Of places that tie, it returns the
 // first inside `right` and then inside `left`, taking each branch before those below it.
-pub simd fn Walker.best_place(edit self, tree: ScoredTree, walk: Walk, to_beat: Int) -> Place? {
-  Walk { moved, left, right, group } = walk
-  start = @try_start(tree, walk)
-  var best: Place? = none, limit = start.here - to_beat
-  if tree.topology.is_fork_of(left, group) and start.left_bound < limit {
+pub simd fn Walker.best_place(
+  edit self,
+  topology: Topology,
+  subtrees: Subtrees,
+  walk: Walk,
+  to_beat: Int,
+) -> Place? {
+  Walk { left, right, group, .. } = walk
+  start = @try_start(subtrees, walk)
+  var limit = start.here - to_beat
+  if start.left_bound < limit and topology.is_fork_of(left, group) {
     @pending.push(Visit { target: left, sibling: right, depth: 1, bound: start.left_bound })
   }
 
-  if tree.topology.is_fork_of(right, group) and start.right_bound < limit {
+  if start.right_bound < limit and topology.is_fork_of(right, group) {
     @pending.push(Visit { target: right, sibling: left, depth: 1, bound: start.right_bound })
   }
 
-  while @pending.pop() is some(Visit { target, sibling, depth, bound }) {
-    if bound >= limit { continue }
+  target = try @visit_pending(topology, subtrees, walk, edit limit)
+  Place { target, saving: start.here - limit }
+}
 
-    // A language is like a fork with two copies of it.
-    (first, second) = if tree.topology.is_language(target) {
-      (target, target)
-    } else {
-      tree.topology.children(target)
+// Returns the end of the cheapest branch that leads away from a language, the *founder*, which is
+// in `left`. `toward_founder` has each fork's end on the way there.
+//
+// Ties are settled as by a walk that starts at the founder. That would meet everything inside
+// `right` last. On the way there it would meet each branch of the path, and then the subtree
+// beside the path if that's a left child.
+pub simd fn Walker.place_for_new(
+  edit self,
+  topology: Topology,
+  subtrees: Subtrees,
+  walk: Walk,
+  toward_founder: [End],
+) -> End {
+  start = @try_start(subtrees, walk)
+  var best = walk.right, lowest = start.here, wins_ties = false
+  var onward = Visit { target: walk.left, sibling: walk.right, depth: 1, bound: start.left_bound }
+  if topology.is_fork_of(walk.right, walk.group) {
+    @pending.push(Visit {
+      target: walk.right,
+      sibling: walk.left,
+      depth: 1,
+      bound: start.right_bound,
+    })
+  }
+
+  loop {
+    var limit = lowest + Int(wins_ties)
+    if @visit_pending(topology, subtrees, walk, edit limit) is some(target) {
+      (best, lowest) = (target, limit)
     }
 
-    costs = @try_fork(tree, moved, depth, sibling, first, second)
-    if costs.here < limit {
-      best = Place { target, saving: start.here - costs.here }
-      limit = costs.here
+    if onward.bound > lowest { return best }
+    (costs, left, right) = @try_visit(topology, subtrees, walk.moved, onward)
+    if costs.here <= lowest {
+      (best, lowest) = (topology.across(onward.target), costs.here)
     }
 
-    if not tree.topology.is_fork_of(target, group) { continue }
+    if topology.is_language(onward.target) { return best }
+
+    way_back = toward_founder[topology.fork_of(onward.target)]
+    wins_ties = topology.beside(way_back).1 == onward.target
+    depth = onward.depth + 1
+    to_left = Visit { target: left, sibling: right, depth, bound: costs.left_bound }
+    to_right = Visit { target: right, sibling: left, depth, bound: costs.right_bound }
+    is_left = topology.across(way_back) == left
+    onward = if is_left { to_left } else { to_right }
+    @pending.push(if is_left { to_right } else { to_left })
+  }
+}
+
+// Returns the first of the cheapest places, if it costs less than the limit, and lowers the limit
+// to its cost.
+inline fn Walker.visit_pending(
+  edit self,
+  topology: Topology,
+  subtrees: Subtrees,
+  walk: Walk,
+  edit limit: Int,
+) -> End? {
+  var best: End? = none
+  while @pending.pop() is some(visit) {
+    if visit.bound >= limit { continue }
+    (costs, left, right) = @try_visit(topology, subtrees, walk.moved, visit)
+    if costs.here < limit { (best, limit) = (visit.target, costs.here) }
+    if not topology.is_fork_of(visit.target, walk.group) { continue }
+
+    depth = visit.depth + 1
     if costs.right_bound < limit {
-      @pending.push(Visit {
-        target: second,
-        sibling: first,
-        depth: depth + 1,
-        bound: costs.right_bound,
-      })
+      @pending.push(Visit { target: right, sibling: left, depth, bound: costs.right_bound })
     }
 
     if costs.left_bound < limit {
-      @pending.push(Visit {
-        target: first,
-        sibling: second,
-        depth: depth + 1,
-        bound: costs.left_bound,
-      })
+      @pending.push(Visit { target: left, sibling: right, depth, bound: costs.left_bound })
     }
   }
 
   best
 }
 
-inline fn Walker.try_start(edit self, tree: ScoredTree, walk: Walk) -> Costs {
-  blocks = tree.packed.blocks
+inline fn Walker.try_start(edit self, subtrees: Subtrees, walk: Walk) -> Costs {
+  blocks = subtrees.blocks
   @missed.grow_to(blocks.size, 0)
   fitch.try_branch(
     blocks,
-    tree.sets_of(walk.moved),
-    tree.subtree(walk.left),
-    tree.subtree(walk.right),
+    subtrees.sets_of(walk.moved),
+    subtrees.subtree(walk.left),
+    subtrees.subtree(walk.right),
     edit @missed[..blocks.size],
   )
 }
 
-inline fn Walker.try_fork(
+// Also returns the target's children. A language is like a fork with two copies of it.
+inline fn Walker.try_visit(
   edit self,
-  tree: ScoredTree,
+  topology: Topology,
+  subtrees: Subtrees,
   moved: End,
-  depth: Size,
-  sibling: End,
-  left: End,
-  right: End,
-) -> Costs {
-  blocks = tree.packed.blocks
-  width = tree.packed.width
+  visit: Visit,
+) -> (Costs, End, End) {
+  Visit { target, sibling, depth, .. } = visit
+  (left, right) = if topology.is_language(target) {
+    (target, target)
+  } else {
+    topology.children(target)
+  }
+
+  (blocks, width) = (subtrees.blocks[..], subtrees.width)
   (row, mask) = (depth * width, depth * blocks.size)
   @trail.grow_to(row + width, empty_row)
   @missed.grow_to(mask + blocks.size, 0)
-  fitch.try_fork(
+  costs = fitch.try_fork(
     blocks,
-    tree.sets_of(moved),
-    tree.sets_of(sibling),
-    tree.subtree(left),
-    tree.subtree(right),
+    subtrees.sets_of(moved),
+    subtrees.sets_of(sibling),
+    subtrees.subtree(left),
+    subtrees.subtree(right),
     edit @trail[row - width..row + width],
     edit @missed[mask - blocks.size..mask + blocks.size],
   )
+
+  (costs, left, right)
 }

@@ -1,34 +1,28 @@
 import random
-import ./samples { any_meanings, ends_inside, pack_unweighted }
-
-fn score_with(tree: ScoredTree, language: End, target: End) -> Int {
-  var trial = copy tree
-  trial.add(language, target)
-  trial.refresh_all()
-  trial.score()
-}
+import ./parsimony
+import ./samples { any_meanings, ends_inside, random_topology, scored }
 
 test "a walk finds the cheapest place, as trying every branch does" (seed: u32) {
   var rng = random.new(seed)
-  language_count = rng.between(4, 20)
-  meanings = any_meanings(edit rng, language_count, rng.between(1, 100))
-  packed = pack_unweighted(language_count, meanings)
-  newcomer = language_count - 1
-  var tree = ScoredTree(packed, 0, 1)
-  for language in 2..newcomer { tree.add(language, rng.below(language)) }
-  tree.refresh_all()
+  language_count = rng.between(5, 14)
+  meanings = any_meanings(edit rng, language_count, rng.between(1, 50))
+  tree = scored(random_topology(edit rng, language_count), meanings)
+  fork = rng.between(language_count, tree.topology.end_count() - 1)
+  moved = tree.topology.across(fork)
+  (left, right) = tree.topology.children(fork)
 
-  ahead = tree.topology.across(0)
-  at_start = score_with(tree, newcomer, 0)
-  places = ends_inside(tree.topology, ahead)
-    .map(target => Place { target, saving: at_start - score_with(tree, newcomer, target) })
+  places = (ends_inside(tree.topology, left) + ends_inside(tree.topology, right)).map(target => {
+    var trial = copy tree.topology
+    trial.move(moved, target)
+    Place { target, saving: tree.score() - parsimony.score(trial.rooted_at(0), meanings) }
+  })
 
-  most = places.map(place => place.saving).max() else panic("three languages have a fork")
-  walk = Walk { moved: newcomer, left: 0, right: ahead }
+  most = max(places.map(place => place.saving).max() else 0, 0)
+  walk = Walk { moved, left, right }
   var walker = Walker()
-  expect walker.best_place(tree, walk, max(most, 0)) is none
+  expect walker.best_place(tree.topology, tree.subtrees, walk, most) is none
   for to_beat in 0..most {
-    found = walker.best_place(tree, walk, to_beat)
+    found = walker.best_place(tree.topology, tree.subtrees, walk, to_beat)
     expect found is some(place) and place.saving == most and places.has(place)
   }
 }

@@ -2,6 +2,8 @@
 import random { Rng }
 import ./groups { Groups }
 import ./packing { Packed, Patterns }
+import ./scored_tree { ScoredTree }
+import ./subtrees { Subtrees }
 import ./topology { End, Topology }
 import ./tree { Tree }
 import ./wordlist { Class, Language, Meaning, Wordlist }
@@ -40,6 +42,16 @@ pub fn random_tree(edit rng: Rng, language_count: Size, max_children: Size = 2) 
 
 pub fn pack_unweighted(language_count: Size, meanings: [Meaning]) -> Packed {
   Patterns(language_count, meanings).pack(List.filled(meanings.size, 1))
+}
+
+pub fn random_topology(edit rng: Rng, language_count: Size) -> Topology {
+  var topology = Topology(language_count, 0, 1)
+  for language in 2..language_count { topology.add(language, rng.below(language)) }
+  topology
+}
+
+pub fn scored(topology: Topology, meanings: [Meaning]) -> ScoredTree {
+  ScoredTree(topology, Subtrees(pack_unweighted(topology.language_count, meanings)))
 }
 
 // Returns every way to cut off a subtree and attach it somewhere else, as (subtree, target).

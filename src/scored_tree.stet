@@ -1,58 +1,42 @@
-// An unrooted tree, with the Fitch sets of the subtree at each end of each branch.
-//
-// An edit only marks the subtrees that it changes as stale, so refresh an end before reading it. If
-// a subtree is stale, so is every subtree that contains it.
-import ./fitch { Row, Subtree, empty_row }
-import ./groups { GroupId, whole_table }
-import ./packing { Packed }
+// An unrooted tree with every language in it, and the Fitch sets of the subtree at each end of each
+// branch. No walk needs the rest of the tree as seen from a language, so that's only kept for
+// language 0, which the score is counted from.
+import arrays
+import ./fitch
+import ./subtrees { Subtrees }
 import ./topology { End, Topology }
-import ./wordlist { Language }
 
-pub type ScoredTree {
-  pub readonly packed: read Packed,
-  pub readonly topology: Topology,
-  sets: List<Row>,
-  known: List<Row>,
-  is_fresh: List<Bool>,
-}
+pub type ScoredTree { pub readonly topology: Topology, pub readonly subtrees: Subtrees }
 
-// Starts with one branch, between two languages.
-pub fn ScoredTree.new(packed: Packed, first: Language, second: Language) -> ScoredTree {
-  language_count = packed.language_count
-  end_count = language_count + 3 * (language_count - 2)
-  var sets = List.filled(end_count * packed.width, empty_row)
-  sets[..packed.sets.size].copy_from(packed.sets)
-  ScoredTree {
-    packed,
-    topology: Topology(language_count, first, second),
-    sets,
-    known: sets,
-    is_fresh: List.filled_by(end_count, end => end < language_count),
+pub simd fn ScoredTree.new(take topology: Topology, take subtrees: Subtrees) -> ScoredTree {
+  subtrees.clear_forks()
+  var tree = ScoredTree { topology, subtrees }
+  forks = tree.topology.forks_from_top()
+  for end in reverse forks {
+    tree.subtrees.make_room(end)
+    tree.refresh(end)
   }
+
+  for end in forks {
+    rest = tree.topology.across(end)
+    if tree.topology.is_language(rest) { continue }
+    tree.subtrees.make_room(rest)
+    tree.refresh(rest)
+  }
+
+  tree
 }
 
-// The classes that the subtree's root may have in a shortest history of that subtree alone.
-pub inline fn ScoredTree.sets_of(self, end: End) -> [Row] {
-  require @is_fresh[end]
-
-  @sets.chunk(end, @packed.width)
-}
-
-pub inline fn ScoredTree.subtree(self, end: End) -> Subtree {
-  Subtree { sets: @sets_of(end), known: @known.chunk(end, @packed.width) }
-}
-
-// The score of the whole tree, which has to have language 0 in it.
 pub simd fn ScoredTree.score(self) -> Int {
-  var total = @packed.unavoidable_changes, pairs: List<(End, End)> = [(0, @topology.across(0))]
-  while pairs.pop() is some((left, right)) {
-    total += fitch.changes(@packed.blocks, @sets_of(left), @sets_of(right))
-    for end in [left, right] {
-      if not @topology.is_language(end) { pairs.push(@topology.children(end)) }
-    }
+  blocks = @subtrees.blocks
+  var total = @subtrees.unavoidable_changes
+  forks = @topology.forks_from_top()
+  for fork in forks {
+    (left, right) = @topology.children(fork)
+    total += fitch.changes(blocks, @subtrees.sets_of(left), @subtrees.sets_of(right))
   }
 
-  total
+  total + fitch.changes(blocks, @subtrees.sets_of(0), @subtrees.sets_of(@topology.across(0)))
 }
 
 // Four subtrees meet at an inner branch, and can be paired in three ways. Returns whether this way
@@ -60,47 +44,62 @@ pub simd fn ScoredTree.score(self) -> Int {
 pub simd fn ScoredTree.beats_rivals(self, end: End) -> Bool {
   (a, b) = @topology.children(end)
   (c, d) = @topology.children(@topology.across(end))
-  fitch.is_best_pairing(@packed.blocks, @sets_of(a), @sets_of(b), @sets_of(c), @sets_of(d))
+  fitch.is_best_pairing(
+    @subtrees.blocks,
+    @subtrees.sets_of(a),
+    @subtrees.sets_of(b),
+    @subtrees.sets_of(c),
+    @subtrees.sets_of(d),
+  )
 }
 
-pub fn ScoredTree.add(edit self, language: Language, target: End, group: GroupId = whole_table) {
-  @topology.add(language, target, group)
-  @mark_fork_stale(@topology.across(language))
-}
-
-pub fn ScoredTree.move(edit self, subtree: End, target: End) {
+// Moves a subtree to the target's branch. The target has to be the end that leads away from it.
+//
+// Only the branches that it passes divide the languages differently. A change of sets spreads
+// outward from those, and seldom gets far.
+pub simd fn ScoredTree.move(edit self, subtree: End, target: End) {
   fork = @topology.across(subtree)
-  @mark_fork_stale(fork)
-  @topology.move(subtree, target)
-  @mark_fork_stale(fork)
-}
-
-pub fn ScoredTree.refresh_all(edit self) {
-  for end in 0..@topology.end_count() { @refresh(end) }
-}
-
-pub simd fn ScoredTree.refresh(edit self, end: End) {
-  if @is_fresh[end] { return }
-  (left, right) = @topology.children(end)
-  @refresh(left)
-  @refresh(right)
-
-  width = @packed.width
-  _ = fitch.join(@packed.blocks, edit @sets, left * width, right * width, end * width)
-  fitch.unite(width, edit @known, left * width, right * width, end * width)
-  @is_fresh[end] = true
-}
-
-// Marks every subtree that has this fork in it.
-fn ScoredTree.mark_fork_stale(edit self, fork: End) {
+  var path = @topology.path_to(fork, target)
+  ahead = path[0]
+  (rest_of_target, toward_ahead) = (@topology.across(target), @topology.across(ahead))
   (left, right) = @topology.beside(fork)
-  var pending: List<End> = [fork, left, right]
-  while pending.pop() is some(end) {
-    @is_fresh[end] = false
-    next = @topology.across(end)
-    if @topology.is_language(next) { continue }
-    (one, other) = @topology.beside(next)
-    if @is_fresh[one] { pending.push(one) }
-    if @is_fresh[other] { pending.push(other) }
+  rest_of_behind = if toward_ahead == left { right } else { left }
+
+  // The sets of all that's outside a subtree stay with that subtree, so that changes can be seen.
+  rooms = [
+    (ahead, rest_of_behind),
+    (left, rest_of_target),
+    (right, toward_ahead),
+    (rest_of_target, ahead),
+  ]
+  for (end, room) in arrays.map(rooms, ((end, from)) => (end, @subtrees.room_of(from))) {
+    @subtrees.give_room(end, room)
   }
+
+  @topology.move(subtree, target)
+  path[path.size - 1] = right
+  for end in path[1..] { @refresh(@topology.across(end)) }
+  for end in reverse path[1..] { @refresh(end) }
+
+  var pending: List<End> = [ahead, fork, left]
+  for i in 1..path.size {
+    (one, other) = @topology.beside(path[i - 1])
+    pending.push(if @topology.across(one) == path[i] { other } else { one })
+  }
+
+  while pending.pop() is some(end) {
+    next = @topology.across(end)
+    if @topology.is_language(next) and next != 0 { continue }
+    (one, other) = @topology.children(end)
+    if @subtrees.join(end, one, other) and next != 0 {
+      (near, far) = @topology.beside(next)
+      pending.extend([near, far])
+    }
+  }
+}
+
+inline fn ScoredTree.refresh(edit self, end: End) {
+  (left, right) = @topology.children(end)
+  _ = @subtrees.join(end, left, right)
+  @subtrees.unite(end, left, right)
 }

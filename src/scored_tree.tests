@@ -1,15 +1,13 @@
 import random
 import ./parsimony
-import ./samples { all_moves, pack_unweighted, random_meanings }
+import ./wordlist { Language }
+import ./samples { all_moves, any_meanings, random_meanings, random_topology, scored }
 
 test "a branch beats its rivals just when both of them score worse" (seed: u32) {
   var rng = random.new(seed)
   language_count = rng.between(4, 9)
   meanings = random_meanings(edit rng, language_count, rng.between(1, 6), 4)
-  packed = pack_unweighted(language_count, meanings)
-  var tree = ScoredTree(packed, 0, 1)
-  for language in 2..language_count { tree.add(language, rng.below(language)) }
-  tree.refresh_all()
+  tree = scored(random_topology(edit rng, language_count), meanings)
 
   for end in language_count..tree.topology.end_count() {
     if tree.topology.is_language(tree.topology.across(end)) { continue }
@@ -25,27 +23,24 @@ test "a branch beats its rivals just when both of them score worse" (seed: u32) 
   }
 }
 
-test "any additions and moves keep each language once, and the score exact" (seed: u32) {
+test "any moves keep each language once, the score exact and every set up to date" (seed: u32) {
   var rng = random.new(seed)
-  language_count = rng.between(4, 12)
-  meanings = random_meanings(edit rng, language_count, 20, 6)
-  packed = pack_unweighted(language_count, meanings)
-  var tree = ScoredTree(packed, 0, 1)
-  for language in 2..language_count {
-    tree.add(language, rng.below(language))
-    tree.refresh(rng.below(tree.topology.end_count()))
-  }
-
+  language_count = rng.between(4, 16)
+  meanings = any_meanings(edit rng, language_count, rng.between(1, 20))
+  var tree = scored(random_topology(edit rng, language_count), meanings)
   for _ in 0..12 {
     (subtree, target) =
       rng.choice(all_moves(tree.topology)) else panic("four languages allow a move")
     tree.move(subtree, target)
-    tree.refresh(rng.below(tree.topology.end_count()))
-    if rng.chance(0.5) { continue }  // The next move then meets a tree that's partly stale.
 
-    tree.refresh_all()
     rooted = tree.topology.rooted_at(target)
     expect rooted.languages().sorted() == List.filled_by(language_count, i => Language(i))
     expect tree.score() == parsimony.score(rooted, meanings)
+
+    fresh = scored(tree.topology, meanings).subtrees
+    for end in 0..tree.topology.end_count() {
+      if tree.topology.is_language(tree.topology.across(end)) { continue }
+      expect tree.subtrees.subtree(end) == fresh.subtree(end)
+    }
   }
 }

@@ -10,6 +10,7 @@ import ./groups { Groups }
 import ./packing { Packed }
 import ./placement { Place, Walk, Walker }
 import ./scored_tree { ScoredTree }
+import ./subtrees { Subtrees }
 import ./topology { End, Topology }
 
 // This is enough work to be worth handing to another thread.
@@ -48,13 +49,12 @@ fn keep_shorter(edit kept: Found?, take later: Found?) {
 }
 
 pub fn from_random_start(packed: Packed, fixed: Groups, edit rng: Rng) -> ScoredTree {
-  from packed
-
-  var tree = addition.starting_tree(packed, fixed, edit rng)
+  var subtrees = Subtrees(packed)
+  start = addition.starting_tree(edit subtrees, fixed, edit rng)
+  var tree = ScoredTree(start, subtrees)
   while best_move(tree) is some(move) {
     expected = tree.score() - move.saving
     tree.move(move.subtree, move.target)
-    tree.refresh_all()
     if tree.score() != expected { panic("a move didn't save the changes that it promised") }
   }
 
@@ -80,7 +80,8 @@ fn best_move_among(tree: ScoredTree, start: End, stop: End) -> Move? {
     subtree = tree.topology.across(fork)
     (left, right) = tree.topology.children(fork)
     walk = Walk { moved: subtree, left, right, group: tree.topology.group_at(fork) }
-    if walker.best_place(tree, walk, best?.saving else 0) is some(Place { target, saving }) {
+    if walker.best_place(tree.topology, tree.subtrees, walk, best?.saving else 0)
+        is some(Place { target, saving }) {
       best = Move { subtree, target, saving }
     }
   }

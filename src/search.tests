@@ -1,6 +1,8 @@
 import ./parsimony
 import ./plain
-import ./samples { all_moves, any_meanings, pack_unweighted, random_groups }
+import ./samples {
+  all_moves, any_meanings, pack_unweighted, random_groups, random_topology, scored,
+}
 import ./wordlist { Language, Meaning }
 
 fn has_branches_for(topology: Topology, fixed: Groups) -> Bool {
@@ -30,7 +32,9 @@ test "each round takes the best move that keeps the groups, until there's none" 
   meanings = any_meanings(edit rng, language_count, 8)
   packed = pack_unweighted(language_count, meanings)
   fixed = random_groups(edit rng, language_count)
-  var tree = addition.starting_tree(packed, fixed, edit rng)
+  var subtrees = Subtrees(packed)
+  start = addition.starting_tree(edit subtrees, fixed, edit rng)
+  var tree = ScoredTree(start, subtrees)
 
   // A starting tree this small is usually the best already, so it's scrambled first.
   for _ in 0..20 {
@@ -42,7 +46,6 @@ test "each round takes the best move that keeps the groups, until there's none" 
 
   loop {
     expect has_branches_for(tree.topology, fixed)
-    tree.refresh_all()
     found = best_move(tree)
     expect (found?.saving else 0) == largest_saving(tree.topology, fixed, meanings)
     move = found else break
@@ -54,10 +57,8 @@ test "each round takes the best move that keeps the groups, until there's none" 
 
 test "batches find the very move that one pass over all the cuts does" (seed: u32) {
   var rng = random.new(seed)
-  packed = pack_unweighted(50, any_meanings(edit rng, 50, 5))
-  var tree = ScoredTree(packed, 0, 1)
-  for language in 2..50 { tree.add(language, rng.below(language)) }
-  tree.refresh_all()
+  meanings = any_meanings(edit rng, 50, 5)
+  tree = scored(random_topology(edit rng, 50), meanings)
   expect best_move(tree) == best_move_among(tree, 50, tree.topology.end_count())
 }
 

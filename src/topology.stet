@@ -52,11 +52,18 @@ pub inline fn Topology.children(self, end: End) -> (End, End) {
 pub inline fn Topology.group_at(self, fork: End) -> GroupId {
   require not @is_language(fork)
 
-  @fork_groups[(fork - @language_count) / 3]
+  @fork_groups[@fork_of(fork)]
 }
 
 pub inline fn Topology.is_fork_of(self, end: End, group: GroupId) -> Bool {
   not @is_language(end) and @group_at(end) == group
+}
+
+// Forks are numbered from 0, in the order that they were made.
+pub inline fn Topology.fork_of(self, end: End) -> Size {
+  require not @is_language(end)
+
+  (end - @language_count) / 3
 }
 
 // Attaches a new language to the middle of the target's branch.
@@ -77,6 +84,46 @@ pub fn Topology.move(edit self, subtree: End, target: End) {
   (left, right) = @children(fork)
   @link(left, right)
   @insert_fork(fork, target)
+}
+
+// Returns the subtree of each fork that leads away from language 0, each before those inside it.
+pub fn Topology.forks_from_top(self) -> List<End> {
+  var forks = List<End>(), pending: List<End> = [@across(0)]
+  forks.reserve(@fork_groups.size)
+  while pending.pop() is some(end) {
+    if @is_language(end) { continue }
+    forks.push(end)
+    (left, right) = @children(end)
+    pending.push(left)
+    pending.push(right)
+  }
+
+  forks
+}
+
+// Returns the subtrees that lead from a child of `top` down to the target, which has to be inside
+// it. The nearest are tried first, since most moves are short.
+pub fn Topology.path_to(self, top: End, target: End) -> List<End> {
+  var reached: List<(End, Size)> = [(top, 0)], at: Size = 0
+  while reached[at].0 != target {
+    if not @is_language(reached[at].0) {
+      (left, right) = @children(reached[at].0)
+      reached.push((left, at))
+      reached.push((right, at))
+    }
+
+    at += 1
+  }
+
+  var path = List<End>()
+  while at > 0 {
+    (end, parent) = reached[at]
+    path.push(end)
+    at = parent
+  }
+
+  path.reverse()
+  path
 }
 
 // Calls `visit` for each branch, with the subtree that leads away from language 0, and its

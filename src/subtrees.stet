@@ -1,0 +1,68 @@
+// The stored sets of the subtrees at the ends of branches. Only the ends that a search reads are
+// given room, since it's faster the less memory it touches.
+import ./fitch { Block, Row, Subtree, empty_row }
+import ./packing { Packed }
+import ./topology { End }
+
+// Where an end's rows start. A language's known classes are its sets.
+pub type Room { sets: Size, known: Size }
+
+// Reading from here panics.
+const nowhere = Room { sets: Size.largest(), known: Size.largest() }
+
+pub type Subtrees {
+  pub readonly language_count: Size,
+  pub readonly blocks: List<Block>,
+  pub readonly width: Size,
+  pub readonly unavoidable_changes: Int,
+  rows: List<Row>,
+  rooms: List<Room>,
+}
+
+// At first only the languages have room.
+pub fn Subtrees.new(packed: Packed) -> Subtrees {
+  Packed { language_count, blocks, width, unavoidable_changes, .. } = packed
+  var rows = List<Row>(), rooms = List.filled(language_count + 3 * (language_count - 2), nowhere)
+  rows.reserve(5 * language_count * width)
+  rows.extend(packed.sets)
+  for language in 0..language_count {
+    rooms[language] = Room { sets: language * width, known: language * width }
+  }
+
+  Subtrees { language_count, blocks, width, unavoidable_changes, rows, rooms }
+}
+
+// The classes that the subtree's root may have in a shortest history of that subtree alone.
+pub inline fn Subtrees.sets_of(self, end: End) -> [Row] { @rows_at(@rooms[end].sets) }
+
+pub inline fn Subtrees.subtree(self, end: End) -> Subtree {
+  room = @rooms[end]
+  Subtree { sets: @rows_at(room.sets), known: @rows_at(room.known) }
+}
+
+// Works out an end's sets from its children's, and returns whether they changed.
+pub inline fn Subtrees.join(edit self, end: End, left: End, right: End) -> Bool {
+  fitch.join(@blocks, edit @rows, @rooms[left].sets, @rooms[right].sets, @rooms[end].sets)
+}
+
+// Gives an end the known classes of two subtrees. One of them may be itself.
+pub inline fn Subtrees.unite(edit self, end: End, left: End, right: End) {
+  fitch.unite(@width, edit @rows, @rooms[left].known, @rooms[right].known, @rooms[end].known)
+}
+
+pub inline fn Subtrees.make_room(edit self, end: End) {
+  @rooms[end] = Room { sets: @rows.size, known: @rows.size + @width }
+  @rows.grow_by(2 * @width, empty_row)
+}
+
+pub inline fn Subtrees.room_of(self, end: End) -> Room { @rooms[end] }
+
+pub inline fn Subtrees.give_room(edit self, end: End, room: Room) { @rooms[end] = room }
+
+// Takes back the room of all but the languages.
+pub fn Subtrees.clear_forks(edit self) {
+  @rows.truncate(@language_count * @width)
+  @rooms[@language_count..].fill(nowhere)
+}
+
+inline fn Subtrees.rows_at(self, start: Size) -> [Row] { @rows[start..start + @width] }

@@ -22,9 +22,14 @@ type Visit { target: End, sibling: End, depth: Size, bound: Int }
 // One thread's scratch space. For each depth, `trail` has the sets of what's behind the walk, and
 // `missed` has the meanings that would need a change at that fork.
 // Nothing is behind a walk at depth 0, so those sets stay empty.
-pub type Walker { trail: List<Row>, missed: List<Meanings>, pending: List<Visit> }
+pub type Walker {
+  trail: List<Row>,
+  missed: List<Meanings>,
+  pending: List<Visit>,
+  pub entered: List<End>,  // `best_place` adds each subtree whose children it read
+}
 
-pub fn Walker.new() -> Walker { Walker { trail: [], missed: [], pending: [] } }
+pub fn Walker.new() -> Walker { Walker { trail: [], missed: [], pending: [], entered: [] } }
 
 // Returns none unless some place saves more than `to_beat`. Of places that tie, it returns the
 // first inside `right` and then inside `left`, taking each branch before those below it.
@@ -64,6 +69,7 @@ pub simd fn Walker.place_for_new(
   toward_founder: [End],
 ) -> End {
   start = @try_start(subtrees, walk)
+  @entered.clear()
   var best = walk.right, lowest = start.here, wins_ties = false
   var onward = Visit { target: walk.left, sibling: walk.right, depth: 1, bound: start.left_bound }
   if topology.is_fork_of(walk.right, walk.group) {
@@ -112,6 +118,7 @@ inline fn Walker.visit_pending(
   var best: End? = none
   while @pending.pop() is some(visit) {
     if visit.bound >= limit { continue }
+    @entered.push(visit.target)
     (costs, left, right) = @try_visit(topology, subtrees, walk.moved, visit)
     if costs.here < limit { (best, limit) = (visit.target, costs.here) }
     if not topology.is_fork_of(visit.target, walk.group) { continue }

@@ -39,6 +39,19 @@ pub simd fn ScoredTree.score(self) -> Int {
   total + fitch.changes(blocks, @subtrees.sets_of(0), @subtrees.sets_of(@topology.across(0)))
 }
 
+// What it costs to have a subtree where it is. This can only be compared with its cost elsewhere.
+pub simd fn ScoredTree.cost_of_place(self, subtree: End) -> Int {
+  (left, right) = @topology.children(@topology.across(subtree))
+  var missed = List<fitch.Meanings>.filled(@subtrees.blocks.size, 0)
+  fitch.try_branch(
+    @subtrees.blocks,
+    @subtrees.sets_of(subtree),
+    @subtrees.subtree(left),
+    @subtrees.subtree(right),
+    edit missed,
+  ).here
+}
+
 // Four subtrees meet at an inner branch, and can be paired in three ways. Returns whether this way
 // needs fewer changes than both of the others.
 pub simd fn ScoredTree.beats_rivals(self, end: End) -> Bool {
@@ -54,10 +67,11 @@ pub simd fn ScoredTree.beats_rivals(self, end: End) -> Bool {
 }
 
 // Moves a subtree to the target's branch. The target has to be the end that leads away from it.
+// Returns every end whose children were replaced, or have new sets or known classes.
 //
 // Only the branches that it passes divide the languages differently. A change of sets spreads
 // outward from those, and seldom gets far.
-pub simd fn ScoredTree.move(edit self, subtree: End, target: End) {
+pub simd fn ScoredTree.move(edit self, subtree: End, target: End) -> List<End> {
   fork = @topology.across(subtree)
   var path = @topology.path_to(fork, target)
   ahead = path[0]
@@ -78,8 +92,9 @@ pub simd fn ScoredTree.move(edit self, subtree: End, target: End) {
 
   @topology.move(subtree, target)
   path[path.size - 1] = right
-  for end in path[1..] { @refresh(@topology.across(end)) }
-  for end in reverse path[1..] { @refresh(end) }
+  var touched = path[1..].map(end => @topology.across(end))
+  touched.append(path[1..].reversed())
+  for end in touched { @refresh(end) }
 
   var pending: List<End> = [ahead, fork, left]
   for i in 1..path.size {
@@ -88,14 +103,18 @@ pub simd fn ScoredTree.move(edit self, subtree: End, target: End) {
   }
 
   while pending.pop() is some(end) {
+    touched.push(end)
     next = @topology.across(end)
     if @topology.is_language(next) and next != 0 { continue }
     (one, other) = @topology.children(end)
     if @subtrees.join(end, one, other) and next != 0 {
       (near, far) = @topology.beside(next)
-      pending.extend([near, far])
+      pending.push(near)
+      pending.push(far)
     }
   }
+
+  touched
 }
 
 inline fn ScoredTree.refresh(edit self, end: End) {

@@ -31,7 +31,7 @@ test "any moves keep each language once, the score exact and every set up to dat
   for _ in 0..12 {
     (subtree, target) =
       rng.choice(all_moves(tree.topology)) else panic("four languages allow a move")
-    tree.move(subtree, target)
+    _ = tree.move(subtree, target)
 
     rooted = tree.topology.rooted_at(target)
     expect rooted.languages().sorted() == List.filled_by(language_count, i => Language(i))

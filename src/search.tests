@@ -1,8 +1,6 @@
 import ./parsimony
 import ./plain
-import ./samples {
-  all_moves, any_meanings, pack_unweighted, random_groups, random_topology, scored,
-}
+import ./samples { all_moves, any_meanings, pack_unweighted, random_groups }
 import ./wordlist { Language, Meaning }
 
 fn has_branches_for(topology: Topology, fixed: Groups) -> Bool {
@@ -41,25 +39,20 @@ test "each round takes the best move that keeps the groups, until there's none" 
     (subtree, target) = rng.choice(all_moves(tree.topology)) else break
     var moved = copy tree.topology
     moved.move(subtree, target)
-    if has_branches_for(moved, fixed) { tree.move(subtree, target) }
+    if has_branches_for(moved, fixed) { _ = tree.move(subtree, target) }
   }
 
+  var cuts = Cuts(tree)
   loop {
     expect has_branches_for(tree.topology, fixed)
-    found = best_move(tree)
+    found = cuts.best_move(tree)
     expect (found?.saving else 0) == largest_saving(tree.topology, fixed, meanings)
     move = found else break
-    tree.move(move.subtree, move.target)
+    touched = tree.move(move.subtree, move.target)
+    cuts.note_changes(tree, touched)
   }
 
   expect largest_saving(best_of(packed, fixed, seed, 1).topology, fixed, meanings) == 0
-}
-
-test "batches find the very move that one pass over all the cuts does" (seed: u32) {
-  var rng = random.new(seed)
-  meanings = any_meanings(edit rng, 50, 5)
-  tree = scored(random_topology(edit rng, 50), meanings)
-  expect best_move(tree) == best_move_among(tree, 50, tree.topology.end_count())
 }
 
 test "a search keeps its earliest best start, with every language and an exact score" (seed: u32) {

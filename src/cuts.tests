@@ -1,0 +1,46 @@
+import random
+import ./addition
+import ./samples { any_meanings, pack_unweighted, random_groups, random_topology, scored }
+import ./subtrees { Subtrees }
+
+// One pass over all the cuts, which remembers nothing.
+fn plain_best_move(tree: ScoredTree) -> Move? {
+  var walker = Walker(), best: Move? = none
+  for cut in tree.topology.language_count..tree.topology.end_count() {
+    walk = walk_for(tree, cut)
+    if walker.best_place(tree.topology, tree.subtrees, walk, best?.saving else 0) is some(place) {
+      best = Move { subtree: walk.moved, target: place.target, saving: place.saving }
+    }
+  }
+
+  best
+}
+
+fn check_rounds(take tree: ScoredTree, rounds: Int) {
+  var cuts = Cuts(tree)
+  for _ in 0..rounds {
+    found = cuts.best_move(tree)
+    expect found == plain_best_move(tree)
+    move = found else break
+    touched = tree.move(move.subtree, move.target)
+    cuts.note_changes(tree, touched)
+  }
+}
+
+test "batches find the very move that one pass over all the cuts does" (seed: u32) {
+  var rng = random.new(seed)
+  meanings = any_meanings(edit rng, 100, 5)
+  check_rounds(scored(random_topology(edit rng, 100), meanings), 2)
+}
+
+test "what's kept from earlier rounds is never out of date" (seed: u32) {
+  var rng = random.new(seed)
+  language_count = rng.between(4, 40)
+  meanings = any_meanings(edit rng, language_count, rng.between(1, 12))
+  fixed = random_groups(edit rng, language_count)
+
+  // The start is built from other words, so that there's plenty to improve.
+  var misleading =
+    Subtrees(pack_unweighted(language_count, any_meanings(edit rng, language_count, 3)))
+  check_rounds(scored(addition.starting_tree(edit misleading, fixed, edit rng), meanings), 100)
+}

@@ -17,7 +17,7 @@ pub data Place { target: End, saving: Int }
 
 // A branch that's still to be tried, and the other one that leads on from the same fork. No place
 // on or inside the target costs less than the bound.
-type Visit { target: End, sibling: End, depth: Size, bound: Int }
+pub data Visit { target: End, sibling: End, depth: Size, bound: Int }
 
 // One thread's scratch space. For each depth, `trail` has the sets of what's behind the walk, and
 // `missed` has the meanings that would need a change at that fork.
@@ -51,92 +51,28 @@ pub simd fn Walker.best_place(
     @pending.push(Visit { target: right, sibling: left, depth: 1, bound: start.right_bound })
   }
 
-  target = try @visit_pending(topology, subtrees, walk, edit limit)
-  Place { target, saving: start.here - limit }
-}
-
-// Returns the end of the cheapest branch that leads away from a language, the *founder*, which is
-// in `left`. `toward_founder` has each fork's end on the way there.
-//
-// Ties are settled as by a walk that starts at the founder. That would meet everything inside
-// `right` last. On the way there it would meet each branch of the path, and then the subtree
-// beside the path if that's a left child.
-pub simd fn Walker.place_for_new(
-  edit self,
-  topology: Topology,
-  subtrees: Subtrees,
-  walk: Walk,
-  toward_founder: [End],
-) -> End {
-  start = @try_start(subtrees, walk)
-  @entered.clear()
-  var best = walk.right, lowest = start.here, wins_ties = false
-  var onward = Visit { target: walk.left, sibling: walk.right, depth: 1, bound: start.left_bound }
-  if topology.is_fork_of(walk.right, walk.group) {
-    @pending.push(Visit {
-      target: walk.right,
-      sibling: walk.left,
-      depth: 1,
-      bound: start.right_bound,
-    })
-  }
-
-  loop {
-    var limit = lowest + Int(wins_ties)
-    if @visit_pending(topology, subtrees, walk, edit limit) is some(target) {
-      (best, lowest) = (target, limit)
-    }
-
-    if onward.bound > lowest { return best }
-    (costs, left, right) = @try_visit(topology, subtrees, walk.moved, onward)
-    if costs.here <= lowest {
-      (best, lowest) = (topology.across(onward.target), costs.here)
-    }
-
-    if topology.is_language(onward.target) { return best }
-
-    way_back = toward_founder[topology.fork_of(onward.target)]
-    wins_ties = topology.beside(way_back).1 == onward.target
-    depth = onward.depth + 1
-    to_left = Visit { target: left, sibling: right, depth, bound: costs.left_bound }
-    to_right = Visit { target: right, sibling: left, depth, bound: costs.right_bound }
-    is_left = topology.across(way_back) == left
-    onward = if is_left { to_left } else { to_right }
-    @pending.push(if is_left { to_right } else { to_left })
-  }
-}
-
-// Returns the first of the cheapest places, if it costs less than the limit, and lowers the limit
-// to its cost.
-inline fn Walker.visit_pending(
-  edit self,
-  topology: Topology,
-  subtrees: Subtrees,
-  walk: Walk,
-  edit limit: Int,
-) -> End? {
   var best: End? = none
   while @pending.pop() is some(visit) {
     if visit.bound >= limit { continue }
     @entered.push(visit.target)
-    (costs, left, right) = @try_visit(topology, subtrees, walk.moved, visit)
+    (costs, first, second) = @try_visit(topology, subtrees, walk.moved, visit)
     if costs.here < limit { (best, limit) = (visit.target, costs.here) }
-    if not topology.is_fork_of(visit.target, walk.group) { continue }
+    if not topology.is_fork_of(visit.target, group) { continue }
 
     depth = visit.depth + 1
     if costs.right_bound < limit {
-      @pending.push(Visit { target: right, sibling: left, depth, bound: costs.right_bound })
+      @pending.push(Visit { target: second, sibling: first, depth, bound: costs.right_bound })
     }
 
     if costs.left_bound < limit {
-      @pending.push(Visit { target: left, sibling: right, depth, bound: costs.left_bound })
+      @pending.push(Visit { target: first, sibling: second, depth, bound: costs.left_bound })
     }
   }
 
-  best
+  Place { target: try best, saving: start.here - limit }
 }
 
-inline fn Walker.try_start(edit self, subtrees: Subtrees, walk: Walk) -> Costs {
+pub inline fn Walker.try_start(edit self, subtrees: Subtrees, walk: Walk) -> Costs {
   blocks = subtrees.blocks
   @missed.grow_to(blocks.size, 0)
   fitch.try_branch(
@@ -149,7 +85,7 @@ inline fn Walker.try_start(edit self, subtrees: Subtrees, walk: Walk) -> Costs {
 }
 
 // Also returns the target's children. A language is like a fork with two copies of it.
-inline fn Walker.try_visit(
+pub inline fn Walker.try_visit(
   edit self,
   topology: Topology,
   subtrees: Subtrees,
@@ -157,12 +93,7 @@ inline fn Walker.try_visit(
   visit: Visit,
 ) -> (Costs, End, End) {
   Visit { target, sibling, depth, .. } = visit
-  (left, right) = if topology.is_language(target) {
-    (target, target)
-  } else {
-    topology.children(target)
-  }
-
+  (left, right) = topology.children(target)
   (blocks, width) = (subtrees.blocks[..], subtrees.width)
   (row, mask) = (depth * width, depth * blocks.size)
   @trail.grow_to(row + width, empty_row)

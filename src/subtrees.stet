@@ -22,7 +22,7 @@ pub type Subtrees {
 // At first only the languages have room.
 pub fn Subtrees.new(packed: Packed) -> Subtrees {
   Packed { language_count, blocks, width, unavoidable_changes, .. } = packed
-  var rows = List<Row>(), rooms = List.filled(language_count + 3 * (language_count - 2), nowhere)
+  var rows = List<Row>(), rooms = List.filled(topology.full_end_count(language_count), nowhere)
   rows.reserve(5 * language_count * width)
   rows.extend(packed.sets)
   for language in 0..language_count {

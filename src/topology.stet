@@ -10,30 +10,38 @@ pub type End = Size
 
 // A language that hasn't been added yet is across from itself. Each fork belongs to the smallest
 // fixed group that it's inside, and a move that keeps the groups never changes which that is.
-pub type Topology {
-  pub readonly language_count: Size,
-  far_ends: List<End>,
-  fork_groups: List<GroupId>,
-}
+pub type Topology { pub readonly language_count: Size, ends: List<Links> }
+
+// A walk reads these at every step, so an end's children are stored although they could be worked
+// out. A language is its own two children.
+type Links { across: End, left: End, right: End, group: Int }
+
+const no_group = -1
 
 // Starts with one branch, between two languages.
 pub fn Topology.new(language_count: Size, first: Language, second: Language) -> Topology {
-  var topology = Topology {
-    language_count,
-    far_ends: List.filled_by(language_count, end => End(end)),
-    fork_groups: [],
+  var ends = List<Links>()
+  ends.reserve(full_end_count(language_count))
+  for end in 0..language_count {
+    ends.push(Links { across: end, left: end, right: end, group: no_group })
   }
 
+  var topology = Topology { language_count, ends }
   topology.link(first, second)
   topology
 }
 
-pub fn Topology.end_count(self) -> Size { @far_ends.size }
+// The number of ends once every language has been added.
+pub fn full_end_count(language_count: Size) -> Size { language_count + 3 * (language_count - 2) }
+
+pub fn Topology.end_count(self) -> Size { @ends.size }
+
+pub inline fn Topology.branch_count(self) -> Size { 2 * @fork_count() + 1 }
 
 pub inline fn Topology.is_language(self, end: End) -> Bool { end < @language_count }
 
 // Returns the other end of the same branch, which stands for the rest of the tree.
-pub inline fn Topology.across(self, end: End) -> End { @far_ends[end] }
+pub inline fn Topology.across(self, end: End) -> End { @ends[end].across }
 
 // Returns the other two ends at the same fork.
 pub inline fn Topology.beside(self, end: End) -> (End, End) {
@@ -43,20 +51,15 @@ pub inline fn Topology.beside(self, end: End) -> (End, End) {
   (end + 1 - 3 * Int(turn == 2), end - 1 + 3 * Int(turn == 0))
 }
 
-// Returns the two subtrees that this one is made of.
+// Returns the two subtrees that this one is made of, or a language twice.
 pub inline fn Topology.children(self, end: End) -> (End, End) {
-  (left, right) = @beside(end)
-  (@across(left), @across(right))
+  (@ends[end].left, @ends[end].right)
 }
 
-pub inline fn Topology.group_at(self, fork: End) -> GroupId {
-  require not @is_language(fork)
-
-  @fork_groups[@fork_of(fork)]
-}
+pub inline fn Topology.group_at(self, fork: End) -> GroupId { @ends[fork].group }
 
 pub inline fn Topology.is_fork_of(self, end: End, group: GroupId) -> Bool {
-  not @is_language(end) and @group_at(end) == group
+  @ends[end].group == group
 }
 
 // Forks are numbered from 0, in the order that they were made.
@@ -70,9 +73,8 @@ pub inline fn Topology.fork_of(self, end: End) -> Size {
 pub fn Topology.add(edit self, language: Language, target: End, group: GroupId = whole_table) {
   require @across(language) == language
 
-  fork = @far_ends.size
-  @far_ends.grow_by(3, fork)
-  @fork_groups.push(group)
+  fork = @ends.size
+  @ends.grow_by(3, Links { across: fork, left: fork, right: fork, group })
   @link(language, fork)
   @insert_fork(fork, target)
 }
@@ -89,7 +91,7 @@ pub fn Topology.move(edit self, subtree: End, target: End) {
 // Returns the subtree of each fork that leads away from language 0, each before those inside it.
 pub fn Topology.forks_from_top(self) -> List<End> {
   var forks = List<End>(), pending: List<End> = [@across(0)]
-  forks.reserve(@fork_groups.size)
+  forks.reserve(@fork_count())
   while pending.pop() is some(end) {
     if @is_language(end) { continue }
     forks.push(end)
@@ -189,6 +191,8 @@ fn family_of(take one: (Tree, Language), take other: (Tree, Language)) -> (Tree,
   }
 }
 
+inline fn Topology.fork_count(self) -> Size { (@ends.size - @language_count) / 3 }
+
 fn Topology.insert_fork(edit self, fork: End, target: End) {
   (left, right) = @beside(fork)
   @link(right, @across(target))
@@ -196,6 +200,14 @@ fn Topology.insert_fork(edit self, fork: End, target: End) {
 }
 
 fn Topology.link(edit self, one: End, other: End) {
-  @far_ends[one] = other
-  @far_ends[other] = one
+  @point(one, other)
+  @point(other, one)
+}
+
+inline fn Topology.point(edit self, end: End, to: End) {
+  @ends[end].across = to
+  if @is_language(end) { return }
+  (next, previous) = @beside(end)
+  @ends[next].right = to
+  @ends[previous].left = to
 }

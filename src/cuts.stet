@@ -2,7 +2,9 @@
 // cuts off the subtree that's across from it.
 //
 // A move changes few sets, so a round only tries again the cuts whose walks read any of them.
-import ./placement { Walk, Walker }
+// And a walk only goes where it could match the best move that's known. If it can't, the cut waits
+// for a round in which less will do.
+import ./placement { Place, Walk, Walker }
 import ./scored_tree { ScoredTree }
 import ./topology { End }
 
@@ -19,30 +21,34 @@ const most_watches = 16
 
 pub data Move { subtree: End, target: End, saving: Int }
 
-type Improvement { cut: End, saving: Int }
-
 // One link in the list of cuts whose walks entered a subtree. Link 0 ends a list.
 type Watch { cut: End, next: Size }
 
 pub type Cuts {
-  improvements: List<Improvement>,
   stale: List<End>,
-  is_stale: List<Bool>,     // for each end
-  first_watch: List<Size>,  // for each end
+
+  // These have an item for each end. A cut has either an exact saving or a hope, which is the most
+  // that it could save.
+  is_stale: List<Bool>,
+  savings: List<Int>,
+  hopes: List<Int>,
+  first_watch: List<Size>,
+
   watches: List<Watch>,
   batches: List<Batch>,
 }
 
 // What one thread has found. Each cut's walk has a run of the walker's `entered`.
 type Batch { walker: Walker, trials: List<Trial> }
-type Trial { cut: End, saving: Int, entered_count: Size }
+type Trial { cut: End, place: Place, entered_count: Size }
 
 pub fn Cuts.new(tree: ScoredTree) -> Cuts {
   end_count = tree.topology.end_count()
   var cuts = Cuts {
-    improvements: [],
     stale: [],
     is_stale: List.filled(end_count, false),
+    savings: List.filled(end_count, 0),
+    hopes: List.filled(end_count, 0),
     first_watch: List.filled(end_count, 0),
     watches: [Watch { cut: 0, next: 0 }],
     batches: [],
@@ -53,14 +59,25 @@ pub fn Cuts.new(tree: ScoredTree) -> Cuts {
 }
 
 // One round: returns the move that saves the most changes. A tie goes to the earliest cut.
-pub fn Cuts.best_move(edit self, tree: ScoredTree) -> Move? {
-  @try_stale(tree)
-  Improvement { cut, saving } = try @improvements.min_by(found => (-found.saving, found.cut))
+pub simd fn Cuts.best_move(edit self, tree: ScoredTree) -> Move? {
+  stale = replace(edit @stale, [])
+  for cut in stale { (@is_stale[cut], @savings[cut], @hopes[cut]) = (false, 0, 0) }
+  var most = @try_cuts(tree, stale, @savings.max() else 0)
 
-  walk = walk_for(tree, cut)
-  place = @batches[0].walker.best_place(tree.topology, tree.subtrees, walk, saving - 1)
-  if place is not some(found) or found.saving != saving { panic("a cut's saving is out of date") }
-  Move { subtree: walk.moved, target: found.target, saving }
+  var hopeful = List<End>()
+  if (@hopes.max() else 0) >= max(most, 1) {
+    for cut, hope in @hopes {
+      if hope >= max(most, 1) { hopeful.push(cut) }
+    }
+
+    most = @try_cuts(tree, hopeful, most)
+  }
+
+  if most == 0 { return none }
+  walk = walk_for(tree, @savings.find(most) else panic("some cut saves the most"))
+  Place { target, saving } = @batches[0].walker.best_place(tree.topology, tree.subtrees, walk, most)
+  if target is not some(found) or saving != most { panic("a cut's saving is out of date") }
+  Move { subtree: walk.moved, target: found, saving }
 }
 
 // Takes note of a move, given the ends whose children it changed in any way.
@@ -85,44 +102,49 @@ fn Cuts.start_afresh(edit self, tree: ScoredTree) {
   for fork in tree.topology.forks_from_top() { @mark_fork_stale(tree, fork) }
 }
 
-// Tries the stale cuts, on all threads.
-fn Cuts.try_stale(edit self, tree: ScoredTree) {
-  @improvements.retain(found => not @is_stale[found.cut])
-  stale = replace(edit @stale, [])
-  batch_count = stale.size.ceil_div(cuts_per_batch)
+// Tries the cuts on all threads. Takes the largest saving that's known, and returns what it is now.
+fn Cuts.try_cuts(edit self, tree: ScoredTree, cuts: [End], known: Int) -> Int {
+  batch_count = cuts.size.ceil_div(cuts_per_batch)
   while @batches.size < batch_count { @batches.push(Batch { walker: Walker(), trials: [] }) }
   @batches[..batch_count].parallel_each((i, edit batch) => {
-    batch.try_cuts(tree, stale.chunk_up_to(i, cuts_per_batch))
+    batch.try_cuts(tree, cuts.chunk_up_to(i, cuts_per_batch), known)
   })
 
-  for batch in @batches[..batch_count] {
+  var most = known
+  for i in 0..batch_count {
     var at: Size = 0
-    for Trial { cut, saving, entered_count } in batch.trials {
-      if saving > 0 { @improvements.push(Improvement { cut, saving }) }
+    for Trial { cut, place, entered_count } in @batches[i].trials {
+      saving = if place.target is none { 0 } else { place.saving }
+      (@savings[cut], @hopes[cut]) = (saving, place.saving - saving)
+      most = max(most, saving)
       if entered_count > longest_watched_walk {
-        @stale.push(cut)
-      } else {
-        @is_stale[cut] = false
-        for end in batch.walker.entered[at..at + entered_count] {
-          @watches.push(Watch { cut, next: @first_watch[end] })
-          @first_watch[end] = @watches.size - 1
-        }
-
-        at += entered_count
+        if not replace(edit @is_stale[cut], true) { @stale.push(cut) }
+        continue
       }
+
+      for end in @batches[i].walker.entered[at..at + entered_count] {
+        @watches.push(Watch { cut, next: @first_watch[end] })
+        @first_watch[end] = @watches.size - 1
+      }
+
+      at += entered_count
     }
   }
+
+  most
 }
 
-simd fn Batch.try_cuts(edit self, tree: ScoredTree, cuts: [End]) {
+simd fn Batch.try_cuts(edit self, tree: ScoredTree, cuts: [End], known: Int) {
   @trials.clear()
   @walker.entered.clear()
+  var least = max(known, 1)
   for cut in cuts {
     before = @walker.entered.size
-    place = @walker.best_place(tree.topology, tree.subtrees, walk_for(tree, cut), 0)
+    place = @walker.best_place(tree.topology, tree.subtrees, walk_for(tree, cut), least)
+    least = max(least, place.saving)
     entered_count = @walker.entered.size - before
     if entered_count > longest_watched_walk { @walker.entered.truncate(before) }
-    @trials.push(Trial { cut, saving: place?.saving else 0, entered_count })
+    @trials.push(Trial { cut, place, entered_count })
   }
 }
 

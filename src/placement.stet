@@ -12,8 +12,9 @@ import ./topology { End, Topology }
 // only passes forks of its own group, because passing any other would break a group.
 pub data Walk { moved: End, left: End, right: End, group: GroupId = whole_table }
 
-// The saving is the number of changes fewer than on the branch between `left` and `right`.
-pub data Place { target: End, saving: Int }
+// A saving is the number of changes fewer than on the branch between `left` and `right`. With no
+// target, it's only the most that a place could save.
+pub data Place { target: End?, saving: Int }
 
 // A branch that's still to be tried, and the other one that leads on from the same fork. No place
 // on or inside the target costs less than the bound.
@@ -31,45 +32,63 @@ pub type Walker {
 
 pub fn Walker.new() -> Walker { Walker { trail: [], missed: [], pending: [], entered: [] } }
 
-// Returns none unless some place saves more than `to_beat`. Of places that tie, it returns the
+// Finds a target only if it saves at least `least`. Of places that tie, it returns the
 // first inside `right` and then inside `left`, taking each branch before those below it.
-pub simd fn Walker.best_place(
+pub inline fn Walker.best_place(
   edit self,
   topology: Topology,
   subtrees: Subtrees,
   walk: Walk,
-  to_beat: Int,
-) -> Place? {
-  Walk { left, right, group, .. } = walk
+  least: Int,
+) -> Place {
+  require least >= 1
+
+  Walk { moved, left, right, group } = walk
   start = @try_start(subtrees, walk)
-  var limit = start.here - to_beat
-  if start.left_bound < limit and topology.is_fork_of(left, group) {
-    @pending.push(Visit { target: left, sibling: right, depth: 1, bound: start.left_bound })
+  var best: End? = none, limit = start.here - least + 1, lowest = start.here
+  if topology.is_fork_of(left, group) {
+    @offer(
+      Visit { target: left, sibling: right, depth: 1, bound: start.left_bound },
+      limit,
+      edit lowest,
+    )
   }
 
-  if start.right_bound < limit and topology.is_fork_of(right, group) {
-    @pending.push(Visit { target: right, sibling: left, depth: 1, bound: start.right_bound })
+  if topology.is_fork_of(right, group) {
+    @offer(
+      Visit { target: right, sibling: left, depth: 1, bound: start.right_bound },
+      limit,
+      edit lowest,
+    )
   }
 
-  var best: End? = none
   while @pending.pop() is some(visit) {
     if visit.bound >= limit { continue }
     @entered.push(visit.target)
-    (costs, first, second) = @try_visit(topology, subtrees, walk.moved, visit)
+    (costs, first, second) = @try_visit(topology, subtrees, moved, visit)
     if costs.here < limit { (best, limit) = (visit.target, costs.here) }
+    lowest = min(lowest, costs.here)
     if not topology.is_fork_of(visit.target, group) { continue }
 
     depth = visit.depth + 1
-    if costs.right_bound < limit {
-      @pending.push(Visit { target: second, sibling: first, depth, bound: costs.right_bound })
-    }
-
-    if costs.left_bound < limit {
-      @pending.push(Visit { target: first, sibling: second, depth, bound: costs.left_bound })
-    }
+    @offer(
+      Visit { target: second, sibling: first, depth, bound: costs.right_bound },
+      limit,
+      edit lowest,
+    )
+    @offer(
+      Visit { target: first, sibling: second, depth, bound: costs.left_bound },
+      limit,
+      edit lowest,
+    )
   }
 
-  Place { target: try best, saving: start.here - limit }
+  Place { target: best, saving: start.here - lowest }
+}
+
+// `lowest` is the least that any place costs, as far as the walk can tell.
+inline fn Walker.offer(edit self, visit: Visit, limit: Int, edit lowest: Int) {
+  if visit.bound < limit { @pending.push(visit) } else { lowest = min(lowest, visit.bound) }
 }
 
 pub inline fn Walker.try_start(edit self, subtrees: Subtrees, walk: Walk) -> Costs {

@@ -20,9 +20,12 @@ test "a walk finds the cheapest place, as trying every branch does" (seed: u32) 
   most = max(places.map(place => place.saving).max() else 0, 0)
   walk = Walk { moved, left, right }
   var walker = Walker()
-  expect walker.best_place(tree.topology, tree.subtrees, walk, most) is none
-  for to_beat in 0..most {
-    found = walker.best_place(tree.topology, tree.subtrees, walk, to_beat)
-    expect found is some(place) and place.saving == most and places.has(place)
+  for least in 1..=most + 3 {
+    found = walker.best_place(tree.topology, tree.subtrees, walk, least)
+    if least <= most {
+      expect found.saving == most and places.has(found)
+    } else {
+      expect found.target is none and most <= found.saving < least
+    }
   }
 }

@@ -13,7 +13,9 @@ import masks
 pub const block_size = 32
 pub const classes_per_row = 16
 pub type Row = [u16; block_size]
-pub const empty_row: Row = [0; block_size]
+
+// As a constant, this would be loaded from memory wherever it starts a sum.
+pub inline fn empty_row() -> Row { [0; block_size] }
 
 // A bit for each meaning in a block.
 pub type Meanings = u32
@@ -21,7 +23,7 @@ pub type Meanings = u32
 // A meaning counts as many times as it was drawn in a resample. Its bits in `ones` and `twos` are
 // the binary digits of that weight, so unused lanes weigh nothing.
 pub const max_weight = 3
-pub data Block { first_row: Size, end_row: Size, ones: Meanings, twos: Meanings }
+pub data Block { first_row: u32, end_row: u32, ones: Meanings, twos: Meanings }
 
 // A subtree's sets, and the classes that any language in it is known to have.
 pub data Subtree { sets: [Row], known: [Row] }
@@ -39,20 +41,20 @@ pub inline fn join(
   right: Size,
   parent: Size,
 ) -> Bool {
-  var difference = empty_row
+  var difference = empty_row()
   for block in blocks {
-    var shared = empty_row
-    for row in block.first_row..block.end_row {
+    var shared = empty_row()
+    block.each_row(row => {
       shared = either(shared, both(rows[left + row], rows[right + row]))
-    }
+    })
 
     disjoint = fill_empty(shared)
-    for row in block.first_row..block.end_row {
+    block.each_row(row => {
       joined = two_of(rows[left + row], rows[right + row], disjoint)
       before = rows[parent + row]
       for k in 0..block_size { difference[k] |= joined[k] ^ before[k] }
       rows[parent + row] = joined
-    }
+    })
   }
 
   empty_lanes(difference) != Meanings.max_value()
@@ -70,12 +72,12 @@ pub inline fn changes(blocks: [Block], left: [Row], right: [Row]) -> Int {
 
   var total = 0
   for block in blocks {
-    var shared = empty_row, on_left = empty_row, on_right = empty_row
-    for row in block.first_row..block.end_row {
+    var shared = empty_row(), on_left = empty_row(), on_right = empty_row()
+    block.each_row(row => {
       shared = either(shared, both(left[row], right[row]))
       on_left = either(on_left, left[row])
       on_right = either(on_right, right[row])
-    }
+    })
 
     total += block.weigh(empty_lanes(shared) & ~empty_lanes(on_left) & ~empty_lanes(on_right))
   }
@@ -102,13 +104,13 @@ pub inline fn try_branch(
 
   var costs = Costs { here: 0, left_bound: 0, right_bound: 0 }
   for i, block in blocks {
-    var in_two = Tally {}, moved_in_one = empty_row, on_left = empty_row, on_right = empty_row
-    for row in block.first_row..block.end_row {
+    var in_two = Tally {}, moved_in_one = empty_row(), on_left = empty_row(), on_right = empty_row()
+    block.each_row(row => {
       in_two.add(both(left.sets[row], right.sets[row]), moved[row])
       moved_in_one = either(moved_in_one, both(either(left.sets[row], right.sets[row]), moved[row]))
       on_left = either(on_left, both(left.known[row], moved[row]))
       on_right = either(on_right, both(right.known[row], moved[row]))
-    }
+    })
 
     missed[i] = empty_lanes(in_two.matches_or(moved_in_one))
     costs.here += block.weigh(missed[i])
@@ -142,15 +144,13 @@ pub inline fn try_fork(
 
   var costs = Costs { here: 0, left_bound: 0, right_bound: 0 }
   for i, block in blocks {
-    var shared = empty_row
-    for row in block.first_row..block.end_row {
-      shared = either(shared, both(trail[row], sibling[row]))
-    }
+    var shared = empty_row()
+    block.each_row(row => { shared = either(shared, both(trail[row], sibling[row])) })
 
     disjoint = fill_empty(shared)
-    var in_three = Tally {}, in_two = Tally {}, moved_in_one = empty_row
-    var on_left = empty_row, on_right = empty_row
-    for row in block.first_row..block.end_row {
+    var in_three = Tally {}, in_two = Tally {}, moved_in_one = empty_row()
+    var on_left = empty_row(), on_right = empty_row()
+    block.each_row(row => {
       joined = two_of(trail[row], sibling[row], disjoint)
       (one, other, wanted) = (left.sets[row], right.sets[row], moved[row])
       in_three.add(both(joined, both(one, other)), wanted)
@@ -159,7 +159,7 @@ pub inline fn try_fork(
       on_left = either(on_left, both(left.known[row], wanted))
       on_right = either(on_right, both(right.known[row], wanted))
       trail[moved.size + row] = joined
-    }
+    })
 
     at_fork = empty_lanes(in_three.matches_or(in_two.matches_or(moved_in_one)))
     missed[blocks.size + i] = at_fork
@@ -181,9 +181,9 @@ pub inline fn is_best_pairing(blocks: [Block], first: [Row], a: [Row], b: [Row],
   var gain_at_a = 0, gain_at_b = 0, gain_at_c = 0
   for block in blocks {
     var in_three = Tally {}, in_two = Tally {}
-    var with_a = empty_row, with_b = empty_row, with_c = empty_row
-    var b_and_c = empty_row, a_and_c = empty_row, a_and_b = empty_row
-    for row in block.first_row..block.end_row {
+    var with_a = empty_row(), with_b = empty_row(), with_c = empty_row()
+    var b_and_c = empty_row(), a_and_c = empty_row(), a_and_b = empty_row()
+    block.each_row(row => {
       in_three.add(both(a[row], both(b[row], c[row])), first[row])
       in_two.add(two_of(a[row], b[row], c[row]), first[row])
       with_a = either(with_a, both(first[row], a[row]))
@@ -192,7 +192,7 @@ pub inline fn is_best_pairing(blocks: [Block], first: [Row], a: [Row], b: [Row],
       b_and_c = either(b_and_c, both(b[row], c[row]))
       a_and_c = either(a_and_c, both(a[row], c[row]))
       a_and_b = either(a_and_b, both(a[row], b[row]))
-    }
+    })
 
     at_fork = in_two.matches_or(either(with_a, either(with_b, with_c)))
     missed = empty_lanes(either(in_three.classes, at_fork))
@@ -206,7 +206,7 @@ pub inline fn is_best_pairing(blocks: [Block], first: [Row], a: [Row], b: [Row],
 
 // The rows of a block's sets, merged so that a lane is empty only if its whole set is. `matches` is
 // the same for the classes that the sets share with the moved subtree.
-type Tally { classes: Row = empty_row, matches: Row = empty_row }
+type Tally { classes: Row = empty_row(), matches: Row = empty_row() }
 
 inline fn Tally.add(edit self, classes: Row, moved: Row) {
   @classes = either(@classes, classes)
@@ -215,7 +215,7 @@ inline fn Tally.add(edit self, classes: Row, moved: Row) {
 
 // Returns the matches, but for a meaning whose set is empty, those of the next best classes.
 inline fn Tally.matches_or(self, next_best: Row) -> Row {
-  var chosen = empty_row
+  var chosen = empty_row()
   for k in 0..block_size {
     chosen[k] = if @classes[k] == 0 { next_best[k] } else { @matches[k] }
   }
@@ -224,13 +224,13 @@ inline fn Tally.matches_or(self, next_best: Row) -> Row {
 }
 
 inline fn both(one: Row, other: Row) -> Row {
-  var row = empty_row
+  var row = empty_row()
   for k in 0..block_size { row[k] = one[k] & other[k] }
   row
 }
 
 inline fn either(one: Row, other: Row) -> Row {
-  var row = empty_row
+  var row = empty_row()
   for k in 0..block_size { row[k] = one[k] | other[k] }
   row
 }
@@ -241,7 +241,7 @@ inline fn two_of(a: Row, b: Row, c: Row) -> Row { either(both(a, b), both(either
 
 // Fills the empty lanes, and empties the rest.
 inline fn fill_empty(row: Row) -> Row {
-  var filled = empty_row
+  var filled = empty_row()
   for k in 0..block_size {
     filled[k] = if row[k] == 0 { u16.max_value() } else { 0 }
   }
@@ -250,6 +250,20 @@ inline fn fill_empty(row: Row) -> Row {
 }
 
 inline fn empty_lanes(row: Row) -> Meanings { masks.bitmask_x32(k => row[k] == 0) }
+
+// Most blocks have one row, and few have more than four. A `for` would be unrolled for long runs,
+// and setting that up takes longer than the work.
+inline fn Block.each_row(self, visit: fn(Size)) {
+  var row: Size = @first_row
+  visit(row)
+  row += 1
+  if row >= @end_row { return }
+  loop {
+    visit(row)
+    row += 1
+    if row >= @end_row { return }
+  }
+}
 
 inline fn Block.weigh(self, meanings: Meanings) -> Int {
   (meanings & @ones).count_ones() + 2 * (meanings & @twos).count_ones()

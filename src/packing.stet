@@ -38,7 +38,7 @@ pub fn Patterns.pack(self, weights: [Int]) -> Packed {
   var blocks = List<Block>(), width: Size = 0
   for chunk in slots.chunks(block_size) {
     row_count = @by_meaning[chunk[0].meaning].class_count.ceil_div(classes_per_row)
-    var block = Block { first_row: width, end_row: width + row_count, ones: 0, twos: 0 }
+    var block = Block { first_row: u32(width), end_row: u32(width + row_count), ones: 0, twos: 0 }
     for lane, slot in chunk {
       block.ones |= Meanings(slot.weight % 2) << lane
       block.twos |= Meanings(slot.weight / 2) << lane
@@ -48,7 +48,7 @@ pub fn Patterns.pack(self, weights: [Int]) -> Packed {
     width += row_count
   }
 
-  var sets = List.filled(@language_count * width, empty_row)
+  var sets = List.filled(@language_count * width, empty_row())
   for i, slot in slots {
     first_row = blocks[i / block_size].first_row
     for (language, class) in @by_meaning[slot.meaning].words {

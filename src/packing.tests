@@ -13,7 +13,7 @@ fn add_sets(tree: Tree, packed: Packed, edit rows: List<Row>, edit changes: Int)
       right = add_sets(children[1], packed, edit rows, edit changes)
       changes += fitch.changes(packed.blocks, rows[left..left + width], rows[right..right + width])
       parent = rows.size
-      rows.grow_by(width, empty_row)
+      rows.grow_by(width, empty_row())
       _ = fitch.join(packed.blocks, edit rows, left, right, parent)
       parent
     }

@@ -115,7 +115,7 @@ pub inline fn Walker.try_visit(
   (left, right) = topology.children(target)
   (blocks, width) = (subtrees.blocks[..], subtrees.width)
   (row, mask) = (depth * width, depth * blocks.size)
-  @trail.grow_to(row + width, empty_row)
+  @trail.grow_to(row + width, empty_row())
   @missed.grow_to(mask + blocks.size, 0)
   costs = fitch.try_fork(
     blocks,

@@ -52,7 +52,7 @@ pub inline fn Subtrees.unite(edit self, end: End, left: End, right: End) {
 
 pub inline fn Subtrees.make_room(edit self, end: End) {
   @rooms[end] = Room { sets: @rows.size, known: @rows.size + @width }
-  @rows.grow_by(2 * @width, empty_row)
+  @rows.grow_by(2 * @width, empty_row())
 }
 
 pub inline fn Subtrees.room_of(self, end: End) -> Room { @rooms[end] }

@@ -83,8 +83,8 @@ fn Patterns.slots(self, weights: [Int]) -> List<Slot> {
 // one whose word is unknown.
 fn Pattern.of(meaning: Meaning) -> Pattern {
   var speakers = List.filled(meaning.class_count, List<Language>())
-  for language, cell in meaning.cells {
-    for class in cell { speakers[class].push(language) }
+  for language in 0..meaning.cell_indexes.size {
+    for class in meaning.cell(language) { speakers[class].push(language) }
   }
 
   var pattern = Pattern {}
@@ -94,9 +94,9 @@ fn Pattern.of(meaning: Meaning) -> Pattern {
     pattern.class_count += 1
   }
 
-  loners = meaning.cells.count(
-    cell => not cell.is_empty() and cell.all(class => speakers[class].size == 1)
-  )
+  is_alone =
+    meaning.cells.map(cell => not cell.is_empty() and cell.all(class => speakers[class].size == 1))
+  loners = meaning.cell_indexes.count(index => is_alone[index])
 
   // If no class is shared, then one of those languages can have kept the original word.
   pattern.unavoidable_changes = if pattern.class_count == 0 and loners > 0 {

@@ -1,6 +1,6 @@
 import random
 import ./parsimony
-import ./samples { random_meanings, random_tree }
+import ./samples { meaning_of, random_meanings, random_tree }
 import ./tree { Tree }
 
 // Adds the tree's sets to the rows, and returns where they start.
@@ -37,16 +37,16 @@ test "the packed score is the proved one, for any weights" (seed: u32) {
 }
 
 test "32 meanings fit in a block" {
-  meaning = Meaning { class_count: 2, cells: [[0], [0], [1], [1]] }
+  meaning = meaning_of(2, [[0], [0], [1], [1]])
   (count, blocks) = each((1, 1), (32, 1), (33, 2))
   expect Patterns(4, List.filled(count, meaning)).pack(List.filled(count, 1)).blocks.size == blocks
 }
 
 test "meanings that cost the same on every tree take no room" {
   meanings = [
-    Meaning { class_count: 3, cells: [[0], [1], [2], []] },
-    Meaning { class_count: 3, cells: [[0], [0], [1], [0, 2]] },
-    Meaning { class_count: 0, cells: [[], [], [], []] },
+    meaning_of(3, [[0], [1], [2], []]),
+    meaning_of(3, [[0], [0], [1], [0, 2]]),
+    meaning_of(0, [[], [], [], []]),
   ]
   packed = Patterns(4, meanings).pack([1, 1, 1])
   expect packed.width == 0 and packed.unavoidable_changes == 3

@@ -1,20 +1,56 @@
 // The score of a tree, worked out one meaning at a time. It's proved to be the exact minimum, and
 // every score that the program prints comes from here or is checked against it.
+import parallel
 import ./tree { Tree }
-import ./wordlist { Meaning }
+import ./wordlist { Cell, Class, Meaning }
 
 pub fn score(tree: Tree, meanings: [Meaning]) -> Int {
   claim result == meanings.sum(meaning => minimum(tree, meaning))
 
   var total = 0
-  for meaning in meanings { total += fewest_changes(tree, meaning) }
+  for changes in parallel.map(meanings, meaning => fewest_changes(tree, meaning)) {
+    total += changes
+  }
+
   total
 }
 
 fn fewest_changes(tree: Tree, meaning: Meaning) -> Int {
   claim result == minimum(tree, meaning)
 
-  smallest(branch_costs(tree, meaning))
+  fitch_rule(tree, meaning)?.changes else smallest(branch_costs(tree, meaning))
+}
+
+// The fewest changes in a tree, and the classes that its root can have with no more than that. With
+// no classes listed, it can have any.
+type Shortest { changes: Int, classes: List<Class> }
+
+// This is far quicker than `branch_costs`, but returns none unless every family has two children.
+fn fitch_rule(tree: Tree, meaning: Meaning) -> Shortest? {
+  match tree {
+    :language(language) => {
+      cell = meaning.cell(language)
+      if cell.any(class => class >= meaning.class_count) { return none }
+      Shortest { changes: 0, classes: copy cell }
+    }
+    :family([left, right]) =>
+      parent_of(try fitch_rule(left, meaning), try fitch_rule(right, meaning))
+    :family(_) => none
+  }
+}
+
+fn parent_of(take left: Shortest, take right: Shortest) -> Shortest {
+  changes = left.changes + right.changes
+  if left.classes.is_empty() { return Shortest { changes, classes: right.classes } }
+  if right.classes.is_empty() { return Shortest { changes, classes: left.classes } }
+
+  if left.classes.any(class => right.classes.has(class)) {
+    left.classes.retain(class => right.classes.has(class))
+    Shortest { changes, classes: left.classes }
+  } else {
+    left.classes.append(right.classes)
+    Shortest { changes: changes + 1, classes: left.classes }
+  }
 }
 
 // For each class that the tree's parent might have, returns the fewest changes in the tree and on
@@ -26,7 +62,7 @@ fn branch_costs(tree: Tree, meaning: Meaning) -> List<Int> {
   size = meaning.class_count + 1
   match tree {
     :language(language) => {
-      cell = meaning.cells[language]
+      cell = meaning.cell(language)
       List.filled_by(size, class => if cell.is_empty() or cell.has(class) { 0 } else { 1 })
     }
     :family(children) => {
@@ -76,9 +112,13 @@ spec fn explains(history: History, tree: Tree, meaning: Meaning) -> Bool {
   }
 }
 
+spec fn cell_of(meaning: Meaning, language: Int) -> Cell? {
+  if meaning.cell_indexes.get(language) is some(index) { meaning.cells.get(index) } else { none }
+}
+
 // An unknown word may be in any class, so it never forces a change.
 spec fn may_have(meaning: Meaning, language: Int, class: Int) -> Bool {
-  meaning.cells.get(language) is some(cell)
+  cell_of(meaning, language) is some(cell)
     and (cell.is_empty() or any known in cell { known == class })
 }
 
@@ -115,15 +155,15 @@ pub proof fn unknowns_add_no_change(tree: Tree, known: Meaning, blanked: Meaning
 
 spec fn has_more_unknowns(blanked: Meaning, known: Meaning) -> Bool {
   blanked.class_count == known.class_count
-    and blanked.cells.size == known.cells.size
-    and every i in 0..known.cells.size {
-      blanked.cells[i].is_empty() or blanked.cells[i] == known.cells[i]
+    and blanked.cell_indexes.size == known.cell_indexes.size
+    and every i in 0..known.cell_indexes.size {
+      cell_of(blanked, i) is some([]) or cell_of(blanked, i) == cell_of(known, i)
     }
 }
 
 spec fn is_in_table(tree: Tree, meaning: Meaning) -> Bool {
   match tree {
-    :language(language) => meaning.cells.get(language) is some(cell)
+    :language(language) => cell_of(meaning, language) is some(cell)
       and every class in cell { class < meaning.class_count }
     :family(children) => every child in children { is_in_table(child, meaning) }
   }
@@ -176,7 +216,7 @@ spec fn family_class(children: [Tree], meaning: Meaning, last: Int) -> Int {
 spec fn best_history(tree: Tree, meaning: Meaning, inherited: Int) -> History {
   match tree {
     :language(language) => {
-      class = if meaning.cells.get(language) is some([first, ..])
+      class = if cell_of(meaning, language) is some([first, ..])
           and not may_have(meaning, language, inherited) {
         first
       } else {

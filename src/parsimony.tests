@@ -1,11 +1,11 @@
 import random
-import ./samples { random_meanings, random_tree }
+import ./samples { meaning_of, random_meanings, random_tree }
 
 // Counts the changes in one history, in which each family takes its class from the next digit.
 fn changes_in(tree: Tree, meaning: Meaning, parent: Int?, edit digits: Int) -> Int {
   match tree {
     :language(language) => {
-      cell = meaning.cells[language]
+      cell = meaning.cell(language)
       Int(not cell.is_empty() and cell.all(class => parent != class))
     }
     :family(children) => {
@@ -32,6 +32,15 @@ test "the score is the best of all the possible histories" (seed: u32) {
   }
 }
 
+test "Fitch's rule agrees with the cost of every class" (seed: u32) {
+  var rng = random.new(seed)
+  language_count = rng.between(2, 30)
+  tree = random_tree(edit rng, language_count)
+  for meaning in random_meanings(edit rng, language_count, 3, 8) {
+    expect fitch_rule(tree, meaning)?.changes == branch_costs(tree, meaning).min()
+  }
+}
+
 // Gives each language a sister, whose number is higher by `offset`.
 fn with_sisters(tree: Tree, offset: Size) -> Tree {
   match tree {
@@ -45,11 +54,13 @@ test "languages with no known words leave the score as it was" (seed: u32) {
   tree = random_tree(edit rng, 7, max_children: 3)
   var meanings = random_meanings(edit rng, 7, 5, 4)
   before = score(tree, meanings)
-  for edit meaning in meanings { meaning.cells.grow_by(7, []) }
+  for edit meaning in meanings {
+    meaning = meaning_of(meaning.class_count, meaning.cells + List.filled(7, []))
+  }
+
   expect score(with_sisters(tree, 7), meanings) == before
 }
 
 test "a meaning with no known words costs nothing" {
-  expect score(:family([:language(0), :language(1)]), [Meaning { class_count: 0, cells: [[], []] }])
-    == 0
+  expect score(:family([:language(0), :language(1)]), [meaning_of(0, [[], []])]) == 0
 }

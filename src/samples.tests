@@ -6,7 +6,13 @@ import ./scored_tree { ScoredTree }
 import ./subtrees { Subtrees }
 import ./topology { End, Topology }
 import ./tree { Tree }
-import ./wordlist { Class, Language, Meaning, Wordlist }
+import ./wordlist { Cell, Class, Language, Meaning, Wordlist }
+
+// Takes a cell for each language.
+pub fn meaning_of(class_count: Size, take cells: List<Cell>) -> Meaning {
+  cell_indexes = List.filled_by(cells.size, language => u32(language))
+  Meaning { class_count, cells, cell_indexes }
+}
 
 // Some words are unknown and some languages have two, and meanings differ in their number of
 // classes.
@@ -25,7 +31,7 @@ pub fn random_meanings(
       rng.sample(classes, word_count)
     })
 
-    Meaning { class_count, cells }
+    meaning_of(class_count, cells)
   })
 }
 
@@ -79,7 +85,7 @@ pub fn ends_inside(topology: Topology, end: End) -> List<End> {
 pub fn inherited_meanings(edit rng: Rng, tree: Tree, count: Size) -> List<Meaning> {
   language_count = tree.languages().size
   List.filled_by(count, _ => {
-    var meaning = Meaning { class_count: 1, cells: List.filled(language_count, []) }
+    var meaning = meaning_of(1, List.filled(language_count, []))
     hand_down(edit rng, tree, 0, edit meaning)
     meaning
   })

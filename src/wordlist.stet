@@ -12,8 +12,10 @@ pub type Class = Size
 // The classes that one language uses for one meaning. It's empty if the word is unknown.
 pub type Cell = List<Class>
 
-// There's a cell for each language.
-pub data Meaning { class_count: Size, cells: List<Cell> }
+// Most cells are like many others in their column, so each language just has an index into `cells`.
+pub data Meaning { class_count: Size, cells: List<Cell>, cell_indexes: List<u32> }
+
+pub inline fn Meaning.cell(self, language: Language) -> [Class] { @cells[@cell_indexes[language]] }
 
 pub data Wordlist { names: List<Text>, languages: Map<Text, Language>, meanings: List<Meaning> }
 
@@ -53,7 +55,11 @@ fn read_rows(text: Str) -> Wordlist {
 
   var meanings = List<Meaning>()
   for column in take columns {
-    meanings.push(Meaning { class_count: column.classes.size, cells: column.cells })
+    meanings.push(Meaning {
+      class_count: column.classes.size,
+      cells: column.cells,
+      cell_indexes: column.cell_indexes,
+    })
   }
 
   Wordlist { names: languages.keys(), languages, meanings }
@@ -71,9 +77,27 @@ pub fn parse_name(text: Str, line: Int) -> Text {
 }
 
 // A meaning that's still being read.
-type Column { classes: Map<Text, Class> = Map(), cells: List<Cell> = [] }
+type Column {
+  classes: Map<Text, Class> = Map(),
+  cells: List<Cell> = [],
+  cell_indexes: List<u32> = [],
+  index_by_text: Map<Text, u32> = Map(),
+}
 
 fn Column.add(edit self, text: Str, line: Int) {
+  if @index_by_text.get(text) is some(index) {
+    @cell_indexes.push(index)
+    return
+  }
+
+  index = u32(@cells.size)
+  cell = @parse_cell(text, line)
+  @cells.push(cell)
+  @cell_indexes.push(index)
+  @index_by_text.put(text, index)
+}
+
+fn Column.parse_cell(edit self, text: Str, line: Int) -> Cell {
   labels = text.split('/').map(label => normalize(label))
   if labels.size > 1 and labels.has("") {
     fail Mistake.on_line(line, "expected a label on each side of the slash in {text}")
@@ -87,5 +111,5 @@ fn Column.add(edit self, text: Str, line: Int) {
     }
   }
 
-  @cells.push(cell)
+  cell
 }

@@ -3,19 +3,24 @@ fn mistake_in(text: Str) -> Text {
   "none"
 }
 
+fn cells_of(meaning: Meaning) -> List<Cell> {
+  List.filled_by(meaning.cell_indexes.size, language => copy meaning.cell(language))
+}
+
 test "related words share a class, within their own column" {
   separator = each(",", "\t", ";")
   text = "language,dog,two\nEnglish,b,a\nGerman,a,a\nDutch, a ,a\n".replace(",", separator)
   words = parse(text)
   expect words.names == ["English", "German", "Dutch"]
   expect words.languages.get("Dutch") == 2
-  expect words.meanings[0] == Meaning { class_count: 2, cells: [[0], [1], [1]] }
-  expect words.meanings[1] == Meaning { class_count: 1, cells: [[0], [0], [0]] }
+  expect words.meanings[0].class_count == 2 and cells_of(words.meanings[0]) == [[0], [1], [1]]
+  expect words.meanings[1].class_count == 1 and cells_of(words.meanings[1]) == [[0], [0], [0]]
 }
 
 test "a word may be unknown, or one of several" {
   words = parse("language,dog\nA,?\nB,\nC,-\nD,x/y/x\nE,y / z\nF,w/?\n")
-  expect words.meanings == [Meaning { class_count: 3, cells: [[], [], [], [0, 1], [1, 2], []] }]
+  expect words.meanings.map(meaning => meaning.class_count) == [3]
+  expect cells_of(words.meanings[0]) == [[], [], [], [0, 1], [1, 2], []]
 }
 
 test "a spreadsheet's mark, quotes, line endings and empty rows are read" {
@@ -25,7 +30,7 @@ test "a spreadsheet's mark, quotes, line endings and empty rows are read" {
 
 test "an accent is the same however it's encoded, but case matters" {
   words = parse("language,dog\nA,\u{101}\nB,a\u{304}\nC,\u{100}\n")
-  expect words.meanings[0].cells == [[0], [0], [1]]
+  expect cells_of(words.meanings[0]) == [[0], [0], [1]]
 }
 
 test mistake_in {

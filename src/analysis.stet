@@ -21,8 +21,7 @@ pub fn analyze(words: Wordlist, fixed: Groups, settings: Settings) -> Analysis {
 
   outgroup = find_outgroup(words, fixed, settings.outgroup)
   patterns = Patterns(words.names.size, words.meanings)
-  packed = patterns.pack(List.filled(words.meanings.size, 1))
-  found = search.best_of(packed, fixed, settings.seed, settings.starts)
+  found = search.best_of(patterns, fixed, settings.seed, settings.starts)
 
   root = found.topology.find_branch(outgroup) else panic("the outgroup is one branch")
   tree = found.topology.rooted_at(root)

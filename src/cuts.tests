@@ -1,7 +1,6 @@
 import random
 import ./addition
 import ./samples { any_meanings, pack_unweighted, random_groups, random_topology, scored }
-import ./subtrees { Subtrees }
 
 // One pass over all the cuts, which remembers nothing.
 fn plain_best_move(tree: ScoredTree) -> Move? {
@@ -41,7 +40,6 @@ test "what's kept from earlier rounds is never out of date" (seed: u32) {
   fixed = random_groups(edit rng, language_count)
 
   // The start is built from other words, so that there's plenty to improve.
-  var misleading =
-    Subtrees(pack_unweighted(language_count, any_meanings(edit rng, language_count, 3)))
+  var misleading = pack_unweighted(language_count, any_meanings(edit rng, language_count, 3))
   check_rounds(scored(addition.starting_tree(edit misleading, fixed, edit rng), meanings), 100)
 }

@@ -1,39 +1,42 @@
 import random
 import ./parsimony
-import ./samples { meaning_of, random_meanings, random_tree }
-import ./tree { Tree }
-
-// Adds the tree's sets to the rows, and returns where they start.
-fn add_sets(tree: Tree, packed: Packed, edit rows: List<Row>, edit changes: Int) -> Size {
-  width = packed.width
-  match tree {
-    :language(language) => language * width
-    :family(children) => {
-      left = add_sets(children[0], packed, edit rows, edit changes)
-      right = add_sets(children[1], packed, edit rows, edit changes)
-      changes += fitch.changes(packed.blocks, rows[left..left + width], rows[right..right + width])
-      parent = rows.size
-      rows.grow_by(width, empty_row())
-      _ = fitch.join(packed.blocks, edit rows, left, right, parent)
-      parent
-    }
-  }
-}
+import ./samples { meaning_of, random_meanings, random_topology }
+import ./scored_tree { ScoredTree }
 
 test "the packed score is the proved one, for any weights" (seed: u32) {
   var rng = random.new(seed)
   language_count = rng.between(2, 24)
   meanings = random_meanings(edit rng, language_count, rng.between(1, 150), 14)
   weights = meanings.map(_ => rng.below(8))
-  tree = random_tree(edit rng, language_count)
+  topology = random_topology(edit rng, language_count)
+  tree = topology.rooted_at(0)
 
   var expected = 0
   for i, meaning in meanings { expected += weights[i] * parsimony.score(tree, [meaning]) }
 
   packed = Patterns(language_count, meanings).pack(weights)
-  var changes = packed.unavoidable_changes, rows = copy packed.sets
-  _ = add_sets(tree, packed, edit rows, edit changes)
-  expect changes == expected
+  expect ScoredTree(topology, packed).score() == expected
+}
+
+test "a meaning may have more classes than a row holds" (seed: u32) {
+  var rng = random.new(seed)
+  meanings = random_meanings(edit rng, 120, 3, 60)
+  topology = random_topology(edit rng, 120)
+  expect ScoredTree(topology, Patterns(120, meanings).pack([1, 1, 1])).score()
+    == parsimony.score(topology.rooted_at(0), meanings)
+}
+
+test "or more than `first_words` can name" {
+  class_count = Size(no_word) + 20
+  every_class = List.filled_by(class_count, class => Size(class))
+  last = class_count - each(1, 20, 21, 36)
+  meaning = meaning_of(class_count, [every_class, [last], [0], [last], every_class])
+  packed = Patterns(5, [meaning]).pack([1])
+  for language in [1, 3] {
+    sets = packed.sets_of(language)
+    expect sets.sum(row => row.sum(lane => lane.count_ones())) == 1
+    expect sets[last / classes_per_row][0] == 1 << (last % classes_per_row)
+  }
 }
 
 test "32 meanings fit in a block" {

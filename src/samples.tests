@@ -1,7 +1,7 @@
 // Random tables and trees for the other tests.
 import random { Rng }
 import ./groups { Groups }
-import ./packing { Packed, Patterns }
+import ./packing { Patterns }
 import ./scored_tree { ScoredTree }
 import ./subtrees { Subtrees }
 import ./topology { End, Topology }
@@ -46,7 +46,7 @@ pub fn random_tree(edit rng: Rng, language_count: Size, max_children: Size = 2) 
   trees.remove(0)
 }
 
-pub fn pack_unweighted(language_count: Size, meanings: [Meaning]) -> Packed {
+pub fn pack_unweighted(language_count: Size, meanings: [Meaning]) -> Subtrees {
   Patterns(language_count, meanings).pack(List.filled(meanings.size, 1))
 }
 
@@ -57,7 +57,7 @@ pub fn random_topology(edit rng: Rng, language_count: Size) -> Topology {
 }
 
 pub fn scored(topology: Topology, meanings: [Meaning]) -> ScoredTree {
-  ScoredTree(topology, Subtrees(pack_unweighted(topology.language_count, meanings)))
+  ScoredTree(topology, pack_unweighted(topology.language_count, meanings))
 }
 
 // Returns every way to cut off a subtree and attach it somewhere else, as (subtree, target).

@@ -8,7 +8,7 @@ import random { Rng }
 import ./addition
 import ./cuts { Cuts }
 import ./groups { Groups }
-import ./packing { Packed }
+import ./packing { Patterns }
 import ./scored_tree { ScoredTree }
 import ./subtrees { Subtrees }
 import ./topology { Topology }
@@ -20,9 +20,10 @@ pub const max_parts = 256
 pub data Found { topology: Topology, score: Int }
 
 // Returns the best tree from several random starts.
-pub fn best_of(packed: Packed, fixed: Groups, seed: u64, starts: Int) -> Found {
+pub fn best_of(patterns: Patterns, fixed: Groups, seed: u64, starts: Int) -> Found {
   require starts >= 1
 
+  weights = List.filled(patterns.meaning_count(), 1)
   nothing: Found? = none
   best = parallel.fold(
     starts,
@@ -30,7 +31,7 @@ pub fn best_of(packed: Packed, fixed: Groups, seed: u64, starts: Int) -> Found {
     nothing,
     (edit kept, start) => {
       var rng = random.stream(seed, start)
-      tree = from_random_start(packed, fixed, edit rng)
+      tree = from_random_start(patterns.pack(weights), fixed, edit rng)
       keep_shorter(edit kept, Found { topology: tree.topology, score: tree.score() })
     },
     (edit kept, take later) => keep_shorter(edit kept, later),
@@ -43,8 +44,7 @@ fn keep_shorter(edit kept: Found?, take later: Found?) {
   if later is some(found) and (kept is not some(best) or found.score < best.score) { kept = later }
 }
 
-pub fn from_random_start(packed: Packed, fixed: Groups, edit rng: Rng) -> ScoredTree {
-  var subtrees = Subtrees(packed)
+pub fn from_random_start(take subtrees: Subtrees, fixed: Groups, edit rng: Rng) -> ScoredTree {
   start = addition.starting_tree(edit subtrees, fixed, edit rng)
   var tree = ScoredTree(start, subtrees)
   var cuts = Cuts(tree)

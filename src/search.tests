@@ -28,9 +28,9 @@ test "each round takes the best move that keeps the groups, until there's none" 
   var rng = random.new(seed)
   language_count = rng.between(2, 9)
   meanings = any_meanings(edit rng, language_count, 8)
-  packed = pack_unweighted(language_count, meanings)
+  patterns = Patterns(language_count, meanings)
   fixed = random_groups(edit rng, language_count)
-  var subtrees = Subtrees(packed)
+  var subtrees = pack_unweighted(language_count, meanings)
   start = addition.starting_tree(edit subtrees, fixed, edit rng)
   var tree = ScoredTree(start, subtrees)
 
@@ -52,23 +52,23 @@ test "each round takes the best move that keeps the groups, until there's none" 
     cuts.note_changes(tree, touched)
   }
 
-  expect largest_saving(best_of(packed, fixed, seed, 1).topology, fixed, meanings) == 0
+  expect largest_saving(best_of(patterns, fixed, seed, 1).topology, fixed, meanings) == 0
 }
 
 test "a search keeps its earliest best start, with every language and an exact score" (seed: u32) {
   var rng = random.new(seed)
   language_count = rng.between(2, 16)
   meanings = any_meanings(edit rng, language_count, rng.between(1, 80))
-  packed = pack_unweighted(language_count, meanings)
+  patterns = Patterns(language_count, meanings)
   fixed = random_groups(edit rng, language_count)
-  found = best_of(packed, fixed, seed, 3)
+  found = best_of(patterns, fixed, seed, 3)
   tree = found.topology.rooted_at(0)
   expect tree.languages().sorted() == List.filled_by(language_count, i => Language(i))
   expect found.score == parsimony.score(tree, meanings)
 
   starts = List.filled_by(3, start => {
     var stream = random.stream(seed, start)
-    one = from_random_start(packed, fixed, edit stream)
+    one = from_random_start(pack_unweighted(language_count, meanings), fixed, edit stream)
     Found { topology: one.topology, score: one.score() }
   })
 
@@ -81,9 +81,9 @@ test "a search finds the very tree that the plain one does" (seed: u32) {
   language_count = rng.between(2, 11)
   meanings = any_meanings(edit rng, language_count, rng.between(1, 8))
   fixed = random_groups(edit rng, language_count)
-  packed = pack_unweighted(language_count, meanings)
+  patterns = Patterns(language_count, meanings)
 
   var stream = random.stream(seed, 0)
-  expect best_of(packed, fixed, seed, 1).topology
+  expect best_of(patterns, fixed, seed, 1).topology
     == plain.from_random_start(meanings, fixed, edit stream)
 }

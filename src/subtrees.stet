@@ -1,7 +1,6 @@
 // The stored sets of the subtrees at the ends of branches. Only the ends that a search reads are
 // given room, since it's faster the less memory it touches.
 import ./fitch { Block, Row, Subtree, empty_row }
-import ./packing { Packed }
 import ./topology { End }
 
 // Where an end's rows start. A language's known classes are its sets.
@@ -16,20 +15,36 @@ pub type Subtrees {
   pub readonly width: Size,
   pub readonly unavoidable_changes: Int,
   rows: List<Row>,
+  rows_in_use: Size,
   rooms: List<Room>,
 }
 
-// At first only the languages have room.
-pub fn Subtrees.new(packed: Packed) -> Subtrees {
-  Packed { language_count, blocks, width, unavoidable_changes, .. } = packed
-  var rows = List<Row>(), rooms = List.filled(topology.full_end_count(language_count), nowhere)
-  rows.reserve(5 * language_count * width)
-  rows.extend(packed.sets)
+// The most rows that a tree takes: one set of them for each language, and two for each end of an
+// inner branch.
+pub fn most_rows(language_count: Size, width: Size) -> Size { 5 * language_count * width }
+
+// Takes the languages' sets, one after another. At first no other end has room.
+pub fn Subtrees.new(
+  language_count: Size,
+  take blocks: List<Block>,
+  take rows: List<Row>,
+  unavoidable_changes: Int,
+) -> Subtrees {
+  width = rows.size / language_count
+  var rooms = List.filled(topology.full_end_count(language_count), nowhere)
   for language in 0..language_count {
     rooms[language] = Room { sets: language * width, known: language * width }
   }
 
-  Subtrees { language_count, blocks, width, unavoidable_changes, rows, rooms }
+  Subtrees {
+    language_count,
+    blocks,
+    width,
+    unavoidable_changes,
+    rows_in_use: rows.size,
+    rows,
+    rooms,
+  }
 }
 
 // The classes that the subtree's root may have in a shortest history of that subtree alone.
@@ -50,9 +65,11 @@ pub inline fn Subtrees.unite(edit self, end: End, left: End, right: End) {
   fitch.unite(@width, edit @rows, @rooms[left].known, @rooms[right].known, @rooms[end].known)
 }
 
+// What's in the room is arbitrary until it's written.
 pub inline fn Subtrees.make_room(edit self, end: End) {
-  @rooms[end] = Room { sets: @rows.size, known: @rows.size + @width }
-  @rows.grow_by(2 * @width, empty_row())
+  @rooms[end] = Room { sets: @rows_in_use, known: @rows_in_use + @width }
+  @rows_in_use += 2 * @width
+  @rows.grow_to(@rows_in_use, empty_row())
 }
 
 pub inline fn Subtrees.room_of(self, end: End) -> Room { @rooms[end] }
@@ -61,7 +78,7 @@ pub inline fn Subtrees.give_room(edit self, end: End, room: Room) { @rooms[end] 
 
 // Takes back the room of all but the languages.
 pub fn Subtrees.clear_forks(edit self) {
-  @rows.truncate(@language_count * @width)
+  @rows_in_use = @language_count * @width
   @rooms[@language_count..].fill(nowhere)
 }
 

@@ -44,6 +44,10 @@ pub inline fn Walker.best_place(
   require least >= 1
 
   Walk { moved, left, right, group } = walk
+  if not topology.is_fork_of(left, group) and not topology.is_fork_of(right, group) {
+    return Place { target: none, saving: 0 }
+  }
+
   start = @try_start(subtrees, walk)
   var best: End? = none, limit = start.here - least + 1, lowest = start.here
   if topology.is_fork_of(left, group) {

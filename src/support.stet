@@ -6,16 +6,19 @@ import random { Rng }
 import ./groups { Groups }
 import ./packing { Patterns }
 import ./search
-import ./topology { Topology, branch_side }
+import ./topology { End, Topology, branch_side }
 
-// Each branch's position in a tally of votes, by the key of the languages on one side of it.
-type Ballot = Map<List<u64>, Size>
+// The branches that can be voted for. Their languages are numbered in the best tree's order, so
+// each of its subtrees has a run of numbers with no gap, and that identifies it in any other tree.
+type Ballot { numbers: List<Size>, branch_by_span: Map<Span, Size> }
+
+// The lowest and highest numbers in a subtree, and how many it has.
+type Span { first: Size, last: Size, count: Size }
 
 pub type Support {
   language_count: Size,
   pub readonly resamples: Int,
-  ballot: Ballot,
-  votes: List<Int>,
+  votes: Map<List<u64>, Int>,  // by the key of the languages on one side of a branch
 }
 
 pub fn measure(
@@ -28,11 +31,11 @@ pub fn measure(
   require best.language_count == patterns.language_count
   require best.language_count == fixed.of_language.size
 
-  ballot = ballot_for(best, fixed)
-  votes = parallel.fold(
+  (ballot, keys) = ballot_for(best, fixed)
+  tallies = parallel.fold(
     resamples,
     search.max_parts,
-    List.filled(ballot.size, 0),
+    List.filled(keys.size, 0),
     (edit tally, resample) => {
       var rng = random.stream(seed, -1 - resample)  // The starts have the streams from 0 up.
       vote(edit tally, ballot, patterns, fixed, edit rng)
@@ -42,14 +45,15 @@ pub fn measure(
     },
   )
 
-  Support { language_count: best.language_count, resamples, ballot, votes }
+  var votes = Map<List<u64>, Int>()
+  for branch, key in take keys { votes.put(key, tallies[branch]) }
+  Support { language_count: best.language_count, resamples, votes }
 }
 
 // Returns none if there were no resamples, or if every tree has to have the family's branch.
 pub fn Support.percent_for(self, family: BitSet) -> Int? {
   if @resamples == 0 { return none }
-  branch = try @ballot.get(branch_side(family, @language_count).key())
-  percent(@votes[branch], @resamples)
+  percent(try @votes.get(branch_side(family, @language_count).key()), @resamples)
 }
 
 fn percent(votes: Int, resamples: Int) -> Int {
@@ -62,21 +66,43 @@ fn percent(votes: Int, resamples: Int) -> Int {
   100 * votes / resamples
 }
 
-// A vote for the branch of one language or of a fixed group would mean nothing, so those are left
-// out.
-fn ballot_for(best: Topology, fixed: Groups) -> Ballot {
-  var forced = Set<List<u64>>(), ballot = Ballot()
+// Also returns each branch's key. A vote for the branch of one language or of a fixed group would
+// mean nothing, so those are left out.
+fn ballot_for(best: Topology, fixed: Groups) -> (Ballot, List<List<u64>>) {
+  var forced = Set<List<u64>>()
   for group in fixed.largest_first {
     forced.add(branch_side(group.members, best.language_count).key())
   }
 
-  best.each_branch((_, side) => {
+  var numbers = List<Size>.filled(best.language_count, 0)
+  for number, language in best.rooted_at(0).languages() { numbers[language] = number }
+
+  spans = spans_of(best, best.forks_from_top(), numbers)
+  var branch_by_span = Map<Span, Size>(), keys = List<List<u64>>()
+  best.each_branch((end, side) => {
     if 1 < side.count() < best.language_count - 1 and not forced.has(side.key()) {
-      ballot.put(side.key(), ballot.size)
+      branch_by_span.put(spans[end], keys.size)
+      keys.push(side.key())
     }
   })
 
-  ballot
+  (Ballot { numbers, branch_by_span }, keys)
+}
+
+// Returns a list by end, which has the spans of the languages and of these forks.
+fn spans_of(tree: Topology, forks_from_top: [End], numbers: [Size]) -> List<Span> {
+  var spans = numbers.map(number => Span { first: number, last: number, count: 1 })
+  spans.grow_to(tree.end_count(), Span { first: 0, last: 0, count: 0 })
+  for fork in reverse forks_from_top {
+    (left, right) = tree.children(fork)
+    spans[fork] = Span {
+      first: min(spans[left].first, spans[right].first),
+      last: max(spans[left].last, spans[right].last),
+      count: spans[left].count + spans[right].count,
+    }
+  }
+
+  spans
 }
 
 fn vote(edit tally: [Int], ballot: Ballot, patterns: Patterns, fixed: Groups, edit rng: Rng) {
@@ -84,9 +110,13 @@ fn vote(edit tally: [Int], ballot: Ballot, patterns: Patterns, fixed: Groups, ed
   tree = search.from_random_start(packed, fixed, edit rng)
 
   // A search settles ties by chance, so a branch that's only there by a tie gets no vote.
-  tree.topology.each_branch((end, side) => {
-    if ballot.get(side.key()) is some(branch) { tally[branch] += Int(tree.beats_rivals(end)) }
-  })
+  forks = tree.topology.forks_from_top()
+  spans = spans_of(tree.topology, forks, ballot.numbers)
+  for fork in forks {
+    if ballot.branch_by_span.get(spans[fork]) is some(branch) {
+      tally[branch] += Int(tree.beats_rivals(fork))
+    }
+  }
 }
 
 // Returns how many times each meaning was drawn.

@@ -117,7 +117,7 @@ pub inline fn Walker.try_visit(
 ) -> (Costs, End, End) {
   Visit { target, sibling, depth, .. } = visit
   (left, right) = topology.children(target)
-  (blocks, width) = (subtrees.blocks[..], subtrees.width)
+  (blocks, width) = (subtrees.blocks[..], Int(subtrees.width))
   (row, mask) = (depth * width, depth * blocks.size)
   @trail.grow_to(row + width, empty_row())
   @missed.grow_to(mask + blocks.size, 0)

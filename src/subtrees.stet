@@ -3,16 +3,16 @@
 import ./fitch { Block, Row, Subtree, empty_row }
 import ./topology { End }
 
-// Where an end's rows start. A language's known classes are its sets.
-pub type Room { sets: Size, known: Size }
+// Where an end's rows start. A language's known classes are its sets. A u32 covers 256 GB of rows.
+pub type Room { sets: u32, known: u32 }
 
 // Reading from here panics.
-const nowhere = Room { sets: Size.largest(), known: Size.largest() }
+const nowhere = Room { sets: u32.max_value(), known: u32.max_value() }
 
 pub type Subtrees {
   pub readonly language_count: Size,
   pub readonly blocks: List<Block>,
-  pub readonly width: Size,
+  pub readonly width: u32,
   pub readonly unavoidable_changes: Int,
   rows: List<Row>,
   rows_in_use: Size,
@@ -33,13 +33,13 @@ pub fn Subtrees.new(
   width = rows.size / language_count
   var rooms = List.filled(topology.full_end_count(language_count), nowhere)
   for language in 0..language_count {
-    rooms[language] = Room { sets: language * width, known: language * width }
+    rooms[language] = Room { sets: u32(language * width), known: u32(language * width) }
   }
 
   Subtrees {
     language_count,
     blocks,
-    width,
+    width: u32(width),
     unavoidable_changes,
     rows_in_use: rows.size,
     rows,
@@ -67,8 +67,8 @@ pub inline fn Subtrees.unite(edit self, end: End, left: End, right: End) {
 
 // What's in the room is arbitrary until it's written.
 pub inline fn Subtrees.make_room(edit self, end: End) {
-  @rooms[end] = Room { sets: @rows_in_use, known: @rows_in_use + @width }
-  @rows_in_use += 2 * @width
+  @rooms[end] = Room { sets: u32(@rows_in_use), known: u32(@rows_in_use + @width) }
+  @rows_in_use += 2 * Int(@width)
   @rows.grow_to(@rows_in_use, empty_row())
 }
 

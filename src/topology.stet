@@ -14,7 +14,7 @@ pub type Topology { pub readonly language_count: Size, ends: List<Links> }
 
 // A walk reads these at every step, so an end's children are stored although they could be worked
 // out. A language is its own two children.
-type Links { across: End, left: End, right: End, group: Int }
+type Links { across: u32, left: u32, right: u32, group: i32 }
 
 const no_group = -1
 
@@ -23,7 +23,7 @@ pub fn Topology.new(language_count: Size, first: Language, second: Language) -> 
   var ends = List<Links>()
   ends.reserve(full_end_count(language_count))
   for end in 0..language_count {
-    ends.push(Links { across: end, left: end, right: end, group: no_group })
+    ends.push(Links { across: u32(end), left: u32(end), right: u32(end), group: no_group })
   }
 
   var topology = Topology { language_count, ends }
@@ -74,7 +74,13 @@ pub fn Topology.add(edit self, language: Language, target: End, group: GroupId =
   require @across(language) == language
 
   fork = @ends.size
-  @ends.grow_by(3, Links { across: fork, left: fork, right: fork, group })
+  @ends.grow_by(3, Links {
+    across: u32(fork),
+    left: u32(fork),
+    right: u32(fork),
+    group: i32(group),
+  })
+
   @link(language, fork)
   @insert_fork(fork, target)
 }
@@ -205,9 +211,9 @@ fn Topology.link(edit self, one: End, other: End) {
 }
 
 inline fn Topology.point(edit self, end: End, to: End) {
-  @ends[end].across = to
+  @ends[end].across = u32(to)
   if @is_language(end) { return }
   (next, previous) = @beside(end)
-  @ends[next].right = to
-  @ends[previous].left = to
+  @ends[next].right = u32(to)
+  @ends[previous].left = u32(to)
 }

@@ -8,7 +8,7 @@
 // An unknown word has the empty set. Fitch's rule then takes the other child's set, just as if it
 // had every class. It does make a cost too high, but by the same amount at every place that a
 // subtree could go, so only ever compare costs for one subtree.
-import masks
+import hint
 
 pub const block_size = 32
 pub const classes_per_row = 16
@@ -17,13 +17,10 @@ pub type Row = [u16; block_size]
 // As a constant, this would be loaded from memory wherever it starts a sum.
 pub inline fn empty_row() -> Row { [0; block_size] }
 
-// A bit for each meaning in a block.
-pub type Meanings = u32
-
-// A meaning counts as many times as it was drawn in a resample. Its bits in `ones` and `twos` are
-// the binary digits of that weight, so unused lanes weigh nothing.
-pub const max_weight = 3
-pub data Block { first_row: u32, end_row: u32, ones: Meanings, twos: Meanings }
+// A meaning weighs as much as the number of times that it was drawn in a resample, and an unused
+// lane weighs nothing. A heavier meaning takes several lanes.
+pub const max_weight = 7
+pub data Block { weights: Row, first_row: u32, end_row: u32 }
 
 // A subtree's sets, and the classes that any language in it is known to have.
 pub data Subtree { sets: [Row], known: [Row] }
@@ -48,7 +45,7 @@ pub inline fn join(
       shared = either(shared, both(rows[left + row], rows[right + row]))
     })
 
-    disjoint = fill_empty(shared)
+    disjoint = where_empty(shared, [u16.max_value(); block_size])
     block.each_row(row => {
       joined = two_of(rows[left + row], rows[right + row], disjoint)
       before = rows[parent + row]
@@ -57,7 +54,9 @@ pub inline fn join(
     })
   }
 
-  empty_lanes(difference) != Meanings.max_value()
+  var any_difference: u16 = 0
+  for lane in difference { any_difference |= lane }
+  any_difference != 0
 }
 
 pub inline fn unite(width: Size, edit rows: [Row], left: Size, right: Size, union: Size) {
@@ -70,8 +69,8 @@ pub inline fn unite(width: Size, edit rows: [Row], left: Size, right: Size, unio
 pub inline fn changes(blocks: [Block], left: [Row], right: [Row]) -> Int {
   require left.size == right.size
 
-  var total = 0
-  for block in blocks {
+  var total = Sum {}
+  for i, block in blocks {
     var shared = empty_row(), on_left = empty_row(), on_right = empty_row()
     block.each_row(row => {
       shared = either(shared, both(left[row], right[row]))
@@ -79,14 +78,14 @@ pub inline fn changes(blocks: [Block], left: [Row], right: [Row]) -> Int {
       on_right = either(on_right, right[row])
     })
 
-    total += block.weigh(empty_lanes(shared) & ~empty_lanes(on_left) & ~empty_lanes(on_right))
+    total.add(i, where_empty(shared, where_filled(on_left, where_filled(on_right, block.weights))))
   }
 
-  total
+  total.value()
 }
 
-// Tries attaching `moved` to the branch between two subtrees. Writes the meanings that would need
-// a change there.
+// Tries attaching `moved` to the branch between two subtrees. Writes the weights of the meanings
+// that would need a change there.
 //
 // Further inside a subtree, a shortest history can only have a class that it can have here, or one
 // that a language in that subtree is known to have. That gives the bounds. Most words are confined
@@ -96,13 +95,13 @@ pub inline fn try_branch(
   moved: [Row],
   left: Subtree,
   right: Subtree,
-  edit missed: [Meanings],
+  edit missed: [Row],
 ) -> Costs {
   require left.sets.size == moved.size, left.known.size == moved.size
   require right.sets.size == moved.size, right.known.size == moved.size
   require missed.size == blocks.size
 
-  var costs = Costs { here: 0, left_bound: 0, right_bound: 0 }
+  var here = Sum {}, left_bound = Sum {}, right_bound = Sum {}
   for i, block in blocks {
     var in_two = Tally {}, moved_in_one = empty_row(), on_left = empty_row(), on_right = empty_row()
     block.each_row(row => {
@@ -112,19 +111,20 @@ pub inline fn try_branch(
       on_right = either(on_right, both(right.known[row], moved[row]))
     })
 
-    missed[i] = empty_lanes(in_two.matches_or(moved_in_one))
-    costs.here += block.weigh(missed[i])
-    costs.left_bound += block.weigh(missed[i] & empty_lanes(on_left))
-    costs.right_bound += block.weigh(missed[i] & empty_lanes(on_right))
+    unmatched = where_empty(in_two.matches_or(moved_in_one), block.weights)
+    missed[i] = unmatched
+    here.add(i, unmatched)
+    left_bound.add(i, where_empty(on_left, unmatched))
+    right_bound.add(i, where_empty(on_right, unmatched))
   }
 
-  costs
+  Costs { here: here.value(), left_bound: left_bound.value(), right_bound: right_bound.value() }
 }
 
 // Like `try_branch`, for the branch from a fork that a walk has passed to the fork of `left` and
 // `right`. The passed fork's other subtree is `sibling`. `trail` has the sets of all that's behind
-// the walk, and `missed` the meanings that would need a change right at a fork. This reads their
-// first halves, which are for the passed fork, and writes their second halves.
+// the walk, and `missed` the weights of the meanings that would need a change right at a fork. This
+// reads their first halves, which are for the passed fork, and writes their second halves.
 //
 // A shortest history can give a fork any class that's in the most of its three neighbors' sets, and
 // can give the middle of a branch any class that either of its forks can have.
@@ -135,19 +135,19 @@ pub inline fn try_fork(
   left: Subtree,
   right: Subtree,
   edit trail: [Row],
-  edit missed: [Meanings],
+  edit missed: [Row],
 ) -> Costs {
   require sibling.size == moved.size, trail.size == 2 * moved.size
   require left.sets.size == moved.size, left.known.size == moved.size
   require right.sets.size == moved.size, right.known.size == moved.size
   require missed.size == 2 * blocks.size
 
-  var costs = Costs { here: 0, left_bound: 0, right_bound: 0 }
+  var here = Sum {}, left_bound = Sum {}, right_bound = Sum {}
   for i, block in blocks {
     var shared = empty_row()
     block.each_row(row => { shared = either(shared, both(trail[row], sibling[row])) })
 
-    disjoint = fill_empty(shared)
+    disjoint = where_empty(shared, [u16.max_value(); block_size])
     var in_three = Tally {}, in_two = Tally {}, moved_in_one = empty_row()
     var on_left = empty_row(), on_right = empty_row()
     block.each_row(row => {
@@ -161,14 +161,14 @@ pub inline fn try_fork(
       trail[moved.size + row] = joined
     })
 
-    at_fork = empty_lanes(in_three.matches_or(in_two.matches_or(moved_in_one)))
-    missed[blocks.size + i] = at_fork
-    costs.here += block.weigh(at_fork & missed[i])
-    costs.left_bound += block.weigh(at_fork & empty_lanes(on_left))
-    costs.right_bound += block.weigh(at_fork & empty_lanes(on_right))
+    unmatched = where_empty(in_three.matches_or(in_two.matches_or(moved_in_one)), block.weights)
+    here.add(i, both(unmatched, missed[i]))
+    missed[blocks.size + i] = unmatched
+    left_bound.add(i, where_empty(on_left, unmatched))
+    right_bound.add(i, where_empty(on_right, unmatched))
   }
 
-  costs
+  Costs { here: here.value(), left_bound: left_bound.value(), right_bound: right_bound.value() }
 }
 
 // Four subtrees can be paired in three ways. Returns whether pairing `first` with `a` needs fewer
@@ -178,8 +178,8 @@ pub inline fn is_best_pairing(blocks: [Block], first: [Row], a: [Row], b: [Row],
 
   // Next to one of the three, `first` can match what their fork has. It can also match that
   // subtree's own set, but only if the subtree's branch has a change.
-  var gain_at_a = 0, gain_at_b = 0, gain_at_c = 0
-  for block in blocks {
+  var gain_at_a = Sum {}, gain_at_b = Sum {}, gain_at_c = Sum {}
+  for i, block in blocks {
     var in_three = Tally {}, in_two = Tally {}
     var with_a = empty_row(), with_b = empty_row(), with_c = empty_row()
     var b_and_c = empty_row(), a_and_c = empty_row(), a_and_b = empty_row()
@@ -195,13 +195,34 @@ pub inline fn is_best_pairing(blocks: [Block], first: [Row], a: [Row], b: [Row],
     })
 
     at_fork = in_two.matches_or(either(with_a, either(with_b, with_c)))
-    missed = empty_lanes(either(in_three.classes, at_fork))
-    gain_at_a += block.weigh(missed & ~empty_lanes(with_a) & ~empty_lanes(b_and_c))
-    gain_at_b += block.weigh(missed & ~empty_lanes(with_b) & ~empty_lanes(a_and_c))
-    gain_at_c += block.weigh(missed & ~empty_lanes(with_c) & ~empty_lanes(a_and_b))
+    missed = where_empty(either(in_three.classes, at_fork), block.weights)
+    gain_at_a.add(i, where_filled(with_a, where_filled(b_and_c, missed)))
+    gain_at_b.add(i, where_filled(with_b, where_filled(a_and_c, missed)))
+    gain_at_c.add(i, where_filled(with_c, where_filled(a_and_b, missed)))
   }
 
-  gain_at_a > max(gain_at_b, gain_at_c)
+  gain_at_a.value() > max(gain_at_b.value(), gain_at_c.value())
+}
+
+// Adds up a row of weights for each block. The lanes are emptied before even their total could
+// overflow 16 bits, so nothing here wraps.
+type Sum { lanes: Row = empty_row(), emptied: Int = 0 }
+
+const blocks_per_sum = 256
+expect blocks_per_sum * block_size * max_weight <= u16.max_value()
+
+inline fn Sum.add(edit self, block_number: Size, weights: Row) {
+  for k in 0..block_size { @lanes[k] = @lanes[k] +% weights[k] }
+  if block_number % blocks_per_sum == blocks_per_sum - 1 {
+    hint.cold_path()
+    (@emptied, @lanes) = (@value(), empty_row())
+  }
+}
+
+inline fn Sum.value(self) -> Int {
+  var total: u16 = 0
+  for lane in @lanes { total = total +% lane }
+  @emptied + total
 }
 
 // The rows of a block's sets, merged so that a lane is empty only if its whole set is. `matches` is
@@ -239,17 +260,24 @@ inline fn either(one: Row, other: Row) -> Row {
 // parent gets the classes that its children share, or if there are none, all of them.
 inline fn two_of(a: Row, b: Row, c: Row) -> Row { either(both(a, b), both(either(a, b), c)) }
 
-// Fills the empty lanes, and empties the rest.
-inline fn fill_empty(row: Row) -> Row {
-  var filled = empty_row()
+// Keeps the values in the lanes where `row` is empty, and clears the rest.
+inline fn where_empty(row: Row, values: Row) -> Row {
+  var kept = empty_row()
   for k in 0..block_size {
-    filled[k] = if row[k] == 0 { u16.max_value() } else { 0 }
+    kept[k] = if row[k] == 0 { values[k] } else { 0 }
   }
 
-  filled
+  kept
 }
 
-inline fn empty_lanes(row: Row) -> Meanings { masks.bitmask_x32(k => row[k] == 0) }
+inline fn where_filled(row: Row, values: Row) -> Row {
+  var kept = empty_row()
+  for k in 0..block_size {
+    kept[k] = if row[k] == 0 { 0 } else { values[k] }
+  }
+
+  kept
+}
 
 // Most blocks have one row, and few have more than four. A `for` would be unrolled for long runs,
 // and setting that up takes longer than the work.
@@ -263,8 +291,4 @@ inline fn Block.each_row(self, visit: fn(Size)) {
     row += 1
     if row >= @end_row { return }
   }
-}
-
-inline fn Block.weigh(self, meanings: Meanings) -> Int {
-  (meanings & @ones).count_ones() + 2 * (meanings & @twos).count_ones()
 }

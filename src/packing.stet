@@ -1,5 +1,5 @@
 // Turns a table into the rows that the fitch module works on.
-import ./fitch { Block, Meanings, Row, block_size, classes_per_row, empty_row, max_weight }
+import ./fitch { Block, Row, block_size, classes_per_row, empty_row, max_weight }
 import ./subtrees { Subtrees }
 import ./wordlist { Class, Language, Meaning }
 
@@ -53,13 +53,9 @@ pub fn Patterns.pack(self, weights: [Int]) -> Subtrees {
   var blocks = List<Block>(), width: Size = 0
   for chunk in slots.chunks(block_size) {
     row_count = @by_meaning[chunk[0].meaning].class_count.ceil_div(classes_per_row)
-    var block = Block { first_row: u32(width), end_row: u32(width + row_count), ones: 0, twos: 0 }
-    for lane, slot in chunk {
-      block.ones |= Meanings(slot.weight % 2) << lane
-      block.twos |= Meanings(slot.weight / 2) << lane
-    }
-
-    blocks.push(block)
+    var lanes = empty_row()
+    for k, slot in chunk { lanes[k] = u16(slot.weight) }
+    blocks.push(Block { weights: lanes, first_row: u32(width), end_row: u32(width + row_count) })
     width += row_count
   }
 

@@ -2,12 +2,13 @@ import random
 import ./parsimony
 import ./samples { meaning_of, random_meanings, random_topology }
 import ./scored_tree { ScoredTree }
+import ./topology { Topology }
 
 test "the packed score is the proved one, for any weights" (seed: u32) {
   var rng = random.new(seed)
   language_count = rng.between(2, 24)
   meanings = random_meanings(edit rng, language_count, rng.between(1, 150), 14)
-  weights = meanings.map(_ => rng.below(8))
+  weights = meanings.map(_ => rng.below(16))
   topology = random_topology(edit rng, language_count)
   tree = topology.rooted_at(0)
 
@@ -37,6 +38,13 @@ test "or more than `first_words` can name" {
     expect sets.sum(row => row.sum(lane => lane.count_ones())) == 1
     expect sets[last / classes_per_row][0] == 1 << (last % classes_per_row)
   }
+}
+
+test "a score may be too large for a lane" {
+  meaning = meaning_of(2, [[0], [1], [0], [1]])
+  var topology = Topology(4, 0, 1)
+  for language in 2..4 { topology.add(language, language - 1) }
+  expect ScoredTree(topology, Patterns(4, [meaning]).pack([150_000])).score() == 300_000
 }
 
 test "32 meanings fit in a block" {

@@ -3,7 +3,7 @@
 // The tree is only read, so threads can share it. A walk goes outward from one branch, and carries
 // the sets of all that's behind it. With the stored sets of what's ahead, those give the exact cost
 // of each branch, without scoring the tree again.
-import ./fitch { Costs, Meanings, Row, empty_row }
+import ./fitch { Costs, Row, empty_row }
 import ./groups { GroupId, whole_table }
 import ./subtrees { Subtrees }
 import ./topology { End, Topology }
@@ -21,11 +21,11 @@ pub data Place { target: End?, saving: Int }
 pub data Visit { target: End, sibling: End, depth: Size, bound: Int }
 
 // One thread's scratch space. For each depth, `trail` has the sets of what's behind the walk, and
-// `missed` has the meanings that would need a change at that fork.
+// `missed` has the weights of the meanings that would need a change at that fork.
 // Nothing is behind a walk at depth 0, so those sets stay empty.
 pub type Walker {
   trail: List<Row>,
-  missed: List<Meanings>,
+  missed: List<Row>,
   pending: List<Visit>,
   pub entered: List<End>,  // `best_place` adds each subtree whose children it read
 }
@@ -97,7 +97,7 @@ inline fn Walker.offer(edit self, visit: Visit, limit: Int, edit lowest: Int) {
 
 pub inline fn Walker.try_start(edit self, subtrees: Subtrees, walk: Walk) -> Costs {
   blocks = subtrees.blocks
-  @missed.grow_to(blocks.size, 0)
+  @missed.grow_to(blocks.size, empty_row())
   fitch.try_branch(
     blocks,
     subtrees.sets_of(walk.moved),
@@ -120,7 +120,7 @@ pub inline fn Walker.try_visit(
   (blocks, width) = (subtrees.blocks[..], Int(subtrees.width))
   (row, mask) = (depth * width, depth * blocks.size)
   @trail.grow_to(row + width, empty_row())
-  @missed.grow_to(mask + blocks.size, 0)
+  @missed.grow_to(mask + blocks.size, empty_row())
   costs = fitch.try_fork(
     blocks,
     subtrees.sets_of(moved),

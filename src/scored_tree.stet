@@ -42,7 +42,7 @@ pub simd fn ScoredTree.score(self) -> Int {
 // What it costs to have a subtree where it is. This can only be compared with its cost elsewhere.
 pub simd fn ScoredTree.cost_of_place(self, subtree: End) -> Int {
   (left, right) = @topology.children(@topology.across(subtree))
-  var missed = List<fitch.Meanings>.filled(@subtrees.blocks.size, 0)
+  var missed = List.filled(@subtrees.blocks.size, fitch.empty_row())
   fitch.try_branch(
     @subtrees.blocks,
     @subtrees.sets_of(subtree),

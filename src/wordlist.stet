@@ -1,6 +1,7 @@
 // The linguist's table, with a row for each language and a column for each meaning. Related words
 // have the same label within a column, and are said to be in one class.
 import csv
+import parallel
 import ./input { Mistake, normalize }
 
 // A language's row in the table, counted from 0.
@@ -32,7 +33,7 @@ fn read_rows(text: Str) -> Wordlist {
   }
 
   width = reader.row.size
-  var languages = Map<Text, Language>(), columns = List.filled(width - 1, Column {})
+  var languages = Map<Text, Language>(), columns = List.filled(width - 1, Column())
   while reader.next() {
     row = reader.row
     if row.all(cell => cell.is_blank()) { continue }
@@ -46,22 +47,14 @@ fn read_rows(text: Str) -> Wordlist {
     }
 
     languages.put(name, languages.size)
-    for i, edit column in columns { column.add(row[i + 1], reader.line) }
+    for i, edit column in columns { add_cell(edit column, row[i + 1], reader.line) }
   }
 
   if languages.size < 2 {
     fail Mistake { message: "a family tree needs at least two languages" }
   }
 
-  var meanings = List<Meaning>()
-  for column in take columns {
-    meanings.push(Meaning {
-      class_count: column.classes.size,
-      cells: column.cells,
-      cell_indexes: column.cell_indexes,
-    })
-  }
-
+  meanings = parallel.map(columns, column => parse_column(column))
   Wordlist { names: languages.keys(), languages, meanings }
 }
 
@@ -76,39 +69,40 @@ pub fn parse_name(text: Str, line: Int) -> Text {
   name
 }
 
-// A meaning that's still being read.
-type Column {
-  classes: Map<Text, Class> = Map(),
-  cells: List<Cell> = [],
-  cell_indexes: List<u32> = [],
-  index_by_text: Map<Text, u32> = Map(),
-}
+// The text of a meaning's cells, each followed by a byte that UTF-8 never has.
+type Column = List<u8>
+const end_of_cell: u8 = 0xff
 
-fn Column.add(edit self, text: Str, line: Int) {
-  if @index_by_text.get(text) is some(index) {
-    @cell_indexes.push(index)
-    return
-  }
-
-  index = u32(@cells.size)
-  cell = @parse_cell(text, line)
-  @cells.push(cell)
-  @cell_indexes.push(index)
-  @index_by_text.put(text, index)
-}
-
-fn Column.parse_cell(edit self, text: Str, line: Int) -> Cell {
-  labels = text.split('/').map(label => normalize(label))
-  if labels.size > 1 and labels.has("") {
+// Mistakes are found here, so that the first in the file is the one that's reported.
+fn add_cell(edit column: Column, text: Str, line: Int) {
+  if text.has('/') and text.split('/').any(label => normalize(label).is_empty()) {
     fail Mistake.on_line(line, "expected a label on each side of the slash in {text}")
   }
+
+  column.extend(text)
+  column.push(end_of_cell)
+}
+
+fn parse_column(column: [u8]) -> Meaning {
+  var classes = Map<Text, Class>(), index_by_text = Map<List<u8>, u32>()
+  var cells = List<Cell>(), cell_indexes = List<u32>()
+  for text in column[..column.size - 1].split(end_of_cell) {
+    cell_indexes.push(index_by_text.get_or_insert_by(text, () => {
+      cells.push(parse_cell(text.utf8() else panic("a cell was text"), edit classes))
+      u32(cells.size - 1)
+    }))
+  }
+
+  Meaning { class_count: classes.size, cells, cell_indexes }
+}
+
+fn parse_cell(text: Str, edit classes: Map<Text, Class>) -> Cell {
+  labels = text.split('/').map(label => normalize(label))
 
   // If even one of several words is unknown, then the language may have any class.
   var cell = Cell()
   if not labels.any(label => unknown_marks.has(label)) {
-    for label in labels {
-      cell.push_unique(@classes.get_or_insert(label, @classes.size))
-    }
+    for label in labels { cell.push_unique(classes.get_or_insert(label, classes.size)) }
   }
 
   cell

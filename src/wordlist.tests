@@ -42,5 +42,6 @@ test mistake_in {
   "l,dog\nA,x\n,y"         => "line 3: a name is missing"
   "l,dog\nA,x\n\"B\nC\",y" => "line 3: a name has a control character in it"
   "l,dog\nA,x\nB,x/"       => "line 3: expected a label on each side of the slash in x/"
+  "l,a,b\nA,x,/y\nA,z/,y"  => "line 2: expected a label on each side of the slash in /y"
   "l,dog\nA,x\nB,\"x"      => "line 3: a quote isn't closed"
 }

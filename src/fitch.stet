@@ -25,18 +25,24 @@ pub data Block { weights: Row, first_row: u32, end_row: u32 }
 // A subtree's sets, and the classes that any language in it is known to have.
 pub data Subtree { sets: [Row], known: [Row] }
 
-// What it costs to attach a subtree to one branch, and the least that it can cost on or inside
-// each of the two subtrees that come next.
-pub data Costs { here: Int, left_bound: Int, right_bound: Int }
+// A subtree is *open* in a meaning if its children's sets share no class. That's noted among the
+// known classes, in the lowest bit of a block's first row, so classes are numbered from the next.
+const open_bit: u16 = 1
+pub const first_class = 1
 
-// Writes the sets of the parent of two subtrees, and returns whether that changed them. The
-// numbers say where in `rows` each one's sets start.
+// What it costs to attach the moved subtree to another's branch, and the least that it can cost on
+// any branch inside that one.
+pub data Costs { on_branch: Int, inside: Int }
+
+// Writes the sets of the parent of two subtrees and where it's open, and returns whether any of
+// that changed. The numbers say where in `rows` each part starts.
 pub inline fn join(
   blocks: [Block],
   edit rows: [Row],
   left: Size,
   right: Size,
   parent: Size,
+  parent_known: Size,
 ) -> Bool {
   var difference = empty_row()
   for block in blocks {
@@ -45,13 +51,15 @@ pub inline fn join(
       shared = either(shared, both(rows[left + row], rows[right + row]))
     })
 
-    disjoint = where_empty(shared, [u16.max_value(); block_size])
+    disjoint = where_empty(shared, full_row())
     block.each_row(row => {
       joined = two_of(rows[left + row], rows[right + row], disjoint)
-      before = rows[parent + row]
-      for k in 0..block_size { difference[k] |= joined[k] ^ before[k] }
-      rows[parent + row] = joined
+      overwrite(edit rows[parent + row], joined, edit difference)
     })
+
+    var known = copy rows[parent_known + block.first_row]
+    for k in 0..block_size { known[k] = (known[k] & ~open_bit) | (disjoint[k] & open_bit) }
+    overwrite(edit rows[parent_known + block.first_row], known, edit difference)
   }
 
   var any_difference: u16 = 0
@@ -59,6 +67,7 @@ pub inline fn join(
   any_difference != 0
 }
 
+// If both subtrees are forks, this spoils the note of where their union is open.
 pub inline fn unite(width: Size, edit rows: [Row], left: Size, right: Size, union: Size) {
   for row in 0..width {
     rows[union + row] = either(rows[left + row], rows[right + row])
@@ -84,91 +93,97 @@ pub inline fn changes(blocks: [Block], left: [Row], right: [Row]) -> Int {
   total.value()
 }
 
-// Tries attaching `moved` to the branch between two subtrees. Writes the weights of the meanings
-// that would need a change there.
-//
-// Further inside a subtree, a shortest history can only have a class that it can have here, or one
-// that a language in that subtree is known to have. That gives the bounds. Most words are confined
-// to one family, so they rule out nearly all of the tree.
+// Tries attaching `moved` to the branch between two subtrees, and returns the costs for each.
 pub inline fn try_branch(
   blocks: [Block],
   moved: [Row],
   left: Subtree,
   right: Subtree,
-  edit missed: [Row],
-) -> Costs {
+) -> (Costs, Costs) {
   require left.sets.size == moved.size, left.known.size == moved.size
   require right.sets.size == moved.size, right.known.size == moved.size
-  require missed.size == blocks.size
 
-  var here = Sum {}, left_bound = Sum {}, right_bound = Sum {}
+  var on_branch = Sum {}, inside_left = Sum {}, inside_right = Sum {}
   for i, block in blocks {
-    var in_two = Tally {}, moved_in_one = empty_row(), on_left = empty_row(), on_right = empty_row()
+    var branch = Branch {}, in_left = empty_row(), in_right = empty_row()
     block.each_row(row => {
-      in_two.add(both(left.sets[row], right.sets[row]), moved[row])
-      moved_in_one = either(moved_in_one, both(either(left.sets[row], right.sets[row]), moved[row]))
-      on_left = either(on_left, both(left.known[row], moved[row]))
-      on_right = either(on_right, both(right.known[row], moved[row]))
+      branch.add(left.sets[row], right.sets[row], moved[row])
+      in_left = either(in_left, both(left.known[row], moved[row]))
+      in_right = either(in_right, both(right.known[row], moved[row]))
     })
 
-    unmatched = where_empty(in_two.matches_or(moved_in_one), block.weights)
-    missed[i] = unmatched
-    here.add(i, unmatched)
-    left_bound.add(i, where_empty(on_left, unmatched))
-    right_bound.add(i, where_empty(on_right, unmatched))
+    matches = branch.matches()
+    on_branch.add(i, where_empty(matches, block.weights))
+    inside_left.add(i, block.missed_inside(left, in_left, matches))
+    inside_right.add(i, block.missed_inside(right, in_right, matches))
   }
 
-  Costs { here: here.value(), left_bound: left_bound.value(), right_bound: right_bound.value() }
+  cost = on_branch.value()
+  (
+    Costs { on_branch: cost, inside: inside_left.value() },
+    Costs { on_branch: cost, inside: inside_right.value() },
+  )
 }
 
-// Like `try_branch`, for the branch from a fork that a walk has passed to the fork of `left` and
-// `right`. The passed fork's other subtree is `sibling`. `trail` has the sets of all that's behind
-// the walk, and `missed` the weights of the meanings that would need a change right at a fork. This
-// reads their first halves, which are for the passed fork, and writes their second halves.
-//
-// A shortest history can give a fork any class that's in the most of its three neighbors' sets, and
-// can give the middle of a branch any class that either of its forks can have.
+// Tries attaching `moved` to the branches of a fork's two children, given the sets of all that's
+// behind the fork. Writes the sets of all that's behind the left child, and then the right.
 pub inline fn try_fork(
   blocks: [Block],
   moved: [Row],
-  sibling: [Row],
+  behind: [Row],
   left: Subtree,
   right: Subtree,
-  edit trail: [Row],
-  edit missed: [Row],
-) -> Costs {
-  require sibling.size == moved.size, trail.size == 2 * moved.size
+  edit behind_children: [Row],
+) -> (Costs, Costs) {
+  require behind.size == moved.size, behind_children.size == 2 * moved.size
   require left.sets.size == moved.size, left.known.size == moved.size
   require right.sets.size == moved.size, right.known.size == moved.size
-  require missed.size == 2 * blocks.size
 
-  var here = Sum {}, left_bound = Sum {}, right_bound = Sum {}
+  var on_left = Sum {}, inside_left = Sum {}, on_right = Sum {}, inside_right = Sum {}
   for i, block in blocks {
-    var shared = empty_row()
-    block.each_row(row => { shared = either(shared, both(trail[row], sibling[row])) })
-
-    disjoint = where_empty(shared, [u16.max_value(); block_size])
-    var in_three = Tally {}, in_two = Tally {}, moved_in_one = empty_row()
-    var on_left = empty_row(), on_right = empty_row()
+    var with_left = empty_row(), with_right = empty_row()
     block.each_row(row => {
-      joined = two_of(trail[row], sibling[row], disjoint)
-      (one, other, wanted) = (left.sets[row], right.sets[row], moved[row])
-      in_three.add(both(joined, both(one, other)), wanted)
-      in_two.add(two_of(joined, one, other), wanted)
-      moved_in_one = either(moved_in_one, both(either(joined, either(one, other)), wanted))
-      on_left = either(on_left, both(left.known[row], wanted))
-      on_right = either(on_right, both(right.known[row], wanted))
-      trail[moved.size + row] = joined
+      with_left = either(with_left, both(behind[row], left.sets[row]))
+      with_right = either(with_right, both(behind[row], right.sets[row]))
     })
 
-    unmatched = where_empty(in_three.matches_or(in_two.matches_or(moved_in_one)), block.weights)
-    here.add(i, both(unmatched, missed[i]))
-    missed[blocks.size + i] = unmatched
-    left_bound.add(i, where_empty(on_left, unmatched))
-    right_bound.add(i, where_empty(on_right, unmatched))
+    left_is_disjoint = where_empty(with_left, full_row())
+    right_is_disjoint = where_empty(with_right, full_row())
+    var left_branch = Branch {}, right_branch = Branch {}
+    var in_left = empty_row(), in_right = empty_row()
+    block.each_row(row => {
+      behind_left = two_of(behind[row], right.sets[row], right_is_disjoint)
+      behind_right = two_of(behind[row], left.sets[row], left_is_disjoint)
+      left_branch.add(behind_left, left.sets[row], moved[row])
+      right_branch.add(behind_right, right.sets[row], moved[row])
+      in_left = either(in_left, both(left.known[row], moved[row]))
+      in_right = either(in_right, both(right.known[row], moved[row]))
+      behind_children[row] = behind_left
+      behind_children[moved.size + row] = behind_right
+    })
+
+    (left_matches, right_matches) = (left_branch.matches(), right_branch.matches())
+    on_left.add(i, where_empty(left_matches, block.weights))
+    on_right.add(i, where_empty(right_matches, block.weights))
+    inside_left.add(i, block.missed_inside(left, in_left, left_matches))
+    inside_right.add(i, block.missed_inside(right, in_right, right_matches))
   }
 
-  Costs { here: here.value(), left_bound: left_bound.value(), right_bound: right_bound.value() }
+  (
+    Costs { on_branch: on_left.value(), inside: inside_left.value() },
+    Costs { on_branch: on_right.value(), inside: inside_right.value() },
+  )
+}
+
+// Returns the weights of the meanings that are sure to need a change on every branch inside a
+// subtree, given the moved subtree's matches with its known classes and with its own branch.
+//
+// A shortest history only has a class inside a subtree if one of its languages does, or if the
+// class is on its branch and the subtree is open. Most words are confined to one family, so this
+// rules out nearly all of the tree.
+inline fn Block.missed_inside(self, subtree: Subtree, in_known: Row, on_branch: Row) -> Row {
+  let_in = both(where_filled(on_branch, [open_bit; block_size]), subtree.known[@first_row])
+  where_empty(either(in_known, let_in), @weights)
 }
 
 // Four subtrees can be paired in three ways. Returns whether pairing `first` with `a` needs fewer
@@ -180,12 +195,12 @@ pub inline fn is_best_pairing(blocks: [Block], first: [Row], a: [Row], b: [Row],
   // subtree's own set, but only if the subtree's branch has a change.
   var gain_at_a = Sum {}, gain_at_b = Sum {}, gain_at_c = Sum {}
   for i, block in blocks {
-    var in_three = Tally {}, in_two = Tally {}
+    var in_three = empty_row(), first_in_two = empty_row()
     var with_a = empty_row(), with_b = empty_row(), with_c = empty_row()
     var b_and_c = empty_row(), a_and_c = empty_row(), a_and_b = empty_row()
     block.each_row(row => {
-      in_three.add(both(a[row], both(b[row], c[row])), first[row])
-      in_two.add(two_of(a[row], b[row], c[row]), first[row])
+      in_three = either(in_three, both(a[row], both(b[row], c[row])))
+      first_in_two = either(first_in_two, both(first[row], two_of(a[row], b[row], c[row])))
       with_a = either(with_a, both(first[row], a[row]))
       with_b = either(with_b, both(first[row], b[row]))
       with_c = either(with_c, both(first[row], c[row]))
@@ -194,8 +209,8 @@ pub inline fn is_best_pairing(blocks: [Block], first: [Row], a: [Row], b: [Row],
       a_and_b = either(a_and_b, both(a[row], b[row]))
     })
 
-    at_fork = in_two.matches_or(either(with_a, either(with_b, with_c)))
-    missed = where_empty(either(in_three.classes, at_fork), block.weights)
+    // With no class in two of the sets, the fork can have any of theirs, and no branch gains.
+    missed = where_empty(either(in_three, first_in_two), block.weights)
     gain_at_a.add(i, where_filled(with_a, where_filled(b_and_c, missed)))
     gain_at_b.add(i, where_filled(with_b, where_filled(a_and_c, missed)))
     gain_at_c.add(i, where_filled(with_c, where_filled(a_and_b, missed)))
@@ -225,24 +240,36 @@ inline fn Sum.value(self) -> Int {
   @emptied + total
 }
 
-// The rows of a block's sets, merged so that a lane is empty only if its whole set is. `matches` is
-// the same for the classes that the sets share with the moved subtree.
-type Tally { classes: Row = empty_row(), matches: Row = empty_row() }
-
-inline fn Tally.add(edit self, classes: Row, moved: Row) {
-  @classes = either(@classes, classes)
-  @matches = either(@matches, both(classes, moved))
+// Gathers a block's rows for the two subtrees at a branch. Each field merges all those rows, so a
+// lane is empty only if its whole set is.
+type Branch {
+  shared: Row = empty_row(),
+  moved_in_both: Row = empty_row(),
+  moved_in_either: Row = empty_row(),
 }
 
-// Returns the matches, but for a meaning whose set is empty, those of the next best classes.
-inline fn Tally.matches_or(self, next_best: Row) -> Row {
+inline fn Branch.add(edit self, one: Row, other: Row, moved: Row) {
+  @shared = either(@shared, both(one, other))
+  @moved_in_both = either(@moved_in_both, both(both(one, other), moved))
+  @moved_in_either = either(@moved_in_either, both(either(one, other), moved))
+}
+
+// A lane is empty if the moved subtree has no class that Fitch's rule gives the branch.
+inline fn Branch.matches(self) -> Row {
   var chosen = empty_row()
   for k in 0..block_size {
-    chosen[k] = if @classes[k] == 0 { next_best[k] } else { @matches[k] }
+    chosen[k] = if @shared[k] == 0 { @moved_in_either[k] } else { @moved_in_both[k] }
   }
 
   chosen
 }
+
+inline fn overwrite(edit row: Row, new: Row, edit difference: Row) {
+  for k in 0..block_size { difference[k] |= row[k] ^ new[k] }
+  row = new
+}
+
+inline fn full_row() -> Row { [u16.max_value(); block_size] }
 
 inline fn both(one: Row, other: Row) -> Row {
   var row = empty_row()

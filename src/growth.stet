@@ -56,52 +56,48 @@ pub simd fn Growth.add(edit self, edit subtrees: Subtrees, addition: Addition) {
 // Returns the end that leads away from the founder. It follows the more promising way first, which
 // nearly always rules out the other.
 simd fn Growth.cheapest_place(edit self, subtrees: Subtrees, language: Language) -> End {
-  (rest, hub) = (@topology.across(@hub), @hub)
-  start =
-    @walker.try_start(subtrees, Walk { moved: language, left: rest, right: hub, group: @group })
-  var best = Choice { place: hub, cost: start.here, position: 0 }
-  var one = Lead {
-    visit: Visit { target: rest, sibling: hub, depth: 1, bound: start.left_bound },
-    position: 0,
-    has_founder: true,
-  }
+  walk = Walk { moved: language, left: @topology.across(@hub), right: @hub, group: @group }
+  (rest, hub) = placement.first_visits(subtrees, walk)
+  var one = Lead { visit: rest, position: 0, has_founder: true }
+  var other = Lead { visit: hub, position: 0, has_founder: false }
+  var best = Choice { place: @hub, cost: hub.costs.on_branch, position: 0 }
+  loop {
+    var lead = copy one
+    if other.visit.costs.inside < one.visit.costs.inside { swap(edit lead, edit other) }
+    if @is_worth_entering(other, best) { @leads.push(other) }
+    while not @is_worth_entering(lead, best) { lead = @leads.pop() else return best.place }
 
-  var other = Lead {
-    visit: Visit { target: hub, sibling: rest, depth: 1, bound: start.right_bound },
-    position: 0,
-    has_founder: false,
-  }
-
-  @push_leads(one, other, best)
-
-  while @leads.pop() is some(lead) {
-    if not lead.may_beat(best) { continue }
-    Lead { visit, position, has_founder } = lead
-    (costs, left, right) = @walker.try_visit(@topology, subtrees, language, visit)
-    if (costs.here, position) < (best.cost, best.position) {
-      place = if has_founder { @topology.across(visit.target) } else { visit.target }
-      best = Choice { place, cost: costs.here, position }
-    }
-
-    if not @topology.is_fork_of(visit.target, @group) { continue }
-    depth = visit.depth + 1
-    to_left = Visit { target: left, sibling: right, depth, bound: costs.left_bound }
-    to_right = Visit { target: right, sibling: left, depth, bound: costs.right_bound }
-    if has_founder {
-      (one, other) = @leads_toward_founder(lead, to_left, to_right)
+    (left, right) = @walker.enter(@topology, subtrees, language, lead.visit)
+    (one, other) = if lead.has_founder {
+      @leads_toward_founder(lead, left, right)
     } else {
-      one = Lead { visit: to_left, position: position + 1, has_founder: false }
-      other = Lead {
-        visit: to_right,
-        position: position + 1 + @branch_counts[left],
-        has_founder: false,
-      }
+      (
+        Lead { visit: left, position: lead.position + 1, has_founder: false },
+        Lead {
+          visit: right,
+          position: lead.position + 1 + @branch_counts[left.target],
+          has_founder: false,
+        },
+      )
     }
 
-    @push_leads(one, other, best)
+    @consider(one, edit best)
+    @consider(other, edit best)
   }
+}
 
-  best.place
+inline fn Growth.consider(self, lead: Lead, edit best: Choice) {
+  Lead { visit, position, has_founder } = lead
+  if visit.costs.on_branch < best.cost + Int(position < best.position) {
+    place = if has_founder { @topology.across(visit.target) } else { visit.target }
+    best = Choice { place, cost: visit.costs.on_branch, position }
+  }
+}
+
+inline fn Growth.is_worth_entering(self, lead: Lead, best: Choice) -> Bool {
+  wins_ties = lead.has_founder | (lead.position < best.position)
+  lead.visit.costs.inside < best.cost + Int(wins_ties)
+    and @topology.is_fork_of(lead.visit.target, @group)
 }
 
 // Returns the way on to the founder, and then the subtree beside it.
@@ -129,17 +125,6 @@ inline fn Growth.leads_toward_founder(self, from: Lead, left: Visit, right: Visi
   )
 }
 
-inline fn Growth.push_leads(edit self, one: Lead, other: Lead, best: Choice) {
-  (first, second) = if other.visit.bound < one.visit.bound { (other, one) } else { (one, other) }
-  if second.may_beat(best) { @leads.push(second) }
-  if first.may_beat(best) { @leads.push(first) }
-}
-
-inline fn Lead.may_beat(self, best: Choice) -> Bool {
-  wins_ties = @has_founder | (@position < best.position)
-  @visit.bound < best.cost + Int(wins_ties)
-}
-
 // The place is the end that leads away from the founder.
 inline fn Growth.attach(edit self, edit subtrees: Subtrees, addition: Addition, place: End) {
   Addition { language, group, founder } = addition
@@ -161,18 +146,14 @@ inline fn Growth.attach(edit self, edit subtrees: Subtrees, addition: Addition, 
   var below = language, end = @above(language), has_changed = true
   while not @is_at_hub(end) {
     (left, right) = @topology.children(end)
-    if has_changed {
-      has_changed = subtrees.join(end, left, right) or below == language
-    }
-
     if below == language {
-      subtrees.unite(end, left, right)
+      subtrees.refresh(end, left, right)
     } else {
-      subtrees.unite(end, end, language)
+      subtrees.add_known(end, language)
+      if has_changed { has_changed = subtrees.join(end, left, right) }
     }
 
     @count_branches(end)
-
     (below, end) = (end, @above(end))
   }
 
@@ -204,8 +185,7 @@ inline fn Growth.turn_toward(edit self, edit subtrees: Subtrees, below: End) {
   end = @topology.across(below)
   @toward_hub[@topology.fork_of(end)] = end
   (left, right) = @topology.children(end)
-  _ = subtrees.join(end, left, right)
-  subtrees.unite(end, left, right)
+  subtrees.refresh(end, left, right)
   @count_branches(end)
 }
 

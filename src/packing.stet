@@ -1,5 +1,5 @@
 // Turns a table into the rows that the fitch module works on.
-import ./fitch { Block, Row, block_size, classes_per_row, empty_row, max_weight }
+import ./fitch { Block, Row, block_size, classes_per_row, empty_row, first_class, max_weight }
 import ./subtrees { Subtrees }
 import ./wordlist { Class, Language, Meaning }
 
@@ -52,7 +52,7 @@ pub fn Patterns.pack(self, weights: [Int]) -> Subtrees {
   slots = @slots(weights)
   var blocks = List<Block>(), width: Size = 0
   for chunk in slots.chunks(block_size) {
-    row_count = @by_meaning[chunk[0].meaning].class_count.ceil_div(classes_per_row)
+    row_count = (first_class + @by_meaning[chunk[0].meaning].class_count).ceil_div(classes_per_row)
     var lanes = empty_row()
     for k, slot in chunk { lanes[k] = u16(slot.weight) }
     blocks.push(Block { weights: lanes, first_row: u32(width), end_row: u32(width + row_count) })
@@ -132,7 +132,7 @@ fn Pattern.of(meaning: Meaning, set_first_word: fn(Language, u16)) -> Pattern {
   var pattern = Pattern {}, shared_classes = List<Class?>.filled(meaning.class_count, none)
   for class, count in speaker_counts {
     if count < 2 { continue }
-    shared_classes[class] = pattern.class_count
+    shared_classes[class] = first_class + pattern.class_count
     pattern.class_count += 1
   }
 

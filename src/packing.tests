@@ -30,13 +30,14 @@ test "a meaning may have more classes than a row holds" (seed: u32) {
 test "or more than `first_words` can name" {
   class_count = Size(no_word) + 20
   every_class = List.filled_by(class_count, class => Size(class))
-  last = class_count - each(1, 20, 21, 36)
+  last = class_count - each(1, 21, 22, 36, 37)
   meaning = meaning_of(class_count, [every_class, [last], [0], [last], every_class])
   packed = Patterns(5, [meaning]).pack([1])
+  bit = first_class + last
   for language in [1, 3] {
     sets = packed.sets_of(language)
     expect sets.sum(row => row.sum(lane => lane.count_ones())) == 1
-    expect sets[last / classes_per_row][0] == 1 << (last % classes_per_row)
+    expect sets[bit / classes_per_row][0] == 1 << (bit % classes_per_row)
   }
 }
 

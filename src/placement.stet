@@ -16,24 +16,24 @@ pub data Walk { moved: End, left: End, right: End, group: GroupId = whole_table 
 // target, it's only the most that a place could save.
 pub data Place { target: End?, saving: Int }
 
-// A branch that's still to be tried, and the other one that leads on from the same fork. No place
-// on or inside the target costs less than the bound.
-pub data Visit { target: End, sibling: End, depth: Size, bound: Int }
+// A subtree whose branch a walk has reached.
+pub data Visit { target: End, costs: Costs, behind: Behind, free: Size }
 
-// One thread's scratch space. For each depth, `trail` has the sets of what's behind the walk, and
-// `missed` has the weights of the meanings that would need a change at that fork.
-// Nothing is behind a walk at depth 0, so those sets stay empty.
+// Where to find the sets of all that's behind a visit. The visits that follow from it can use the
+// trail from `free` on.
+pub type Behind = stored(End) | in_trail(Size)
+
+// One thread's scratch space.
 pub type Walker {
   trail: List<Row>,
-  missed: List<Row>,
   pending: List<Visit>,
   pub entered: List<End>,  // `best_place` adds each subtree whose children it read
 }
 
-pub fn Walker.new() -> Walker { Walker { trail: [], missed: [], pending: [], entered: [] } }
+pub fn Walker.new() -> Walker { Walker { trail: [], pending: [], entered: [] } }
 
-// Finds a target only if it saves at least `least`. Of places that tie, it returns the
-// first inside `right` and then inside `left`, taking each branch before those below it.
+// Finds a target only if it saves at least `least`. Of places that tie, it returns the first inside
+// `right` and then inside `left`, taking each branch before those below it.
 pub inline fn Walker.best_place(
   edit self,
   topology: Topology,
@@ -43,93 +43,101 @@ pub inline fn Walker.best_place(
 ) -> Place {
   require least >= 1
 
-  Walk { moved, left, right, group } = walk
-  if not topology.is_fork_of(left, group) and not topology.is_fork_of(right, group) {
+  if not topology.is_fork_of(walk.left, walk.group)
+      and not topology.is_fork_of(walk.right, walk.group) {
     return Place { target: none, saving: 0 }
   }
 
-  start = @try_start(subtrees, walk)
-  var best: End? = none, limit = start.here - least + 1, lowest = start.here
-  if topology.is_fork_of(left, group) {
-    @offer(
-      Visit { target: left, sibling: right, depth: 1, bound: start.left_bound },
-      limit,
-      edit lowest,
-    )
+  first = first_visits(subtrees, walk)
+  var later = first.0, sooner = first.1
+  cost_now = later.costs.on_branch
+
+  // `lowest` is the least that any place costs, as far as the walk can tell.
+  var best: End? = none, limit = cost_now - least + 1, lowest = cost_now
+  loop {
+    for visit in [later, sooner] {
+      bound = visit.lowest_cost(topology, walk.group)
+      if bound < limit { @pending.push(visit) } else { lowest = min(lowest, bound) }
+    }
+
+    loop {
+      visit = @pending.pop() else return Place { target: best, saving: cost_now - lowest }
+      if visit.costs.on_branch < limit { (best, limit) = (visit.target, visit.costs.on_branch) }
+      lowest = min(lowest, visit.costs.on_branch)
+      if visit.lowest_cost(topology, walk.group) < limit {
+        @entered.push(visit.target)
+        (sooner, later) = @enter(topology, subtrees, walk.moved, visit)
+        break
+      }
+    }
   }
-
-  if topology.is_fork_of(right, group) {
-    @offer(
-      Visit { target: right, sibling: left, depth: 1, bound: start.right_bound },
-      limit,
-      edit lowest,
-    )
-  }
-
-  while @pending.pop() is some(visit) {
-    if visit.bound >= limit { continue }
-    @entered.push(visit.target)
-    (costs, first, second) = @try_visit(topology, subtrees, moved, visit)
-    if costs.here < limit { (best, limit) = (visit.target, costs.here) }
-    lowest = min(lowest, costs.here)
-    if not topology.is_fork_of(visit.target, group) { continue }
-
-    depth = visit.depth + 1
-    @offer(
-      Visit { target: second, sibling: first, depth, bound: costs.right_bound },
-      limit,
-      edit lowest,
-    )
-    @offer(
-      Visit { target: first, sibling: second, depth, bound: costs.left_bound },
-      limit,
-      edit lowest,
-    )
-  }
-
-  Place { target: best, saving: start.here - lowest }
 }
 
-// `lowest` is the least that any place costs, as far as the walk can tell.
-inline fn Walker.offer(edit self, visit: Visit, limit: Int, edit lowest: Int) {
-  if visit.bound < limit { @pending.push(visit) } else { lowest = min(lowest, visit.bound) }
-}
-
-pub inline fn Walker.try_start(edit self, subtrees: Subtrees, walk: Walk) -> Costs {
-  blocks = subtrees.blocks
-  @missed.grow_to(blocks.size, empty_row())
-  fitch.try_branch(
-    blocks,
-    subtrees.sets_of(walk.moved),
-    subtrees.subtree(walk.left),
-    subtrees.subtree(walk.right),
-    edit @missed[..blocks.size],
+// Returns the visits to `left` and `right`, which share a branch.
+pub inline fn first_visits(subtrees: Subtrees, walk: Walk) -> (Visit, Visit) {
+  Walk { moved, left, right, .. } = walk
+  costs = fitch.try_branch(
+    subtrees.blocks,
+    subtrees.sets_of(moved),
+    subtrees.subtree(left),
+    subtrees.subtree(right),
+  )
+  (
+    Visit { target: left, costs: costs.0, behind: :stored(right), free: 0 },
+    Visit { target: right, costs: costs.1, behind: :stored(left), free: 0 },
   )
 }
 
-// Also returns the target's children. A language is like a fork with two copies of it.
-pub inline fn Walker.try_visit(
+// Returns the visits to the target's children.
+pub inline fn Walker.enter(
   edit self,
   topology: Topology,
   subtrees: Subtrees,
   moved: End,
   visit: Visit,
-) -> (Costs, End, End) {
-  Visit { target, sibling, depth, .. } = visit
-  (left, right) = topology.children(target)
-  (blocks, width) = (subtrees.blocks[..], Int(subtrees.width))
-  (row, mask) = (depth * width, depth * blocks.size)
-  @trail.grow_to(row + width, empty_row())
-  @missed.grow_to(mask + blocks.size, empty_row())
-  costs = fitch.try_fork(
-    blocks,
+) -> (Visit, Visit) {
+  (left, right) = topology.children(visit.target)
+  (start, width) = (visit.free, Int(subtrees.width))
+  free = start + 2 * width
+  @trail.grow_to(free, empty_row())
+  costs =
+    try_children(subtrees, moved, visit.behind, left, right, @trail[..start], edit @trail[start..])
+  (
+    Visit { target: left, costs: costs.0, behind: :in_trail(start), free },
+    Visit { target: right, costs: costs.1, behind: :in_trail(start + width), free },
+  )
+}
+
+inline fn try_children(
+  subtrees: Subtrees,
+  moved: End,
+  behind: Behind,
+  left: End,
+  right: End,
+  trail: [Row],
+  edit free: [Row],
+) -> (Costs, Costs) {
+  width = Int(subtrees.width)
+  behind_sets = match behind {
+    :stored(end) => subtrees.sets_of(end)
+    :in_trail(start) => trail[start..start + width]
+  }
+
+  fitch.try_fork(
+    subtrees.blocks,
     subtrees.sets_of(moved),
-    subtrees.sets_of(sibling),
+    behind_sets,
     subtrees.subtree(left),
     subtrees.subtree(right),
-    edit @trail[row - width..row + width],
-    edit @missed[mask - blocks.size..mask + blocks.size],
+    edit free[..2 * width],
   )
+}
 
-  (costs, left, right)
+// No place that a walk can reach on the target's branch or inside it costs less than this.
+inline fn Visit.lowest_cost(self, topology: Topology, group: GroupId) -> Int {
+  if topology.is_fork_of(@target, group) {
+    min(@costs.on_branch, @costs.inside)
+  } else {
+    @costs.on_branch
+  }
 }

@@ -3,6 +3,7 @@
 // language 0, which the score is counted from.
 import arrays
 import ./fitch
+import ./placement { Walk }
 import ./subtrees { Subtrees }
 import ./topology { End, Topology }
 
@@ -42,14 +43,8 @@ pub simd fn ScoredTree.score(self) -> Int {
 // What it costs to have a subtree where it is. This can only be compared with its cost elsewhere.
 pub simd fn ScoredTree.cost_of_place(self, subtree: End) -> Int {
   (left, right) = @topology.children(@topology.across(subtree))
-  var missed = List.filled(@subtrees.blocks.size, fitch.empty_row())
-  fitch.try_branch(
-    @subtrees.blocks,
-    @subtrees.sets_of(subtree),
-    @subtrees.subtree(left),
-    @subtrees.subtree(right),
-    edit missed,
-  ).here
+  (visit, _) = placement.first_visits(@subtrees, Walk { moved: subtree, left, right })
+  visit.costs.on_branch
 }
 
 // Four subtrees meet at an inner branch, and can be paired in three ways. Returns whether this way
@@ -119,6 +114,5 @@ pub simd fn ScoredTree.move(edit self, subtree: End, target: End) -> List<End> {
 
 inline fn ScoredTree.refresh(edit self, end: End) {
   (left, right) = @topology.children(end)
-  _ = @subtrees.join(end, left, right)
-  @subtrees.unite(end, left, right)
+  @subtrees.refresh(end, left, right)
 }

@@ -2,6 +2,7 @@
 // given room, since it's faster the less memory it touches.
 import ./fitch { Block, Row, Subtree, empty_row }
 import ./topology { End }
+import ./wordlist { Language }
 
 // Where an end's rows start. A language's known classes are its sets. A u32 covers 256 GB of rows.
 pub type Room { sets: u32, known: u32 }
@@ -55,14 +56,20 @@ pub inline fn Subtrees.subtree(self, end: End) -> Subtree {
   Subtree { sets: @rows_at(room.sets), known: @rows_at(room.known) }
 }
 
-// Works out an end's sets from its children's, and returns whether they changed.
-pub inline fn Subtrees.join(edit self, end: End, left: End, right: End) -> Bool {
-  fitch.join(@blocks, edit @rows, @rooms[left].sets, @rooms[right].sets, @rooms[end].sets)
+// Works out all that's stored for an end, from its children.
+pub inline fn Subtrees.refresh(edit self, end: End, left: End, right: End) {
+  fitch.unite(@width, edit @rows, @rooms[left].known, @rooms[right].known, @rooms[end].known)
+  _ = @join(end, left, right)
 }
 
-// Gives an end the known classes of two subtrees. One of them may be itself.
-pub inline fn Subtrees.unite(edit self, end: End, left: End, right: End) {
-  fitch.unite(@width, edit @rows, @rooms[left].known, @rooms[right].known, @rooms[end].known)
+// The same for an end that has the languages it had before. Returns whether anything changed.
+pub inline fn Subtrees.join(edit self, end: End, left: End, right: End) -> Bool {
+  Room { sets, known } = @rooms[end]
+  fitch.join(@blocks, edit @rows, @rooms[left].sets, @rooms[right].sets, sets, known)
+}
+
+pub inline fn Subtrees.add_known(edit self, end: End, language: Language) {
+  fitch.unite(@width, edit @rows, @rooms[end].known, @rooms[language].known, @rooms[end].known)
 }
 
 // What's in the room is arbitrary until it's written.

@@ -4,6 +4,7 @@
 // A move changes few sets, so a round only tries again the cuts whose walks read any of them.
 // And a walk only goes where it could match the best move that's known. If it can't, the cut waits
 // for a round in which less will do.
+import parallel
 import ./placement { Place, Walk, Walker }
 import ./scored_tree { ScoredTree }
 import ./topology { End }
@@ -35,11 +36,10 @@ pub type Cuts {
   first_watch: List<Size>,
 
   watches: List<Watch>,
-  batches: List<Batch>,
 }
 
-// What one thread has found. Each cut's walk has a run of the walker's `entered`.
-type Batch { walker: Walker, trials: List<Trial> }
+// What one thread has found. Each cut's walk has a run of `entered`, unless it's too long.
+type Batch { trials: List<Trial>, entered: List<End> }
 type Trial { cut: End, place: Place, entered_count: Size }
 
 pub fn Cuts.new(tree: ScoredTree) -> Cuts {
@@ -51,7 +51,6 @@ pub fn Cuts.new(tree: ScoredTree) -> Cuts {
     hopes: List.filled(end_count, 0),
     first_watch: List.filled(end_count, 0),
     watches: [Watch { cut: 0, next: 0 }],
-    batches: [],
   }
 
   cuts.start_afresh(tree)
@@ -60,7 +59,8 @@ pub fn Cuts.new(tree: ScoredTree) -> Cuts {
 
 // One round: returns the move that saves the most changes. A tie goes to the earliest cut.
 pub simd fn Cuts.best_move(edit self, tree: ScoredTree) -> Move? {
-  stale = replace(edit @stale, [])
+  stale = copy @stale
+  @stale.clear()
   for cut in stale { (@is_stale[cut], @savings[cut], @hopes[cut]) = (false, 0, 0) }
   var most = @try_cuts(tree, stale, @savings.max() else 0)
 
@@ -75,7 +75,8 @@ pub simd fn Cuts.best_move(edit self, tree: ScoredTree) -> Move? {
 
   if most == 0 { return none }
   walk = walk_for(tree, @savings.find(most) else panic("some cut saves the most"))
-  Place { target, saving } = @batches[0].walker.best_place(tree.topology, tree.subtrees, walk, most)
+  var walker = Walker()
+  Place { target, saving } = walker.best_place(tree.topology, tree.subtrees, walk, most)
   if target is not some(found) or saving != most { panic("a cut's saving is out of date") }
   Move { subtree: walk.moved, target: found, saving }
 }
@@ -104,25 +105,23 @@ fn Cuts.start_afresh(edit self, tree: ScoredTree) {
 
 // Tries the cuts on all threads. Takes the largest saving that's known, and returns what it is now.
 fn Cuts.try_cuts(edit self, tree: ScoredTree, cuts: [End], known: Int) -> Int {
-  batch_count = cuts.size.ceil_div(cuts_per_batch)
-  while @batches.size < batch_count { @batches.push(Batch { walker: Walker(), trials: [] }) }
-  @batches[..batch_count].parallel_each((i, edit batch) => {
-    batch.try_cuts(tree, cuts.chunk_up_to(i, cuts_per_batch), known)
+  batches = parallel.filled_by(cuts.size.ceil_div(cuts_per_batch), i => {
+    try_batch(tree, cuts.chunk_up_to(i, cuts_per_batch), known)
   })
 
   var most = known
-  for i in 0..batch_count {
+  for batch in batches {
     var at: Size = 0
-    for Trial { cut, place, entered_count } in @batches[i].trials {
+    for Trial { cut, place, entered_count } in batch.trials {
       saving = if place.target is none { 0 } else { place.saving }
       (@savings[cut], @hopes[cut]) = (saving, place.saving - saving)
       most = max(most, saving)
       if entered_count > longest_watched_walk {
-        if not replace(edit @is_stale[cut], true) { @stale.push(cut) }
+        @mark_stale(cut)
         continue
       }
 
-      for end in @batches[i].walker.entered[at..at + entered_count] {
+      for end in batch.entered[at..at + entered_count] {
         @watches.push(Watch { cut, next: @first_watch[end] })
         @first_watch[end] = @watches.size - 1
       }
@@ -134,18 +133,20 @@ fn Cuts.try_cuts(edit self, tree: ScoredTree, cuts: [End], known: Int) -> Int {
   most
 }
 
-simd fn Batch.try_cuts(edit self, tree: ScoredTree, cuts: [End], known: Int) {
-  @trials.clear()
-  @walker.entered.clear()
-  var least = max(known, 1)
+simd fn try_batch(tree: ScoredTree, cuts: [End], known: Int) -> Batch {
+  var walker = Walker(), trials = List<Trial>(), least = max(known, 1)
+  trials.reserve(cuts.size)
+  walker.entered.reserve(2 * cuts.size)
   for cut in cuts {
-    before = @walker.entered.size
-    place = @walker.best_place(tree.topology, tree.subtrees, walk_for(tree, cut), least)
+    before = walker.entered.size
+    place = walker.best_place(tree.topology, tree.subtrees, walk_for(tree, cut), least)
     least = max(least, place.saving)
-    entered_count = @walker.entered.size - before
-    if entered_count > longest_watched_walk { @walker.entered.truncate(before) }
-    @trials.push(Trial { cut, place, entered_count })
+    entered_count = walker.entered.size - before
+    if entered_count > longest_watched_walk { walker.entered.truncate(before) }
+    trials.push(Trial { cut, place, entered_count })
   }
+
+  Batch { trials, entered: walker.entered }
 }
 
 inline fn walk_for(tree: ScoredTree, cut: End) -> Walk {

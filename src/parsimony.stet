@@ -18,7 +18,9 @@ pub fn score(tree: Tree, meanings: [Meaning]) -> Int {
 fn fewest_changes(tree: Tree, meaning: Meaning) -> Int {
   claim result == minimum(tree, meaning)
 
-  fitch_rule(tree, meaning)?.changes else smallest(branch_costs(tree, meaning))
+  found = fitch_rule(tree, meaning) else return smallest(branch_costs(tree, meaning))
+  prove cost(tree, meaning, found.classes.first() else 0) == found.changes
+  found.changes
 }
 
 // The fewest changes in a tree, and the classes that its root can have with no more than that. With
@@ -27,14 +29,20 @@ type Shortest { changes: Int, classes: List<Class> }
 
 // This is far quicker than `branch_costs`, but returns none unless every family has two children.
 fn fitch_rule(tree: Tree, meaning: Meaning) -> Shortest? {
+  claim if result is some(found) { describes(found, tree, meaning) }
+
   match tree {
     :language(language) => {
       cell = meaning.cell(language)
       if cell.any(class => class >= meaning.class_count) { return none }
       Shortest { changes: 0, classes: copy cell }
     }
-    :family([left, right]) =>
-      parent_of(try fitch_rule(left, meaning), try fitch_rule(right, meaning))
+    :family([left, right]) => {
+      on_left = try fitch_rule(left, meaning)
+      on_right = try fitch_rule(right, meaning)
+      proof fitch_rule_holds(tree, meaning, on_left, on_right)
+      parent_of(on_left, on_right)
+    }
     :family(_) => none
   }
 }
@@ -98,6 +106,46 @@ fn smallest(costs: [Int]) -> Int {
 }
 
 // What follows is never run. It says what the minimum means, and proves that the code finds it.
+
+// Under a parent of any class, the tree costs `changes`, and one more unless that class suits it.
+spec fn describes(found: Shortest, tree: Tree, meaning: Meaning) -> Bool {
+  (every class in found.classes { class < meaning.class_count })
+    and every class in 0..=meaning.class_count {
+      cost(tree, meaning, class) == found.changes + penalty(found, class)
+    }
+}
+
+spec fn penalty(found: Shortest, class: Int) -> Int {
+  if found.classes.is_empty() or (any listed in found.classes { listed == class }) { 0 } else { 1 }
+}
+
+// A class that suits both subtrees if there is one, and otherwise one of them.
+spec fn best_class(left: Shortest, right: Shortest) -> Int {
+  left.classes.first_where(class => right.classes.has(class))
+    else left.classes.first()
+    else right.classes.first()
+    else 0
+}
+
+proof fn fitch_rule_holds(tree: Tree, meaning: Meaning, left: Shortest, right: Shortest) {
+  require tree is :family([one, other])
+    and describes(left, one, meaning)
+    and describes(right, other, meaning)
+  claim describes(parent_of(left, right), tree, meaning)
+
+  if tree is :family(children) {
+    prove every class in 0..=meaning.class_count {
+      family_cost(children, meaning, class)
+        == left.changes + right.changes + penalty(left, class) + penalty(right, class)
+    }
+
+    spec best = best_class(left, right)
+    prove 0 <= best <= meaning.class_count
+    prove family_cost(children, meaning, best) == parent_of(left, right).changes
+    prove family_cost(children, meaning, family_class(children, meaning, meaning.class_count))
+      == parent_of(left, right).changes
+  }
+}
 
 // One account of a meaning's past: the class of its word in each ancestor and each language.
 pub spec data History { class: Int, children: List<History> }

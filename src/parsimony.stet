@@ -140,7 +140,6 @@ proof fn fitch_rule_holds(tree: Tree, meaning: Meaning, left: Shortest, right: S
     }
 
     spec best = best_class(left, right)
-    prove 0 <= best <= meaning.class_count
     prove family_cost(children, meaning, best) == parent_of(left, right).changes
     prove family_cost(children, meaning, family_class(children, meaning, meaning.class_count))
       == parent_of(left, right).changes

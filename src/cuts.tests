@@ -1,6 +1,8 @@
 import random
 import ./addition
-import ./samples { any_meanings, pack_unweighted, random_groups, random_topology, scored }
+import ./samples {
+  any_meanings, pack_unweighted, random_groups, random_meanings, random_topology, scored,
+}
 
 // One pass over all the cuts, which remembers nothing.
 fn plain_best_move(tree: ScoredTree) -> Move? {
@@ -42,4 +44,21 @@ test "what's kept from earlier rounds is never out of date" (seed: u32) {
   // The start is built from other words, so that there's plenty to improve.
   var misleading = pack_unweighted(language_count, any_meanings(edit rng, language_count, 3))
   check_rounds(scored(addition.starting_tree(edit misleading, fixed, edit rng), meanings), 100)
+}
+
+test "nor is it after long walks, or after the watches are cleared" {
+  var rng = random.new(1)
+  meanings = random_meanings(edit rng, 100, 60, 3)
+  var tree = scored(random_topology(edit rng, 100), meanings), cuts = Cuts(tree)
+  var had_long_walk = false, was_cleared = false
+  while cuts.best_move(tree) is some(move) {
+    expect move == plain_best_move(tree)
+    had_long_walk = had_long_walk or not cuts.stale.is_empty()
+    touched = tree.move(move.subtree, move.target)
+    cuts.note_changes(tree, touched)
+    was_cleared = was_cleared or cuts.watches.size == 1
+  }
+
+  expect plain_best_move(tree) is none
+  expect had_long_walk and was_cleared
 }

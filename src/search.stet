@@ -2,7 +2,7 @@
 // which is known as subtree pruning and regrafting.
 //
 // The result doesn't depend on the threads. Work is split into the same pieces however many there
-// are, each start has its own random numbers, and every tie goes to the earliest piece.
+// are, each start has its own random numbers, and a tie goes to the earliest start or cut.
 import parallel
 import random { Rng }
 import ./addition

@@ -1,3 +1,4 @@
+import ./samples { any_meanings }
 import ./wordlist
 
 // Each column has a letter for each of the languages A to E. Returns the support for A with B, in
@@ -35,3 +36,26 @@ test "a fixed branch has no figure, from either side" {
 }
 
 test "there's no figure without resamples" { expect support_for_pair("xxyyy", "", 0) is none }
+
+// The plain version compares the languages on each side of a branch.
+test "a branch gets a vote from just the resamples that have it, and not by a tie" (seed: u32) {
+  var rng = random.new(seed)
+  language_count = rng.between(4, 14)
+  patterns = Patterns(language_count, any_meanings(edit rng, language_count, 12))
+  fixed = Groups.empty(language_count)
+  best = search.best_of(patterns, fixed, seed, 1).topology
+  trees = List.filled_by(4, resample => {
+    var stream = random.stream(seed, -1 - resample)
+    packed = patterns.pack(draw_weights(edit stream, patterns.meaning_count()))
+    search.from_random_start(packed, fixed, edit stream)
+  })
+
+  support = measure(best, patterns, fixed, seed, trees.size)
+  best.each_branch((_, side) => {
+    if 1 < side.count() < language_count - 1 {
+      votes =
+        trees.count(tree => tree.topology.find_branch(side) is some(end) and tree.beats_rivals(end))
+      expect support.percent_for(side) == 25 * votes
+    }
+  })
+}

@@ -8,7 +8,6 @@
 // An unknown word has the empty set. Fitch's rule then takes the other child's set, just as if it
 // had every class. It does make a cost too high, but by the same amount at every place that a
 // subtree could go, so only ever compare costs for one subtree.
-import hint
 
 pub const block_size = 32
 pub const classes_per_row = 16
@@ -229,7 +228,6 @@ expect blocks_per_sum * block_size * max_weight <= u16.max_value()
 inline fn Sum.add(edit self, block_number: Size, weights: Row) {
   for k in 0..block_size { @lanes[k] = @lanes[k] +% weights[k] }
   if block_number % blocks_per_sum == blocks_per_sum - 1 {
-    hint.cold_path()
     (@emptied, @lanes) = (@value(), empty_row())
   }
 }

@@ -1,7 +1,6 @@
 // An unrooted tree with every language in it, and the Fitch sets of the subtree at each end of each
 // branch. No walk needs the rest of the tree as seen from a language, so that's only kept for
 // language 0, which the score is counted from.
-import arrays
 import ./fitch
 import ./placement { Walk }
 import ./subtrees { Subtrees }
@@ -76,14 +75,12 @@ pub simd fn ScoredTree.move(edit self, subtree: End, target: End) -> List<End> {
 
   // The sets of all that's outside a subtree stay with that subtree, so that changes can be seen.
   rooms = [
-    (ahead, rest_of_behind),
-    (left, rest_of_target),
-    (right, toward_ahead),
-    (rest_of_target, ahead),
+    (ahead, @subtrees.room_of(rest_of_behind)),
+    (left, @subtrees.room_of(rest_of_target)),
+    (right, @subtrees.room_of(toward_ahead)),
+    (rest_of_target, @subtrees.room_of(ahead)),
   ]
-  for (end, room) in arrays.map(rooms, ((end, from)) => (end, @subtrees.room_of(from))) {
-    @subtrees.give_room(end, room)
-  }
+  for (end, room) in rooms { @subtrees.give_room(end, room) }
 
   @topology.move(subtree, target)
   path[path.size - 1] = right

@@ -85,22 +85,32 @@ or earlier groups. Groups may nest, but may not otherwise overlap.
 
 ## How it works
 
-Each start adds the languages in a random order (src/addition.stet). Then, in each round, threads try
-cutting every branch and reattaching it elsewhere, and the best improvement is accepted
-(src/search.stet, src/placement.stet). Scoring handles 64 meanings in a machine word, and four words
-in a vector (src/fitch.stet). The result is the best tree found, and a shorter one may exist.
+Each start adds the languages in a random order (src/addition.stet, src/growth.stet). Then, in each
+round, threads try cutting branches and reattaching them elsewhere, and the best improvement is
+accepted (src/cuts.stet, src/placement.stet). A cut is only tried again if the last move could have
+changed its result. Scoring gives each meaning a 16-bit lane, so it handles four in a machine word and
+32 at once in vectors (src/fitch.stet). The result is the best tree found, and a shorter one may exist.
 
 Each resample draws the meanings again with replacement, and is searched from one new start. A
 branch's support is the share of resamples whose tree has that branch, and would need more changes if
 the subtrees around it were paired another way. So a tie earns nothing.
 
-With the default options on four cores, simulated tables of 200 meanings took 0.02 s for 100
-languages, 0.2 s for 400 and 2.4 s for 1,000. Tables with no family structure are slower: pure noise
-took 1.3 s for 100 languages. For 5,000 languages, 4 starts and 8 resamples took 43 s and 1.2 GB.
+These times are for simulated word lists of about 200 meanings, with 20 starts, on four cores with
+AVX-512. With only AVX2, they're about half as long again. test/same_answers.py makes the first three.
+
+| Languages | Resamples | Time | Memory |
+|-|-|-|-|
+| 400 | 1,000 | 0.5 s | 16 MB |
+| 400, with a dozen fixed groups | 1,000 | 0.45 s | 16 MB |
+| 1,000 | 100 | 0.3 s | 45 MB |
+| 5,000 | 100 | 11 s | 670 MB |
+
+Each thread keeps one tree's sets, so `--threads` also limits the memory. Tables with little family
+structure are slower: pure noise took 1 s for 100 languages and 100 resamples.
 
 ## What's proved, checked and tested
 
-**Proved,** of the plain scorer in src/parsimony.stet, for every tree and table:
+**Proved,** of the scorer in src/parsimony.stet, for every tree and table:
 - Its score is the exact minimum. Some history of the words has that many changes, and none has fewer.
 - An unknown word may be any word in those histories, and making a word unknown never adds a change.
 
@@ -109,11 +119,14 @@ It's also proved that turning a branch's votes into a percentage rounds down, so
 **Checked on every search,** which panics rather than print a wrong tree:
 - Every language appears exactly once.
 - Each fixed group is one whole branch.
-- The fast scorer's total for the final tree equals the proved scorer's.
+- The search's own total for the final tree equals the proved scorer's.
+- Each move saves the changes that it promised, by the search's own count.
 
 **Only tested:**
 - One seed gives one result at any thread count.
 - Each round takes the best move that keeps the groups, until none saves a change. Tests compare this
-  with making every move and scoring it from scratch.
+  with making every move and scoring it from scratch, and with trying every cut in every round.
+- Each language is added in its cheapest place, and ties are settled as by the plain search in
+  src/plain.tests.
 - Resampling and counting the votes.
 - Reading the files, and printing the tree.

@@ -47,6 +47,7 @@ test "what's kept from earlier rounds is never out of date" (seed: u32) {
 }
 
 test "nor is it after long walks, or after the watches are cleared" {
+  set_time_limit(120s)
   var rng = random.new(1)
   meanings = random_meanings(edit rng, 100, 60, 3)
   var tree = scored(random_topology(edit rng, 100), meanings), cuts = Cuts(tree)

@@ -4,8 +4,8 @@ import ./samples { any_meanings, ends_inside, random_topology, scored }
 
 test "a walk finds the cheapest place, as trying every branch does" (seed: u32) {
   var rng = random.new(seed)
-  language_count = rng.between(5, 14)
-  meanings = any_meanings(edit rng, language_count, rng.between(1, 50))
+  language_count = rng.between(4, 20)
+  meanings = any_meanings(edit rng, language_count, rng.between(1, 100))
   tree = scored(random_topology(edit rng, language_count), meanings)
   fork = rng.between(language_count, tree.topology.end_count() - 1)
   moved = tree.topology.across(fork)

@@ -1,23 +1,25 @@
 // A whole search, from the table to a rooted tree. The fast code only proposes a tree. It's checked
 // here, and scored again by the proved code, before anyone sees it.
 import bitset { BitSet }
-import ./groups { Groups }
+import ./groups { Groups, is_whole_branch }
 import ./input { Mistake, normalize }
 import ./packing { Patterns }
 import ./parsimony
 import ./search
 import ./support { Support }
-import ./tree { Tree }
-import ./wordlist { Language, Wordlist }
+import ./tree { Tree, has_each_once, is_each_once }
+import ./wordlist { Wordlist }
 
 pub data Settings { outgroup: Text?, seed: u64, starts: Int, resamples: Int }
 
 pub data Analysis { tree: Tree, score: Int, support: Support }
 
 pub fn analyze(words: Wordlist, fixed: Groups, settings: Settings) -> Analysis {
-  claim if succeeds { has_each_once(result.tree.languages(), words.names.size) }
+  claim if succeeds { has_each_once(result.tree.leaves(), words.names.size) }
   claim if succeeds { result.score == parsimony.score(result.tree, words.meanings) }
-  claim if succeeds { fixed.are_kept_by(result.tree) }
+  claim if succeeds {
+    every group in fixed.largest_first { is_whole_branch(result.tree, group.members) }
+  }
 
   outgroup = find_outgroup(words, fixed, settings.outgroup)
   patterns = Patterns(words.names.size, words.meanings)
@@ -25,7 +27,7 @@ pub fn analyze(words: Wordlist, fixed: Groups, settings: Settings) -> Analysis {
 
   root = found.topology.find_branch(outgroup) else panic("the outgroup is one branch")
   tree = found.topology.rooted_at(root)
-  if not has_each_once(tree.languages(), words.names.size) {
+  if not is_each_once(tree.languages(), words.names.size) {
     panic("a language was lost or repeated")
   }
 
@@ -56,8 +58,4 @@ fn find_outgroup(words: Wordlist, fixed: Groups, name: Text?) -> BitSet {
   }
 
   outgroup
-}
-
-fn has_each_once(languages: [Language], language_count: Size) -> Bool {
-  languages.sorted() == List.filled_by(language_count, language => Language(language))
 }

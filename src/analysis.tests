@@ -1,5 +1,6 @@
 import random
 import ./samples { any_meanings, random_groups, wordlist_of }
+import ./wordlist { Language }
 
 fn subtrees_of(tree: Tree) -> List<List<Language>> {
   var found: List<List<Language>> = [tree.languages().sorted()]
@@ -25,11 +26,4 @@ test "every group is a subtree, with any outgroup that's allowed" (seed: u32) {
     expect subtrees[0] == words.languages.values()
     for group in fixed.largest_first { expect subtrees.has(group.members.list()) }
   }
-}
-
-test has_each_once {
-  [2, 0, 1], 3 => true
-  [0, 1], 3    => false
-  [0, 1, 1], 3 => false
-  [0, 1, 3], 3 => false
 }

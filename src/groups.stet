@@ -3,7 +3,7 @@ import bitset { BitSet }
 import csv
 import ./input { Mistake, normalize }
 import ./tree { Tree }
-import ./wordlist { Wordlist, parse_name }
+import ./wordlist { Language, Wordlist, parse_name }
 
 pub data Group { name: Text, members: BitSet }
 
@@ -43,7 +43,15 @@ pub fn Groups.name_of(self, members: BitSet) -> Text? {
   @largest_first.first_where(group => group.members.key() == members.key())?.name
 }
 
+// The tree, or one of the subtrees inside it, has all of the members and no other language.
+pub spec fn is_whole_branch(tree: Tree, members: BitSet) -> Bool {
+  (every language: Language { tree.leaves().has(language) == members.has(language) })
+    or (tree is :family(children) and any child in children { is_whole_branch(child, members) })
+}
+
 pub fn Groups.are_kept_by(self, tree: Tree) -> Bool {
+  claim result == every group in @largest_first { is_whole_branch(tree, group.members) }
+
   @largest_first.all(group => is_family(tree, group.members))
 }
 
@@ -97,24 +105,41 @@ fn overlap(one: BitSet, other: BitSet) -> Bool {
 }
 
 fn is_family(tree: Tree, members: BitSet) -> Bool {
+  claim result == is_whole_branch(tree, members)
+
   var found = false
-  _ = count_members(tree, members, members.count(), edit found)
+  _ = members_in(tree, members, edit found)
   found
 }
 
-// Returns how many members and outsiders a tree has, and notes any subtree that's exactly the
+// Returns a tree's languages unless it has an outsider, and notes any subtree that's exactly the
 // group.
-fn count_members(tree: Tree, members: BitSet, size: Size, edit found: Bool) -> (Int, Int) {
-  var inside = 0, outside = 0
+fn members_in(tree: Tree, members: BitSet, edit found: Bool) -> BitSet? {
+  claim found == (old found or is_whole_branch(tree, members))
+  claim (result is not none) == every language in tree.leaves() { members.has(language) }
+  claim if result is some(inside) {
+    every language: Language { inside.has(language) == tree.leaves().has(language) }
+  }
+
+  var inside = BitSet(), has_outsider = false
   match tree {
-    :language(language) => if members.has(language) { inside = 1 } else { outside = 1 }
-    :family(children) => for child in children {
-      counts = count_members(child, members, size, edit found)
-      inside += counts.0
-      outside += counts.1
+    :language(language) => if members.has(language) { inside.add(language) } else { return none }
+    :family(children) => for at, child in children {
+      spec done = children[..at].flat_map(one => one.leaves())
+
+      invariant found == (old found or any one in children[..at] { is_whole_branch(one, members) })
+      invariant has_outsider != every language in done { members.has(language) }
+      invariant has_outsider
+        or every language: Language { inside.has(language) == done.has(language) }
+
+      match members_in(child, members, edit found) {
+        some(languages) => inside.add_all(languages)
+        none => has_outsider = true
+      }
     }
   }
 
-  if inside == size and outside == 0 { found = true }
-  (inside, outside)
+  if has_outsider { return none }
+  if inside.has_all(members) { found = true }
+  inside
 }

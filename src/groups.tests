@@ -34,3 +34,9 @@ test keeps_a_with_b {
   "((A,B,C),D);"   => false
   "(A,(B,(C,D)));" => false
 }
+
+test "one member twice doesn't make up for another" {
+  twice = Tree.family([:language(0), :language(0)])
+  others = Tree.family([:language(1), :language(2)])
+  expect not parse("West,A,B", words()).are_kept_by(:family([twice, others]))
+}

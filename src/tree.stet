@@ -9,8 +9,58 @@ pub data Labeled { label: Text, children: List<Labeled> = [] }
 
 // Returns the languages from left to right.
 pub fn Tree.languages(self) -> List<Language> {
+  claim result == @leaves()
+
+  var languages = List<Language>()
+  @add_languages(edit languages)
+  languages
+}
+
+fn Tree.add_languages(self, edit languages: List<Language>) {
+  claim languages == old languages + @leaves()
+
+  match self {
+    :language(language) => languages.push(language)
+    :family(children) => for at, child in children {
+      invariant languages == old languages + children[..at].flat_map(done => done.leaves())
+
+      child.add_languages(edit languages)
+    }
+  }
+}
+
+pub spec fn Tree.leaves(self) -> [Language] {
   match self {
     :language(language) => [language]
-    :family(children) => children.flat_map(child => child.languages())
+    :family(children) => children.flat_map(child => child.leaves())
   }
+}
+
+// Every language of the table is there exactly once, and there's nothing else.
+pub spec fn has_each_once(languages: [Language], language_count: Int) -> Bool {
+  every language: Language {
+    languages.count_of(language) == Int(language < language_count)
+  }
+}
+
+pub fn is_each_once(languages: [Language], language_count: Size) -> Bool {
+  claim result == has_each_once(languages, language_count)
+
+  var is_seen = List.filled(language_count, false)
+  for at, language in languages {
+    invariant is_seen.size == language_count
+    invariant every other: Language {
+      languages[..at].count_of(other) == Int(other < language_count and is_seen[other])
+    }
+
+    prove languages.count_of(language) > languages[..at].count_of(language)
+    if language >= language_count or is_seen[language] { return false }
+    is_seen[language] = true
+  }
+
+  prove every language in 0..language_count {
+    languages.count_of(language) == Int(is_seen[language])
+  }
+
+  is_seen.all(seen => seen)
 }

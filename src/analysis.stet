@@ -15,8 +15,12 @@ pub data Settings { outgroup: Text?, seed: u64, starts: Int, resamples: Int }
 pub data Analysis { tree: Tree, score: Int, support: Support }
 
 pub fn analyze(words: Wordlist, fixed: Groups, settings: Settings) -> Analysis {
+  proved require words.is_complete()
   claim if succeeds { has_each_once(result.tree.leaves(), words.names.size) }
-  claim if succeeds { result.score == parsimony.score(result.tree, words.meanings) }
+  claim if succeeds {
+    result.score == words.meanings.sum(meaning => parsimony.minimum(result.tree, meaning))
+  }
+
   claim if succeeds {
     every group in fixed.largest_first { is_whole_branch(result.tree, group.members) }
   }
@@ -31,6 +35,7 @@ pub fn analyze(words: Wordlist, fixed: Groups, settings: Settings) -> Analysis {
     panic("a language was lost or repeated")
   }
 
+  proof parsimony.fits_the_table(tree, words)
   if found.score != parsimony.score(tree, words.meanings) { panic("the packed score is wrong") }
   if not fixed.are_kept_by(tree) { panic("a fixed group was broken up") }
 

@@ -53,6 +53,7 @@ fn run(command: Command) -> Text {
     :score(words_file, tree_file) => {
       words = load(words_file, text => wordlist.parse(text))
       tree = load(tree_file, text => newick.parse(text, words))
+      proof parsimony.fits_the_table(tree, words)
       "{parsimony.score(tree, words.meanings)}\n"
     }
   }

@@ -1,7 +1,7 @@
 // Reads and writes trees in the Newick format, such as ((English,German),French);
 import scan
 import ./input { Mistake, normalize }
-import ./tree { Labeled, Tree }
+import ./tree { Labeled, Tree, has_each_once }
 import ./wordlist { Language, Wordlist }
 
 // A label has to be in quotes if it has one of these.
@@ -30,13 +30,23 @@ fn add_tree(edit text: Text, tree: Labeled) {
 // Reads a tree that has each of the table's languages exactly once. Branch lengths, comments and
 // the labels of families are ignored.
 pub fn parse(text: Str, words: Wordlist) -> Tree {
+  claim if succeeds { has_each_once(result.leaves(), words.names.size) }
+
   var scanner = scan.new(text, scan.Comments { open: "[", close: "]" })
   tree = read_tree(edit scanner, words) catch error {
     fail Mistake { message: "line {error.line}, column {error.column}: {error.message}" }
   }
 
   var counts = List.filled(words.names.size, 0)
-  for language in tree.languages() { counts[language] += 1 }
+  languages = tree.languages()
+  for at, language in languages {
+    invariant every other: Language {
+      languages[..at].count_of(other) == (counts.get(other) else 0)
+    }
+
+    counts[language] += 1
+  }
+
   for language, name in words.names {
     if counts[language] == 0 { fail Mistake { message: "{name} is missing from the tree" } }
     if counts[language] > 1 {

@@ -1,10 +1,11 @@
 // The score of a tree, worked out one meaning at a time. It's proved to be the exact minimum, and
 // every score that the program prints comes from here or is checked against it.
 import parallel
-import ./tree { Tree }
-import ./wordlist { Cell, Class, Meaning }
+import ./tree { Tree, has_each_once }
+import ./wordlist { Cell, Class, Meaning, Wordlist }
 
 pub fn score(tree: Tree, meanings: [Meaning]) -> Int {
+  proved require every meaning in meanings { is_in_table(tree, meaning) }
   claim result == meanings.sum(meaning => minimum(tree, meaning))
 
   var total = 0
@@ -208,7 +209,29 @@ spec fn has_more_unknowns(blanked: Meaning, known: Meaning) -> Bool {
     }
 }
 
-spec fn is_in_table(tree: Tree, meaning: Meaning) -> Bool {
+// A tree that has the table's languages is one that `score` and `minimum_is_reached` accept.
+pub proof fn fits_the_table(tree: Tree, words: Wordlist) {
+  require words.is_complete(), has_each_once(tree.leaves(), words.names.size)
+  claim every meaning in words.meanings { is_in_table(tree, meaning) }
+
+  prove every meaning in words.meanings { is_in_table(tree, meaning) } by {
+    has_a_cell_for_each(tree, meaning, words.names.size)
+  }
+}
+
+proof fn has_a_cell_for_each(tree: Tree, meaning: Meaning, language_count: Int) {
+  require meaning.is_complete(language_count)
+  require every language in tree.leaves() { language < language_count }
+  claim is_in_table(tree, meaning)
+
+  if tree is :family(children) {
+    prove every child in children { is_in_table(child, meaning) } by {
+      has_a_cell_for_each(child, meaning, language_count)
+    }
+  }
+}
+
+pub spec fn is_in_table(tree: Tree, meaning: Meaning) -> Bool {
   match tree {
     :language(language) => cell_of(meaning, language) is some(cell)
       and every class in cell { class < meaning.class_count }
@@ -216,7 +239,7 @@ spec fn is_in_table(tree: Tree, meaning: Meaning) -> Bool {
   }
 }
 
-spec fn minimum(tree: Tree, meaning: Meaning) -> Int {
+pub spec fn minimum(tree: Tree, meaning: Meaning) -> Int {
   cost(tree, meaning, root_class(tree, meaning))
 }
 

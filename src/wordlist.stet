@@ -20,13 +20,30 @@ pub inline fn Meaning.cell(self, language: Language) -> [Class] { @cells[@cell_i
 
 pub data Wordlist { names: List<Text>, languages: Map<Text, Language>, meanings: List<Meaning> }
 
+// Every language has a cell, and each cell's classes are the meaning's own.
+pub spec fn Meaning.is_complete(self, language_count: Int) -> Bool {
+  @cell_indexes.size == language_count
+    and (every index in @cell_indexes { index < @cells.size })
+    and every cell in @cells {
+      every class in cell { class < @class_count }
+    }
+}
+
+pub spec fn Wordlist.is_complete(self) -> Bool {
+  @names.size >= 2 and every meaning in @meanings { meaning.is_complete(@names.size) }
+}
+
 const unknown_marks: List<Text> = ["", "?", "-"]
 
 pub fn parse(text: Str) -> Wordlist {
+  claim if succeeds { result.is_complete() }
+
   read_rows(text) catch csv.ParseError(error) { fail Mistake.in_csv(error) }
 }
 
 fn read_rows(text: Str) -> Wordlist {
+  claim if succeeds { result.is_complete() }
+
   var reader = csv.reader(text, csv.guess_separator(text))
   if not reader.next() or reader.row.size < 2 {
     fail Mistake { message: "expected a header with a column of languages, and then the meanings" }
@@ -35,6 +52,8 @@ fn read_rows(text: Str) -> Wordlist {
   width = reader.row.size
   var languages = Map<Text, Language>(), columns = List.filled(width - 1, Column())
   while reader.next() {
+    invariant every column in columns { has_cells(column, languages.size) }
+
     row = reader.row
     if row.all(cell => cell.is_blank()) { continue }
     if row.size != width {
@@ -47,7 +66,11 @@ fn read_rows(text: Str) -> Wordlist {
     }
 
     languages.put(name, languages.size)
-    for i, edit column in columns { add_cell(edit column, row[i + 1], reader.line) }
+    for i in 0..columns.size {
+      invariant every j, column in columns { has_cells(column, languages.size - Int(j >= i)) }
+
+      add_cell(edit columns[i], row[i + 1], reader.line)
+    }
   }
 
   if languages.size < 2 {
@@ -73,8 +96,24 @@ pub fn parse_name(text: Str, line: Int) -> Text {
 type Column = List<u8>
 const end_of_cell: u8 = 0xff
 
+spec fn has_cells(column: [u8], count: Int) -> Bool {
+  column.count_of(end_of_cell) == count and (column.is_empty() or column.last() == end_of_cell)
+}
+
+proof fn text_has_no_end_of_cell(text: [u8]) {
+  require is_utf8(text)
+  claim text.count_of(end_of_cell) == 0
+}
+
+proof fn each_separator_adds_a_part(bytes: [u8]) {
+  claim bytes.parts(end_of_cell).size == bytes.count_of(end_of_cell) + 1
+}
+
 // Mistakes are found here, so that the first in the file is the one that's reported.
 fn add_cell(edit column: Column, text: Str, line: Int) {
+  claim if succeeds { has_cells(column, (old column).count_of(end_of_cell) + 1) }
+
+  proof text_has_no_end_of_cell(text)
   if text.has('/') and text.split('/').any(label => normalize(label).is_empty()) {
     fail Mistake.on_line(line, "expected a label on each side of the slash in {text}")
   }
@@ -84,9 +123,21 @@ fn add_cell(edit column: Column, text: Str, line: Int) {
 }
 
 fn parse_column(column: [u8]) -> Meaning {
+  claim if column.last() == end_of_cell { result.is_complete(column.count_of(end_of_cell)) }
+
+  proof each_separator_adds_a_part(column[..max(column.size - 1, 0)])
   var classes = Map<Text, Class>(), index_by_text = Map<List<u8>, u32>()
   var cells = List<Cell>(), cell_indexes = List<u32>()
   for text in column[..column.size - 1].split(end_of_cell) {
+    invariant cell_indexes.size + _rest.remaining().size
+      == column[..column.size - 1].parts(end_of_cell).size
+    invariant every index in cell_indexes { index < cells.size }
+    invariant every _, index in index_by_text { index < cells.size }
+    invariant is_numbered(classes)
+    invariant every cell in cells {
+      every class in cell { class < classes.size }
+    }
+
     cell_indexes.push(index_by_text.get_or_insert_by(text, () => {
       cells.push(parse_cell(text.utf8() else panic("a cell was text"), edit classes))
       u32(cells.size - 1)
@@ -96,7 +147,15 @@ fn parse_column(column: [u8]) -> Meaning {
   Meaning { class_count: classes.size, cells, cell_indexes }
 }
 
+spec fn is_numbered(classes: Map<Text, Class>) -> Bool {
+  every _, class in classes { class < classes.size }
+}
+
 fn parse_cell(text: Str, edit classes: Map<Text, Class>) -> Cell {
+  proved require is_numbered(classes)
+  claim is_numbered(classes) and classes.size >= old classes.size
+  claim every class in result { class < classes.size }
+
   labels = text.split('/').map(label => normalize(label))
 
   // If even one of several words is unknown, then the language may have any class.

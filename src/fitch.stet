@@ -8,6 +8,9 @@
 // An unknown word has the empty set. Fitch's rule then takes the other child's set, just as if it
 // had every class. It does make a cost too high, but by the same amount at every place that a
 // subtree could go, so only ever compare costs for one subtree.
+part proofs/fitch
+
+import ./classes { Classes, bits, is_known, joined, meet, is_open, need_a_change, picked }
 
 pub const block_size = 32
 pub const classes_per_row = 16
@@ -19,7 +22,60 @@ pub inline fn empty_row() -> Row { [0; block_size] }
 // A meaning weighs as much as the number of times that it was drawn in a resample, and an unused
 // lane weighs nothing. A heavier meaning takes several lanes.
 pub const max_weight = 7
+
 pub data Block { weights: Row, first_row: u32, end_row: u32 }
+  where first_row < end_row and every weight in weights { weight <= max_weight }
+
+// One meaning's place in the rows. Claims read the vectors through this, a meaning at a time.
+pub spec data Lane { block: Block, index: Int }
+
+pub spec fn Lane.weight(self) -> Int { @block.weights.get(@index) else 0 }
+
+pub spec fn Lane.of(self, rows: [Row]) -> Classes { @at(rows, 0) }
+
+// The same for a subtree whose rows start partway through.
+pub spec fn Lane.at(self, rows: [Row], start: Int) -> Classes {
+  opaque
+
+  claim result.size == @block.end_row - @block.first_row
+  claim every at in 0..result.size {
+    bits(result, at) == bits_at(rows, start + @block.first_row + at, @index)
+  }
+
+  claim every row in @block.first_row..@block.end_row {
+    bits(result, row - @block.first_row) == bits_at(rows, start + row, @index)
+  }
+
+  range_list(@block.first_row, @block.end_row).map(row => bits_at(rows, start + row, @index))
+}
+
+pub spec fn bits_at(rows: [Row], row: Int, index: Int) -> u16 {
+  if 0 <= row < rows.size and 0 <= index < block_size { rows[row][index] } else { 0 }
+}
+
+// Each block has rows of its own, among a subtree's `width`.
+pub spec fn is_layout(blocks: [Block], width: Int) -> Bool {
+  every j, block in blocks {
+    block.end_row <= width and every i in 0..j { blocks[i].end_row <= block.first_row }
+  }
+}
+
+// The test holds for each meaning.
+pub spec fn in_each_lane(blocks: [Block], test: fn(Lane) -> Bool) -> Bool {
+  every block in blocks {
+    every index in 0..block_size { test(Lane { block, index }) }
+  }
+}
+
+// The total weight of the meanings that pass a test.
+pub spec fn weigh(blocks: [Block], test: fn(Lane) -> Bool) -> Int {
+  blocks.sum(block => weigh_block(block, test))
+}
+
+spec fn weigh_block(block: Block, test: fn(Lane) -> Bool) -> Int {
+  range_list(0, block_size)
+    .sum(index => if test(Lane { block, index }) { Lane { block, index }.weight() } else { 0 })
+}
 
 // A subtree's sets, and the classes that any language in it is known to have.
 pub data Subtree { sets: [Row], known: [Row] }
@@ -43,27 +99,128 @@ pub inline fn join(
   parent: Size,
   parent_known: Size,
 ) -> Bool {
+  spec parts = Parts { left, right, parent, parent_known }
+  spec is_apart = is_layout(blocks, parts.room())
+  claim if is_apart {
+    in_each_lane(blocks, lane => {
+      (one, other) = (lane.at(old rows, left), lane.at(old rows, right))
+      lane.at(rows, parent) == joined(one, other)
+        and is_open(lane.at(rows, parent_known)) != meet(one, other)
+    })
+  }
+
+  claim if is_apart { result == (rows != old rows) }
+
   var difference = empty_row()
-  for block in blocks {
-    var shared = empty_row()
-    block.each_row(row => {
-      shared = either(shared, both(rows[left + row], rows[right + row]))
-    })
+  for i, block in blocks {
+    spec done = if i == 0 { 0 } else { blocks[i - 1].end_row }
 
-    disjoint = where_empty(shared, full_row())
-    block.each_row(row => {
-      joined = two_of(rows[left + row], rows[right + row], disjoint)
-      overwrite(edit rows[parent + row], joined, edit difference)
-    })
+    invariant if is_apart {
+      in_each_lane(blocks[..i], lane => parts.are_joined(lane, old rows, rows))
+    }
 
-    var known = copy rows[parent_known + block.first_row]
-    for k in 0..block_size { known[k] = (known[k] & ~open_bit) | (disjoint[k] & open_bit) }
-    overwrite(edit rows[parent_known + block.first_row], known, edit difference)
+    invariant if is_apart { parts.keeps_others(old rows, rows, 0, done) }
+    invariant if is_apart { is_clear(difference) == (rows == old rows) }
+
+    block.join(edit rows, left, right, parent, parent_known, edit difference)
   }
 
   var any_difference: u16 = 0
-  for lane in difference { any_difference |= lane }
+  for k, lane in difference {
+    invariant (any_difference == 0) == every earlier in 0..k { difference[earlier] == 0 }
+
+    any_difference |= lane
+  }
+
   any_difference != 0
+}
+
+inline fn Block.join(
+  self,
+  edit rows: [Row],
+  left: Size,
+  right: Size,
+  parent: Size,
+  parent_known: Size,
+  edit difference: Row,
+) {
+  spec parts = Parts { left, right, parent, parent_known }
+  spec is_apart = @end_row <= parts.room()
+  claim if is_apart {
+    every index in 0..block_size {
+      parts.are_joined(Lane { block: self, index }, old rows, rows)
+    }
+  }
+
+  claim if is_apart { parts.keeps_others(old rows, rows, @first_row, @end_row) }
+  claim if is_apart {
+    is_clear(difference) == (is_clear(old difference) and rows == old rows)
+  }
+
+  var shared = empty_row()
+  @each_row(row => {
+    invariant @merges(
+      shared,
+      row,
+      (r, k) => bits_at(rows, left + r, k) & bits_at(rows, right + r, k),
+    )
+
+    shared = either(shared, both(rows[left + row], rows[right + row]))
+  })
+
+  prove @shows(shared, lane => meet(lane.at(rows, left), lane.at(rows, right)))
+  disjoint = where_empty(shared, full_row())
+  @each_row(row => {
+    invariant rows.size == old rows.size
+    invariant every r in 0..rows.size {
+      parent + @first_row <= r < parent + row or rows[r] == (old rows)[r]
+    }
+
+    invariant if is_apart {
+      is_clear(difference) == (is_clear(old difference) and rows == old rows)
+    }
+
+    invariant if is_apart {
+      every r in @first_row..row {
+        every k in 0..block_size {
+          bits_at(rows, parent + r, k) == picked(
+            bits_at(old rows, left + r, k),
+            bits_at(old rows, right + r, k),
+            shared[k] != 0,
+          )
+        }
+      }
+    }
+
+    joined_row = two_of(rows[left + row], rows[right + row], disjoint)
+    prove if is_apart {
+      rows[left + row] == (old rows)[left + row] and rows[right + row] == (old rows)[right + row]
+    }
+
+    prove every k in 0..block_size {
+      joined_row[k] == picked(rows[left + row][k], rows[right + row][k], shared[k] != 0)
+    }
+
+    overwrite(edit rows[parent + row], joined_row, edit difference)
+  })
+
+  var known = copy rows[parent_known + @first_row]
+  for k in 0..block_size { known[k] = (known[k] & ~open_bit) | (disjoint[k] & open_bit) }
+  overwrite(edit rows[parent_known + @first_row], known, edit difference)
+}
+
+// Where the parts of a `join` start.
+spec data Parts { left: Int, right: Int, parent: Int, parent_known: Int }
+
+// The most rows that each part can have, if what's written isn't to overlap any other part.
+spec fn Parts.room(self) -> Int {
+  min(
+    min(
+      min((@parent - @left).abs(), (@parent - @right).abs()),
+      min((@parent_known - @left).abs(), (@parent_known - @right).abs()),
+    ),
+    (@parent - @parent_known).abs(),
+  )
 }
 
 // If both subtrees are forks, this spoils the note of where their union is open.
@@ -76,17 +233,32 @@ pub inline fn unite(width: Size, edit rows: [Row], left: Size, right: Size, unio
 // Returns the changes that joining two subtrees adds to the score. This one is exact.
 pub inline fn changes(blocks: [Block], left: [Row], right: [Row]) -> Int {
   require left.size == right.size
+  claim result == weigh(blocks, lane => need_a_change(lane.of(left), lane.of(right)))
 
   var total = Sum {}
   for i, block in blocks {
+    invariant total.holds(
+      i,
+      weigh(blocks[..i], lane => need_a_change(lane.of(left), lane.of(right))),
+    )
+
     var shared = empty_row(), on_left = empty_row(), on_right = empty_row()
     block.each_row(row => {
+      invariant block.merges_shared(shared, row, left, right)
+      invariant block.merges(on_left, row, (r, k) => bits_at(left, r, k))
+      invariant block.merges(on_right, row, (r, k) => bits_at(right, r, k))
+
       shared = either(shared, both(left[row], right[row]))
       on_left = either(on_left, left[row])
       on_right = either(on_right, right[row])
     })
 
-    total.add(i, where_empty(shared, where_filled(on_left, where_filled(on_right, block.weights))))
+    proof shows_shared(block, shared, left, right)
+    proof shows_known(block, on_left, left)
+    proof shows_known(block, on_right, right)
+    changed = where_empty(shared, where_filled(on_left, where_filled(on_right, block.weights)))
+    proof weighs(block, changed, lane => need_a_change(lane.of(left), lane.of(right)))
+    total.add(i, changed)
   }
 
   total.value()
@@ -225,14 +397,35 @@ type Sum { lanes: Row = empty_row(), emptied: Int = 0 }
 const blocks_per_sum = 256
 expect blocks_per_sum * block_size * max_weight <= u16.max_value()
 
+spec fn Sum.total(self) -> Int { @emptied + @lanes.sum() }
+
+spec fn Sum.is_after(self, block_count: Int) -> Bool {
+  @lanes.sum() <= block_count % blocks_per_sum * block_size * max_weight
+}
+
+spec fn Sum.holds(self, block_count: Int, total: Int) -> Bool {
+  @is_after(block_count) and @total() == total
+}
+
 inline fn Sum.add(edit self, block_number: Size, weights: Row) {
-  for k in 0..block_size { @lanes[k] = @lanes[k] +% weights[k] }
+  proved require @is_after(block_number), every weight in weights { weight <= max_weight }
+  claim @holds(block_number + 1, (old self).total() + weights.sum())
+
+  for k in 0..block_size {
+    invariant @lanes.sum() == (old @lanes).sum() + weights[..k].sum()
+
+    @lanes[k] = @lanes[k] +% weights[k]
+  }
+
   if block_number % blocks_per_sum == blocks_per_sum - 1 {
     (@emptied, @lanes) = (@value(), empty_row())
   }
 }
 
 inline fn Sum.value(self) -> Int {
+  proved require @lanes.sum() <= u16.max_value()
+  claim result == @total()
+
   var total: u16 = 0
   for lane in @lanes { total = total +% lane }
   @emptied + total
@@ -263,6 +456,8 @@ inline fn Branch.matches(self) -> Row {
 }
 
 inline fn overwrite(edit row: Row, new: Row, edit difference: Row) {
+  claim row == new and is_clear(difference) == (is_clear(old difference) and new == old row)
+
   for k in 0..block_size { difference[k] |= row[k] ^ new[k] }
   row = new
 }
@@ -270,12 +465,16 @@ inline fn overwrite(edit row: Row, new: Row, edit difference: Row) {
 inline fn full_row() -> Row { [u16.max_value(); block_size] }
 
 inline fn both(one: Row, other: Row) -> Row {
+  claim every k in 0..block_size { result[k] == one[k] & other[k] }
+
   var row = empty_row()
   for k in 0..block_size { row[k] = one[k] & other[k] }
   row
 }
 
 inline fn either(one: Row, other: Row) -> Row {
+  claim every k in 0..block_size { result[k] == one[k] | other[k] }
+
   var row = empty_row()
   for k in 0..block_size { row[k] = one[k] | other[k] }
   row
@@ -287,6 +486,10 @@ inline fn two_of(a: Row, b: Row, c: Row) -> Row { either(both(a, b), both(either
 
 // Keeps the values in the lanes where `row` is empty, and clears the rest.
 inline fn where_empty(row: Row, values: Row) -> Row {
+  claim every k in 0..block_size {
+    result[k] == if row[k] == 0 { values[k] } else { 0 }
+  }
+
   var kept = empty_row()
   for k in 0..block_size {
     kept[k] = if row[k] == 0 { values[k] } else { 0 }
@@ -296,6 +499,10 @@ inline fn where_empty(row: Row, values: Row) -> Row {
 }
 
 inline fn where_filled(row: Row, values: Row) -> Row {
+  claim every k in 0..block_size {
+    result[k] == if row[k] == 0 { 0 } else { values[k] }
+  }
+
   var kept = empty_row()
   for k in 0..block_size {
     kept[k] = if row[k] == 0 { 0 } else { values[k] }
@@ -306,7 +513,7 @@ inline fn where_filled(row: Row, values: Row) -> Row {
 
 // Most blocks have one row, and few have more than four. A `for` would be unrolled for long runs,
 // and setting that up takes longer than the work.
-inline fn Block.each_row(self, visit: fn(Size)) {
+inline fn Block.each_row(self, visit: fn(Int)) {
   var row: Size = @first_row
   visit(row)
   row += 1

@@ -43,3 +43,17 @@ pub proof fn same_bits(one: Classes, other: Classes) {
   require one.size == other.size, every at in 0..one.size { bits(one, at) == bits(other, at) }
   claim one == other
 }
+
+// The moved subtree has no class that Fitch's rule gives the branch between two others.
+pub spec fn misses(moved: Classes, behind: Classes, ahead: Classes) -> Bool {
+  not meet(moved, joined(behind, ahead))
+}
+
+// The moved subtree has no class that can be on a branch inside the one ahead.
+pub spec fn is_shut_out(moved: Classes, behind: Classes, ahead: Classes, known: Classes) -> Bool {
+  not meet(known, moved) and (misses(moved, behind, ahead) or not is_open(known))
+}
+
+pub proof fn order_is_ignored(one: Classes, other: Classes) {
+  claim meet(one, other) == meet(other, one) and joined(one, other) == joined(other, one)
+}

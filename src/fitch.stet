@@ -10,7 +10,9 @@
 // subtree could go, so only ever compare costs for one subtree.
 part proofs/fitch
 
-import ./classes { Classes, bits, is_known, joined, meet, is_open, need_a_change, picked }
+import ./classes {
+  Classes, bits, is_known, joined, meet, is_open, misses, is_shut_out, need_a_change, picked,
+}
 
 pub const block_size = 32
 pub const classes_per_row = 16
@@ -67,6 +69,11 @@ pub spec fn in_each_lane(blocks: [Block], test: fn(Lane) -> Bool) -> Bool {
   }
 }
 
+// For each meaning, `parent` has the set that Fitch's rule gives it.
+pub spec fn are_joined(blocks: [Block], parent: [Row], left: [Row], right: [Row]) -> Bool {
+  in_each_lane(blocks, lane => lane.of(parent) == joined(lane.of(left), lane.of(right)))
+}
+
 // The total weight of the meanings that pass a test.
 pub spec fn weigh(blocks: [Block], test: fn(Lane) -> Bool) -> Int {
   blocks.sum(block => weigh_block(block, test))
@@ -88,6 +95,20 @@ pub const first_class = 1
 // What it costs to attach the moved subtree to another's branch, and the least that it can cost on
 // any branch inside that one.
 pub data Costs { on_branch: Int, inside: Int }
+
+pub spec fn Costs.are_for(
+  self,
+  blocks: [Block],
+  moved: [Row],
+  behind: fn(Lane) -> Classes,
+  ahead: Subtree,
+) -> Bool {
+  @on_branch == weigh(blocks, lane => misses(lane.of(moved), behind(lane), lane.of(ahead.sets)))
+    and @inside == weigh(
+      blocks,
+      lane => is_shut_out(lane.of(moved), behind(lane), lane.of(ahead.sets), lane.of(ahead.known)),
+    )
+}
 
 // Writes the sets of the parent of two subtrees and where it's open, and returns whether any of
 // that changed. The numbers say where in `rows` each part starts.
@@ -168,6 +189,7 @@ inline fn Block.join(
     shared = either(shared, both(rows[left + row], rows[right + row]))
   })
 
+  proof shows_any(self, shared, (r, k) => bits_at(rows, left + r, k) & bits_at(rows, right + r, k))
   prove @shows(shared, lane => meet(lane.at(rows, left), lane.at(rows, right)))
   disjoint = where_empty(shared, full_row())
   @each_row(row => {
@@ -273,17 +295,52 @@ pub inline fn try_branch(
 ) -> (Costs, Costs) {
   require left.sets.size == moved.size, left.known.size == moved.size
   require right.sets.size == moved.size, right.known.size == moved.size
+  claim result.0.are_for(blocks, moved, lane => lane.of(right.sets), left)
+  claim result.1.are_for(blocks, moved, lane => lane.of(left.sets), right)
 
   var on_branch = Sum {}, inside_left = Sum {}, inside_right = Sum {}
   for i, block in blocks {
+    invariant have_costs(
+      on_branch,
+      inside_left,
+      blocks[..i],
+      moved,
+      lane => lane.of(right.sets),
+      left,
+    )
+    invariant have_costs(
+      on_branch,
+      inside_right,
+      blocks[..i],
+      moved,
+      lane => lane.of(left.sets),
+      right,
+    )
+
     var branch = Branch {}, in_left = empty_row(), in_right = empty_row()
     block.each_row(row => {
+      invariant branch.has_rows(block, row, (r, k) => bits_at(left.sets, r, k), right.sets, moved)
+      invariant block.merges_shared(in_left, row, left.known, moved)
+      invariant block.merges_shared(in_right, row, right.known, moved)
+
       branch.add(left.sets[row], right.sets[row], moved[row])
       in_left = either(in_left, both(left.known[row], moved[row]))
       in_right = either(in_right, both(right.known[row], moved[row]))
     })
 
     matches = branch.matches()
+    proof shows_matches(
+      block,
+      branch,
+      matches,
+      (r, k) => bits_at(left.sets, r, k),
+      lane => lane.of(left.sets),
+      right.sets,
+      moved,
+    )
+    proof either_way(block, matches, moved, left.sets, right.sets)
+    proof weighs_costs(block, matches, in_left, moved, lane => lane.of(right.sets), left)
+    proof weighs_costs(block, matches, in_right, moved, lane => lane.of(left.sets), right)
     on_branch.add(i, where_empty(matches, block.weights))
     inside_left.add(i, block.missed_inside(left, in_left, matches))
     inside_right.add(i, block.missed_inside(right, in_right, matches))
@@ -309,37 +366,102 @@ pub inline fn try_fork(
   require behind.size == moved.size, behind_children.size == 2 * moved.size
   require left.sets.size == moved.size, left.known.size == moved.size
   require right.sets.size == moved.size, right.known.size == moved.size
+  proved require is_layout(blocks, moved.size)
+  claim are_joined(blocks, behind_children[..moved.size], behind, right.sets)
+  claim are_joined(blocks, behind_children[moved.size..], behind, left.sets)
+  claim result.0.are_for(blocks, moved, lane => joined(lane.of(behind), lane.of(right.sets)), left)
+  claim result.1.are_for(blocks, moved, lane => joined(lane.of(behind), lane.of(left.sets)), right)
 
   var on_left = Sum {}, inside_left = Sum {}, on_right = Sum {}, inside_right = Sum {}
   for i, block in blocks {
+    invariant have_costs(
+      on_left,
+      inside_left,
+      blocks[..i],
+      moved,
+      lane => joined(lane.of(behind), lane.of(right.sets)),
+      left,
+    )
+    invariant have_costs(
+      on_right,
+      inside_right,
+      blocks[..i],
+      moved,
+      lane => joined(lane.of(behind), lane.of(left.sets)),
+      right,
+    )
+    invariant every done in blocks[..i] {
+      done.has_written(behind_children, done.end_row, behind, left.sets, right.sets)
+    }
+
     var with_left = empty_row(), with_right = empty_row()
     block.each_row(row => {
+      invariant block.merges_shared(with_left, row, behind, left.sets)
+      invariant block.merges_shared(with_right, row, behind, right.sets)
+
       with_left = either(with_left, both(behind[row], left.sets[row]))
       with_right = either(with_right, both(behind[row], right.sets[row]))
     })
 
+    proof shows_shared(block, with_left, behind, left.sets)
+    proof shows_shared(block, with_right, behind, right.sets)
+    spec before = behind_children
     left_is_disjoint = where_empty(with_left, full_row())
     right_is_disjoint = where_empty(with_right, full_row())
     var left_branch = Branch {}, right_branch = Branch {}
     var in_left = empty_row(), in_right = empty_row()
     block.each_row(row => {
+      invariant left_branch.has_rows(
+        block,
+        row,
+        (r, k) => block.joined_at(behind, right.sets, r, k),
+        left.sets,
+        moved,
+      )
+      invariant right_branch.has_rows(
+        block,
+        row,
+        (r, k) => block.joined_at(behind, left.sets, r, k),
+        right.sets,
+        moved,
+      )
+      invariant block.merges_shared(in_left, row, left.known, moved)
+      invariant block.merges_shared(in_right, row, right.known, moved)
+      invariant block.has_written(behind_children, row, behind, left.sets, right.sets)
+      invariant every r in 0..block.first_row {
+        behind_children[r] == before[r]
+          and behind_children[moved.size + r] == before[moved.size + r]
+      }
+
       behind_left = two_of(behind[row], right.sets[row], right_is_disjoint)
       behind_right = two_of(behind[row], left.sets[row], left_is_disjoint)
+      spec (left_was, right_was) = (left_branch, right_branch)
       left_branch.add(behind_left, left.sets[row], moved[row])
       right_branch.add(behind_right, right.sets[row], moved[row])
+      proof gains_a_row(
+        block, row, left_was, left_branch, moved, behind, right.sets, left.sets, with_right,
+      )
+      proof gains_a_row(
+        block, row, right_was, right_branch, moved, behind, left.sets, right.sets, with_left,
+      )
       in_left = either(in_left, both(left.known[row], moved[row]))
       in_right = either(in_right, both(right.known[row], moved[row]))
+      prove block.merges_shared(in_left, row + 1, left.known, moved)
+      prove block.merges_shared(in_right, row + 1, right.known, moved)
       behind_children[row] = behind_left
       behind_children[moved.size + row] = behind_right
     })
 
     (left_matches, right_matches) = (left_branch.matches(), right_branch.matches())
+    proof weighs_child(block, left_branch, in_left, moved, behind, right.sets, left)
+    proof weighs_child(block, right_branch, in_right, moved, behind, left.sets, right)
     on_left.add(i, where_empty(left_matches, block.weights))
     on_right.add(i, where_empty(right_matches, block.weights))
     inside_left.add(i, block.missed_inside(left, in_left, left_matches))
     inside_right.add(i, block.missed_inside(right, in_right, right_matches))
   }
 
+  proof rows_make_the_sets(blocks, behind_children, behind, left.sets, right.sets)
   (
     Costs { on_branch: on_left.value(), inside: inside_left.value() },
     Costs { on_branch: on_right.value(), inside: inside_right.value() },
@@ -353,6 +475,11 @@ pub inline fn try_fork(
 // class is on its branch and the subtree is open. Most words are confined to one family, so this
 // rules out nearly all of the tree.
 inline fn Block.missed_inside(self, subtree: Subtree, in_known: Row, on_branch: Row) -> Row {
+  claim every k in 0..block_size {
+    is_let_in = on_branch[k] != 0 and bits_at(subtree.known, @first_row, k) & open_bit != 0
+    result[k] == if in_known[k] != 0 or is_let_in { 0 } else { @weights[k] }
+  }
+
   let_in = both(where_filled(on_branch, [open_bit; block_size]), subtree.known[@first_row])
   where_empty(either(in_known, let_in), @weights)
 }
@@ -440,6 +567,8 @@ type Branch {
 }
 
 inline fn Branch.add(edit self, one: Row, other: Row, moved: Row) {
+  claim @is_after(old self, one, other, moved)
+
   @shared = either(@shared, both(one, other))
   @moved_in_both = either(@moved_in_both, both(both(one, other), moved))
   @moved_in_either = either(@moved_in_either, both(either(one, other), moved))
@@ -447,6 +576,10 @@ inline fn Branch.add(edit self, one: Row, other: Row, moved: Row) {
 
 // A lane is empty if the moved subtree has no class that Fitch's rule gives the branch.
 inline fn Branch.matches(self) -> Row {
+  claim every k in 0..block_size {
+    result[k] == if @shared[k] == 0 { @moved_in_either[k] } else { @moved_in_both[k] }
+  }
+
   var chosen = empty_row()
   for k in 0..block_size {
     chosen[k] = if @shared[k] == 0 { @moved_in_either[k] } else { @moved_in_both[k] }
@@ -482,7 +615,11 @@ inline fn either(one: Row, other: Row) -> Row {
 
 // With a third row that's full in the lanes of the disjoint meanings, this is Fitch's rule: the
 // parent gets the classes that its children share, or if there are none, all of them.
-inline fn two_of(a: Row, b: Row, c: Row) -> Row { either(both(a, b), both(either(a, b), c)) }
+inline fn two_of(a: Row, b: Row, c: Row) -> Row {
+  claim every k in 0..block_size { result[k] == (a[k] & b[k]) | ((a[k] | b[k]) & c[k]) }
+
+  either(both(a, b), both(either(a, b), c))
+}
 
 // Keeps the values in the lanes where `row` is empty, and clears the rest.
 inline fn where_empty(row: Row, values: Row) -> Row {

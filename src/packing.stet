@@ -1,5 +1,7 @@
 // Turns a table into the rows that the fitch module works on.
-import ./fitch { Block, Row, block_size, classes_per_row, empty_row, first_class, max_weight }
+import ./fitch {
+  Block, Row, block_size, classes_per_row, empty_row, first_class, is_layout, max_weight,
+}
 import ./subtrees { Subtrees }
 import ./wordlist { Class, Language, Meaning }
 
@@ -52,6 +54,8 @@ pub fn Patterns.pack(self, weights: [Int]) -> Subtrees {
   slots = @slots(weights)
   var blocks = List<Block>(), width: Size = 0
   for chunk in slots.chunks(block_size) {
+    invariant is_layout(blocks, width)
+
     row_count = (first_class + @by_meaning[chunk[0].meaning].class_count).ceil_div(classes_per_row)
     var lanes = empty_row()
     for k, slot in chunk { lanes[k] = u16(slot.weight) }
@@ -75,7 +79,7 @@ pub fn Patterns.pack(self, weights: [Int]) -> Subtrees {
     }
   }
 
-  Subtrees(@language_count, blocks, rows, unavoidable_changes)
+  Subtrees(@language_count, blocks, width, rows, unavoidable_changes)
 }
 
 fn Patterns.slots(self, weights: [Int]) -> List<Slot> {

@@ -1,6 +1,6 @@
 // The stored sets of the subtrees at the ends of branches. Only the ends that a search reads are
 // given room, since it's faster the less memory it touches.
-import ./fitch { Block, Row, Subtree, empty_row }
+import ./fitch { Block, Row, Subtree, empty_row, is_layout }
 import ./topology { End }
 import ./wordlist { Language }
 
@@ -19,6 +19,7 @@ pub type Subtrees {
   rows_in_use: Size,
   rooms: List<Room>,
 }
+  claim is_layout(@blocks, @width)
 
 // The most rows that a tree takes: one set of them for each language, and two for each end of an
 // inner branch.
@@ -28,10 +29,13 @@ pub fn most_rows(language_count: Size, width: Size) -> Size { 5 * language_count
 pub fn Subtrees.new(
   language_count: Size,
   take blocks: List<Block>,
+  width: Size,
   take rows: List<Row>,
   unavoidable_changes: Int,
 ) -> Subtrees {
-  width = rows.size / language_count
+  require rows.size == language_count * width
+  proved require is_layout(blocks, width)
+
   var rooms = List.filled(topology.full_end_count(language_count), nowhere)
   for language in 0..language_count {
     rooms[language] = Room { sets: u32(language * width), known: u32(language * width) }

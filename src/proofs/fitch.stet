@@ -1,10 +1,30 @@
 // What the vector code's loops have worked out partway through a block.
 part of fitch
 
-// A lane of `merged` is filled just if that lane of some part is, in the block's rows before `end`.
-spec fn Block.merges(self, merged: Row, end: Int, part: fn(Int, Int) -> u16) -> Bool {
-  every k in 0..block_size {
-    (merged[k] != 0) == any row in @first_row..end { part(row, k) != 0 }
+// Each lane of the row has merged that lane of some part, from the block's rows before `end`.
+spec fn Block.merges(self, row: Row, end: Int, part: fn(Int, Int) -> u16) -> Bool {
+  every k in 0..block_size { row[k] == merged(@first_row, end, k, part) }
+}
+
+spec fn merged(first: Int, end: Int, k: Int, part: fn(Int, Int) -> u16) -> u16 {
+  decreases end - first
+
+  if end <= first { 0 } else { merged(first, end - 1, k, part) | part(end - 1, k) }
+}
+
+proof fn merged_is_filled(first: Int, end: Int, k: Int, part: fn(Int, Int) -> u16) {
+  decreases end - first
+  claim (merged(first, end, k, part) != 0) == any row in first..end { part(row, k) != 0 }
+
+  if end > first { merged_is_filled(first, end - 1, k, part) }
+}
+
+proof fn shows_any(block: Block, row: Row, part: fn(Int, Int) -> u16) {
+  require block.merges(row, block.end_row, part)
+  claim every k in 0..block_size {
+    (row[k] != 0) == any r in block.first_row..block.end_row { part(r, k) != 0 }
+  } by {
+    merged_is_filled(block.first_row, block.end_row, k, part)
   }
 }
 
@@ -22,18 +42,22 @@ proof fn weighs(block: Block, row: Row, test: fn(Lane) -> Bool) {
 }
 
 // The same for the classes that two subtrees share.
-spec fn Block.merges_shared(self, merged: Row, end: Int, one: [Row], other: [Row]) -> Bool {
-  @merges(merged, end, (row, k) => bits_at(one, row, k) & bits_at(other, row, k))
+spec fn Block.merges_shared(self, gathered: Row, end: Int, one: [Row], other: [Row]) -> Bool {
+  @merges(gathered, end, (row, k) => bits_at(one, row, k) & bits_at(other, row, k))
 }
 
-proof fn shows_shared(block: Block, merged: Row, one: [Row], other: [Row]) {
-  require block.merges_shared(merged, block.end_row, one, other)
-  claim block.shows(merged, lane => meet(lane.of(one), lane.of(other)))
+proof fn shows_shared(block: Block, gathered: Row, one: [Row], other: [Row]) {
+  require block.merges_shared(gathered, block.end_row, one, other)
+  claim block.shows(gathered, lane => meet(lane.of(one), lane.of(other)))
+
+  shows_any(block, gathered, (row, k) => bits_at(one, row, k) & bits_at(other, row, k))
 }
 
-proof fn shows_known(block: Block, merged: Row, rows: [Row]) {
-  require block.merges(merged, block.end_row, (row, k) => bits_at(rows, row, k))
-  claim block.shows(merged, lane => is_known(lane.of(rows)))
+proof fn shows_known(block: Block, gathered: Row, rows: [Row]) {
+  require block.merges(gathered, block.end_row, (row, k) => bits_at(rows, row, k))
+  claim block.shows(gathered, lane => is_known(lane.of(rows)))
+
+  shows_any(block, gathered, (row, k) => bits_at(rows, row, k))
 }
 
 spec fn Parts.are_joined(self, lane: Lane, before: [Row], after: [Row]) -> Bool {
@@ -73,5 +97,313 @@ proof fn rows_make_the_set(parts: Parts, lane: Lane, before: [Row], after: [Row]
       lane.at(after, parts.parent),
       joined(lane.at(before, parts.left), lane.at(before, parts.right)),
     )
+  }
+}
+
+// The two sums have the costs of a visit, for these blocks.
+spec fn have_costs(
+  on_branch: Sum,
+  inside: Sum,
+  blocks: [Block],
+  moved: [Row],
+  behind: fn(Lane) -> Classes,
+  ahead: Subtree,
+) -> Bool {
+  on_branch.holds(
+    blocks.size,
+    weigh(blocks, lane => misses(lane.of(moved), behind(lane), lane.of(ahead.sets))),
+  )
+    and inside.holds(
+      blocks.size,
+      weigh(
+        blocks,
+        lane => is_shut_out(
+          lane.of(moved),
+          behind(lane),
+          lane.of(ahead.sets),
+          lane.of(ahead.known),
+        ),
+      ),
+    )
+}
+
+spec fn Branch.has_rows(
+  self,
+  block: Block,
+  end: Int,
+  one: fn(Int, Int) -> u16,
+  other: [Row],
+  moved: [Row],
+) -> Bool {
+  block.merges(@shared, end, (row, k) => one(row, k) & bits_at(other, row, k))
+    and block.merges(
+      @moved_in_both,
+      end,
+      (row, k) => one(row, k) & bits_at(other, row, k) & bits_at(moved, row, k),
+    )
+    and block.merges(
+      @moved_in_either,
+      end,
+      (row, k) => (one(row, k) | bits_at(other, row, k)) & bits_at(moved, row, k),
+    )
+}
+
+proof fn shows_matches(
+  block: Block,
+  branch: Branch,
+  matches: Row,
+  one: fn(Int, Int) -> u16,
+  behind: fn(Lane) -> Classes,
+  ahead: [Row],
+  moved: [Row],
+) {
+  require branch.has_rows(block, block.end_row, one, ahead, moved), matches == branch.matches()
+  require every index in 0..block_size {
+    set = behind(Lane { block, index })
+    set.size == block.end_row - block.first_row
+      and every at in 0..set.size { bits(set, at) == one(block.first_row + at, index) }
+  }
+
+  claim block.shows(matches, lane => not misses(lane.of(moved), behind(lane), lane.of(ahead)))
+
+  shows_any(block, branch.shared, (row, k) => one(row, k) & bits_at(ahead, row, k))
+  shows_any(
+    block,
+    branch.moved_in_both,
+    (row, k) => one(row, k) & bits_at(ahead, row, k) & bits_at(moved, row, k),
+  )
+  shows_any(
+    block,
+    branch.moved_in_either,
+    (row, k) => (one(row, k) | bits_at(ahead, row, k)) & bits_at(moved, row, k),
+  )
+}
+
+// The rows that a block adds to a visit's two costs have the right totals.
+spec fn weighs_both(
+  block: Block,
+  matches: Row,
+  in_known: Row,
+  moved: [Row],
+  behind: fn(Lane) -> Classes,
+  ahead: Subtree,
+) -> Bool {
+  block.first_row < ahead.known.size
+    and where_empty(matches, block.weights).sum()
+      == weigh_block(block, lane => misses(lane.of(moved), behind(lane), lane.of(ahead.sets)))
+    and block.missed_inside(ahead, in_known, matches).sum() == weigh_block(
+      block,
+      lane => is_shut_out(lane.of(moved), behind(lane), lane.of(ahead.sets), lane.of(ahead.known)),
+    )
+}
+
+proof fn weighs_costs(
+  block: Block,
+  matches: Row,
+  in_known: Row,
+  moved: [Row],
+  behind: fn(Lane) -> Classes,
+  ahead: Subtree,
+) {
+  require block.shows(
+    matches,
+    lane => not misses(lane.of(moved), behind(lane), lane.of(ahead.sets)),
+  )
+  require block.merges_shared(in_known, block.end_row, ahead.known, moved),
+    block.first_row < ahead.known.size
+  claim weighs_both(block, matches, in_known, moved, behind, ahead)
+
+  shows_shared(block, in_known, ahead.known, moved)
+  weighs(
+    block,
+    where_empty(matches, block.weights),
+    lane => misses(lane.of(moved), behind(lane), lane.of(ahead.sets)),
+  )
+  weighs(
+    block,
+    block.missed_inside(ahead, in_known, matches),
+    lane => is_shut_out(lane.of(moved), behind(lane), lane.of(ahead.sets), lane.of(ahead.known)),
+  )
+}
+
+spec fn Block.joined_at(self, one: [Row], other: [Row], row: Int, index: Int) -> u16 {
+  opaque
+
+  lane = Lane { block: self, index }
+  picked(bits_at(one, row, index), bits_at(other, row, index), meet(lane.of(one), lane.of(other)))
+}
+
+// `try_fork` has written this block's rows before `end`.
+spec fn Block.has_written(
+  self,
+  rows: [Row],
+  end: Int,
+  behind: [Row],
+  left: [Row],
+  right: [Row],
+) -> Bool {
+  every row in @first_row..end {
+    every k in 0..block_size {
+      bits_at(rows, row, k) == @joined_at(behind, right, row, k)
+        and bits_at(rows, behind.size + row, k) == @joined_at(behind, left, row, k)
+    }
+  }
+}
+
+proof fn rows_make_the_sets(
+  blocks: [Block],
+  rows: [Row],
+  behind: [Row],
+  left: [Row],
+  right: [Row],
+) {
+  require rows.size == 2 * behind.size, is_layout(blocks, behind.size)
+  require every block in blocks { block.has_written(rows, block.end_row, behind, left, right) }
+  claim are_joined(blocks, rows[..behind.size], behind, right)
+  claim are_joined(blocks, rows[behind.size..], behind, left)
+
+  prove every block in blocks {
+    block.has_parent(rows[..behind.size], behind, right)
+      and block.has_parent(rows[behind.size..], behind, left)
+  } by {
+    rows_make_a_block(block, rows[..behind.size], behind, right)
+    rows_make_a_block(block, rows[behind.size..], behind, left)
+  }
+}
+
+spec fn Block.has_parent(self, parent: [Row], one: [Row], other: [Row]) -> Bool {
+  every index in 0..block_size {
+    lane = Lane { block: self, index }
+    lane.of(parent) == joined(lane.of(one), lane.of(other))
+  }
+}
+
+proof fn rows_make_a_block(block: Block, parent: [Row], one: [Row], other: [Row]) {
+  require every row in block.first_row..block.end_row {
+    every k in 0..block_size {
+      bits_at(parent, row, k) == block.joined_at(one, other, row, k)
+    }
+  }
+
+  claim block.has_parent(parent, one, other)
+
+  prove every index in 0..block_size {
+    lane = Lane { block, index }
+    lane.of(parent) == joined(lane.of(one), lane.of(other))
+  } by {
+    spec lane = Lane { block, index }
+    classes.same_bits(lane.of(parent), joined(lane.of(one), lane.of(other)))
+  }
+}
+
+proof fn weighs_child(
+  block: Block,
+  branch: Branch,
+  in_known: Row,
+  moved: [Row],
+  behind: [Row],
+  sibling: [Row],
+  child: Subtree,
+) {
+  require branch.has_rows(
+    block,
+    block.end_row,
+    (row, k) => block.joined_at(behind, sibling, row, k),
+    child.sets,
+    moved,
+  )
+  require block.merges_shared(in_known, block.end_row, child.known, moved),
+    block.first_row < child.known.size
+  claim weighs_both(
+    block,
+    branch.matches(),
+    in_known,
+    moved,
+    lane => joined(lane.of(behind), lane.of(sibling)),
+    child,
+  )
+
+  shows_matches(
+    block,
+    branch,
+    branch.matches(),
+    (row, k) => block.joined_at(behind, sibling, row, k),
+    lane => joined(lane.of(behind), lane.of(sibling)),
+    child.sets,
+    moved,
+  )
+  weighs_costs(
+    block,
+    branch.matches(),
+    in_known,
+    moved,
+    lane => joined(lane.of(behind), lane.of(sibling)),
+    child,
+  )
+}
+
+spec fn Branch.is_after(self, was: Branch, one: Row, other: Row, moved: Row) -> Bool {
+  every k in 0..block_size {
+    @shared[k] == was.shared[k] | (one[k] & other[k])
+      and @moved_in_both[k] == was.moved_in_both[k] | (one[k] & other[k] & moved[k])
+      and @moved_in_either[k] == was.moved_in_either[k] | ((one[k] | other[k]) & moved[k])
+  }
+}
+
+// One pass of `try_fork`'s second loop, for one of the children.
+proof fn gains_a_row(
+  block: Block,
+  row: Int,
+  was: Branch,
+  branch: Branch,
+  moved: [Row],
+  behind: [Row],
+  sibling: [Row],
+  child: [Row],
+  shared: Row,
+) {
+  require block.first_row <= row < moved.size,
+    behind.size == moved.size,
+    sibling.size == moved.size,
+    child.size == moved.size
+  require block.shows(shared, lane => meet(lane.of(behind), lane.of(sibling)))
+  require was.has_rows(block, row, (r, k) => block.joined_at(behind, sibling, r, k), child, moved)
+  require branch.is_after(
+    was,
+    two_of(behind[row], sibling[row], where_empty(shared, full_row())),
+    child[row],
+    moved[row],
+  )
+  claim every k in 0..block_size {
+    two_of(behind[row], sibling[row], where_empty(shared, full_row()))[k]
+      == block.joined_at(behind, sibling, row, k)
+  }
+
+  claim branch.has_rows(
+    block,
+    row + 1,
+    (r, k) => block.joined_at(behind, sibling, r, k),
+    child,
+    moved,
+  )
+
+  prove every k in 0..block_size {
+    two_of(behind[row], sibling[row], where_empty(shared, full_row()))[k]
+      == block.joined_at(behind, sibling, row, k)
+  }
+}
+
+proof fn either_way(block: Block, matches: Row, moved: [Row], one: [Row], other: [Row]) {
+  require block.shows(matches, lane => not misses(lane.of(moved), lane.of(one), lane.of(other)))
+  claim block.shows(matches, lane => not misses(lane.of(moved), lane.of(other), lane.of(one)))
+
+  prove every index in 0..block_size {
+    (matches[index] == 0) == misses(
+      Lane { block, index }.of(moved),
+      Lane { block, index }.of(other),
+      Lane { block, index }.of(one),
+    )
+  } by {
+    classes.order_is_ignored(Lane { block, index }.of(one), Lane { block, index }.of(other))
   }
 }

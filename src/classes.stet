@@ -57,3 +57,168 @@ pub spec fn is_shut_out(moved: Classes, behind: Classes, ahead: Classes, known: 
 pub proof fn order_is_ignored(one: Classes, other: Classes) {
   claim meet(one, other) == meet(other, one) and joined(one, other) == joined(other, one)
 }
+
+pub spec fn all_meet(a: Classes, b: Classes, c: Classes) -> Bool {
+  any at in 0..a.size { bits(a, at) & (bits(b, at) & bits(c, at)) != 0 }
+}
+
+// The changes that it takes to join `b` with `c`, and then `a` with them.
+pub spec fn changes_among(a: Classes, b: Classes, c: Classes) -> Int {
+  Int(need_a_change(b, c)) + Int(need_a_change(a, joined(b, c)))
+}
+
+// It makes no difference which two of a fork's three subtrees are joined first.
+pub proof fn root_is_ignored(a: Classes, b: Classes, c: Classes) {
+  claim changes_among(a, b, c) == changes_among(b, a, c)
+  claim changes_among(a, b, c) == changes_among(a, c, b)
+
+  meeting_a_parent(a, b, c)
+  meeting_a_parent(b, a, c)
+  order_is_ignored(a, b)
+  order_is_ignored(a, c)
+  order_is_ignored(b, c)
+  prove all_meet(a, b, c) == all_meet(b, a, c)
+  prove if all_meet(a, b, c) { meet(a, b) and meet(a, c) and meet(b, c) }
+  parent_is_known(a, b)
+  parent_is_known(a, c)
+  parent_is_known(b, c)
+}
+
+pub proof fn parent_is_known(left: Classes, right: Classes) {
+  claim is_known(joined(left, right)) == (is_known(left) or is_known(right))
+  claim if meet(left, right) { is_known(left) and is_known(right) }
+}
+
+proof fn meeting_a_parent(set: Classes, left: Classes, right: Classes) {
+  claim meet(set, joined(left, right))
+    == if meet(left, right) {
+      all_meet(set, left, right)
+    } else {
+      meet(set, left) or meet(set, right)
+    }
+}
+
+// The changes that it takes to pair `a` with `b`, and `c` with `d`, and to join the pairs.
+pub spec fn changes_in_pairs(a: Classes, b: Classes, c: Classes, d: Classes) -> Int {
+  Int(need_a_change(a, b))
+    + Int(need_a_change(c, d))
+    + Int(need_a_change(joined(a, b), joined(c, d)))
+}
+
+// `first` has a class that two of the others have.
+pub spec fn meets_two(first: Classes, a: Classes, b: Classes, c: Classes) -> Bool {
+  any at in 0..first.size {
+    bits(first, at) & majority(bits(a, at), bits(b, at), bits(c, at)) != 0
+  }
+}
+
+pub spec fn majority(a: u16, b: u16, c: u16) -> u16 { (a & b) | ((a | b) & c) }
+
+// Next to `a`, `first` has a match that it doesn't have at the fork of the three.
+pub spec fn gains(first: Classes, a: Classes, b: Classes, c: Classes) -> Bool {
+  meet(first, a) and meet(b, c) and not all_meet(a, b, c) and not meets_two(first, a, b, c)
+}
+
+// So pairings differ only by their gains.
+pub proof fn gains_tell_pairings_apart(first: Classes, a: Classes, b: Classes, c: Classes) {
+  claim changes_in_pairs(first, a, b, c) + Int(gains(first, a, b, c))
+    == changes_in_pairs(first, b, a, c) + Int(gains(first, b, a, c))
+  claim changes_in_pairs(first, a, b, c) + Int(gains(first, a, b, c))
+    == changes_in_pairs(first, c, a, b) + Int(gains(first, c, a, b))
+
+  pairing_by_gain(first, a, b, c)
+  pairing_by_gain(first, b, a, c)
+  pairing_by_gain(first, c, a, b)
+  fork_is_unordered(first, a, b, c)
+  root_is_ignored(a, b, c)
+  root_is_ignored(c, a, b)
+}
+
+spec fn meets_fork(first: Classes, a: Classes, b: Classes, c: Classes) -> Bool {
+  opaque
+
+  if all_meet(a, b, c) {
+    four_meet(first, a, b, c)
+  } else if meet(a, b) or meet(a, c) or meet(b, c) {
+    meets_two(first, a, b, c)
+  } else {
+    meet(first, a) or meet(first, b) or meet(first, c)
+  }
+}
+
+pub proof fn three_are_unordered(first: Classes, a: Classes, b: Classes, c: Classes) {
+  claim all_meet(a, b, c) == all_meet(b, a, c) and all_meet(a, b, c) == all_meet(c, a, b)
+  claim meets_two(first, a, b, c) == meets_two(first, b, a, c)
+  claim meets_two(first, a, b, c) == meets_two(first, c, a, b)
+}
+
+proof fn fork_is_unordered(first: Classes, a: Classes, b: Classes, c: Classes) {
+  claim meets_fork(first, a, b, c) == meets_fork(first, b, a, c)
+  claim meets_fork(first, a, b, c) == meets_fork(first, c, a, b)
+
+  three_are_unordered(first, a, b, c)
+  order_is_ignored(a, b)
+  order_is_ignored(a, c)
+  order_is_ignored(b, c)
+}
+
+proof fn match_by_gain(first: Classes, a: Classes, b: Classes, c: Classes) {
+  claim Int(meet(first, joined(a, joined(b, c))))
+    == Int(meets_fork(first, a, b, c)) + Int(gains(first, a, b, c))
+
+  meeting_a_parent(a, b, c)
+  meeting_a_parent(first, a, joined(b, c))
+  meeting_a_parent(first, b, c)
+  meeting_two(first, a, b, c)
+  all_meeting_a_parent(first, a, b, c)
+  prove if all_meet(a, b, c) { meet(b, c) }
+  prove if all_meet(first, a, b) { meet(first, a) and meet(a, b) }
+  prove if all_meet(first, a, c) { meet(first, a) and meet(a, c) }
+  prove if all_meet(first, b, c) { meet(b, c) }
+}
+
+spec fn four_meet(first: Classes, a: Classes, b: Classes, c: Classes) -> Bool {
+  any at in 0..first.size {
+    bits(first, at) & (bits(a, at) & (bits(b, at) & bits(c, at))) != 0
+  }
+}
+
+proof fn meeting_two(first: Classes, a: Classes, b: Classes, c: Classes) {
+  claim meets_two(first, a, b, c)
+    == (all_meet(first, a, b) or all_meet(first, a, c) or all_meet(first, b, c))
+
+  prove every at in 0..first.size {
+    (f, x, y, z) = (bits(first, at), bits(a, at), bits(b, at), bits(c, at))
+    (f & majority(x, y, z) != 0) == (f & (x & y) != 0 or f & (x & z) != 0 or f & (y & z) != 0)
+  }
+}
+
+proof fn all_meeting_a_parent(first: Classes, a: Classes, b: Classes, c: Classes) {
+  claim all_meet(first, a, joined(b, c))
+    == if meet(b, c) {
+      four_meet(first, a, b, c)
+    } else {
+      all_meet(first, a, b) or all_meet(first, a, c)
+    }
+
+  prove every at in 0..first.size {
+    (f, x, y, z) = (bits(first, at), bits(a, at), bits(b, at), bits(c, at))
+    (f & (x & bits(joined(b, c), at)) != 0)
+      == if meet(b, c) { f & (x & (y & z)) != 0 } else { f & (x & y) != 0 or f & (x & z) != 0 }
+  }
+}
+
+proof fn pairing_by_gain(first: Classes, a: Classes, b: Classes, c: Classes) {
+  claim changes_in_pairs(first, a, b, c)
+      + Int(gains(first, a, b, c))
+      + Int(meets_fork(first, a, b, c))
+    == changes_among(a, b, c) + Int(is_known(first) and (is_known(a) or is_known(b) or is_known(c)))
+
+  match_by_gain(first, a, b, c)
+  root_is_ignored(first, a, joined(b, c))
+  root_is_ignored(joined(b, c), first, a)
+  order_is_ignored(joined(first, a), joined(b, c))
+  parent_is_known(b, c)
+  parent_is_known(a, joined(b, c))
+  parent_is_known(first, joined(a, joined(b, c)))
+}

@@ -11,7 +11,8 @@
 part proofs/fitch
 
 import ./classes {
-  Classes, bits, is_known, joined, meet, is_open, misses, is_shut_out, need_a_change, picked,
+  all_meet, changes_in_pairs, gains, majority, meets_two, Classes, bits, is_known, joined, meet,
+  is_open, misses, is_shut_out, need_a_change, picked,
 }
 
 pub const block_size = 32
@@ -77,6 +78,16 @@ pub spec fn are_joined(blocks: [Block], parent: [Row], left: [Row], right: [Row]
 // The total weight of the meanings that pass a test.
 pub spec fn weigh(blocks: [Block], test: fn(Lane) -> Bool) -> Int {
   blocks.sum(block => weigh_block(block, test))
+}
+
+// Adds up a count for each meaning, as many times as its weight.
+pub spec fn weighted_sum(blocks: [Block], count: fn(Lane) -> Int) -> Int {
+  blocks.sum(block => weighted_block(block, count))
+}
+
+spec fn weighted_block(block: Block, count: fn(Lane) -> Int) -> Int {
+  range_list(0, block_size)
+    .sum(index => Lane { block, index }.weight() * count(Lane { block, index }))
 }
 
 spec fn weigh_block(block: Block, test: fn(Lane) -> Bool) -> Int {
@@ -484,19 +495,36 @@ inline fn Block.missed_inside(self, subtree: Subtree, in_known: Row, on_branch: 
   where_empty(either(in_known, let_in), @weights)
 }
 
+// The changes that it takes to pair `a` with `b`, and `c` with `d`, and to join the pairs.
+pub spec fn pairing_cost(blocks: [Block], a: [Row], b: [Row], c: [Row], d: [Row]) -> Int {
+  weighted_sum(blocks, lane => changes_in_pairs(lane.of(a), lane.of(b), lane.of(c), lane.of(d)))
+}
+
 // Four subtrees can be paired in three ways. Returns whether pairing `first` with `a` needs fewer
 // changes than pairing it with `b` or with `c`.
 pub inline fn is_best_pairing(blocks: [Block], first: [Row], a: [Row], b: [Row], c: [Row]) -> Bool {
   require a.size == first.size, b.size == first.size, c.size == first.size
+  claim result
+    == (pairing_cost(blocks, first, a, b, c)
+      < min(pairing_cost(blocks, first, b, a, c), pairing_cost(blocks, first, c, a, b)))
 
   // Next to one of the three, `first` can match what their fork has. It can also match that
   // subtree's own set, but only if the subtree's branch has a change.
   var gain_at_a = Sum {}, gain_at_b = Sum {}, gain_at_c = Sum {}
   for i, block in blocks {
+    invariant gain_at_a.holds(i, gain(blocks[..i], first, a, b, c))
+    invariant gain_at_b.holds(i, gain(blocks[..i], first, b, a, c))
+    invariant gain_at_c.holds(i, gain(blocks[..i], first, c, a, b))
+
     var in_three = empty_row(), first_in_two = empty_row()
     var with_a = empty_row(), with_b = empty_row(), with_c = empty_row()
     var b_and_c = empty_row(), a_and_c = empty_row(), a_and_b = empty_row()
     block.each_row(row => {
+      invariant block.merges_three(in_three, first_in_two, row, first, a, b, c)
+      invariant block.merges_pairs(with_a, b_and_c, row, first, a, b, c)
+      invariant block.merges_pairs(with_b, a_and_c, row, first, b, a, c)
+      invariant block.merges_pairs(with_c, a_and_b, row, first, c, a, b)
+
       in_three = either(in_three, both(a[row], both(b[row], c[row])))
       first_in_two = either(first_in_two, both(first[row], two_of(a[row], b[row], c[row])))
       with_a = either(with_a, both(first[row], a[row]))
@@ -509,11 +537,16 @@ pub inline fn is_best_pairing(blocks: [Block], first: [Row], a: [Row], b: [Row],
 
     // With no class in two of the sets, the fork can have any of theirs, and no branch gains.
     missed = where_empty(either(in_three, first_in_two), block.weights)
+    proof leaves_the_missed(block, in_three, first_in_two, first, a, b, c)
+    proof weighs_gain(block, with_a, b_and_c, missed, first, a, b, c)
+    proof weighs_gain(block, with_b, a_and_c, missed, first, b, a, c)
+    proof weighs_gain(block, with_c, a_and_b, missed, first, c, a, b)
     gain_at_a.add(i, where_filled(with_a, where_filled(b_and_c, missed)))
     gain_at_b.add(i, where_filled(with_b, where_filled(a_and_c, missed)))
     gain_at_c.add(i, where_filled(with_c, where_filled(a_and_b, missed)))
   }
 
+  proof costs_differ_by_gains(blocks, first, a, b, c)
   gain_at_a.value() > max(gain_at_b.value(), gain_at_c.value())
 }
 

@@ -407,3 +407,179 @@ proof fn either_way(block: Block, matches: Row, moved: [Row], one: [Row], other:
     classes.order_is_ignored(Lane { block, index }.of(one), Lane { block, index }.of(other))
   }
 }
+
+spec fn gain(blocks: [Block], first: [Row], a: [Row], b: [Row], c: [Row]) -> Int {
+  weigh(blocks, lane => gains(lane.of(first), lane.of(a), lane.of(b), lane.of(c)))
+}
+
+spec fn Block.merges_pairs(
+  self,
+  one: Row,
+  other: Row,
+  end: Int,
+  a: [Row],
+  b: [Row],
+  c: [Row],
+  d: [Row],
+) -> Bool {
+  @merges_shared(one, end, a, b) and @merges_shared(other, end, c, d)
+}
+
+spec fn Block.merges_three(
+  self,
+  in_three: Row,
+  in_two: Row,
+  end: Int,
+  first: [Row],
+  a: [Row],
+  b: [Row],
+  c: [Row],
+) -> Bool {
+  @merges(in_three, end, (row, k) => bits_at(a, row, k) & (bits_at(b, row, k) & bits_at(c, row, k)))
+    and @merges(
+      in_two,
+      end,
+      (row, k) => bits_at(first, row, k)
+        & majority(bits_at(a, row, k), bits_at(b, row, k), bits_at(c, row, k)),
+    )
+}
+
+// The row has the weights of the meanings in which some branch could gain.
+spec fn Block.has_missed(self, missed: Row, first: [Row], a: [Row], b: [Row], c: [Row]) -> Bool {
+  every index in 0..block_size {
+    lane = Lane { block: self, index }
+    is_settled = all_meet(lane.of(a), lane.of(b), lane.of(c))
+      or meets_two(lane.of(first), lane.of(a), lane.of(b), lane.of(c))
+    missed[index] == if is_settled { 0 } else { @weights[index] }
+  }
+}
+
+proof fn leaves_the_missed(
+  block: Block,
+  in_three: Row,
+  in_two: Row,
+  first: [Row],
+  a: [Row],
+  b: [Row],
+  c: [Row],
+) {
+  require block.merges_three(in_three, in_two, block.end_row, first, a, b, c)
+
+  spec missed = where_empty(either(in_three, in_two), block.weights)
+  claim block.has_missed(missed, first, a, b, c)
+    and block.has_missed(missed, first, b, a, c)
+    and block.has_missed(missed, first, c, a, b)
+
+  shows_any(
+    block,
+    in_three,
+    (row, k) => bits_at(a, row, k) & (bits_at(b, row, k) & bits_at(c, row, k)),
+  )
+  shows_any(
+    block,
+    in_two,
+    (row, k) => bits_at(first, row, k)
+      & majority(bits_at(a, row, k), bits_at(b, row, k), bits_at(c, row, k)),
+  )
+  prove block.shows(in_three, lane => all_meet(lane.of(a), lane.of(b), lane.of(c)))
+  prove block.shows(in_two, lane => meets_two(lane.of(first), lane.of(a), lane.of(b), lane.of(c)))
+  prove every index in 0..block_size {
+    lane = Lane { block, index }
+    (in_three[index] != 0) == all_meet(lane.of(b), lane.of(a), lane.of(c))
+      and (in_three[index] != 0) == all_meet(lane.of(c), lane.of(a), lane.of(b))
+      and (in_two[index] != 0) == meets_two(lane.of(first), lane.of(b), lane.of(a), lane.of(c))
+      and (in_two[index] != 0) == meets_two(lane.of(first), lane.of(c), lane.of(a), lane.of(b))
+  } by {
+    spec lane = Lane { block, index }
+    classes.three_are_unordered(lane.of(first), lane.of(a), lane.of(b), lane.of(c))
+  }
+}
+
+proof fn weighs_gain(
+  block: Block,
+  with_a: Row,
+  b_and_c: Row,
+  missed: Row,
+  first: [Row],
+  a: [Row],
+  b: [Row],
+  c: [Row],
+) {
+  require block.merges_pairs(with_a, b_and_c, block.end_row, first, a, b, c),
+    block.has_missed(missed, first, a, b, c)
+  claim where_filled(with_a, where_filled(b_and_c, missed)).sum()
+    == weigh_block(block, lane => gains(lane.of(first), lane.of(a), lane.of(b), lane.of(c)))
+
+  shows_shared(block, with_a, first, a)
+  shows_shared(block, b_and_c, b, c)
+  weighs(
+    block,
+    where_filled(with_a, where_filled(b_and_c, missed)),
+    lane => gains(lane.of(first), lane.of(a), lane.of(b), lane.of(c)),
+  )
+}
+
+proof fn costs_differ_by_gains(blocks: [Block], first: [Row], a: [Row], b: [Row], c: [Row]) {
+  spec total = pairing_cost(blocks, first, a, b, c) + gain(blocks, first, a, b, c)
+  claim pairing_cost(blocks, first, b, a, c) + gain(blocks, first, b, a, c) == total
+  claim pairing_cost(blocks, first, c, a, b) + gain(blocks, first, c, a, b) == total
+
+  prove every lane: Lane {
+    with_gain(lane, first, a, b, c) == with_gain(lane, first, b, a, c)
+      and with_gain(lane, first, a, b, c) == with_gain(lane, first, c, a, b)
+  } by {
+    classes.gains_tell_pairings_apart(lane.of(first), lane.of(a), lane.of(b), lane.of(c))
+  }
+
+  adds_the_gain(blocks, first, a, b, c)
+  adds_the_gain(blocks, first, b, a, c)
+  adds_the_gain(blocks, first, c, a, b)
+  same_counts(
+    blocks,
+    lane => with_gain(lane, first, a, b, c),
+    lane => with_gain(lane, first, b, a, c),
+  )
+  same_counts(
+    blocks,
+    lane => with_gain(lane, first, a, b, c),
+    lane => with_gain(lane, first, c, a, b),
+  )
+}
+
+spec fn with_gain(lane: Lane, first: [Row], a: [Row], b: [Row], c: [Row]) -> Int {
+  changes_in_pairs(lane.of(first), lane.of(a), lane.of(b), lane.of(c))
+    + Int(gains(lane.of(first), lane.of(a), lane.of(b), lane.of(c)))
+}
+
+proof fn adds_the_gain(blocks: [Block], first: [Row], a: [Row], b: [Row], c: [Row]) {
+  claim weighted_sum(blocks, lane => with_gain(lane, first, a, b, c))
+    == pairing_cost(blocks, first, a, b, c) + gain(blocks, first, a, b, c)
+
+  adds_a_test(
+    blocks,
+    lane => with_gain(lane, first, a, b, c),
+    lane => changes_in_pairs(lane.of(first), lane.of(a), lane.of(b), lane.of(c)),
+    lane => gains(lane.of(first), lane.of(a), lane.of(b), lane.of(c)),
+  )
+}
+
+pub proof fn same_counts(blocks: [Block], one: fn(Lane) -> Int, other: fn(Lane) -> Int) {
+  require in_each_lane(blocks, lane => one(lane) == other(lane))
+  claim weighted_sum(blocks, one) == weighted_sum(blocks, other)
+
+  prove every block in blocks { weighted_block(block, one) == weighted_block(block, other) }
+}
+
+pub proof fn adds_a_test(
+  blocks: [Block],
+  whole: fn(Lane) -> Int,
+  part: fn(Lane) -> Int,
+  test: fn(Lane) -> Bool,
+) {
+  require in_each_lane(blocks, lane => whole(lane) == part(lane) + Int(test(lane)))
+  claim weighted_sum(blocks, whole) == weighted_sum(blocks, part) + weigh(blocks, test)
+
+  prove every block in blocks {
+    weighted_block(block, whole) == weighted_block(block, part) + weigh_block(block, test)
+  }
+}

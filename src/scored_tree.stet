@@ -2,7 +2,6 @@
 // branch. No walk needs the rest of the tree as seen from a language, so that's only kept for
 // language 0, which the score is counted from.
 import ./fitch
-import ./placement { Walk }
 import ./subtrees { Subtrees }
 import ./topology { End, Topology }
 
@@ -28,22 +27,13 @@ pub simd fn ScoredTree.new(take topology: Topology, take subtrees: Subtrees) -> 
 }
 
 pub simd fn ScoredTree.score(self) -> Int {
-  blocks = @subtrees.blocks
   var total = @subtrees.unavoidable_changes
-  forks = @topology.forks_from_top()
-  for fork in forks {
+  for fork in @topology.forks_from_top() {
     (left, right) = @topology.children(fork)
-    total += fitch.changes(blocks, @subtrees.sets_of(left), @subtrees.sets_of(right))
+    total += @subtrees.changes(left, right)
   }
 
-  total + fitch.changes(blocks, @subtrees.sets_of(0), @subtrees.sets_of(@topology.across(0)))
-}
-
-// What it costs to have a subtree where it is. This can only be compared with its cost elsewhere.
-pub simd fn ScoredTree.cost_of_place(self, subtree: End) -> Int {
-  (left, right) = @topology.children(@topology.across(subtree))
-  (visit, _) = placement.first_visits(@subtrees, Walk { moved: subtree, left, right })
-  visit.costs.on_branch
+  total + @subtrees.changes(0, @topology.across(0))
 }
 
 // Four subtrees meet at an inner branch, and can be paired in three ways. Returns whether this way

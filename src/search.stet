@@ -9,6 +9,7 @@ import ./addition
 import ./cuts { Cuts }
 import ./groups { Groups }
 import ./packing { Patterns }
+import ./running_score { RunningScore }
 import ./scored_tree { ScoredTree }
 import ./subtrees { Subtrees }
 import ./topology { Topology }
@@ -47,14 +48,12 @@ fn keep_shorter(edit kept: Found?, take later: Found?) {
 pub fn from_random_start(take subtrees: Subtrees, fixed: Groups, edit rng: Rng) -> ScoredTree {
   start = addition.starting_tree(edit subtrees, fixed, edit rng)
   var tree = ScoredTree(start, subtrees)
-  var cuts = Cuts(tree)
+  var cuts = Cuts(tree), running = RunningScore(tree)
   while cuts.best_move(tree) is some(move) {
-    expected = tree.cost_of_place(move.subtree) - move.saving
+    expected = running.total(tree) - move.saving
     touched = tree.move(move.subtree, move.target)
-    if tree.cost_of_place(move.subtree) != expected {
-      panic("a move didn't save the changes that it promised")
-    }
-
+    running.note_move(tree, move.subtree, touched)
+    if running.total(tree) != expected { panic("a move didn't save the changes that it promised") }
     cuts.note_changes(tree, touched)
   }
 

@@ -60,6 +60,11 @@ pub inline fn Subtrees.subtree(self, end: End) -> Subtree {
   Subtree { sets: @rows_at(room.sets), known: @rows_at(room.known) }
 }
 
+// The changes that joining two subtrees adds to the score.
+pub inline fn Subtrees.changes(self, left: End, right: End) -> Int {
+  fitch.changes(@blocks, @sets_of(left), @sets_of(right))
+}
+
 // Works out all that's stored for an end, from its children.
 pub inline fn Subtrees.refresh(edit self, end: End, left: End, right: End) {
   fitch.unite(@width, edit @rows, @rooms[left].known, @rooms[right].known, @rooms[end].known)

@@ -133,6 +133,7 @@ pub inline fn join(
 ) -> Bool {
   spec parts = Parts { left, right, parent, parent_known }
   spec is_apart = is_layout(blocks, parts.room())
+  claim keeps_start(old rows, rows, min(parent, parent_known))
   claim if is_apart {
     in_each_lane(blocks, lane => {
       (one, other) = (lane.at(old rows, left), lane.at(old rows, right))
@@ -146,6 +147,8 @@ pub inline fn join(
   var difference = empty_row()
   for i, block in blocks {
     spec done = if i == 0 { 0 } else { blocks[i - 1].end_row }
+
+    invariant keeps_start(old rows, rows, min(parent, parent_known))
 
     invariant if is_apart {
       in_each_lane(blocks[..i], lane => parts.are_joined(lane, old rows, rows))
@@ -178,6 +181,7 @@ inline fn Block.join(
 ) {
   spec parts = Parts { left, right, parent, parent_known }
   spec is_apart = @end_row <= parts.room()
+  claim keeps_start(old rows, rows, min(parent, parent_known))
   claim if is_apart {
     every index in 0..block_size {
       parts.are_joined(Lane { block: self, index }, old rows, rows)
@@ -243,21 +247,23 @@ inline fn Block.join(
 }
 
 // Where the parts of a `join` start.
-spec data Parts { left: Int, right: Int, parent: Int, parent_known: Int }
+pub spec data Parts { left: Int, right: Int, parent: Int, parent_known: Int }
 
 // The most rows that each part can have, if what's written isn't to overlap any other part.
-spec fn Parts.room(self) -> Int {
-  min(
-    min(
-      min((@parent - @left).abs(), (@parent - @right).abs()),
-      min((@parent_known - @left).abs(), (@parent_known - @right).abs()),
-    ),
-    (@parent - @parent_known).abs(),
-  )
+pub spec fn Parts.room(self) -> Int {
+  to_left = min((@parent - @left).abs(), (@parent_known - @left).abs())
+  to_right = min((@parent - @right).abs(), (@parent_known - @right).abs())
+  min(min(to_left, to_right), (@parent - @parent_known).abs())
+}
+
+pub spec fn keeps_start(before: [Row], after: [Row], end: Int) -> Bool {
+  after.size == before.size and every at in 0..min(end, after.size) { after[at] == before[at] }
 }
 
 // If both subtrees are forks, this spoils the note of where their union is open.
 pub inline fn unite(width: Size, edit rows: [Row], left: Size, right: Size, union: Size) {
+  claim keeps_start(old rows, rows, union)
+
   for row in 0..width {
     rows[union + row] = either(rows[left + row], rows[right + row])
   }

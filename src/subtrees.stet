@@ -1,6 +1,8 @@
 // The stored sets of the subtrees at the ends of branches. Only the ends that a search reads are
 // given room, since it's faster the less memory it touches.
-import ./fitch { Block, Row, Subtree, empty_row, is_layout }
+import ./fitch { Block, Row, Subtree, empty_row, is_layout, are_joined, in_each_lane }
+import ./classes { is_open, meet }
+import ./packed { Packed }
 import ./topology { End }
 import ./wordlist { Language }
 
@@ -18,8 +20,23 @@ pub type Subtrees {
   rows: List<Row>,
   rows_in_use: Size,
   rooms: List<Room>,
+  pub readonly table: ProofOnly<Packed>,
 }
   claim is_layout(@blocks, @width)
+  // The languages' rows stay as they were packed, because every other end has its room after them.
+  claim @table.language_count == @language_count
+    and @table.blocks == @blocks
+    and @table.width == @width
+    and @table.unavoidable_changes == @unavoidable_changes
+  claim @table.rows.size == @language_count * @width and @table.rows.is_prefix_of(@rows)
+  claim @table.rows.size <= min(@rows_in_use, nowhere.sets) and @language_count <= @rooms.size
+  claim every end, room in @rooms {
+    if end < @language_count {
+      room.sets == end * @width
+    } else {
+      min(room.sets, room.known) >= @table.rows.size
+    }
+  }
 
 // The most rows that a tree takes: one set of them for each language, and two for each end of an
 // inner branch.
@@ -33,8 +50,10 @@ pub fn Subtrees.new(
   take rows: List<Row>,
   unavoidable_changes: Int,
 ) -> Subtrees {
-  require rows.size == language_count * width
+  require rows.size == language_count * width, rows.size <= nowhere.sets, language_count >= 2
   proved require is_layout(blocks, width)
+  claim result.table
+    == Packed { language_count, blocks: old blocks, width, rows: old rows, unavoidable_changes }
 
   var rooms = List.filled(topology.full_end_count(language_count), nowhere)
   for language in 0..language_count {
@@ -42,6 +61,7 @@ pub fn Subtrees.new(
   }
 
   Subtrees {
+    table: proof_only(Packed { language_count, blocks, width, rows, unavoidable_changes }),
     language_count,
     blocks,
     width: u32(width),
@@ -53,9 +73,23 @@ pub fn Subtrees.new(
 }
 
 // The classes that the subtree's root may have in a shortest history of that subtree alone.
-pub inline fn Subtrees.sets_of(self, end: End) -> [Row] { @rows_at(@rooms[end].sets) }
+pub inline fn Subtrees.sets_of(self, end: End) -> [Row] {
+  claim result == @sets(end) and result.size == @width
+
+  @rows_at(@rooms[end].sets)
+}
+
+// What's stored for an end, for claims.
+pub spec fn Subtrees.sets(self, end: Int) -> [Row] { @part(@rooms.get(end)?.sets else -1) }
+pub spec fn Subtrees.known(self, end: Int) -> [Row] { @part(@rooms.get(end)?.known else -1) }
+
+spec fn Subtrees.part(self, start: Int) -> [Row] {
+  if 0 <= start <= @rows.size - @width { @rows[start..start + @width] } else { [] }
+}
 
 pub inline fn Subtrees.subtree(self, end: End) -> Subtree {
+  claim result.sets == @sets(end) and result.known == @known(end)
+
   room = @rooms[end]
   Subtree { sets: @rows_at(room.sets), known: @rows_at(room.known) }
 }
@@ -67,22 +101,30 @@ pub inline fn Subtrees.changes(self, left: End, right: End) -> Int {
 
 // Works out all that's stored for an end, from its children.
 pub inline fn Subtrees.refresh(edit self, end: End, left: End, right: End) {
+  require end >= @language_count
+
   fitch.unite(@width, edit @rows, @rooms[left].known, @rooms[right].known, @rooms[end].known)
   _ = @join(end, left, right)
 }
 
 // The same for an end that has the languages it had before. Returns whether anything changed.
 pub inline fn Subtrees.join(edit self, end: End, left: End, right: End) -> Bool {
+  require end >= @language_count
+
   Room { sets, known } = @rooms[end]
   fitch.join(@blocks, edit @rows, @rooms[left].sets, @rooms[right].sets, sets, known)
 }
 
 pub inline fn Subtrees.add_known(edit self, end: End, language: Language) {
+  require end >= @language_count
+
   fitch.unite(@width, edit @rows, @rooms[end].known, @rooms[language].known, @rooms[end].known)
 }
 
 // What's in the room is arbitrary until it's written.
 pub inline fn Subtrees.make_room(edit self, end: End) {
+  require end >= @language_count
+
   @rooms[end] = Room { sets: u32(@rows_in_use), known: u32(@rows_in_use + @width) }
   @rows_in_use += 2 * Int(@width)
   @rows.grow_to(@rows_in_use, empty_row())
@@ -90,7 +132,11 @@ pub inline fn Subtrees.make_room(edit self, end: End) {
 
 pub inline fn Subtrees.room_of(self, end: End) -> Room { @rooms[end] }
 
-pub inline fn Subtrees.give_room(edit self, end: End, room: Room) { @rooms[end] = room }
+pub inline fn Subtrees.give_room(edit self, end: End, room: Room) {
+  require end >= @language_count, min(room.sets, room.known) >= @language_count * @width
+
+  @rooms[end] = room
+}
 
 // Takes back the room of all but the languages.
 pub fn Subtrees.clear_forks(edit self) {

@@ -36,6 +36,16 @@ pub spec fn Tree.leaves(self) -> [Language] {
   }
 }
 
+pub spec fn pair(left: Tree, right: Tree) -> Tree { :family([left, right]) }
+
+pub spec fn Tree.is_binary(self) -> Bool {
+  match self {
+    :language(_) => true
+    :family([left, right]) => left.is_binary() and right.is_binary()
+    :family(_) => false
+  }
+}
+
 // Every language of the table is there exactly once, and there's nothing else.
 pub spec fn has_each_once(languages: [Language], language_count: Int) -> Bool {
   every language: Language {

@@ -583,3 +583,27 @@ pub proof fn adds_a_test(
     weighted_block(block, whole) == weighted_block(block, part) + weigh_block(block, test)
   }
 }
+
+pub proof fn adds_counts(blocks: [Block], one: fn(Lane) -> Int, other: fn(Lane) -> Int) {
+  claim weighted_sum(blocks, lane => one(lane) + other(lane))
+    == weighted_sum(blocks, one) + weighted_sum(blocks, other)
+
+  prove every block in blocks {
+    weighted_block(block, lane => one(lane) + other(lane))
+      == weighted_block(block, one) + weighted_block(block, other)
+  }
+}
+
+pub proof fn counts_nothing(blocks: [Block], count: fn(Lane) -> Int) {
+  require in_each_lane(blocks, lane => count(lane) == 0)
+  claim weighted_sum(blocks, count) == 0
+
+  prove every block in blocks { weighted_block(block, count) == 0 }
+}
+
+pub proof fn lane_of_a_part(lane: Lane, rows: [Row], start: Int, end: Int) {
+  require 0 <= start, start + lane.block.end_row <= end <= rows.size
+  claim lane.of(rows[start..end]) == lane.at(rows, start)
+
+  classes.same_bits(lane.of(rows[start..end]), lane.at(rows, start))
+}

@@ -222,3 +222,44 @@ proof fn pairing_by_gain(first: Classes, a: Classes, b: Classes, c: Classes) {
   parent_is_known(a, joined(b, c))
   parent_is_known(first, joined(a, joined(b, c)))
 }
+
+pub spec fn has(set: Classes, class: Int) -> Bool {
+  claim if result { class < 16 * set.size }
+
+  class >= 0 and (bits(set, class / 16) >> (class % 16)) & 1 == 1
+}
+
+// A class that's in both sets, if they meet.
+pub spec fn shared_class(one: Classes, other: Classes) -> Int {
+  opaque
+
+  claim if meet(one, other) { has(one, result) and has(other, result) }
+  claim 0 <= result
+
+  at = range_list(0, one.size).find_where(at => bits(one, at) & bits(other, at) != 0) else 0
+  16 * at + (bits(one, at) & bits(other, at)).trailing_zeros()
+}
+
+// The rule, a class at a time.
+pub proof fn class_in_parent(left: Classes, right: Classes, class: Int) {
+  claim has(joined(left, right), class)
+    == if meet(left, right) {
+      has(left, class) and has(right, class)
+    } else {
+      has(left, class) or has(right, class)
+    }
+
+  claim if has(left, class) and has(right, class) { meet(left, right) }
+  claim if has(left, class) { is_known(left) }
+  claim if has(right, class) { is_known(right) }
+}
+
+pub spec fn some_class(set: Classes) -> Int {
+  opaque
+
+  claim if is_known(set) { has(set, result) }
+
+  prove is_known(set) == meet(set, set)
+
+  shared_class(set, set)
+}

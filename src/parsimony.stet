@@ -160,7 +160,7 @@ spec fn explains(history: History, tree: Tree, meaning: Meaning) -> Bool {
   }
 }
 
-spec fn cell_of(meaning: Meaning, language: Int) -> Cell? {
+pub spec fn cell_of(meaning: Meaning, language: Int) -> Cell? {
   if meaning.cell_indexes.get(language) is some(index) { meaning.cells.get(index) } else { none }
 }
 
@@ -243,7 +243,7 @@ pub spec fn minimum(tree: Tree, meaning: Meaning) -> Int {
   cost(tree, meaning, root_class(tree, meaning))
 }
 
-spec fn root_class(tree: Tree, meaning: Meaning) -> Int {
+pub spec fn root_class(tree: Tree, meaning: Meaning) -> Int {
   claim 0 <= result <= meaning.class_count
   claim every class in 0..=meaning.class_count {
     cost(tree, meaning, result) <= cost(tree, meaning, class)
@@ -253,7 +253,7 @@ spec fn root_class(tree: Tree, meaning: Meaning) -> Int {
 }
 
 // The fewest changes in a tree and on the branch above it, if its parent has the inherited class.
-spec fn cost(tree: Tree, meaning: Meaning, inherited: Int) -> Int {
+pub spec fn cost(tree: Tree, meaning: Meaning, inherited: Int) -> Int {
   match tree {
     :language(language) => if may_have(meaning, language, inherited) { 0 } else { 1 }
     :family(children) => min(
@@ -263,12 +263,12 @@ spec fn cost(tree: Tree, meaning: Meaning, inherited: Int) -> Int {
   }
 }
 
-spec fn family_cost(children: [Tree], meaning: Meaning, class: Int) -> Int {
+pub spec fn family_cost(children: [Tree], meaning: Meaning, class: Int) -> Int {
   children.sum(child => cost(child, meaning, class))
 }
 
 // The class, up to `last`, that suits a family best.
-spec fn family_class(children: [Tree], meaning: Meaning, last: Int) -> Int {
+pub spec fn family_class(children: [Tree], meaning: Meaning, last: Int) -> Int {
   claim 0 <= result <= max(last, 0)
   claim every class in 0..=last {
     family_cost(children, meaning, result) <= family_cost(children, meaning, class)

@@ -86,8 +86,11 @@ pub spec fn weighted_sum(blocks: [Block], count: fn(Lane) -> Int) -> Int {
 }
 
 spec fn weighted_block(block: Block, count: fn(Lane) -> Int) -> Int {
-  range_list(0, block_size)
-    .sum(index => Lane { block, index }.weight() * count(Lane { block, index }))
+  weighted_lanes(block, block_size, count)
+}
+
+pub spec fn weighted_lanes(block: Block, end: Int, count: fn(Lane) -> Int) -> Int {
+  range_list(0, end).sum(index => Lane { block, index }.weight() * count(Lane { block, index }))
 }
 
 spec fn weigh_block(block: Block, test: fn(Lane) -> Bool) -> Int {

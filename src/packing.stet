@@ -13,6 +13,7 @@ import ./fitch {
   max_weight,
 }
 import ./subtrees { Subtrees }
+import ./tree { Tree, has_each_once }
 import ./wordlist { Class, Language, Meaning }
 
 // A meaning, less the classes that only one language has. Those cost the same on every tree, and in
@@ -97,73 +98,273 @@ pub fn Patterns.meaning_count(self) -> Size {
 
 // Packs the table with each meaning counted as many times as its weight.
 pub fn Patterns.pack(self, weights: [Int]) -> Subtrees {
-  require weights.size == @meaning_count()
+  require weights.size == @meaning_count(), every weight in weights { weight >= 0 }
+  claim result.language_count == @language_count
+  claim scores_exactly(result.table, @meanings, weights)
 
   slots = @slots(weights)
-  var blocks = List<Block>(), width: Size = 0
-  for chunk in slots.chunks(block_size) {
-    invariant is_layout(blocks, width)
-
-    row_count = (first_class + @by_meaning[chunk[0].meaning].class_count).ceil_div(classes_per_row)
-    var lanes = empty_row()
-    for k, slot in chunk { lanes[k] = u16(slot.weight) }
-    blocks.push(Block { weights: lanes, first_row: u32(width), end_row: u32(width + row_count) })
-    width += row_count
-  }
+  (blocks, width) = @blocks_for(slots)
 
   var unavoidable_changes = 0
   for i, pattern in @by_meaning {
+    invariant unavoidable_changes == unavoidable_total(@meanings, weights, i)
+
     unavoidable_changes += weights[i] * pattern.unavoidable_changes
   }
 
   var rows = List<Row>()
   rows.reserve(subtrees.most_rows(@language_count, width))
-  @add_first_words(edit rows, blocks, slots)
-  for i, slot in slots {
-    first_row = blocks[i / block_size].first_row
-    for (language, class) in @by_meaning[slot.meaning].other_words {
-      edit row = rows[language * width + first_row + class / classes_per_row]
-      row[i % block_size] |= u16(1) << (class % classes_per_row)
-    }
-  }
-
+  @add_first_words(edit rows, blocks, width, slots)
+  @add_other_words(edit rows, blocks, width, slots)
+  proof the_score_is_exact(
+    self,
+    Packed { language_count: @language_count, blocks, width, rows, unavoidable_changes },
+    slots,
+    weights,
+  )
   Subtrees(@language_count, blocks, width, rows, unavoidable_changes)
 }
 
+// On any tree that a search could make, the packed table gives the scorer's exact minimum, with
+// each meaning counted as many times as its weight.
+pub spec fn scores_exactly(table: Packed, meanings: [Meaning], weights: [Int]) -> Bool {
+  every tree: Tree {
+    if tree.is_binary() and has_each_once(tree.leaves(), table.language_count) {
+      table.score(tree) == weighted_minimum(tree, meanings, weights)
+    }
+  }
+}
+
+pub spec fn weighted_minimum(tree: Tree, meanings: [Meaning], weights: [Int]) -> Int {
+  range_list(0, meanings.size).sum(i => if meanings.get(i) is some(meaning) {
+    (weights.get(i) else 0) * minimum(tree, meaning)
+  } else {
+    0
+  })
+}
+
 fn Patterns.slots(self, weights: [Int]) -> List<Slot> {
+  proved require weights.size == @by_meaning.size, every weight in weights { weight >= 0 }
+  claim are_in_order(result, @by_meaning)
+  claim every meaning, pattern in @by_meaning {
+    weight_of(result, meaning) == if pattern.class_count >= 2 { weights[meaning] } else { 0 }
+  }
+
   var slots = List<Slot>()
-  for meaning in @most_classes_first {
-    for counted in 0..weights[meaning] by max_weight {
-      slots.push(Slot { meaning, weight: min(weights[meaning] - counted, max_weight) })
+  for at, meaning in @most_classes_first {
+    spec done = @most_classes_first[..at]
+
+    invariant are_in_order(slots, @by_meaning)
+    invariant every later in @most_classes_first[at..] {
+      every slot in slots {
+        @by_meaning[slot.meaning].class_count >= @by_meaning[later].class_count
+      }
+    }
+
+    invariant every other in 0..weights.size {
+      weight_of(slots, other) == if done.has(other) { weights[other] } else { 0 }
+    }
+
+    spec earlier = slots
+    prove not done.has(meaning)
+    var left = weights[meaning]
+    while left > 0 {
+      invariant left >= 0 and are_in_order(slots, @by_meaning)
+      invariant every slot in slots {
+        @by_meaning[slot.meaning].class_count >= @by_meaning[meaning].class_count
+      }
+
+      invariant every other in 0..weights.size {
+        weight_of(slots, other)
+          == weight_of(earlier, other) + if other == meaning { weights[meaning] - left } else { 0 }
+      }
+
+      weight = min(left, max_weight)
+      slots.push(Slot { meaning, weight })
+      left -= weight
     }
   }
 
   slots
 }
 
+// Also returns the number of rows in all the blocks.
+fn Patterns.blocks_for(self, slots: [Slot]) -> (List<Block>, Size) {
+  proved require are_in_order(slots, @by_meaning)
+  claim result.0.size == slots.size.ceil_div(block_size)
+  claim are_blocks_for(result.0, result.1, slots, @by_meaning)
+
+  var blocks = List<Block>(), width: Size = 0
+  for number in 0..slots.size.ceil_div(block_size) {
+    invariant blocks.size == number and are_blocks_for(blocks, width, slots, @by_meaning)
+
+    first = number * block_size
+    row_count =
+      (first_class + @by_meaning[slots[first].meaning].class_count).ceil_div(classes_per_row)
+    var weights = empty_row()
+    for k in 0..block_size { weights[k] = u16(slots.get(first + k)?.weight else 0) }
+    block = Block { weights, first_row: u32(width), end_row: u32(width + row_count) }
+    prove is_block_for(block, number, slots, @by_meaning)
+    blocks.push(block)
+    width += row_count
+  }
+
+  (blocks, width)
+}
+
 // Adds each language's rows.
-simd fn Patterns.add_first_words(self, edit rows: List<Row>, blocks: [Block], slots: [Slot]) {
+simd fn Patterns.add_first_words(
+  self,
+  edit rows: List<Row>,
+  blocks: [Block],
+  width: Size,
+  slots: [Slot],
+) {
+  proved require rows.is_empty(),
+    are_in_a_row(blocks, width),
+    slots.size <= blocks.size * block_size
+  claim rows.size == @language_count * width
+  claim every language, words in @by_language {
+    has_first_words(rows, language * width, blocks, slots, words)
+  }
+
   spare = @meaning_count()
   columns = List.filled_by(blocks.size * block_size, i => slots.get(i)?.meaning else spare)
   var classes = List.filled(blocks.size, empty_row())
-  for words in @by_language {
-    for i, edit lanes in classes {
-      chosen = columns.chunk(i, block_size)
-      for k in 0..block_size { lanes[k] = words[chosen[k]] }
+  for language, words in @by_language {
+    invariant rows.size == language * width
+    invariant every done in 0..language {
+      has_first_words(rows, done * width, blocks, slots, @by_language[done])
     }
 
-    for i, block in blocks {
-      for number in 0..block.end_row - block.first_row {
-        rows.push(
-          if number < most_first_rows { row_of(classes[i], u16(number)) } else { empty_row() }
-        )
+    for i in 0..classes.size {
+      invariant every done in 0..i * block_size {
+        classes[done / block_size][done % block_size] == words[columns[done]]
       }
+
+      choose(edit classes[i], words, columns.chunk(i, block_size))
     }
+
+    spec earlier = rows
+    add_rows(edit rows, blocks, width, classes)
+    prove has_first_words(rows, earlier.size, blocks, slots, words)
+    prove every done in 0..language {
+      has_first_words(rows, done * width, blocks, slots, @by_language[done])
+    } by {
+      first_words_stay(earlier, rows, done, language, width, blocks, slots, @by_language[done])
+    }
+  }
+}
+
+inline fn choose(edit classes: Row, words: [u16], columns: [Size]) {
+  claim every k in 0..block_size { classes[k] == words[columns[k]] }
+
+  for k in 0..block_size { classes[k] = words[columns[k]] }
+}
+
+// Adds one language's rows, given a class for each lane of each block.
+inline fn add_rows(edit rows: List<Row>, blocks: [Block], width: Size, classes: [Row]) {
+  proved require are_in_a_row(blocks, width), classes.size == blocks.size
+  claim (old rows).is_prefix_of(rows) and rows.size == old rows.size + width
+  claim every i, block in blocks {
+    has_classes(rows, old rows.size, block, block.end_row, classes[i])
+  }
+
+  for i, block in blocks {
+    invariant (old rows).is_prefix_of(rows) and rows.size == old rows.size + rows_before(blocks, i)
+    invariant every done in 0..i {
+      has_classes(rows, old rows.size, blocks[done], blocks[done].end_row, classes[done])
+    }
+
+    spec earlier = rows
+    for number in 0..block.end_row - block.first_row {
+      invariant earlier.is_prefix_of(rows) and rows.size == earlier.size + number
+      invariant has_classes(rows, old rows.size, block, block.first_row + number, classes[i])
+
+      rows.push(
+        if number < most_first_rows { row_of(classes[i], u16(number)) } else { empty_row() }
+      )
+    }
+  }
+}
+
+fn Patterns.add_other_words(self, edit rows: [Row], blocks: [Block], width: Size, slots: [Slot]) {
+  proved require rows.size == @language_count * width,
+    blocks.size == slots.size.ceil_div(block_size)
+  proved require are_in_order(slots, @by_meaning), are_blocks_for(blocks, width, slots, @by_meaning)
+  proved require every language, words in @by_language {
+    has_first_words(rows, language * width, blocks, slots, words)
+  }
+
+  claim every i, slot in slots {
+    has_meaning(rows, width, lane_for(blocks, i), @meanings[slot.meaning])
+  }
+
+  for i, slot in slots {
+    invariant every done in 0..i {
+      has_meaning(rows, width, lane_for(blocks, done), @meanings[slots[done].meaning])
+    }
+
+    invariant every later in i..slots.size {
+      is_unchanged(old rows, rows, width, lane_for(blocks, later))
+    }
+
+    spec earlier = rows
+    proof words_fit(self, blocks, width, slots, i)
+    add_words(
+      edit rows,
+      width,
+      blocks[i / block_size],
+      i % block_size,
+      @by_meaning[slot.meaning].other_words,
+    )
+    prove every other in 0..slots.size {
+      other == i or is_unchanged(earlier, rows, width, lane_for(blocks, other))
+    } by {
+      lanes_are_apart(blocks, width, i, other)
+    }
+
+    proof lane_is_complete(self, old rows, earlier, rows, blocks, width, slots, i)
+    prove every done in 0..i {
+      has_meaning(rows, width, lane_for(blocks, done), @meanings[slots[done].meaning])
+    } by {
+      meaning_stays(earlier, rows, width, lane_for(blocks, done), @meanings[slots[done].meaning])
+    }
+  }
+}
+
+inline fn add_words(
+  edit rows: [Row],
+  width: Size,
+  block: Block,
+  index: Size,
+  words: [(Language, Class)],
+) {
+  spec lane = Lane { block, index }
+  proved require index < block_size, block.end_row <= width
+  proved require every word in words {
+    word.1 < classes_per_row * (block.end_row - block.first_row)
+  }
+
+  claim changes_only(old rows, rows, width, lane)
+    and gains_words(old rows, rows, width, lane, words)
+
+  for at, word in words {
+    invariant changes_only(old rows, rows, width, lane)
+      and gains_words(old rows, rows, width, lane, words[..at])
+
+    spec earlier = rows
+    (language, class) = word
+    edit row = rows[language * width + block.first_row + class / classes_per_row]
+    row[index] |= u16(1) << (class % classes_per_row)
+    proof sets_one_bit(earlier, rows, width, lane, language, class)
   }
 }
 
 // Returns one of a block's rows, given a class for each meaning.
 inline fn row_of(classes: Row, number: u16) -> Row {
+  claim every k in 0..block_size { result[k] == bit_in_row(classes[k], number) }
+
   var row = empty_row()
   for k in 0..block_size {
     bit = u16(1) << Int(classes[k] % classes_per_row)

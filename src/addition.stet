@@ -13,6 +13,8 @@ import ./wordlist { Language }
 
 // Only the languages' sets are left as they were.
 pub fn starting_tree(edit subtrees: Subtrees, fixed: Groups, edit rng: Rng) -> Topology {
+  claim subtrees.table == (old subtrees).table
+
   var order = List.filled_by(subtrees.language_count, language => Language(language))
   rng.shuffle(edit order)
   additions = plan(order, fixed)

@@ -1,6 +1,6 @@
 import random
 import ./parsimony
-import ./samples { meaning_of, random_meanings, random_topology }
+import ./samples { meaning_of, packed_score, random_meanings, random_topology }
 import ./scored_tree { ScoredTree }
 import ./topology { Topology }
 
@@ -16,14 +16,14 @@ test "the packed score is the proved one, for any weights" (seed: u32) {
   for i, meaning in meanings { expected += weights[i] * parsimony.score(tree, [meaning]) }
 
   packed = Patterns(language_count, meanings).pack(weights)
-  expect ScoredTree(topology, packed).score() == expected
+  expect packed_score(ScoredTree(topology, packed)) == expected
 }
 
 test "a meaning may have more classes than a row holds" (seed: u32) {
   var rng = random.new(seed)
   meanings = random_meanings(edit rng, 120, 3, 60)
   topology = random_topology(edit rng, 120)
-  expect ScoredTree(topology, Patterns(120, meanings).pack([1, 1, 1])).score()
+  expect packed_score(ScoredTree(topology, Patterns(120, meanings).pack([1, 1, 1])))
     == parsimony.score(topology.rooted_at(0), meanings)
 }
 
@@ -45,7 +45,7 @@ test "a score may be too large for a lane" {
   meaning = meaning_of(2, [[0], [1], [0], [1]])
   var topology = Topology(4, 0, 1)
   for language in 2..4 { topology.add(language, language - 1) }
-  expect ScoredTree(topology, Patterns(4, [meaning]).pack([150_000])).score() == 300_000
+  expect packed_score(ScoredTree(topology, Patterns(4, [meaning]).pack([150_000]))) == 300_000
 }
 
 test "32 meanings fit in a block" {

@@ -1,6 +1,6 @@
 import random
 import ./parsimony
-import ./samples { any_meanings, ends_inside, random_topology, scored }
+import ./samples { any_meanings, ends_inside, packed_score, random_topology, scored }
 
 test "a walk finds the cheapest place, as trying every branch does" (seed: u32) {
   var rng = random.new(seed)
@@ -11,10 +11,11 @@ test "a walk finds the cheapest place, as trying every branch does" (seed: u32) 
   moved = tree.topology.across(fork)
   (left, right) = tree.topology.children(fork)
 
+  before = packed_score(tree)
   places = (ends_inside(tree.topology, left) + ends_inside(tree.topology, right)).map(target => {
     var trial = copy tree.topology
     trial.move(moved, target)
-    Place { target, saving: tree.score() - parsimony.score(trial.rooted_at(0), meanings) }
+    Place { target, saving: before - parsimony.score(trial.rooted_at(0), meanings) }
   })
 
   most = max(places.map(place => place.saving).max() else 0, 0)

@@ -1,5 +1,6 @@
 // Random tables and trees for the other tests.
 import random { Rng }
+import ./audit
 import ./groups { Groups }
 import ./packing { Patterns }
 import ./scored_tree { ScoredTree }
@@ -58,6 +59,10 @@ pub fn random_topology(edit rng: Rng, language_count: Size) -> Topology {
 
 pub fn scored(topology: Topology, meanings: [Meaning]) -> ScoredTree {
   ScoredTree(topology, pack_unweighted(topology.language_count, meanings))
+}
+
+pub fn packed_score(tree: ScoredTree) -> Int {
+  audit.check(tree, Groups.empty(tree.topology.language_count)).score
 }
 
 // Returns every way to cut off a subtree and attach it somewhere else, as (subtree, target).

@@ -4,10 +4,13 @@
 import ./fitch
 import ./subtrees { Subtrees }
 import ./topology { End, Topology }
+import ./tree { Tree }
 
 pub type ScoredTree { pub readonly topology: Topology, pub readonly subtrees: Subtrees }
 
 pub simd fn ScoredTree.new(take topology: Topology, take subtrees: Subtrees) -> ScoredTree {
+  claim result.subtrees.table == (old subtrees).table
+
   subtrees.clear_forks()
   var tree = ScoredTree { topology, subtrees }
   forks = tree.topology.forks_from_top()
@@ -26,14 +29,56 @@ pub simd fn ScoredTree.new(take topology: Topology, take subtrees: Subtrees) -> 
   tree
 }
 
-pub simd fn ScoredTree.score(self) -> Int {
-  var total = @subtrees.unavoidable_changes
-  for fork in @topology.forks_from_top() {
-    (left, right) = @topology.children(fork)
-    total += @subtrees.changes(left, right)
-  }
+// Works out every stored set again from its children's, and panics if any was out of date.
+pub simd fn ScoredTree.confirm_sets(edit self) {
+  claim identical(self, old self) and @has_current_sets()
 
-  total + @subtrees.changes(0, @topology.across(0))
+  if @topology.language_count != @subtrees.language_count { panic("the tree is for another table") }
+  for end in @topology.language_count..@topology.end_count() {
+    invariant identical(self, old self)
+    invariant every done in @topology.language_count..end { @is_current(done) }
+
+    if not @is_stored(end) { continue }
+    (left, right) = @topology.children(end)
+    if not (@is_stored(left) and @is_stored(right)) { panic("a fork's child has no sets") }
+    @subtrees.confirm(end, left, right)
+  }
+}
+
+pub inline fn ScoredTree.is_stored(self, end: End) -> Bool {
+  claim result == @stores(end)
+
+  across = @topology.across(end)
+  across == 0 or not @topology.is_language(across) or @topology.is_language(end)
+}
+
+pub spec fn ScoredTree.stores(self, end: Int) -> Bool {
+  across = @topology.other_end(end)
+  0 <= end < @topology.size()
+    and (across == 0 or across >= @topology.language_count or end < @topology.language_count)
+}
+
+pub spec fn ScoredTree.has_current_sets(self) -> Bool {
+  @topology.language_count == @subtrees.language_count
+    and every end in @topology.language_count..@topology.size() { @is_current(end) }
+}
+
+pub spec fn ScoredTree.is_current(self, end: Int) -> Bool {
+  (left, right) = (@topology.left_of(end), @topology.right_of(end))
+  not @stores(end) or (@stores(left) and @stores(right) and @subtrees.is_parent(end, left, right))
+}
+
+// If each set follows from its children's, then each is the one that its whole subtree has.
+pub proof fn has_the_sets_of(tree: ScoredTree, end: Int, subtree: Tree) {
+  require tree.has_current_sets(), tree.stores(end), tree.topology.spells(end, subtree)
+  claim tree.subtrees.table.are_sets_of(tree.subtrees.sets(end), subtree) and subtree.is_binary()
+
+  if subtree is :language(language) { subtrees.has_a_languages_sets(tree.subtrees, language) }
+  if subtree is :family([left, right]) {
+    prove tree.is_current(end)
+    has_the_sets_of(tree, tree.topology.left_of(end), left)
+    has_the_sets_of(tree, tree.topology.right_of(end), right)
+  }
 }
 
 // Four subtrees meet at an inner branch, and can be paired in three ways. Returns whether this way
@@ -56,6 +101,8 @@ pub simd fn ScoredTree.beats_rivals(self, end: End) -> Bool {
 // Only the branches that it passes divide the languages differently. A change of sets spreads
 // outward from those, and seldom gets far.
 pub simd fn ScoredTree.move(edit self, subtree: End, target: End) -> List<End> {
+  claim @subtrees.table == (old @subtrees).table
+
   fork = @topology.across(subtree)
   var path = @topology.path_to(fork, target)
   ahead = path[0]

@@ -1,7 +1,7 @@
 import random
 import ./parsimony
 import ./wordlist { Language }
-import ./samples { all_moves, any_meanings, random_meanings, random_topology, scored }
+import ./samples { all_moves, any_meanings, packed_score, random_meanings, random_topology, scored }
 
 test "a branch beats its rivals just when both of them score worse" (seed: u32) {
   var rng = random.new(seed)
@@ -16,7 +16,7 @@ test "a branch beats its rivals just when both of them score worse" (seed: u32) 
     are_worse = [one, other].all(target => {
       var rival = copy tree.topology
       rival.move(moved, target)
-      parsimony.score(rival.rooted_at(0), meanings) > tree.score()
+      parsimony.score(rival.rooted_at(0), meanings) > packed_score(tree)
     })
 
     expect tree.beats_rivals(end) == are_worse
@@ -35,7 +35,7 @@ test "any moves keep each language once, the score exact and every set up to dat
 
     rooted = tree.topology.rooted_at(target)
     expect rooted.languages().sorted() == List.filled_by(language_count, i => Language(i))
-    expect tree.score() == parsimony.score(rooted, meanings)
+    expect packed_score(tree) == parsimony.score(rooted, meanings)
 
     fresh = scored(tree.topology, meanings).subtrees
     for end in 0..tree.topology.end_count() {

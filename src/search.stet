@@ -6,6 +6,7 @@
 import parallel
 import random { Rng }
 import ./addition
+import ./audit { Audited, is_one_side }
 import ./cuts { Cuts }
 import ./groups { Groups }
 import ./packing { Patterns }
@@ -32,8 +33,8 @@ pub fn best_of(patterns: Patterns, fixed: Groups, seed: u64, starts: Int) -> Fou
     nothing,
     (edit kept, start) => {
       var rng = random.stream(seed, start)
-      tree = from_random_start(patterns.pack(weights), fixed, edit rng)
-      keep_shorter(edit kept, Found { topology: tree.topology, score: tree.score() })
+      found = from_random_start(patterns.pack(weights), fixed, edit rng)
+      keep_shorter(edit kept, Found { topology: found.tree.topology, score: found.score })
     },
     (edit kept, take later) => keep_shorter(edit kept, later),
   )
@@ -45,7 +46,12 @@ fn keep_shorter(edit kept: Found?, take later: Found?) {
   if later is some(found) and (kept is not some(best) or found.score < best.score) { kept = later }
 }
 
-pub fn from_random_start(take subtrees: Subtrees, fixed: Groups, edit rng: Rng) -> ScoredTree {
+pub fn from_random_start(take subtrees: Subtrees, fixed: Groups, edit rng: Rng) -> Audited {
+  claim result.tree.subtrees.table == (old subtrees).table
+  claim every group in fixed.largest_first {
+    is_one_side(result.shape, group.members, result.tree.subtrees.language_count)
+  }
+
   start = addition.starting_tree(edit subtrees, fixed, edit rng)
   var tree = ScoredTree(start, subtrees)
   var cuts = Cuts(tree), running = RunningScore(tree)
@@ -57,5 +63,8 @@ pub fn from_random_start(take subtrees: Subtrees, fixed: Groups, edit rng: Rng) 
     cuts.note_changes(tree, touched)
   }
 
-  tree
+  expected = running.total(tree)
+  audited = audit.check(tree, fixed)
+  if audited.score != expected { panic("the running score is wrong") }
+  audited
 }

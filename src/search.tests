@@ -69,7 +69,7 @@ test "a search keeps its earliest best start, with every language and an exact s
   starts = List.filled_by(3, start => {
     var stream = random.stream(seed, start)
     one = from_random_start(pack_unweighted(language_count, meanings), fixed, edit stream)
-    Found { topology: one.topology, score: one.score() }
+    Found { topology: one.tree.topology, score: one.score }
   })
 
   expect starts.first_where(start => start.score <= found.score) == found

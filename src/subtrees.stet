@@ -1,7 +1,7 @@
 // The stored sets of the subtrees at the ends of branches. Only the ends that a search reads are
 // given room, since it's faster the less memory it touches.
-import ./fitch { Block, Row, Subtree, empty_row, is_layout, are_joined, in_each_lane }
-import ./classes { is_open, meet }
+import ./classes { is_open, joined, meet }
+import ./fitch { Block, Lane, Row, Subtree, block_size, empty_row, in_each_lane, is_layout }
 import ./packed { Packed }
 import ./topology { End }
 import ./wordlist { Language }
@@ -96,6 +96,11 @@ pub inline fn Subtrees.subtree(self, end: End) -> Subtree {
 
 // The changes that joining two subtrees adds to the score.
 pub inline fn Subtrees.changes(self, left: End, right: End) -> Int {
+  claim result == fitch.weigh(
+    @blocks,
+    lane => classes.need_a_change(lane.of(@sets(left)), lane.of(@sets(right))),
+  )
+
   fitch.changes(@blocks, @sets_of(left), @sets_of(right))
 }
 
@@ -113,6 +118,70 @@ pub inline fn Subtrees.join(edit self, end: End, left: End, right: End) -> Bool 
 
   Room { sets, known } = @rooms[end]
   fitch.join(@blocks, edit @rows, @rooms[left].sets, @rooms[right].sets, sets, known)
+}
+
+// Works out a fork's sets again, and panics if that changes anything.
+pub inline fn Subtrees.confirm(edit self, end: End, left: End, right: End) {
+  require end >= @language_count
+  claim identical(self, old self) and @is_parent(end, left, right)
+
+  Room { sets, known } = @rooms[end]
+  (on_left, on_right) = (@rooms[left].sets, @rooms[right].sets)
+  last = @rows.size - @width
+  for start in [sets, known, on_left, on_right] {
+    if start > last { panic("a subtree has no room") }
+  }
+
+  for (written, other) in [
+    (sets, known),
+    (sets, on_left),
+    (sets, on_right),
+    (known, on_left),
+    (known, on_right),
+  ] {
+    if (Int(written) - other).abs() < @width { panic("two subtrees share a room") }
+  }
+
+  if fitch.join(@blocks, edit @rows, on_left, on_right, sets, known) {
+    panic("a subtree's sets are out of date")
+  }
+
+  prove every block in @blocks {
+    every index in 0..block_size { @is_parent_in(Lane { block, index }, end, left, right) }
+  } by {
+    spec lane = Lane { block, index }
+    fitch.lane_of_a_part(lane, @rows, sets, sets + @width)
+    fitch.lane_of_a_part(lane, @rows, known, known + @width)
+    fitch.lane_of_a_part(lane, @rows, on_left, on_left + @width)
+    fitch.lane_of_a_part(lane, @rows, on_right, on_right + @width)
+  }
+}
+
+pub spec fn Subtrees.is_parent(self, end: Int, left: Int, right: Int) -> Bool {
+  in_each_lane(@blocks, lane => @is_parent_in(lane, end, left, right))
+}
+
+// The end has the set that Fitch's rule gives it, and the right note of whether it's open.
+pub spec fn Subtrees.is_parent_in(self, lane: Lane, end: Int, left: Int, right: Int) -> Bool {
+  (one, other) = (lane.of(@sets(left)), lane.of(@sets(right)))
+  lane.of(@sets(end)) == joined(one, other) and is_open(lane.of(@known(end))) != meet(one, other)
+}
+
+pub proof fn has_a_languages_sets(subtrees: Subtrees, language: Language) {
+  require language < subtrees.language_count
+  claim subtrees.table.are_sets_of(subtrees.sets(language), :language(language))
+
+  spec start = language * subtrees.width
+  prove 0 <= start and start + subtrees.width <= subtrees.table.rows.size
+  prove subtrees.sets(language) == subtrees.table.rows[start..start + subtrees.width]
+  prove every block in subtrees.blocks {
+    every index in 0..block_size {
+      Lane { block, index }.of(subtrees.sets(language))
+        == Lane { block, index }.at(subtrees.table.rows, start)
+    }
+  } by {
+    fitch.lane_of_a_part(Lane { block, index }, subtrees.table.rows, start, start + subtrees.width)
+  }
 }
 
 pub inline fn Subtrees.add_known(edit self, end: End, language: Language) {

@@ -3,10 +3,12 @@
 import bitset { BitSet }
 import parallel
 import random { Rng }
+import ./audit { Audited, is_one_side }
 import ./groups { Groups }
-import ./packing { Patterns }
+import ./packing { Patterns, scores_exactly, weighted_minimum }
 import ./search
 import ./topology { End, Topology, branch_side }
+import ./tree { has_each_once }
 
 // The branches that can be voted for. Their languages are numbered in the best tree's order, so
 // each of its subtrees has a run of numbers with no gap, and that identifies it in any other tree.
@@ -106,8 +108,12 @@ fn spans_of(tree: Topology, forks_from_top: [End], numbers: [Size]) -> List<Span
 }
 
 fn vote(edit tally: [Int], ballot: Ballot, patterns: Patterns, fixed: Groups, edit rng: Rng) {
-  packed = patterns.pack(draw_weights(edit rng, patterns.meaning_count()))
-  tree = search.from_random_start(packed, fixed, edit rng)
+  tree = search_resample(
+    patterns,
+    fixed,
+    draw_weights(edit rng, patterns.meaning_count()),
+    edit rng,
+  ).tree
 
   // A search settles ties by chance, so a branch that's only there by a tie gets no vote.
   forks = tree.topology.forks_from_top()
@@ -117,6 +123,19 @@ fn vote(edit tally: [Int], ballot: Ballot, patterns: Patterns, fixed: Groups, ed
       tally[branch] += Int(tree.beats_rivals(fork))
     }
   }
+}
+
+// Rules 1, 2 and 4 hold for a resample's tree, as they do for the one that's printed.
+fn search_resample(patterns: Patterns, fixed: Groups, weights: [Int], edit rng: Rng) -> Audited {
+  claim has_each_once(result.shape.leaves(), patterns.language_count)
+  claim result.score == weighted_minimum(result.shape, patterns.meanings, weights)
+  claim every group in fixed.largest_first {
+    is_one_side(result.shape, group.members, patterns.language_count)
+  }
+
+  claim scores_exactly(result.tree.subtrees.table, patterns.meanings, weights)
+
+  search.from_random_start(patterns.pack(weights), fixed, edit rng)
 }
 
 // Returns how many times each meaning was drawn.

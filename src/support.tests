@@ -47,7 +47,7 @@ test "a branch gets a vote from just the resamples that have it, and not by a ti
   trees = List.filled_by(4, resample => {
     var stream = random.stream(seed, -1 - resample)
     packed = patterns.pack(draw_weights(edit stream, patterns.meaning_count()))
-    search.from_random_start(packed, fixed, edit stream)
+    search.from_random_start(packed, fixed, edit stream).tree
   })
 
   support = measure(best, patterns, fixed, seed, trees.size)

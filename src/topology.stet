@@ -34,14 +34,22 @@ pub fn Topology.new(language_count: Size, first: Language, second: Language) -> 
 // The number of ends once every language has been added.
 pub fn full_end_count(language_count: Size) -> Size { language_count + 3 * (language_count - 2) }
 
-pub fn Topology.end_count(self) -> Size { @ends.size }
+pub fn Topology.end_count(self) -> Size {
+  claim result == @size()
+
+  @ends.size
+}
 
 pub inline fn Topology.branch_count(self) -> Size { 2 * @fork_count() + 1 }
 
 pub inline fn Topology.is_language(self, end: End) -> Bool { end < @language_count }
 
 // Returns the other end of the same branch, which stands for the rest of the tree.
-pub inline fn Topology.across(self, end: End) -> End { @ends[end].across }
+pub inline fn Topology.across(self, end: End) -> End {
+  claim result == @other_end(end)
+
+  @ends[end].across
+}
 
 // Returns the other two ends at the same fork.
 pub inline fn Topology.beside(self, end: End) -> (End, End) {
@@ -53,6 +61,8 @@ pub inline fn Topology.beside(self, end: End) -> (End, End) {
 
 // Returns the two subtrees that this one is made of, or a language twice.
 pub inline fn Topology.children(self, end: End) -> (End, End) {
+  claim result.0 == @left_of(end) and result.1 == @right_of(end)
+
   (@ends[end].left, @ends[end].right)
 }
 
@@ -194,6 +204,32 @@ fn family_of(take one: (Tree, Language), take other: (Tree, Language)) -> (Tree,
     (:family([one.0, other.0]), one.1)
   } else {
     (:family([other.0, one.0]), other.1)
+  }
+}
+
+// The links, for claims. Past the last end they're -1.
+pub spec fn Topology.size(self) -> Int { @ends.size }
+
+pub spec fn Topology.other_end(self, end: Int) -> Int {
+  if @ends.get(end) is some(links) { links.across } else { -1 }
+}
+
+pub spec fn Topology.left_of(self, end: Int) -> Int {
+  if @ends.get(end) is some(links) { links.left } else { -1 }
+}
+
+pub spec fn Topology.right_of(self, end: Int) -> Int {
+  if @ends.get(end) is some(links) { links.right } else { -1 }
+}
+
+// This is the end's subtree, with its children in their stored order.
+pub spec fn Topology.spells(self, end: Int, tree: Tree) -> Bool {
+  match tree {
+    :language(language) => language == end and end < @language_count
+    :family([left, right]) => @language_count <= end < @size()
+      and @spells(@left_of(end), left)
+      and @spells(@right_of(end), right)
+    :family(_) => false
   }
 }
 

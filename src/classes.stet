@@ -263,3 +263,84 @@ pub spec fn some_class(set: Classes) -> Int {
 
   shared_class(set, set)
 }
+
+// A subtree's known classes, without the note of whether it's open.
+pub spec fn known_bits(known: Classes, at: Int) -> u16 {
+  if at == 0 { bits(known, at) & 0xfffe } else { bits(known, at) }
+}
+
+// A fork's known classes include a child's, and the child's own set.
+pub spec fn covers(known: Classes, child_known: Classes, child: Classes) -> Bool {
+  every at in 0..max(child_known.size, child.size) {
+    (known_bits(child_known, at) | bits(child, at)) & ~known_bits(known, at) == 0
+  }
+}
+
+// Like `is_shut_out`, but it holds all the way down.
+pub spec fn stays_out(moved: Classes, behind: Classes, ahead: Classes, known: Classes) -> Bool {
+  opaque
+
+  (every at in 0..moved.size { known_bits(known, at) & bits(moved, at) == 0 })
+    and (misses(moved, behind, ahead) or not is_open(known))
+}
+
+pub proof fn shut_out_stays_out(moved: Classes, behind: Classes, ahead: Classes, known: Classes) {
+  claim if is_shut_out(moved, behind, ahead, known) { stays_out(moved, behind, ahead, known) }
+}
+
+// This is why a walk may skip a subtree. What's shut out of a fork misses on a child's branch, and
+// is shut out of that child too.
+pub proof fn stays_out_of_a_child(
+  moved: Classes,
+  behind: Classes,
+  known: Classes,
+  child: Classes,
+  child_known: Classes,
+  sibling: Classes,
+  sibling_known: Classes,
+) {
+  require covers(known, child_known, child),
+    covers(known, sibling_known, sibling),
+    is_open(known) != meet(child, sibling)
+  require stays_out(moved, behind, joined(child, sibling), known)
+  claim misses(moved, joined(behind, sibling), child)
+    and stays_out(moved, joined(behind, sibling), child, child_known)
+
+  misses_what_is_covered(moved, known, child_known, child)
+  misses_what_is_covered(moved, known, sibling_known, sibling)
+  misses_on_a_child(moved, behind, child, sibling)
+}
+
+proof fn misses_what_is_covered(
+  moved: Classes,
+  known: Classes,
+  child_known: Classes,
+  child: Classes,
+) {
+  require covers(known, child_known, child),
+    every at in 0..moved.size { known_bits(known, at) & bits(moved, at) == 0 }
+  claim not meet(moved, child)
+    and every at in 0..moved.size { known_bits(child_known, at) & bits(moved, at) == 0 }
+
+  prove every at in 0..moved.size {
+    known_bits(child_known, at) & bits(moved, at) == 0 and bits(moved, at) & bits(child, at) == 0
+  } by {
+    prove (known_bits(child_known, at) | bits(child, at)) & ~known_bits(known, at) == 0
+  }
+}
+
+proof fn misses_on_a_child(moved: Classes, behind: Classes, child: Classes, sibling: Classes) {
+  require not meet(moved, child), not meet(moved, sibling)
+  require meet(child, sibling) or misses(moved, behind, joined(child, sibling))
+  claim misses(moved, joined(behind, sibling), child)
+
+  meeting_a_parent(moved, joined(behind, sibling), child)
+  meeting_a_parent(moved, behind, sibling)
+  meeting_a_parent(child, behind, sibling)
+  meeting_a_parent(behind, child, sibling)
+  meeting_a_parent(moved, behind, joined(child, sibling))
+  order_is_ignored(child, joined(behind, sibling))
+  order_is_ignored(child, behind)
+  prove if all_meet(moved, joined(behind, sibling), child) { meet(moved, child) }
+  prove if all_meet(moved, behind, sibling) { meet(moved, sibling) }
+}

@@ -11,8 +11,8 @@
 part proofs/fitch
 
 import ./classes {
-  all_meet, changes_in_pairs, gains, majority, meets_two, Classes, bits, is_known, joined, meet,
-  is_open, misses, is_shut_out, need_a_change, picked,
+  covers, all_meet, changes_in_pairs, gains, majority, meets_two, Classes, bits, is_known, joined,
+  meet, is_open, misses, is_shut_out, need_a_change, picked,
 }
 
 pub const block_size = 32
@@ -33,6 +33,10 @@ pub data Block { weights: Row, first_row: u32, end_row: u32 }
 pub spec data Lane { block: Block, index: Int }
 
 pub spec fn Lane.weight(self) -> Int { @block.weights.get(@index) else 0 }
+
+pub spec fn Lane.is_in(self, blocks: [Block]) -> Bool {
+  0 <= @index < block_size and any block in blocks { block == @block }
+}
 
 pub spec fn Lane.of(self, rows: [Row]) -> Classes { @at(rows, 0) }
 
@@ -261,6 +265,41 @@ pub spec fn Parts.room(self) -> Int {
 
 pub spec fn keeps_start(before: [Row], after: [Row], end: Int) -> Bool {
   after.size == before.size and every at in 0..min(end, after.size) { after[at] == before[at] }
+}
+
+// Returns whether a fork's known classes include all of a child's. Only a check needs this.
+pub fn covers_child(blocks: [Block], known: [Row], child: Subtree) -> Bool {
+  claim if result {
+    in_each_lane(blocks, lane => covers(lane.of(known), lane.of(child.known), lane.of(child.sets)))
+  }
+
+  blocks.all(block => block.covers_child(known, child))
+}
+
+fn Block.covers_child(self, known: [Row], child: Subtree) -> Bool {
+  claim if result {
+    every index in 0..block_size {
+      lane = Lane { block: self, index }
+      covers(lane.of(known), lane.of(child.known), lane.of(child.sets))
+    }
+  }
+
+  is_covered = every row in @first_row..@end_row {
+    every k in 0..block_size {
+      uncovered(known[row][k], child.known[row][k], child.sets[row][k], row == @first_row) == 0
+    }
+  }
+
+  if is_covered {
+    proof rows_are_covered(self, known, child.known, child.sets)
+  }
+
+  is_covered
+}
+
+fn uncovered(known: u16, child_known: u16, child: u16, is_first_row: Bool) -> u16 {
+  mask = if is_first_row { ~open_bit } else { u16.max_value() }
+  ((child_known & mask) | child) & ~(known & mask)
 }
 
 // If both subtrees are forks, this spoils the note of where their union is open.

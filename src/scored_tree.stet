@@ -45,6 +45,21 @@ pub simd fn ScoredTree.confirm_sets(edit self) {
   }
 }
 
+// Panics unless each fork's known classes include its children's.
+pub fn ScoredTree.confirm_known(self) {
+  claim @has_current_known()
+
+  for end in @topology.language_count..@topology.end_count() {
+    invariant every done in @topology.language_count..end { @knows_its_children(done) }
+
+    if not @is_stored(end) { continue }
+    (left, right) = @topology.children(end)
+    if not (@subtrees.covers_child(end, left) and @subtrees.covers_child(end, right)) {
+      panic("a subtree's known classes are out of date")
+    }
+  }
+}
+
 pub inline fn ScoredTree.is_stored(self, end: End) -> Bool {
   claim result == @stores(end)
 
@@ -66,6 +81,16 @@ pub spec fn ScoredTree.has_current_sets(self) -> Bool {
 pub spec fn ScoredTree.is_current(self, end: Int) -> Bool {
   (left, right) = (@topology.left_of(end), @topology.right_of(end))
   not @stores(end) or (@stores(left) and @stores(right) and @subtrees.is_parent(end, left, right))
+}
+
+pub spec fn ScoredTree.has_current_known(self) -> Bool {
+  every end in @topology.language_count..@topology.size() { @knows_its_children(end) }
+}
+
+pub spec fn ScoredTree.knows_its_children(self, end: Int) -> Bool {
+  not @stores(end)
+    or (@subtrees.covers(end, @topology.left_of(end))
+      and @subtrees.covers(end, @topology.right_of(end)))
 }
 
 // If each set follows from its children's, then each is the one that its whole subtree has.

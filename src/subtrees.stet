@@ -167,6 +167,19 @@ pub spec fn Subtrees.is_parent_in(self, lane: Lane, end: Int, left: Int, right: 
   lane.of(@sets(end)) == joined(one, other) and is_open(lane.of(@known(end))) != meet(one, other)
 }
 
+pub fn Subtrees.covers_child(self, end: End, child: End) -> Bool {
+  claim if result { @covers(end, child) }
+
+  fitch.covers_child(@blocks, @subtree(end).known, @subtree(child))
+}
+
+pub spec fn Subtrees.covers(self, end: Int, child: Int) -> Bool {
+  in_each_lane(
+    @blocks,
+    lane => classes.covers(lane.of(@known(end)), lane.of(@known(child)), lane.of(@sets(child))),
+  )
+}
+
 pub proof fn has_a_languages_sets(subtrees: Subtrees, language: Language) {
   require language < subtrees.language_count
   claim subtrees.table.are_sets_of(subtrees.sets(language), :language(language))

@@ -11,6 +11,8 @@ pub type End = Size
 // A language that hasn't been added yet is across from itself. Each fork belongs to the smallest
 // fixed group that it's inside, and a move that keeps the groups never changes which that is.
 pub type Topology { pub readonly language_count: Size, ends: List<Links> }
+  claim @ends.size >= @language_count
+    and every end in 0..@language_count { @ends[end].group == no_group }
 
 // A walk reads these at every step, so an end's children are stored although they could be worked
 // out. A language is its own two children.
@@ -69,6 +71,8 @@ pub inline fn Topology.children(self, end: End) -> (End, End) {
 pub inline fn Topology.group_at(self, fork: End) -> GroupId { @ends[fork].group }
 
 pub inline fn Topology.is_fork_of(self, end: End, group: GroupId) -> Bool {
+  claim result == @is_fork_in(end, group)
+
   @ends[end].group == group
 }
 
@@ -220,6 +224,10 @@ pub spec fn Topology.left_of(self, end: Int) -> Int {
 
 pub spec fn Topology.right_of(self, end: Int) -> Int {
   if @ends.get(end) is some(links) { links.right } else { -1 }
+}
+
+pub spec fn Topology.is_fork_in(self, end: Int, group: Int) -> Bool {
+  end >= @language_count and @ends.get(end) is some(links) and links.group == group
 }
 
 // This is the end's subtree, with its children in their stored order.

@@ -607,3 +607,51 @@ pub proof fn lane_of_a_part(lane: Lane, rows: [Row], start: Int, end: Int) {
 
   classes.same_bits(lane.of(rows[start..end]), lane.at(rows, start))
 }
+
+pub proof fn weighs_no_more(blocks: [Block], one: fn(Lane) -> Bool, other: fn(Lane) -> Bool) {
+  require in_each_lane(blocks, lane => not one(lane) or other(lane))
+  claim weigh(blocks, one) <= weigh(blocks, other)
+
+  prove every block in blocks { weigh_block(block, one) <= weigh_block(block, other) }
+}
+
+pub proof fn weighs_the_same(blocks: [Block], one: fn(Lane) -> Bool, other: fn(Lane) -> Bool) {
+  require in_each_lane(blocks, lane => one(lane) == other(lane))
+  claim weigh(blocks, one) == weigh(blocks, other)
+
+  weighs_no_more(blocks, one, other)
+  weighs_no_more(blocks, other, one)
+}
+
+proof fn rows_are_covered(block: Block, known: [Row], child_known: [Row], child: [Row]) {
+  require every row in block.first_row..block.end_row {
+    every k in 0..block_size {
+      uncovered(
+        bits_at(known, row, k),
+        bits_at(child_known, row, k),
+        bits_at(child, row, k),
+        row == block.first_row,
+      ) == 0
+    }
+  }
+
+  claim every index in 0..block_size {
+    lane = Lane { block, index }
+    covers(lane.of(known), lane.of(child_known), lane.of(child))
+  }
+
+  prove every index in 0..block_size {
+    lane = Lane { block, index }
+    covers(lane.of(known), lane.of(child_known), lane.of(child))
+  } by {
+    spec lane = Lane { block, index }
+    prove every at in 0..block.end_row - block.first_row {
+      uncovered(
+        bits(lane.of(known), at),
+        bits(lane.of(child_known), at),
+        bits(lane.of(child), at),
+        at == 0,
+      ) == 0
+    }
+  }
+}

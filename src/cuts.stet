@@ -76,7 +76,7 @@ pub simd fn Cuts.best_move(edit self, tree: ScoredTree) -> Move? {
   if most == 0 { return none }
   walk = walk_for(tree, @savings.find(most) else panic("some cut saves the most"))
   var walker = Walker()
-  Place { target, saving } = walker.best_place(tree.topology, tree.subtrees, walk, most)
+  Place { target, saving } = walker.best_place(tree, walk, most)
   if target is not some(found) or saving != most { panic("a cut's saving is out of date") }
   Move { subtree: walk.moved, target: found, saving }
 }
@@ -139,7 +139,7 @@ simd fn try_batch(tree: ScoredTree, cuts: [End], known: Int) -> Batch {
   walker.entered.reserve(2 * cuts.size)
   for cut in cuts {
     before = walker.entered.size
-    place = walker.best_place(tree.topology, tree.subtrees, walk_for(tree, cut), least)
+    place = walker.best_place(tree, walk_for(tree, cut), least)
     least = max(least, place.saving)
     entered_count = walker.entered.size - before
     if entered_count > longest_watched_walk { walker.entered.truncate(before) }

@@ -9,7 +9,7 @@ fn plain_best_move(tree: ScoredTree) -> Move? {
   var walker = Walker(), best: Move? = none
   for cut in tree.topology.language_count..tree.topology.end_count() {
     walk = walk_for(tree, cut)
-    place = walker.best_place(tree.topology, tree.subtrees, walk, (best?.saving else 0) + 1)
+    place = walker.best_place(tree, walk, (best?.saving else 0) + 1)
     if place.target is some(target) {
       best = Move { subtree: walk.moved, target, saving: place.saving }
     }

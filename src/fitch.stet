@@ -114,17 +114,21 @@ pub const first_class = 1
 // any branch inside that one.
 pub data Costs { on_branch: Int, inside: Int }
 
+// These are the costs on the branch between `behind` and `ahead`, which has the `known` classes.
 pub spec fn Costs.are_for(
   self,
   blocks: [Block],
   moved: [Row],
-  behind: fn(Lane) -> Classes,
-  ahead: Subtree,
+  behind: [Row],
+  ahead: [Row],
+  known: [Row],
 ) -> Bool {
-  @on_branch == weigh(blocks, lane => misses(lane.of(moved), behind(lane), lane.of(ahead.sets)))
+  opaque
+
+  @on_branch == weigh(blocks, lane => misses(lane.of(moved), lane.of(behind), lane.of(ahead)))
     and @inside == weigh(
       blocks,
-      lane => is_shut_out(lane.of(moved), behind(lane), lane.of(ahead.sets), lane.of(ahead.known)),
+      lane => is_shut_out(lane.of(moved), lane.of(behind), lane.of(ahead), lane.of(known)),
     )
 }
 
@@ -354,8 +358,8 @@ pub inline fn try_branch(
 ) -> (Costs, Costs) {
   require left.sets.size == moved.size, left.known.size == moved.size
   require right.sets.size == moved.size, right.known.size == moved.size
-  claim result.0.are_for(blocks, moved, lane => lane.of(right.sets), left)
-  claim result.1.are_for(blocks, moved, lane => lane.of(left.sets), right)
+  claim result.0.are_for(blocks, moved, right.sets, left.sets, left.known)
+  claim result.1.are_for(blocks, moved, left.sets, right.sets, right.known)
 
   var on_branch = Sum {}, inside_left = Sum {}, inside_right = Sum {}
   for i, block in blocks {
@@ -405,6 +409,24 @@ pub inline fn try_branch(
     inside_right.add(i, block.missed_inside(right, in_right, matches))
   }
 
+  proof sums_make_the_costs(
+    on_branch,
+    inside_left,
+    blocks,
+    moved,
+    right.sets,
+    lane => lane.of(right.sets),
+    left,
+  )
+  proof sums_make_the_costs(
+    on_branch,
+    inside_right,
+    blocks,
+    moved,
+    left.sets,
+    lane => lane.of(left.sets),
+    right,
+  )
   cost = on_branch.value()
   (
     Costs { on_branch: cost, inside: inside_left.value() },
@@ -428,8 +450,8 @@ pub inline fn try_fork(
   proved require is_layout(blocks, moved.size)
   claim are_joined(blocks, behind_children[..moved.size], behind, right.sets)
   claim are_joined(blocks, behind_children[moved.size..], behind, left.sets)
-  claim result.0.are_for(blocks, moved, lane => joined(lane.of(behind), lane.of(right.sets)), left)
-  claim result.1.are_for(blocks, moved, lane => joined(lane.of(behind), lane.of(left.sets)), right)
+  claim result.0.are_for(blocks, moved, behind_children[..moved.size], left.sets, left.known)
+  claim result.1.are_for(blocks, moved, behind_children[moved.size..], right.sets, right.known)
 
   var on_left = Sum {}, inside_left = Sum {}, on_right = Sum {}, inside_right = Sum {}
   for i, block in blocks {
@@ -521,6 +543,24 @@ pub inline fn try_fork(
   }
 
   proof rows_make_the_sets(blocks, behind_children, behind, left.sets, right.sets)
+  proof sums_make_the_costs(
+    on_left,
+    inside_left,
+    blocks,
+    moved,
+    behind_children[..moved.size],
+    lane => joined(lane.of(behind), lane.of(right.sets)),
+    left,
+  )
+  proof sums_make_the_costs(
+    on_right,
+    inside_right,
+    blocks,
+    moved,
+    behind_children[moved.size..],
+    lane => joined(lane.of(behind), lane.of(left.sets)),
+    right,
+  )
   (
     Costs { on_branch: on_left.value(), inside: inside_left.value() },
     Costs { on_branch: on_right.value(), inside: inside_right.value() },

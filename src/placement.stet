@@ -3,8 +3,13 @@
 // The tree is only read, so threads can share it. A walk goes outward from one branch, and carries
 // the sets of all that's behind it. With the stored sets of what's ahead, those give the exact cost
 // of each branch, without scoring the tree again.
-import ./fitch { Costs, Row, empty_row }
+part proofs/placement
+
+import ./classes { Classes, is_shut_out, joined, misses }
+import ./fitch { Costs, Lane, Row, empty_row, in_each_lane, weigh }
 import ./groups { GroupId, whole_table }
+import ./routes { AnyRoute, Route, bound_at, can_follow, cost_at, is_ready, set_behind, target_of }
+import ./scored_tree { ScoredTree }
 import ./subtrees { Subtrees }
 import ./topology { End, Topology }
 
@@ -17,7 +22,7 @@ pub data Walk { moved: End, left: End, right: End, group: GroupId = whole_table 
 pub data Place { target: End?, saving: Int }
 
 // A subtree whose branch a walk has reached.
-pub data Visit { target: End, costs: Costs, behind: Behind, free: Size }
+pub data Visit { target: End, costs: Costs, behind: Behind, free: Size, route: ProofOnly<Route> }
 
 // Where to find the sets of all that's behind a visit. The visits that follow from it can use the
 // trail from `free` on.
@@ -34,47 +39,104 @@ pub fn Walker.new() -> Walker { Walker { trail: [], pending: [], entered: [] } }
 
 // Finds a target only if it saves at least `least`. Of places that tie, it returns the first inside
 // `right` and then inside `left`, taking each branch before those below it.
-pub inline fn Walker.best_place(
-  edit self,
-  topology: Topology,
-  subtrees: Subtrees,
-  walk: Walk,
-  least: Int,
-) -> Place {
-  require least >= 1
+pub inline fn Walker.best_place(edit self, tree: ScoredTree, walk: Walk, least: Int) -> Place {
+  require least >= 1, @pending.is_empty()
+  spec cost_before = cost_at(tree, walk, [walk.left])
 
+  // No place saves more than this says, however much of the tree was skipped.
+  claim if is_ready(tree, walk) {
+    every route: Route {
+      if can_follow(tree.topology, walk, route) {
+        cost_before - cost_at(tree, walk, route) <= result.saving
+      }
+    }
+  }
+
+  claim (result.target is not none) == (result.saving >= least)
+  claim if result.target is some(target) {
+    is_place(tree, walk, target, cost_before - result.saving)
+  }
+
+  (topology, subtrees) = (tree.topology, tree.subtrees)
   if not topology.is_fork_of(walk.left, walk.group)
       and not topology.is_fork_of(walk.right, walk.group) {
+    proof there_is_one_place(tree, walk)
     return Place { target: none, saving: 0 }
   }
 
   first = first_visits(subtrees, walk)
   var later = first.0, sooner = first.1
   cost_now = later.costs.on_branch
+  proof starts_a_walk(tree, walk, @trail, later, sooner)
 
   // `lowest` is the least that any place costs, as far as the walk can tell.
   var best: End? = none, limit = cost_now - least + 1, lowest = cost_now
   loop {
-    for visit in [later, sooner] {
+    invariant is_under_way(tree, walk, @trail, @pending + [later, sooner], lowest)
+    invariant is_best_so_far(tree, walk, @pending, best, limit, lowest, cost_now - least + 1)
+
+    spec visits = [later, sooner]
+    for at, visit in [later, sooner] {
+      invariant is_under_way(tree, walk, @trail, @pending + visits[at..], lowest)
+      invariant is_best_so_far(tree, walk, @pending, best, limit, lowest, cost_now - least + 1)
+
       bound = visit.lowest_cost(topology, walk.group)
+      prove @pending + visits[at..] == @pending + [visit] + visits[at + 1..]
+      proof skips_a_subtree(
+        tree,
+        walk,
+        @trail,
+        @pending,
+        visit,
+        visits[at + 1..],
+        lowest,
+        min(lowest, bound),
+      )
       if bound < limit { @pending.push(visit) } else { lowest = min(lowest, bound) }
     }
 
     loop {
+      invariant is_under_way(tree, walk, @trail, @pending, lowest)
+      invariant is_best_so_far(tree, walk, @pending, best, limit, lowest, cost_now - least + 1)
+
+      spec (was_pending, was_lowest, was_trail) = (@pending, lowest, @trail)
+      proof ends_a_walk(tree, walk, @trail, @pending, lowest)
       visit = @pending.pop() else return Place { target: best, saving: cost_now - lowest }
+      prove was_pending == @pending + [visit]
+      proof reaches_a_place(tree, walk, @trail, @pending, visit, lowest)
       if visit.costs.on_branch < limit { (best, limit) = (visit.target, visit.costs.on_branch) }
       lowest = min(lowest, visit.costs.on_branch)
       if visit.lowest_cost(topology, walk.group) < limit {
         @entered.push(visit.target)
         (sooner, later) = @enter(topology, subtrees, walk.moved, visit)
+        proof enters_a_fork(
+          tree, walk, was_trail, @trail, @pending, visit, sooner, later, was_lowest, lowest,
+        )
         break
       }
+
+      proof skips_a_subtree(tree, walk, @trail, @pending, visit, [], was_lowest, lowest)
     }
   }
 }
 
+// Some route leads to the target, and costs this much.
+pub spec fn is_place(tree: ScoredTree, walk: Walk, target: End, cost: Int) -> Bool {
+  opaque
+
+  any route: AnyRoute { leads_to(tree, walk, route, target, cost) }
+}
+
+spec fn leads_to(tree: ScoredTree, walk: Walk, route: AnyRoute, target: End, cost: Int) -> Bool {
+  can_follow(tree.topology, walk, route.ends)
+    and target_of(route.ends) == target
+    and cost_at(tree, walk, route.ends) == cost
+}
+
 // Returns the visits to `left` and `right`, which share a branch.
 pub inline fn first_visits(subtrees: Subtrees, walk: Walk) -> (Visit, Visit) {
+  claim are_first_visits(subtrees, walk, result.0, result.1)
+
   Walk { moved, left, right, .. } = walk
   costs = fitch.try_branch(
     subtrees.blocks,
@@ -83,8 +145,20 @@ pub inline fn first_visits(subtrees: Subtrees, walk: Walk) -> (Visit, Visit) {
     subtrees.subtree(right),
   )
   (
-    Visit { target: left, costs: costs.0, behind: :stored(right), free: 0 },
-    Visit { target: right, costs: costs.1, behind: :stored(left), free: 0 },
+    Visit {
+      target: left,
+      costs: costs.0,
+      behind: :stored(right),
+      free: 0,
+      route: proof_only([left]),
+    },
+    Visit {
+      target: right,
+      costs: costs.1,
+      behind: :stored(left),
+      free: 0,
+      route: proof_only([right]),
+    },
   )
 }
 
@@ -96,15 +170,35 @@ pub inline fn Walker.enter(
   moved: End,
   visit: Visit,
 ) -> (Visit, Visit) {
+  claim are_children(topology, subtrees, moved, old @trail, @trail, visit, result.0, result.1)
+  claim identical(@pending, old @pending)
+
   (left, right) = topology.children(visit.target)
   (start, width) = (visit.free, Int(subtrees.width))
   free = start + 2 * width
   @trail.grow_to(free, empty_row())
+  spec grown = @trail
   costs =
     try_children(subtrees, moved, visit.behind, left, right, @trail[..start], edit @trail[start..])
+  prove @trail[..start] == grown[..start]
+    and (start > (old @trail).size or grown[..start] == (old @trail)[..start])
+  prove @trail[start..][..width] == @trail[start..start + width]
+  prove @trail[start..][width..2 * width] == @trail[start + width..start + width + width]
   (
-    Visit { target: left, costs: costs.0, behind: :in_trail(start), free },
-    Visit { target: right, costs: costs.1, behind: :in_trail(start + width), free },
+    Visit {
+      target: left,
+      costs: costs.0,
+      behind: :in_trail(start),
+      free,
+      route: proof_only(visit.route + [left]),
+    },
+    Visit {
+      target: right,
+      costs: costs.1,
+      behind: :in_trail(start + width),
+      free,
+      route: proof_only(visit.route + [right]),
+    },
   )
 }
 
@@ -117,6 +211,14 @@ inline fn try_children(
   trail: [Row],
   edit free: [Row],
 ) -> (Costs, Costs) {
+  spec rows = behind.rows(subtrees, trail)
+  spec size = subtrees.width
+  claim free.size >= 2 * size
+  claim fitch.are_joined(subtrees.blocks, free[..size], rows, subtrees.sets(right))
+  claim fitch.are_joined(subtrees.blocks, free[size..2 * size], rows, subtrees.sets(left))
+  claim are_costs(result.0, subtrees, moved, free[..size], left)
+  claim are_costs(result.1, subtrees, moved, free[size..2 * size], right)
+
   width = Int(subtrees.width)
   behind_sets = match behind {
     :stored(end) => subtrees.sets_of(end)
@@ -135,6 +237,8 @@ inline fn try_children(
 
 // No place that a walk can reach on the target's branch or inside it costs less than this.
 inline fn Visit.lowest_cost(self, topology: Topology, group: GroupId) -> Int {
+  claim result == @bound(topology, group)
+
   if topology.is_fork_of(@target, group) {
     min(@costs.on_branch, @costs.inside)
   } else {

@@ -22,7 +22,7 @@ test "a walk finds the cheapest place, as trying every branch does" (seed: u32) 
   walk = Walk { moved, left, right }
   var walker = Walker()
   for least in 1..=most + 3 {
-    found = walker.best_place(tree.topology, tree.subtrees, walk, least)
+    found = walker.best_place(tree, walk, least)
     if least <= most {
       expect found.saving == most and places.has(found)
     } else {

@@ -1,13 +1,16 @@
 // The places that a walk can reach, what each costs, and why its bounds are never too high. Nothing
 // here is ever run.
 import ./classes { Classes, is_shut_out, joined, misses, stays_out }
-import ./fitch { Lane, block_size, in_each_lane, weigh }
+import ./fitch { Costs, Lane, Row, block_size, in_each_lane, weigh }
 import ./placement { Walk }
 import ./scored_tree { ScoredTree }
 import ./topology { End, Topology }
 
 // The subtrees that lead from one side of a walk's first branch down to a place.
 pub type Route = List<End>
+
+// In here, a route may be of any length.
+pub spec data AnyRoute { ends: List<End> }
 
 pub spec fn can_follow(topology: Topology, walk: Walk, route: [End]) -> Bool {
   decreases route.size
@@ -74,6 +77,40 @@ pub spec fn bound_at(tree: ScoredTree, walk: Walk, route: [End]) -> Int {
   opaque
 
   weigh(tree.subtrees.blocks, lane => is_shut_out_at(tree, walk, route, lane))
+}
+
+// The vector code's costs are a route's, if it's given that route's sets.
+pub proof fn has_the_costs(
+  tree: ScoredTree,
+  walk: Walk,
+  route: [End],
+  costs: Costs,
+  moved: [Row],
+  behind: [Row],
+  ahead: [Row],
+  known: [Row],
+) {
+  require costs.are_for(tree.subtrees.blocks, moved, behind, ahead, known),
+    moved == tree.subtrees.sets(walk.moved)
+  require ahead == tree.subtrees.sets(target_of(route)),
+    known == tree.subtrees.known(target_of(route))
+  require in_each_lane(
+    tree.subtrees.blocks,
+    lane => lane.of(behind) == set_behind(tree, walk, route, lane),
+  )
+  claim costs.on_branch == cost_at(tree, walk, route) by { unfold cost_at(tree, walk, route) }
+  claim costs.inside == bound_at(tree, walk, route) by { unfold bound_at(tree, walk, route) }
+
+  fitch.weighs_the_same(
+    tree.subtrees.blocks,
+    lane => misses(lane.of(moved), lane.of(behind), lane.of(ahead)),
+    lane => misses_at(tree, walk, route, lane),
+  )
+  fitch.weighs_the_same(
+    tree.subtrees.blocks,
+    lane => is_shut_out(lane.of(moved), lane.of(behind), lane.of(ahead), lane.of(known)),
+    lane => is_shut_out_at(tree, walk, route, lane),
+  )
 }
 
 // All that the walk can read is up to date.

@@ -127,6 +127,36 @@ spec fn have_costs(
     )
 }
 
+proof fn sums_make_the_costs(
+  on_branch: Sum,
+  inside: Sum,
+  blocks: [Block],
+  moved: [Row],
+  rows: [Row],
+  behind: fn(Lane) -> Classes,
+  ahead: Subtree,
+) {
+  require have_costs(on_branch, inside, blocks, moved, behind, ahead),
+    in_each_lane(blocks, lane => lane.of(rows) == behind(lane))
+  claim every costs: Costs {
+    if costs.on_branch == on_branch.total() and costs.inside == inside.total() {
+      costs.are_for(blocks, moved, rows, ahead.sets, ahead.known)
+    }
+  }
+
+  spec (sets, known) = (ahead.sets, ahead.known)
+  weighs_the_same(
+    blocks,
+    lane => misses(lane.of(moved), behind(lane), lane.of(ahead.sets)),
+    lane => misses(lane.of(moved), lane.of(rows), lane.of(sets)),
+  )
+  weighs_the_same(
+    blocks,
+    lane => is_shut_out(lane.of(moved), behind(lane), lane.of(ahead.sets), lane.of(ahead.known)),
+    lane => is_shut_out(lane.of(moved), lane.of(rows), lane.of(sets), lane.of(known)),
+  )
+}
+
 spec fn Branch.has_rows(
   self,
   block: Block,

@@ -3,16 +3,18 @@
 import bitset { BitSet }
 import ./groups { Groups, is_whole_branch }
 import ./input { Mistake, normalize }
+import ./optimum
 import ./packing { Patterns }
 import ./parsimony
 import ./search
 import ./support { Support }
+import ./topology { Topology }
 import ./tree { Tree, has_each_once, is_each_once }
 import ./wordlist { Wordlist }
 
 pub data Settings { outgroup: Text?, seed: u64, starts: Int, resamples: Int }
 
-pub data Analysis { tree: Tree, score: Int, support: Support }
+pub data Analysis { tree: Tree, score: Int, support: Support, unrooted: ProofOnly<Topology> }
 
 pub fn analyze(words: Wordlist, fixed: Groups, settings: Settings) -> Analysis {
   proved require words.is_complete()
@@ -25,9 +27,15 @@ pub fn analyze(words: Wordlist, fixed: Groups, settings: Settings) -> Analysis {
     every group in fixed.largest_first { is_whole_branch(result.tree, group.members) }
   }
 
+  claim if succeeds {
+    result.unrooted.is_rooted_as(result.tree)
+      and optimum.no_move_saves(result.unrooted, words.meanings)
+  }
+
   outgroup = find_outgroup(words, fixed, settings.outgroup)
   patterns = Patterns(words.names.size, words.meanings)
   found = search.best_of(patterns, fixed, settings.seed, settings.starts)
+  optimum.confirm(found.topology, patterns)
 
   root = found.topology.find_branch(outgroup) else panic("the outgroup is one branch")
   tree = found.topology.rooted_at(root)
@@ -40,7 +48,7 @@ pub fn analyze(words: Wordlist, fixed: Groups, settings: Settings) -> Analysis {
   if not fixed.are_kept_by(tree) { panic("a fixed group was broken up") }
 
   measured = support.measure(found.topology, patterns, fixed, settings.seed, settings.resamples)
-  Analysis { tree, score: found.score, support: measured }
+  Analysis { tree, score: found.score, support: measured, unrooted: proof_only(found.topology) }
 }
 
 // Returns the languages that go on one side of the root.

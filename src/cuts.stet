@@ -74,7 +74,7 @@ pub simd fn Cuts.best_move(edit self, tree: ScoredTree) -> Move? {
   }
 
   if most == 0 { return none }
-  walk = walk_for(tree, @savings.find(most) else panic("some cut saves the most"))
+  walk = Walk.for_cut(tree.topology, @savings.find(most) else panic("some cut saves the most"))
   var walker = Walker()
   Place { target, saving } = walker.best_place(tree, walk, most)
   if target is not some(found) or saving != most { panic("a cut's saving is out of date") }
@@ -139,7 +139,7 @@ simd fn try_batch(tree: ScoredTree, cuts: [End], known: Int) -> Batch {
   walker.entered.reserve(2 * cuts.size)
   for cut in cuts {
     before = walker.entered.size
-    place = walker.best_place(tree, walk_for(tree, cut), least)
+    place = walker.best_place(tree, Walk.for_cut(tree.topology, cut), least)
     least = max(least, place.saving)
     entered_count = walker.entered.size - before
     if entered_count > longest_watched_walk { walker.entered.truncate(before) }
@@ -147,11 +147,6 @@ simd fn try_batch(tree: ScoredTree, cuts: [End], known: Int) -> Batch {
   }
 
   Batch { trials, entered: walker.entered }
-}
-
-inline fn walk_for(tree: ScoredTree, cut: End) -> Walk {
-  (left, right) = tree.topology.children(cut)
-  Walk { moved: tree.topology.across(cut), left, right, group: tree.topology.group_at(cut) }
 }
 
 // Each of a fork's cuts reads all three of the subtrees around it.

@@ -8,7 +8,7 @@ import ./samples {
 fn plain_best_move(tree: ScoredTree) -> Move? {
   var walker = Walker(), best: Move? = none
   for cut in tree.topology.language_count..tree.topology.end_count() {
-    walk = walk_for(tree, cut)
+    walk = Walk.for_cut(tree.topology, cut)
     place = walker.best_place(tree, walk, (best?.saving else 0) + 1)
     if place.target is some(target) {
       best = Move { subtree: walk.moved, target, saving: place.saving }

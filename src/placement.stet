@@ -17,6 +17,12 @@ import ./topology { End, Topology }
 // only passes forks of its own group, because passing any other would break a group.
 pub data Walk { moved: End, left: End, right: End, group: GroupId = whole_table }
 
+// A cut is named by its fork's end, and cuts off the subtree that's across from it.
+pub inline fn Walk.for_cut(topology: Topology, cut: End) -> Walk {
+  (left, right) = topology.children(cut)
+  Walk { moved: topology.across(cut), left, right, group: topology.group_at(cut) }
+}
+
 // A saving is the number of changes fewer than on the branch between `left` and `right`. With no
 // target, it's only the most that a place could save.
 pub data Place { target: End?, saving: Int }

@@ -10,6 +10,7 @@ pub type ScoredTree { pub readonly topology: Topology, pub readonly subtrees: Su
 
 pub simd fn ScoredTree.new(take topology: Topology, take subtrees: Subtrees) -> ScoredTree {
   claim result.subtrees.table == (old subtrees).table
+  claim result.topology == old topology
 
   subtrees.clear_forks()
   var tree = ScoredTree { topology, subtrees }

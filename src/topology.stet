@@ -192,12 +192,16 @@ pub fn Topology.find_branch(self, languages: BitSet) -> End? {
 // Returns the tree with its root in the middle of this end's branch. Children are in the order of
 // their earliest languages, so one tree is always printed in one way.
 pub fn Topology.rooted_at(self, end: End) -> Tree {
+  claim @is_rooted_as(result)
+
   (root, _) = family_of(@subtree(end), @subtree(@across(end)))
   root
 }
 
 // Also returns the subtree's earliest language.
 fn Topology.subtree(self, end: End) -> (Tree, Language) {
+  claim @has_subtree(end, result.0)
+
   if @is_language(end) { return (:language(end), end) }
   (left, right) = @children(end)
   family_of(@subtree(left), @subtree(right))
@@ -238,6 +242,35 @@ pub spec fn Topology.spells(self, end: Int, tree: Tree) -> Bool {
       and @spells(@left_of(end), left)
       and @spells(@right_of(end), right)
     :family(_) => false
+  }
+}
+
+// The same, with each family's children in either order.
+spec fn Topology.has_subtree(self, end: Int, tree: Tree) -> Bool {
+  match tree {
+    :language(language) => language == end and end < @language_count
+    :family([one, other]) => end >= @language_count
+      and ((@has_subtree(@left_of(end), one) and @has_subtree(@right_of(end), other))
+        or (@has_subtree(@right_of(end), one) and @has_subtree(@left_of(end), other)))
+    :family(_) => false
+  }
+}
+
+// The tree is this one, with a root on one of its branches.
+pub spec fn Topology.is_rooted_as(self, tree: Tree) -> Bool {
+  tree is :family([one, other]) and any end in 0..@size() {
+    (@has_subtree(end, one) and @has_subtree(@other_end(end), other))
+      or (@has_subtree(end, other) and @has_subtree(@other_end(end), one))
+  }
+}
+
+pub proof fn spelled_tree_is_binary(topology: Topology, end: Int, tree: Tree) {
+  require topology.spells(end, tree)
+  claim tree.is_binary()
+
+  if tree is :family([left, right]) {
+    spelled_tree_is_binary(topology, topology.left_of(end), left)
+    spelled_tree_is_binary(topology, topology.right_of(end), right)
   }
 }
 

@@ -36,7 +36,11 @@ pub spec fn Tree.leaves(self) -> [Language] {
   }
 }
 
-pub spec fn pair(left: Tree, right: Tree) -> Tree { :family([left, right]) }
+pub spec fn pair(left: Tree, right: Tree) -> Tree {
+  claim result.leaves() == left.leaves() + right.leaves()
+
+  :family([left, right])
+}
 
 pub spec fn Tree.is_binary(self) -> Bool {
   match self {

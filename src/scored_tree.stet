@@ -1,7 +1,7 @@
 // An unrooted tree with every language in it, and the Fitch sets of the subtree at each end of each
 // branch. No walk needs the rest of the tree as seen from a language, so that's only kept for
 // language 0, which the score is counted from.
-import ./fitch
+import ./fitch { pairing_cost }
 import ./subtrees { Subtrees }
 import ./topology { End, Topology }
 import ./tree { Tree }
@@ -110,6 +110,8 @@ pub proof fn has_the_sets_of(tree: ScoredTree, end: Int, subtree: Tree) {
 // Four subtrees meet at an inner branch, and can be paired in three ways. Returns whether this way
 // needs fewer changes than both of the others.
 pub simd fn ScoredTree.beats_rivals(self, end: End) -> Bool {
+  claim result == @is_untied(end)
+
   (a, b) = @topology.children(end)
   (c, d) = @topology.children(@topology.across(end))
   fitch.is_best_pairing(
@@ -119,6 +121,15 @@ pub simd fn ScoredTree.beats_rivals(self, end: End) -> Bool {
     @subtrees.sets_of(c),
     @subtrees.sets_of(d),
   )
+}
+
+pub spec fn ScoredTree.is_untied(self, end: Int) -> Bool {
+  across = @topology.other_end(end)
+  (a, b) = (@subtrees.sets(@topology.left_of(end)), @subtrees.sets(@topology.right_of(end)))
+  (c, d) = (@subtrees.sets(@topology.left_of(across)), @subtrees.sets(@topology.right_of(across)))
+  blocks = @subtrees.blocks
+  pairing_cost(blocks, a, b, c, d)
+    < min(pairing_cost(blocks, a, c, b, d), pairing_cost(blocks, a, d, b, c))
 }
 
 // Moves a subtree to the target's branch. The target has to be the end that leads away from it.

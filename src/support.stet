@@ -6,6 +6,7 @@ import random { Rng }
 import ./audit { Audited, is_one_side }
 import ./groups { Groups }
 import ./packing { Patterns, scores_exactly, weighted_minimum }
+import ./scored_tree { ScoredTree }
 import ./search
 import ./topology { End, Topology, branch_side }
 import ./tree { has_each_once }
@@ -114,15 +115,35 @@ fn vote(edit tally: [Int], ballot: Ballot, patterns: Patterns, fixed: Groups, ed
     draw_weights(edit rng, patterns.meaning_count()),
     edit rng,
   ).tree
-
-  // A search settles ties by chance, so a branch that's only there by a tie gets no vote.
   forks = tree.topology.forks_from_top()
-  spans = spans_of(tree.topology, forks, ballot.numbers)
-  for fork in forks {
+  add_votes(edit tally, ballot, tree, forks, spans_of(tree.topology, forks, ballot.numbers))
+}
+
+// A search settles ties by chance, so a branch that's only there by a tie gets no vote.
+fn add_votes(edit tally: [Int], ballot: Ballot, tree: ScoredTree, forks: [End], spans: [Span]) {
+  claim every branch, votes in tally {
+    votes == (old tally)[branch] + forks.count(fork => ballot.is_backed(branch, tree, fork, spans))
+  }
+
+  for at, fork in forks {
+    invariant every branch, votes in tally {
+      votes
+        == (old tally)[branch]
+          + forks[..at].count(done => ballot.is_backed(branch, tree, done, spans))
+    }
+
     if ballot.branch_by_span.get(spans[fork]) is some(branch) {
       tally[branch] += Int(tree.beats_rivals(fork))
     }
   }
+}
+
+// The fork has the branch's languages, and `ties.untied_means_shorter` says what the rest means.
+spec fn Ballot.is_backed(self, branch: Int, tree: ScoredTree, fork: End, spans: [Span]) -> Bool {
+  spans.get(fork) is some(span)
+    and @branch_by_span.get(span) is some(found)
+    and found == branch
+    and tree.is_untied(fork)
 }
 
 // Rules 1, 2 and 4 hold for a resample's tree, as they do for the one that's printed.

@@ -624,6 +624,19 @@ pub proof fn adds_counts(blocks: [Block], one: fn(Lane) -> Int, other: fn(Lane) 
   }
 }
 
+pub proof fn splits_a_count(
+  blocks: [Block],
+  whole: fn(Lane) -> Int,
+  one: fn(Lane) -> Int,
+  other: fn(Lane) -> Int,
+) {
+  require in_each_lane(blocks, lane => whole(lane) == one(lane) + other(lane))
+  claim weighted_sum(blocks, whole) == weighted_sum(blocks, one) + weighted_sum(blocks, other)
+
+  adds_counts(blocks, one, other)
+  same_counts(blocks, whole, lane => one(lane) + other(lane))
+}
+
 pub proof fn counts_nothing(blocks: [Block], count: fn(Lane) -> Int) {
   require in_each_lane(blocks, lane => count(lane) == 0)
   claim weighted_sum(blocks, count) == 0

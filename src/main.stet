@@ -9,7 +9,7 @@ import ./input { Mistake }
 import ./newick
 import ./parsimony
 import ./report
-import ./wordlist
+import ./wordlist { Wordlist }
 
 // Finds the language family tree that needs the fewest word replacements.
 data Options { command: Command }
@@ -68,6 +68,18 @@ fn run_search(words_file: cli.File, options: SearchOptions) -> Text {
     Groups.empty(words.names.size)
   }
 
+  printed = results(words, fixed, options)
+  if printed.summary is some(summary) { io.print_error(summary) }
+  printed.output
+}
+
+// What a search prints on standard output, and on standard error.
+type Printed { output: Text, summary: Text? = none }
+
+// With no ports, this can't ask for the number of cores, the time or a random number.
+fn results(words: Wordlist, fixed: Groups, options: SearchOptions) -> Printed uses nothing {
+  proved require words.is_complete()
+
   settings = analysis.Settings {
     outgroup: options.outgroup,
     seed: options.seed,
@@ -76,10 +88,25 @@ fn run_search(words_file: cli.File, options: SearchOptions) -> Text {
   }
 
   found = analysis.analyze(words, fixed, settings)
-  if not options.newick { return report.as_drawing(found, words, fixed) }
+  if not options.newick {
+    return Printed { output: report.as_drawing(found, words, fixed) }
+  }
 
-  io.print_error(report.summary(found, words))
-  report.as_newick(found, words, fixed)
+  Printed { output: report.as_newick(found, words, fixed), summary: report.summary(found, words) }
+}
+
+// One seed gives one result, whatever `--threads` says.
+pub proof fn threads_make_no_difference(
+  words: Wordlist,
+  fixed: Groups,
+  options: SearchOptions,
+  threads: Positive?,
+) {
+  require words.is_complete()
+  claim if results(words, fixed, options) returns one
+      and results(words, fixed, SearchOptions { ..options, threads }) returns other {
+    one == other
+  }
 }
 
 // Reads and parses a file, and puts its name before any mistake.

@@ -65,7 +65,15 @@ def threads_make_no_difference():
     # With few meanings and much borrowing, many moves tie.
     rows, _ = simulated.family(languages=200, meanings=30, seed=2, noise=0.1)
     simulated.save("words.csv", rows)
-    for work in ["--starts 1 --resamples 0", "--starts 5 --resamples 12"]:
+    with open("groups.csv", "w") as file:
+        print("Fixed", *(f"L{member}" for member in range(20, 50)), sep=",", file=file)
+
+    # The last has more starts and resamples than there are parts to share them out in.
+    for work in [
+        "--starts 1 --resamples 0",
+        "--starts 5 --resamples 12",
+        "--starts 300 --resamples 300 --groups groups.csv",
+    ]:
         results = {search(*work.split(), "--threads", count) for count in ["1", "2", "3", "64"]}
         assert len(results) == 1
         assert search(*work.split(), "--seed", "2") not in results

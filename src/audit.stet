@@ -42,13 +42,16 @@ pub fn check(take tree: ScoredTree, fixed: Groups) -> Audited {
   shape = census.add_pair(tree, 0, rest)
   if not is_each_once(census.languages, language_count) { panic("a language was lost or repeated") }
 
+  var positions = List<Size>.filled(language_count, 0)
+  for position, language in census.languages { positions[language] = position }
+
   for at, group in fixed.largest_first {
     invariant every done in fixed.largest_first[..at] {
       is_one_side(shape, done.members, language_count)
     }
 
-    if not (census.has_branch(group.members, shape)
-        or census.has_branch(group.members.complement(language_count), shape)) {
+    if not (census.has_branch(group.members, positions, shape)
+        or census.has_branch(group.members.complement(language_count), positions, shape)) {
       panic("a fixed group was broken up")
     }
   }
@@ -106,21 +109,26 @@ simd fn Census.add_pair(edit self, tree: ScoredTree, left: End, right: End) -> P
   proof_only(pair(one, other))
 }
 
-fn Census.has_branch(self, members: BitSet, shape: ProofOnly<Tree>) -> Bool {
+fn Census.has_branch(self, members: BitSet, positions: [Size], shape: ProofOnly<Tree>) -> Bool {
   proved require every run in @runs { is_subtree_in(@languages, run, shape) }
   claim if result { is_whole_branch(shape, members) }
 
-  count = members.count()
-  for run in @runs {
-    if run.end - run.start != count { continue }
-    languages = @languages[run.start..run.end]
-    if languages.all(language => members.has(language)) and BitSet.of(languages).has_all(members) {
-      proof a_run_is_a_branch(shape, languages, members)
-      return true
-    }
+  var start = @languages.size, end: Size = 0
+  for language in members.iter() {
+    (start, end) = (min(start, positions[language]), max(end, positions[language] + 1))
   }
 
-  false
+  // The runs are in the order that they end, and of those that end together the shortest is first.
+  at = @runs.partition_point(run => run.end < end or (run.end == end and run.start > start))
+  run = @runs.get(at) else return false
+  languages = @languages[run.start..run.end]
+  if not (languages.all(language => members.has(language))
+      and BitSet.of(languages).has_all(members)) {
+    return false
+  }
+
+  proof a_run_is_a_branch(shape, languages, members)
+  true
 }
 
 spec fn Census.has_added(self, before: Census, tree: ScoredTree, subtree: Tree) -> Bool {

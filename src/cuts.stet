@@ -26,7 +26,8 @@ pub data Move { subtree: End, target: End, saving: Int }
 type Watch { cut: End, next: Size }
 
 pub type Cuts {
-  stale: List<End>,
+  stale: List<End>,  // with room for every cut, and one spare
+  stale_count: Size,
 
   // These have an item for each end. A cut has either an exact saving or a hope, which is the most
   // that it could save.
@@ -45,7 +46,8 @@ type Trial { cut: End, place: Place, entered_count: Size }
 pub fn Cuts.new(tree: ScoredTree) -> Cuts {
   end_count = tree.topology.end_count()
   var cuts = Cuts {
-    stale: [],
+    stale: List.filled(end_count + 1, 0),
+    stale_count: 0,
     is_stale: List.filled(end_count, false),
     savings: List.filled(end_count, 0),
     hopes: List.filled(end_count, 0),
@@ -53,14 +55,14 @@ pub fn Cuts.new(tree: ScoredTree) -> Cuts {
     watches: [Watch { cut: 0, next: 0 }],
   }
 
+  cuts.watches.reserve(4 * end_count)
   cuts.start_afresh(tree)
   cuts
 }
 
 // One round: returns the move that saves the most changes. A tie goes to the earliest cut.
 pub simd fn Cuts.best_move(edit self, tree: ScoredTree) -> Move? {
-  stale = copy @stale
-  @stale.clear()
+  stale = copy @stale[..replace(edit @stale_count, 0)]
   for cut in stale { (@is_stale[cut], @savings[cut], @hopes[cut]) = (false, 0, 0) }
   var most = @try_cuts(tree, stale, @savings.max() else 0)
 
@@ -75,7 +77,7 @@ pub simd fn Cuts.best_move(edit self, tree: ScoredTree) -> Move? {
 
   if most == 0 { return none }
   walk = Walk.for_cut(tree.topology, @savings.find(most) else panic("some cut saves the most"))
-  var walker = Walker()
+  var walker = Walker.for_table(tree.subtrees)
   Place { target, saving } = walker.best_place(tree, walk, most)
   if target is not some(found) or saving != most { panic("a cut's saving is out of date") }
   Move { subtree: walk.moved, target: found, saving }
@@ -134,9 +136,9 @@ fn Cuts.try_cuts(edit self, tree: ScoredTree, cuts: [End], known: Int) -> Int {
 }
 
 simd fn try_batch(tree: ScoredTree, cuts: [End], known: Int) -> Batch {
-  var walker = Walker(), trials = List<Trial>(), least = max(known, 1)
+  var walker = Walker.for_table(tree.subtrees), trials = List<Trial>(), least = max(known, 1)
   trials.reserve(cuts.size)
-  walker.entered.reserve(2 * cuts.size)
+  walker.entered.reserve(4 * cuts.size)
   for cut in cuts {
     before = walker.entered.size
     place = walker.best_place(tree, Walk.for_cut(tree.topology, cut), least)
@@ -155,6 +157,8 @@ inline fn Cuts.mark_fork_stale(edit self, tree: ScoredTree, fork: End) {
   for cut in [fork, left, right] { @mark_stale(cut) }
 }
 
+// Whether a cut is stale already is hard to predict, so this has no branch.
 inline fn Cuts.mark_stale(edit self, cut: End) {
-  if not replace(edit @is_stale[cut], true) { @stale.push(cut) }
+  @stale[@stale_count] = cut
+  @stale_count += Int(not replace(edit @is_stale[cut], true))
 }

@@ -54,7 +54,7 @@ test "nor is it after long walks, or after the watches are cleared" {
   var had_long_walk = false, was_cleared = false
   while cuts.best_move(tree) is some(move) {
     expect move == plain_best_move(tree)
-    had_long_walk = had_long_walk or not cuts.stale.is_empty()
+    had_long_walk = had_long_walk or cuts.stale_count > 0
     touched = tree.move(move.subtree, move.target)
     cuts.note_changes(tree, touched)
     was_cleared = was_cleared or cuts.watches.size == 1

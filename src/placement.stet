@@ -43,6 +43,14 @@ pub type Walker {
 
 pub fn Walker.new() -> Walker { Walker { trail: [], pending: [], entered: [] } }
 
+// With room for a walk of the usual depth, since most walkers don't live long.
+pub fn Walker.for_table(subtrees: Subtrees) -> Walker {
+  var walker = Walker()
+  walker.trail.reserve(16 * Int(subtrees.width))
+  walker.pending.reserve(16)
+  walker
+}
+
 // Finds a target only if it saves at least `least`. Of places that tie, it returns the first inside
 // `right` and then inside `left`, taking each branch before those below it.
 pub inline fn Walker.best_place(edit self, tree: ScoredTree, walk: Walk, least: Int) -> Place {

@@ -35,15 +35,35 @@ pub simd fn ScoredTree.confirm_sets(edit self) {
   claim identical(self, old self) and @has_current_sets()
 
   if @topology.language_count != @subtrees.language_count { panic("the tree is for another table") }
-  for end in @topology.language_count..@topology.end_count() {
-    invariant identical(self, old self)
-    invariant every done in @topology.language_count..end { @is_current(done) }
 
-    if not @is_stored(end) { continue }
-    (left, right) = @topology.children(end)
-    if not (@is_stored(left) and @is_stored(right)) { panic("a fork's child has no sets") }
-    @subtrees.confirm(end, left, right)
+  // In this order, a fork mostly reads sets that are still in the cache.
+  var is_done = List.filled(@topology.end_count(), false)
+  for fork in @topology.forks_from_top() {
+    invariant identical(self, old self) and @are_current(is_done)
+
+    (next, previous) = @topology.beside(fork)
+    for end in [fork, next, previous] {
+      invariant identical(self, old self) and @are_current(is_done)
+
+      @confirm(end)
+      is_done[end] = true
+    }
   }
+
+  if not is_done[@topology.language_count..].all(done => done) { panic("a fork isn't in the tree") }
+}
+
+inline fn ScoredTree.confirm(edit self, end: End) {
+  claim identical(self, old self) and @is_current(end)
+
+  if not @is_stored(end) { return }
+  (left, right) = @topology.children(end)
+  if not (@is_stored(left) and @is_stored(right)) { panic("a fork's child has no sets") }
+  @subtrees.confirm(end, left, right)
+}
+
+spec fn ScoredTree.are_current(self, is_done: [Bool]) -> Bool {
+  is_done.size == @topology.size() and every end, done in is_done { not done or @is_current(end) }
 }
 
 // Panics unless each fork's known classes include its children's.
@@ -158,8 +178,10 @@ pub simd fn ScoredTree.move(edit self, subtree: End, target: End) -> List<End> {
 
   @topology.move(subtree, target)
   path[path.size - 1] = right
-  var touched = path[1..].map(end => @topology.across(end))
-  touched.append(path[1..].reversed())
+  var touched = List<End>()
+  touched.reserve(128)
+  for end in path[1..] { touched.push(@topology.across(end)) }
+  for end in reverse path[1..] { touched.push(end) }
   for end in touched { @refresh(end) }
 
   var pending: List<End> = [ahead, fork, left]

@@ -45,11 +45,7 @@ pub fn check(take tree: ScoredTree, fixed: Groups) -> Audited {
   var positions = List<Size>.filled(language_count, 0)
   for position, language in census.languages { positions[language] = position }
 
-  for at, group in fixed.largest_first {
-    invariant every done in fixed.largest_first[..at] {
-      is_one_side(shape, done.members, language_count)
-    }
-
+  for group in fixed.largest_first {
     if not (census.has_branch(group.members, positions, shape)
         or census.has_branch(group.members.complement(language_count), positions, shape)) {
       panic("a fixed group was broken up")
@@ -71,13 +67,11 @@ inline fn Census.add(edit self, tree: ScoredTree, end: End) -> ProofOnly<Tree> {
 
   if not tree.topology.is_language(end) {
     (left, right) = tree.topology.children(end)
-    prove tree.is_current(end)
     return @add_pair(tree, left, right)
   }
 
   @runs.push(Run { start: @languages.size, end: @languages.size + 1 })
   @languages.push(end)
-  proof packed.a_language_has_no_length(tree.subtrees.table, :language(end))
   proof_only(:language(end))
 }
 
@@ -90,9 +84,7 @@ simd fn Census.add_pair(edit self, tree: ScoredTree, left: End, right: End) -> P
 
   start = @languages.size
   one = @add(tree, left)
-  spec between = self
   other = @add(tree, right)
-  spec last = self
   @changes += tree.subtrees.changes(left, right)
   @runs.push(Run { start, end: @languages.size })
 
@@ -105,7 +97,6 @@ simd fn Census.add_pair(edit self, tree: ScoredTree, left: End, right: End) -> P
     tree.subtrees.sets(left),
     tree.subtrees.sets(right),
   )
-  proof runs_add_up(old self, between, last, self, one, other)
   proof_only(pair(one, other))
 }
 
@@ -151,38 +142,6 @@ spec fn has_subtree(tree: Tree, languages: [Language]) -> Bool {
   tree.leaves() == languages
     or (tree is :family([left, right])
       and (has_subtree(left, languages) or has_subtree(right, languages)))
-}
-
-proof fn runs_add_up(
-  first: Census,
-  between: Census,
-  last: Census,
-  now: Census,
-  one: Tree,
-  other: Tree,
-) {
-  require between.has_runs_for(first, one), last.has_runs_for(between, other)
-  require now.languages == last.languages,
-    now.runs.size == last.runs.size + 1,
-    last.runs.is_prefix_of(now.runs)
-  require now.runs[last.runs.size].start == first.languages.size,
-    now.runs[last.runs.size].end == now.languages.size
-  claim now.has_runs_for(first, pair(one, other))
-
-  prove pair(one, other).leaves() == one.leaves() + other.leaves()
-  prove every at in first.runs.size..now.runs.size {
-    is_subtree_in(now.languages, now.runs[at], pair(one, other))
-  } by {
-    spec run = now.runs[at]
-    prove if at < between.runs.size {
-      is_subtree_in(between.languages, run, one)
-        and now.languages[run.start..run.end] == between.languages[run.start..run.end]
-    }
-
-    prove if at == last.runs.size {
-      now.languages[run.start..run.end] == pair(one, other).leaves()
-    }
-  }
 }
 
 proof fn a_run_is_a_branch(tree: Tree, languages: [Language], members: BitSet) {

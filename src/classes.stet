@@ -39,11 +39,6 @@ pub spec fn need_a_change(left: Classes, right: Classes) -> Bool {
 // Among a subtree's known classes, the lowest bit notes that its children's sets share no class.
 pub spec fn is_open(known: Classes) -> Bool { bits(known, 0) & 1 != 0 }
 
-pub proof fn same_bits(one: Classes, other: Classes) {
-  require one.size == other.size, every at in 0..one.size { bits(one, at) == bits(other, at) }
-  claim one == other
-}
-
 // The moved subtree has no class that Fitch's rule gives the branch between two others.
 pub spec fn misses(moved: Classes, behind: Classes, ahead: Classes) -> Bool {
   not meet(moved, joined(behind, ahead))
@@ -76,10 +71,8 @@ pub proof fn root_is_ignored(a: Classes, b: Classes, c: Classes) {
   meeting_a_parent(b, a, c)
   order_is_ignored(a, b)
   order_is_ignored(a, c)
-  order_is_ignored(b, c)
   prove all_meet(a, b, c) == all_meet(b, a, c)
   prove if all_meet(a, b, c) { meet(a, b) and meet(a, c) and meet(b, c) }
-  parent_is_known(a, b)
   parent_is_known(a, c)
   parent_is_known(b, c)
 }
@@ -158,8 +151,6 @@ proof fn fork_is_unordered(first: Classes, a: Classes, b: Classes, c: Classes) {
 
   three_are_unordered(first, a, b, c)
   order_is_ignored(a, b)
-  order_is_ignored(a, c)
-  order_is_ignored(b, c)
 }
 
 proof fn match_by_gain(first: Classes, a: Classes, b: Classes, c: Classes) {
@@ -171,10 +162,8 @@ proof fn match_by_gain(first: Classes, a: Classes, b: Classes, c: Classes) {
   meeting_a_parent(first, b, c)
   meeting_two(first, a, b, c)
   all_meeting_a_parent(first, a, b, c)
-  prove if all_meet(a, b, c) { meet(b, c) }
   prove if all_meet(first, a, b) { meet(first, a) and meet(a, b) }
   prove if all_meet(first, a, c) { meet(first, a) and meet(a, c) }
-  prove if all_meet(first, b, c) { meet(b, c) }
 }
 
 spec fn four_meet(first: Classes, a: Classes, b: Classes, c: Classes) -> Bool {
@@ -186,11 +175,6 @@ spec fn four_meet(first: Classes, a: Classes, b: Classes, c: Classes) -> Bool {
 proof fn meeting_two(first: Classes, a: Classes, b: Classes, c: Classes) {
   claim meets_two(first, a, b, c)
     == (all_meet(first, a, b) or all_meet(first, a, c) or all_meet(first, b, c))
-
-  prove every at in 0..first.size {
-    (f, x, y, z) = (bits(first, at), bits(a, at), bits(b, at), bits(c, at))
-    (f & majority(x, y, z) != 0) == (f & (x & y) != 0 or f & (x & z) != 0 or f & (y & z) != 0)
-  }
 }
 
 proof fn all_meeting_a_parent(first: Classes, a: Classes, b: Classes, c: Classes) {
@@ -215,7 +199,6 @@ proof fn pairing_by_gain(first: Classes, a: Classes, b: Classes, c: Classes) {
     == changes_among(a, b, c) + Int(is_known(first) and (is_known(a) or is_known(b) or is_known(c)))
 
   match_by_gain(first, a, b, c)
-  root_is_ignored(first, a, joined(b, c))
   root_is_ignored(joined(b, c), first, a)
   order_is_ignored(joined(first, a), joined(b, c))
   parent_is_known(b, c)
@@ -307,7 +290,6 @@ pub proof fn stays_out_of_a_child(
     and stays_out(moved, joined(behind, sibling), child, child_known)
 
   misses_what_is_covered(moved, known, child_known, child)
-  misses_what_is_covered(moved, known, sibling_known, sibling)
   misses_on_a_child(moved, behind, child, sibling)
 }
 
@@ -321,12 +303,6 @@ proof fn misses_what_is_covered(
     every at in 0..moved.size { known_bits(known, at) & bits(moved, at) == 0 }
   claim not meet(moved, child)
     and every at in 0..moved.size { known_bits(child_known, at) & bits(moved, at) == 0 }
-
-  prove every at in 0..moved.size {
-    known_bits(child_known, at) & bits(moved, at) == 0 and bits(moved, at) & bits(child, at) == 0
-  } by {
-    prove (known_bits(child_known, at) | bits(child, at)) & ~known_bits(known, at) == 0
-  }
 }
 
 proof fn misses_on_a_child(moved: Classes, behind: Classes, child: Classes, sibling: Classes) {

@@ -159,8 +159,6 @@ pub inline fn join(
   for i, block in blocks {
     spec done = if i == 0 { 0 } else { blocks[i - 1].end_row }
 
-    invariant keeps_start(old rows, rows, min(parent, parent_known))
-
     invariant if is_apart {
       in_each_lane(blocks[..i], lane => parts.are_joined(lane, old rows, rows))
     }
@@ -219,7 +217,6 @@ inline fn Block.join(
   prove @shows(shared, lane => meet(lane.at(rows, left), lane.at(rows, right)))
   disjoint = where_empty(shared, full_row())
   @each_row(row => {
-    invariant rows.size == old rows.size
     invariant every r in 0..rows.size {
       parent + @first_row <= r < parent + row or rows[r] == (old rows)[r]
     }

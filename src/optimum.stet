@@ -94,10 +94,6 @@ pub fn confirm(topology: Topology, patterns: Patterns) {
 
   var walker = Walker()
   for cut in topology.language_count..topology.end_count() {
-    invariant every done in topology.language_count..cut {
-      cut_saves_nothing(topology, done, patterns.meanings)
-    }
-
     walk = Walk.for_cut(topology, cut)
     if can_save(edit walker, tree, walk) { panic("the search missed a shorter tree") }
     proof costs_decide(tree, walk, patterns.meanings, weights)
@@ -156,8 +152,6 @@ proof fn is_exact_score(table: Packed, tree: Tree, meanings: [Meaning], weights:
     has_each_once(tree.leaves(), table.language_count)
   require weights.size == meanings.size, every weight in weights { weight == 1 }
   claim table.score(tree) == exact_score(tree, meanings)
-
-  prove table.score(tree) == weighted_minimum(tree, meanings, weights)
 }
 
 // The difference between two places' costs is the difference between the two whole trees' scores.
@@ -219,9 +213,7 @@ proof fn totals_agree(
 proof fn adds_the_misses(tree: ScoredTree, walk: Walk, whole: Tree, route: [End]) {
   spec table = tree.subtrees.table
   claim fitch.weighted_sum(table.blocks, lane => with_miss(tree, walk, whole, route, lane))
-      == table.length(whole) + cost_at(tree, walk, route) by {
-    unfold cost_at(tree, walk, route)
-  }
+    == table.length(whole) + cost_at(tree, walk, route)
 
   fitch.adds_a_test(
     table.blocks,
@@ -356,8 +348,6 @@ proof fn a_move_keeps_the_languages(tree: ScoredTree, walk: Walk, pieces: Pieces
   }
 
   topology.spelled_tree_is_binary(tree.topology, walk.moved, pieces.moved)
-  topology.spelled_tree_is_binary(tree.topology, walk.left, pieces.left)
-  topology.spelled_tree_is_binary(tree.topology, walk.right, pieces.right)
   sides_keep_the_languages(tree.topology, walk, pieces, route)
 }
 
@@ -377,15 +367,7 @@ proof fn sides_keep_the_languages(topology: Topology, walk: Walk, pieces: Pieces
   if route.size > 1 {
     sides_keep_the_languages(topology, walk, pieces, route[..route.size - 1])
     spec (behind, fork) = pieces.sides(topology, walk, route[..route.size - 1])
-    if fork is :family([one, other]) {
-      prove fork == pair(one, other)
-      prove every language: Size {
-        times(fork, language) == times(one, language) + times(other, language)
-          and times(pair(behind, one), language) == times(behind, language) + times(one, language)
-          and times(pair(behind, other), language)
-            == times(behind, language) + times(other, language)
-      }
-    }
+    if fork is :family([one, other]) { prove fork == pair(one, other) }
   }
 }
 

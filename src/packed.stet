@@ -74,10 +74,3 @@ pub proof fn length_of_a_pair(
     lane => length(right, table.words(lane)),
   )
 }
-
-pub proof fn a_language_has_no_length(table: Packed, tree: Tree) {
-  require tree is :language(_)
-  claim table.length(tree) == 0
-
-  fitch.counts_nothing(table.blocks, lane => length(tree, table.words(lane)))
-}

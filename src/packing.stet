@@ -78,10 +78,6 @@ fn packing_order(patterns: [Pattern]) -> List<Size> {
   var order = List<Size>()
   for i, pattern in patterns {
     invariant every meaning in order { meaning < i }
-    invariant every meaning in 0..patterns.size {
-      order.count(each => each == meaning)
-        == Int(meaning < i and patterns[meaning].class_count >= 2)
-    }
 
     if pattern.class_count >= 2 { order.push(i) }
   }
@@ -155,21 +151,14 @@ fn Patterns.slots(self, weights: [Int]) -> List<Slot> {
     spec done = @most_classes_first[..at]
 
     invariant are_in_order(slots, @by_meaning)
-    invariant every later in @most_classes_first[at..] {
-      every slot in slots {
-        @by_meaning[slot.meaning].class_count >= @by_meaning[later].class_count
-      }
-    }
 
     invariant every other in 0..weights.size {
       weight_of(slots, other) == if done.has(other) { weights[other] } else { 0 }
     }
 
     spec earlier = slots
-    prove not done.has(meaning)
     var left = weights[meaning]
     while left > 0 {
-      invariant left >= 0 and are_in_order(slots, @by_meaning)
       invariant every slot in slots {
         @by_meaning[slot.meaning].class_count >= @by_meaning[meaning].class_count
       }
@@ -204,7 +193,6 @@ fn Patterns.blocks_for(self, slots: [Slot]) -> (List<Block>, Size) {
     var weights = empty_row()
     for k in 0..block_size { weights[k] = u16(slots.get(first + k)?.weight else 0) }
     block = Block { weights, first_row: u32(width), end_row: u32(width + row_count) }
-    prove is_block_for(block, number, slots, @by_meaning)
     blocks.push(block)
     width += row_count
   }
@@ -272,13 +260,8 @@ inline fn add_rows(edit rows: List<Row>, blocks: [Block], width: Size, classes: 
 
   for i, block in blocks {
     invariant (old rows).is_prefix_of(rows) and rows.size == old rows.size + rows_before(blocks, i)
-    invariant every done in 0..i {
-      has_classes(rows, old rows.size, blocks[done], blocks[done].end_row, classes[done])
-    }
 
-    spec earlier = rows
     for number in 0..block.end_row - block.first_row {
-      invariant earlier.is_prefix_of(rows) and rows.size == earlier.size + number
       invariant has_classes(rows, old rows.size, block, block.first_row + number, classes[i])
 
       rows.push(
@@ -301,6 +284,7 @@ fn Patterns.add_other_words(self, edit rows: [Row], blocks: [Block], width: Size
   }
 
   for i, slot in slots {
+    // The lanes so far are complete, and the rest still have just their first words.
     invariant every done in 0..i {
       has_meaning(rows, width, lane_for(blocks, done), @meanings[slots[done].meaning])
     }
@@ -318,11 +302,6 @@ fn Patterns.add_other_words(self, edit rows: [Row], blocks: [Block], width: Size
       i % block_size,
       @by_meaning[slot.meaning].other_words,
     )
-    prove every other in 0..slots.size {
-      other == i or is_unchanged(earlier, rows, width, lane_for(blocks, other))
-    } by {
-      lanes_are_apart(blocks, width, i, other)
-    }
 
     proof lane_is_complete(self, old rows, earlier, rows, blocks, width, slots, i)
     prove every done in 0..i {
@@ -349,10 +328,7 @@ inline fn add_words(
   claim changes_only(old rows, rows, width, lane)
     and gains_words(old rows, rows, width, lane, words)
 
-  for at, word in words {
-    invariant changes_only(old rows, rows, width, lane)
-      and gains_words(old rows, rows, width, lane, words[..at])
-
+  for word in words {
     spec earlier = rows
     (language, class) = word
     edit row = rows[language * width + block.first_row + class / classes_per_row]
@@ -404,7 +380,6 @@ fn Pattern.of(meaning: Meaning) -> Pattern {
       }
 
       invariant has_shared == any done in cell[..at] { is_shared(meaning, done) }
-      invariant has_shared or first_word == no_word
 
       class = bit_of[word] else continue
       if not has_shared and class / classes_per_row < most_first_rows {
@@ -451,7 +426,6 @@ fn number_shared_classes(meaning: Meaning) -> (List<Class?>, Size) {
   var numbers = List<Class?>(), class_count: Size = 0
   for class, count in speaker_counts {
     invariant numbers.size == class and class_count == shared_before(meaning, class)
-    invariant every done, number in numbers { is_number_for(number, meaning, done) }
 
     numbers.push(if count >= 2 { first_class + class_count } else { none })
     class_count += Int(count >= 2)

@@ -86,16 +86,15 @@ pub inline fn Walker.best_place(edit self, tree: ScoredTree, walk: Walk, least: 
   // `lowest` is the least that any place costs, as far as the walk can tell.
   var best: End? = none, limit = cost_now - least + 1, lowest = cost_now
   loop {
+    // Every place that's cheaper than `lowest` is under one of these visits.
     invariant is_under_way(tree, walk, @trail, @pending + [later, sooner], lowest)
     invariant is_best_so_far(tree, walk, @pending, best, limit, lowest, cost_now - least + 1)
 
     spec visits = [later, sooner]
     for at, visit in [later, sooner] {
       invariant is_under_way(tree, walk, @trail, @pending + visits[at..], lowest)
-      invariant is_best_so_far(tree, walk, @pending, best, limit, lowest, cost_now - least + 1)
 
       bound = visit.lowest_cost(topology, walk.group)
-      prove @pending + visits[at..] == @pending + [visit] + visits[at + 1..]
       proof skips_a_subtree(
         tree,
         walk,
@@ -114,9 +113,7 @@ pub inline fn Walker.best_place(edit self, tree: ScoredTree, walk: Walk, least: 
       invariant is_best_so_far(tree, walk, @pending, best, limit, lowest, cost_now - least + 1)
 
       spec (was_pending, was_lowest, was_trail) = (@pending, lowest, @trail)
-      proof ends_a_walk(tree, walk, @trail, @pending, lowest)
       visit = @pending.pop() else return Place { target: best, saving: cost_now - lowest }
-      prove was_pending == @pending + [visit]
       proof reaches_a_place(tree, walk, @trail, @pending, visit, lowest)
       if visit.costs.on_branch < limit { (best, limit) = (visit.target, visit.costs.on_branch) }
       lowest = min(lowest, visit.costs.on_branch)
@@ -191,13 +188,8 @@ pub inline fn Walker.enter(
   (start, width) = (visit.free, Int(subtrees.width))
   free = start + 2 * width
   @trail.grow_to(free, empty_row())
-  spec grown = @trail
   costs =
     try_children(subtrees, moved, visit.behind, left, right, @trail[..start], edit @trail[start..])
-  prove @trail[..start] == grown[..start]
-    and (start > (old @trail).size or grown[..start] == (old @trail)[..start])
-  prove @trail[start..][..width] == @trail[start..start + width]
-  prove @trail[start..][width..2 * width] == @trail[start + width..start + width + width]
   (
     Visit {
       target: left,

@@ -98,8 +98,8 @@ pub proof fn has_the_costs(
     tree.subtrees.blocks,
     lane => lane.of(behind) == set_behind(tree, walk, route, lane),
   )
-  claim costs.on_branch == cost_at(tree, walk, route) by { unfold cost_at(tree, walk, route) }
-  claim costs.inside == bound_at(tree, walk, route) by { unfold bound_at(tree, walk, route) }
+  claim costs.on_branch == cost_at(tree, walk, route)
+  claim costs.inside == bound_at(tree, walk, route)
 
   fitch.weighs_the_same(
     tree.subtrees.blocks,
@@ -172,13 +172,14 @@ proof fn stays_out_below(tree: ScoredTree, walk: Walk, route: [End], longer: [En
   spec moved = lane.of(sets.sets(walk.moved))
   spec end = target_of(longer)
   if longer.size == route.size {
-    prove longer == route
+    // The bound starts the induction, and each step below keeps it going.
     classes.shut_out_stays_out(
       moved,
       set_behind(tree, walk, route, lane),
       lane.of(sets.sets(end)),
       lane.of(sets.known(end)),
     )
+    prove longer == route
   } else {
     spec shorter = longer[..longer.size - 1]
     spec (above, sibling) = (target_of(shorter), passed_by(tree.topology, walk, longer))
@@ -209,8 +210,5 @@ pub proof fn reaches_stored_ends(tree: ScoredTree, walk: Walk, route: [End]) {
   decreases route.size
   claim tree.stores(target_of(route)) and tree.stores(passed_by(tree.topology, walk, route))
 
-  if route.size > 1 {
-    reaches_stored_ends(tree, walk, route[..route.size - 1])
-    prove tree.is_current(route[route.size - 2])
-  }
+  if route.size > 1 { reaches_stored_ends(tree, walk, route[..route.size - 1]) }
 }

@@ -43,8 +43,6 @@ pub simd fn ScoredTree.confirm_sets(edit self) {
 
     (next, previous) = @topology.beside(fork)
     for end in [fork, next, previous] {
-      invariant identical(self, old self) and @are_current(is_done)
-
       @confirm(end)
       is_done[end] = true
     }

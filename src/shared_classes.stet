@@ -124,11 +124,7 @@ pub proof fn one_shared_class_costs_nothing(tree: Tree, meaning: Meaning) {
 
   spec words = everyone(meaning)
     .map(language => only_bit(has_bit_for(meaning, classes_of(meaning, language), first_class)))
-  prove every class in 0..meaning.class_count {
-    if is_shared(meaning, class) { bit_for(meaning, class) == first_class }
-  }
 
-  prove every language, set in words { stands_for(set, meaning, classes_of(meaning, language)) }
   packing_keeps_the_minimum(tree, meaning, words)
   one_bit_needs_no_change(tree, words)
 }
@@ -164,8 +160,6 @@ proof fn one_bit_needs_no_change(tree: Tree, words: [Classes]) {
     prove if is_known(one) and is_known(other) {
       some_class(one) == first_class and some_class(other) == first_class
     }
-
-    classes.class_in_parent(one, other, first_class)
   }
 }
 
@@ -188,7 +182,6 @@ proof fn counts_everyone(tree: Tree, meaning: Meaning) {
   prove every language in languages_in(tree) + everyone(meaning) {
     languages_in(tree).count_of(language) == everyone(meaning).count_of(language)
   } by {
-    prove 0 <= language < meaning.cell_indexes.size
     counts_as_ints(tree.leaves(), language)
     counts_in_a_range(meaning.cell_indexes.size, language)
   }
@@ -284,8 +277,6 @@ proof fn counts_add_up(tree: Tree, left: Tree, right: Tree, meaning: Meaning) {
     uses(meaning, languages_in(tree), class)
       == uses(meaning, languages_in(left), class) + uses(meaning, languages_in(right), class)
   }
-
-  prove languages_in(tree) == languages_in(left) + languages_in(right)
 }
 
 proof fn cost_of_a_language(tree: Tree, language: Size, meaning: Meaning, words: [Classes]) {
@@ -296,10 +287,7 @@ proof fn cost_of_a_language(tree: Tree, language: Size, meaning: Meaning, words:
   claim has_costs(tree, meaning, words)
 
   spec (set, cell) = (words[language], classes_of(meaning, language))
-  prove languages_in(tree) == [language]
-  prove has_only_shared(set, meaning)
   prove every class in 0..=meaning.class_count { has_cost(tree, meaning, words, class) } by {
-    classes.class_in_parent(set, set, bit_for(meaning, class))
     prove (uses(meaning, languages_in(tree), class) > 0) == any word in cell { word == class }
     prove if is_shared(meaning, class) { class_for(meaning, bit_for(meaning, class)) == class }
     prove if is_shared(meaning, class) {
@@ -326,7 +314,6 @@ proof fn cost_of_a_pair(tree: Tree, left: Tree, right: Tree, meaning: Meaning, w
 
   spec (one, other) = (root_set(left, words), root_set(right, words))
   spec set = joined(one, other)
-  spec least = length(tree, words) + loners(meaning, languages_in(tree))
   prove has_only_shared(set, meaning) by {
     prove every bit in 0..16 * set.size {
       if has(set, bit) { has(one, bit) or has(other, bit) }
@@ -339,12 +326,6 @@ proof fn cost_of_a_pair(tree: Tree, left: Tree, right: Tree, meaning: Meaning, w
   cost_before_a_change(tree, left, right, meaning, words, best)
   if is_known(set) {
     cost_before_a_change(tree, left, right, meaning, words, class_for(meaning, some_class(set)))
-  }
-
-  prove if is_known(set) {
-    family_cost([left, right], meaning, best) == least
-  } else {
-    family_cost([left, right], meaning, best) >= least - 1
   }
 
   prove every class in 0..=meaning.class_count { has_cost(tree, meaning, words, class) } by {
@@ -379,5 +360,4 @@ proof fn cost_before_a_change(
   counts_add_up(tree, left, right, meaning)
   classes.class_in_parent(root_set(left, words), root_set(right, words), bit_for(meaning, class))
   classes.parent_is_known(root_set(left, words), root_set(right, words))
-  prove total == cost(left, meaning, class) + cost(right, meaning, class)
 }

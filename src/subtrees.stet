@@ -183,18 +183,6 @@ pub spec fn Subtrees.covers(self, end: Int, child: Int) -> Bool {
 pub proof fn has_a_languages_sets(subtrees: Subtrees, language: Language) {
   require language < subtrees.language_count
   claim subtrees.table.are_sets_of(subtrees.sets(language), :language(language))
-
-  spec start = language * subtrees.width
-  prove 0 <= start and start + subtrees.width <= subtrees.table.rows.size
-  prove subtrees.sets(language) == subtrees.table.rows[start..start + subtrees.width]
-  prove every block in subtrees.blocks {
-    every index in 0..block_size {
-      Lane { block, index }.of(subtrees.sets(language))
-        == Lane { block, index }.at(subtrees.table.rows, start)
-    }
-  } by {
-    fitch.lane_of_a_part(Lane { block, index }, subtrees.table.rows, start, start + subtrees.width)
-  }
 }
 
 pub inline fn Subtrees.add_known(edit self, end: End, language: Language) {

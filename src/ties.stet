@@ -122,11 +122,4 @@ spec fn lengths(table: Packed, one: Tree, other: Tree, lane: Lane) -> Int {
 proof fn adds_lengths(table: Packed, one: Tree, other: Tree) {
   claim weighted_sum(table.blocks, lane => lengths(table, one, other, lane))
     == table.length(one) + table.length(other)
-
-  fitch.splits_a_count(
-    table.blocks,
-    lane => lengths(table, one, other, lane),
-    lane => length(one, table.words(lane)),
-    lane => length(other, table.words(lane)),
-  )
 }

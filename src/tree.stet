@@ -21,11 +21,7 @@ fn Tree.add_languages(self, edit languages: List<Language>) {
 
   match self {
     :language(language) => languages.push(language)
-    :family(children) => for at, child in children {
-      invariant languages == old languages + children[..at].flat_map(done => done.leaves())
-
-      child.add_languages(edit languages)
-    }
+    :family(children) => for child in children { child.add_languages(edit languages) }
   }
 }
 
@@ -62,18 +58,12 @@ pub fn is_each_once(languages: [Language], language_count: Size) -> Bool {
 
   var is_seen = List.filled(language_count, false)
   for at, language in languages {
-    invariant is_seen.size == language_count
     invariant every other: Language {
       languages[..at].count_of(other) == Int(other < language_count and is_seen[other])
     }
 
-    prove languages.count_of(language) > languages[..at].count_of(language)
     if language >= language_count or is_seen[language] { return false }
     is_seen[language] = true
-  }
-
-  prove every language in 0..language_count {
-    languages.count_of(language) == Int(is_seen[language])
   }
 
   is_seen.all(seen => seen)

@@ -129,14 +129,7 @@ fn parse_column(column: [u8]) -> Meaning {
   var classes = Map<Text, Class>(), index_by_text = Map<List<u8>, u32>()
   var cells = List<Cell>(), cell_indexes = List<u32>()
   for text in column[..column.size - 1].split(end_of_cell) {
-    invariant cell_indexes.size + _rest.remaining().size
-      == column[..column.size - 1].parts(end_of_cell).size
-    invariant every index in cell_indexes { index < cells.size }
     invariant every _, index in index_by_text { index < cells.size }
-    invariant is_numbered(classes)
-    invariant every cell in cells {
-      every class in cell { class < classes.size }
-    }
 
     cell_indexes.push(index_by_text.get_or_insert_by(text, () => {
       cells.push(parse_cell(text.utf8() else panic("a cell was text"), edit classes))

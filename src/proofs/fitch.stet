@@ -91,13 +91,6 @@ proof fn rows_make_the_set(parts: Parts, lane: Lane, before: [Row], after: [Row]
     lane.at(after, parts.parent) == joined(one, other)
       and is_open(lane.at(after, parts.parent_known)) != meet(one, other)
   }
-
-  if parts.are_joined(lane, before, after) {
-    classes.same_bits(
-      lane.at(after, parts.parent),
-      joined(lane.at(before, parts.left), lane.at(before, parts.right)),
-    )
-  }
 }
 
 // The two sums have the costs of a visit, for these blocks.
@@ -320,9 +313,6 @@ proof fn rows_make_a_block(block: Block, parent: [Row], one: [Row], other: [Row]
   prove every index in 0..block_size {
     lane = Lane { block, index }
     lane.of(parent) == joined(lane.of(one), lane.of(other))
-  } by {
-    spec lane = Lane { block, index }
-    classes.same_bits(lane.of(parent), joined(lane.of(one), lane.of(other)))
   }
 }
 
@@ -416,11 +406,6 @@ proof fn gains_a_row(
     child,
     moved,
   )
-
-  prove every k in 0..block_size {
-    two_of(behind[row], sibling[row], where_empty(shared, full_row()))[k]
-      == block.joined_at(behind, sibling, row, k)
-  }
 }
 
 proof fn either_way(block: Block, matches: Row, moved: [Row], one: [Row], other: [Row]) {
@@ -542,11 +527,6 @@ proof fn weighs_gain(
 
   shows_shared(block, with_a, first, a)
   shows_shared(block, b_and_c, b, c)
-  weighs(
-    block,
-    where_filled(with_a, where_filled(b_and_c, missed)),
-    lane => gains(lane.of(first), lane.of(a), lane.of(b), lane.of(c)),
-  )
 }
 
 proof fn costs_differ_by_gains(blocks: [Block], first: [Row], a: [Row], b: [Row], c: [Row]) {
@@ -562,8 +542,6 @@ proof fn costs_differ_by_gains(blocks: [Block], first: [Row], a: [Row], b: [Row]
   }
 
   adds_the_gain(blocks, first, a, b, c)
-  adds_the_gain(blocks, first, b, a, c)
-  adds_the_gain(blocks, first, c, a, b)
   same_counts(
     blocks,
     lane => with_gain(lane, first, a, b, c),
@@ -617,11 +595,6 @@ pub proof fn adds_a_test(
 pub proof fn adds_counts(blocks: [Block], one: fn(Lane) -> Int, other: fn(Lane) -> Int) {
   claim weighted_sum(blocks, lane => one(lane) + other(lane))
     == weighted_sum(blocks, one) + weighted_sum(blocks, other)
-
-  prove every block in blocks {
-    weighted_block(block, lane => one(lane) + other(lane))
-      == weighted_block(block, one) + weighted_block(block, other)
-  }
 }
 
 pub proof fn splits_a_count(
@@ -633,22 +606,12 @@ pub proof fn splits_a_count(
   require in_each_lane(blocks, lane => whole(lane) == one(lane) + other(lane))
   claim weighted_sum(blocks, whole) == weighted_sum(blocks, one) + weighted_sum(blocks, other)
 
-  adds_counts(blocks, one, other)
   same_counts(blocks, whole, lane => one(lane) + other(lane))
-}
-
-pub proof fn counts_nothing(blocks: [Block], count: fn(Lane) -> Int) {
-  require in_each_lane(blocks, lane => count(lane) == 0)
-  claim weighted_sum(blocks, count) == 0
-
-  prove every block in blocks { weighted_block(block, count) == 0 }
 }
 
 pub proof fn lane_of_a_part(lane: Lane, rows: [Row], start: Int, end: Int) {
   require 0 <= start, start + lane.block.end_row <= end <= rows.size
   claim lane.of(rows[start..end]) == lane.at(rows, start)
-
-  classes.same_bits(lane.of(rows[start..end]), lane.at(rows, start))
 }
 
 pub proof fn weighs_no_more(blocks: [Block], one: fn(Lane) -> Bool, other: fn(Lane) -> Bool) {
@@ -661,9 +624,6 @@ pub proof fn weighs_no_more(blocks: [Block], one: fn(Lane) -> Bool, other: fn(La
 pub proof fn weighs_the_same(blocks: [Block], one: fn(Lane) -> Bool, other: fn(Lane) -> Bool) {
   require in_each_lane(blocks, lane => one(lane) == other(lane))
   claim weigh(blocks, one) == weigh(blocks, other)
-
-  weighs_no_more(blocks, one, other)
-  weighs_no_more(blocks, other, one)
 }
 
 proof fn rows_are_covered(block: Block, known: [Row], child_known: [Row], child: [Row]) {
@@ -681,20 +641,5 @@ proof fn rows_are_covered(block: Block, known: [Row], child_known: [Row], child:
   claim every index in 0..block_size {
     lane = Lane { block, index }
     covers(lane.of(known), lane.of(child_known), lane.of(child))
-  }
-
-  prove every index in 0..block_size {
-    lane = Lane { block, index }
-    covers(lane.of(known), lane.of(child_known), lane.of(child))
-  } by {
-    spec lane = Lane { block, index }
-    prove every at in 0..block.end_row - block.first_row {
-      uncovered(
-        bits(lane.of(known), at),
-        bits(lane.of(child_known), at),
-        bits(lane.of(child), at),
-        at == 0,
-      ) == 0
-    }
   }
 }

@@ -168,8 +168,6 @@ proof fn first_words_stay(
     is_layout(blocks, width)
   require has_first_words(earlier, done * width, blocks, slots, words)
   claim has_first_words(rows, done * width, blocks, slots, words)
-
-  prove 0 <= done * width and done * width + width <= earlier.size
 }
 
 // Every language's set in the lane is as it was.
@@ -189,11 +187,6 @@ spec fn row_in_set(at: Int, width: Int) -> Int {
   opaque
 
   if width > 0 { at % width } else { 0 }
-}
-
-proof fn finds_the_row(language: Int, width: Int, row: Int) {
-  require language >= 0, 0 <= row < width
-  claim row_in_set(language * width + row, width) == row
 }
 
 spec fn changes_only(before: [Row], after: [Row], width: Int, lane: Lane) -> Bool {
@@ -260,21 +253,6 @@ proof fn sets_one_bit(
         == (has(word_in(before, width, lane, other), bit) or (other == language and bit == class))
     }
   }
-
-  finds_the_row(language, width, lane.block.first_row + class / classes_per_row)
-  prove every other in 0..before.size {
-    every bit in 0..bit_count(lane) {
-      has(word_in(after, width, lane, other), bit)
-        == (has(word_in(before, width, lane, other), bit) or (other == language and bit == class))
-    }
-  } by {
-    prove other == language
-      or other * width + width <= language * width
-      or other * width >= language * width + width
-    reads_a_bit(before, other * width, lane, bit)
-    reads_a_bit(after, other * width, lane, bit)
-    adds_a_bit(bits_at(before, at, lane.index), class % classes_per_row, bit % classes_per_row)
-  }
 }
 
 spec fn is_set(word: u16, place: Int) -> Bool {
@@ -286,26 +264,6 @@ spec fn is_set(word: u16, place: Int) -> Bool {
 proof fn adds_a_bit(word: u16, added: Int, place: Int) {
   require 0 <= added < classes_per_row, 0 <= place < classes_per_row
   claim is_set(word | (u16(1) << added), place) == (is_set(word, place) or place == added)
-}
-
-proof fn reads_a_bit(rows: [Row], start: Int, lane: Lane, bit: Int) {
-  require 0 <= bit < bit_count(lane)
-  claim has(lane.at(rows, start), bit) == is_set(
-    bits_at(rows, start + lane.block.first_row + bit / classes_per_row, lane.index),
-    bit % classes_per_row,
-  )
-}
-
-proof fn lanes_are_apart(blocks: [Block], width: Int, one: Int, other: Int) {
-  require is_layout(blocks, width),
-    0 <= one < blocks.size * block_size,
-    0 <= other < blocks.size * block_size
-
-  spec (a, b) = (lane_for(blocks, one), lane_for(blocks, other))
-  claim one == other
-    or a.index != b.index
-    or a.block.end_row <= b.block.first_row
-    or b.block.end_row <= a.block.first_row
 }
 
 // In the lane, each language has just its shared classes.
@@ -324,15 +282,6 @@ spec fn has_meaning(rows: [Row], width: Int, lane: Lane, meaning: Meaning) -> Bo
 proof fn word_stays(before: [Row], after: [Row], width: Int, lane: Lane, language: Int) {
   require is_unchanged(before, after, width, lane), lane.block.end_row <= width, language >= 0
   claim word_in(after, width, lane, language) == word_in(before, width, lane, language)
-
-  prove every row in lane.block.first_row..lane.block.end_row {
-    bits_at(after, language * width + row, lane.index)
-      == bits_at(before, language * width + row, lane.index)
-  } by {
-    finds_the_row(language, width, row)
-  }
-
-  classes.same_bits(word_in(after, width, lane, language), word_in(before, width, lane, language))
 }
 
 proof fn meaning_stays(before: [Row], after: [Row], width: Int, lane: Lane, meaning: Meaning) {
@@ -358,39 +307,13 @@ proof fn words_fit(patterns: Patterns, blocks: [Block], width: Int, slots: [Slot
   claim every word in patterns.by_meaning[slots[i].meaning].other_words {
     word.1 < bit_count(lane_for(blocks, i))
   }
-
-  prove is_block_for(blocks[i / block_size], i / block_size, slots, patterns.by_meaning)
-  prove slots.get(i / block_size * block_size + i % block_size) == slots[i]
-  prove patterns.by_meaning[slots[i].meaning].stands_for(meaning)
-  prove every word in patterns.by_meaning[slots[i].meaning].other_words {
-    word.1 < first_class + shared_count(meaning)
-  }
 }
 
 proof fn reads_the_first_word(rows: [Row], start: Int, lane: Lane, class: u16, bit: Int) {
   require has_first_word(rows, start, lane, class), 0 <= bit < bit_count(lane)
   claim has(lane.at(rows, start), bit) == (class == bit and is_first_word(class))
 
-  reads_a_bit(rows, start, lane, bit)
-  prove bits_at(rows, start + lane.block.first_row + bit / classes_per_row, lane.index)
-    == first_bit(class, bit / classes_per_row)
   adds_a_bit(0, class % classes_per_row, bit % classes_per_row)
-  prove not is_set(0, bit % classes_per_row)
-}
-
-proof fn word_is_complete(set: Classes, pattern: Pattern, meaning: Meaning, language: Int) {
-  require pattern.stands_for(meaning), 0 <= language < pattern.first_words.size
-  require first_class + shared_count(meaning) <= classes_per_row * set.size
-  require every bit in 0..classes_per_row * set.size {
-    has(set, bit) == is_listed(pattern.first_words[language], pattern.other_words, language, bit)
-  }
-
-  claim shared_classes.stands_for(set, meaning, classes_of(meaning, language))
-
-  prove have_words(pattern.first_words, pattern.other_words, meaning)
-  prove every word in classes_of(meaning, language) {
-    if is_shared(meaning, word) { bit_for(meaning, word) < classes_per_row * set.size }
-  }
 }
 
 // A lane had its first words, and has now gained the others.
@@ -422,10 +345,6 @@ proof fn lane_is_complete(
 
   claim has_meaning(after, width, lane, meaning)
 
-  prove patterns.language_count <= before.size
-  prove pattern.stands_for(meaning)
-    and meaning.cell_indexes.size == patterns.language_count
-    and pattern.first_words.size == patterns.language_count
   prove every language in 0..meaning.cell_indexes.size {
     shared_classes.stands_for(
       word_in(after, width, lane, language),
@@ -434,16 +353,12 @@ proof fn lane_is_complete(
     )
   } by {
     word_stays(first, before, width, lane, language)
-    prove are_first_words(patterns.by_language[language], patterns.by_meaning, language)
-    prove has_first_word(first, language * width, lane, pattern.first_words[language])
     prove every bit in 0..bit_count(lane) {
       has(word_in(after, width, lane, language), bit)
         == is_listed(pattern.first_words[language], pattern.other_words, language, bit)
     } by {
       reads_the_first_word(first, language * width, lane, pattern.first_words[language], bit)
     }
-
-    word_is_complete(word_in(after, width, lane, language), pattern, meaning, language)
   }
 }
 

@@ -214,8 +214,6 @@ proof fn there_is_one_place(tree: ScoredTree, walk: Walk) {
   sides_cost_the_same(tree, walk)
   prove every route: Route {
     if can_follow(tree.topology, walk, route) { route == [walk.left] or route == [walk.right] }
-  } by {
-    a_prefix_can_be_followed(tree.topology, walk, route, 1)
   }
 }
 
@@ -249,19 +247,8 @@ proof fn starts_a_walk(tree: ScoredTree, walk: Walk, trail: [Row], left: Visit, 
 
   has_the_routes_costs(tree, walk, left, tree.subtrees.sets(walk.right))
   has_the_routes_costs(tree, walk, right, tree.subtrees.sets(walk.left))
-  prove left.is_true(tree, walk, trail) and right.is_true(tree, walk, trail)
   prove every route: Route {
     if can_follow(tree.topology, walk, route) { is_ahead([left, right], route) }
-  } by {
-    a_prefix_can_be_followed(tree.topology, walk, route, 1)
-    prove left.route.is_prefix_of(route) or right.route.is_prefix_of(route)
-  }
-}
-
-proof fn ends_a_walk(tree: ScoredTree, walk: Walk, trail: [Row], pending: [Visit], lowest: Int) {
-  require is_under_way(tree, walk, trail, pending, lowest)
-  claim if pending.is_empty() and is_ready(tree, walk) {
-    every route: Route { is_settled(tree, walk, route, lowest) }
   }
 }
 
@@ -275,9 +262,6 @@ proof fn reaches_a_place(
 ) {
   require is_under_way(tree, walk, trail, pending + [visit], lowest)
   claim is_place(tree, walk, visit.target, visit.costs.on_branch)
-
-  prove (pending + [visit])[pending.size].is_true(tree, walk, trail)
-  prove leads_to(tree, walk, AnyRoute { ends: visit.route }, visit.target, visit.costs.on_branch)
 }
 
 proof fn skips_a_subtree(
@@ -294,12 +278,6 @@ proof fn skips_a_subtree(
     lowest <= min(was, visit.bound(tree.topology, walk.group))
   claim is_under_way(tree, walk, trail, before + after, lowest)
 
-  spec all = before + [visit] + after
-  prove all[before.size].is_true(tree, walk, trail)
-  prove every i in 0..before.size + after.size {
-    (before + after)[i] == all[i + Int(i >= before.size)]
-  }
-
   prove every route: Route {
     if is_ready(tree, walk) and not is_settled(tree, walk, route, lowest) {
       is_ahead(before + after, route)
@@ -309,10 +287,6 @@ proof fn skips_a_subtree(
       a_prefix_can_be_followed(tree.topology, walk, route, visit.route.size)
       routes.bound_is_never_too_high(tree, walk, visit.route, route)
     }
-
-    prove not visit.route.is_prefix_of(route)
-    prove is_ahead(all, route)
-    prove is_ahead(before, route) or is_ahead(after, route)
   }
 }
 
@@ -384,14 +358,11 @@ proof fn enters_a_fork(
     are_children(tree.topology, tree.subtrees, walk.moved, was, trail, visit, left, right)
   claim is_under_way(tree, walk, trail, pending + [right, left], lowest)
 
-  spec all = pending + [visit]
-  prove all[pending.size].is_true(tree, walk, was) and visit.free <= was.size
   child_is_true(tree, walk, was, trail, visit, left, right.target)
   child_is_true(tree, walk, was, trail, visit, right, left.target)
   prove every i in 0..pending.size {
     pending[i].is_true(tree, walk, trail) and pending[i].free <= visit.free
   } by {
-    prove all[i].free <= all[pending.size].free and all[i].is_true(tree, walk, was)
     visit_stays_true(tree, walk, was, trail, pending[i], visit.free)
   }
 
@@ -400,13 +371,8 @@ proof fn enters_a_fork(
       is_ahead(pending + [right, left], route)
     }
   } by {
-    prove is_ahead(all, route)
     if visit.route.is_prefix_of(route) {
-      prove visit.route.size < route.size
       a_prefix_can_be_followed(tree.topology, walk, route, visit.route.size)
-      prove left.route.is_prefix_of(route) or right.route.is_prefix_of(route)
-    } else {
-      prove is_ahead(pending, route)
     }
   }
 }

@@ -2,15 +2,15 @@
 part proofs/packing
 
 import ./classes { Classes, has }
+import ./fitch {
+  Block, Lane, Row, bits_at, block_size, classes_per_row, empty_row, first_class, is_layout,
+  max_weight,
+}
 import ./packed { Packed }
 import ./parsimony { minimum }
 import ./shared_classes {
   bit_for, classes_of, has_bit_for, is_shared, loners, shared_before, shared_count, unavoidable,
   uses,
-}
-import ./fitch {
-  Block, Lane, Row, bits_at, block_size, classes_per_row, empty_row, first_class, is_layout,
-  max_weight,
 }
 import ./subtrees { Subtrees }
 import ./tree { Tree, has_each_once }

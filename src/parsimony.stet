@@ -231,6 +231,7 @@ proof fn has_a_cell_for_each(tree: Tree, meaning: Meaning, language_count: Int) 
   }
 }
 
+// Each of the tree's languages has a cell, whose classes are the meaning's own.
 pub spec fn is_in_table(tree: Tree, meaning: Meaning) -> Bool {
   match tree {
     :language(language) => cell_of(meaning, language) is some(cell)

@@ -138,7 +138,7 @@ fn add_votes(edit tally: [Int], ballot: Ballot, tree: ScoredTree, forks: [End], 
   }
 }
 
-// The fork has the branch's languages, and `ties.untied_means_shorter` says what the rest means.
+// The fork has the branch's span, and its rivals score worse (see `ties.untied_means_shorter`).
 spec fn Ballot.is_backed(self, branch: Int, tree: ScoredTree, fork: End, spans: [Span]) -> Bool {
   spans.get(fork) is some(span)
     and @branch_by_span.get(span) is some(found)
@@ -146,7 +146,7 @@ spec fn Ballot.is_backed(self, branch: Int, tree: ScoredTree, fork: End, spans: 
     and tree.is_untied(fork)
 }
 
-// Rules 1, 2 and 4 hold for a resample's tree, as they do for the one that's printed.
+// Like the tree that's printed, a resample's has each language once, an exact score and the groups.
 fn search_resample(patterns: Patterns, fixed: Groups, weights: [Int], edit rng: Rng) -> Audited {
   claim has_each_once(result.shape.leaves(), patterns.language_count)
   claim result.score == weighted_minimum(result.shape, patterns.meanings, weights)

@@ -110,23 +110,47 @@ structure are slower: pure noise took 1 s for 100 languages and 100 resamples.
 
 ## What's proved, checked and tested
 
-**Proved,** of the scorer in src/parsimony.stet, for every tree and table:
-- Its score is the exact minimum. Some history of the words has that many changes, and none has fewer.
-- An unknown word may be any word in those histories, and making a word unknown never adds a change.
+**Proved,** for every table and tree:
+- **The score is the exact minimum.** Some history of the words has that many changes, and none has
+  fewer. An unknown word may be any word in those histories, and making a word unknown never adds a
+  change (src/parsimony.stet).
+- **What's read from files is fit to score.** A table has a cell for each language and meaning, and a
+  tree has each language exactly once. That they say what the files do is only tested.
+- **The vector code gives that same minimum** on a binary tree, however often each meaning was drawn.
+  This covers the packing and Fitch's rule in vectors (src/packing.stet, src/fitch.stet).
+- **A walk finds the best place for a cut branch,** of all those that it can reach. The bounds that end
+  it early are never too high, and the saving that it reports is the true change in the score
+  (src/placement.stet, src/routes.stet, src/optimum.stet). This needs the tree's stored sets to be up
+  to date. Keeping them so from round to round is only tested.
+- **A tie earns no vote.** A branch of a resample's tree is counted just when both other pairings of
+  the subtrees around it would need more changes (src/support.stet, src/ties.stet). Matching it with a
+  branch of the best tree is only tested. Percentages round down, so 100% means every vote.
+- **`--threads` doesn't change what's printed,** and a search can't ask for the number of cores. This
+  trusts Stet's parallel loops to give one result on any number of threads, which a script also tests.
 
-It's also proved that turning a branch's votes into a percentage rounds down, so 100% means all of them.
+**Checked as it runs.** The search itself isn't proved, so it panics rather than print a result that
+fails one of these. It's proved that passing a check means what's said here.
+- The tree of every start and every resample has each language exactly once, and has each fixed group
+  on one side of a branch. Its stored sets are up to date, and its score is the exact minimum for its
+  own table (src/audit.stet).
+- The printed tree has each language exactly once, and the stated score is its exact minimum. Each fixed
+  group is one whole branch: some subtree has all of its members and no other language
+  (src/analysis.stet).
+- No cutting and reattaching that a walk can reach would shorten the printed tree (src/optimum.stet).
 
-**Checked on every search,** which panics rather than print a wrong tree:
-- Every language appears exactly once.
-- Each fixed group is one whole branch.
-- The search's own total for the final tree equals the proved scorer's.
-- Each move saves the changes that it promised, by the search's own count.
+After each move, it also checks that the whole tree's score fell by what the move promised. That score
+is kept up fork by fork (src/running_score.stet). It's only tested, but has to equal the proved count
+at the end of each search.
 
 **Only tested:**
-- One seed gives one result at any thread count.
-- Each round takes the best move that keeps the groups, until none saves a change. Tests compare this
-  with making every move and scoring it from scratch, and with trying every cut in every round.
+- The places that a walk can reach are just those that keep the groups.
+- Each round takes the best move of all the cuts, and a resample's search goes on until none saves a
+  change. Tests compare this with making every move and scoring it from scratch, and with trying every
+  cut in every round.
 - Each language is added in its cheapest place, and ties are settled as by the plain search in
-  src/plain.tests.
-- Resampling and counting the votes.
-- Reading the files, and printing the tree.
+  src/plain.tests. The best of the starts is the one that's kept.
+- Drawing the resamples, and adding up their votes.
+- Choosing the root, reading the groups, and printing the tree.
+
+The checks take 5 to 8% of the times above. To read the code without its proofs, run
+`stet doc FILE --code`.

@@ -45,3 +45,8 @@ test mistake_in {
   "l,a,b\nA,x,/y\nA,z/,y"  => "line 2: expected a label on each side of the slash in /y"
   "l,dog\nA,x\nB,\"x"      => "line 3: a quote isn't closed"
 }
+
+test "two ditto marks don't hide the row between them" {
+  expect mistake_in("l\tdog\tfish\nA\tx\tp\nB\t\"\tp\nC\t\"\tp\nD\ty\tq")
+    == "line 3: a quote runs on into a later row"
+}

@@ -1,3 +1,5 @@
+import random
+
 fn mistake_in(text: Str) -> Text {
   _ = parse(text) catch mistake { return mistake.message }
   "none"
@@ -49,4 +51,29 @@ test mistake_in {
 test "two ditto marks don't hide the row between them" {
   expect mistake_in("l\tdog\tfish\nA\tx\tp\nB\t\"\tp\nC\t\"\tp\nD\ty\tq")
     == "line 3: a quote runs on into a later row"
+}
+
+test "whatever quotes a table has, it's refused or each line is a language" (seed: u32) {
+  var rng = random.new(seed)
+  for _ in 0..50 {
+    (height, width) = (rng.between(3, 7), rng.between(2, 4))
+    var cells = List.filled_by(height * width, i => "c{i}")
+    for _ in 0..rng.below(4) {
+      edit cell = cells[rng.below(cells.size)]
+      cell = match rng.below(3) {
+        0 => "\""
+        1 => "\"{cell}"
+        else => "{cell}\""
+      }
+    }
+
+    separator = [",", ";", "\t"][rng.below(3)]
+    text = cells.chunks(width).map(row => row.join(separator)).join("\n")
+    words = parse(text) catch _ {
+      expect text.has('"')
+      continue
+    }
+
+    expect words.names.size == height - 1
+  }
 }

@@ -44,11 +44,13 @@ pub fn parse(text: Str) -> Wordlist {
 fn read_rows(text: Str) -> Wordlist {
   claim if succeeds { result.is_complete() }
 
-  var reader = csv.reader(text, csv.guess_separator(text))
+  separator = csv.guess_separator(text)
+  var reader = csv.reader(text, separator)
   if not reader.next() or reader.row.size < 2 {
     fail Mistake { message: "expected a header with a column of languages, and then the meanings" }
   }
 
+  check_quotes(reader, separator)
   width = reader.row.size
   var languages = Map<Text, Language>(), columns = List.filled(width - 1, Column())
   while reader.next() {
@@ -60,6 +62,7 @@ fn read_rows(text: Str) -> Wordlist {
       fail Mistake.on_line(reader.line, "expected {width} cells, but found {row.size}")
     }
 
+    check_quotes(reader, separator)
     name = parse_name(row[0], reader.line)
     if languages.has(name) {
       fail Mistake.on_line(reader.line, "{name} already has a row")
@@ -79,6 +82,16 @@ fn read_rows(text: Str) -> Wordlist {
 
   meanings = parallel.map(columns, column => parse_column(column))
   Wordlist { names: languages.keys(), languages, meanings }
+}
+
+// Two stray quotes in one column, such as ditto marks, join their rows into one of the right width.
+// The cell between them then has a line break, and a whole row's separators.
+fn check_quotes(reader: csv.Reader, separator: csv.Separator) {
+  for cell in reader.row {
+    if cell.has('\n') and cell.split(separator).count() >= reader.row.size {
+      fail Mistake.on_line(reader.line, "a quote runs on into a later row")
+    }
+  }
 }
 
 // Reads the name of a language or a group.

@@ -77,3 +77,8 @@ test "whatever quotes a table has, it's refused or each line is a language" (see
     expect words.names.size == height - 1
   }
 }
+
+test "a heading or a cell may still take several lines" {
+  words = parse("l,\"fat,\ngrease\",dog\nA,\"x/\ny\",p\nB,\"y\n\",p")
+  expect cells_of(words.meanings[0]) == [[0, 1], [1]]
+}

@@ -82,3 +82,17 @@ test "a heading or a cell may still take several lines" {
   words = parse("l,\"fat,\ngrease\",dog\nA,\"x/\ny\",p\nB,\"y\n\",p")
   expect cells_of(words.meanings[0]) == [[0, 1], [1]]
 }
+
+test "a header under an empty row or a title isn't taken for a language" {
+  expect mistake_in("{each("", "My table")},,\nlanguage,dog,fish\nA,x,p\nB,x,q")
+    == "expected a header with a column of languages, and then the meanings"
+}
+
+test "a spreadsheet's empty columns aren't meanings" {
+  expect parse("l,dog,,fish,,\nA,x,,p,,\nB,x,,q,,").meanings.size == 2
+}
+
+test "a note in the margin isn't taken for a word" {
+  expect mistake_in("l,dog,\nA,x,\nB,x,check this\nC,x,done")
+    == "line 3: column 3 has a word, but no meaning in the header"
+}

@@ -96,3 +96,26 @@ test "a note in the margin isn't taken for a word" {
   expect mistake_in("l,dog,\nA,x,\nB,x,check this\nC,x,done")
     == "line 3: column 3 has a word, but no meaning in the header"
 }
+
+test "however a table is padded, it's read the same or refused" (seed: u32) {
+  var rng = random.new(seed)
+  tidy = "language,dog,fish\nA,x,p\nB,x,\nC,y/x,q"
+  var rows = tidy.lines().map(line => line.split(',').map(cell => "{cell}"))
+  for _ in 0..rng.below(4) {
+    at = rng.between(1, rows[0].size)
+    for edit row in rows { row.insert(at, " ".repeat(rng.below(2))) }
+  }
+
+  for _ in 0..rng.below(4) {
+    rows.insert(rng.between(0, rows.size), List.filled(rows[0].size, ""))
+  }
+
+  if rows[0][0].is_empty() and rng.chance(0.5) { rows[0][rng.below(rows[0].size)] = "A title" }
+
+  words = parse(rows.map(row => row.join(",")).join("\n")) catch _ {
+    expect rows[0][0] != "language"
+    return
+  }
+
+  expect words == parse(tidy)
+}

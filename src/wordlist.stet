@@ -46,13 +46,14 @@ fn read_rows(text: Str) -> Wordlist {
 
   separator = csv.guess_separator(text)
   var reader = csv.reader(text, separator)
-  if not reader.next() or reader.row.size < 2 {
+  if not reader.next() or reader.row[1..].all(cell => cell.is_blank()) {
     fail Mistake { message: "expected a header with a column of languages, and then the meanings" }
   }
 
   check_quotes(reader, separator)
   width = reader.row.size
-  var languages = Map<Text, Language>(), columns = List.filled(width - 1, Column())
+  (headed, unheaded) = split_header(reader.row)
+  var languages = Map<Text, Language>(), columns = List.filled(headed.size, Column())
   while reader.next() {
     invariant every column in columns { has_cells(column, languages.size) }
 
@@ -68,11 +69,15 @@ fn read_rows(text: Str) -> Wordlist {
       fail Mistake.on_line(reader.line, "{name} already has a row")
     }
 
+    if unheaded.first_where(at => not row[at].is_blank()) is some(at) {
+      fail Mistake.on_line(reader.line, "column {at + 1} has a word, but no meaning in the header")
+    }
+
     languages.put(name, languages.size)
     for i in 0..columns.size {
       invariant every j, column in columns { has_cells(column, languages.size - Int(j >= i)) }
 
-      add_cell(edit columns[i], row[i + 1], reader.line)
+      add_cell(edit columns[i], row[headed[i]], reader.line)
     }
   }
 
@@ -82,6 +87,17 @@ fn read_rows(text: Str) -> Wordlist {
 
   meanings = parallel.map(columns, column => parse_column(column))
   Wordlist { names: languages.keys(), languages, meanings }
+}
+
+// Returns the positions of the meanings, and of the columns with no heading, which spreadsheets
+// add.
+fn split_header(header: [Text]) -> (List<Size>, List<Size>) {
+  var headed = List<Size>(), unheaded = List<Size>()
+  for at in 1..header.size {
+    if header[at].is_blank() { unheaded.push(at) } else { headed.push(at) }
+  }
+
+  (headed, unheaded)
 }
 
 // Two stray quotes in one column, such as ditto marks, join their rows into one of the right width.

@@ -119,3 +119,8 @@ test "however a table is padded, it's read the same or refused" (seed: u32) {
 
   expect words == parse(tidy)
 }
+
+test "an unknown word is still unknown beside a character that can't be seen" {
+  words = parse("language,dog\nA,x\nB,\u{200b}\nC,?\u{200e}\nD,\u{feff}x")
+  expect cells_of(words.meanings[0]) == [[0], [], [], [0]]
+}

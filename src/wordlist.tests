@@ -124,3 +124,19 @@ test "an unknown word is still unknown beside a character that can't be seen" {
   words = parse("language,dog\nA,x\nB,\u{200b}\nC,?\u{200e}\nD,\u{feff}x")
   expect cells_of(words.meanings[0]) == [[0], [], [], [0]]
 }
+
+test "nothing that's unseen around a cell changes a table" (seed: u32) {
+  var rng = random.new(seed)
+  unseen = " \u{a0}\u{ad}\u{61c}\u{200b}\u{200c}\u{200d}\u{200f}\u{202c}\u{2060}\u{fe0f}\u{feff}"
+  marks = unseen.char_list()
+  outline = "l,_dog_,_\n_A_,_x_,_\n_,_,_\n_B_,_?_,_\n_C_,_,_\n_D_,_-_,_\n_E_,_y_/_x_,_"
+  var pasted = ""
+  for piece in outline.split('_') {
+    pasted.add(piece)
+    while rng.chance(0.4) { pasted.push_char(marks[rng.below(marks.size)]) }
+  }
+
+  (words, tidy) = (parse(pasted), parse(outline.replace("_", "")))
+  expect words.names == tidy.names
+  expect words.meanings.map(meaning => cells_of(meaning)) == [cells_of(tidy.meanings[0])]
+}

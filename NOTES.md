@@ -27,7 +27,8 @@
 - The header is the first row with any cells, so a title or a row of empty cells above it is refused.
 - A column with no heading is ignored if it's empty, and otherwise refused.
 - A quoted cell with a line break and a whole row's separators is refused, since stray quotes make those.
-- Names and labels are trimmed and compared in Unicode's composed form (NFC). Case matters.
+- Names and labels are trimmed and compared in Unicode's composed form (NFC). Case matters. Trimming
+  also drops unseen characters, except a joiner or a variation selector that ends non-ASCII text.
 - A cell such as `a/?` is unknown as a whole.
 - A language with no known words still appears. Its place is arbitrary, which lowers the support of
   other branches.

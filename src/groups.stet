@@ -1,7 +1,7 @@
 // The groups that the linguist has fixed. Each has to be one whole branch of the tree.
 import bitset { BitSet }
 import csv
-import ./input { Mistake, normalize }
+import ./input { Mistake, looks_empty, normalize }
 import ./tree { Tree }
 import ./wordlist { Language, Wordlist, parse_name }
 
@@ -66,7 +66,7 @@ fn read_rows(text: Str, words: Wordlist) -> List<Group> {
   separator = if text.find_in(separators) is some(at) { csv.Separator(text[at]) } else { ',' }
   var reader = csv.reader(text, separator), groups = List<Group>()
   while reader.next() {
-    if reader.row.all(cell => cell.is_blank()) { continue }
+    if reader.row.all(cell => looks_empty(cell)) { continue }
     group = read_group(reader.row, reader.line, words, groups)
     if groups.first_where(earlier => overlap(earlier.members, group.members)) is some(other) {
       fail Mistake.on_line(

@@ -15,4 +15,22 @@ pub fn Mistake.in_csv(error: csv.ParseError) -> Mistake {
 
 // Names and labels are compared in this form, so that two spellings that look alike are equal.
 // Editors differ in whether they save ā as one character or as two.
-pub fn normalize(name: Str) -> Text { unicode.nfc(unicode.trim(name)) }
+pub fn normalize(name: Str) -> Text {
+  (_, rest) = unicode.split_prefix_where(name, is_unseen)
+  (seen, after) = unicode.split_suffix_where(rest, is_unseen)
+  if seen.is_ascii() { return seen }
+
+  (ending, _) = unicode.split_prefix_where(after, shapes_a_letter)
+  unicode.nfc(seen + ending)
+}
+
+pub fn looks_empty(text: Str) -> Bool { text.chars.all(is_unseen) }
+
+// Pasted text often has zero-width spaces or direction marks around it.
+fn is_unseen(char: Char) -> Bool { char.is_space() or unicode.is_default_ignorable(char) }
+
+// In scripts such as Malayalam and Mongolian, a joiner or a variation selector is part of the
+// spelling.
+fn shapes_a_letter(unseen: Char) -> Bool {
+  unseen is '\u{200c}' | '\u{200d}' or unicode.category(unseen) is :nonspacing_mark
+}

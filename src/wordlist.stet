@@ -2,7 +2,7 @@
 // have the same label within a column, and are said to be in one class.
 import csv
 import parallel
-import ./input { Mistake, normalize }
+import ./input { Mistake, looks_empty, normalize }
 
 // A language's row in the table, counted from 0.
 pub type Language = Size
@@ -46,7 +46,7 @@ fn read_rows(text: Str) -> Wordlist {
 
   separator = csv.guess_separator(text)
   var reader = csv.reader(text, separator)
-  if not reader.next() or reader.row[1..].all(cell => cell.is_blank()) {
+  if not reader.next() or reader.row[1..].all(cell => looks_empty(cell)) {
     fail Mistake { message: "expected a header with a column of languages, and then the meanings" }
   }
 
@@ -58,7 +58,7 @@ fn read_rows(text: Str) -> Wordlist {
     invariant every column in columns { has_cells(column, languages.size) }
 
     row = reader.row
-    if row.all(cell => cell.is_blank()) { continue }
+    if row.all(cell => looks_empty(cell)) { continue }
     if row.size != width {
       fail Mistake.on_line(reader.line, "expected {width} cells, but found {row.size}")
     }
@@ -69,7 +69,7 @@ fn read_rows(text: Str) -> Wordlist {
       fail Mistake.on_line(reader.line, "{name} already has a row")
     }
 
-    if unheaded.first_where(at => not row[at].is_blank()) is some(at) {
+    if unheaded.first_where(at => not looks_empty(row[at])) is some(at) {
       fail Mistake.on_line(reader.line, "column {at + 1} has a word, but no meaning in the header")
     }
 
@@ -94,7 +94,7 @@ fn read_rows(text: Str) -> Wordlist {
 fn split_header(header: [Text]) -> (List<Size>, List<Size>) {
   var headed = List<Size>(), unheaded = List<Size>()
   for at in 1..header.size {
-    if header[at].is_blank() { unheaded.push(at) } else { headed.push(at) }
+    if looks_empty(header[at]) { unheaded.push(at) } else { headed.push(at) }
   }
 
   (headed, unheaded)
@@ -143,7 +143,7 @@ fn add_cell(edit column: Column, text: Str, line: Int) {
   claim if succeeds { has_cells(column, (old column).count_of(end_of_cell) + 1) }
 
   proof text_has_no_end_of_cell(text)
-  if text.has('/') and text.split('/').any(label => normalize(label).is_empty()) {
+  if text.has('/') and text.split('/').any(label => looks_empty(label)) {
     fail Mistake.on_line(line, "expected a label on each side of the slash in {text}")
   }
 

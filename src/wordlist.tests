@@ -140,3 +140,9 @@ test "nothing that's unseen around a cell changes a table" (seed: u32) {
   expect words.names == tidy.names
   expect words.meanings.map(meaning => cells_of(meaning)) == [cells_of(tidy.meanings[0])]
 }
+
+test "a joiner or a selector that changes a word's last letter is kept" {
+  (word, ending) = each(("\u{d28}\u{d4d}", "\u{200d}"), ("\u{1820}", "\u{180b}"))
+  words = parse("language,dog\nA,{word}\nB,{word}{ending}\nC,{word}{ending}\u{200b}")
+  expect cells_of(words.meanings[0]) == [[0], [1], [1]]
+}

@@ -40,3 +40,8 @@ test "one member twice doesn't make up for another" {
   others = Tree.family([:language(1), :language(2)])
   expect not parse("West,A,B", words()).are_kept_by(:family([twice, others]))
 }
+
+test "the first group's name may have another separator in it" {
+  text = each("\"West, far\";A;B", "West, far\tA\tB", "\t\n\"West, far\",A,B")
+  expect parse(text, words()).name_of(BitSet.of([0, 1])) == "West, far"
+}

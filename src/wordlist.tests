@@ -146,3 +146,8 @@ test "a joiner or a selector that changes a word's last letter is kept" {
   words = parse("language,dog\nA,{word}\nB,{word}{ending}\nC,{word}{ending}\u{200b}")
   expect cells_of(words.meanings[0]) == [[0], [1], [1]]
 }
+
+test "a table of tabs may have more commas than tabs" {
+  words = parse("language\tfat, grease, oil, lard\tdog\nGreek, Old\ta\tb\nGreek, New\ta\tb")
+  expect words.names == ["Greek, Old", "Greek, New"]
+}

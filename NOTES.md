@@ -36,7 +36,8 @@
   tree, and `--outgroup` only changes its root.
 - An outgroup that's only part of a fixed group is refused, unless that group is the whole table.
 - A group can't have the name of a language or of another group.
-- The first comma, semicolon or tab in a file of groups is its separator.
+- A table's separator is guessed, and may also be a bar. If its first 20 rows then differ in length,
+  a tab, a semicolon and a comma are tried. A file of groups takes one that makes its first row a group.
 - The root's two children share one branch, so they show the same support. A branch that every
   allowed tree has shows none.
 - Children are printed in the order of their earliest rows in the table.

@@ -63,7 +63,13 @@ pub fn languages_named(name: Str, words: Wordlist, groups: [Group]) -> BitSet? {
 
 fn read_rows(text: Str, words: Wordlist) -> List<Group> {
   // The library's guess needs a header, so this takes whatever ends the first name.
-  separator = if text.find_in(separators) is some(at) { csv.Separator(text[at]) } else { ',' }
+  guess = if text.find_in(separators) is some(at) { csv.Separator(text[at]) } else { ',' }
+  separator = input.choose_separator(text, guess, rows => {
+    [first, ..] = rows else return false
+    _ = read_group(first, 1, words, []) catch _ { return false }
+    true
+  })
+
   var reader = csv.reader(text, separator), groups = List<Group>()
   while reader.next() {
     if reader.row.all(cell => looks_empty(cell)) { continue }

@@ -13,6 +13,30 @@ pub fn Mistake.in_csv(error: csv.ParseError) -> Mistake {
   Mistake.on_line(error.line, error.kind.message().text())
 }
 
+// A name may have a comma in it, so a guess at the separator can be wrong. If the first rows don't
+// fit with any separator, the guess is kept, and the reader then reports their mistake.
+pub fn choose_separator(
+  text: Str,
+  guess: csv.Separator,
+  fits: fn([List<Text>]) -> Bool,
+) -> csv.Separator {
+  choices: [csv.Separator; 4] = [guess, '\t', ';', ',']
+  choices.first_where(separator => fits(first_rows(text, separator))) else guess
+}
+
+// The library's guess reads this many too.
+const rows_to_try = 20
+
+// Leaves out empty rows, and returns no rows at all if they can't be read.
+fn first_rows(text: Str, separator: csv.Separator) -> List<List<Text>> {
+  var reader = csv.reader(text, separator), rows = List<List<Text>>()
+  while rows.size < rows_to_try and (reader.next() catch _ { return [] }) {
+    if not reader.row.all(cell => looks_empty(cell)) { rows.push(reader.row) }
+  }
+
+  rows
+}
+
 // Names and labels are compared in this form, so that two spellings that look alike are equal.
 // Editors differ in whether they save ā as one character or as two.
 pub fn normalize(name: Str) -> Text {

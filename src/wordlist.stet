@@ -44,7 +44,10 @@ pub fn parse(text: Str) -> Wordlist {
 fn read_rows(text: Str) -> Wordlist {
   claim if succeeds { result.is_complete() }
 
-  separator = csv.guess_separator(text)
+  separator = input.choose_separator(text, csv.guess_separator(text), rows => {
+    rows is [header, ..] and header.size >= 2 and rows.all(row => row.size == header.size)
+  })
+
   var reader = csv.reader(text, separator)
   if not reader.next() or reader.row[1..].all(cell => looks_empty(cell)) {
     fail Mistake { message: "expected a header with a column of languages, and then the meanings" }

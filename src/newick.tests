@@ -53,3 +53,9 @@ test "any name that a table allows reads back the same" (text: Text) {
   table_of_one = Wordlist { names: [name], languages: Map.of_pairs([(name, 0)]), meanings: [] }
   expect parse(write(Labeled { label: name }), table_of_one) == :language(0)
 }
+
+test "a language that's repeated at every level of a deep tree is refused" {
+  set_time_limit(120s)
+  text = "{"(".repeat(2_000_000)}A{",A)".repeat(2_000_000)};"
+  expect mistake_in(text) == "A is in the tree more than once"
+}

@@ -59,3 +59,11 @@ test "a language that's repeated at every level of a deep tree is refused" {
   text = "{"(".repeat(2_000_000)}A{",A)".repeat(2_000_000)};"
   expect mistake_in(text) == "A is in the tree more than once"
 }
+
+test "a deep tree is refused whichever way it leans, and however it ends" {
+  set_time_limit(120s)
+  (before, after) = each(("(A,", ")"), ("(A,", ",A)"))
+  (ending, mistake) = each((";", "A is in the tree more than once"), ("", "expected `;`"))
+  text = "{before.repeat(2_000_000)}A{after.repeat(2_000_000)}{ending}"
+  expect mistake_in(text).ends_with(mistake)
+}

@@ -33,12 +33,11 @@ pub fn parse(text: Str, words: Wordlist) -> Tree {
   claim if succeeds { has_each_once(result.leaves(), words.names.size) }
 
   var scanner = scan.new(text, scan.Comments { open: "[", close: "]" })
-  tree = read_tree(edit scanner, words) catch error {
+  (tree, languages) = read_tree(edit scanner, words) catch error {
     fail Mistake { message: "line {error.line}, column {error.column}: {error.message}" }
   }
 
   var counts = List.filled(words.names.size, 0)
-  languages = tree.languages()
   for at, language in languages {
     invariant every other: Language {
       languages[..at].count_of(other) == (counts.get(other) else 0)
@@ -57,18 +56,32 @@ pub fn parse(text: Str, words: Wordlist) -> Tree {
   tree
 }
 
-// This keeps its own stack, so that a file full of parentheses can't overflow the real one.
-fn read_tree(edit scanner: scan.Scanner, words: Wordlist) -> Tree {
-  var open_families = List<List<Tree>>()
+// This keeps its own stack, so that a file full of parentheses can't overflow the real one. For the
+// same reason, it lists the languages as it goes.
+fn read_tree(edit scanner: scan.Scanner, words: Wordlist) -> (Tree, List<Language>) {
+  claim if succeeds { result.1 == result.0.leaves() }
+
+  var open_families = List<List<Tree>>(), languages = List<Language>()
   loop {
-    while scanner.eat_token("(") { open_families.push([]) }
-    var finished = Tree.language(read_language(edit scanner, words))
+    invariant languages == leaves_of(open_families)
+
+    while scanner.eat_token("(") {
+      invariant languages == leaves_of(open_families)
+
+      open_families.push([])
+    }
+
+    language = read_language(edit scanner, words)
+    languages.push(language)
+    var finished = Tree.language(language)
     loop {
+      invariant languages == leaves_of(open_families) + finished.leaves()
+
       skip_length(edit scanner)
       var children = open_families.pop() else {
         scanner.expect_token(";")
         scanner.expect_end()
-        return finished
+        return (finished, languages)
       }
 
       children.push(finished)
@@ -82,6 +95,10 @@ fn read_tree(edit scanner: scan.Scanner, words: Wordlist) -> Tree {
       finished = if children.size == 1 { children.remove(0) } else { :family(children) }
     }
   }
+}
+
+spec fn leaves_of(families: [List<Tree>]) -> [Language] {
+  families.flat_map(children => children.flat_map(child => child.leaves()))
 }
 
 fn read_language(edit scanner: scan.Scanner, words: Wordlist) -> Language {

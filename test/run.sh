@@ -13,4 +13,10 @@ if [ -e /dev/full ]; then
   code=0
   "$PROGRAM" search "$examples/europe.csv" > /dev/full 2> error || code=$?
   test "$code" = 3
+
+  # With --newick, the score is only on standard error.
+  code=0
+  "$PROGRAM" search "$examples/europe.csv" --newick > tree.nwk 2> /dev/full || code=$?
+  test "$code" = 3
+  test -s tree.nwk
 fi

@@ -36,30 +36,32 @@ SearchOptions is cli.Cli { outgroup as "--outgroup NAME" }
 
 fn main() -> u8 {
   options = cli.read<Options>("famtree") catch error { return cli.report(error) }
-  output = run(options.command) catch mistake {
+  printed = run(options.command) catch mistake {
     return io.report(2, "famtree: {system.unquoted_line(mistake.message)}")
   }
 
-  io.with_stdout(add => add(output)) catch error {
+  // The tree is still worth printing if its score is lost.
+  lost_score = printed.summary is some(summary) and Stderr.write("{summary}\n") is :failed(_)
+  io.with_stdout(add => add(printed.output)) catch error {
     return io.report(3, "famtree: the output is incomplete: {error}")
   }
 
-  0
+  if lost_score { 3 } else { 0 }
 }
 
-fn run(command: Command) -> Text {
+fn run(command: Command) -> Printed {
   match command {
     :search(words_file, options) => run_search(words_file, options)
     :score(words_file, tree_file) => {
       words = load(words_file, text => wordlist.parse(text))
       tree = load(tree_file, text => newick.parse(text, words))
       proof parsimony.fits_the_table(tree, words)
-      "{parsimony.score(tree, words.meanings)}\n"
+      Printed { output: "{parsimony.score(tree, words.meanings)}\n" }
     }
   }
 }
 
-fn run_search(words_file: cli.File, options: SearchOptions) -> Text {
+fn run_search(words_file: cli.File, options: SearchOptions) -> Printed {
   if options.threads is some(threads) { cores.at_most(threads) }
   words = load(words_file, text => wordlist.parse(text))
   fixed = if options.groups is some(file) {
@@ -68,12 +70,10 @@ fn run_search(words_file: cli.File, options: SearchOptions) -> Text {
     Groups.empty(words.names.size)
   }
 
-  printed = results(words, fixed, options)
-  if printed.summary is some(summary) { io.print_error(summary) }
-  printed.output
+  results(words, fixed, options)
 }
 
-// What a search prints on standard output, and on standard error.
+// What a command prints on standard output, and on standard error.
 type Printed { output: Text, summary: Text? = none }
 
 // With no ports, this can't ask for the number of cores, the time or a random number.

@@ -1,5 +1,7 @@
 // These tests run the real main on a simulated machine.
+import random
 import server/scenarios { CommandResult, run_command }
+import ./samples
 
 const words = """
   language,hand,dog,water
@@ -18,6 +20,8 @@ fn with_files(scene: fn()) {
       ("good.nwk", "((English,German),(French,Italian));"),
       ("poor.nwk", "((English,French),(German,Italian));"),
       ("groups.csv", "Channel,English,French\nAll,Channel,German,Italian"),
+      ("saved.csv", "\u{feff}{words.replace("French", "Fran\u{e7}ais")}"),
+      ("saved.nwk", "\u{feff}((English,German),('Franc\u{327}ais',Italian));\r\n"),
       ("bad.csv", "l,dog\nA,x\nA,y"),
     ],
     scene,
@@ -101,4 +105,35 @@ test "a search draws its tree" with scenarios {
   with_files(() => {
     expect run_command("search words.csv") == CommandResult { stdout: drawing }
   })
+}
+
+test "a name is found however a file or the keyboard encodes it" with scenarios {
+  with_files(() => {
+    expect run_command("score saved.csv saved.nwk") == CommandResult { stdout: "3\n" }
+    expect run_command("search saved.csv --newick --outgroup Franc\u{327}ais").stdout
+      == "(((English,German)67,Italian),Fran\u{e7}ais);\n"
+  })
+}
+
+test "more starts find a shorter tree in noise" {
+  var rng = random.new(1)
+  noise = samples.wordlist_of(30, samples.random_meanings(edit rng, 30, 40, 4))
+  scores = [1, 20].map(starts => {
+    options = SearchOptions { ..plain_options(), starts: Positive(starts), resamples: 0 }
+    printed = results(noise, Groups.empty(30), options)
+    parsimony.score(newick.parse(printed.output, noise), noise.meanings)
+  })
+
+  expect scores[1] < scores[0]
+}
+
+test "another seed draws other resamples for the same tree" {
+  printed =
+    results(wordlist.parse(words), Groups.empty(4), SearchOptions { ..plain_options(), seed: 2 })
+  expect printed.output.starts_with("(English,((French,Italian)")
+  expect not printed.output.contains("67")
+}
+
+fn plain_options() -> SearchOptions {
+  SearchOptions { groups: none, outgroup: none, newick: true, threads: none }
 }

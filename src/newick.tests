@@ -67,3 +67,8 @@ test "a deep tree is refused whichever way it leans, and however it ends" {
   text = "{before.repeat(2_000_000)}A{after.repeat(2_000_000)}{ending}"
   expect mistake_in(text).ends_with(mistake)
 }
+
+test "an underscore stays one if the table has it" {
+  both = wordlist.parse("l,dog\nOld B,x\nOld_B,y")
+  expect parse("(Old_B,'Old B');", both) == :family([:language(1), :language(0)])
+}

@@ -80,6 +80,16 @@ def threads_make_no_difference():
         check(*results.pop(), rows)
 
 
+def one_thread_uses_one_core():
+    rows, _ = simulated.family(languages=400, meanings=200, seed=4)
+    simulated.save("words.csv", rows)
+    before = os.times()
+    search("--resamples", "1000", "--threads", "1")
+    after = os.times()
+    busy, elapsed = after.children_user - before.children_user, after.elapsed - before.elapsed
+    assert busy <= elapsed + 0.1, (busy, elapsed)  # The clocks only count in ticks.
+
+
 def groups_hold_against_the_words():
     rows, _ = simulated.family(languages=200, meanings=700, seed=3)
     simulated.save("words.csv", rows)
@@ -101,5 +111,6 @@ def the_deepest_tree_fits_on_the_stack():
 
 the_true_families_are_found()
 threads_make_no_difference()
+one_thread_uses_one_core()
 groups_hold_against_the_words()
 the_deepest_tree_fits_on_the_stack()

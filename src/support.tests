@@ -1,5 +1,6 @@
-import ./samples { any_meanings }
-import ./wordlist
+import ./plain
+import ./samples { any_meanings, random_groups }
+import ./wordlist { Meaning }
 
 // Each column has a letter for each of the languages A to E. Returns the support for A with B, in
 // the tree ((A,B),C,(D,E)).
@@ -42,7 +43,12 @@ test "a branch gets a vote from just the resamples that have it, and not by a ti
   var rng = random.new(seed)
   language_count = rng.between(4, 14)
   patterns = Patterns(language_count, any_meanings(edit rng, language_count, 12))
-  fixed = Groups.empty(language_count)
+  fixed = if rng.chance(0.5) {
+    Groups.empty(language_count)
+  } else {
+    random_groups(edit rng, language_count)
+  }
+
   best = search.best_of(patterns, fixed, seed, 1).topology
   trees = List.filled_by(4, resample => {
     var stream = random.stream(seed, -1 - resample)
@@ -52,10 +58,25 @@ test "a branch gets a vote from just the resamples that have it, and not by a ti
 
   support = measure(best, patterns, fixed, seed, trees.size)
   best.each_branch((_, side) => {
-    if 1 < side.count() < language_count - 1 {
+    if [side, side.complement(language_count)].any(part => fixed.name_of(part) is not none) {
+      expect support.percent_for(side) is none
+    } else if 1 < side.count() < language_count - 1 {
       votes =
         trees.count(tree => tree.topology.find_branch(side) is some(end) and tree.beats_rivals(end))
       expect support.percent_for(side) == 25 * votes
     }
   })
+}
+
+test "a resample's search is the plain search of the meanings that were drawn" (seed: u32) {
+  var rng = random.new(seed)
+  language_count = rng.between(8, 12)
+  meanings = any_meanings(edit rng, language_count, 12)
+  fixed = random_groups(edit rng, language_count)
+  weights = draw_weights(edit rng, meanings.size)
+  var drawn = List<Meaning>(), same_rng = copy rng
+  for i, meaning in meanings { drawn.grow_by(weights[i], meaning) }
+
+  expect search_resample(Patterns(language_count, meanings), fixed, weights, edit rng).tree.topology
+    == plain.from_random_start(drawn, fixed, edit same_rng)
 }

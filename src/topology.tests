@@ -1,3 +1,6 @@
+import random
+import ./samples { all_moves, random_topology }
+
 fn shape(tree: Tree) -> Text {
   match tree {
     :language(language) => "{language}"
@@ -34,4 +37,22 @@ test "a branch is found by the languages on either side of it" {
   expect topology.find_branch(BitSet.of([0, 1, 2, 3])) == 4
   expect topology.find_branch(BitSet.of([0])) == topology.across(0)
   expect topology.find_branch(BitSet.of([1, 2])) is none
+}
+
+// The claims about cuts and ties read the tree from their own branch, and take this for granted.
+test "after any moves, the links spell one tree from every branch" (seed: u32) {
+  var rng = random.new(seed)
+  language_count = rng.between(4, 12)
+  var topology = random_topology(edit rng, language_count)
+  for _ in 0..10 {
+    for end in 0..topology.end_count() {
+      expect topology.across(topology.across(end)) == end
+      if topology.is_language(end) { continue }
+      (next, previous) = topology.beside(end)
+      expect topology.children(end) == (topology.across(next), topology.across(previous))
+    }
+
+    (subtree, target) = rng.choice(all_moves(topology)) else panic("four languages allow a move")
+    topology.move(subtree, target)
+  }
 }

@@ -9,6 +9,12 @@
   inherited one, and the other costs nothing.
 - Parsimony can't tell where a tree's root is. Here the linguist names an outgroup, and otherwise
   the table's first language is used.
+- Should a language with no known words be left out of the support? Here it's placed by chance, which
+  favors large families: one was printed among 37 of the 39 other languages, with 96% support.
+- Should the header need a fixed first cell, such as `language`? Here any will do, so a table with no
+  header loses its first language, and a header that's repeated lower down is read as a language.
+- Should a group be allowed a name such as `100`? Here it is, though in Newick it looks like support.
+- Should `Old_Norse` be quoted in Newick? Here it isn't, so some programs will read it as `Old Norse`.
 
 ## Rules that must always hold
 1. Every language in my table appears in the tree exactly once.
@@ -38,8 +44,8 @@
 - A group can't have the name of a language or of another group.
 - A table's separator is guessed, and may also be a bar. If its first 20 rows then differ in length,
   a tab, a semicolon and a comma are tried. A file of groups takes one that makes its first row a group.
-- The root's two children share one branch, so they show the same support. A branch that every
-  allowed tree has shows none.
+- A branch that every allowed tree has shows no support, and the root is always on such a branch.
+- A group of one language shows no name, and of groups with the same members only the first does.
 - Children are printed in the order of their earliest rows in the table.
 - `score` takes one tree that has each language exactly once, and ignores its branch lengths and
   labels. A family with more than two children is scored as one ancestor of them all.

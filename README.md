@@ -68,9 +68,9 @@ It exits with 2 for a mistake in the options or the files, and with 3 if it coul
 
 ## Files
 
-**The table** is UTF-8 text, separated by commas, semicolons or tabs. It has a header, then a row for
-each language, and a column for each meaning. Within a column, related words have the same label.
-`a/b` means that the language has both words. Only `?`, `-` and an empty cell mean unknown.
+**The table** is UTF-8 text, separated by commas, semicolons or tabs. Its first row is a header that
+names the meanings, and then it has a row for each language. Within a column, related words have the same
+label. `a/b` means that the language has both words. Only `?`, `-` and an empty cell mean unknown.
 
     language,dog,fish,hand
     English,dog,pisk,hand
@@ -93,7 +93,8 @@ changed its result. Scoring gives each meaning a 16-bit lane, so it handles four
 
 Each resample draws the meanings again with replacement, and is searched from one new start. A
 branch's support is the share of resamples whose tree has that branch, and would need more changes if
-the subtrees around it were paired another way. So a tie earns nothing.
+the subtrees around it were paired another way. Ties with more distant places are settled by chance, so
+a language with hardly any known words can be inside a large family that has high support.
 
 These times are for simulated word lists of about 200 meanings, with 20 starts, on four cores with
 AVX-512. With only AVX2, they're about half as long again. test/same_answers.py makes the first three.
@@ -122,17 +123,19 @@ structure are slower: pure noise took 1 s for 100 languages and 100 resamples.
   it early are never too high, and the saving that it reports is the true change in the score
   (src/placement.stet, src/routes.stet, src/optimum.stet). This needs the tree's stored sets to be up
   to date. Keeping them so from round to round is only tested.
-- **A tie earns no vote.** A branch of a resample's tree is counted just when both other pairings of
-  the subtrees around it would need more changes (src/support.stet, src/ties.stet). Matching it with a
-  branch of the best tree is only tested. Percentages round down, so 100% means every vote.
-- **`--threads` doesn't change what's printed,** and a search can't ask for the number of cores. This
-  trusts Stet's parallel loops to give one result on any number of threads, which a script also tests.
+- **A tie between pairings earns no vote.** A branch of a resample's tree is counted just when both
+  other pairings of the subtrees around it would need more changes (src/support.stet, src/ties.stet).
+  Matching it with a branch of the best tree is only tested. Percentages round down, so 100% means every
+  vote.
+- **`--threads` doesn't change a search's report,** and a search can't ask for the number of cores. This
+  trusts Stet's parallel loops to give one result on any number of threads. A script tests that, and the
+  few lines that pass in the options and print the report.
 
 **Checked as it runs.** The search itself isn't proved, so it panics rather than print a result that
 fails one of these. It's proved that passing a check means what's said here.
 - The tree of every start and every resample has each language exactly once, and has each fixed group
-  on one side of a branch. Its stored sets are up to date, and its score is the exact minimum for its
-  own table (src/audit.stet).
+  on one side of a branch. Its Fitch sets are up to date, and its score is the exact minimum for its
+  own table (src/audit.stet). The sets that end a walk early are only checked for the printed tree.
 - The printed tree has each language exactly once, and the stated score is its exact minimum. Each fixed
   group is one whole branch: some subtree has all of its members and no other language
   (src/analysis.stet).
@@ -144,6 +147,7 @@ at the end of each search.
 
 **Only tested:**
 - The places that a walk can reach are just those that keep the groups.
+- A tree's links spell the same tree from every branch. What's said above of cuts and ties relies on it.
 - Each round takes the best move of all the cuts, and a resample's search goes on until none saves a
   change. Tests compare this with making every move and scoring it from scratch, and with trying every
   cut in every round.

@@ -83,7 +83,7 @@ pub spec fn no_move_saves(topology: Topology, meanings: [Meaning]) -> Bool {
   }
 }
 
-// Panics if any move that keeps the groups would save a change.
+// Panics if any move that a walk can reach would save a change.
 pub fn confirm(topology: Topology, patterns: Patterns) {
   claim no_move_saves(topology, patterns.meanings)
 

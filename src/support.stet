@@ -119,7 +119,7 @@ fn vote(edit tally: [Int], ballot: Ballot, patterns: Patterns, fixed: Groups, ed
   add_votes(edit tally, ballot, tree, forks, spans_of(tree.topology, forks, ballot.numbers))
 }
 
-// A search settles ties by chance, so a branch that's only there by a tie gets no vote.
+// A search settles ties by chance, so a branch that ties with another pairing gets no vote.
 fn add_votes(edit tally: [Int], ballot: Ballot, tree: ScoredTree, forks: [End], spans: [Span]) {
   claim every branch, votes in tally {
     votes == (old tally)[branch] + forks.count(fork => ballot.is_backed(branch, tree, fork, spans))

@@ -74,8 +74,13 @@ test "whatever quotes a table has, it's refused or each line is a language" (see
       continue
     }
 
-    expect words.names.size == height - 1
+    // A quoted tab on its own is an empty row.
+    expect words.names.size == text.lines()[1..].count(line => line != "\"\t\"")
   }
+}
+
+test "a quoted tab on its own is an empty row" {
+  expect parse("l\tdog\nA\tx\nB\ty\n\"\t\"").names == ["A", "B"]
 }
 
 test "a heading or a cell may still take several lines" {

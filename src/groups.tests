@@ -1,6 +1,6 @@
 import ./newick
 
-fn words() -> Wordlist { wordlist.parse("l,dog\nA,x\nB,x\nC,y\nD,y") }
+fn words() -> Wordlist { wordlist.parse("language,dog\nA,x\nB,x\nC,y\nD,y") }
 
 fn mistake_in(text: Str) -> Text {
   known = words()

@@ -22,7 +22,8 @@ test "a table and its groups read back with any separator" (seed: u32) {
   // With as many commas in each line, a file would be a good table in two ways. So this has more.
   meaning = punctuated(edit rng, "fat", 3)
   for separator in separators {
-    words = wordlist.parse(as_saved([["l", meaning], [names[0], "a"], [names[1], "b"]], separator))
+    words =
+      wordlist.parse(as_saved([["language", meaning], [names[0], "a"], [names[1], "b"]], separator))
     expect words.names == names
     fixed = groups.parse(as_saved([[group, names[1]]], separator), words)
     expect fixed.largest_first.map(one => "{one.name} {one.members.list()}") == ["{group} [1]"]

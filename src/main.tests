@@ -22,7 +22,7 @@ fn with_files(scene: fn()) {
       ("groups.csv", "Channel,English,French\nAll,Channel,German,Italian"),
       ("saved.csv", "\u{feff}{words.replace("French", "Fran\u{e7}ais")}"),
       ("saved.nwk", "\u{feff}((English,German),('Franc\u{327}ais',Italian));\r\n"),
-      ("bad.csv", "l,dog\nA,x\nA,y"),
+      ("bad.csv", "language,dog\nA,x\nA,y"),
     ],
     scene,
   )

@@ -1,6 +1,6 @@
 import ./wordlist
 
-fn words() -> Wordlist { wordlist.parse("l,dog\nA,x\nOld B,x\nK'iche',y") }
+fn words() -> Wordlist { wordlist.parse("language,dog\nA,x\nOld B,x\nK'iche',y") }
 
 fn mistake_in(text: Str) -> Text {
   known = words()
@@ -69,6 +69,6 @@ test "a deep tree is refused whichever way it leans, and however it ends" {
 }
 
 test "an underscore stays one if the table has it" {
-  both = wordlist.parse("l,dog\nOld B,x\nOld_B,y")
+  both = wordlist.parse("language,dog\nOld B,x\nOld_B,y")
   expect parse("(Old_B,'Old B');", both) == :family([:language(1), :language(0)])
 }

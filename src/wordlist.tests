@@ -36,20 +36,20 @@ test "an accent is the same however it's encoded, but case matters" {
 }
 
 test mistake_in {
-  ""                       => "expected a header with a column of languages, and then the meanings"
-  "language\nA\nB"         => "expected a header with a column of languages, and then the meanings"
-  "l,dog\nA,x"             => "a family tree needs at least two languages"
-  "l,dog\nA,x\nA ,y"       => "line 3: A already has a row"
-  "l,dog\nA,x\nB,x,y"      => "line 3: expected 2 cells, but found 3"
-  "l,dog\nA,x\n,y"         => "line 3: a name is missing"
-  "l,dog\nA,x\n\"B\nC\",y" => "line 3: a name has a control character in it"
-  "l,dog\nA,x\nB,x/"       => "line 3: expected a label on each side of the slash in x/"
-  "l,a,b\nA,x,/y\nA,z/,y"  => "line 2: expected a label on each side of the slash in /y"
-  "l,dog\nA,x\nB,\"x"      => "line 3: a quote isn't closed"
+  ""                              => "expected a header with a column of languages, and then the meanings"
+  "language\nA\nB"                => "expected a header with a column of languages, and then the meanings"
+  "language,dog\nA,x"             => "a family tree needs at least two languages"
+  "language,dog\nA,x\nA ,y"       => "line 3: A already has a row"
+  "language,dog\nA,x\nB,x,y"      => "line 3: expected 2 cells, but found 3"
+  "language,dog\nA,x\n,y"         => "line 3: a name is missing"
+  "language,dog\nA,x\n\"B\nC\",y" => "line 3: a name has a control character in it"
+  "language,dog\nA,x\nB,x/"       => "line 3: expected a label on each side of the slash in x/"
+  "language,a,b\nA,x,/y\nA,z/,y"  => "line 2: expected a label on each side of the slash in /y"
+  "language,dog\nA,x\nB,\"x"      => "line 3: a quote isn't closed"
 }
 
 test "two ditto marks don't hide the row between them" {
-  expect mistake_in("l\tdog\tfish\nA\tx\tp\nB\t\"\tp\nC\t\"\tp\nD\ty\tq")
+  expect mistake_in("language\tdog\tfish\nA\tx\tp\nB\t\"\tp\nC\t\"\tp\nD\ty\tq")
     == "line 3: a quote runs on into a later row"
 }
 
@@ -57,7 +57,7 @@ test "whatever quotes a table has, it's refused or each line is a language" (see
   var rng = random.new(seed)
   for _ in 0..50 {
     (height, width) = (rng.between(3, 7), rng.between(2, 4))
-    var cells = List.filled_by(height * width, i => "c{i}")
+    var cells = List.filled_by(height * width, i => if i == 0 { "language" } else { "c{i}" })
     for _ in 0..rng.below(4) {
       edit cell = cells[rng.below(cells.size)]
       cell = match rng.below(3) {
@@ -80,11 +80,11 @@ test "whatever quotes a table has, it's refused or each line is a language" (see
 }
 
 test "a quoted tab on its own is an empty row" {
-  expect parse("l\tdog\nA\tx\nB\ty\n\"\t\"").names == ["A", "B"]
+  expect parse("language\tdog\nA\tx\nB\ty\n\"\t\"").names == ["A", "B"]
 }
 
 test "a heading or a cell may still take several lines" {
-  words = parse("l,\"fat,\ngrease\",dog\nA,\"x/\ny\",p\nB,\"y\n\",p")
+  words = parse("language,\"fat,\ngrease\",dog\nA,\"x/\ny\",p\nB,\"y\n\",p")
   expect cells_of(words.meanings[0]) == [[0, 1], [1]]
 }
 
@@ -94,11 +94,11 @@ test "a header under an empty row or a title isn't taken for a language" {
 }
 
 test "a spreadsheet's empty columns aren't meanings" {
-  expect parse("l,dog,,fish,,\nA,x,,p,,\nB,x,,q,,").meanings.size == 2
+  expect parse("language,dog,,fish,,\nA,x,,p,,\nB,x,,q,,").meanings.size == 2
 }
 
 test "a note in the margin isn't taken for a word" {
-  expect mistake_in("l,dog,\nA,x,\nB,x,check this\nC,x,done")
+  expect mistake_in("language,dog,\nA,x,\nB,x,check this\nC,x,done")
     == "line 3: column 3 has a word, but no meaning in the header"
 }
 
@@ -134,7 +134,7 @@ test "nothing that's unseen around a cell changes a table" (seed: u32) {
   var rng = random.new(seed)
   unseen = " \u{a0}\u{ad}\u{61c}\u{200b}\u{200c}\u{200d}\u{200f}\u{202c}\u{2060}\u{fe0f}\u{feff}"
   marks = unseen.char_list()
-  outline = "l,_dog_,_\n_A_,_x_,_\n_,_,_\n_B_,_?_,_\n_C_,_,_\n_D_,_-_,_\n_E_,_y_/_x_,_"
+  outline = "language,_dog_,_\n_A_,_x_,_\n_,_,_\n_B_,_?_,_\n_C_,_,_\n_D_,_-_,_\n_E_,_y_/_x_,_"
   var pasted = ""
   for piece in outline.split('_') {
     pasted.add(piece)

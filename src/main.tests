@@ -1,6 +1,6 @@
 // These tests run the real main on a simulated machine.
 import random
-import server/scenarios { CommandResult, run_command }
+import server/scenarios { CommandResult, run_command, write_file }
 import ./samples
 
 const words = """
@@ -136,4 +136,36 @@ test "another seed draws other resamples for the same tree" {
 
 fn plain_options() -> SearchOptions {
   SearchOptions { groups: none, outgroup: none, newick: true, threads: none }
+}
+
+test "a table with no header is refused, and doesn't lose its first language" with scenarios {
+  with_files(() => {
+    write_file(
+      "t.csv",
+      """
+        English,dog,pisk,hand
+        Irish,madra,pisk,lam
+        Welsh,kwon,pisk,lam
+        German,kwon,pisk,hand
+        """,
+    )
+    expect run_command("search t.csv") == refusal(
+      "t.csv: line 1: a header begins with language, doculect, taxon or an empty cell, not English"
+    )
+  })
+}
+
+test "a tree is only scored on a table with a header" with scenarios {
+  with_files(() => {
+    rows = "English,dog,hand\nGerman,kwon,hand\nWelsh,kwon,lam\n"
+    write_file("t.csv", "Sprache,dog,hand\n{rows}")
+    write_file("t.nwk", "((English,German),Welsh);\n")
+    expect run_command("score t.csv t.nwk") == refusal(
+      "t.csv: line 1: a header begins with language, doculect, taxon or an empty cell, not Sprache"
+    )
+
+    write_file("t.tsv", " DOCULECT ,dog,hand\n{rows}Irish,madra,lam\n".replace(",", "\t"))
+    write_file("t.nwk", "((English,German),(Irish,Welsh));\n")
+    expect run_command("score t.tsv t.nwk") == CommandResult { stdout: "3\n" }
+  })
 }

@@ -1,4 +1,4 @@
-import random
+import random { Rng }
 
 fn mistake_in(text: Str) -> Text {
   _ = parse(text) catch mistake { return mistake.message }
@@ -155,4 +155,49 @@ test "a joiner or a selector that changes a word's last letter is kept" {
 test "a table of tabs may have more commas than tabs" {
   words = parse("language\tfat, grease, oil, lard\tdog\nGreek, Old\ta\tb\nGreek, New\ta\tb")
   expect words.names == ["Greek, Old", "Greek, New"]
+}
+
+const header_starts: List<Text> = ["language", "doculect", "taxon"]
+
+// Some of these only look like the start of a header.
+const language_names: List<Text> = [
+  "English",
+  "100",
+  "l",
+  "Languages",
+  "Sign language",
+  "Taxo",
+  "Tax\u{f3}n",
+  "\u{ff54}axon",
+  "?",
+]
+
+// Capitalizes any of a word's letters, and may put characters that can't be seen around it.
+fn as_typed(edit rng: Rng, word: Str) -> Text {
+  padding = ["", "", " ", "\u{a0}", "\u{200b}", "\u{feff}"]
+  var typed = ""
+  typed.add(padding[rng.below(padding.size)])
+  for at in 0..word.size {
+    letter = word[at..at + 1]
+    if rng.chance(0.3) { typed.add(letter.upper_ascii()) } else { typed.add(letter) }
+  }
+
+  typed + padding[rng.below(padding.size)]
+}
+
+fn table_with(edit rng: Rng, first_cells: [Text]) -> Text {
+  separator = [",", ";", "\t"][rng.below(3)]
+  first_cells.map(cell => "{cell}{separator}x{separator}y\n").join("")
+}
+
+test "a first row is only left out of the languages if it's a header" (seed: u32) {
+  var rng = random.new(seed)
+  names = rng.sample(language_names, rng.between(2, 5))
+  for start in header_starts + [""] {
+    header = as_typed(edit rng, start)
+    expect parse(table_with(edit rng, [header] + names)).names == names
+  }
+
+  expect mistake_in(table_with(edit rng, names))
+    == "line 1: a header begins with language, doculect, taxon or an empty cell, not {names[0]}"
 }

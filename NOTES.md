@@ -11,8 +11,7 @@
   the table's first language is used.
 - Should a language with no known words be left out of the support? Here it's placed by chance, which
   favors large families: one was printed among 37 of the 39 other languages, with 96% support.
-- Should the header need a fixed first cell, such as `language`? Here any will do, so a table with no
-  header loses its first language, and a header that's repeated lower down is read as a language.
+- Should a header that's repeated lower down be refused? Here it's read as a language.
 - Should a group be allowed a name such as `100`? Here it is, though in Newick it looks like support.
 - Should `Old_Norse` be quoted in Newick? Here it isn't, so some programs will read it as `Old Norse`.
 

@@ -69,8 +69,11 @@ It exits with 2 for a mistake in the options or the files, and with 3 if it coul
 ## Files
 
 **The table** is UTF-8 text, separated by commas, semicolons or tabs. Its first row is a header that
-names the meanings, and then it has a row for each language. Within a column, related words have the same
-label. `a/b` means that the language has both words. Only `?`, `-` and an empty cell mean unknown.
+names the meanings, and then it has a row for each language. The header's first cell has to be empty, or
+be `language`, `doculect` or `taxon`, in capital or small letters.
+
+Within a column, related words have the same label. `a/b` means that the language has both words. Only
+`?`, `-` and an empty cell mean unknown.
 
     language,dog,fish,hand
     English,dog,pisk,hand

@@ -35,6 +35,9 @@ pub spec fn Wordlist.is_complete(self) -> Bool {
 
 const unknown_marks: List<Text> = ["", "?", "-"]
 
+// A header begins with one of these or with an empty cell, which tells it from a language's row.
+const header_words: List<Text> = ["language", "doculect", "taxon"]
+
 pub fn parse(text: Str) -> Wordlist {
   claim if succeeds { result.is_complete() }
 
@@ -49,7 +52,9 @@ fn read_rows(text: Str) -> Wordlist {
   })
 
   var reader = csv.reader(text, separator)
-  if not reader.next() or reader.row[1..].all(cell => looks_empty(cell)) {
+  has_rows = reader.next()
+  if has_rows { check_first_cell(reader.row[0], reader.line) }
+  if not has_rows or reader.row[1..].all(cell => looks_empty(cell)) {
     fail Mistake { message: "expected a header with a column of languages, and then the meanings" }
   }
 
@@ -90,6 +95,16 @@ fn read_rows(text: Str) -> Wordlist {
 
   meanings = parallel.map(columns, column => parse_column(column))
   Wordlist { names: languages.keys(), languages, meanings }
+}
+
+fn is_header_word(name: Str) -> Bool { header_words.has(name.lower_ascii()) }
+
+fn check_first_cell(cell: Str, line: Int) {
+  found = normalize(cell)
+  if not found.is_empty() and not is_header_word(found) {
+    allowed = "{header_words.join(", ")} or an empty cell"
+    fail Mistake.on_line(line, "a header begins with {allowed}, not {found}")
+  }
 }
 
 // Returns the positions of the meanings, and of the columns with no heading, which spreadsheets

@@ -89,8 +89,10 @@ test "a heading or a cell may still take several lines" {
 }
 
 test "a header under an empty row or a title isn't taken for a language" {
-  expect mistake_in("{each("", "My table")},,\nlanguage,dog,fish\nA,x,p\nB,x,q")
-    == "expected a header with a column of languages, and then the meanings"
+  below = ",,\nlanguage,dog,fish\nA,x,p\nB,x,q"
+  expect mistake_in(below) == "expected a header with a column of languages, and then the meanings"
+  expect mistake_in("My table{below}")
+    == "line 1: a header begins with language, doculect, taxon or an empty cell, not My table"
 }
 
 test "a spreadsheet's empty columns aren't meanings" {

@@ -169,3 +169,21 @@ test "a tree is only scored on a table with a header" with scenarios {
     expect run_command("score t.tsv t.nwk") == CommandResult { stdout: "3\n" }
   })
 }
+
+test "a header that's repeated lower down is refused" with scenarios {
+  pasted = """
+    language,dog,hand
+    English,dog,hand
+    German,kwon,hand
+    Language,dog,hand
+    Irish,madra,lam
+    Welsh,kwon,lam
+    """
+  with_files(() => {
+    write_file("t.csv", pasted)
+    for command in ["search t.csv", "score t.csv good.nwk"] {
+      expect run_command(command)
+        == refusal("t.csv: line 4: Language begins a header, and only the first row can be one")
+    }
+  })
+}

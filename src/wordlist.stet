@@ -40,6 +40,9 @@ const header_words: List<Text> = ["language", "doculect", "taxon"]
 
 pub fn parse(text: Str) -> Wordlist {
   claim if succeeds { result.is_complete() }
+  claim if succeeds {
+    every name in result.names { name.lower_ascii() is not "language" | "doculect" | "taxon" }
+  }
 
   read_rows(text) catch csv.ParseError(error) { fail Mistake.in_csv(error) }
 }

@@ -203,3 +203,19 @@ test "a first row is only left out of the languages if it's a header" (seed: u32
   expect mistake_in(table_with(edit rng, names))
     == "line 1: a header begins with language, doculect, taxon or an empty cell, not {names[0]}"
 }
+
+test "a second header is refused at its own line, wherever it is and however wide" (seed: u32) {
+  var rng = random.new(seed)
+  names = rng.sample(language_names, rng.between(2, 5))
+  first = each("language", "")
+  var lines = table_with(edit rng, ["{first}"] + names).lines().map(line => "{line}")
+  for _ in 0..rng.below(3) { lines.insert(rng.between(1, lines.size), "") }
+
+  // The second sheet may have more or fewer meanings.
+  start = as_typed(edit rng, header_starts[rng.below(3)])
+  heading = lines[0].last_bytes(2)
+  at = rng.between(1, lines.size)
+  lines.insert(at, start + heading.repeat(rng.below(4)))
+  expect mistake_in(lines.join("\n"))
+    == "line {at + 1}: {normalize(start)} begins a header, and only the first row can be one"
+}

@@ -11,12 +11,12 @@
   the table's first language is used.
 - Should a language with no known words be left out of the support? Here it's placed by chance, which
   favors large families: one was printed among 37 of the 39 other languages, with 96% support.
-- Should a header that's repeated lower down be refused? Here it's read as a language.
 - Should a group be allowed a name such as `100`? Here it is, though in Newick it looks like support.
 - Should `Old_Norse` be quoted in Newick? Here it isn't, so some programs will read it as `Old Norse`.
 
 ## Rules that must always hold
-1. Every language in my table appears in the tree exactly once.
+1. In a table that's accepted, every row that names a language is in the tree exactly once, and no
+   header is.
 2. The stated score is the exact minimum for that tree: some history of the words has that many
    changes, and none has fewer.
 3. A word that I don't know never forces a change.

@@ -70,7 +70,8 @@ It exits with 2 for a mistake in the options or the files, and with 3 if it coul
 
 **The table** is UTF-8 text, separated by commas, semicolons or tabs. Its first row is a header that
 names the meanings, and then it has a row for each language. The header's first cell has to be empty, or
-be `language`, `doculect` or `taxon`, in capital or small letters.
+be `language`, `doculect` or `taxon`, in capital or small letters. A later row that begins with one of
+those words is refused, so remove the second header when you paste two sheets together.
 
 Within a column, related words have the same label. `a/b` means that the language has both words. Only
 `?`, `-` and an empty cell mean unknown.
@@ -119,7 +120,8 @@ structure are slower: pure noise took 1 s for 100 languages and 100 resamples.
   fewer. An unknown word may be any word in those histories, and making a word unknown never adds a
   change (src/parsimony.stet).
 - **What's read from files is fit to score.** A table has a cell for each language and meaning, and a
-  tree has each language exactly once. That they say what the files do is only tested.
+  tree has each language exactly once. No language is called `language`, `doculect` or `taxon`. That
+  they say what the files do is only tested.
 - **The vector code gives that same minimum** on a binary tree, however often each meaning was drawn.
   This covers the packing and Fitch's rule in vectors (src/packing.stet, src/fitch.stet).
 - **A walk finds the best place for a cut branch,** of all those that it can reach. The bounds that end

@@ -33,6 +33,10 @@ pub spec fn Wordlist.is_complete(self) -> Bool {
   @names.size >= 2 and every meaning in @meanings { meaning.is_complete(@names.size) }
 }
 
+spec fn has_no_header(names: [Text]) -> Bool {
+  every name in names { name.lower_ascii() is not "language" | "doculect" | "taxon" }
+}
+
 const unknown_marks: List<Text> = ["", "?", "-"]
 
 // A header begins with one of these or with an empty cell, which tells it from a language's row.
@@ -40,15 +44,14 @@ const header_words: List<Text> = ["language", "doculect", "taxon"]
 
 pub fn parse(text: Str) -> Wordlist {
   claim if succeeds { result.is_complete() }
-  claim if succeeds {
-    every name in result.names { name.lower_ascii() is not "language" | "doculect" | "taxon" }
-  }
+  claim if succeeds { has_no_header(result.names) }
 
   read_rows(text) catch csv.ParseError(error) { fail Mistake.in_csv(error) }
 }
 
 fn read_rows(text: Str) -> Wordlist {
   claim if succeeds { result.is_complete() }
+  claim if succeeds { has_no_header(result.names) }
 
   separator = input.choose_separator(text, csv.guess_separator(text), rows => {
     rows is [header, ..] and header.size >= 2 and rows.all(row => row.size == header.size)
@@ -67,9 +70,11 @@ fn read_rows(text: Str) -> Wordlist {
   var languages = Map<Text, Language>(), columns = List.filled(headed.size, Column())
   while reader.next() {
     invariant every column in columns { has_cells(column, languages.size) }
+    invariant has_no_header(languages.keys())
 
     row = reader.row
     if row.all(cell => looks_empty(cell)) { continue }
+    check_not_header(row[0], reader.line)  // A second sheet's header may have another width.
     if row.size != width {
       fail Mistake.on_line(reader.line, "expected {width} cells, but found {row.size}")
     }
@@ -107,6 +112,13 @@ fn check_first_cell(cell: Str, line: Int) {
   if not found.is_empty() and not is_header_word(found) {
     allowed = "{header_words.join(", ")} or an empty cell"
     fail Mistake.on_line(line, "a header begins with {allowed}, not {found}")
+  }
+}
+
+fn check_not_header(first_cell: Str, line: Int) {
+  found = normalize(first_cell)
+  if is_header_word(found) {
+    fail Mistake.on_line(line, "{found} begins a header, and only the first row can be one")
   }
 }
 

@@ -187,3 +187,51 @@ test "a header that's repeated lower down is refused" with scenarios {
     }
   })
 }
+
+test "a language with hardly any known words gets a warning" with scenarios {
+  sparse = """
+    taxon,m1,m2,m3,m4,m5,m6,m7,m8,m9,m10,m11
+    Greek,a,a,a,a,a,a,a,a,a,a,a
+    Latin,a,a,a,a,a,a,a,a,a,b,b
+    Thracian,a/b,a/?,-,,?,?,?,?,?,?,?
+    """
+  drawing = """
+    2 changes for 3 languages and 11 meanings
+
+    ┐
+    ├── Greek
+    └─┐
+      ├── Latin
+      └── Thracian
+
+    """
+  with_files(() => {
+    write_file("t.csv", sparse)
+    expect run_command("search t.csv --resamples 0") == CommandResult {
+      stdout: drawing,
+      stderr: "warning: Thracian is known for only 1 of 11 meanings, so its place may be chance\n",
+    }
+
+    write_file("t.nwk", "(Greek,(Latin,Thracian));")
+    expect run_command("score t.csv t.nwk") == CommandResult { stdout: "2\n" }
+    expect run_command("search t.csv --outgroup Basque")
+      == refusal("the outgroup Basque isn't a language or a fixed group")
+  })
+}
+
+test "a warning follows the summary, even for a language in a fixed group" with scenarios {
+  messages = """
+    2 changes for 4 languages and 2 meanings
+    warning: Pictish is known for only 0 of 2 meanings, so its place may be chance
+
+    """
+  with_files(() => {
+    rows = "English,dog,hand\nGerman,kwon,hand\nWelsh,kwon,lam\nPictish,?,?\n"
+    write_file("t.csv", "language,dog,hand\n{rows}")
+    write_file("g.csv", "Brittonic,Welsh,Pictish\n")
+    expect run_command("search t.csv --groups g.csv --newick --resamples 0") == CommandResult {
+      stdout: "(English,(German,(Welsh,Pictish)Brittonic));\n",
+      stderr: messages,
+    }
+  })
+}

@@ -19,4 +19,12 @@ if [ -e /dev/full ]; then
   "$PROGRAM" search "$examples/europe.csv" --newick > tree.nwk 2> /dev/full || code=$?
   test "$code" = 3
   test -s tree.nwk
+
+  # So is a warning. With nothing to warn of, a drawing doesn't need standard error.
+  "$PROGRAM" search "$examples/europe.csv" > drawing 2> /dev/full
+  printf 'language,dog\nWelsh,kwon\nPictish,?\n' > sparse.csv
+  code=0
+  "$PROGRAM" search sparse.csv > drawing 2> /dev/full || code=$?
+  test "$code" = 3
+  grep -q Pictish drawing
 fi

@@ -1,5 +1,5 @@
 // These tests run the real main on a simulated machine.
-import random
+import random { Rng }
 import server/scenarios { CommandResult, run_command, write_file }
 import ./samples
 
@@ -233,5 +233,56 @@ test "a warning follows the summary, even for a language in a fixed group" with 
       stdout: "(English,(German,(Welsh,Pictish)Brittonic));\n",
       stderr: messages,
     }
+  })
+}
+
+// Language Li is known for known_counts[i] of the meanings. The last column isn't a meaning.
+fn table_knowing(edit rng: Rng, known_counts: [Int], meaning_count: Size) -> Text {
+  known = ["a", "b", "a/b", "a/b/c", "NA", "0"]
+  unknown = ["?", "-", "", " ", "a/?", "-/b"]
+  var text = "language{",meaning".repeat(meaning_count)},\n"
+  for i, count in known_counts {
+    var cells = List.filled_by(meaning_count, at => {
+      if at < count { known[rng.below(known.size)] } else { unknown[rng.below(unknown.size)] }
+    })
+
+    rng.shuffle(edit cells)
+    text.add("L{i},{cells.join(",")},\n")
+  }
+
+  text
+}
+
+test "just the languages under a tenth get a warning, once each" (seed: u32) with scenarios {
+  var rng = random.new(seed)
+  meaning_count = 10 * rng.between(1, 4) + rng.between(-1, 1)
+  known_counts = List.filled_by(rng.between(3, 7), _ => rng.below(6))
+  var warnings = ""
+  for i, count in known_counts {
+    if F64(count) / F64(meaning_count) >= 0.1 { continue }
+    warnings.add("warning: L{i} is known for only {count} of {meaning_count} meanings")
+    warnings.add(", so its place may be chance\n")
+  }
+
+  options = ["--groups g.csv", "--outgroup L2", "--resamples 0", "--newick"]
+  command = "search t.csv --starts 1 {rng.sample(options, rng.between(0, 4)).join(" ")}"
+  with_files(() => {
+    write_file("t.csv", table_knowing(edit rng, known_counts, meaning_count))
+    write_file("g.csv", "Pair,L0,L1")
+    printed = run_command(command.trim())
+    (_, after_summary) = printed.stderr.cut('\n')
+    expect (if command.contains("--newick") { after_summary } else { printed.stderr }) == warnings
+    expect printed.exit_code == 0
+  })
+}
+
+test "a warning's numbers and plural are written as in the summary" with scenarios {
+  var rng = random.new(1)
+  (known_counts, meaning_count, share) =
+    each(([1, 0], 1, "0 of 1 meaning"), ([1001, 1000], 10_010, "1,000 of 10,010 meanings"))
+  with_files(() => {
+    write_file("t.csv", table_knowing(edit rng, known_counts, meaning_count))
+    expect run_command("search t.csv --starts 1 --resamples 0").stderr
+      == "warning: L1 is known for only {share}, so its place may be chance\n"
   })
 }

@@ -9,8 +9,6 @@
   inherited one, and the other costs nothing.
 - Parsimony can't tell where a tree's root is. Here the linguist names an outgroup, and otherwise
   the table's first language is used.
-- Should a language with no known words be left out of the support? Here it's placed by chance, which
-  favors large families: one was printed among 37 of the 39 other languages, with 96% support.
 - Should a group be allowed a name such as `100`? Here it is, though in Newick it looks like support.
 - Should `Old_Norse` be quoted in Newick? Here it isn't, so some programs will read it as `Old Norse`.
 
@@ -26,6 +24,7 @@
    branch that keeps my groups would save a change.
 7. A branch gets no support from a resample in which the subtrees around it could just as well be
    paired another way.
+8. Just those languages that are known for fewer than a tenth of the meanings get a warning, once each.
 
 ## Other rules
 - A table needs at least two languages and one meaning, and every row has as many cells as the header.
@@ -35,8 +34,9 @@
 - Names and labels are trimmed and compared in Unicode's composed form (NFC). Case matters. Trimming
   also drops unseen characters, except a joiner or a variation selector that ends non-ASCII text.
 - A cell such as `a/?` is unknown as a whole.
-- A language with no known words still appears. Its place is arbitrary, which lowers the support of
-  other branches.
+- A language with no known words still appears, and counts in the support like any other.
+- Warnings are in the table's order, and follow the summary with `--newick`. `a/b` is one known meaning.
+  A refused run and `score` give none. If one can't be written, the tree is still printed.
 - Of several equally short trees, the earliest start's is printed. `--resamples` never changes the
   tree, and `--outgroup` only changes its root.
 - An outgroup that's only part of a fixed group is refused, unless that group is the whole table.

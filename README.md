@@ -49,6 +49,14 @@ words (Fitch parsimony), and says how well the table supports each branch.
 A percentage is the branch's support, and a name marks a group that you fixed. The example table is
 only a small illustration, and not a source for research.
 
+`search` warns on standard error of each language that's known for fewer than a tenth of the meanings:
+
+    warning: Thracian is known for only 1 of 11 meanings, so its place may be chance
+
+The table can't settle where such a language belongs, even if it's printed inside a family with high
+support. It also lowers the support of other branches, so try the search without its row too. A tenth
+is only a rule of thumb, and a language that's known a little better can mislead in the same ways.
+
 To save the tree for another program, and to score any Newick tree, such as your own:
 
     tmp/famtree search examples/europe.csv --newick --resamples 1000 > tmp/europe.nwk
@@ -64,7 +72,8 @@ To save the tree for another program, and to score any Newick tree, such as your
 | `--newick` | print Newick, with the score on standard error | a drawing |
 | `--threads N` | the most threads to use | one for each core |
 
-It exits with 2 for a mistake in the options or the files, and with 3 if it couldn't write its output.
+It exits with 2 for a mistake in the options or the files, and with 3 if it couldn't write its output
+or a warning.
 
 ## Files
 
@@ -160,6 +169,7 @@ at the end of each search.
   src/plain.tests. The best of the starts is the one that's kept.
 - Drawing the resamples, and adding up their votes.
 - Choosing the root, reading the groups, and printing the tree.
+- Which languages get a warning.
 
 The checks take 5 to 8% of the times above. To read the code without its proofs, run
 `stet doc FILE --code`.

@@ -40,13 +40,13 @@ fn main() -> u8 {
     return io.report(2, "famtree: {system.unquoted_line(mistake.message)}")
   }
 
-  // The tree is still worth printing if its score is lost.
-  lost_score = printed.summary is some(summary) and Stderr.write("{summary}\n") is :failed(_)
+  // The tree is still worth printing if its score or a warning is lost.
+  lost_messages = not printed.messages.is_empty() and Stderr.write(printed.messages) is :failed(_)
   io.with_stdout(add => add(printed.output)) catch error {
     return io.report(3, "famtree: the output is incomplete: {error}")
   }
 
-  if lost_score { 3 } else { 0 }
+  if lost_messages { 3 } else { 0 }
 }
 
 fn run(command: Command) -> Printed {
@@ -74,7 +74,7 @@ fn run_search(words_file: cli.File, options: SearchOptions) -> Printed {
 }
 
 // What a command prints on standard output, and on standard error.
-type Printed { output: Text, summary: Text? = none }
+type Printed { output: Text, messages: Text = "" }
 
 // With no ports, this can't ask for the number of cores, the time or a random number.
 fn results(words: Wordlist, fixed: Groups, options: SearchOptions) -> Printed uses nothing {
@@ -88,11 +88,13 @@ fn results(words: Wordlist, fixed: Groups, options: SearchOptions) -> Printed us
   }
 
   found = analysis.analyze(words, fixed, settings)
+  warnings = report.warnings(words)
   if not options.newick {
-    return Printed { output: report.as_drawing(found, words, fixed) }
+    return Printed { output: report.as_drawing(found, words, fixed), messages: warnings }
   }
 
-  Printed { output: report.as_newick(found, words, fixed), summary: report.summary(found, words) }
+  messages = "{report.summary(found, words)}\n{warnings}"
+  Printed { output: report.as_newick(found, words, fixed), messages }
 }
 
 // One seed gives one result, whatever `--threads` says.

@@ -18,6 +18,21 @@ pub fn summary(analysis: Analysis, words: Wordlist) -> Text {
   text
 }
 
+// Returns a line for each language that's known for fewer than a tenth of the meanings.
+pub fn warnings(words: Wordlist) -> Text {
+  meanings = words.meanings.size.with_noun("meaning", "meanings")
+  var text = ""
+  for language, name in words.names {
+    known = words.meanings.count(meaning => not meaning.cell(language).is_empty())
+    if known * 10 < words.meanings.size {
+      share = "{known.with_commas()} of {meanings}"
+      text.add("warning: {name} is known for only {share}, so its place may be chance\n")
+    }
+  }
+
+  text
+}
+
 pub fn as_drawing(analysis: Analysis, words: Wordlist, fixed: Groups) -> Text {
   var text = "{summary(analysis, words)}\n\n", margin = ""
   draw(edit text, edit margin, labeled_tree(analysis, words, fixed, "%"))

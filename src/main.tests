@@ -286,3 +286,17 @@ test "a warning's numbers and plural are written as in the summary" with scenari
       == "warning: L1 is known for only {share}, so its place may be chance\n"
   })
 }
+
+test "a group can't have a name that looks like support, but a language can" with scenarios {
+  with_files(() => {
+    write_file("t.csv", ",a,b\nDuala,1,1\n100,1,1\nLundu,2,2\nMbo,2,2\n")
+    command = "search t.csv --groups g.csv --newick"
+    write_file("g.csv", "100.0,Lundu,Mbo\n")
+    expect run_command(command)
+      == refusal("g.csv: line 1: a group can't be called 100.0, which would look like support")
+
+    write_file("g.csv", "A10,Lundu,Mbo\n")
+    printed = run_command(command)
+    expect printed.exit_code == 0 and printed.stdout == "(Duala,(100,(Lundu,Mbo)A10));\n"
+  })
+}

@@ -1,3 +1,4 @@
+import random
 import ./newick
 
 fn words() -> Wordlist { wordlist.parse("language,dog\nA,x\nB,x\nC,y\nD,y") }
@@ -44,4 +45,36 @@ test "one member twice doesn't make up for another" {
 test "the first group's name may have another separator in it" {
   text = each("\"West, far\";A;B", "West, far\tA\tB", "\t\n\"West, far\",A,B")
   expect parse(text, words()).name_of(BitSet.of([0, 1])) == "West, far"
+}
+
+test "no support that's printed could be a group's name" {
+  sign = each("", "%")
+  for percent in 0..=100 {
+    name = "{percent}{sign}"
+    expect mistake_in("West,A,B\n{name},C,D")
+      == "line 2: a group can't be called {name}, which would look like support"
+  }
+}
+
+test "a name is refused just if it has only digits, full stops and percent signs" (seed: u32) {
+  var rng = random.new(seed)
+  numeric = "0123456789.%".char_list()
+  others = "Ae-+/:$&\u{663}\u{ff11}".char_list()
+  var chars = List.filled_by(rng.between(1, 5), _ => numeric[rng.below(numeric.size)])
+  has_other = each(false, true)
+  if has_other {
+    chars.insert(rng.between(0, chars.size), others[rng.below(others.size)])
+  }
+
+  name = chars.map(char => "{char}").join("")
+
+  // The empty row has a separator that the file doesn't use.
+  padding = ["", " ", "\u{200b}"][rng.below(3)]
+  text = "\t\n{padding}{name}{padding},A,B".replace(",", [",", ";"][rng.below(2)])
+  if has_other {
+    expect parse(text, words()).name_of(BitSet.of([0, 1])) == name
+  } else {
+    expect mistake_in(text)
+      == "line 2: a group can't be called {name}, which would look like support"
+  }
 }

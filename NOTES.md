@@ -9,7 +9,6 @@
   inherited one, and the other costs nothing.
 - Parsimony can't tell where a tree's root is. Here the linguist names an outgroup, and otherwise
   the table's first language is used.
-- Should a group be allowed a name such as `100`? Here it is, though in Newick it looks like support.
 - Should `Old_Norse` be quoted in Newick? Here it isn't, so some programs will read it as `Old Norse`.
 
 ## Rules that must always hold

@@ -91,7 +91,8 @@ Within a column, related words have the same label. `a/b` means that the languag
     Welsh,kwon,?,lam
 
 **The groups** have no header. Each row has a group's name and then its members, which are languages
-or earlier groups. Groups may nest, but may not otherwise overlap.
+or earlier groups. Groups may nest, but may not otherwise overlap. A group's name can't have only
+digits, full stops and percent signs, since it would look like support.
 
     Nordic,Swedish,Icelandic
     Germanic,Nordic,English,German,Dutch

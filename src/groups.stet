@@ -74,6 +74,7 @@ fn read_rows(text: Str, words: Wordlist) -> List<Group> {
   while reader.next() {
     if reader.row.all(cell => looks_empty(cell)) { continue }
     group = read_group(reader.row, reader.line, words, groups)
+    check_name(group.name, reader.line)
     if groups.first_where(earlier => overlap(earlier.members, group.members)) is some(other) {
       fail Mistake.on_line(
         reader.line,
@@ -104,6 +105,14 @@ fn read_group(row: [Text], line: Int, words: Wordlist, earlier: [Group]) -> Grou
 
   if members.is_empty() { fail Mistake.on_line(line, "{name} has no members") }
   Group { name, members }
+}
+
+// A group's name is printed where a branch's support would be. This is kept out of `read_group`, so
+// that such a name is reported, and doesn't lead to another separator.
+fn check_name(name: Str, line: Int) {
+  if name.chars.all(char => char is '0'..='9' | '.' | '%') {
+    fail Mistake.on_line(line, "a group can't be called {name}, which would look like support")
+  }
 }
 
 fn overlap(one: BitSet, other: BitSet) -> Bool {

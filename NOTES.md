@@ -1,15 +1,8 @@
 # Notes
 
 ## Open questions
-- SPEC.md gives no file formats. A table is taken to be CSV or TSV with a row for each language,
-  and a tree to be Newick.
-- Should `NA` or `0` mean unknown, as they do in some data sets? Here they're ordinary labels, since
-  other data sets use them that way.
-- What does a language with two words for one meaning count as? Here either word may be the
-  inherited one, and the other costs nothing.
-- Parsimony can't tell where a tree's root is. Here the linguist names an outgroup, and otherwise
-  the table's first language is used.
-- Should `Old_Norse` be quoted in Newick? Here it isn't, so some programs will read it as `Old Norse`.
+- Should a second header that begins with another word, such as `Sprache`, be refused too? Here it's
+  read as a language. Its other cells can't tell it from one, since labels may equal their headings.
 
 ## Rules that must always hold
 1. In a table that's accepted, every row that names a language is in the tree exactly once, and no
@@ -32,7 +25,8 @@
 - A quoted cell with a line break and a whole row's separators is refused, since stray quotes make those.
 - Names and labels are trimmed and compared in Unicode's composed form (NFC). Case matters. Trimming
   also drops unseen characters, except a joiner or a variation selector that ends non-ASCII text.
-- A cell such as `a/?` is unknown as a whole.
+- A cell such as `a/?` is unknown as a whole. `NA` and `0` are ordinary labels.
+- Of a language's two words for one meaning, either may be the inherited one, and the other costs nothing.
 - A language with no known words still appears, and counts in the support like any other.
 - Warnings are in the table's order, and follow the summary with `--newick`. `a/b` is one known meaning.
   A refused run and `score` give none. If one can't be written, the tree is still printed.

@@ -62,6 +62,9 @@ To save the tree for another program, and to score any Newick tree, such as your
     tmp/famtree search examples/europe.csv --newick --resamples 1000 > tmp/europe.nwk
     tmp/famtree score examples/europe.csv tmp/europe.nwk
 
+A name such as `Old_Norse` is written without quotes, so some programs will read its underscore as a
+space.
+
 | Option of `search` | Meaning | Default |
 |-|-|-|
 | `--groups PATH` | groups that have to stay together | none |
@@ -130,8 +133,9 @@ structure are slower: pure noise took 1 s for 100 languages and 100 resamples.
   fewer. An unknown word may be any word in those histories, and making a word unknown never adds a
   change (src/parsimony.stet).
 - **What's read from files is fit to score.** A table has a cell for each language and meaning, and a
-  tree has each language exactly once. No language is called `language`, `doculect` or `taxon`. That
-  they say what the files do is only tested.
+  tree has each language exactly once. That they say what the files do is only tested.
+- **No language is called `language`, `doculect` or `taxon`,** in any capitals. Trimming the names, and
+  refusing a table with no header, are only tested.
 - **The vector code gives that same minimum** on a binary tree, however often each meaning was drawn.
   This covers the packing and Fitch's rule in vectors (src/packing.stet, src/fitch.stet).
 - **A walk finds the best place for a cut branch,** of all those that it can reach. The bounds that end

@@ -1,12 +1,11 @@
 # Notes
 
 ## Open questions
-- Should a second header that begins with another word, such as `Sprache`, be refused too? Here it's
-  read as a language. Its other cells can't tell it from one, since labels may equal their headings.
+None.
 
 ## Rules that must always hold
 1. In a table that's accepted, every row that names a language is in the tree exactly once, and no
-   header is.
+   header is. A second header that begins with another word, such as `Sprache`, counts as a language.
 2. The stated score is the exact minimum for that tree: some history of the words has that many
    changes, and none has fewer.
 3. A word that I don't know never forces a change.
@@ -17,6 +16,9 @@
 7. A branch gets no support from a resample in which the subtrees around it could just as well be
    paired another way.
 8. Just those languages that are known for fewer than a tenth of the meanings get a warning, once each.
+9. Following the listed changes down from the root gives each language one of its own words wherever
+   they're known, and their number is exactly the tree's score for those meanings.
+10. A line of `changes` lacks the mark `uncertain` just when every shortest history has it.
 
 ## Other rules
 - A table needs at least two languages and one meaning, and every row has as many cells as the header.
@@ -42,3 +44,12 @@
 - `score` takes one tree that has each language exactly once, and ignores its branch lengths and
   labels. A family with more than two children is scored as one ancestor of them all.
 - In a tree's names, underscores are read as spaces, unless the table has the name as it's written.
+- `changes` reads its files as `score` does, but keeps the labels. It gives no warnings, and refuses a
+  mistake in a file before one in `--meaning`.
+- In `changes`, a family with one child gives way to that child, and its own label is dropped even if
+  the child has none. That goes for the root too.
+- Headings are trimmed, composed and compared as names are. The header's first cell isn't a heading.
+- Each column has its own history and marks, even if another has the same heading. A meaning that
+  nobody knows has no lines, but counts among the summary's meanings.
+- The control characters that `changes` prints as spaces, with `--newick` too, are those that a name
+  can't have, which include direction marks. Two words that then look alike are still two words.

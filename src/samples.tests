@@ -12,7 +12,8 @@ import ./wordlist { Cell, Class, Language, Meaning, Wordlist }
 // Takes a cell for each language.
 pub fn meaning_of(class_count: Size, take cells: List<Cell>) -> Meaning {
   cell_indexes = List.filled_by(cells.size, language => u32(language))
-  Meaning { class_count, cells, cell_indexes }
+  labels = List.filled_by(class_count, class => "w{class}")
+  Meaning { heading: "meaning", labels, class_count, cells, cell_indexes }
 }
 
 // Some words are unknown and some languages have two, and meanings differ in their number of
@@ -101,6 +102,7 @@ fn hand_down(edit rng: Rng, tree: Tree, inherited: Class, edit meaning: Meaning)
   if rng.chance(0.15) {
     class = meaning.class_count
     meaning.class_count += 1
+    meaning.labels.push("w{class}")
   } else if rng.chance(0.03) {
     class = rng.below(meaning.class_count)
   }

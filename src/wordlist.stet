@@ -14,7 +14,13 @@ pub type Class = Size
 pub type Cell = List<Class>
 
 // Most cells are like many others in their column, so each language just has an index into `cells`.
-pub data Meaning { class_count: Size, cells: List<Cell>, cell_indexes: List<u32> }
+pub data Meaning {
+  heading: Text,
+  labels: List<Text>,  // how each class is written
+  class_count: Size,
+  cells: List<Cell>,
+  cell_indexes: List<u32>,
+}
 
 pub inline fn Meaning.cell(self, language: Language) -> [Class] { @cells[@cell_indexes[language]] }
 
@@ -67,6 +73,7 @@ fn read_rows(text: Str) -> Wordlist {
   check_quotes(reader, separator)
   width = reader.row.size
   (headed, unheaded) = split_header(reader.row)
+  headings = headed.map(at => normalize(reader.row[at]))
   var languages = Map<Text, Language>(), columns = List.filled(headed.size, Column())
   while reader.next() {
     invariant every column in columns { has_cells(column, languages.size) }
@@ -101,7 +108,7 @@ fn read_rows(text: Str) -> Wordlist {
     fail Mistake { message: "a family tree needs at least two languages" }
   }
 
-  meanings = parallel.map(columns, column => parse_column(column))
+  meanings = parallel.filled_by(columns.size, i => parse_column(headings[i], columns[i]))
   Wordlist { names: languages.keys(), languages, meanings }
 }
 
@@ -184,7 +191,7 @@ fn add_cell(edit column: Column, text: Str, line: Int) {
   column.push(end_of_cell)
 }
 
-fn parse_column(column: [u8]) -> Meaning {
+fn parse_column(heading: Str, column: [u8]) -> Meaning {
   claim if column.last() == end_of_cell { result.is_complete(column.count_of(end_of_cell)) }
 
   proof each_separator_adds_a_part(column[..max(column.size - 1, 0)])
@@ -199,7 +206,7 @@ fn parse_column(column: [u8]) -> Meaning {
     }))
   }
 
-  Meaning { class_count: classes.size, cells, cell_indexes }
+  Meaning { heading, labels: classes.keys(), class_count: classes.size, cells, cell_indexes }
 }
 
 spec fn is_numbered(classes: Map<Text, Class>) -> Bool {

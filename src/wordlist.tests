@@ -25,6 +25,12 @@ test "a word may be unknown, or one of several" {
   expect cells_of(words.meanings[0]) == [[], [], [], [0, 1], [1, 2], []]
 }
 
+test "a meaning keeps its heading, and its words in the order that they're first written" {
+  words = parse("language, dog ,,a\u{304}\nA,w/?,,?\nB,z / y,,-\nC,x/z,,\n")
+  expect words.meanings.map(meaning => meaning.heading) == ["dog", "\u{101}"]
+  expect words.meanings.map(meaning => meaning.labels) == [["z", "y", "x"], []]
+}
+
 test "a spreadsheet's mark, quotes, line endings and empty rows are read" {
   words = parse("\u{feff},dog\r\n\"Greek, Ancient\",a\r\n,\r\nLatin,a\r\n")
   expect words.names == ["Greek, Ancient", "Latin"]

@@ -32,8 +32,15 @@ fn add_tree(edit text: Text, tree: Labeled) {
 pub fn parse(text: Str, words: Wordlist) -> Tree {
   claim if succeeds { has_each_once(result.leaves(), words.names.size) }
 
+  parse_with_labels(text, words).0
+}
+
+// Also returns a label for each of the tree's families, in the order that they end in the text.
+pub fn parse_with_labels(text: Str, words: Wordlist) -> (Tree, List<Text>) {
+  claim if succeeds { has_each_once(result.0.leaves(), words.names.size) }
+
   var scanner = scan.new(text, scan.Comments { open: "[", close: "]" })
-  (tree, languages) = read_tree(edit scanner, words) catch error {
+  (tree, languages, labels) = read_tree(edit scanner, words) catch error {
     fail Mistake { message: "line {error.line}, column {error.column}: {error.message}" }
   }
 
@@ -53,15 +60,15 @@ pub fn parse(text: Str, words: Wordlist) -> Tree {
     }
   }
 
-  tree
+  (tree, labels)
 }
 
 // This keeps its own stack, so that a file full of parentheses can't overflow the real one. For the
 // same reason, it lists the languages as it goes.
-fn read_tree(edit scanner: scan.Scanner, words: Wordlist) -> (Tree, List<Language>) {
+fn read_tree(edit scanner: scan.Scanner, words: Wordlist) -> (Tree, List<Language>, List<Text>) {
   claim if succeeds { result.1 == result.0.leaves() }
 
-  var open_families = List<List<Tree>>(), languages = List<Language>()
+  var open_families = List<List<Tree>>(), languages = List<Language>(), labels = List<Text>()
   loop {
     invariant languages == leaves_of(open_families)
 
@@ -81,7 +88,7 @@ fn read_tree(edit scanner: scan.Scanner, words: Wordlist) -> (Tree, List<Languag
       var children = open_families.pop() else {
         scanner.expect_token(";")
         scanner.expect_end()
-        return (finished, languages)
+        return (finished, languages, labels)
       }
 
       children.push(finished)
@@ -91,7 +98,8 @@ fn read_tree(edit scanner: scan.Scanner, words: Wordlist) -> (Tree, List<Languag
       }
 
       scanner.expect_token(")")
-      _ = read_label(edit scanner)
+      label = read_label(edit scanner)
+      if children.size > 1 { labels.push(label) }
       finished = if children.size == 1 { children.remove(0) } else { :family(children) }
     }
   }

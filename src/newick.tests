@@ -22,6 +22,15 @@ test "a family may have more than two children" {
     == :family([:language(1), :language(0), :language(2)])
 }
 
+fn labels_in(text: Str) -> List<Text> { parse_with_labels(text, words()).1 }
+
+// A family of one gives way to its child, and takes its label with it.
+test labels_in {
+  "((A,Old_B)West_1:2,'K''iche''')' the root';" => ["West_1", "the root"]
+  "(((A,Old_B)inner)outer,('K''iche''')one);"   => ["inner", ""]
+  "((((A,Old_B))outer,'K''iche''')88)top;"      => ["", "88"]
+}
+
 test mistake_in {
   ""                         => "line 1, column 1: expected the name of a language"
   "(A,,Old_B);"              => "line 1, column 4: expected the name of a language"

@@ -1,0 +1,56 @@
+// Chooses one of a meaning's shortest histories on a tree.
+import bitset { BitSet }
+import ./tree { Tree }
+import ./wordlist { Class, Meaning }
+
+// The word of an ancestor or a language in the chosen history. The branches have the tree's shape.
+pub data Branch { class: Class, children: List<Branch> }
+
+// Returns the root's branch, or none if nobody knows the meaning.
+pub fn choose(tree: Tree, meaning: Meaning) -> Branch? {
+  if meaning.class_count == 0 { return none }
+  fit = fit_of(tree, meaning)
+  hand_down(fit, first(fit.best))
+}
+
+// How well each class suits the top of a subtree. With one of the `best`, the subtree has its
+// fewest changes. With one that's `near`, it has at most one more, so inheriting that is no worse
+// than changing to one of the best.
+type Fit { best: BitSet, near: BitSet, children: List<Fit> }
+
+fn fit_of(tree: Tree, meaning: Meaning) -> Fit {
+  match tree {
+    :language(language) => {
+      cell = meaning.cell(language)
+      own = if cell.is_empty() { BitSet().complement(meaning.class_count) } else { BitSet.of(cell) }
+      Fit { best: own, near: own, children: [] }
+    }
+    :family(subtrees) => {
+      family_fit(subtrees.map(subtree => fit_of(subtree, meaning)), meaning.class_count)
+    }
+  }
+}
+
+// A class costs a family one change for each child that it isn't best for.
+fn family_fit(take children: List<Fit>, class_count: Size) -> Fit {
+  misses = List.filled_by(class_count, class => children.count(child => not child.best.has(class)))
+  fewest = misses.min() else panic("the meaning has a word")
+  Fit { best: at_most(misses, fewest), near: at_most(misses, fewest + 1), children }
+}
+
+fn at_most(misses: [Int], limit: Int) -> BitSet {
+  var classes = BitSet()
+  for class, count in misses {
+    if count <= limit { classes.add(class) }
+  }
+
+  classes
+}
+
+fn hand_down(fit: Fit, inherited: Class) -> Branch {
+  class = if fit.near.has(inherited) { inherited } else { first(fit.best) }
+  Branch { class, children: fit.children.map(child => hand_down(child, class)) }
+}
+
+// Classes are numbered in the order that they're first written in their column.
+fn first(classes: BitSet) -> Class { classes.first_from(0) else panic("some class is best") }

@@ -6,6 +6,11 @@ import ./wordlist { Class, Meaning }
 // The word of an ancestor or a language in the chosen history. The branches have the tree's shape.
 pub data Branch { class: Class, children: List<Branch> }
 
+// Counts the changes below this branch.
+pub fn Branch.change_count(self) -> Int {
+  @children.sum(child => child.change_count() + Int(child.class != @class))
+}
+
 // Returns the root's branch, or none if nobody knows the meaning.
 pub fn choose(tree: Tree, meaning: Meaning) -> Branch? {
   if meaning.class_count == 0 { return none }

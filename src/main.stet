@@ -4,6 +4,7 @@ import cores
 import io
 import system
 import ./analysis
+import ./changes
 import ./groups { Groups }
 import ./input { Mistake }
 import ./newick
@@ -15,8 +16,9 @@ import ./wordlist { Wordlist }
 data Options { command: Command }
 
 type Command =
-  | search(words: cli.File, SearchOptions)  // find a short tree for a table of related words
-  | score(words: cli.File, tree: cli.File)  // count the fewest changes that a Newick tree needs
+  | search(words: cli.File, SearchOptions)    // find a short tree for a table of related words
+  | score(words: cli.File, tree: cli.File)    // count the fewest changes that a Newick tree needs
+  | changes(words: cli.File, tree: cli.File)  // show which words changed on each branch
 
 type Count = Int where it >= 0
 type Positive = Int where it >= 1
@@ -58,6 +60,7 @@ fn run(command: Command) -> Printed {
       proof parsimony.fits_the_table(tree, words)
       Printed { output: "{parsimony.score(tree, words.meanings)}\n" }
     }
+    :changes(words_file, tree_file) => run_changes(words_file, tree_file)
   }
 }
 
@@ -71,6 +74,13 @@ fn run_search(words_file: cli.File, options: SearchOptions) -> Printed {
   }
 
   results(words, fixed, options)
+}
+
+fn run_changes(words_file: cli.File, tree_file: cli.File) -> Printed {
+  words = load(words_file, text => wordlist.parse(text))
+  (tree, labels) = load(tree_file, text => newick.parse_with_labels(text, words))
+  listing = changes.list(tree, labels, words.names, words.meanings)
+  Printed { output: report.drawing(report.summary_of_changes(listing, words), listing.tree) }
 }
 
 // What a command prints on standard output, and on standard error.

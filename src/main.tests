@@ -300,3 +300,52 @@ test "a group can't have a name that looks like support, but a language can" wit
     expect printed.exit_code == 0 and printed.stdout == "(Duala,(100,(Lundu,Mbo)A10));\n"
   })
 }
+
+fn run_changes_on(words_text: Str, tree_text: Str, options: Str = "") -> CommandResult {
+  write_file("t.csv", words_text)
+  write_file("t.nwk", tree_text)
+  run_command("changes t.csv t.nwk {options}".trim())
+}
+
+test "changes are drawn in the table's order, with control characters as spaces" with scenarios {
+  drawing = """
+    1 change for 4 languages and 1 meaning
+
+    ┐ all of us
+    │ big river: u
+    ├─┐ 88
+    │ ├── A
+    │ │   big river: u > v [0m w
+    │ └── D
+    ├── B
+    └── C
+
+    """
+  with_files(() => {
+    words_text = "language,\"big\nriver\"\nA,v\u{1b}[0m\u{202e}w\nB,u\nC,u\nD,u\n"
+    expect run_changes_on(words_text, "(C,B:1,((D,A)88)outer)'all\tof\nus';")
+      == CommandResult { stdout: drawing }
+  })
+}
+
+test "changes refuses files as score does" with scenarios {
+  with_files(() => {
+    write_file("short.nwk", "(English,German,French);")
+    for files in [
+      "bad.csv good.nwk",
+      "missing.csv good.nwk",
+      "words.csv short.nwk",
+      "words.csv bad.csv",
+    ] {
+      refused = run_command("changes {files}")
+      expect refused.exit_code == 2 and refused == run_command("score {files}")
+    }
+  })
+}
+
+test "changes gives no warning, and no lines for a meaning that nobody knows" with scenarios {
+  with_files(() => {
+    expect run_changes_on("language,dog\nA,?\nB,x/?\n", "(B,A);")
+      == CommandResult { stdout: "0 changes for 2 languages and 1 meaning\n\n┐\n├── A\n└── B\n" }
+  })
+}

@@ -1,21 +1,30 @@
-// What a search prints.
+// What `search` and `changes` print.
 import bitset { BitSet }
 import ./analysis { Analysis }
+import ./changes { Listing }
 import ./groups { Groups }
 import ./newick
 import ./tree { Labeled, Tree }
 import ./wordlist { Wordlist }
 
 pub fn summary(analysis: Analysis, words: Wordlist) -> Text {
-  changes = analysis.score.with_noun("change", "changes")
-  meanings = words.meanings.size.with_noun("meaning", "meanings")
-  var text = "{changes} for {words.names.size.with_commas()} languages and {meanings}"
+  var text = totals(analysis.score, words.names.size, words.meanings.size)
   resamples = analysis.support.resamples
   if resamples > 0 {
     text.add(", with support from {resamples.with_noun("resample", "resamples")}")
   }
 
   text
+}
+
+pub fn summary_of_changes(listing: Listing, words: Wordlist) -> Text {
+  totals(listing.change_count, words.names.size, listing.meaning_count)
+}
+
+fn totals(change_count: Int, language_count: Int, meaning_count: Int) -> Text {
+  score = change_count.with_noun("change", "changes")
+  meanings = meaning_count.with_noun("meaning", "meanings")
+  "{score} for {language_count.with_commas()} languages and {meanings}"
 }
 
 // Returns a line for each language that's known for fewer than a tenth of the meanings.
@@ -34,8 +43,12 @@ pub fn warnings(words: Wordlist) -> Text {
 }
 
 pub fn as_drawing(analysis: Analysis, words: Wordlist, fixed: Groups) -> Text {
-  var text = "{summary(analysis, words)}\n\n", margin = ""
-  draw(edit text, edit margin, labeled_tree(analysis, words, fixed, "%"))
+  drawing(summary(analysis, words), labeled_tree(analysis, words, fixed, "%"))
+}
+
+pub fn drawing(title: Str, tree: Labeled) -> Text {
+  var text = "{title}\n\n", margin = ""
+  draw(edit text, edit margin, tree)
   text
 }
 
@@ -43,10 +56,13 @@ pub fn as_newick(analysis: Analysis, words: Wordlist, fixed: Groups) -> Text {
   newick.write(labeled_tree(analysis, words, fixed, ""))
 }
 
-// Finishes the tree's own line, and adds its children's lines after the margin.
+// Finishes the tree's own line, and adds its notes and its children's lines after the margin.
 fn draw(edit text: Text, edit margin: Text, tree: Labeled) {
   text.add(if tree.children.is_empty() { "─" } else { "┐" })
   text.add(if tree.label.is_empty() { "\n" } else { " {tree.label}\n" })
+  for note in tree.notes {
+    text.add("{margin}{if tree.children.is_empty() { "  " } else { "│ " }}{note}\n")
+  }
 
   margin_size = margin.size
   for i, child in tree.children {

@@ -5,7 +5,11 @@ import ./wordlist { Language }
 pub type Tree = language(Language) | family(List<Tree>)
 
 // A tree that's ready to print. A language has no children, and a family's label may be empty.
-pub data Labeled { label: Text, children: List<Labeled> = [] }
+pub data Labeled {
+  label: Text,
+  children: List<Labeled> = [],
+  notes: List<Text> = [],  // the lines that a drawing has under the label
+}
 
 // Returns the languages from left to right.
 pub fn Tree.languages(self) -> List<Language> {

@@ -1,0 +1,76 @@
+// Lists the words that changed on each branch of the linguist's tree.
+import parallel
+import ./history { Branch }
+import ./tree { Labeled, Tree }
+import ./wordlist { Language, Meaning }
+
+// The root's notes are its words, and every other branch's notes are its changes.
+pub data Listing { tree: Labeled, meaning_count: Size, change_count: Int }
+
+// The families' labels are as `newick.parse_with_labels` returns them.
+pub fn list(tree: Tree, labels: [Text], names: [Text], meanings: [Meaning]) -> Listing {
+  var unused_labels = labels.reversed()
+  var labeled = with_labels(tree, names, edit unused_labels), change_count = 0
+  for i, chosen in parallel.map(meanings, meaning => history.choose(tree, meaning)) {
+    root = chosen else continue
+    meaning = meanings[i]
+    labeled.notes.push(printable("{meaning.heading}: {meaning.labels[root.class]}"))
+    add_changes(edit labeled, root, meaning)
+    change_count += root.change_count()
+  }
+
+  _ = put_in_order(edit labeled, tree)
+  Listing { tree: labeled, meaning_count: meanings.size, change_count }
+}
+
+// Takes the families' labels from the end of the list.
+fn with_labels(tree: Tree, names: [Text], edit labels: List<Text>) -> Labeled {
+  match tree {
+    :language(language) => Labeled { label: names[language] }
+    :family(subtrees) => {
+      children = subtrees.map(subtree => with_labels(subtree, names, edit labels))
+      label = labels.pop() else panic("every family has a label")
+      Labeled { label: printable(label), children }
+    }
+  }
+}
+
+fn add_changes(edit labeled: Labeled, parent: Branch, meaning: Meaning) {
+  for i, branch in parent.children {
+    if branch.class != parent.class {
+      change = "{meaning.labels[parent.class]} > {meaning.labels[branch.class]}"
+      labeled.children[i].notes.push(printable("{meaning.heading}: {change}"))
+    }
+
+    add_changes(edit labeled.children[i], branch, meaning)
+  }
+}
+
+// Sorts each family's children by their earliest languages, and returns the tree's earliest.
+fn put_in_order(edit labeled: Labeled, tree: Tree) -> Language {
+  match tree {
+    :language(language) => language
+    :family(subtrees) => {
+      var ranked = List<(Language, Labeled)>()
+      for subtree in reverse subtrees {
+        var child = labeled.children.pop() else panic("both trees have one shape")
+        ranked.push((put_in_order(edit child, subtree), child))
+      }
+
+      ranked.sort_by(pair => pair.0)
+      earliest = ranked[0].0
+      for (_, child) in take ranked { labeled.children.push(child) }
+      earliest
+    }
+  }
+}
+
+// A line break would spoil the drawing, and other control characters could upset the terminal.
+fn printable(text: Str) -> Text {
+  var shown = ""
+  for char in text.chars {
+    shown.push_char(if char.is_unsafe_to_print() { ' ' } else { char })
+  }
+
+  shown
+}

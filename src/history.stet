@@ -1,10 +1,14 @@
-// Chooses one of a meaning's shortest histories on a tree.
+// Chooses one of a meaning's shortest histories on a tree, and finds what all of them agree on.
 import bitset { BitSet }
 import ./tree { Tree }
 import ./wordlist { Class, Meaning }
 
 // The word of an ancestor or a language in the chosen history. The branches have the tree's shape.
-pub data Branch { class: Class, children: List<Branch> }
+pub data Branch {
+  class: Class,
+  is_certain: Bool,  // every shortest history has the same word here, and the same in the parent
+  children: List<Branch>,
+}
 
 // Counts the changes below this branch.
 pub fn Branch.change_count(self) -> Int {
@@ -15,7 +19,9 @@ pub fn Branch.change_count(self) -> Int {
 pub fn choose(tree: Tree, meaning: Meaning) -> Branch? {
   if meaning.class_count == 0 { return none }
   fit = fit_of(tree, meaning)
-  hand_down(fit, first(fit.best))
+
+  // The root is treated as the child of an ancestor that has one of its best classes.
+  hand_down(fit, first(fit.best), fit.best)
 }
 
 // How well each class suits the top of a subtree. With one of the `best`, the subtree has its
@@ -52,9 +58,27 @@ fn at_most(misses: [Int], limit: Int) -> BitSet {
   classes
 }
 
-fn hand_down(fit: Fit, inherited: Class) -> Branch {
+// The parent has `inherited` in the chosen history, and each of `above` in some shortest one.
+fn hand_down(fit: Fit, inherited: Class, above: BitSet) -> Branch {
   class = if fit.near.has(inherited) { inherited } else { first(fit.best) }
-  Branch { class, children: fit.children.map(child => hand_down(child, class)) }
+  possible = possible_classes(fit, above)
+  Branch {
+    class,
+    is_certain: has_only(above, inherited) and has_only(possible, class),
+    children: fit.children.map(child => hand_down(child, class, possible)),
+  }
+}
+
+// A shortest history may keep a class that's near, or change from one that isn't among the best.
+fn possible_classes(fit: Fit, above: BitSet) -> BitSet {
+  var classes = copy above
+  classes.retain_all(fit.near)
+  if not fit.best.has_all(above) { classes.add_all(fit.best) }
+  classes
+}
+
+fn has_only(classes: BitSet, class: Class) -> Bool {
+  classes.first_from(0) == class and classes.first_from(class + 1) is none
 }
 
 // Classes are numbered in the order that they're first written in their column.

@@ -88,6 +88,20 @@ test "the history is the one that's chosen from a list of all the shortest" (see
   }
 }
 
+test "a branch is certain just when all the shortest histories agree on both its ends" (seed: u32) {
+  var rng = random.new(seed)
+  language_count = rng.between(2, 6)
+  tree = random_tree(edit rng, language_count, max_children: rng.between(2, 5))
+  nodes = nodes_of(tree)
+  for meaning in random_meanings(edit rng, language_count, 4, 3) {
+    shortest = shortest_histories(nodes, meaning)
+    for at, branch in branches_of(tree, meaning) {
+      ends = shortest.map(history => (nodes[at].parent.map(up => history[up]), history[at]))
+      expect branch.is_certain == ends.all(pair => pair == ends[0])
+    }
+  }
+}
+
 test "a large history ends in the known words, and is as long as the score" (seed: u32) {
   var rng = random.new(seed)
   language_count = rng.between(2, 60)

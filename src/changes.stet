@@ -5,22 +5,22 @@ import ./tree { Labeled, Tree }
 import ./wordlist { Language, Meaning }
 
 // The root's notes are its words, and every other branch's notes are its changes.
-pub data Listing { tree: Labeled, meaning_count: Size, change_count: Int }
+pub data Listing { tree: Labeled, meaning_count: Size, change_count: Int, uncertain_count: Int }
 
 // The families' labels are as `newick.parse_with_labels` returns them.
 pub fn list(tree: Tree, labels: [Text], names: [Text], meanings: [Meaning]) -> Listing {
   var unused_labels = labels.reversed()
-  var labeled = with_labels(tree, names, edit unused_labels), change_count = 0
+  var labeled = with_labels(tree, names, edit unused_labels)
+  var change_count = 0, uncertain_count = 0
   for i, chosen in parallel.map(meanings, meaning => history.choose(tree, meaning)) {
     root = chosen else continue
-    meaning = meanings[i]
-    labeled.notes.push(printable("{meaning.heading}: {meaning.labels[root.class]}"))
-    add_changes(edit labeled, root, meaning)
+    add_history(edit labeled, root, meanings[i])
     change_count += root.change_count()
+    uncertain_count += root.uncertain_count()
   }
 
   _ = put_in_order(edit labeled, tree)
-  Listing { tree: labeled, meaning_count: meanings.size, change_count }
+  Listing { tree: labeled, meaning_count: meanings.size, change_count, uncertain_count }
 }
 
 // Takes the families' labels from the end of the list.
@@ -35,15 +35,41 @@ fn with_labels(tree: Tree, names: [Text], edit labels: List<Text>) -> Labeled {
   }
 }
 
-fn add_changes(edit labeled: Labeled, parent: Branch, meaning: Meaning) {
+fn add_history(edit labeled: Labeled, root: Branch, meaning: Meaning) {
+  // A word arises at the root, and in each change to it.
+  var origins = List.filled(meaning.class_count, 0)
+  origins[root.class] = 1
+  count_origins(edit origins, root)
+
+  word = meaning.labels[root.class]
+  labeled.notes.push(printable("{meaning.heading}: {word}{marks(root.is_certain, false)}"))
+  add_changes(edit labeled, root, meaning, origins)
+}
+
+fn count_origins(edit origins: [Int], parent: Branch) {
+  for branch in parent.children {
+    if branch.class != parent.class { origins[branch.class] += 1 }
+    count_origins(edit origins, branch)
+  }
+}
+
+fn add_changes(edit labeled: Labeled, parent: Branch, meaning: Meaning, origins: [Int]) {
   for i, branch in parent.children {
     if branch.class != parent.class {
       change = "{meaning.labels[parent.class]} > {meaning.labels[branch.class]}"
-      labeled.children[i].notes.push(printable("{meaning.heading}: {change}"))
+      ending = marks(branch.is_certain, origins[branch.class] > 1)
+      labeled.children[i].notes.push(printable("{meaning.heading}: {change}{ending}"))
     }
 
-    add_changes(edit labeled.children[i], branch, meaning)
+    add_changes(edit labeled.children[i], branch, meaning, origins)
   }
+}
+
+table marks(is_certain: Bool, is_repeated: Bool) -> Str {
+  true  | false => ""
+  true  | true  => " (repeated)"
+  false | false => " (uncertain)"
+  false | true  => " (uncertain, repeated)"
 }
 
 // Sorts each family's children by their earliest languages, and returns the tree's earliest.

@@ -15,6 +15,12 @@ pub fn Branch.change_count(self) -> Int {
   @children.sum(child => child.change_count() + Int(child.class != @class))
 }
 
+pub fn Branch.uncertain_count(self) -> Int {
+  @children.sum(child => {
+    child.uncertain_count() + Int(child.class != @class and not child.is_certain)
+  })
+}
+
 // Returns the root's branch, or none if nobody knows the meaning.
 pub fn choose(tree: Tree, meaning: Meaning) -> Branch? {
   if meaning.class_count == 0 { return none }

@@ -309,7 +309,7 @@ fn run_changes_on(words_text: Str, tree_text: Str, options: Str = "") -> Command
 
 test "changes are drawn in the table's order, with control characters as spaces" with scenarios {
   drawing = """
-    1 change for 4 languages and 1 meaning
+    1 change for 4 languages and 1 meaning, with 0 uncertain
 
     ┐ all of us
     │ big river: u
@@ -345,7 +345,157 @@ test "changes refuses files as score does" with scenarios {
 
 test "changes gives no warning, and no lines for a meaning that nobody knows" with scenarios {
   with_files(() => {
-    expect run_changes_on("language,dog\nA,?\nB,x/?\n", "(B,A);")
-      == CommandResult { stdout: "0 changes for 2 languages and 1 meaning\n\n┐\n├── A\n└── B\n" }
+    expect run_changes_on("language,dog\nA,?\nB,x/?\n", "(B,A);") == CommandResult {
+      stdout: "0 changes for 2 languages and 1 meaning, with 0 uncertain\n\n┐\n├── A\n└── B\n",
+    }
+  })
+}
+
+const dogs_and_moons = """
+  language,dog,moon
+  Greek,kwon,mens
+  English,dog,mens
+  French,kwon,luna
+  Italian,kwon,luna
+  Russian,sobaka,luna
+  Czech,pes,mens
+  """
+
+const six_languages = "(Greek,English,(French,Italian)Romance,(Russian,Czech)88);"
+
+test "each branch shows its changes, and which are uncertain or repeated" with scenarios {
+  drawing = """
+    5 changes for 6 languages and 2 meanings, with 2 uncertain
+
+    ┐
+    │ dog: kwon
+    │ moon: mens
+    ├── Greek
+    ├── English
+    │   dog: kwon > dog
+    ├─┐ Romance
+    │ │ moon: mens > luna (repeated)
+    │ ├── French
+    │ └── Italian
+    └─┐ 88
+      ├── Russian
+      │   dog: kwon > sobaka (uncertain)
+      │   moon: mens > luna (repeated)
+      └── Czech
+          dog: kwon > pes (uncertain)
+
+    """
+  with_files(() => {
+    expect run_changes_on(dogs_and_moons, six_languages) == CommandResult { stdout: drawing }
+  })
+}
+
+test "an unknown word takes any of its column's, and supplies none" with scenarios {
+  words_text = """
+    language,one,two,three,four
+    A,p,p,?,z/?
+    B,p,q/p,-,p
+    C,x,q,,?
+    D,?,r/q,x/?,?
+    E,p,p,?,?
+    """
+  drawing = """
+    2 changes for 5 languages and 4 meanings, with 2 uncertain
+
+    ┐
+    │ one: p
+    │ two: p
+    │ four: p
+    ├── A
+    ├─┐
+    │ ├── B
+    │ └─┐
+    │   │ two: p > q (uncertain)
+    │   ├── C
+    │   │   one: p > x (uncertain)
+    │   └── D
+    └── E
+
+    """
+  with_files(() => {
+    expect run_changes_on(words_text, "(A,(B,(C,D)),E);") == CommandResult { stdout: drawing }
+  })
+}
+
+test "a tie goes to the word that's written first" with scenarios {
+  words_text = """
+    language,big,wet,dry
+    A,z/b,z/b,k
+    B,m,b/z,k
+    C,b,m,n/e
+    D,c,m,e/n
+    """
+  drawing = """
+    4 changes for 4 languages and 3 meanings, with 2 uncertain
+
+    ┐ top
+    │ big: b
+    │ wet: z (uncertain)
+    │ dry: k (uncertain)
+    ├─┐
+    │ ├── A
+    │ └── B
+    │     big: b > m
+    └─┐ inner
+      │ wet: z > m (uncertain)
+      │ dry: k > n (uncertain)
+      ├── C
+      └── D
+          big: b > c
+
+    """
+  with_files(() => {
+    expect run_changes_on(words_text, "(((D:2,C:0.5)inner)outer,((B),A))top;")
+      == CommandResult { stdout: drawing }
+  })
+}
+
+test "a change back to the root's word is repeated" with scenarios {
+  words_text = """
+    language,head,leaf
+    A,x,x
+    B,x,x
+    C,y,y
+    D,y,y
+    E,y,x
+    F,x,x
+    """
+  drawing = """
+    4 changes for 6 languages and 2 meanings, with 2 uncertain
+
+    ┐
+    │ head: x
+    │ leaf: x
+    ├── A
+    └─┐
+      ├── B
+      └─┐
+        │ head: x > y
+        ├── C
+        │   leaf: x > y (uncertain, repeated)
+        └─┐
+          ├── D
+          │   leaf: x > y (uncertain, repeated)
+          └─┐
+            ├── E
+            └── F
+                head: y > x (repeated)
+
+    """
+  with_files(() => {
+    expect run_changes_on(words_text, "(A,(B,(C,(D,(E,F)))));") == CommandResult { stdout: drawing }
+  })
+}
+
+test "the counts of changes are written with commas" with scenarios {
+  with_files(() => {
+    words_text = "language{",m".repeat(1001)}\nA{",x".repeat(1001)}\nB{",y".repeat(1001)}\n"
+    expect run_changes_on(words_text, "(A,B);").stdout.lines()[0]
+      == "1,001 changes for 2 languages and 1,001 meanings, with 1,001 uncertain"
   })
 }

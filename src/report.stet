@@ -18,7 +18,8 @@ pub fn summary(analysis: Analysis, words: Wordlist) -> Text {
 }
 
 pub fn summary_of_changes(listing: Listing, words: Wordlist) -> Text {
-  totals(listing.change_count, words.names.size, listing.meaning_count)
+  text = totals(listing.change_count, words.names.size, listing.meaning_count)
+  "{text}, with {listing.uncertain_count.with_commas()} uncertain"
 }
 
 fn totals(change_count: Int, language_count: Int, meaning_count: Int) -> Text {

@@ -1,11 +1,24 @@
 // Lists the words that changed on each branch of the linguist's tree.
 import parallel
 import ./history { Branch }
+import ./input { Mistake, normalize }
 import ./tree { Labeled, Tree }
 import ./wordlist { Language, Meaning }
 
 // The root's notes are its words, and every other branch's notes are its changes.
 pub data Listing { tree: Labeled, meaning_count: Size, change_count: Int, uncertain_count: Int }
+
+// Keeps the columns that have one of the headings, or all of them if none is given.
+pub fn select(meanings: [Meaning], headings: [Text]) -> List<Meaning> {
+  wanted = headings.map(heading => normalize(heading))
+  for i, heading in wanted {
+    if not meanings.any(meaning => meaning.heading == heading) {
+      fail Mistake { message: "the meaning {headings[i]} isn't a heading in the table" }
+    }
+  }
+
+  meanings.filter(meaning => wanted.is_empty() or wanted.has(meaning.heading))
+}
 
 // The families' labels are as `newick.parse_with_labels` returns them.
 pub fn list(tree: Tree, labels: [Text], names: [Text], meanings: [Meaning]) -> Listing {

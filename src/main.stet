@@ -16,9 +16,9 @@ import ./wordlist { Wordlist }
 data Options { command: Command }
 
 type Command =
-  | search(words: cli.File, SearchOptions)    // find a short tree for a table of related words
-  | score(words: cli.File, tree: cli.File)    // count the fewest changes that a Newick tree needs
-  | changes(words: cli.File, tree: cli.File)  // show which words changed on each branch
+  | search(words: cli.File, SearchOptions)  // find a short tree for a table of related words
+  | score(words: cli.File, tree: cli.File)  // count the fewest changes that a Newick tree needs
+  | changes(words: cli.File, tree: cli.File, ChangesOptions)  // show each branch's changes
 
 type Count = Int where it >= 0
 type Positive = Int where it >= 1
@@ -33,8 +33,13 @@ data SearchOptions {
   threads: Positive?,      // use no more than N threads, instead of one for each core
 }
 
+data ChangesOptions {
+  meanings: List<Text>,  // keep only the columns with this heading
+}
+
 Options is cli.Cli { command as "COMMAND" }
 SearchOptions is cli.Cli { outgroup as "--outgroup NAME" }
+ChangesOptions is cli.Cli { meanings as "--meaning NAME" }
 
 fn main() -> u8 {
   options = cli.read<Options>("famtree") catch error { return cli.report(error) }
@@ -60,7 +65,7 @@ fn run(command: Command) -> Printed {
       proof parsimony.fits_the_table(tree, words)
       Printed { output: "{parsimony.score(tree, words.meanings)}\n" }
     }
-    :changes(words_file, tree_file) => run_changes(words_file, tree_file)
+    :changes(words_file, tree_file, options) => run_changes(words_file, tree_file, options)
   }
 }
 
@@ -76,10 +81,11 @@ fn run_search(words_file: cli.File, options: SearchOptions) -> Printed {
   results(words, fixed, options)
 }
 
-fn run_changes(words_file: cli.File, tree_file: cli.File) -> Printed {
+fn run_changes(words_file: cli.File, tree_file: cli.File, options: ChangesOptions) -> Printed {
   words = load(words_file, text => wordlist.parse(text))
   (tree, labels) = load(tree_file, text => newick.parse_with_labels(text, words))
-  listing = changes.list(tree, labels, words.names, words.meanings)
+  meanings = changes.select(words.meanings, options.meanings)
+  listing = changes.list(tree, labels, words.names, meanings)
   Printed { output: report.drawing(report.summary_of_changes(listing, words), listing.tree) }
 }
 

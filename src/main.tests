@@ -499,3 +499,56 @@ test "the counts of changes are written with commas" with scenarios {
       == "1,001 changes for 2 languages and 1,001 meanings, with 1,001 uncertain"
   })
 }
+
+test "--meaning keeps each column with that heading once, in the table's order" with scenarios {
+  words_text =
+    "language,bark,sun,bark,\"big\nriver\"\nA,p,s,x,u\nB,p,t,x,u\nC,q,t,x,u\nD,q,s,y,\"v\tw\"\n"
+  drawing = """
+    3 changes for 4 languages and 3 meanings, with 0 uncertain
+
+    ┐
+    │ bark: p
+    │ bark: x
+    │ big river: u
+    ├── A
+    ├── B
+    └─┐
+      │ bark: p > q
+      ├── C
+      └── D
+          bark: x > y
+          big river: u > v w
+
+    """
+  options = "--meaning 'big\nriver' --meaning bark{each("", " --meaning bark")}"
+  with_files(() => {
+    expect run_changes_on(words_text, "(A,B,(C,D));", options) == CommandResult { stdout: drawing }
+  })
+}
+
+test "a heading is found however a file or the keyboard encodes it" with scenarios {
+  (heading, typed) = each(("\u{101} ", "a\u{304}"), ("a\u{304}", " \u{101}\u{200b}"))
+  with_files(() => {
+    expect run_changes_on(
+      "language,a,{heading}\nA,x,p\nB,y,p",
+      "(A,B);",
+      "--meaning '{typed}'",
+    ).stdout
+      == "0 changes for 2 languages and 1 meaning, with 0 uncertain\n\n┐\n│ \u{101}: p\n├── A\n└── B\n"
+  })
+}
+
+test "a meaning that's no heading is refused" with scenarios {
+  with_files(() => {
+    for name in ["Moon", "language", "luna", ""] {
+      expect run_changes_on(dogs_and_moons, six_languages, "--meaning dog --meaning '{name}'")
+        == refusal("the meaning {name} isn't a heading in the table")
+    }
+
+    expect run_changes_on(
+      dogs_and_moons,
+      "(Greek,English,(French,Italian),Russian);",
+      each("", "--meaning Moon"),
+    ) == refusal("t.nwk: Czech is missing from the tree")
+  })
+}

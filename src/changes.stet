@@ -5,7 +5,8 @@ import ./input { Mistake, normalize }
 import ./tree { Labeled, Tree }
 import ./wordlist { Language, Meaning }
 
-// The root's notes are its words, and every other branch's notes are its changes.
+// The root's notes are its words, and every other branch's notes are its changes, whose number is
+// its length.
 pub data Listing { tree: Labeled, meaning_count: Size, change_count: Int, uncertain_count: Int }
 
 // Keeps the columns that have one of the headings, or all of them if none is given.
@@ -32,6 +33,7 @@ pub fn list(tree: Tree, labels: [Text], names: [Text], meanings: [Meaning]) -> L
     uncertain_count += root.uncertain_count()
   }
 
+  set_lengths(edit labeled)
   _ = put_in_order(edit labeled, tree)
   Listing { tree: labeled, meaning_count: meanings.size, change_count, uncertain_count }
 }
@@ -83,6 +85,13 @@ table marks(is_certain: Bool, is_repeated: Bool) -> Str {
   true  | true  => " (repeated)"
   false | false => " (uncertain)"
   false | true  => " (uncertain, repeated)"
+}
+
+fn set_lengths(edit labeled: Labeled) {
+  for edit child in labeled.children {
+    child.length = child.notes.size
+    set_lengths(edit child)
+  }
 }
 
 // Sorts each family's children by their earliest languages, and returns the tree's earliest.

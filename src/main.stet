@@ -35,6 +35,7 @@ data SearchOptions {
 
 data ChangesOptions {
   meanings: List<Text>,  // keep only the columns with this heading
+  newick: Bool,          // print Newick, with each branch's number of changes as its length
 }
 
 Options is cli.Cli { command as "COMMAND" }
@@ -86,7 +87,12 @@ fn run_changes(words_file: cli.File, tree_file: cli.File, options: ChangesOption
   (tree, labels) = load(tree_file, text => newick.parse_with_labels(text, words))
   meanings = changes.select(words.meanings, options.meanings)
   listing = changes.list(tree, labels, words.names, meanings)
-  Printed { output: report.drawing(report.summary_of_changes(listing, words), listing.tree) }
+  summary = report.summary_of_changes(listing, words)
+  if not options.newick {
+    return Printed { output: report.drawing(summary, listing.tree) }
+  }
+
+  Printed { output: newick.write(listing.tree), messages: "{summary}\n" }
 }
 
 // What a command prints on standard output, and on standard error.

@@ -552,3 +552,24 @@ test "a meaning that's no heading is refused" with scenarios {
     ) == refusal("t.nwk: Czech is missing from the tree")
   })
 }
+
+test "in Newick, a branch's length is its number of changes" with scenarios {
+  words_text = dogs_and_moons.replace("Russian", "Old Russian")
+  tree_text = "(Greek:3,English,(Italian,French)'Western Romance':0.25,(Czech,Old_Russian)88);"
+  with_files(() => {
+    expect run_changes_on(words_text, tree_text, "--newick") == CommandResult {
+      stdout: "(Greek:0,English:1,(French:0,Italian:0)'Western Romance':1,('Old Russian':2,Czech:1)88:0);\n",
+      stderr: "5 changes for 6 languages and 2 meanings, with 2 uncertain\n",
+    }
+  })
+}
+
+test "Newick counts just the chosen meanings, and gives a labeled root no length" with scenarios {
+  tree_text = six_languages.replace(";", "'Indo\nEuropean':7;")
+  with_files(() => {
+    expect run_changes_on(dogs_and_moons, tree_text, "--meaning moon --newick") == CommandResult {
+      stdout: "(Greek:0,English:0,(French:0,Italian:0)Romance:1,(Russian:1,Czech:0)88:0)'Indo European';\n",
+      stderr: "2 changes for 6 languages and 1 meaning, with 0 uncertain\n",
+    }
+  })
+}

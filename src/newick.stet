@@ -25,6 +25,8 @@ fn add_tree(edit text: Text, tree: Labeled) {
   } else {
     text.add("'{tree.label.replace("'", "''")}'")
   }
+
+  if tree.length is some(length) { text.add(":{length}") }
 }
 
 // Reads a tree that has each of the table's languages exactly once. Branch lengths, comments and

@@ -9,6 +9,7 @@ pub data Labeled {
   label: Text,
   children: List<Labeled> = [],
   notes: List<Text> = [],  // the lines that a drawing has under the label
+  length: Int? = none,     // the length of the branch above, which only Newick shows
 }
 
 // Returns the languages from left to right.

@@ -39,21 +39,39 @@ fn fit_of(tree: Tree, meaning: Meaning) -> Fit {
   match tree {
     :language(language) => {
       cell = meaning.cell(language)
-      own = if cell.is_empty() { BitSet().complement(meaning.class_count) } else { BitSet.of(cell) }
+      own = if cell.is_empty() { all_classes(meaning.class_count) } else { BitSet.of(cell) }
       Fit { best: own, near: own, children: [] }
     }
     :family(subtrees) => {
-      family_fit(subtrees.map(subtree => fit_of(subtree, meaning)), meaning.class_count)
+      children = subtrees.map(subtree => fit_of(subtree, meaning))
+      (best, near) = if children is [left, right] {
+        classes_for_pair(left.best, right.best, meaning.class_count)
+      } else {
+        classes_for_family(children, meaning.class_count)
+      }
+
+      Fit { best, near, children }
     }
   }
 }
 
-// A class costs a family one change for each child that it isn't best for.
-fn family_fit(take children: List<Fit>, class_count: Size) -> Fit {
+// Returns the classes that are best, and those that are near. A class costs a family one change for
+// each child that it isn't best for.
+fn classes_for_family(children: [Fit], class_count: Size) -> (BitSet, BitSet) {
   misses = List.filled_by(class_count, class => children.count(child => not child.best.has(class)))
   fewest = misses.min() else panic("the meaning has a word")
-  Fit { best: at_most(misses, fewest), near: at_most(misses, fewest + 1), children }
+  (at_most(misses, fewest), at_most(misses, fewest + 1))
 }
+
+// Fitch's rule gives the same for two children, and handles 64 classes at a time.
+fn classes_for_pair(left: BitSet, right: BitSet, class_count: Size) -> (BitSet, BitSet) {
+  var both = copy left, either = copy left
+  both.retain_all(right)
+  either.add_all(right)
+  if left.has_any(right) { (both, either) } else { (either, all_classes(class_count)) }
+}
+
+fn all_classes(class_count: Size) -> BitSet { BitSet().complement(class_count) }
 
 fn at_most(misses: [Int], limit: Int) -> BitSet {
   var classes = BitSet()

@@ -1,5 +1,8 @@
 // Chooses one of a meaning's shortest histories on a tree, and finds what all of them agree on.
+part proofs/history
+
 import bitset { BitSet }
+import ./parsimony { History, changes, cost, family_cost, is_in_table, may_have, minimum }
 import ./tree { Tree }
 import ./wordlist { Class, Meaning }
 
@@ -12,6 +15,8 @@ pub data Branch {
 
 // Counts the changes below this branch.
 pub fn Branch.change_count(self) -> Int {
+  claim result == changes(@history())
+
   @children.sum(child => child.change_count() + Int(child.class != @class))
 }
 
@@ -23,11 +28,18 @@ pub fn Branch.uncertain_count(self) -> Int {
 
 // Returns the root's branch, or none if nobody knows the meaning.
 pub fn choose(tree: Tree, meaning: Meaning) -> Branch? {
+  proved require is_in_table(tree, meaning)
+  claim (result is none) == (meaning.class_count == 0)
+  claim if result is some(root) { is_shortest(root.history(), tree, meaning) }
+
   if meaning.class_count == 0 { return none }
   fit = fit_of(tree, meaning)
+  proof has_a_best_class(tree, meaning)
 
   // The root is treated as the child of an ancestor that has one of its best classes.
-  hand_down(fit, first(fit.best), fit.best)
+  root = hand_down(fit, first(fit.best), fit.best)
+  proof chosen_is_shortest(root, fit, tree, meaning, first(fit.best))
+  root
 }
 
 // How well each class suits the top of a subtree. With one of the `best`, the subtree has its
@@ -36,6 +48,10 @@ pub fn choose(tree: Tree, meaning: Meaning) -> Branch? {
 type Fit { best: BitSet, near: BitSet, children: List<Fit> }
 
 fn fit_of(tree: Tree, meaning: Meaning) -> Fit {
+  proved require is_in_table(tree, meaning) and meaning.class_count > 0
+  claim is_fit(result, tree, meaning)
+
+  proof has_a_best_class(tree, meaning)
   match tree {
     :language(language) => {
       cell = meaning.cell(language)
@@ -44,12 +60,16 @@ fn fit_of(tree: Tree, meaning: Meaning) -> Fit {
     }
     :family(subtrees) => {
       children = subtrees.map(subtree => fit_of(subtree, meaning))
+      prove every i in 0..subtrees.size { is_fit(children[i], subtrees[i], meaning) }
       (best, near) = if children is [left, right] {
-        classes_for_pair(left.best, right.best, meaning.class_count)
+        proof has_a_best_class(subtrees[0], meaning)
+        prove left.best.has(best_class(subtrees[0], meaning))
+        classes_for_pair(left, right, meaning.class_count)
       } else {
         classes_for_family(children, meaning.class_count)
       }
 
+      proof family_fits(Fit { best, near, children }, tree, meaning)
       Fit { best, near, children }
     }
   }
@@ -58,22 +78,40 @@ fn fit_of(tree: Tree, meaning: Meaning) -> Fit {
 // Returns the classes that are best, and those that are near. A class costs a family one change for
 // each child that it isn't best for.
 fn classes_for_family(children: [Fit], class_count: Size) -> (BitSet, BitSet) {
+  claim are_ranked(result.0, result.1, children, class_count)
+
   misses = List.filled_by(class_count, class => children.count(child => not child.best.has(class)))
   fewest = misses.min() else panic("the meaning has a word")
   (at_most(misses, fewest), at_most(misses, fewest + 1))
 }
 
 // Fitch's rule gives the same for two children, and handles 64 classes at a time.
-fn classes_for_pair(left: BitSet, right: BitSet, class_count: Size) -> (BitSet, BitSet) {
-  var both = copy left, either = copy left
-  both.retain_all(right)
-  either.add_all(right)
-  if left.has_any(right) { (both, either) } else { (either, all_classes(class_count)) }
+fn classes_for_pair(left: Fit, right: Fit, class_count: Size) -> (BitSet, BitSet) {
+  proved require left.best.first_from(0) is not none
+  proved require every class: Int {
+    if left.best.has(class) or right.best.has(class) { class < class_count }
+  }
+
+  claim are_ranked(result.0, result.1, [left, right], class_count)
+
+  prove every class: Int {
+    misses_of([left, right], class)
+      == Int(not left.best.has(class)) + Int(not right.best.has(class))
+  }
+
+  var both = copy left.best, either = copy left.best
+  both.retain_all(right.best)
+  either.add_all(right.best)
+  if left.best.has_any(right.best) { (both, either) } else { (either, all_classes(class_count)) }
 }
 
 fn all_classes(class_count: Size) -> BitSet { BitSet().complement(class_count) }
 
 fn at_most(misses: [Int], limit: Int) -> BitSet {
+  claim every class: Int {
+    result.has(class) == (0 <= class < misses.size and misses[class] <= limit)
+  }
+
   var classes = BitSet()
   for class, count in misses {
     if count <= limit { classes.add(class) }
@@ -84,6 +122,8 @@ fn at_most(misses: [Int], limit: Int) -> BitSet {
 
 // The parent has `inherited` in the chosen history, and each of `above` in some shortest one.
 fn hand_down(fit: Fit, inherited: Class, above: BitSet) -> Branch {
+  claim follows(result, fit, inherited)
+
   class = if fit.near.has(inherited) { inherited } else { first(fit.best) }
   possible = possible_classes(fit, above)
   Branch {
@@ -107,3 +147,31 @@ fn has_only(classes: BitSet, class: Class) -> Bool {
 
 // Classes are numbered in the order that they're first written in their column.
 fn first(classes: BitSet) -> Class { classes.first_from(0) else panic("some class is best") }
+
+// What follows is never run. It says what a shortest history is.
+
+pub spec fn Branch.history(self) -> History {
+  History { class: @class, children: @children.map(child => child.history()) }
+}
+
+// A history gives every ancestor and language one of the column's words, and a language one of its
+// own if they're known.
+pub spec fn is_history(history: History, tree: Tree, meaning: Meaning) -> Bool {
+  0 <= history.class < meaning.class_count and match tree {
+    :language(language) =>
+      history.children.is_empty() and may_have(meaning, language, history.class)
+    :family(children) => history.children.size == children.size
+      and every i in 0..children.size { is_history(history.children[i], children[i], meaning) }
+  }
+}
+
+pub spec fn is_shortest(history: History, tree: Tree, meaning: Meaning) -> Bool {
+  is_history(history, tree, meaning) and changes(history) == minimum(tree, meaning)
+}
+
+pub proof fn no_words_need_no_changes(tree: Tree, meaning: Meaning) {
+  require is_in_table(tree, meaning)
+  claim if meaning.class_count == 0 { minimum(tree, meaning) == 0 }
+
+  if meaning.class_count == 0 { no_words_cost_nothing(tree, meaning) }
+}

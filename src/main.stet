@@ -86,6 +86,7 @@ fn run_changes(words_file: cli.File, tree_file: cli.File, options: ChangesOption
   words = load(words_file, text => wordlist.parse(text))
   (tree, labels) = load(tree_file, text => newick.parse_with_labels(text, words))
   meanings = changes.select(words.meanings, options.meanings)
+  proof parsimony.fits_the_table(tree, words)
   listing = changes.list(tree, labels, words.names, meanings)
   summary = report.summary_of_changes(listing, words)
   if not options.newick {

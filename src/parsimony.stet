@@ -151,7 +151,7 @@ proof fn fitch_rule_holds(tree: Tree, meaning: Meaning, left: Shortest, right: S
 pub spec data History { class: Int, children: List<History> }
 
 // A history explains the table if it has the tree's shape, and ends in the words that are known.
-spec fn explains(history: History, tree: Tree, meaning: Meaning) -> Bool {
+pub spec fn explains(history: History, tree: Tree, meaning: Meaning) -> Bool {
   0 <= history.class <= meaning.class_count and match tree {
     :language(language) =>
       history.children.is_empty() and may_have(meaning, language, history.class)
@@ -165,12 +165,12 @@ pub spec fn cell_of(meaning: Meaning, language: Int) -> Cell? {
 }
 
 // An unknown word may be in any class, so it never forces a change.
-spec fn may_have(meaning: Meaning, language: Int, class: Int) -> Bool {
+pub spec fn may_have(meaning: Meaning, language: Int, class: Int) -> Bool {
   cell_of(meaning, language) is some(cell)
     and (cell.is_empty() or any known in cell { known == class })
 }
 
-spec fn changes(history: History) -> Int {
+pub spec fn changes(history: History) -> Int {
   history.children.sum(child => changes(child) + Int(child.class != history.class))
 }
 
@@ -309,7 +309,7 @@ spec fn best_history(tree: Tree, meaning: Meaning, inherited: Int) -> History {
   }
 }
 
-proof fn cost_is_a_bound(history: History, tree: Tree, meaning: Meaning, inherited: Int) {
+pub proof fn cost_is_a_bound(history: History, tree: Tree, meaning: Meaning, inherited: Int) {
   require explains(history, tree, meaning)
   claim changes(history) + Int(history.class != inherited) >= cost(tree, meaning, inherited)
 

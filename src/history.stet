@@ -1,5 +1,5 @@
 // Chooses one of a meaning's shortest histories on a tree, and finds what all of them agree on.
-part proofs/history
+part proofs/history, proofs/certainty
 
 import bitset { BitSet }
 import ./parsimony { History, changes, cost, family_cost, is_in_table, may_have, minimum }
@@ -11,6 +11,7 @@ pub data Branch {
   class: Class,
   is_certain: Bool,  // every shortest history has the same word here, and the same in the parent
   children: List<Branch>,
+  possible: ProofOnly<BitSet>,  // the classes that shortest histories have here
 }
 
 // Counts the changes below this branch.
@@ -31,6 +32,7 @@ pub fn choose(tree: Tree, meaning: Meaning) -> Branch? {
   proved require is_in_table(tree, meaning)
   claim (result is none) == (meaning.class_count == 0)
   claim if result is some(root) { is_shortest(root.history(), tree, meaning) }
+  claim if result is some(root) { has_true_marks(root, tree, meaning) }
 
   if meaning.class_count == 0 { return none }
   fit = fit_of(tree, meaning)
@@ -39,6 +41,7 @@ pub fn choose(tree: Tree, meaning: Meaning) -> Branch? {
   // The root is treated as the child of an ancestor that has one of its best classes.
   root = hand_down(fit, first(fit.best), fit.best)
   proof chosen_is_shortest(root, fit, tree, meaning, first(fit.best))
+  proof marks_are_true(root, fit, tree, meaning, first(fit.best))
   root
 }
 
@@ -123,18 +126,25 @@ fn at_most(misses: [Int], limit: Int) -> BitSet {
 // The parent has `inherited` in the chosen history, and each of `above` in some shortest one.
 fn hand_down(fit: Fit, inherited: Class, above: BitSet) -> Branch {
   claim follows(result, fit, inherited)
+  claim is_marked(result, fit, inherited, above)
 
   class = if fit.near.has(inherited) { inherited } else { first(fit.best) }
   possible = possible_classes(fit, above)
+  children = fit.children.map(child => hand_down(child, class, possible))
+  prove every i in 0..children.size { follows(children[i], fit.children[i], class) }
+  prove every i in 0..children.size { is_marked(children[i], fit.children[i], class, possible) }
   Branch {
     class,
     is_certain: has_only(above, inherited) and has_only(possible, class),
-    children: fit.children.map(child => hand_down(child, class, possible)),
+    children,
+    possible: proof_only(possible),
   }
 }
 
 // A shortest history may keep a class that's near, or change from one that isn't among the best.
 fn possible_classes(fit: Fit, above: BitSet) -> BitSet {
+  claim are_possible(result, fit, above)
+
   var classes = copy above
   classes.retain_all(fit.near)
   if not fit.best.has_all(above) { classes.add_all(fit.best) }
@@ -142,13 +152,15 @@ fn possible_classes(fit: Fit, above: BitSet) -> BitSet {
 }
 
 fn has_only(classes: BitSet, class: Class) -> Bool {
+  claim result == is_only(classes, class)
+
   classes.first_from(0) == class and classes.first_from(class + 1) is none
 }
 
 // Classes are numbered in the order that they're first written in their column.
 fn first(classes: BitSet) -> Class { classes.first_from(0) else panic("some class is best") }
 
-// What follows is never run. It says what a shortest history is.
+// What follows is never run. It says what a shortest history is, and what a mark means.
 
 pub spec fn Branch.history(self) -> History {
   History { class: @class, children: @children.map(child => child.history()) }
@@ -167,6 +179,44 @@ pub spec fn is_history(history: History, tree: Tree, meaning: Meaning) -> Bool {
 
 pub spec fn is_shortest(history: History, tree: Tree, meaning: Meaning) -> Bool {
   is_history(history, tree, meaning) and changes(history) == minimum(tree, meaning)
+}
+
+// A place in a tree, as the child to take at each step down from the root.
+pub spec data Place { steps: List<Int> }
+
+pub spec fn has_true_marks(root: Branch, tree: Tree, meaning: Meaning) -> Bool {
+  every place: Place {
+    if branch_at(root, place.steps) is some(branch) {
+      branch.is_certain == is_in_every_shortest(root, tree, meaning, place.steps)
+    }
+  }
+}
+
+pub spec fn is_in_every_shortest(root: Branch, tree: Tree, meaning: Meaning, steps: [Int]) -> Bool {
+  every other: History {
+    if is_shortest(other, tree, meaning) {
+      line_at(other, other.class, steps) == line_at(root.history(), root.class, steps)
+    }
+  }
+}
+
+pub spec fn branch_at(top: Branch, steps: [Int]) -> Branch? {
+  if steps.is_empty() { return top }
+  if 0 <= steps[0] < top.children.size {
+    branch_at(top.children[steps[0]], steps[1..])
+  } else {
+    none
+  }
+}
+
+// The words at the two ends of a branch. The root's line has its own word for both.
+pub spec fn line_at(history: History, inherited: Int, steps: [Int]) -> (Int, Int)? {
+  if steps.is_empty() { return (inherited, history.class) }
+  if 0 <= steps[0] < history.children.size {
+    line_at(history.children[steps[0]], history.class, steps[1..])
+  } else {
+    none
+  }
 }
 
 pub proof fn no_words_need_no_changes(tree: Tree, meaning: Meaning) {

@@ -36,7 +36,6 @@ pub fn choose(tree: Tree, meaning: Meaning) -> Branch? {
 
   if meaning.class_count == 0 { return none }
   fit = fit_of(tree, meaning)
-  proof has_a_best_class(tree, meaning)
 
   // The root is treated as the child of an ancestor that has one of its best classes.
   root = hand_down(fit, first(fit.best), fit.best)
@@ -63,10 +62,8 @@ fn fit_of(tree: Tree, meaning: Meaning) -> Fit {
     }
     :family(subtrees) => {
       children = subtrees.map(subtree => fit_of(subtree, meaning))
-      prove every i in 0..subtrees.size { is_fit(children[i], subtrees[i], meaning) }
       (best, near) = if children is [left, right] {
         proof has_a_best_class(subtrees[0], meaning)
-        prove left.best.has(best_class(subtrees[0], meaning))
         classes_for_pair(left, right, meaning.class_count)
       } else {
         classes_for_family(children, meaning.class_count)
@@ -97,11 +94,6 @@ fn classes_for_pair(left: Fit, right: Fit, class_count: Size) -> (BitSet, BitSet
 
   claim are_ranked(result.0, result.1, [left, right], class_count)
 
-  prove every class: Int {
-    misses_of([left, right], class)
-      == Int(not left.best.has(class)) + Int(not right.best.has(class))
-  }
-
   var both = copy left.best, either = copy left.best
   both.retain_all(right.best)
   either.add_all(right.best)
@@ -131,8 +123,6 @@ fn hand_down(fit: Fit, inherited: Class, above: BitSet) -> Branch {
   class = if fit.near.has(inherited) { inherited } else { first(fit.best) }
   possible = possible_classes(fit, above)
   children = fit.children.map(child => hand_down(child, class, possible))
-  prove every i in 0..children.size { follows(children[i], fit.children[i], class) }
-  prove every i in 0..children.size { is_marked(children[i], fit.children[i], class, possible) }
   Branch {
     class,
     is_certain: has_only(above, inherited) and has_only(possible, class),
@@ -222,6 +212,4 @@ pub spec fn line_at(history: History, inherited: Int, steps: [Int]) -> (Int, Int
 pub proof fn no_words_need_no_changes(tree: Tree, meaning: Meaning) {
   require is_in_table(tree, meaning)
   claim if meaning.class_count == 0 { minimum(tree, meaning) == 0 }
-
-  if meaning.class_count == 0 { no_words_cost_nothing(tree, meaning) }
 }

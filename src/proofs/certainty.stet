@@ -70,11 +70,6 @@ proof fn what_may_be_taken_is_possible(
   claim visit.branch.possible.has(class)
 
   has_a_best_class(visit.tree, meaning)
-  prove if class == parent {
-    visit.fit.near.has(class)
-  } else {
-    visit.fit.best.has(class) and not visit.fit.best.has(parent)
-  }
 }
 
 proof fn children_are_right(visit: Visit, meaning: Meaning, at: Int) {
@@ -82,6 +77,7 @@ proof fn children_are_right(visit: Visit, meaning: Meaning, at: Int) {
   claim visit.tree is :family(children) and at < children.size and at < visit.fit.children.size
   claim visit.child(at).is_right(meaning)
 
+  // The chosen class is one of those that the child is told its parent may have.
   has_a_best_class(visit.tree, meaning)
   what_may_be_taken_is_possible(visit, meaning, visit.inherited, visit.branch.class)
 }
@@ -141,7 +137,6 @@ proof fn a_shortest_has_shortest_parts(
   claim may_take(tree, meaning, inherited, history.class)
   claim has_shortest_parts(history, tree, meaning)
 
-  has_a_best_class(tree, meaning)
   if tree is :family(children) {
     children_cost_at_least(history.children, children, meaning, history.class)
   }
@@ -163,7 +158,6 @@ proof fn a_certain_line_is_shared(
   a_shortest_has_shortest_parts(other, visit.tree, meaning, parent)
   what_may_be_taken_is_possible(visit, meaning, parent, other.class)
   if steps.first() is some(at) {
-    children_are_right(visit, meaning, at)
     a_certain_line_is_shared(visit.child(at), meaning, steps[1..], other.children[at], other.class)
   }
 }
@@ -309,7 +303,6 @@ proof fn mark_is_true(top: Visit, meaning: Meaning, steps: [Int]) {
   }
 
   has_a_best_class(top.tree, meaning)
-  prove top.branch.class == top.inherited
   if branch_at(top.branch, steps) is some(branch) {
     if branch.is_certain {
       prove every other: History {
@@ -324,6 +317,9 @@ proof fn mark_is_true(top: Visit, meaning: Meaning, steps: [Int]) {
       an_uncertain_line_has_a_rival(top, meaning, steps)
       spec rival = top.rival(meaning, steps)
       a_shortest_has_shortest_parts(rival.history, top.tree, meaning, rival.parent)
+
+      // The rival inherits one of the root's best classes, so it keeps that, and is a shortest
+      // history.
       prove rival.history.class == rival.parent and is_shortest(rival.history, top.tree, meaning)
     }
   }

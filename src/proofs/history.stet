@@ -34,9 +34,6 @@ proof fn a_lost_word_saves_nothing(tree: Tree, meaning: Meaning, class: Int) {
     } by {
       a_lost_word_saves_nothing(child, meaning, class)
     }
-
-    prove family_cost(children, meaning, class)
-      <= family_cost(children, meaning, meaning.class_count)
   }
 }
 
@@ -57,9 +54,6 @@ proof fn has_a_best_class(tree: Tree, meaning: Meaning) {
     } by {
       a_lost_word_saves_nothing(child, meaning, best)
     }
-
-    prove family_cost(children, meaning, best)
-      <= family_cost(children, meaning, meaning.class_count)
   }
 
   prove cost(tree, meaning, best) == minimum(tree, meaning)
@@ -189,7 +183,6 @@ proof fn chosen_is_shortest(
   claim is_shortest_under(branch.history(), tree, meaning, inherited)
 
   has_a_best_class(tree, meaning)
-  prove may_take(tree, meaning, inherited, branch.class)
   if tree is :family(children) {
     prove every i in 0..children.size {
       is_shortest_under(branch.children[i].history(), children[i], meaning, branch.class)
@@ -199,15 +192,4 @@ proof fn chosen_is_shortest(
   }
 
   parts_make_a_shortest(branch.history(), tree, meaning, inherited)
-}
-
-proof fn no_words_cost_nothing(tree: Tree, meaning: Meaning) {
-  require is_in_table(tree, meaning), meaning.class_count == 0
-  claim cost(tree, meaning, 0) == 0
-
-  if tree is :family(children) {
-    prove every child in children { cost(child, meaning, 0) == 0 } by {
-      no_words_cost_nothing(child, meaning)
-    }
-  }
 }

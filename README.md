@@ -1,7 +1,8 @@
 # famtree
 
 Finds the language family tree that needs the fewest word replacements to explain a table of related
-words (Fitch parsimony), and says how well the table supports each branch.
+words (Fitch parsimony), and says how well the table supports each branch. It can also show which words
+changed on each branch of a tree.
 
     stet build -o tmp/famtree
     tmp/famtree search examples/europe.csv --groups examples/groups.csv
@@ -75,15 +76,64 @@ space.
 | `--newick` | print Newick, with the score on standard error | a drawing |
 | `--threads N` | the most threads to use | one for each core |
 
-It exits with 2 for a mistake in the options or the files, and with 3 if it couldn't write its output
-or a warning.
+Each command exits with 2 for a mistake in the options or the files, and with 3 if it couldn't write its
+output, its summary or a warning.
+
+## Which words changed
+
+`changes` takes a table and a Newick tree, which may be your own or the one that a search saved:
+
+    tmp/famtree search examples/europe.csv --newick > tmp/europe.nwk
+    tmp/famtree changes examples/europe.csv tmp/europe.nwk
+
+It keeps the tree's root and labels. Under the root come its words, and under every other branch its
+changes. For a smaller table and tree, it prints:
+
+```
+5 changes for 6 languages and 2 meanings, with 2 uncertain
+
+┐
+│ dog: kwon
+│ moon: mens
+├── Greek
+├── English
+│   dog: kwon > dog
+├─┐ Romance
+│ │ moon: mens > luna (repeated)
+│ ├── French
+│ └── Italian
+└─┐ 88
+  ├── Russian
+  │   dog: kwon > sobaka (uncertain)
+  │   moon: mens > luna (repeated)
+  └── Czech
+      dog: kwon > pes (uncertain)
+```
+
+A meaning often has several shortest histories, and one is chosen from the root down. A branch keeps
+its parent's word if a shortest history still allows that. Otherwise, and at the root, it takes the
+first word in the column that one does allow. Which way a change goes depends on the root, so choose
+that with `search --outgroup`.
+
+- `uncertain` marks a line that some other shortest history doesn't have in that place.
+- `repeated` marks a change whose new word is also the root's, or arises in another change too.
+
+A repeat only hints at a loan, since a word can also arise twice by itself, or the tree can be wrong. A
+loan beside the inherited word may not be listed at all, since a language with `a/b` only needs one of
+them explained.
+
+| Option of `changes` | Meaning | Default |
+|-|-|-|
+| `--meaning NAME` | keep only the columns with this heading, and repeat it for more | every column |
+| `--newick` | print Newick, with each branch's number of changes as its length, and the summary on standard error | a drawing |
 
 ## Files
 
 **The table** is UTF-8 text, separated by commas, semicolons or tabs. Its first row is a header that
 names the meanings, and then it has a row for each language. The header's first cell has to be empty, or
 be `language`, `doculect` or `taxon`, in capital or small letters. A later row that begins with one of
-those words is refused, so remove the second header when you paste two sheets together.
+those words is refused, so remove the second header when you paste two sheets together. A second header
+that begins with any other word, such as `Sprache`, can't be told from a language, and is read as one.
 
 Within a column, related words have the same label. `a/b` means that the language has both words. Only
 `?`, `-` and an empty cell mean unknown.
@@ -126,6 +176,10 @@ AVX-512. With only AVX2, they're about half as long again. test/same_answers.py 
 Each thread keeps one tree's sets, so `--threads` also limits the memory. Tables with little family
 structure are slower: pure noise took 1 s for 100 languages and 100 resamples.
 
+`changes` finds the words that suit each ancestor on the way up the tree, and chooses among them on the
+way down (src/history.stet). For 1,000 languages and 200 meanings it takes about 0.1 s, and up to 0.7 s
+if no two words are related.
+
 ## What's proved, checked and tested
 
 **Proved,** for every table and tree:
@@ -149,6 +203,12 @@ structure are slower: pure noise took 1 s for 100 languages and 100 resamples.
 - **`--threads` doesn't change a search's report,** and a search can't ask for the number of cores. This
   trusts Stet's parallel loops to give one result on any number of threads. A script tests that, and the
   few lines that pass in the options and print the report.
+- **The history that `changes` chooses is a shortest one.** It gives each language one of its own words
+  wherever they're known, and the summary's number of changes is the tree's score for those meanings
+  (src/history.stet, src/changes.stet).
+- **A branch of that history counts as certain just when every shortest history has the same words at
+  both its ends,** and the root just when they all have its word (src/history.stet). Turning the history
+  into lines and marks is only tested.
 
 **Checked as it runs.** The search itself isn't proved, so it panics rather than print a result that
 fails one of these. It's proved that passing a check means what's said here.
@@ -175,6 +235,9 @@ at the end of each search.
 - Drawing the resamples, and adding up their votes.
 - Choosing the root, reading the groups, and printing the tree.
 - Which languages get a warning.
+- Which of the shortest histories `changes` chooses. A test compares it with a list of them all.
+- The lines and marks that `changes` prints, its count of uncertain changes, the branch lengths and
+  `--meaning`. A script compares large drawings with a plain model's.
 
 The checks take 5 to 8% of the times above. To read the code without its proofs, run
 `stet doc FILE --code`.

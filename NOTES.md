@@ -1,13 +1,15 @@
 # Notes
 
 ## Open questions
-None.
+- Should the summary also give the score of the tree that the search found, when `--min-support` leaves
+  branches out? The printed tree can then need more changes, and the ticket doesn't say which number to
+  state. By rule 2 it's the printed tree's, so `score` and `changes` agree with it.
 
 ## Rules that must always hold
 1. In a table that's accepted, every row that names a language is in the tree exactly once, and no
    header is. A second header that begins with another word, such as `Sprache`, counts as a language.
-2. The stated score is the exact minimum for that tree: some history of the words has that many
-   changes, and none has fewer.
+2. The stated score is the exact minimum for the tree that's printed: some history of the words has
+   that many changes, and none has fewer.
 3. A word that I don't know never forces a change.
 4. Each group that I fixed is one whole branch of the tree, with no outsider in it.
 5. One seed gives one result, at any thread count.
@@ -19,6 +21,7 @@ None.
 9. Following the listed changes down from the root gives each language one of its own words wherever
    they're known, and their number is exactly the tree's score for those meanings.
 10. A line of `changes` lacks the mark `uncertain` just when every shortest history has it.
+11. No branch is printed with support below `--min-support`, and no other branch is left out.
 
 ## Other rules
 - A table needs at least two languages and one meaning, and every row has as many cells as the header.
@@ -39,6 +42,8 @@ None.
 - A table's separator is guessed, and may also be a bar. If its first 20 rows then differ in length,
   a tab, a semicolon and a comma are tried. A file of groups takes one that makes its first row a group.
 - A branch that every allowed tree has shows no support, and the root is always on such a branch.
+- `--min-support` doesn't affect which tree is found, or its root. The branches that stay keep their
+  support and their names. A mistake in it is reported before one in a file.
 - A group of one language shows no name, and of groups with the same members only the first does.
 - Children are printed in the order of their earliest rows in the table.
 - `score` takes one tree that has each language exactly once, and ignores its branch lengths and

@@ -1,12 +1,5 @@
 import random
-import ./samples { any_meanings, random_groups, wordlist_of }
-import ./wordlist { Language }
-
-fn subtrees_of(tree: Tree) -> List<List<Language>> {
-  var found: List<List<Language>> = [tree.languages().sorted()]
-  if tree is :family(children) { found.append(children.flat_map(child => subtrees_of(child))) }
-  found
-}
+import ./samples { any_meanings, random_groups, subtrees_of, wordlist_of }
 
 test "every group is a subtree, with any outgroup that's allowed" (seed: u32) {
   var rng = random.new(seed)

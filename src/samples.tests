@@ -48,6 +48,13 @@ pub fn random_tree(edit rng: Rng, language_count: Size, max_children: Size = 2) 
   trees.remove(0)
 }
 
+// Returns the languages of each subtree, parents first.
+pub fn subtrees_of(tree: Tree) -> List<List<Language>> {
+  var found: List<List<Language>> = [tree.languages().sorted()]
+  if tree is :family(children) { found.append(children.flat_map(child => subtrees_of(child))) }
+  found
+}
+
 pub fn pack_unweighted(language_count: Size, meanings: [Meaning]) -> Subtrees {
   Patterns(language_count, meanings).pack(List.filled(meanings.size, 1))
 }

@@ -10,11 +10,18 @@ import ./search
 import ./support { Support }
 import ./topology { Topology }
 import ./tree { Tree, has_each_once, is_each_once }
+import ./weak_branches
 import ./wordlist { Wordlist }
 
-pub data Settings { outgroup: Text?, seed: u64, starts: Int, resamples: Int }
+pub data Settings { outgroup: Text?, seed: u64, starts: Int, resamples: Int, min_support: Int }
 
-pub data Analysis { tree: Tree, score: Int, support: Support, unrooted: ProofOnly<Topology> }
+pub data Analysis {
+  tree: Tree,  // the tree to print, without its weak branches
+  score: Int,
+  support: Support,
+  binary: ProofOnly<Tree>,  // the tree that the search found, with all of its branches
+  unrooted: ProofOnly<Topology>,
+}
 
 pub fn analyze(words: Wordlist, fixed: Groups, settings: Settings) -> Analysis {
   proved require words.is_complete()
@@ -28,7 +35,7 @@ pub fn analyze(words: Wordlist, fixed: Groups, settings: Settings) -> Analysis {
   }
 
   claim if succeeds {
-    result.unrooted.is_rooted_as(result.tree)
+    result.unrooted.is_rooted_as(result.binary)
       and optimum.no_move_saves(result.unrooted, words.meanings)
   }
 
@@ -38,17 +45,42 @@ pub fn analyze(words: Wordlist, fixed: Groups, settings: Settings) -> Analysis {
   optimum.confirm(found.topology, patterns)
 
   root = found.topology.find_branch(outgroup) else panic("the outgroup is one branch")
-  tree = found.topology.rooted_at(root)
+  binary = found.topology.rooted_at(root)
+  if found.score != checked_score(binary, words, fixed) { panic("the packed score is wrong") }
+
+  measured = support.measure(found.topology, patterns, fixed, settings.seed, settings.resamples)
+  var analysis = Analysis {
+    tree: binary,
+    score: found.score,
+    support: measured,
+    binary: proof_only(binary),
+    unrooted: proof_only(found.topology),
+  }
+
+  if settings.min_support > 0 {
+    // A word that a weak family shared may now have to arise in each child, so the score can rise.
+    analysis.tree = weak_branches.leave_out(analysis.tree, analysis.support, settings.min_support)
+    analysis.score = checked_score(analysis.tree, words, fixed)
+  }
+
+  analysis
+}
+
+// Panics unless the tree has each language once, and keeps the groups.
+fn checked_score(tree: Tree, words: Wordlist, fixed: Groups) -> Int {
+  proved require words.is_complete()
+  claim has_each_once(tree.leaves(), words.names.size)
+  claim every group in fixed.largest_first { is_whole_branch(tree, group.members) }
+  claim result == words.meanings.sum(meaning => parsimony.minimum(tree, meaning))
+
   if not is_each_once(tree.languages(), words.names.size) {
     panic("a language was lost or repeated")
   }
 
-  proof parsimony.fits_the_table(tree, words)
-  if found.score != parsimony.score(tree, words.meanings) { panic("the packed score is wrong") }
   if not fixed.are_kept_by(tree) { panic("a fixed group was broken up") }
 
-  measured = support.measure(found.topology, patterns, fixed, settings.seed, settings.resamples)
-  Analysis { tree, score: found.score, support: measured, unrooted: proof_only(found.topology) }
+  proof parsimony.fits_the_table(tree, words)
+  parsimony.score(tree, words.meanings)
 }
 
 // Returns the languages that go on one side of the root.

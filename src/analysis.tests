@@ -14,9 +14,11 @@ test "every group is a subtree, with any outgroup that's allowed" (seed: u32) {
   }
 
   for outgroup in outgroups {
-    subtrees =
-      subtrees_of(analyze(words, fixed, Settings { outgroup, seed, starts: 1, resamples: 1 }).tree)
-    expect subtrees[0] == words.languages.values()
-    for group in fixed.largest_first { expect subtrees.has(group.members.list()) }
+    for min_support in [0, 100] {
+      settings = Settings { outgroup, seed, starts: 1, resamples: 1, min_support }
+      subtrees = subtrees_of(analyze(words, fixed, settings).tree)
+      expect subtrees[0] == words.languages.values()
+      for group in fixed.largest_first { expect subtrees.has(group.members.list()) }
+    }
   }
 }

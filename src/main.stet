@@ -22,16 +22,20 @@ type Command =
 
 type Count = Int where it >= 0
 type Positive = Int where it >= 1
+type Percent = Int where 0 <= it <= 100
 
 data SearchOptions {
-  groups: cli.File?,       // groups to keep together: a name and its members on each row
-  outgroup: Text?,         // the language or group that branches off first
-  seed: u64 = 1,           // the seed for all random choices
-  starts: Positive = 20,   // how many random starting trees to improve
-  resamples: Count = 100,  // how many resampled tables to measure support on
-  newick: Bool,            // print the tree in the Newick format, and its score on standard error
-  threads: Positive?,      // use no more than N threads, instead of one for each core
+  groups: cli.File?,         // groups to keep together: a name and its members on each row
+  outgroup: Text?,           // the language or group that branches off first
+  seed: u64 = 1,             // the seed for all random choices
+  starts: Positive = 20,     // how many random starting trees to improve
+  resamples: Count = 100,    // how many resampled tables to measure support on
+  min_support: Percent = 0,  // leave out each branch whose support is below N percent
+  newick: Bool,              // print the tree in the Newick format, and its score on standard error
+  threads: Positive?,        // use no more than N threads, instead of one for each core
 }
+  where min_support == 0 or resamples > 0,
+    "--min-support has no support to go by with --resamples 0"
 
 data ChangesOptions {
   meanings: List<Text>,  // keep only the columns with this heading
@@ -108,6 +112,7 @@ fn results(words: Wordlist, fixed: Groups, options: SearchOptions) -> Printed us
     seed: options.seed,
     starts: options.starts,
     resamples: options.resamples,
+    min_support: options.min_support,
   }
 
   found = analysis.analyze(words, fixed, settings)

@@ -1,7 +1,8 @@
 // A rooted family tree, as the linguist reads and writes it.
 import ./wordlist { Language }
 
-// A search gives each family two children, but a tree from a file may have more.
+// A search gives each family two children, but there may be more in a tree from a file, or once
+// weak branches are left out.
 pub type Tree = language(Language) | family(List<Tree>)
 
 // A tree that's ready to print. A language has no children, and a family's label may be empty.

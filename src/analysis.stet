@@ -10,7 +10,7 @@ import ./search
 import ./support { Support }
 import ./topology { Topology }
 import ./tree { Tree, has_each_once, is_each_once }
-import ./weak_branches
+import ./weak_branches { has_just_strong_branches }
 import ./wordlist { Wordlist }
 
 pub data Settings { outgroup: Text?, seed: u64, starts: Int, resamples: Int, min_support: Int }
@@ -37,6 +37,11 @@ pub fn analyze(words: Wordlist, fixed: Groups, settings: Settings) -> Analysis {
   claim if succeeds {
     result.unrooted.is_rooted_as(result.binary)
       and optimum.no_move_saves(result.unrooted, words.meanings)
+  }
+
+  claim if succeeds and settings.min_support == 0 { result.tree == result.binary }
+  claim if succeeds and settings.min_support > 0 {
+    has_just_strong_branches(result.tree, result.binary, result.support, settings.min_support)
   }
 
   outgroup = find_outgroup(words, fixed, settings.outgroup)

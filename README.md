@@ -50,6 +50,21 @@ changed on each branch of a tree.
 A percentage is the branch's support, and a name marks a group that you fixed. The example table is
 only a small illustration, and not a source for research.
 
+A search always splits a family in two, even where the table can't decide. `--min-support 50` leaves out
+each branch whose support is below 50%, and that family's children become children of its parent:
+
+```
+├─┐ 88%
+│ ├── Russian
+│ ├── Polish
+│ └── Czech
+```
+
+A branch that shows no support always stays. The stated number of changes is that of the printed tree,
+as `score` would count it, so it can rise when branches are left out: a word that a weak family shared
+may then have to arise in each of its children. To compare two searches, go by their scores without
+the option.
+
 `search` warns on standard error of each language that's known for fewer than a tenth of the meanings:
 
     warning: Thracian is known for only 1 of 11 meanings, so its place may be chance
@@ -73,6 +88,7 @@ space.
 | `--seed N` | the seed for all random choices | 1 |
 | `--starts N` | how many random starting trees to improve | 20 |
 | `--resamples N` | how many resampled tables to measure support on | 100 |
+| `--min-support N` | leave out each branch whose support is below N percent, from 0 to 100. Above 0, it's refused with `--resamples 0` | 0, which leaves nothing out |
 | `--newick` | print Newick, with the score on standard error | a drawing |
 | `--threads N` | the most threads to use | one for each core |
 
@@ -200,6 +216,8 @@ if no two words are related.
   other pairings of the subtrees around it would need more changes (src/support.stet, src/ties.stet).
   Matching it with a branch of the best tree is only tested. Percentages round down, so 100% means every
   vote.
+- **`--min-support` leaves out just the branches whose support is below it,** and makes no new ones
+  (src/weak_branches.stet). Looking up a branch's support, and the order of the children, are only tested.
 - **`--threads` doesn't change a search's report,** and a search can't ask for the number of cores. This
   trusts Stet's parallel loops to give one result on any number of threads. A script tests that, and the
   few lines that pass in the options and print the report.
@@ -214,11 +232,12 @@ if no two words are related.
 fails one of these. It's proved that passing a check means what's said here.
 - The tree of every start and every resample has each language exactly once, and has each fixed group
   on one side of a branch. Its Fitch sets are up to date, and its score is the exact minimum for its
-  own table (src/audit.stet). The sets that end a walk early are only checked for the printed tree.
+  own table (src/audit.stet). The sets that end a walk early are only checked for the best tree.
 - The printed tree has each language exactly once, and the stated score is its exact minimum. Each fixed
   group is one whole branch: some subtree has all of its members and no other language
   (src/analysis.stet).
-- No cutting and reattaching that a walk can reach would shorten the printed tree (src/optimum.stet).
+- No cutting and reattaching that a walk can reach would shorten the tree that was found, before any
+  weak branches are left out (src/optimum.stet).
 
 After each move, it also checks that the whole tree's score fell by what the move promised. That score
 is kept up fork by fork (src/running_score.stet). It's only tested, but has to equal the proved count

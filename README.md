@@ -198,61 +198,60 @@ if no two words are related.
 
 ## What's proved, checked and tested
 
+The proofs are about tables and trees once they've been read. Reading your files and options correctly,
+and printing the answer, are only tested.
+
 **Proved,** for every table and tree:
-- **The score is the exact minimum.** Some history of the words has that many changes, and none has
-  fewer. An unknown word may be any word in those histories, and making a word unknown never adds a
-  change (src/parsimony.stet).
-- **What's read from files is fit to score.** A table has a cell for each language and meaning, and a
-  tree has each language exactly once. That they say what the files do is only tested.
-- **No language is called `language`, `doculect` or `taxon`,** in any capitals. Trimming the names, and
-  refusing a table with no header, are only tested.
-- **The vector code gives that same minimum** on a binary tree, however often each meaning was drawn.
-  This covers the packing and Fitch's rule in vectors (src/packing.stet, src/fitch.stet).
-- **A walk finds the best place for a cut branch,** of all those that it can reach. The bounds that end
-  it early are never too high, and the saving that it reports is the true change in the score
-  (src/placement.stet, src/routes.stet, src/optimum.stet). This needs the tree's stored sets to be up
-  to date. Keeping them so from round to round is only tested.
-- **A tie between pairings earns no vote.** A branch of a resample's tree is counted just when both
-  other pairings of the subtrees around it would need more changes (src/support.stet, src/ties.stet).
-  Matching it with a branch of the best tree is only tested. Percentages round down, so 100% means every
-  vote.
+- **A tree's score is the exact minimum for that tree.** Some history of the words has that many changes,
+  and none has fewer. An unknown word may be any word in those histories, and making a word unknown never
+  adds a change (src/parsimony.stet).
+- **The search's fast scoring gives that same minimum,** for the table or any resample of it, on any tree
+  whose families each split in two (src/packing.stet, src/fitch.stet).
+- **An accepted table has a cell for each language and meaning,** and an accepted tree has each language
+  exactly once.
+- **No language is called `language`, `doculect` or `taxon`,** in any capitals.
+- **A cut branch is offered the best of the places open to it,** and the saving that's reported is the true
+  change in the score (src/placement.stet, src/routes.stet, src/optimum.stet). This assumes that the
+  search's working data is up to date. Keeping it so from round to round is only tested.
+- **A branch gets no support from a tie with its neighbors.** Four subtrees meet at a branch, and can be
+  paired in three ways. A branch of a resample's tree counts just when both other pairings would need more
+  changes (src/support.stet, src/ties.stet). Ties with more distant places aren't ruled out. So a language
+  that shares no words with the others can be inside a family with high support, and if its words are
+  known, it gets no warning.
+- **Percentages round down,** so 100% means that the branch was counted in every resample.
 - **`--min-support` leaves out just the branches whose support is below it,** and makes no new ones
-  (src/weak_branches.stet). Looking up a branch's support, and the order of the children, are only tested.
-- **`--threads` doesn't change a search's report,** and a search can't ask for the number of cores. This
-  trusts Stet's parallel loops to give one result on any number of threads. A script tests that, and the
-  few lines that pass in the options and print the report.
+  (src/weak_branches.stet). Looking up a branch's support is only tested.
+- **`--threads` doesn't change a search's report.** This trusts Stet's parallel loops to give one result on
+  any number of threads, which a script tests.
 - **The history that `changes` chooses is a shortest one.** It gives each language one of its own words
   wherever they're known, and the summary's number of changes is the tree's score for those meanings
   (src/history.stet, src/changes.stet).
 - **A branch of that history counts as certain just when every shortest history has the same words at
-  both its ends,** and the root just when they all have its word (src/history.stet). Turning the history
-  into lines and marks is only tested.
+  both its ends,** and the root just when they all have its word (src/history.stet). That's certain for
+  the tree that you gave, which may itself be wrong.
 
-**Checked as it runs.** The search itself isn't proved, so it panics rather than print a result that
-fails one of these. It's proved that passing a check means what's said here.
-- The tree of every start and every resample has each language exactly once, and has each fixed group
-  on one side of a branch. Its Fitch sets are up to date, and its score is the exact minimum for its
-  own table (src/audit.stet). The sets that end a walk early are only checked for the best tree.
+**Checked on every search.** The search itself isn't proved, so it stops with an error rather than print a
+result that fails one of these. It's proved that passing a check means what's said here.
 - The printed tree has each language exactly once, and the stated score is its exact minimum. Each fixed
-  group is one whole branch: some subtree has all of its members and no other language
-  (src/analysis.stet).
-- No cutting and reattaching that a walk can reach would shorten the tree that was found, before any
-  weak branches are left out (src/optimum.stet).
+  group is one whole branch, with all of its members and no other language (src/analysis.stet).
+- The tree of every start and every resample has each language exactly once, and a branch that divides
+  each fixed group from the rest. Its score is the exact minimum for its own table (src/audit.stet).
+- Moving one branch to any place that's open to it wouldn't shorten the tree that was found, before any
+  weak branches are left out (src/optimum.stet). A quite different tree may still be shorter.
 
-After each move, it also checks that the whole tree's score fell by what the move promised. That score
-is kept up fork by fork (src/running_score.stet). It's only tested, but has to equal the proved count
-at the end of each search.
+After each move, the search also checks that the score fell by what the move promised. That check uses a
+running total, which is only tested, but has to equal the proved score at the end (src/running_score.stet).
 
 **Only tested:**
-- The places that a walk can reach are just those that keep the groups.
-- A tree's links spell the same tree from every branch. What's said above of cuts and ties relies on it.
-- Each round takes the best move of all the cuts, and a resample's search goes on until none saves a
-  change. Tests compare this with making every move and scoring it from scratch, and with trying every
-  cut in every round.
+- The places open to a cut branch are just those that keep your groups together.
+- The stored tree is the same tree whichever branch it's read from. The rules above about moves and ties
+  rely on this.
+- Each round takes the best move of all, and a resample's search goes on until no move saves a change.
+  Tests compare this with making every move and scoring it from scratch.
 - Each language is added in its cheapest place, and ties are settled as by the plain search in
   src/plain.tests. The best of the starts is the one that's kept.
-- Drawing the resamples, and adding up their votes.
-- Choosing the root, reading the groups, and printing the tree.
+- Drawing the resamples, matching their branches with those of the best tree, and adding up the support.
+- Choosing the root, and the order of a family's children.
 - Which languages get a warning.
 - Which of the shortest histories `changes` chooses. A test compares it with a list of them all.
 - The lines and marks that `changes` prints, its count of uncertain changes, the branch lengths and

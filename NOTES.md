@@ -1,9 +1,7 @@
 # Notes
 
 ## Open questions
-- Should the summary also give the score of the tree that the search found, when `--min-support` leaves
-  branches out? The printed tree can then need more changes, and the ticket doesn't say which number to
-  state. By rule 2 it's the printed tree's, so `score` and `changes` agree with it.
+None.
 
 ## Rules that must always hold
 1. In a table that's accepted, every row that names a language is in the tree exactly once, and no

@@ -726,3 +726,23 @@ test "Newick counts just the chosen meanings, and gives a labeled root no length
     }
   })
 }
+
+fn expect_all_to_refuse(words_text: Str, message: Str) {
+  write_file("t.csv", words_text)
+  for command in ["search t.csv --newick", "score t.csv good.nwk", "changes t.csv good.nwk"] {
+    expect run_command(command) == refusal("t.csv: {message}")
+  }
+}
+
+test "four ditto marks don't make a language vanish" with scenarios {
+  typed = """
+    language,dog,eye,two
+    German,hund,auge,zwei
+    Dutch,hund,",zwei
+    Danish,",","
+    Welsh,ci,llygad,dau
+    Breton,ci,llygad,dau
+    """
+  words_text = typed.replace(",", each(",", "\t", ";"))
+  with_files(() => expect_all_to_refuse(words_text, "line 3: a quote runs on into a later row"))
+}

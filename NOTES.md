@@ -1,11 +1,13 @@
 # Notes
 
 ## Open questions
-None.
+- Is it right to refuse a properly quoted row whose lines could each be a whole row, such as the header
+  `language,"big,⏎large","fat, grease"`? Stray quotes can make just the same text, so rule 1 comes first.
 
 ## Rules that must always hold
 1. In a table that's accepted, every row that names a language is in the tree exactly once, and no
-   header is. A second header that begins with another word, such as `Sprache`, counts as a language.
+   header is, however many ditto marks or stray quotes it has. A second header that begins with another
+   word, such as `Sprache`, counts as a language.
 2. The stated score is the exact minimum for the tree that's printed: some history of the words has
    that many changes, and none has fewer.
 3. A word that I don't know never forces a change.
@@ -25,7 +27,11 @@ None.
 - A table needs at least two languages and one meaning, and every row has as many cells as the header.
 - The header is the first row with any cells, so a title or a row of empty cells above it is refused.
 - A column with no heading is ignored if it's empty, and otherwise refused.
-- A quoted cell with a line break and a whole row's separators is refused, since stray quotes make those.
+- A row of several lines is refused, as made by stray quotes, if each of its lines that isn't empty has a
+  whole row's separators. So is a cell of several lines that has that many, or that has any and no word
+  beside either of its quotes. So is a header of several lines, if every line of the table has equally
+  many separators.
+- A mistake in a row of several lines is reported at its first line.
 - Names and labels are trimmed and compared in Unicode's composed form (NFC). Case matters. Trimming
   also drops unseen characters, except a joiner or a variation selector that ends non-ASCII text.
 - A cell such as `a/?` is unknown as a whole. `NA` and `0` are ordinary labels.

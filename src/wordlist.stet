@@ -3,6 +3,7 @@
 import csv
 import parallel
 import ./input { Mistake, looks_empty, normalize }
+import ./stray_quotes
 
 // A language's row in the table, counted from 0.
 pub type Language = Size
@@ -70,7 +71,7 @@ fn read_rows(text: Str) -> Wordlist {
     fail Mistake { message: "expected a header with a column of languages, and then the meanings" }
   }
 
-  check_quotes(reader, separator)
+  stray_quotes.check_header(reader, separator, text)
   width = reader.row.size
   (headed, unheaded) = split_header(reader.row)
   headings = headed.map(at => normalize(reader.row[at]))
@@ -86,7 +87,7 @@ fn read_rows(text: Str) -> Wordlist {
       fail Mistake.on_line(reader.line, "expected {width} cells, but found {row.size}")
     }
 
-    check_quotes(reader, separator)
+    stray_quotes.check_row(reader, separator)
     name = parse_name(row[0], reader.line)
     if languages.has(name) {
       fail Mistake.on_line(reader.line, "{name} already has a row")
@@ -138,16 +139,6 @@ fn split_header(header: [Text]) -> (List<Size>, List<Size>) {
   }
 
   (headed, unheaded)
-}
-
-// Two stray quotes in one column, such as ditto marks, join their rows into one of the right width.
-// The cell between them then has a line break, and a whole row's separators.
-fn check_quotes(reader: csv.Reader, separator: csv.Separator) {
-  for cell in reader.row {
-    if cell.has('\n') and cell.split(separator).count() >= reader.row.size {
-      fail Mistake.on_line(reader.line, "a quote runs on into a later row")
-    }
-  }
 }
 
 // Reads the name of a language or a group.

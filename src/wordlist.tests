@@ -175,6 +175,27 @@ test "a heading or a cell may still take several lines" {
   expect cells_of(words.meanings[0]) == [[0, 1], [1]]
 }
 
+test "a header of several lines may have separators in any of its headings" {
+  text = each(
+    "language,\"big,\nlarge\",\"small,\nlittle\"\nA,x,p\nB,x,p",
+    "language,\"fat, grease, oil\",\"big\nriver\"\nA,x,p\nB,x,p",
+    "language,\"big\nriver\",\"fat, grease, oil\"\nA,x,p\nB,x,p",
+    "language,\"\nbig\n\nriver\n\",\"fat,\n\"\nA,x,p\nB,x,p",
+  )
+  words = parse(text.replace(",", each(",", ";", "\t")).replace("\n", each("\n", "\r\n")))
+  expect words.names == ["A", "B"] and words.meanings.size == 2
+}
+
+test "a row of several lines may have commas in its name" {
+  words = parse("language,big,fat\n\"A, Old, West\",\"x/\ny\",p\n\"B, Old\",x,\"p\n\"")
+  expect words.names == ["A, Old, West", "B, Old"]
+}
+
+test "a row whose lines could each be a row is refused, though its quotes may be proper" {
+  expect mistake_in("language,\"big,\nlarge\",\"fat, grease\"\nA,x,p\nB,x,p")
+    == "line 1: a quote runs on into a later row"
+}
+
 test "a header under an empty row or a title isn't taken for a language" {
   below = ",,\nlanguage,dog,fish\nA,x,p\nB,x,q"
   expect mistake_in(below) == "expected a header with a column of languages, and then the meanings"

@@ -746,3 +746,29 @@ test "four ditto marks don't make a language vanish" with scenarios {
   words_text = typed.replace(",", each(",", "\t", ";"))
   with_files(() => expect_all_to_refuse(words_text, "line 3: a quote runs on into a later row"))
 }
+
+fn not_a_word(line: Int, cell: Str) -> Text {
+  "line {line}: expected a word in the cell {cell} (an unknown word is written ?)"
+}
+
+test "other marks for an unknown word aren't taken for related words" with scenarios {
+  mark = each("N/A", "??", "–")
+  words_text = "language,a,b,c\nA,1,1,1\nB,1,{mark},{mark}\nC,2,{mark},{mark}\nD,2,2,2\nE,1,1,1\n"
+  with_files(() => {
+    expect_all_to_refuse(words_text, not_a_word(3, mark))
+    expect_all_to_refuse("language,a,b\nA,1,1\nB,1,-\nC,2,2/–\nD,2,2\n", not_a_word(4, "2/–"))
+  })
+}
+
+test "labels, names and headings that only look like such marks are read" with scenarios {
+  rows = "A,a/n,NA,*kwon-\nB,n,NA,犬\nC,a,0,犬\nD,a/?,0,-\n"
+  with_files(() => {
+    write_file("t.csv", "language,N/A,\"big,\nlarge\",??\n{rows}")
+    write_file("t.nwk", "((A,B),(C,D));\n")
+    expect run_command("score t.csv t.nwk") == CommandResult { stdout: "3\n" }
+
+    write_file("t.csv", "language,dog\nN/A,x\n??,y\n")
+    write_file("t.nwk", "(N/A,??);\n")
+    expect run_command("score t.csv t.nwk") == CommandResult { stdout: "1\n" }
+  })
+}

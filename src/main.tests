@@ -772,3 +772,9 @@ test "labels, names and headings that only look like such marks are read" with s
     expect run_command("score t.csv t.nwk") == CommandResult { stdout: "1\n" }
   })
 }
+
+test "ditto marks that a spreadsheet saved aren't taken for related words" with scenarios {
+  dittos = `,""""`.repeat(3)
+  words_text = "language,a,b,c\nA,1,1,1\nB{dittos}\nC,2,2,2\nD{dittos}\nE,2,2,2\n"
+  with_files(() => expect_all_to_refuse(words_text, not_a_word(3, "\"")))
+}

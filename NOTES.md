@@ -10,7 +10,8 @@
    word, such as `Sprache`, counts as a language.
 2. The stated score is the exact minimum for the tree that's printed: some history of the words has
    that many changes, and none has fewer.
-3. A word that I don't know never forces a change.
+3. A word that I don't know never forces a change. `N/A`, and a mark with no letter or digit, never count
+   as words.
 4. Each group that I fixed is one whole branch of the tree, with no outsider in it.
 5. One seed gives one result, at any thread count.
 6. Each round takes the best move, and a search stops only when no cutting and reattaching of one
@@ -34,7 +35,8 @@
 - A mistake in a row of several lines is reported at its first line.
 - Names and labels are trimmed and compared in Unicode's composed form (NFC). Case matters. Trimming
   also drops unseen characters, except a joiner or a variation selector that ends non-ASCII text.
-- A cell such as `a/?` is unknown as a whole. `NA` and `0` are ordinary labels.
+- A cell such as `a/?` is unknown as a whole. `NA`, `0` and `a/n` are ordinary labels, as are the three of
+  `n/a/b`. Any numeral, such as `〇` or `²`, counts as a digit, and a letter that can't be seen doesn't count.
 - Of a language's two words for one meaning, either may be the inherited one, and the other costs nothing.
 - A language with no known words still appears, and counts in the support like any other.
 - Warnings are in the table's order, and follow the summary with `--newick`. `a/b` is one known meaning.

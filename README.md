@@ -152,7 +152,10 @@ those words is refused, so remove the second header when you paste two sheets to
 that begins with any other word, such as `Sprache`, can't be told from a language, and is read as one.
 
 Within a column, related words have the same label. `a/b` means that the language has both words. Only
-`?`, `-` and an empty cell mean unknown.
+`?`, `-` and an empty cell mean unknown. Any other label needs a letter or a digit, of any script, so
+`??`, `–` and a ditto mark are refused, on either side of a slash too. So is a cell that's `N/A` or `#N/A`,
+in capital or small letters. Any other mark, such as `none` or `NA`, is read as a label, and makes the
+languages that have it seem related.
 
     language,dog,fish,hand
     English,dog,pisk,hand
@@ -256,7 +259,7 @@ running total, which is only tested, but has to equal the proved score at the en
   src/plain.tests. The best of the starts is the one that's kept.
 - Drawing the resamples, matching their branches with those of the best tree, and adding up the support.
 - Choosing the root, and the order of a family's children.
-- Stray quotes don't hide a language.
+- Stray quotes don't hide a language, and marks such as `N/A` and `??` are refused.
 - Which languages get a warning.
 - Which of the shortest histories `changes` chooses. A test compares it with a list of them all.
 - The lines and marks that `changes` prints, its count of uncertain changes, the branch lengths and

@@ -48,7 +48,17 @@ pub fn normalize(name: Str) -> Text {
   unicode.nfc(seen + ending)
 }
 
+pub fn trim_unseen(text: Str) -> Str { unicode.trim_where(text, is_unseen) }
+
 pub fn looks_empty(text: Str) -> Bool { text.chars.all(is_unseen) }
+
+// Some scripts' digits, such as 〇 and ፩, aren't decimal ones to Unicode.
+pub fn has_letter_or_digit(text: Str) -> Bool {
+  text.bytes.any(byte => byte.is_letter() or byte.is_digit()) or text.chars.any(char => {
+    is_number = unicode.category(char) is :decimal_number | :letter_number | :other_number
+    (is_number or unicode.is_letter(char)) and not is_unseen(char)
+  })
+}
 
 // Pasted text often has zero-width spaces or direction marks around it.
 fn is_unseen(char: Char) -> Bool { char.is_space() or unicode.is_default_ignorable(char) }

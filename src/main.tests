@@ -778,3 +778,25 @@ test "ditto marks that a spreadsheet saved aren't taken for related words" with 
   words_text = "language,a,b,c\nA,1,1,1\nB{dittos}\nC,2,2,2\nD{dittos}\nE,2,2,2\n"
   with_files(() => expect_all_to_refuse(words_text, not_a_word(3, "\"")))
 }
+
+fn with_two_files_of_groups(scene: fn()) {
+  rows = "English,dog,hand\nIrish,madra,lam\nWelsh,kwon,lam\nSwedish,kwon,hand\nIcelandic,kwon,hand"
+  with_files(() => {
+    write_file("t.csv", "language,dog,hand\n{rows}\n")
+    write_file("a.csv", "Islands,English,Irish\n")
+    write_file("b.csv", "Nordic,Swedish,Icelandic\n")
+    scene()
+  })
+}
+
+fn given_twice(option: Str) -> CommandResult {
+  refusal("{option} can only be given once (see --help)")
+}
+
+test "a second --groups or --outgroup doesn't replace the first" with scenarios {
+  with_two_files_of_groups(() => {
+    expect run_command("search t.csv --groups a.csv --groups b.csv") == given_twice("--groups")
+    expect run_command("search t.csv --outgroup=Irish --newick --outgroup Welsh")
+      == given_twice("--outgroup")
+  })
+}

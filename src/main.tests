@@ -800,3 +800,41 @@ test "a second --groups or --outgroup doesn't replace the first" with scenarios 
       == given_twice("--outgroup")
   })
 }
+
+test "each group and outgroup that's given is obeyed, or else refused" (seed: u32) with scenarios {
+  var rng = random.new(seed)
+
+  // Each has an option, a value, and what the tree then has in it.
+  choices = [
+    ("--groups", "a.csv", "(English,Irish)Islands"),
+    ("--groups", "b.csv", "(Swedish,Icelandic)Nordic"),
+    ("--outgroup", "Welsh", ",Welsh);"),
+    ("--seed", "2", ""),
+    ("--starts", "3", ""),
+  ]
+  given = List.filled_by(rng.between(1, 4), _ => choices[rng.below(choices.size)])
+  options = given.map(((option, value, _)) => option + ["=", " "][rng.below(2)] + value).join(" ")
+  repeated = ["--groups", "--outgroup"].filter(option => given.count(one => one.0 == option) > 1)
+  with_two_files_of_groups(() => {
+    printed = run_command("search t.csv --newick --resamples 0 {options}")
+    if repeated.is_empty() {
+      expect printed.exit_code == 0 and given.all(((_, _, part)) => printed.stdout.contains(part))
+    } else {
+      expect repeated.any(option => printed == given_twice(option))
+
+      // The mistake comes before any in a file.
+      for file in ["bad.csv", "missing.csv"] {
+        expect run_command("search {file} {options}") == printed
+      }
+    }
+  })
+}
+
+test "of any other option, the last value still counts" with scenarios {
+  with_files(() => {
+    first = "--seed 5 --starts 1 --resamples 7 --min-support 100 --threads 1 --newick"
+    last = "--seed 2 --starts 3 --resamples 50 --min-support 10 --threads 2 --newick"
+    printed = run_command("search words.csv {first} {last}")
+    expect printed.exit_code == 0 and printed == run_command("search words.csv {last}")
+  })
+}

@@ -12,7 +12,8 @@
    that many changes, and none has fewer.
 3. A word that I don't know never forces a change. `N/A`, and a mark with no letter or digit, never count
    as words.
-4. Each group that I fixed is one whole branch of the tree, with no outsider in it.
+4. Each group that I fixed is one whole branch of the tree, with no outsider in it. No group or outgroup
+   that I give is ignored.
 5. One seed gives one result, at any thread count.
 6. Each round takes the best move, and a search stops only when no cutting and reattaching of one
    branch that keeps my groups would save a change.
@@ -43,6 +44,8 @@
   A refused run and `score` give none. If one can't be written, the tree is still printed.
 - Of several equally short trees, the earliest start's is printed. `--resamples` never changes the
   tree, and `--outgroup` only changes its root.
+- A second `--groups` or `--outgroup` is reported after any other mistake in the options, and before one
+  in a file.
 - An outgroup that's only part of a fixed group is refused, unless that group is the whole table.
 - A group can't have the name of a language or of another group.
 - A table's separator is guessed, and may also be a bar. If its first 20 rows then differ in length,

@@ -92,6 +92,9 @@ space.
 | `--newick` | print Newick, with the score on standard error | a drawing |
 | `--threads N` | the most threads to use | one for each core |
 
+A second `--groups` or `--outgroup` is refused, so put all of your groups in one file. To root the tree at
+several languages, make them a group. For the other options of `search`, the last value counts.
+
 Each command exits with 2 for a mistake in the options or the files, and with 3 if it couldn't write its
 output, its summary or a warning.
 

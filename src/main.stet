@@ -47,7 +47,7 @@ SearchOptions is cli.Cli { outgroup as "--outgroup NAME" }
 ChangesOptions is cli.Cli { meanings as "--meaning NAME" }
 
 fn main() -> u8 {
-  options = cli.read<Options>("famtree") catch error { return cli.report(error) }
+  options = read_options() catch error { return cli.report(error) }
   printed = run(options.command) catch mistake {
     return io.report(2, "famtree: {system.unquoted_line(mistake.message)}")
   }
@@ -59,6 +59,23 @@ fn main() -> u8 {
   }
 
   if lost_messages { 3 } else { 0 }
+}
+
+// The library keeps only an option's last value. With a List it would keep them all, but the help
+// would then say that the option can be repeated.
+fn read_options() -> Options {
+  options = cli.read<Options>("famtree")
+
+  // Before `--`, whatever looks like an option is one, since such a value has to follow an `=`.
+  all_names = Env.args().map(argument => "{argument.cut('=').0}")
+  names = all_names[..all_names.find("--") else all_names.size]
+  for option in ["--groups", "--outgroup"] {
+    if names.count(name => name == option) > 1 {
+      fail cli.invalid("famtree", "{system.unquoted_line(option)} can only be given once")
+    }
+  }
+
+  options
 }
 
 fn run(command: Command) -> Printed {

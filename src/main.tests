@@ -838,3 +838,11 @@ test "of any other option, the last value still counts" with scenarios {
     expect printed.exit_code == 0 and printed == run_command("search words.csv {last}")
   })
 }
+
+test "a file or a name that looks like an option isn't a second one" with scenarios {
+  with_files(() => {
+    write_file("--outgroup", "language,dog\nA,x\nB,x\n--outgroup,x\n")
+    printed = run_command("search --newick --outgroup=--outgroup -- --outgroup")
+    expect printed.exit_code == 0 and printed.stdout == "((A,B),--outgroup);\n"
+  })
+}

@@ -846,3 +846,42 @@ test "a file or a name that looks like an option isn't a second one" with scenar
     expect printed.exit_code == 0 and printed.stdout == "((A,B),--outgroup);\n"
   })
 }
+
+test "an isolate gets a warning, and keeps its place and its support" with scenarios {
+  slavic = List.filled_by(20, i => "Slavic{i + 1}")
+  rows = slavic.map(name => "{name},b,b,b\n").join("")
+  words_text = "language,dog,eye,two\nGreek,a,a,a\nIrish,a,a,a\nWelsh,a,a,a\n{rows}Basque,c,c,c\n"
+  messages = """
+    6 changes for 24 languages and 3 meanings, with support from 100 resamples
+    warning: Basque shares a word for only 0 of 3 meanings, so its place may be chance
+
+    """
+  with_files(() => {
+    expect run_search_on(words_text, "--min-support 70 --newick") == CommandResult {
+      stdout: "(Greek,(Irish,Welsh,({slavic.join(",")},Basque)94));\n",
+      stderr: messages,
+    }
+  })
+}
+
+test "a word isn't shared with the same language, or with an unknown cell" with scenarios {
+  words_text = """
+    language,m1,m2,m3,m4,m5,m6,m7,m8,m9,m10,m11
+    Greek,a,a,g,g,g,g,g,g,g,g,g
+    Basque,z/a,q/q,y,z,z,z,z,z,z,z,z
+    Latin,a,a,a,a,a,a,a,a,a,a,a
+    Thracian,a,?,y/?,?,?,?,?,?,?,?,?
+    French,a,a,a,a,a,a,a,a,a,a,a
+    """
+  warnings = """
+    warning: Basque shares a word for only 1 of 11 meanings, so its place may be chance
+    warning: Thracian is known for only 1 of 11 meanings, so its place may be chance
+
+    """
+  with_files(() => {
+    write_file("g.csv", "Other,Basque,Thracian\nItalic,Latin,French\n")
+    printed = run_search_on(words_text, "--groups g.csv --newick")
+    expect printed.stdout == "(Greek,((Basque,Thracian)Other,(Latin,French)Italic));\n"
+    expect printed.exit_code == 0 and printed.stderr.cut('\n').1 == warnings
+  })
+}

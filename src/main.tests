@@ -238,7 +238,7 @@ test "a warning follows the summary, even for a language in a fixed group" with 
 
 // Language Li is known for known_counts[i] of the meanings. The last column isn't a meaning.
 fn table_knowing(edit rng: Rng, known_counts: [Int], meaning_count: Size) -> Text {
-  known = ["a", "b", "a/b", "a/b/c", "NA", "0"]
+  known = ["a", "b", "a/b", "a/b/c", "c/c", "NA", "0"]
   unknown = ["?", "-", "", " ", "a/?", "-/b"]
   var text = "language{",meaning".repeat(meaning_count)},\n"
   for i, count in known_counts {
@@ -253,21 +253,48 @@ fn table_knowing(edit rng: Rng, known_counts: [Int], meaning_count: Size) -> Tex
   text
 }
 
+// Works from the table's text, and compares the language with each other one in turn.
+fn meanings_shared_by(language: Size, words_text: Str) -> Int {
+  rows = words_text.lines()[1..].map(line => line.split(',').list()[1..].map(known_words))
+  var count = 0
+  for column, own in rows[language] {
+    var others = List<Text>()
+    for other, row in rows {
+      if other != language { others.extend(row[column]) }
+    }
+
+    if own.any(word => others.has(word)) { count += 1 }
+  }
+
+  count
+}
+
+fn known_words(cell: Str) -> List<Text> {
+  labels = cell.split('/').map(label => "{label.trim()}")
+  if labels.any(label => label is "" | "?" | "-") { [] } else { labels }
+}
+
 test "just the languages under a tenth get a warning, once each" (seed: u32) with scenarios {
   var rng = random.new(seed)
   meaning_count = 10 * rng.between(1, 4) + rng.between(-1, 1)
-  known_counts = List.filled_by(rng.between(3, 7), _ => rng.below(6))
+  known_counts = List.filled_by(rng.between(3, 7), _ => {
+    if rng.chance(0.3) { rng.between(0, meaning_count) } else { rng.below(6) }
+  })
+
+  words_text = table_knowing(edit rng, known_counts, meaning_count)
   var warnings = ""
-  for i, count in known_counts {
-    if F64(count) / F64(meaning_count) >= 0.1 { continue }
-    warnings.add("warning: L{i} is known for only {count} of {meaning_count} meanings")
+  for i, known in known_counts {
+    reasons = [("is known", known), ("shares a word", meanings_shared_by(i, words_text))]
+    (reason, count) =
+      reasons.first_where(one => F64(one.1) / F64(meaning_count) < 0.1) else continue
+    warnings.add("warning: L{i} {reason} for only {count} of {meaning_count} meanings")
     warnings.add(", so its place may be chance\n")
   }
 
   options = ["--groups g.csv", "--outgroup L2", "--resamples 0", "--newick"]
   command = "search t.csv --starts 1 {rng.sample(options, rng.between(0, 4)).join(" ")}"
   with_files(() => {
-    write_file("t.csv", table_knowing(edit rng, known_counts, meaning_count))
+    write_file("t.csv", words_text)
     write_file("g.csv", "Pair,L0,L1")
     printed = run_command(command.trim())
     (_, after_summary) = printed.stderr.cut('\n')
@@ -277,13 +304,17 @@ test "just the languages under a tenth get a warning, once each" (seed: u32) wit
 }
 
 test "a warning's numbers and plural are written as in the summary" with scenarios {
-  var rng = random.new(1)
-  (known_counts, meaning_count, share) =
-    each(([1, 0], 1, "0 of 1 meaning"), ([1001, 1000], 10_010, "1,000 of 10,010 meanings"))
+  (known, meaning_count, share) =
+    each((0, 1, "0 of 1 meaning"), (1000, 10_010, "1,000 of 10,010 meanings"))
+  rows = [known + 1, known].map(count => ",a".repeat(count) + ",?".repeat(meaning_count - count))
+  words_text = "language{",meaning".repeat(meaning_count)}\nL0{rows[0]}\nL1{rows[1]}\n"
+  warnings = """
+    warning: L0 shares a word for only {share}, so its place may be chance
+    warning: L1 is known for only {share}, so its place may be chance
+
+    """
   with_files(() => {
-    write_file("t.csv", table_knowing(edit rng, known_counts, meaning_count))
-    expect run_command("search t.csv --starts 1 --resamples 0").stderr
-      == "warning: L1 is known for only {share}, so its place may be chance\n"
+    expect run_search_on(words_text, "--starts 1 --resamples 0").stderr == warnings
   })
 }
 

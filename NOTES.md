@@ -19,7 +19,8 @@
    branch that keeps my groups would save a change.
 7. A branch gets no support from a resample in which the subtrees around it could just as well be
    paired another way.
-8. Just those languages that are known for fewer than a tenth of the meanings get a warning, once each.
+8. Just those languages that are known, or share a word, for fewer than a tenth of the meanings get a
+   warning, once each.
 9. Following the listed changes down from the root gives each language one of its own words wherever
    they're known, and their number is exactly the tree's score for those meanings.
 10. A line of `changes` lacks the mark `uncertain` just when every shortest history has it.
@@ -40,7 +41,8 @@
   `n/a/b`. Any numeral, such as `〇` or `²`, counts as a digit, and a letter that can't be seen doesn't count.
 - Of a language's two words for one meaning, either may be the inherited one, and the other costs nothing.
 - A language with no known words still appears, and counts in the support like any other.
-- Warnings are in the table's order, and follow the summary with `--newick`. `a/b` is one known meaning.
+- Warnings of both kinds are in the table's order, and follow the summary with `--newick`. `a/b` is one
+  known meaning, and at most one shared meaning. `a/?` shares nothing, and nor does `a/a` by itself.
   A refused run and `score` give none. If one can't be written, the tree is still printed.
 - Of several equally short trees, the earliest start's is printed. `--resamples` never changes the
   tree, and `--outgroup` only changes its root.

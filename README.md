@@ -69,9 +69,16 @@ the option.
 
     warning: Thracian is known for only 1 of 11 meanings, so its place may be chance
 
+It also warns of any other language that shares a word for fewer than a tenth, such as an isolate. A
+language shares a word for a meaning if one of its words there is also another language's.
+
+    warning: Basque shares a word for only 0 of 3 meanings, so its place may be chance
+
 The table can't settle where such a language belongs, even if it's printed inside a family with high
 support. It also lowers the support of other branches, so try the search without its row too. A tenth
-is only a rule of thumb, and a language that's known a little better can mislead in the same ways.
+is only a rule of thumb, and a language that's known a little better can mislead in the same ways. The
+warning won't catch an isolate with many loans, or one in a table of 0s and 1s, where a `0` counts as a
+shared word.
 
 To save the tree for another program, and to score any Newick tree, such as your own:
 
@@ -226,8 +233,8 @@ and printing the answer, are only tested.
 - **A branch gets no support from a tie with its neighbors.** Four subtrees meet at a branch, and can be
   paired in three ways. A branch of a resample's tree counts just when both other pairings would need more
   changes (src/support.stet, src/ties.stet). Ties with more distant places aren't ruled out. So a language
-  that shares no words with the others can be inside a family with high support, and if its words are
-  known, it gets no warning.
+  that shares no words with the others can be inside a family with high support. The warning that it
+  gets is only tested.
 - **Percentages round down,** so 100% means that the branch was counted in every resample.
 - **`--min-support` leaves out just the branches whose support is below it,** and makes no new ones
   (src/weak_branches.stet). Looking up a branch's support is only tested.

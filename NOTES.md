@@ -3,6 +3,9 @@
 ## Open questions
 - Is it right to refuse a properly quoted row whose lines could each be a whole row, such as the header
   `language,"big,⏎large","fat, grease"`? Stray quotes can make just the same text, so rule 1 comes first.
+- Should cells of several lines be refused altogether? That's the only way to close the last gap in rule 1:
+  stray quotes that are joined to words, in rows of uneven length. `A,"x⏎B,y",z` may be two rows, the first
+  of them short, but under a header of three cells it's read as one proper row.
 
 ## Rules that must always hold
 1. In a table that's accepted, every row that names a language is in the tree exactly once, and no

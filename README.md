@@ -174,7 +174,8 @@ languages that have it seem related.
 
 A quoted heading or cell may take several lines, unless those lines look like rows of their own. Then
 the table is refused, since stray quotes, such as `"` for "as above", would hide a language. That can't
-catch quotes that are joined to words in rows with too few cells, which look just like one proper cell.
+always catch quotes that are joined to words in rows of uneven length, which can look just like one
+proper cell.
 
 **The groups** have no header. Each row has a group's name and then its members, which are languages
 or earlier groups. Groups may nest, but may not otherwise overlap. A group's name can't have only
@@ -269,7 +270,7 @@ running total, which is only tested, but has to equal the proved score at the en
   src/plain.tests. The best of the starts is the one that's kept.
 - Drawing the resamples, matching their branches with those of the best tree, and adding up the support.
 - Choosing the root, and the order of a family's children.
-- Stray quotes don't hide a language, and marks such as `N/A` and `??` are refused.
+- Refusing stray quotes that would hide a language, and marks such as `N/A` and `??`.
 - Which languages get a warning.
 - Which of the shortest histories `changes` chooses. A test compares it with a list of them all.
 - The lines and marks that `changes` prints, its count of uncertain changes, the branch lengths and

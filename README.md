@@ -155,7 +155,7 @@ them explained.
 
 ## Files
 
-**The table** is UTF-8 text, separated by commas, semicolons or tabs. Its first row is a header that
+**The table** is UTF-8 text, separated by commas, semicolons, tabs or bars (`|`). Its first row is a header that
 names the meanings, and then it has a row for each language. The header's first cell has to be empty, or
 be `language`, `doculect` or `taxon`, in capital or small letters. A later row that begins with one of
 those words is refused, so remove the second header when you paste two sheets together. A second header

@@ -3,7 +3,7 @@ import random { Rng }
 import server/scenarios { CommandResult, run_command, write_file }
 import ./samples
 
-const words = """
+const four_rows = """
   language,hand,dog,water
   English,hand,dog,water
   French,manus,hound,aqua
@@ -11,21 +11,41 @@ const words = """
   Italian,manus,hound,?
   """
 
-fn with_files(scene: fn()) {
-  scenarios.run(
-    main,
-    autostart: false,
-    files: [
-      ("words.csv", words),
-      ("good.nwk", "((English,German),(French,Italian));"),
-      ("poor.nwk", "((English,French),(German,Italian));"),
-      ("groups.csv", "Channel,English,French\nAll,Channel,German,Italian"),
-      ("saved.csv", "\u{feff}{words.replace("French", "Fran\u{e7}ais")}"),
-      ("saved.nwk", "\u{feff}((English,German),('Franc\u{327}ais',Italian));\r\n"),
-      ("bad.csv", "language,dog\nA,x\nA,y"),
-    ],
-    scene,
-  )
+const best_of_four = "((English,German),(French,Italian));"
+const repeated_row = "language,dog\nA,x\nA,y"
+
+// The machine starts with no files.
+fn with_program(scene: fn()) { scenarios.run(main, autostart: false, scene) }
+
+// These three save the table as t.csv, the groups as g.csv and the tree as t.nwk.
+fn run_search_on(words_text: Str, options: Str = "", groups_text: Str? = none) -> CommandResult {
+  write_file("t.csv", words_text)
+  var command = "search t.csv"
+  if groups_text is some(text) {
+    write_file("g.csv", text)
+    command.add(" --groups g.csv")
+  }
+
+  run_command("{command} {options}".trim())
+}
+
+fn run_score_on(words_text: Str, tree_text: Str) -> CommandResult {
+  write_file("t.csv", words_text)
+  write_file("t.nwk", tree_text)
+  run_command("score t.csv t.nwk")
+}
+
+fn run_changes_on(words_text: Str, tree_text: Str, options: Str = "") -> CommandResult {
+  write_file("t.csv", words_text)
+  write_file("t.nwk", tree_text)
+  run_command("changes t.csv t.nwk {options}".trim())
+}
+
+fn expect_all_to_refuse(words_text: Str, message: Str) {
+  refused = refusal("t.csv: {message}")
+  for options in ["", "--newick"] { expect run_search_on(words_text, options) == refused }
+  expect run_score_on(words_text, best_of_four) == refused
+  expect run_changes_on(words_text, best_of_four) == refused
 }
 
 fn refusal(message: Str) -> CommandResult {
@@ -33,37 +53,37 @@ fn refusal(message: Str) -> CommandResult {
 }
 
 test "a tree is scored" with scenarios {
-  with_files(() => {
-    expect run_command("score words.csv good.nwk") == CommandResult { stdout: "3\n" }
-    expect run_command("score words.csv poor.nwk") == CommandResult { stdout: "4\n" }
+  with_program(() => {
+    expect run_score_on(four_rows, best_of_four) == CommandResult { stdout: "3\n" }
+    expect run_score_on(four_rows, "((English,French),(German,Italian));")
+      == CommandResult { stdout: "4\n" }
   })
 }
 
 test "a mistake is reported with its file" with scenarios {
-  with_files(() => {
-    expect run_command("score bad.csv good.nwk") == refusal("bad.csv: line 3: A already has a row")
-    expect run_command("score missing.csv good.nwk")
-      == refusal("missing.csv: no such file or folder")
+  with_program(() => {
+    expect run_score_on(repeated_row, best_of_four) == refusal("t.csv: line 3: A already has a row")
+    expect run_command("score missing.csv t.nwk") == refusal("missing.csv: no such file or folder")
   })
 }
 
 // Only "hand" shows the branch, and 70% of resamples have it. With the default seed, 67 of 100 do.
 test "a search prints the best tree, rooted at the outgroup" with scenarios {
-  with_files(() => {
-    expect run_command("search words.csv --newick") == CommandResult {
+  with_program(() => {
+    expect run_search_on(four_rows, "--newick") == CommandResult {
       stdout: "(English,((French,Italian)67,German));\n",
       stderr: "3 changes for 4 languages and 3 meanings, with support from 100 resamples\n",
     }
 
-    expect run_command("search words.csv --outgroup Italian --threads 2 --newick").stdout
+    expect run_search_on(four_rows, "--outgroup Italian --threads 2 --newick").stdout
       == "(((English,German)67,French),Italian);\n"
-    expect run_command("search words.csv --outgroup Basque")
+    expect run_search_on(four_rows, "--outgroup Basque")
       == refusal("the outgroup Basque isn't a language or a fixed group")
   })
 }
 
 test "a number that's out of range is refused" with scenarios {
-  with_files(() => {
+  with_program(() => {
     for option in [
       "--starts 0",
       "--resamples -1",
@@ -71,20 +91,21 @@ test "a number that's out of range is refused" with scenarios {
       "--seed -1",
       "--seed 18446744073709551616",
     ] {
-      expect run_command("search words.csv {option}").exit_code == 2
+      expect run_search_on(four_rows, option).exit_code == 2
     }
   })
 }
 
 test "a fixed group stays together against the words, and no root may split it" with scenarios {
-  with_files(() => {
-    command = "search words.csv --groups groups.csv --newick"
-    expect run_command(command).stdout == "((English,French)Channel,(German,Italian))All;\n"
-    expect run_command("{command} --outgroup German").stdout
+  groups_text = "Channel,English,French\nAll,Channel,German,Italian"
+  with_program(() => {
+    expect run_search_on(four_rows, "--newick", groups_text).stdout
+      == "((English,French)Channel,(German,Italian))All;\n"
+    expect run_search_on(four_rows, "--newick --outgroup German", groups_text).stdout
       == "(((English,French)Channel,Italian),German)All;\n"
-    expect run_command("{command} --outgroup French")
+    expect run_search_on(four_rows, "--newick --outgroup French", groups_text)
       == refusal("a root at French would split the fixed group Channel")
-    expect run_command("{command} --outgroup All")
+    expect run_search_on(four_rows, "--newick --outgroup All", groups_text)
       == refusal("the outgroup All has every language in it")
   })
 }
@@ -102,15 +123,17 @@ test "a search draws its tree" with scenarios {
       └── German
 
     """
-  with_files(() => {
-    expect run_command("search words.csv") == CommandResult { stdout: drawing }
+  with_program(() => {
+    expect run_search_on(four_rows) == CommandResult { stdout: drawing }
   })
 }
 
 test "a name is found however a file or the keyboard encodes it" with scenarios {
-  with_files(() => {
-    expect run_command("score saved.csv saved.nwk") == CommandResult { stdout: "3\n" }
-    expect run_command("search saved.csv --newick --outgroup Franc\u{327}ais").stdout
+  words_text = "\u{feff}{four_rows.replace("French", "Fran\u{e7}ais")}"
+  tree_text = "\u{feff}((English,German),('Franc\u{327}ais',Italian));\r\n"
+  with_program(() => {
+    expect run_score_on(words_text, tree_text) == CommandResult { stdout: "3\n" }
+    expect run_search_on(words_text, "--newick --outgroup Franc\u{327}ais").stdout
       == "(((English,German)67,Italian),Fran\u{e7}ais);\n"
   })
 }
@@ -128,8 +151,11 @@ test "more starts find a shorter tree in noise" {
 }
 
 test "another seed draws other resamples for the same tree" {
-  printed =
-    results(wordlist.parse(words), Groups.empty(4), SearchOptions { ..plain_options(), seed: 2 })
+  printed = results(wordlist.parse(four_rows), Groups.empty(4), SearchOptions {
+    ..plain_options(),
+    seed: 2,
+  })
+
   expect printed.output.starts_with("(English,((French,Italian)")
   expect not printed.output.contains("67")
 }
@@ -139,34 +165,29 @@ fn plain_options() -> SearchOptions {
 }
 
 test "a table with no header is refused, and doesn't lose its first language" with scenarios {
-  with_files(() => {
-    write_file(
-      "t.csv",
-      """
-        English,dog,pisk,hand
-        Irish,madra,pisk,lam
-        Welsh,kwon,pisk,lam
-        German,kwon,pisk,hand
-        """,
-    )
-    expect run_command("search t.csv") == refusal(
+  words_text = """
+    English,dog,pisk,hand
+    Irish,madra,pisk,lam
+    Welsh,kwon,pisk,lam
+    German,kwon,pisk,hand
+    """
+  with_program(() => {
+    expect run_search_on(words_text) == refusal(
       "t.csv: line 1: a header begins with language, doculect, taxon or an empty cell, not English"
     )
   })
 }
 
 test "a tree is only scored on a table with a header" with scenarios {
-  with_files(() => {
+  with_program(() => {
     rows = "English,dog,hand\nGerman,kwon,hand\nWelsh,kwon,lam\n"
-    write_file("t.csv", "Sprache,dog,hand\n{rows}")
-    write_file("t.nwk", "((English,German),Welsh);\n")
-    expect run_command("score t.csv t.nwk") == refusal(
+    expect run_score_on("Sprache,dog,hand\n{rows}", "((English,German),Welsh);\n") == refusal(
       "t.csv: line 1: a header begins with language, doculect, taxon or an empty cell, not Sprache"
     )
 
-    write_file("t.tsv", " DOCULECT ,dog,hand\n{rows}Irish,madra,lam\n".replace(",", "\t"))
-    write_file("t.nwk", "((English,German),(Irish,Welsh));\n")
-    expect run_command("score t.tsv t.nwk") == CommandResult { stdout: "3\n" }
+    with_tabs = " DOCULECT ,dog,hand\n{rows}Irish,madra,lam\n".replace(",", "\t")
+    expect run_score_on(with_tabs, "((English,German),(Irish,Welsh));\n")
+      == CommandResult { stdout: "3\n" }
   })
 }
 
@@ -179,12 +200,11 @@ test "a header that's repeated lower down is refused" with scenarios {
     Irish,madra,lam
     Welsh,kwon,lam
     """
-  with_files(() => {
-    write_file("t.csv", pasted)
-    for command in ["search t.csv", "score t.csv good.nwk"] {
-      expect run_command(command)
-        == refusal("t.csv: line 4: Language begins a header, and only the first row can be one")
-    }
+  with_program(() => {
+    expect_all_to_refuse(
+      pasted,
+      "line 4: Language begins a header, and only the first row can be one",
+    )
   })
 }
 
@@ -205,16 +225,14 @@ test "a language with hardly any known words gets a warning" with scenarios {
       └── Thracian
 
     """
-  with_files(() => {
-    write_file("t.csv", sparse)
-    expect run_command("search t.csv --resamples 0") == CommandResult {
+  with_program(() => {
+    expect run_search_on(sparse, "--resamples 0") == CommandResult {
       stdout: drawing,
       stderr: "warning: Thracian is known for only 1 of 11 meanings, so its place may be chance\n",
     }
 
-    write_file("t.nwk", "(Greek,(Latin,Thracian));")
-    expect run_command("score t.csv t.nwk") == CommandResult { stdout: "2\n" }
-    expect run_command("search t.csv --outgroup Basque")
+    expect run_score_on(sparse, "(Greek,(Latin,Thracian));") == CommandResult { stdout: "2\n" }
+    expect run_search_on(sparse, "--outgroup Basque")
       == refusal("the outgroup Basque isn't a language or a fixed group")
   })
 }
@@ -225,14 +243,14 @@ test "a warning follows the summary, even for a language in a fixed group" with 
     warning: Pictish is known for only 0 of 2 meanings, so its place may be chance
 
     """
-  with_files(() => {
-    rows = "English,dog,hand\nGerman,kwon,hand\nWelsh,kwon,lam\nPictish,?,?\n"
-    write_file("t.csv", "language,dog,hand\n{rows}")
-    write_file("g.csv", "Brittonic,Welsh,Pictish\n")
-    expect run_command("search t.csv --groups g.csv --newick --resamples 0") == CommandResult {
-      stdout: "(English,(German,(Welsh,Pictish)Brittonic));\n",
-      stderr: messages,
-    }
+  rows = "English,dog,hand\nGerman,kwon,hand\nWelsh,kwon,lam\nPictish,?,?\n"
+  words_text = "language,dog,hand\n{rows}"
+  with_program(() => {
+    expect run_search_on(words_text, "--newick --resamples 0", "Brittonic,Welsh,Pictish\n")
+      == CommandResult {
+        stdout: "(English,(German,(Welsh,Pictish)Brittonic));\n",
+        stderr: messages,
+      }
   })
 }
 
@@ -291,14 +309,13 @@ test "just the languages under a tenth get a warning, once each" (seed: u32) wit
     warnings.add(", so its place may be chance\n")
   }
 
-  options = ["--groups g.csv", "--outgroup L2", "--resamples 0", "--newick"]
-  command = "search t.csv --starts 1 {rng.sample(options, rng.between(0, 4)).join(" ")}"
-  with_files(() => {
-    write_file("t.csv", words_text)
-    write_file("g.csv", "Pair,L0,L1")
-    printed = run_command(command.trim())
+  choices = ["--outgroup L2", "--resamples 0", "--newick"]
+  options = "--starts 1 {rng.sample(choices, rng.between(0, 3)).join(" ")}"
+  groups_text: Str? = if rng.chance(0.5) { "Pair,L0,L1" } else { none }
+  with_program(() => {
+    printed = run_search_on(words_text, options, groups_text)
     (_, after_summary) = printed.stderr.cut('\n')
-    expect (if command.contains("--newick") { after_summary } else { printed.stderr }) == warnings
+    expect (if options.contains("--newick") { after_summary } else { printed.stderr }) == warnings
     expect printed.exit_code == 0
   })
 }
@@ -313,21 +330,18 @@ test "a warning's numbers and plural are written as in the summary" with scenari
     warning: L1 is known for only {share}, so its place may be chance
 
     """
-  with_files(() => {
+  with_program(() => {
     expect run_search_on(words_text, "--starts 1 --resamples 0").stderr == warnings
   })
 }
 
 test "a group can't have a name that looks like support, but a language can" with scenarios {
-  with_files(() => {
-    write_file("t.csv", ",a,b\nDuala,1,1\n100,1,1\nLundu,2,2\nMbo,2,2\n")
-    command = "search t.csv --groups g.csv --newick"
-    write_file("g.csv", "100.0,Lundu,Mbo\n")
-    expect run_command(command)
+  words_text = ",a,b\nDuala,1,1\n100,1,1\nLundu,2,2\nMbo,2,2\n"
+  with_program(() => {
+    expect run_search_on(words_text, "--newick", "100.0,Lundu,Mbo\n")
       == refusal("g.csv: line 1: a group can't be called 100.0, which would look like support")
 
-    write_file("g.csv", "A10,Lundu,Mbo\n")
-    printed = run_command(command)
+    printed = run_search_on(words_text, "--newick", "A10,Lundu,Mbo\n")
     expect printed.exit_code == 0 and printed.stdout == "(Duala,(100,(Lundu,Mbo)A10));\n"
   })
 }
@@ -355,11 +369,6 @@ const nine_rows = """
   Spanish,a,a,a,b,b,b
   """
 
-fn run_search_on(words_text: Str, options: Str) -> CommandResult {
-  write_file("t.csv", words_text)
-  run_command("search t.csv {options}")
-}
-
 test "a weak family's children become its parent's" with scenarios {
   drawing = """
     7 changes for 6 languages and 6 meanings, with support from 100 resamples
@@ -376,13 +385,13 @@ test "a weak family's children become its parent's" with scenarios {
         └── Italian
 
     """
-  with_files(() => {
+  with_program(() => {
     expect run_search_on(six_rows, "--min-support 50") == CommandResult { stdout: drawing }
   })
 }
 
 test "a branch with exactly the minimum support stays" with scenarios {
-  with_files(() => {
+  with_program(() => {
     expect run_search_on(six_rows, "--min-support 99 --newick") == CommandResult {
       stdout: "(Greek,((Swedish,Danish,Norwegian)99,(French,Italian)99));\n",
       stderr: "7 changes for 6 languages and 6 meanings, with support from 100 resamples\n",
@@ -391,7 +400,7 @@ test "a branch with exactly the minimum support stays" with scenarios {
 }
 
 test "weak branches inside one another all go, and the root stays where it was" with scenarios {
-  with_files(() => {
+  with_program(() => {
     expect run_search_on(nine_rows, "--outgroup French --min-support 1 --newick") == CommandResult {
       stdout: "(((Greek,(Swedish,Danish,Norwegian,Faroese,Icelandic)99)99,Italian,Spanish),French);\n",
       stderr: "6 changes for 9 languages and 6 meanings, with support from 100 resamples\n",
@@ -419,9 +428,8 @@ test "a fixed group shows no support, so it stays" with scenarios {
         └── Spanish
 
     """
-  with_files(() => {
-    write_file("g.csv", "Insular,Faroese,Icelandic\n")
-    expect run_search_on(nine_rows, "--groups g.csv --min-support 70")
+  with_program(() => {
+    expect run_search_on(nine_rows, "--min-support 70", "Insular,Faroese,Icelandic\n")
       == CommandResult { stdout: drawing }
   })
 }
@@ -439,7 +447,7 @@ test "the root's branch stays when all the others go" with scenarios {
       └── Manx
 
     """
-  with_files(() => {
+  with_program(() => {
     words_text = "language,dog,moon\nIrish,a,a\nWelsh,a,a\nBreton,a,b\nCornish,a,a\nManx,a,a\n"
     expect run_search_on(words_text, "--min-support 100") == CommandResult { stdout: drawing }
   })
@@ -447,22 +455,21 @@ test "the root's branch stays when all the others go" with scenarios {
 
 // Without their own ancestor, French and Italian each have to change to "manus".
 test "the stated score is that of the printed tree, which may need more changes" with scenarios {
-  with_files(() => {
-    printed = run_command("search words.csv --min-support 68 --newick")
+  with_program(() => {
+    printed = run_search_on(four_rows, "--min-support 68 --newick")
     expect printed == CommandResult {
       stdout: "(English,(French,German,Italian));\n",
       stderr: "4 changes for 4 languages and 3 meanings, with support from 100 resamples\n",
     }
 
-    write_file("t.nwk", printed.stdout)
-    expect run_command("score words.csv t.nwk").stdout == "4\n"
-    expect run_command("search words.csv --min-support 68").stdout.starts_with(printed.stderr)
-    expect run_command("search words.csv --min-support 67") == run_command("search words.csv")
+    expect run_score_on(four_rows, printed.stdout).stdout == "4\n"
+    expect run_search_on(four_rows, "--min-support 68").stdout.starts_with(printed.stderr)
+    expect run_search_on(four_rows, "--min-support 67") == run_search_on(four_rows)
   })
 }
 
 test "without resamples, the minimum support can only be 0" with scenarios {
-  with_files(() => {
+  with_program(() => {
     expect run_search_on(six_rows, "--resamples 0 --min-support 0 --newick") == CommandResult {
       stdout: "(Greek,(((Swedish,Danish),Norwegian),(French,Italian)));\n",
       stderr: "7 changes for 6 languages and 6 meanings\n",
@@ -474,21 +481,16 @@ test "without resamples, the minimum support can only be 0" with scenarios {
 }
 
 test "a minimum support that isn't a whole number from 0 to 100 is refused" with scenarios {
-  with_files(() => {
+  with_program(() => {
+    write_file("t.csv", four_rows)
     for value in ["101", "-1", "50.5", "50%", "half", "18446744073709551616", "''", ""] {
-      for file in ["words.csv", "missing.csv"] {
+      for file in ["t.csv", "missing.csv"] {
         refused = run_command("search {file} --min-support {value}".trim())
         expect refused.exit_code == 2 and refused.stdout == ""
         expect refused.stderr.contains("--min-support")
       }
     }
   })
-}
-
-fn run_changes_on(words_text: Str, tree_text: Str, options: Str = "") -> CommandResult {
-  write_file("t.csv", words_text)
-  write_file("t.nwk", tree_text)
-  run_command("changes t.csv t.nwk {options}".trim())
 }
 
 test "changes are drawn in the table's order, with control characters as spaces" with scenarios {
@@ -505,7 +507,7 @@ test "changes are drawn in the table's order, with control characters as spaces"
     └── C
 
     """
-  with_files(() => {
+  with_program(() => {
     words_text = "language,\"big\nriver\"\nA,v\u{1b}[0m\u{202e}w\nB,u\nC,u\nD,u\n"
     expect run_changes_on(words_text, "(C,B:1,((D,A)88)outer)'all\tof\nus';")
       == CommandResult { stdout: drawing }
@@ -513,22 +515,24 @@ test "changes are drawn in the table's order, with control characters as spaces"
 }
 
 test "changes refuses files as score does" with scenarios {
-  with_files(() => {
-    write_file("short.nwk", "(English,German,French);")
-    for files in [
-      "bad.csv good.nwk",
-      "missing.csv good.nwk",
-      "words.csv short.nwk",
-      "words.csv bad.csv",
+  with_program(() => {
+    for (words_text, tree_text) in [
+      (repeated_row, best_of_four),
+      (four_rows, "(English,German,French);"),
+      (four_rows, repeated_row),
     ] {
-      refused = run_command("changes {files}")
-      expect refused.exit_code == 2 and refused == run_command("score {files}")
+      refused = run_changes_on(words_text, tree_text)
+      expect refused.exit_code == 2 and refused == run_score_on(words_text, tree_text)
     }
+
+    write_file("t.nwk", best_of_four)
+    refused = run_command("changes missing.csv t.nwk")
+    expect refused.exit_code == 2 and refused == run_command("score missing.csv t.nwk")
   })
 }
 
 test "changes gives no warning, and no lines for a meaning that nobody knows" with scenarios {
-  with_files(() => {
+  with_program(() => {
     expect run_changes_on("language,dog\nA,?\nB,x/?\n", "(B,A);") == CommandResult {
       stdout: "0 changes for 2 languages and 1 meaning, with 0 uncertain\n\n┐\n├── A\n└── B\n",
     }
@@ -569,7 +573,7 @@ test "each branch shows its changes, and which are uncertain or repeated" with s
           dog: kwon > pes (uncertain)
 
     """
-  with_files(() => {
+  with_program(() => {
     expect run_changes_on(dogs_and_moons, six_languages) == CommandResult { stdout: drawing }
   })
 }
@@ -601,7 +605,7 @@ test "an unknown word takes any of its column's, and supplies none" with scenari
     └── E
 
     """
-  with_files(() => {
+  with_program(() => {
     expect run_changes_on(words_text, "(A,(B,(C,D)),E);") == CommandResult { stdout: drawing }
   })
 }
@@ -633,7 +637,7 @@ test "a tie goes to the word that's written first" with scenarios {
           big: b > c
 
     """
-  with_files(() => {
+  with_program(() => {
     expect run_changes_on(words_text, "(((D:2,C:0.5)inner)outer,((B),A))top;")
       == CommandResult { stdout: drawing }
   })
@@ -671,13 +675,13 @@ test "a change back to the root's word is repeated" with scenarios {
                 head: y > x (repeated)
 
     """
-  with_files(() => {
+  with_program(() => {
     expect run_changes_on(words_text, "(A,(B,(C,(D,(E,F)))));") == CommandResult { stdout: drawing }
   })
 }
 
 test "the counts of changes are written with commas" with scenarios {
-  with_files(() => {
+  with_program(() => {
     words_text = "language{",m".repeat(1001)}\nA{",x".repeat(1001)}\nB{",y".repeat(1001)}\n"
     expect run_changes_on(words_text, "(A,B);").stdout.lines()[0]
       == "1,001 changes for 2 languages and 1,001 meanings, with 1,001 uncertain"
@@ -705,14 +709,14 @@ test "--meaning keeps each column with that heading once, in the table's order" 
 
     """
   options = "--meaning 'big\nriver' --meaning bark{each("", " --meaning bark")}"
-  with_files(() => {
+  with_program(() => {
     expect run_changes_on(words_text, "(A,B,(C,D));", options) == CommandResult { stdout: drawing }
   })
 }
 
 test "a heading is found however a file or the keyboard encodes it" with scenarios {
   (heading, typed) = each(("\u{101} ", "a\u{304}"), ("a\u{304}", " \u{101}\u{200b}"))
-  with_files(() => {
+  with_program(() => {
     expect run_changes_on(
       "language,a,{heading}\nA,x,p\nB,y,p",
       "(A,B);",
@@ -723,7 +727,7 @@ test "a heading is found however a file or the keyboard encodes it" with scenari
 }
 
 test "a meaning that's no heading is refused" with scenarios {
-  with_files(() => {
+  with_program(() => {
     for name in ["Moon", "language", "luna", ""] {
       expect run_changes_on(dogs_and_moons, six_languages, "--meaning dog --meaning '{name}'")
         == refusal("the meaning {name} isn't a heading in the table")
@@ -740,7 +744,7 @@ test "a meaning that's no heading is refused" with scenarios {
 test "in Newick, a branch's length is its number of changes" with scenarios {
   words_text = dogs_and_moons.replace("Russian", "Old Russian")
   tree_text = "(Greek:3,English,(Italian,French)'Western Romance':0.25,(Czech,Old_Russian)88);"
-  with_files(() => {
+  with_program(() => {
     expect run_changes_on(words_text, tree_text, "--newick") == CommandResult {
       stdout: "(Greek:0,English:1,(French:0,Italian:0)'Western Romance':1,('Old Russian':2,Czech:1)88:0);\n",
       stderr: "5 changes for 6 languages and 2 meanings, with 2 uncertain\n",
@@ -750,19 +754,12 @@ test "in Newick, a branch's length is its number of changes" with scenarios {
 
 test "Newick counts just the chosen meanings, and gives a labeled root no length" with scenarios {
   tree_text = six_languages.replace(";", "'Indo\nEuropean':7;")
-  with_files(() => {
+  with_program(() => {
     expect run_changes_on(dogs_and_moons, tree_text, "--meaning moon --newick") == CommandResult {
       stdout: "(Greek:0,English:0,(French:0,Italian:0)Romance:1,(Russian:1,Czech:0)88:0)'Indo European';\n",
       stderr: "2 changes for 6 languages and 1 meaning, with 0 uncertain\n",
     }
   })
-}
-
-fn expect_all_to_refuse(words_text: Str, message: Str) {
-  write_file("t.csv", words_text)
-  for command in ["search t.csv --newick", "score t.csv good.nwk", "changes t.csv good.nwk"] {
-    expect run_command(command) == refusal("t.csv: {message}")
-  }
 }
 
 test "four ditto marks don't make a language vanish" with scenarios {
@@ -775,7 +772,7 @@ test "four ditto marks don't make a language vanish" with scenarios {
     Breton,ci,llygad,dau
     """
   words_text = typed.replace(",", each(",", "\t", ";"))
-  with_files(() => expect_all_to_refuse(words_text, "line 3: a quote runs on into a later row"))
+  with_program(() => expect_all_to_refuse(words_text, "line 3: a quote runs on into a later row"))
 }
 
 fn not_a_word(line: Int, cell: Str) -> Text {
@@ -785,7 +782,7 @@ fn not_a_word(line: Int, cell: Str) -> Text {
 test "other marks for an unknown word aren't taken for related words" with scenarios {
   mark = each("N/A", "??", "–")
   words_text = "language,a,b,c\nA,1,1,1\nB,1,{mark},{mark}\nC,2,{mark},{mark}\nD,2,2,2\nE,1,1,1\n"
-  with_files(() => {
+  with_program(() => {
     expect_all_to_refuse(words_text, not_a_word(3, mark))
     expect_all_to_refuse("language,a,b\nA,1,1\nB,1,-\nC,2,2/–\nD,2,2\n", not_a_word(4, "2/–"))
   })
@@ -793,27 +790,31 @@ test "other marks for an unknown word aren't taken for related words" with scena
 
 test "labels, names and headings that only look like such marks are read" with scenarios {
   rows = "A,a/n,NA,*kwon-\nB,n,NA,犬\nC,a,0,犬\nD,a/?,0,-\n"
-  with_files(() => {
-    write_file("t.csv", "language,N/A,\"big,\nlarge\",??\n{rows}")
-    write_file("t.nwk", "((A,B),(C,D));\n")
-    expect run_command("score t.csv t.nwk") == CommandResult { stdout: "3\n" }
-
-    write_file("t.csv", "language,dog\nN/A,x\n??,y\n")
-    write_file("t.nwk", "(N/A,??);\n")
-    expect run_command("score t.csv t.nwk") == CommandResult { stdout: "1\n" }
+  with_program(() => {
+    expect run_score_on("language,N/A,\"big,\nlarge\",??\n{rows}", "((A,B),(C,D));\n")
+      == CommandResult { stdout: "3\n" }
+    expect run_score_on("language,dog\nN/A,x\n??,y\n", "(N/A,??);\n")
+      == CommandResult { stdout: "1\n" }
   })
 }
 
 test "ditto marks that a spreadsheet saved aren't taken for related words" with scenarios {
   dittos = `,""""`.repeat(3)
   words_text = "language,a,b,c\nA,1,1,1\nB{dittos}\nC,2,2,2\nD{dittos}\nE,2,2,2\n"
-  with_files(() => expect_all_to_refuse(words_text, not_a_word(3, "\"")))
+  with_program(() => expect_all_to_refuse(words_text, not_a_word(3, "\"")))
 }
 
+const five_rows = """
+  language,dog,hand
+  English,dog,hand
+  Irish,madra,lam
+  Welsh,kwon,lam
+  Swedish,kwon,hand
+  Icelandic,kwon,hand
+  """
+
 fn with_two_files_of_groups(scene: fn()) {
-  rows = "English,dog,hand\nIrish,madra,lam\nWelsh,kwon,lam\nSwedish,kwon,hand\nIcelandic,kwon,hand"
-  with_files(() => {
-    write_file("t.csv", "language,dog,hand\n{rows}\n")
+  with_program(() => {
     write_file("a.csv", "Islands,English,Irish\n")
     write_file("b.csv", "Nordic,Swedish,Icelandic\n")
     scene()
@@ -826,8 +827,8 @@ fn given_twice(option: Str) -> CommandResult {
 
 test "a second --groups or --outgroup doesn't replace the first" with scenarios {
   with_two_files_of_groups(() => {
-    expect run_command("search t.csv --groups a.csv --groups b.csv") == given_twice("--groups")
-    expect run_command("search t.csv --outgroup=Irish --newick --outgroup Welsh")
+    expect run_search_on(five_rows, "--groups a.csv --groups b.csv") == given_twice("--groups")
+    expect run_search_on(five_rows, "--outgroup=Irish --newick --outgroup Welsh")
       == given_twice("--outgroup")
   })
 }
@@ -847,31 +848,30 @@ test "each group and outgroup that's given is obeyed, or else refused" (seed: u3
   options = given.map(((option, value, _)) => option + ["=", " "][rng.below(2)] + value).join(" ")
   repeated = ["--groups", "--outgroup"].filter(option => given.count(one => one.0 == option) > 1)
   with_two_files_of_groups(() => {
-    printed = run_command("search t.csv --newick --resamples 0 {options}")
+    printed = run_search_on(five_rows, "--newick --resamples 0 {options}")
     if repeated.is_empty() {
       expect printed.exit_code == 0 and given.all(((_, _, part)) => printed.stdout.contains(part))
     } else {
       expect repeated.any(option => printed == given_twice(option))
 
       // The mistake comes before any in a file.
-      for file in ["bad.csv", "missing.csv"] {
-        expect run_command("search {file} {options}") == printed
-      }
+      expect run_search_on(repeated_row, options) == printed
+      expect run_command("search missing.csv {options}") == printed
     }
   })
 }
 
 test "of any other option, the last value still counts" with scenarios {
-  with_files(() => {
+  with_program(() => {
     first = "--seed 5 --starts 1 --resamples 7 --min-support 100 --threads 1 --newick"
     last = "--seed 2 --starts 3 --resamples 50 --min-support 10 --threads 2 --newick"
-    printed = run_command("search words.csv {first} {last}")
-    expect printed.exit_code == 0 and printed == run_command("search words.csv {last}")
+    printed = run_search_on(four_rows, "{first} {last}")
+    expect printed.exit_code == 0 and printed == run_search_on(four_rows, last)
   })
 }
 
 test "a file or a name that looks like an option isn't a second one" with scenarios {
-  with_files(() => {
+  with_program(() => {
     write_file("--outgroup", "language,dog\nA,x\nB,x\n--outgroup,x\n")
     printed = run_command("search --newick --outgroup=--outgroup -- --outgroup")
     expect printed.exit_code == 0 and printed.stdout == "((A,B),--outgroup);\n"
@@ -887,7 +887,7 @@ test "an isolate gets a warning, and keeps its place and its support" with scena
     warning: Basque shares a word for only 0 of 3 meanings, so its place may be chance
 
     """
-  with_files(() => {
+  with_program(() => {
     expect run_search_on(words_text, "--min-support 70 --newick") == CommandResult {
       stdout: "(Greek,(Irish,Welsh,({slavic.join(",")},Basque)94));\n",
       stderr: messages,
@@ -909,9 +909,8 @@ test "a word isn't shared with the same language, or with an unknown cell" with 
     warning: Thracian is known for only 1 of 11 meanings, so its place may be chance
 
     """
-  with_files(() => {
-    write_file("g.csv", "Other,Basque,Thracian\nItalic,Latin,French\n")
-    printed = run_search_on(words_text, "--groups g.csv --newick")
+  with_program(() => {
+    printed = run_search_on(words_text, "--newick", "Other,Basque,Thracian\nItalic,Latin,French\n")
     expect printed.stdout == "(Greek,((Basque,Thracian)Other,(Latin,French)Italic));\n"
     expect printed.exit_code == 0 and printed.stderr.cut('\n').1 == warnings
   })

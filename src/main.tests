@@ -3,7 +3,7 @@ import random { Rng }
 import server/scenarios { CommandResult, run_command, write_file }
 import ./samples
 
-const four_rows = """
+pub const four_rows = """
   language,hand,dog,water
   English,hand,dog,water
   French,manus,hound,aqua
@@ -11,14 +11,18 @@ const four_rows = """
   Italian,manus,hound,?
   """
 
-const best_of_four = "((English,German),(French,Italian));"
-const repeated_row = "language,dog\nA,x\nA,y"
+pub const best_of_four = "((English,German),(French,Italian));"
+pub const repeated_row = "language,dog\nA,x\nA,y"
 
 // The machine starts with no files.
-fn with_program(scene: fn()) { scenarios.run(main, autostart: false, scene) }
+pub fn with_program(scene: fn()) { scenarios.run(main, autostart: false, scene) }
 
 // These three save the table as t.csv, the groups as g.csv and the tree as t.nwk.
-fn run_search_on(words_text: Str, options: Str = "", groups_text: Str? = none) -> CommandResult {
+pub fn run_search_on(
+  words_text: Str,
+  options: Str = "",
+  groups_text: Str? = none,
+) -> CommandResult {
   write_file("t.csv", words_text)
   var command = "search t.csv"
   if groups_text is some(text) {
@@ -29,13 +33,13 @@ fn run_search_on(words_text: Str, options: Str = "", groups_text: Str? = none) -
   run_command("{command} {options}".trim())
 }
 
-fn run_score_on(words_text: Str, tree_text: Str) -> CommandResult {
+pub fn run_score_on(words_text: Str, tree_text: Str) -> CommandResult {
   write_file("t.csv", words_text)
   write_file("t.nwk", tree_text)
   run_command("score t.csv t.nwk")
 }
 
-fn run_changes_on(words_text: Str, tree_text: Str, options: Str = "") -> CommandResult {
+pub fn run_changes_on(words_text: Str, tree_text: Str, options: Str = "") -> CommandResult {
   write_file("t.csv", words_text)
   write_file("t.nwk", tree_text)
   run_command("changes t.csv t.nwk {options}".trim())
@@ -48,7 +52,7 @@ fn expect_all_to_refuse(words_text: Str, message: Str) {
   expect run_changes_on(words_text, best_of_four) == refused
 }
 
-fn refusal(message: Str) -> CommandResult {
+pub fn refusal(message: Str) -> CommandResult {
   CommandResult { exit_code: 2, stderr: "famtree: {message}\n" }
 }
 
@@ -489,275 +493,6 @@ test "a minimum support that isn't a whole number from 0 to 100 is refused" with
         expect refused.exit_code == 2 and refused.stdout == ""
         expect refused.stderr.contains("--min-support")
       }
-    }
-  })
-}
-
-test "changes are drawn in the table's order, with control characters as spaces" with scenarios {
-  drawing = """
-    1 change for 4 languages and 1 meaning, with 0 uncertain
-
-    ┐ all of us
-    │ big river: u
-    ├─┐ 88
-    │ ├── A
-    │ │   big river: u > v [0m w
-    │ └── D
-    ├── B
-    └── C
-
-    """
-  with_program(() => {
-    words_text = "language,\"big\nriver\"\nA,v\u{1b}[0m\u{202e}w\nB,u\nC,u\nD,u\n"
-    expect run_changes_on(words_text, "(C,B:1,((D,A)88)outer)'all\tof\nus';")
-      == CommandResult { stdout: drawing }
-  })
-}
-
-test "changes refuses files as score does" with scenarios {
-  with_program(() => {
-    for (words_text, tree_text) in [
-      (repeated_row, best_of_four),
-      (four_rows, "(English,German,French);"),
-      (four_rows, repeated_row),
-    ] {
-      refused = run_changes_on(words_text, tree_text)
-      expect refused.exit_code == 2 and refused == run_score_on(words_text, tree_text)
-    }
-
-    write_file("t.nwk", best_of_four)
-    refused = run_command("changes missing.csv t.nwk")
-    expect refused.exit_code == 2 and refused == run_command("score missing.csv t.nwk")
-  })
-}
-
-test "changes gives no warning, and no lines for a meaning that nobody knows" with scenarios {
-  with_program(() => {
-    expect run_changes_on("language,dog\nA,?\nB,x/?\n", "(B,A);") == CommandResult {
-      stdout: "0 changes for 2 languages and 1 meaning, with 0 uncertain\n\n┐\n├── A\n└── B\n",
-    }
-  })
-}
-
-const dogs_and_moons = """
-  language,dog,moon
-  Greek,kwon,mens
-  English,dog,mens
-  French,kwon,luna
-  Italian,kwon,luna
-  Russian,sobaka,luna
-  Czech,pes,mens
-  """
-
-const six_languages = "(Greek,English,(French,Italian)Romance,(Russian,Czech)88);"
-
-test "each branch shows its changes, and which are uncertain or repeated" with scenarios {
-  drawing = """
-    5 changes for 6 languages and 2 meanings, with 2 uncertain
-
-    ┐
-    │ dog: kwon
-    │ moon: mens
-    ├── Greek
-    ├── English
-    │   dog: kwon > dog
-    ├─┐ Romance
-    │ │ moon: mens > luna (repeated)
-    │ ├── French
-    │ └── Italian
-    └─┐ 88
-      ├── Russian
-      │   dog: kwon > sobaka (uncertain)
-      │   moon: mens > luna (repeated)
-      └── Czech
-          dog: kwon > pes (uncertain)
-
-    """
-  with_program(() => {
-    expect run_changes_on(dogs_and_moons, six_languages) == CommandResult { stdout: drawing }
-  })
-}
-
-test "an unknown word takes any of its column's, and supplies none" with scenarios {
-  words_text = """
-    language,one,two,three,four
-    A,p,p,?,z/?
-    B,p,q/p,-,p
-    C,x,q,,?
-    D,?,r/q,x/?,?
-    E,p,p,?,?
-    """
-  drawing = """
-    2 changes for 5 languages and 4 meanings, with 2 uncertain
-
-    ┐
-    │ one: p
-    │ two: p
-    │ four: p
-    ├── A
-    ├─┐
-    │ ├── B
-    │ └─┐
-    │   │ two: p > q (uncertain)
-    │   ├── C
-    │   │   one: p > x (uncertain)
-    │   └── D
-    └── E
-
-    """
-  with_program(() => {
-    expect run_changes_on(words_text, "(A,(B,(C,D)),E);") == CommandResult { stdout: drawing }
-  })
-}
-
-test "a tie goes to the word that's written first" with scenarios {
-  words_text = """
-    language,big,wet,dry
-    A,z/b,z/b,k
-    B,m,b/z,k
-    C,b,m,n/e
-    D,c,m,e/n
-    """
-  drawing = """
-    4 changes for 4 languages and 3 meanings, with 2 uncertain
-
-    ┐ top
-    │ big: b
-    │ wet: z (uncertain)
-    │ dry: k (uncertain)
-    ├─┐
-    │ ├── A
-    │ └── B
-    │     big: b > m
-    └─┐ inner
-      │ wet: z > m (uncertain)
-      │ dry: k > n (uncertain)
-      ├── C
-      └── D
-          big: b > c
-
-    """
-  with_program(() => {
-    expect run_changes_on(words_text, "(((D:2,C:0.5)inner)outer,((B),A))top;")
-      == CommandResult { stdout: drawing }
-  })
-}
-
-test "a change back to the root's word is repeated" with scenarios {
-  words_text = """
-    language,head,leaf
-    A,x,x
-    B,x,x
-    C,y,y
-    D,y,y
-    E,y,x
-    F,x,x
-    """
-  drawing = """
-    4 changes for 6 languages and 2 meanings, with 2 uncertain
-
-    ┐
-    │ head: x
-    │ leaf: x
-    ├── A
-    └─┐
-      ├── B
-      └─┐
-        │ head: x > y
-        ├── C
-        │   leaf: x > y (uncertain, repeated)
-        └─┐
-          ├── D
-          │   leaf: x > y (uncertain, repeated)
-          └─┐
-            ├── E
-            └── F
-                head: y > x (repeated)
-
-    """
-  with_program(() => {
-    expect run_changes_on(words_text, "(A,(B,(C,(D,(E,F)))));") == CommandResult { stdout: drawing }
-  })
-}
-
-test "the counts of changes are written with commas" with scenarios {
-  with_program(() => {
-    words_text = "language{",m".repeat(1001)}\nA{",x".repeat(1001)}\nB{",y".repeat(1001)}\n"
-    expect run_changes_on(words_text, "(A,B);").stdout.lines()[0]
-      == "1,001 changes for 2 languages and 1,001 meanings, with 1,001 uncertain"
-  })
-}
-
-test "--meaning keeps each column with that heading once, in the table's order" with scenarios {
-  words_text =
-    "language,bark,sun,bark,\"big\nriver\"\nA,p,s,x,u\nB,p,t,x,u\nC,q,t,x,u\nD,q,s,y,\"v\tw\"\n"
-  drawing = """
-    3 changes for 4 languages and 3 meanings, with 0 uncertain
-
-    ┐
-    │ bark: p
-    │ bark: x
-    │ big river: u
-    ├── A
-    ├── B
-    └─┐
-      │ bark: p > q
-      ├── C
-      └── D
-          bark: x > y
-          big river: u > v w
-
-    """
-  options = "--meaning 'big\nriver' --meaning bark{each("", " --meaning bark")}"
-  with_program(() => {
-    expect run_changes_on(words_text, "(A,B,(C,D));", options) == CommandResult { stdout: drawing }
-  })
-}
-
-test "a heading is found however a file or the keyboard encodes it" with scenarios {
-  (heading, typed) = each(("\u{101} ", "a\u{304}"), ("a\u{304}", " \u{101}\u{200b}"))
-  with_program(() => {
-    expect run_changes_on(
-      "language,a,{heading}\nA,x,p\nB,y,p",
-      "(A,B);",
-      "--meaning '{typed}'",
-    ).stdout
-      == "0 changes for 2 languages and 1 meaning, with 0 uncertain\n\n┐\n│ \u{101}: p\n├── A\n└── B\n"
-  })
-}
-
-test "a meaning that's no heading is refused" with scenarios {
-  with_program(() => {
-    for name in ["Moon", "language", "luna", ""] {
-      expect run_changes_on(dogs_and_moons, six_languages, "--meaning dog --meaning '{name}'")
-        == refusal("the meaning {name} isn't a heading in the table")
-    }
-
-    expect run_changes_on(
-      dogs_and_moons,
-      "(Greek,English,(French,Italian),Russian);",
-      each("", "--meaning Moon"),
-    ) == refusal("t.nwk: Czech is missing from the tree")
-  })
-}
-
-test "in Newick, a branch's length is its number of changes" with scenarios {
-  words_text = dogs_and_moons.replace("Russian", "Old Russian")
-  tree_text = "(Greek:3,English,(Italian,French)'Western Romance':0.25,(Czech,Old_Russian)88);"
-  with_program(() => {
-    expect run_changes_on(words_text, tree_text, "--newick") == CommandResult {
-      stdout: "(Greek:0,English:1,(French:0,Italian:0)'Western Romance':1,('Old Russian':2,Czech:1)88:0);\n",
-      stderr: "5 changes for 6 languages and 2 meanings, with 2 uncertain\n",
-    }
-  })
-}
-
-test "Newick counts just the chosen meanings, and gives a labeled root no length" with scenarios {
-  tree_text = six_languages.replace(";", "'Indo\nEuropean':7;")
-  with_program(() => {
-    expect run_changes_on(dogs_and_moons, tree_text, "--meaning moon --newick") == CommandResult {
-      stdout: "(Greek:0,English:0,(French:0,Italian:0)Romance:1,(Russian:1,Czech:0)88:0)'Indo European';\n",
-      stderr: "2 changes for 6 languages and 1 meaning, with 0 uncertain\n",
     }
   })
 }

@@ -340,8 +340,8 @@ fn mistake_with_cell(edit rng: Rng, cell: Str) -> Text {
   mistake_in(writer.take_text())
 }
 
-fn not_a_word(cell: Str) -> Text {
-  "line 3: expected a word in the cell {cell} (an unknown word is written ?)"
+pub fn not_a_word(line: Int, cell: Str) -> Text {
+  "line {line}: expected a word in the cell {cell} (an unknown word is written ?)"
 }
 
 test "a cell is read just if each label is ? or -, or has a letter or a digit" (seed: u32) {
@@ -365,14 +365,14 @@ test "a cell is read just if each label is ? or -, or has a letter or a digit" (
     }
 
     cell = labels.join("/")
-    expect mistake_with_cell(edit rng, cell) == if is_good { "none" } else { not_a_word(cell) }
+    expect mistake_with_cell(edit rng, cell) == if is_good { "none" } else { not_a_word(3, cell) }
   }
 }
 
 test "N/A is refused however it's typed, but only as a whole cell" (seed: u32) {
   var rng = random.new(seed)
   cell = "{as_typed(edit rng, each("n", "#n"))}/{as_typed(edit rng, "a")}"
-  expect mistake_with_cell(edit rng, cell) == not_a_word(cell)
+  expect mistake_with_cell(edit rng, cell) == not_a_word(3, cell)
 
   for other in ["a/n", "NA", "{cell}/b", "b/{cell}", "{cell}b", "b{cell}"] {
     expect mistake_with_cell(edit rng, other) == "none"

@@ -1,4 +1,5 @@
-// These tests run the real main on a simulated machine.
+// Runs the real main on a simulated machine. The helpers come first, and then the tests of the
+// options. Each other subject has a file in command_tests/.
 import random
 import server/scenarios { CommandResult, run_command, write_file }
 import ./samples
@@ -49,29 +50,6 @@ pub fn refusal(message: Str) -> CommandResult {
   CommandResult { exit_code: 2, stderr: "famtree: {message}\n" }
 }
 
-test "a tree is scored" with scenarios {
-  with_program(() => {
-    expect run_score_on(four_rows, best_of_four) == CommandResult { stdout: "3\n" }
-    expect run_score_on(four_rows, "((English,French),(German,Italian));")
-      == CommandResult { stdout: "4\n" }
-  })
-}
-
-// Only "hand" shows the branch, and 70% of resamples have it. With the default seed, 67 of 100 do.
-test "a search prints the best tree, rooted at the outgroup" with scenarios {
-  with_program(() => {
-    expect run_search_on(four_rows, "--newick") == CommandResult {
-      stdout: "(English,((French,Italian)67,German));\n",
-      stderr: "3 changes for 4 languages and 3 meanings, with support from 100 resamples\n",
-    }
-
-    expect run_search_on(four_rows, "--outgroup Italian --threads 2 --newick").stdout
-      == "(((English,German)67,French),Italian);\n"
-    expect run_search_on(four_rows, "--outgroup Basque")
-      == refusal("the outgroup Basque isn't a language or a fixed group")
-  })
-}
-
 test "a number that's out of range is refused" with scenarios {
   with_program(() => {
     for option in [
@@ -86,36 +64,8 @@ test "a number that's out of range is refused" with scenarios {
   })
 }
 
-test "a fixed group stays together against the words, and no root may split it" with scenarios {
-  groups_text = "Channel,English,French\nAll,Channel,German,Italian"
-  with_program(() => {
-    expect run_search_on(four_rows, "--newick", groups_text).stdout
-      == "((English,French)Channel,(German,Italian))All;\n"
-    expect run_search_on(four_rows, "--newick --outgroup German", groups_text).stdout
-      == "(((English,French)Channel,Italian),German)All;\n"
-    expect run_search_on(four_rows, "--newick --outgroup French", groups_text)
-      == refusal("a root at French would split the fixed group Channel")
-    expect run_search_on(four_rows, "--newick --outgroup All", groups_text)
-      == refusal("the outgroup All has every language in it")
-  })
-}
-
-test "a search draws its tree" with scenarios {
-  drawing = """
-    3 changes for 4 languages and 3 meanings, with support from 100 resamples
-
-    ┐
-    ├── English
-    └─┐
-      ├─┐ 67%
-      │ ├── French
-      │ └── Italian
-      └── German
-
-    """
-  with_program(() => {
-    expect run_search_on(four_rows) == CommandResult { stdout: drawing }
-  })
+fn plain_options() -> SearchOptions {
+  SearchOptions { groups: none, outgroup: none, newick: true, threads: none }
 }
 
 test "more starts find a shorter tree in noise" {
@@ -138,21 +88,6 @@ test "another seed draws other resamples for the same tree" {
 
   expect printed.output.starts_with("(English,((French,Italian)")
   expect not printed.output.contains("67")
-}
-
-fn plain_options() -> SearchOptions {
-  SearchOptions { groups: none, outgroup: none, newick: true, threads: none }
-}
-
-test "a group can't have a name that looks like support, but a language can" with scenarios {
-  words_text = ",a,b\nDuala,1,1\n100,1,1\nLundu,2,2\nMbo,2,2\n"
-  with_program(() => {
-    expect run_search_on(words_text, "--newick", "100.0,Lundu,Mbo\n")
-      == refusal("g.csv: line 1: a group can't be called 100.0, which would look like support")
-
-    printed = run_search_on(words_text, "--newick", "A10,Lundu,Mbo\n")
-    expect printed.exit_code == 0 and printed.stdout == "(Duala,(100,(Lundu,Mbo)A10));\n"
-  })
 }
 
 const five_rows = """

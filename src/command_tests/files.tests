@@ -30,6 +30,42 @@ test "a name is found however a file or the keyboard encodes it" with scenarios 
   })
 }
 
+test "a spreadsheet's mark, line endings, padding and accents are read together" with scenarios {
+  rows = "Fran\u{e7}ais,\u{101},,p,\r\n,,,,\r\nB,a\u{304},,q,\r\nC,\u{100},,q,\r\n"
+  with_program(() => {
+    expect run_score_on("\u{feff}language,dog,,hand,\r\n{rows}", "((Franc\u{327}ais,B),C);\n")
+      == CommandResult { stdout: "2\n" }
+  })
+}
+
+test "a table may have bars, and a tree may come from another program" with scenarios {
+  words_text = "language|dog|hand\nOld Norse|a|p\nK'iche'|b|q\nGothic|a|p\nLatin|b|p\nGreek|c|q\n"
+  tree_text = "[my tree] (Old_Norse:0.1,Gothic:2e-1,('K''iche''',Latin,Greek)South:1);\n"
+  with_program(() => {
+    expect run_score_on(words_text, tree_text) == CommandResult { stdout: "4\n" }
+  })
+}
+
+test "only a slash separates two words" with scenarios {
+  rows = "Irish\tmadra, kwon\tmadra/kwon\nWelsh\tkwon\tkwon\nBreton\tkwon\tkwon\n"
+  drawing = """
+    1 change for 3 languages and 2 meanings, with 0 uncertain
+
+    ┐
+    │ dog: kwon
+    │ hound: kwon
+    ├── Irish
+    │   dog: kwon > madra, kwon
+    ├── Welsh
+    └── Breton
+
+    """
+  with_program(() => {
+    expect run_changes_on("language\tdog\thound\n{rows}", "(Breton,Welsh,Irish);\n")
+      == CommandResult { stdout: drawing }
+  })
+}
+
 test "a table with no header is refused, and doesn't lose its first language" with scenarios {
   words_text = """
     English,dog,pisk,hand
@@ -85,6 +121,11 @@ test "four ditto marks don't make a language vanish" with scenarios {
     """
   words_text = typed.replace(",", each(",", "\t", ";"))
   with_program(() => expect_all_to_refuse(words_text, "line 3: a quote runs on into a later row"))
+}
+
+test "a header whose lines could each be a row is refused" with scenarios {
+  words_text = "language,\"big,\nlarge\",\"fat, grease\"\nA,x,p\nB,x,p\n"
+  with_program(() => expect_all_to_refuse(words_text, "line 1: a quote runs on into a later row"))
 }
 
 test "ditto marks that a spreadsheet saved aren't taken for related words" with scenarios {

@@ -118,6 +118,7 @@ test "the stated score is that of the printed tree, which may need more changes"
       stderr: "4 changes for 4 languages and 3 meanings, with support from 100 resamples\n",
     }
 
+    expect run_search_on(four_rows, "--min-support 90 --newick") == printed
     expect run_score_on(four_rows, printed.stdout).stdout == "4\n"
     expect run_search_on(four_rows, "--min-support 68").stdout.starts_with(printed.stderr)
     expect run_search_on(four_rows, "--min-support 67") == run_search_on(four_rows)

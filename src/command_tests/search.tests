@@ -49,6 +49,45 @@ test "a fixed group stays together against the words, and no root may split it" 
   })
 }
 
+const germanic_and_celtic = """
+  language,dog,hand,two
+  Swedish,hund,hand,tva
+  Irish,madra,lam,do
+  German,hund,hand,zwei
+  Danish,hund,hand,tva
+  Welsh,ci,lam,do
+  """
+
+test "by default, the root is above the first row's largest group" with scenarios {
+  groups_text = "Nordic;Swedish;Danish\nGermanic;Nordic;German\n"
+  drawing = """
+    5 changes for 5 languages and 3 meanings, with support from 100 resamples
+
+    ┐
+    ├─┐ Germanic
+    │ ├─┐ Nordic
+    │ │ ├── Swedish
+    │ │ └── Danish
+    │ └── German
+    └─┐
+      ├── Irish
+      └── Welsh
+
+    """
+  with_program(() => {
+    expect run_search_on(germanic_and_celtic, "", groups_text) == CommandResult { stdout: drawing }
+    expect run_search_on(germanic_and_celtic, "--outgroup Nordic", groups_text)
+      == refusal("a root at Nordic would split the fixed group Germanic")
+  })
+}
+
+test "groups that overlap are refused" with scenarios {
+  with_program(() => {
+    expect run_search_on(germanic_and_celtic, "", "Nordic,Swedish,Danish\nBaltic,Danish,German\n")
+      == refusal("g.csv: line 2: Baltic overlaps Nordic, and neither is inside the other")
+  })
+}
+
 test "a group can't have a name that looks like support, but a language can" with scenarios {
   words_text = ",a,b\nDuala,1,1\n100,1,1\nLundu,2,2\nMbo,2,2\n"
   with_program(() => {

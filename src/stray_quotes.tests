@@ -1,6 +1,20 @@
 import random { Rng }
 import ./wordlist { cells_of, mistake_in, parse }
 
+// These are the tables in the module's comments.
+test "each reason refuses a table that no other one does" {
+  (reason, line, text) = each(
+    (Reason.encloses_a_row, 2, "language,dog,eye\nA,\"x\nB,y,q\nC,z\",r"),
+    (Reason.between_ditto_marks, 2, "language,dog,eye\nA,\"\nB,\",q"),
+    (Reason.row_on_each_line, 2, "language,dog,eye\nA,\"x,p\nB\",\"y,q\""),
+    (Reason.even_table, 1, "language,\"dog\nA\",x\nB,\"y\nC\",z"),
+  )
+  var reader = csv.reader(text, ',')
+  row = reader.read_all()[line - 1]
+  expect reasons(row, ',', if line == 1 { text } else { none }) == [reason]
+  expect mistake_in(text) == "line {line}: a quote runs on into a later row"
+}
+
 test "two ditto marks don't hide the row between them" {
   expect mistake_in("language\tdog\tfish\nA\tx\tp\nB\t\"\tp\nC\t\"\tp\nD\ty\tq")
     == "line 3: a quote runs on into a later row"
@@ -30,6 +44,11 @@ test "a header of several lines may have separators in any of its headings" {
 test "a row of several lines may have commas in its name" {
   words = parse("language,big,fat\n\"A, Old, West\",\"x/\ny\",p\n\"B, Old\",x,\"p\n\"")
   expect words.names == ["A, Old, West", "B, Old"]
+}
+
+// This is the limit that rule 1 of NOTES.md admits.
+test "quotes that are joined to words, in rows of uneven length, are read as one cell" {
+  expect parse("language,dog,eye\nA,\"x\nB,y\",z\nC,x,z").names == ["A", "C"]
 }
 
 test "a quoted tab on its own is an empty row" {

@@ -40,15 +40,18 @@ fn first_rows(text: Str, separator: csv.Separator) -> List<List<Text>> {
 // Names and labels are compared in this form, so that two spellings that look alike are equal.
 // Editors differ in whether they save ā as one character or as two.
 pub fn normalize(name: Str) -> Text {
-  (_, rest) = unicode.split_prefix_where(name, is_unseen)
+  trimmed = trim_unseen(name)
+  if trimmed.is_ascii() { trimmed } else { unicode.nfc(trimmed) }
+}
+
+pub fn trim_unseen(text: Str) -> Str {
+  (_, rest) = unicode.split_prefix_where(text, is_unseen)
   (seen, after) = unicode.split_suffix_where(rest, is_unseen)
   if seen.is_ascii() { return seen }
 
   (ending, _) = unicode.split_prefix_where(after, shapes_a_letter)
-  unicode.nfc(seen + ending)
+  rest[..seen.size + ending.size]
 }
-
-pub fn trim_unseen(text: Str) -> Str { unicode.trim_where(text, is_unseen) }
 
 pub fn looks_empty(text: Str) -> Bool { text.chars.all(is_unseen) }
 

@@ -2,7 +2,8 @@
 // have the same label within a column, and are said to be in one class.
 import csv
 import parallel
-import ./input { Mistake, looks_empty, normalize, trim_unseen }
+import ./cell_text
+import ./input { Mistake, looks_empty, normalize }
 import ./stray_quotes
 
 // A language's row in the table, counted from 0.
@@ -43,8 +44,6 @@ pub spec fn Wordlist.is_complete(self) -> Bool {
 spec fn has_no_header(names: [Text]) -> Bool {
   every name in names { name.lower_ascii() is not "language" | "doculect" | "taxon" }
 }
-
-const unknown_marks: List<Text> = ["", "?", "-"]
 
 // A header begins with one of these or with an empty cell, which tells it from a language's row.
 const header_words: List<Text> = ["language", "doculect", "taxon"]
@@ -174,31 +173,9 @@ fn add_cell(edit column: Column, text: Str, line: Int) {
   claim if succeeds { has_cells(column, (old column).count_of(end_of_cell) + 1) }
 
   proof text_has_no_end_of_cell(text)
-  check_cell(text, line)
+  cell_text.check(text, line)
   column.extend(text)
   column.push(end_of_cell)
-}
-
-// Any other mark for an unknown word, or a ditto mark, would relate all the languages that have it.
-fn check_cell(text: Str, line: Int) {
-  if not text.has('/') {
-    if is_word_or_unknown(text) { return }
-  } else if text.split('/').any(label => looks_empty(label)) {
-    fail Mistake.on_line(line, "expected a label on each side of the slash in {text}")
-  } else if text.split('/').all(is_word_or_unknown) and not says_not_available(text) {
-    return
-  }
-
-  fail Mistake.on_line(line, "expected a word in the cell {text} (an unknown word is written ?)")
-}
-
-fn is_word_or_unknown(label: Str) -> Bool {
-  input.has_letter_or_digit(label) or unknown_marks.has(trim_unseen(label))
-}
-
-fn says_not_available(cell: Str) -> Bool {
-  (before, some(after)) = cell.cut('/') else return false
-  trim_unseen(after) is "a" | "A" and trim_unseen(before) is "n" | "N" | "#n" | "#N"
 }
 
 fn parse_column(heading: Str, column: [u8]) -> Meaning {
@@ -228,12 +205,9 @@ fn parse_cell(text: Str, edit classes: Map<Text, Class>) -> Cell {
   claim is_numbered(classes) and classes.size >= old classes.size
   claim every class in result { class < classes.size }
 
-  labels = text.split('/').map(label => normalize(label))
-
-  // If even one of several words is unknown, then the language may have any class.
   var cell = Cell()
-  if not labels.any(label => unknown_marks.has(label)) {
-    for label in labels { cell.push_unique(classes.get_or_insert(label, classes.size)) }
+  for label in cell_text.words_in(text) {
+    cell.push_unique(classes.get_or_insert(label, classes.size))
   }
 
   cell

@@ -1,10 +1,10 @@
 // How the commands read their files, and which tables they refuse.
 import server/scenarios { CommandResult, run_command }
+import ../cell_text { not_a_word }
 import ../main {
   best_of_four, four_rows, refusal, repeated_row, run_changes_on, run_score_on, run_search_on,
   with_program,
 }
-import ../wordlist { not_a_word }
 
 fn expect_all_to_refuse(words_text: Str, message: Str) {
   refused = refusal("t.csv: {message}")

@@ -59,11 +59,37 @@ fn read_rows(text: Str) -> Wordlist {
   claim if succeeds { result.is_complete() }
   claim if succeeds { has_no_header(result.names) }
 
-  separator = input.choose_separator(text, csv.guess_separator(text), rows => {
+  separator = choose_separator(text)
+  var reader = csv.reader(text, separator)
+  header = read_header(edit reader, separator, text)
+  var languages = Map<Text, Language>(), columns = List.filled(header.headed.size, Column())
+  while reader.next() {
+    invariant every column in columns { has_cells(column, languages.size) }
+    invariant has_no_header(languages.keys())
+
+    if reader.row.all(cell => looks_empty(cell)) { continue }
+    name = check_row(reader, separator, header, languages)
+    add_cells(edit columns, reader, header)
+    languages.put(name, languages.size)
+  }
+
+  build(header, languages, columns)
+}
+
+fn choose_separator(text: Str) -> csv.Separator {
+  input.choose_separator(text, csv.guess_separator(text), rows => {
     rows is [header, ..] and header.size >= 2 and rows.all(row => row.size == header.size)
   })
+}
 
-  var reader = csv.reader(text, separator)
+type Header {
+  width: Size,
+  headings: List<Text>,
+  headed: List<Size>,    // each heading's position in a row
+  unheaded: List<Size>,  // the positions of the columns with no heading, which spreadsheets add
+}
+
+fn read_header(edit reader: csv.Reader, separator: csv.Separator, text: Str) -> Header {
   has_rows = reader.next()
   if has_rows { check_first_cell(reader.row[0], reader.line) }
   if not has_rows or reader.row[1..].all(cell => looks_empty(cell)) {
@@ -71,45 +97,13 @@ fn read_rows(text: Str) -> Wordlist {
   }
 
   stray_quotes.check_header(reader, separator, text)
-  width = reader.row.size
-  (headed, unheaded) = split_header(reader.row)
-  headings = headed.map(at => normalize(reader.row[at]))
-  var languages = Map<Text, Language>(), columns = List.filled(headed.size, Column())
-  while reader.next() {
-    invariant every column in columns { has_cells(column, languages.size) }
-    invariant has_no_header(languages.keys())
-
-    row = reader.row
-    if row.all(cell => looks_empty(cell)) { continue }
-    check_not_header(row[0], reader.line)  // A second sheet's header may have another width.
-    if row.size != width {
-      fail Mistake.on_line(reader.line, "expected {width} cells, but found {row.size}")
-    }
-
-    stray_quotes.check_row(reader, separator)
-    name = parse_name(row[0], reader.line)
-    if languages.has(name) {
-      fail Mistake.on_line(reader.line, "{name} already has a row")
-    }
-
-    if unheaded.first_where(at => not looks_empty(row[at])) is some(at) {
-      fail Mistake.on_line(reader.line, "column {at + 1} has a word, but no meaning in the header")
-    }
-
-    languages.put(name, languages.size)
-    for i in 0..columns.size {
-      invariant every j, column in columns { has_cells(column, languages.size - Int(j >= i)) }
-
-      add_cell(edit columns[i], row[headed[i]], reader.line)
-    }
+  row = reader.row
+  var headed = List<Size>(), unheaded = List<Size>()
+  for at in 1..row.size {
+    if looks_empty(row[at]) { unheaded.push(at) } else { headed.push(at) }
   }
 
-  if languages.size < 2 {
-    fail Mistake { message: "a family tree needs at least two languages" }
-  }
-
-  meanings = parallel.filled_by(columns.size, i => parse_column(headings[i], columns[i]))
-  Wordlist { names: languages.keys(), languages, meanings }
+  Header { width: row.size, headings: headed.map(at => normalize(row[at])), headed, unheaded }
 }
 
 fn is_header_word(name: Str) -> Bool { header_words.has(name.lower_ascii()) }
@@ -122,22 +116,37 @@ fn check_first_cell(cell: Str, line: Int) {
   }
 }
 
+// Checks all of a language's row except its words, and returns its name.
+fn check_row(
+  reader: csv.Reader,
+  separator: csv.Separator,
+  header: Header,
+  earlier: Map<Text, Language>,
+) -> Text {
+  row = reader.row
+  check_not_header(row[0], reader.line)  // A second sheet's header may have another width.
+  if row.size != header.width {
+    fail Mistake.on_line(reader.line, "expected {header.width} cells, but found {row.size}")
+  }
+
+  stray_quotes.check_row(reader, separator)
+  name = parse_name(row[0], reader.line)
+  if earlier.has(name) {
+    fail Mistake.on_line(reader.line, "{name} already has a row")
+  }
+
+  if header.unheaded.first_where(at => not looks_empty(row[at])) is some(at) {
+    fail Mistake.on_line(reader.line, "column {at + 1} has a word, but no meaning in the header")
+  }
+
+  name
+}
+
 fn check_not_header(first_cell: Str, line: Int) {
   found = normalize(first_cell)
   if is_header_word(found) {
     fail Mistake.on_line(line, "{found} begins a header, and only the first row can be one")
   }
-}
-
-// Returns the positions of the meanings, and of the columns with no heading, which spreadsheets
-// add.
-fn split_header(header: [Text]) -> (List<Size>, List<Size>) {
-  var headed = List<Size>(), unheaded = List<Size>()
-  for at in 1..header.size {
-    if looks_empty(header[at]) { unheaded.push(at) } else { headed.push(at) }
-  }
-
-  (headed, unheaded)
 }
 
 // Reads the name of a language or a group.
@@ -151,12 +160,18 @@ pub fn parse_name(text: Str, line: Int) -> Text {
   name
 }
 
-// The text of a meaning's cells, each followed by a byte that UTF-8 never has.
+// The text of a meaning's cells, each followed by a byte that UTF-8 never has. Only one thread can
+// read the rows, so it just sorts their text into columns, which are then parsed in parallel. With
+// one buffer for each column, that thread needn't allocate for each cell.
 type Column = List<u8>
 const end_of_cell: u8 = 0xff
 
 spec fn has_cells(column: [u8], count: Int) -> Bool {
   column.count_of(end_of_cell) == count and (column.is_empty() or column.last() == end_of_cell)
+}
+
+spec fn has_one_more_cell(column: [u8], before: [u8]) -> Bool {
+  has_cells(column, before.count_of(end_of_cell) + 1)
 }
 
 proof fn text_has_no_end_of_cell(text: [u8]) {
@@ -168,14 +183,33 @@ proof fn each_separator_adds_a_part(bytes: [u8]) {
   claim bytes.parts(end_of_cell).size == bytes.count_of(end_of_cell) + 1
 }
 
+fn add_cells(edit columns: [Column], reader: csv.Reader, header: Header) {
+  claim if succeeds {
+    every i, column in columns { has_one_more_cell(column, (old columns)[i]) }
+  }
+
+  for i in 0..columns.size {
+    add_cell(edit columns[i], reader.row[header.headed[i]], reader.line)
+  }
+}
+
 // Mistakes are found here, so that the first in the file is the one that's reported.
 fn add_cell(edit column: Column, text: Str, line: Int) {
-  claim if succeeds { has_cells(column, (old column).count_of(end_of_cell) + 1) }
+  claim if succeeds { has_one_more_cell(column, old column) }
 
   proof text_has_no_end_of_cell(text)
   cell_text.check(text, line)
   column.extend(text)
   column.push(end_of_cell)
+}
+
+fn build(header: Header, take languages: Map<Text, Language>, columns: [Column]) -> Wordlist {
+  if languages.size < 2 {
+    fail Mistake { message: "a family tree needs at least two languages" }
+  }
+
+  meanings = parallel.filled_by(columns.size, i => parse_column(header.headings[i], columns[i]))
+  Wordlist { names: languages.keys(), languages, meanings }
 }
 
 fn parse_column(heading: Str, column: [u8]) -> Meaning {

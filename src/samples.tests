@@ -98,25 +98,32 @@ pub fn ends_inside(topology: Topology, end: End) -> List<End> {
 pub fn inherited_meanings(edit rng: Rng, tree: Tree, count: Size) -> List<Meaning> {
   language_count = tree.languages().size
   List.filled_by(count, _ => {
-    var meaning = meaning_of(1, List.filled(language_count, []))
-    hand_down(edit rng, tree, 0, edit meaning)
-    meaning
+    var class_count: Size = 1, cells = List.filled(language_count, Cell())
+    hand_down(edit rng, tree, 0, edit class_count, edit cells)
+    meaning_of(class_count, cells)
   })
 }
 
-fn hand_down(edit rng: Rng, tree: Tree, inherited: Class, edit meaning: Meaning) {
+fn hand_down(
+  edit rng: Rng,
+  tree: Tree,
+  inherited: Class,
+  edit class_count: Size,
+  edit cells: [Cell],
+) {
   var class = inherited
   if rng.chance(0.15) {
-    class = meaning.class_count
-    meaning.class_count += 1
-    meaning.labels.push("w{class}")
+    class = class_count
+    class_count += 1
   } else if rng.chance(0.03) {
-    class = rng.below(meaning.class_count)
+    class = rng.below(class_count)
   }
 
   match tree {
-    :language(language) => if rng.chance(0.9) { meaning.cells[language].push(class) }
-    :family(children) => for child in children { hand_down(edit rng, child, class, edit meaning) }
+    :language(language) => if rng.chance(0.9) { cells[language].push(class) }
+    :family(children) => for child in children {
+      hand_down(edit rng, child, class, edit class_count, edit cells)
+    }
   }
 }
 

@@ -22,7 +22,7 @@ pub data Meaning {
   class_count: Size,
   cells: List<Cell>,
   cell_indexes: List<u32>,
-}
+} where class_count == labels.size
 
 pub inline fn Meaning.cell(self, language: Language) -> [Class] { @cells[@cell_indexes[language]] }
 

@@ -25,16 +25,6 @@ test "a meaning keeps its heading, and its words in the order that they're first
   expect words.meanings.map(meaning => meaning.labels) == [["z", "y", "x"], []]
 }
 
-test "a spreadsheet's mark, quotes, line endings and empty rows are read" {
-  words = parse("\u{feff},dog\r\n\"Greek, Ancient\",a\r\n,\r\nLatin,a\r\n")
-  expect words.names == ["Greek, Ancient", "Latin"]
-}
-
-test "an accent is the same however it's encoded, but case matters" {
-  words = parse("language,dog\nA,\u{101}\nB,a\u{304}\nC,\u{100}\n")
-  expect cells_of(words.meanings[0]) == [[0], [0], [1]]
-}
-
 test mistake_in {
   ""                              => "expected a header with a column of languages, and then the meanings"
   "language\nA\nB"                => "expected a header with a column of languages, and then the meanings"
@@ -48,11 +38,45 @@ test mistake_in {
   "language,dog\nA,x\nB,\"x"      => "line 3: a quote isn't closed"
 }
 
-test "a header under an empty row or a title isn't taken for a language" {
-  below = ",,\nlanguage,dog,fish\nA,x,p\nB,x,q"
-  expect mistake_in(below) == "expected a header with a column of languages, and then the meanings"
-  expect mistake_in("My table{below}")
-    == "line 1: a header begins with language, doculect, taxon or an empty cell, not My table"
+// Names and labels
+
+test "an accent is the same however it's encoded, but case matters" {
+  words = parse("language,dog\nA,\u{101}\nB,a\u{304}\nC,\u{100}\n")
+  expect cells_of(words.meanings[0]) == [[0], [0], [1]]
+}
+
+test "nothing that's unseen around a cell changes a table" (seed: u32) {
+  var rng = random.new(seed)
+  unseen = " \u{a0}\u{ad}\u{61c}\u{200b}\u{200c}\u{200d}\u{200f}\u{202c}\u{2060}\u{fe0f}\u{feff}"
+  marks = unseen.char_list()
+  outline = "language,_dog_,_\n_A_,_x_,_\n_,_,_\n_B_,_?_,_\n_C_,_,_\n_D_,_-_,_\n_E_,_y_/_x_,_"
+  var pasted = ""
+  for piece in outline.split('_') {
+    pasted.add(piece)
+    while rng.chance(0.4) { pasted.push_char(marks[rng.below(marks.size)]) }
+  }
+
+  (words, tidy) = (parse(pasted), parse(outline.replace("_", "")))
+  expect words.names == tidy.names
+  expect words.meanings.map(meaning => cells_of(meaning)) == [cells_of(tidy.meanings[0])]
+}
+
+test "a joiner or a selector that changes a word's last letter is kept" {
+  (word, ending) = each(("\u{d28}\u{d4d}", "\u{200d}"), ("\u{1820}", "\u{180b}"))
+  words = parse("language,dog\nA,{word}\nB,{word}{ending}\nC,{word}{ending}\u{200b}")
+  expect cells_of(words.meanings[0]) == [[0], [1], [1]]
+}
+
+// Separators and padding
+
+test "a table of tabs may have more commas than tabs" {
+  words = parse("language\tfat, grease, oil, lard\tdog\nGreek, Old\ta\tb\nGreek, New\ta\tb")
+  expect words.names == ["Greek, Old", "Greek, New"]
+}
+
+test "a spreadsheet's mark, quotes, line endings and empty rows are read" {
+  words = parse("\u{feff},dog\r\n\"Greek, Ancient\",a\r\n,\r\nLatin,a\r\n")
+  expect words.names == ["Greek, Ancient", "Latin"]
 }
 
 test "a spreadsheet's empty columns aren't meanings" {
@@ -87,31 +111,13 @@ test "however a table is padded, it's read the same or refused" (seed: u32) {
   expect words == parse(tidy)
 }
 
-test "nothing that's unseen around a cell changes a table" (seed: u32) {
-  var rng = random.new(seed)
-  unseen = " \u{a0}\u{ad}\u{61c}\u{200b}\u{200c}\u{200d}\u{200f}\u{202c}\u{2060}\u{fe0f}\u{feff}"
-  marks = unseen.char_list()
-  outline = "language,_dog_,_\n_A_,_x_,_\n_,_,_\n_B_,_?_,_\n_C_,_,_\n_D_,_-_,_\n_E_,_y_/_x_,_"
-  var pasted = ""
-  for piece in outline.split('_') {
-    pasted.add(piece)
-    while rng.chance(0.4) { pasted.push_char(marks[rng.below(marks.size)]) }
-  }
+// Headers
 
-  (words, tidy) = (parse(pasted), parse(outline.replace("_", "")))
-  expect words.names == tidy.names
-  expect words.meanings.map(meaning => cells_of(meaning)) == [cells_of(tidy.meanings[0])]
-}
-
-test "a joiner or a selector that changes a word's last letter is kept" {
-  (word, ending) = each(("\u{d28}\u{d4d}", "\u{200d}"), ("\u{1820}", "\u{180b}"))
-  words = parse("language,dog\nA,{word}\nB,{word}{ending}\nC,{word}{ending}\u{200b}")
-  expect cells_of(words.meanings[0]) == [[0], [1], [1]]
-}
-
-test "a table of tabs may have more commas than tabs" {
-  words = parse("language\tfat, grease, oil, lard\tdog\nGreek, Old\ta\tb\nGreek, New\ta\tb")
-  expect words.names == ["Greek, Old", "Greek, New"]
+test "a header under an empty row or a title isn't taken for a language" {
+  below = ",,\nlanguage,dog,fish\nA,x,p\nB,x,q"
+  expect mistake_in(below) == "expected a header with a column of languages, and then the meanings"
+  expect mistake_in("My table{below}")
+    == "line 1: a header begins with language, doculect, taxon or an empty cell, not My table"
 }
 
 const header_starts: List<Text> = ["language", "doculect", "taxon"]

@@ -5,7 +5,7 @@ import ./groups { Groups, is_whole_branch }
 import ./input { Mistake, normalize }
 import ./optimum
 import ./packing { Patterns }
-import ./parsimony
+import ./parsimony { exact_score }
 import ./search
 import ./support { Support }
 import ./topology { Topology }
@@ -26,10 +26,7 @@ pub data Analysis {
 pub fn analyze(words: Wordlist, fixed: Groups, settings: Settings) -> Analysis {
   proved require words.is_complete()
   claim if succeeds { has_each_once(result.tree.leaves(), words.names.size) }
-  claim if succeeds {
-    result.score == words.meanings.sum(meaning => parsimony.minimum(result.tree, meaning))
-  }
-
+  claim if succeeds { result.score == exact_score(result.tree, words.meanings) }
   claim if succeeds {
     every group in fixed.largest_first { is_whole_branch(result.tree, group.members) }
   }
@@ -76,7 +73,7 @@ fn checked_score(tree: Tree, words: Wordlist, fixed: Groups) -> Int {
   proved require words.is_complete()
   claim has_each_once(tree.leaves(), words.names.size)
   claim every group in fixed.largest_first { is_whole_branch(tree, group.members) }
-  claim result == words.meanings.sum(meaning => parsimony.minimum(tree, meaning))
+  claim result == exact_score(tree, words.meanings)
 
   if not is_each_once(tree.languages(), words.names.size) {
     panic("a language was lost or repeated")

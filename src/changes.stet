@@ -2,7 +2,7 @@
 import parallel
 import ./history { Branch }
 import ./input { Mistake, normalize }
-import ./parsimony { is_in_table, minimum }
+import ./parsimony { exact_score, is_in_table }
 import ./tree { Labeled, Tree }
 import ./wordlist { Language, Meaning }
 
@@ -25,13 +25,13 @@ pub fn select(meanings: [Meaning], headings: [Text]) -> List<Meaning> {
 // The families' labels are as `newick.parse_with_labels` returns them.
 pub fn list(tree: Tree, labels: [Text], names: [Text], meanings: [Meaning]) -> Listing {
   proved require every meaning in meanings { is_in_table(tree, meaning) }
-  claim result.change_count == meanings.sum(meaning => minimum(tree, meaning))
+  claim result.change_count == exact_score(tree, meanings)
 
   var unused_labels = labels.reversed()
   var labeled = with_labels(tree, names, edit unused_labels)
   var change_count = 0, uncertain_count = 0
   for i, chosen in parallel.map(meanings, meaning => history.choose(tree, meaning)) {
-    invariant change_count == meanings[..i].sum(meaning => minimum(tree, meaning))
+    invariant change_count == exact_score(tree, meanings[..i])
 
     proof history.no_words_need_no_changes(tree, meanings[i])
     root = chosen else continue

@@ -43,9 +43,14 @@ pub fn Groups.name_of(self, members: BitSet) -> Text? {
   @largest_first.first_where(group => group.members.key() == members.key())?.name
 }
 
-// The tree, or one of the subtrees inside it, has all of the members and no other language.
+// The tree has all of the members, and no other language.
+pub spec fn has_just(tree: Tree, members: BitSet) -> Bool {
+  every language: Language { tree.leaves().has(language) == members.has(language) }
+}
+
+// The tree, or one of the subtrees inside it, has just the members.
 pub spec fn is_whole_branch(tree: Tree, members: BitSet) -> Bool {
-  (every language: Language { tree.leaves().has(language) == members.has(language) })
+  has_just(tree, members)
     or (tree is :family(children) and any child in children { is_whole_branch(child, members) })
 }
 
@@ -132,9 +137,7 @@ fn is_family(tree: Tree, members: BitSet) -> Bool {
 fn members_in(tree: Tree, members: BitSet, edit found: Bool) -> BitSet? {
   claim found == (old found or is_whole_branch(tree, members))
   claim (result is not none) == every language in tree.leaves() { members.has(language) }
-  claim if result is some(inside) {
-    every language: Language { inside.has(language) == tree.leaves().has(language) }
-  }
+  claim if result is some(inside) { has_just(tree, inside) }
 
   var inside = BitSet(), has_outsider = false
   match tree {

@@ -4,7 +4,7 @@ import ./classes { Classes, is_known, joined, misses }
 import ./fitch { Lane, block_size }
 import ./packed { Packed, length, root_set }
 import ./packing { Patterns, scores_exactly, weighted_minimum }
-import ./parsimony { minimum }
+import ./parsimony { exact_score }
 import ./placement { Walk, Walker }
 import ./routes { Route, can_follow, cost_at, is_ready, misses_at, set_behind, target_of }
 import ./scored_tree { ScoredTree }
@@ -42,10 +42,6 @@ pub spec fn Pieces.sides(self, topology: Topology, walk: Walk, route: [End]) -> 
   } else {
     (pair(behind, one), other)
   }
-}
-
-pub spec fn exact_score(tree: Tree, meanings: [Meaning]) -> Int {
-  meanings.sum(meaning => minimum(tree, meaning))
 }
 
 // Wherever this walk could take its subtree, the tree would need at least as many changes.

@@ -6,7 +6,7 @@ import ./wordlist { Cell, Class, Meaning, Wordlist }
 
 pub fn score(tree: Tree, meanings: [Meaning]) -> Int {
   proved require every meaning in meanings { is_in_table(tree, meaning) }
-  claim result == meanings.sum(meaning => minimum(tree, meaning))
+  claim result == exact_score(tree, meanings)
 
   var total = 0
   for changes in parallel.map(meanings, meaning => fewest_changes(tree, meaning)) {
@@ -107,6 +107,11 @@ fn smallest(costs: [Int]) -> Int {
 }
 
 // What follows is never run. It says what the minimum means, and proves that the code finds it.
+
+// The fewest changes that the tree needs, over all of the meanings.
+pub spec fn exact_score(tree: Tree, meanings: [Meaning]) -> Int {
+  meanings.sum(meaning => minimum(tree, meaning))
+}
 
 // Under a parent of any class, the tree costs `changes`, and one more unless that class suits it.
 spec fn describes(found: Shortest, tree: Tree, meaning: Meaning) -> Bool {

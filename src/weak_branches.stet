@@ -1,6 +1,6 @@
 // Leaves the branches with little support out of a tree.
 import bitset { BitSet }
-import ./groups { is_whole_branch }
+import ./groups { has_just, is_whole_branch }
 import ./support { Support }
 import ./tree { Tree }
 import ./wordlist { Language }
@@ -63,10 +63,6 @@ spec fn is_strong(tree: Tree, support: Support, min_support: Int) -> Bool {
     none => true
     some(percent) => percent >= min_support
   }
-}
-
-spec fn has_just(tree: Tree, members: BitSet) -> Bool {
-  every language: Language { tree.leaves().has(language) == members.has(language) }
 }
 
 // The list has gained the children's languages and their strong branches, and nothing else.

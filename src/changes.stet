@@ -2,9 +2,10 @@
 import parallel
 import ./history { Branch }
 import ./input { Mistake, normalize }
+import ./labeled { FamilyLabels, Labeled }
 import ./parsimony { exact_score, is_in_table }
-import ./tree { Labeled, Tree }
-import ./wordlist { Language, Meaning }
+import ./tree { Tree }
+import ./wordlist { Meaning }
 
 // The root's notes are its words, and every other branch's notes are its changes, whose number is
 // its length.
@@ -22,13 +23,11 @@ pub fn select(meanings: [Meaning], headings: [Text]) -> List<Meaning> {
   meanings.filter(meaning => wanted.is_empty() or wanted.has(meaning.heading))
 }
 
-// The families' labels are as `newick.parse_with_labels` returns them.
-pub fn list(tree: Tree, labels: [Text], names: [Text], meanings: [Meaning]) -> Listing {
+pub fn list(tree: Tree, labels: FamilyLabels, names: [Text], meanings: [Meaning]) -> Listing {
   proved require every meaning in meanings { is_in_table(tree, meaning) }
   claim result.change_count == exact_score(tree, meanings)
 
-  var unused_labels = labels.reversed()
-  var labeled = with_labels(tree, names, edit unused_labels)
+  var labeled = Labeled.of(tree, names, labels)
   var change_count = 0, uncertain_count = 0
   for i, chosen in parallel.map(meanings, meaning => history.choose(tree, meaning)) {
     invariant change_count == exact_score(tree, meanings[..i])
@@ -41,20 +40,8 @@ pub fn list(tree: Tree, labels: [Text], names: [Text], meanings: [Meaning]) -> L
   }
 
   set_lengths(edit labeled)
-  _ = put_in_order(edit labeled, tree)
+  labeled.put_in_order()
   Listing { tree: labeled, meaning_count: meanings.size, change_count, uncertain_count }
-}
-
-// Takes the families' labels from the end of the list.
-fn with_labels(tree: Tree, names: [Text], edit labels: List<Text>) -> Labeled {
-  match tree {
-    :language(language) => Labeled { label: names[language] }
-    :family(subtrees) => {
-      children = subtrees.map(subtree => with_labels(subtree, names, edit labels))
-      label = labels.pop() else panic("every family has a label")
-      Labeled { label: printable(label), children }
-    }
-  }
 }
 
 fn add_history(edit labeled: Labeled, root: Branch, meaning: Meaning) {
@@ -64,7 +51,7 @@ fn add_history(edit labeled: Labeled, root: Branch, meaning: Meaning) {
   count_origins(edit origins, root)
 
   word = meaning.labels[root.class]
-  labeled.notes.push(printable("{meaning.heading}: {word}{marks(root.is_certain, false)}"))
+  labeled.add_note("{meaning.heading}: {word}{marks(root.is_certain, false)}")
   add_changes(edit labeled, root, meaning, origins)
 }
 
@@ -80,7 +67,7 @@ fn add_changes(edit labeled: Labeled, parent: Branch, meaning: Meaning, origins:
     if branch.class != parent.class {
       change = "{meaning.labels[parent.class]} > {meaning.labels[branch.class]}"
       ending = marks(branch.is_certain, origins[branch.class] > 1)
-      labeled.children[i].notes.push(printable("{meaning.heading}: {change}{ending}"))
+      labeled.children[i].add_note("{meaning.heading}: {change}{ending}")
     }
 
     add_changes(edit labeled.children[i], branch, meaning, origins)
@@ -99,33 +86,4 @@ fn set_lengths(edit labeled: Labeled) {
     child.length = child.notes.size
     set_lengths(edit child)
   }
-}
-
-// Sorts each family's children by their earliest languages, and returns the tree's earliest.
-fn put_in_order(edit labeled: Labeled, tree: Tree) -> Language {
-  match tree {
-    :language(language) => language
-    :family(subtrees) => {
-      var ranked = List<(Language, Labeled)>()
-      for subtree in reverse subtrees {
-        var child = labeled.children.pop() else panic("both trees have one shape")
-        ranked.push((put_in_order(edit child, subtree), child))
-      }
-
-      ranked.sort_by(pair => pair.0)
-      earliest = ranked[0].0
-      for (_, child) in take ranked { labeled.children.push(child) }
-      earliest
-    }
-  }
-}
-
-// A line break would spoil the drawing, and other control characters could upset the terminal.
-fn printable(text: Str) -> Text {
-  var shown = ""
-  for char in text.chars {
-    shown.push_char(if char.is_unsafe_to_print() { ' ' } else { char })
-  }
-
-  shown
 }

@@ -1,7 +1,8 @@
 // Reads and writes trees in the Newick format, such as ((English,German),French);
 import scan
 import ./input { Mistake, normalize }
-import ./tree { Labeled, Tree, has_each_once }
+import ./labeled { FamilyLabels, Labeled, ends_of }
+import ./tree { Tree, has_each_once }
 import ./wordlist { Language, Wordlist }
 
 // A label has to be in quotes if it has one of these.
@@ -37,8 +38,8 @@ pub fn parse(text: Str, words: Wordlist) -> Tree {
   parse_with_labels(text, words).0
 }
 
-// Also returns a label for each of the tree's families, in the order that they end in the text.
-pub fn parse_with_labels(text: Str, words: Wordlist) -> (Tree, List<Text>) {
+// Also returns the labels of the tree's families.
+pub fn parse_with_labels(text: Str, words: Wordlist) -> (Tree, FamilyLabels) {
   claim if succeeds { has_each_once(result.0.leaves(), words.names.size) }
 
   var scanner = scan.new(text, scan.Comments { open: "[", close: "]" })
@@ -67,10 +68,11 @@ pub fn parse_with_labels(text: Str, words: Wordlist) -> (Tree, List<Text>) {
 
 // This keeps its own stack, so that a file full of parentheses can't overflow the real one. For the
 // same reason, it lists the languages as it goes.
-fn read_tree(edit scanner: scan.Scanner, words: Wordlist) -> (Tree, List<Language>, List<Text>) {
+fn read_tree(edit scanner: scan.Scanner, words: Wordlist) -> (Tree, List<Language>, FamilyLabels) {
   claim if succeeds { result.1 == result.0.leaves() }
 
-  var open_families = List<List<Tree>>(), languages = List<Language>(), labels = List<Text>()
+  var open_families = List<List<Tree>>(), languages = List<Language>(), labels = FamilyLabels()
+  var starts = List<Size>()  // where each open family begins among the languages
   loop {
     invariant languages == leaves_of(open_families)
 
@@ -78,6 +80,7 @@ fn read_tree(edit scanner: scan.Scanner, words: Wordlist) -> (Tree, List<Languag
       invariant languages == leaves_of(open_families)
 
       open_families.push([])
+      starts.push(languages.size)
     }
 
     language = read_language(edit scanner, words)
@@ -101,7 +104,11 @@ fn read_tree(edit scanner: scan.Scanner, words: Wordlist) -> (Tree, List<Languag
 
       scanner.expect_token(")")
       label = read_label(edit scanner)
-      if children.size > 1 { labels.push(label) }
+      start = starts.remove(starts.size - 1)
+      if children.size > 1 and not label.is_empty() {
+        labels.put(ends_of(languages[start..]), label)
+      }
+
       finished = if children.size == 1 { children.remove(0) } else { :family(children) }
     }
   }

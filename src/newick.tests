@@ -22,7 +22,18 @@ test "a family may have more than two children" {
     == :family([:language(1), :language(0), :language(2)])
 }
 
-fn labels_in(text: Str) -> List<Text> { parse_with_labels(text, words()).1 }
+fn read_labeled(text: Str) -> Labeled {
+  (tree, labels) = parse_with_labels(text, words())
+  Labeled.of(tree, words().names, labels)
+}
+
+// Lists the families' labels, each after those inside it.
+fn family_labels(tree: Labeled) -> List<Text> {
+  if tree.children.is_empty() { return [] }
+  tree.children.flat_map(child => family_labels(child)) + [tree.label]
+}
+
+fn labels_in(text: Str) -> List<Text> { family_labels(read_labeled(text)) }
 
 // A family of one gives way to its child, and takes its label with it.
 test labels_in {
@@ -52,15 +63,15 @@ test "deep nesting doesn't overflow the stack" {
 }
 
 test "labels are quoted only if they need it" {
-  pair = Labeled { label: "95", children: [Labeled { label: "A" }, Labeled { label: "Old B" }] }
-  tree = Labeled { label: "", children: [pair, Labeled { label: "K'iche'" }] }
+  shape = Tree.family([:family([:language(0), :language(1)]), :language(2)])
+  tree = Labeled.of(shape, words().names, Map.of_pairs([((0, 1), "95")]))
   expect write(tree) == "((A,'Old B')95,'K''iche''');\n"
 }
 
 test "any name that a table allows reads back the same" (text: Text) {
   name = wordlist.parse_name(text + each("x", "_x", "(,):;", "[x]", "'"), 1) catch _ { return }
   table_of_one = Wordlist { names: [name], languages: Map.of_pairs([(name, 0)]), meanings: [] }
-  expect parse(write(Labeled { label: name }), table_of_one) == :language(0)
+  expect parse(write(Labeled { label: name, earliest: 0 }), table_of_one) == :language(0)
 }
 
 test "a language that's repeated at every level of a deep tree is refused" {

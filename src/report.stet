@@ -1,10 +1,9 @@
 // What `search` and `changes` print.
-import bitset { BitSet }
 import ./analysis { Analysis }
 import ./changes { Listing }
 import ./groups { Groups }
+import ./labeled { Labeled }
 import ./newick
-import ./tree { Labeled, Tree }
 import ./wordlist { Wordlist }
 
 pub fn summary(analysis: Analysis, words: Wordlist) -> Text {
@@ -99,29 +98,10 @@ fn draw(edit text: Text, edit margin: Text, tree: Labeled) {
 
 // Each family is labeled with its support, or with its name if it's a fixed group.
 fn labeled_tree(analysis: Analysis, words: Wordlist, fixed: Groups, percent_sign: Str) -> Labeled {
-  (labeled, _) = with_labels(analysis.tree, words, family => {
-    match analysis.support.percent_for(family) {
-      some(percent) => "{percent}{percent_sign}"
-      none => fixed.name_of(family) else ""
-    }
+  labels = labeled.label_families(analysis.tree, family => {
+    analysis.support.percent_for(family).map(percent => "{percent}{percent_sign}")
+      else fixed.name_of(family)
   })
 
-  labeled
-}
-
-// Also returns the tree's languages.
-fn with_labels(tree: Tree, words: Wordlist, label_of: fn(BitSet) -> Text) -> (Labeled, BitSet) {
-  match tree {
-    :language(language) => (Labeled { label: words.names[language] }, BitSet.of([language]))
-    :family(subtrees) => {
-      var children = List<Labeled>(), family = BitSet()
-      for subtree in subtrees {
-        (child, languages) = with_labels(subtree, words, label_of)
-        children.push(child)
-        family.add_all(languages)
-      }
-
-      (Labeled { label: label_of(family), children }, family)
-    }
-  }
+  Labeled.of(analysis.tree, words.names, labels)
 }

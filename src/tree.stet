@@ -5,14 +5,6 @@ import ./wordlist { Language }
 // weak branches are left out.
 pub type Tree = language(Language) | family(List<Tree>)
 
-// A tree that's ready to print. A language has no children, and a family's label may be empty.
-pub data Labeled {
-  label: Text,
-  children: List<Labeled> = [],
-  notes: List<Text> = [],  // the lines that a drawing has under the label
-  length: Int? = none,     // the length of the branch above, which only Newick shows
-}
-
 // Returns the languages from left to right.
 pub fn Tree.languages(self) -> List<Language> {
   claim result == @leaves()

@@ -1,13 +1,8 @@
 import random
+import ./labeled { is_in_order }
 import ./packing { Patterns }
 import ./samples { any_meanings, random_groups, subtrees_of }
 import ./search
-
-fn is_in_order(tree: Tree) -> Bool {
-  :family(children) = tree else return true
-  children.map(child => subtrees_of(child)[0][0]).is_sorted()
-    and children.all(child => is_in_order(child))
-}
 
 // Twenty resamples give multiples of 5%, so many branches have exactly the minimum.
 test "just the branches below the minimum go, and the rest are in order" (seed: u32) {

@@ -40,7 +40,6 @@ pub fn list(tree: Tree, labels: FamilyLabels, names: [Text], meanings: [Meaning]
   }
 
   set_lengths(edit labeled)
-  labeled.put_in_order()
   Listing { tree: labeled, meaning_count: meanings.size, change_count, uncertain_count }
 }
 

@@ -29,6 +29,14 @@ test "each label is on its own family, and stays there through Newick" (seed: u3
   expect Labeled.of(read_back, words.names, labels) == shown
 }
 
+// Returns a tree with its children in the order that they'd be printed in.
+pub fn as_printed(tree: Tree) -> Tree {
+  words = wordlist_of(tree.languages().size, [])
+  var shown = Labeled.of(tree, words.names, FamilyLabels())
+  shown.put_in_order()
+  newick.parse(newick.write(shown), words)
+}
+
 pub fn is_in_order(tree: Tree) -> Bool {
   :family(children) = tree else return true
   children.map(child => subtrees_of(child)[0][0]).is_sorted()

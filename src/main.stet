@@ -5,8 +5,10 @@ import io
 import system
 import ./analysis
 import ./changes
+import ./drawing
 import ./groups { Groups }
 import ./input { Mistake }
+import ./labeled { Labeled }
 import ./newick
 import ./parsimony
 import ./report
@@ -110,15 +112,21 @@ fn run_changes(words_file: cli.File, tree_file: cli.File, options: ChangesOption
   proof parsimony.fits_the_table(tree, words)
   listing = changes.list(tree, labels, words.names, meanings)
   summary = report.summary_of_changes(listing, words)
-  if not options.newick {
-    return Printed { output: report.drawing(summary, listing.tree) }
-  }
-
-  Printed { output: newick.write(listing.tree), messages: "{summary}\n" }
+  format_tree(listing.tree, summary, warnings: "", as_newick: options.newick)
 }
 
 // What a command prints on standard output, and on standard error.
 type Printed { output: Text, messages: Text = "" }
+
+// Newick is for other programs to read, so its summary goes to standard error.
+fn format_tree(take tree: Labeled, summary: Str, warnings: Str, as_newick: Bool) -> Printed {
+  tree.put_in_order()
+  if as_newick {
+    Printed { output: newick.write(tree), messages: "{summary}\n{warnings}" }
+  } else {
+    Printed { output: drawing.write(summary, tree), messages: warnings }
+  }
+}
 
 // With no ports, this can't ask for the number of cores, the time or a random number.
 fn results(words: Wordlist, fixed: Groups, options: SearchOptions) -> Printed uses nothing {
@@ -133,13 +141,9 @@ fn results(words: Wordlist, fixed: Groups, options: SearchOptions) -> Printed us
   }
 
   found = analysis.analyze(words, fixed, settings)
-  warnings = report.warnings(words)
-  if not options.newick {
-    return Printed { output: report.as_drawing(found, words, fixed), messages: warnings }
-  }
-
-  messages = "{report.summary(found, words)}\n{warnings}"
-  Printed { output: report.as_newick(found, words, fixed), messages }
+  tree =
+    report.labeled_tree(found, words, fixed, percent_sign: if options.newick { "" } else { "%" })
+  format_tree(tree, report.summary(found, words), report.warnings(words), as_newick: options.newick)
 }
 
 // One seed gives one result, whatever `--threads` says.

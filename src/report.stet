@@ -3,7 +3,6 @@ import ./analysis { Analysis }
 import ./changes { Listing }
 import ./groups { Groups }
 import ./labeled { Labeled }
-import ./newick
 import ./wordlist { Wordlist }
 
 pub fn summary(analysis: Analysis, words: Wordlist) -> Text {
@@ -64,40 +63,13 @@ fn shared_meaning_counts(words: Wordlist) -> List<Int> {
   counts
 }
 
-pub fn as_drawing(analysis: Analysis, words: Wordlist, fixed: Groups) -> Text {
-  drawing(summary(analysis, words), labeled_tree(analysis, words, fixed, "%"))
-}
-
-pub fn drawing(title: Str, tree: Labeled) -> Text {
-  var text = "{title}\n\n", margin = ""
-  draw(edit text, edit margin, tree)
-  text
-}
-
-pub fn as_newick(analysis: Analysis, words: Wordlist, fixed: Groups) -> Text {
-  newick.write(labeled_tree(analysis, words, fixed, ""))
-}
-
-// Finishes the tree's own line, and adds its notes and its children's lines after the margin.
-fn draw(edit text: Text, edit margin: Text, tree: Labeled) {
-  text.add(if tree.children.is_empty() { "─" } else { "┐" })
-  text.add(if tree.label.is_empty() { "\n" } else { " {tree.label}\n" })
-  for note in tree.notes {
-    text.add("{margin}{if tree.children.is_empty() { "  " } else { "│ " }}{note}\n")
-  }
-
-  margin_size = margin.size
-  for i, child in tree.children {
-    is_last = i == tree.children.size - 1
-    text.add("{margin}{if is_last { "└─" } else { "├─" }}")
-    margin.add(if is_last { "  " } else { "│ " })
-    draw(edit text, edit margin, child)
-    margin.truncate(margin_size)
-  }
-}
-
 // Each family is labeled with its support, or with its name if it's a fixed group.
-fn labeled_tree(analysis: Analysis, words: Wordlist, fixed: Groups, percent_sign: Str) -> Labeled {
+pub fn labeled_tree(
+  analysis: Analysis,
+  words: Wordlist,
+  fixed: Groups,
+  percent_sign: Str,
+) -> Labeled {
   labels = labeled.label_families(analysis.tree, family => {
     analysis.support.percent_for(family).map(percent => "{percent}{percent_sign}")
       else fixed.name_of(family)

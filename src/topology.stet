@@ -189,30 +189,19 @@ pub fn Topology.find_branch(self, languages: BitSet) -> End? {
   found
 }
 
-// Returns the tree with its root in the middle of this end's branch. Children are in the order of
-// their earliest languages, so one tree is always printed in one way.
+// Returns the tree with its root in the middle of this end's branch.
 pub fn Topology.rooted_at(self, end: End) -> Tree {
   claim @is_rooted_as(result)
 
-  (root, _) = family_of(@subtree(end), @subtree(@across(end)))
-  root
+  :family([@subtree(end), @subtree(@across(end))])
 }
 
-// Also returns the subtree's earliest language.
-fn Topology.subtree(self, end: End) -> (Tree, Language) {
-  claim @has_subtree(end, result.0)
+fn Topology.subtree(self, end: End) -> Tree {
+  claim @spells(end, result)
 
-  if @is_language(end) { return (:language(end), end) }
+  if @is_language(end) { return :language(end) }
   (left, right) = @children(end)
-  family_of(@subtree(left), @subtree(right))
-}
-
-fn family_of(take one: (Tree, Language), take other: (Tree, Language)) -> (Tree, Language) {
-  if one.1 < other.1 {
-    (:family([one.0, other.0]), one.1)
-  } else {
-    (:family([other.0, one.0]), other.1)
-  }
+  :family([@subtree(left), @subtree(right)])
 }
 
 // The links, for claims. Past the last end they're -1.
@@ -245,23 +234,10 @@ pub spec fn Topology.spells(self, end: Int, tree: Tree) -> Bool {
   }
 }
 
-// The same, with each family's children in either order.
-spec fn Topology.has_subtree(self, end: Int, tree: Tree) -> Bool {
-  match tree {
-    :language(language) => language == end and end < @language_count
-    :family([one, other]) => end >= @language_count
-      and ((@has_subtree(@left_of(end), one) and @has_subtree(@right_of(end), other))
-        or (@has_subtree(@right_of(end), one) and @has_subtree(@left_of(end), other)))
-    :family(_) => false
-  }
-}
-
 // The tree is this one, with a root on one of its branches.
 pub spec fn Topology.is_rooted_as(self, tree: Tree) -> Bool {
-  tree is :family([one, other]) and any end in 0..@size() {
-    (@has_subtree(end, one) and @has_subtree(@other_end(end), other))
-      or (@has_subtree(end, other) and @has_subtree(@other_end(end), one))
-  }
+  tree is :family([one, other])
+    and any end in 0..@size() { @spells(end, one) and @spells(@other_end(end), other) }
 }
 
 pub proof fn spelled_tree_is_binary(topology: Topology, end: Int, tree: Tree) {

@@ -1,4 +1,5 @@
 import random
+import ./labeled { as_printed }
 import ./samples { all_moves, random_topology }
 
 fn shape(tree: Tree) -> Text {
@@ -16,20 +17,20 @@ fn five_languages() -> Topology {
 
 test "a tree can be rooted on any branch" {
   topology = five_languages()
-  expect shape(topology.rooted_at(0)) == "(0 (1 (2 (3 4))))"
-  expect shape(topology.rooted_at(2)) == "(((0 1) (3 4)) 2)"
+  expect shape(as_printed(topology.rooted_at(0))) == "(0 (1 (2 (3 4))))"
+  expect shape(as_printed(topology.rooted_at(2))) == "(((0 1) (3 4)) 2)"
 }
 
 test "a language is moved" {
   var topology = five_languages()
   topology.move(1, 4)
-  expect shape(topology.rooted_at(0)) == "(0 (((1 4) 3) 2))"
+  expect shape(as_printed(topology.rooted_at(0))) == "(0 (((1 4) 3) 2))"
 }
 
 test "a family is moved" {
   var topology = five_languages()
   topology.move(topology.find_branch(BitSet.of([3, 4])) else panic("it's in the tree"), 1)
-  expect shape(topology.rooted_at(0)) == "(0 ((1 (3 4)) 2))"
+  expect shape(as_printed(topology.rooted_at(0))) == "(0 ((1 (3 4)) 2))"
 }
 
 test "a branch is found by the languages on either side of it" {

@@ -5,8 +5,7 @@ import ./support { Support }
 import ./tree { Tree }
 import ./wordlist { Language }
 
-// The children of a weak family become children of its parent. Each family's are in the order of
-// their earliest languages.
+// The children of a weak family become children of its parent.
 pub fn leave_out(tree: Tree, support: Support, min_support: Int) -> Tree {
   claim every language: Language { result.leaves().has(language) == tree.leaves().has(language) }
   claim has_just_strong_branches(result, tree, support, min_support)
@@ -14,7 +13,6 @@ pub fn leave_out(tree: Tree, support: Support, min_support: Int) -> Tree {
   :family(children) = tree else return tree
   var kept = List<Tree>()
   add_kept(edit kept, children, support, min_support)
-  kept.sort_by(child => child.languages().min() else panic("a family has languages"))
   :family(kept)
 }
 

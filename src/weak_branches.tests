@@ -1,11 +1,11 @@
 import random
-import ./labeled { is_in_order }
+import ./labeled { as_printed, is_in_order }
 import ./packing { Patterns }
 import ./samples { any_meanings, random_groups, subtrees_of }
 import ./search
 
 // Twenty resamples give multiples of 5%, so many branches have exactly the minimum.
-test "just the branches below the minimum go, and the rest are in order" (seed: u32) {
+test "just the branches below the minimum go, and the rest are printed in order" (seed: u32) {
   var rng = random.new(seed)
   language_count = rng.between(2, 12)
   patterns = Patterns(language_count, any_meanings(edit rng, language_count, 12))
@@ -20,6 +20,6 @@ test "just the branches below the minimum go, and the rest are in order" (seed: 
     })
 
     left = leave_out(tree, measured, min_support)
-    expect subtrees_of(left).sorted() == expected.sorted() and is_in_order(left)
+    expect subtrees_of(left).sorted() == expected.sorted() and is_in_order(as_printed(left))
   }
 }

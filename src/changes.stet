@@ -1,15 +1,22 @@
-// Lists the words that changed on each branch of the linguist's tree.
+// Lists the words that changed on each branch of the linguist's tree, and words the lines and the
+// summary that `changes` prints.
 import parallel
 import ./history { Branch }
 import ./input { Mistake, normalize }
 import ./labeled { FamilyLabels, Labeled }
 import ./parsimony { exact_score, is_in_table }
+import ./report
 import ./tree { Tree }
 import ./wordlist { Meaning }
 
 // The root's notes are its words, and every other branch's notes are its changes, whose number is
 // its length.
 pub data Listing { tree: Labeled, meaning_count: Size, change_count: Int, uncertain_count: Int }
+
+pub fn Listing.summary(self, language_count: Size) -> Text {
+  totals = report.totals(@change_count, language_count, @meaning_count)
+  "{totals}, with {@uncertain_count.with_commas()} uncertain"
+}
 
 // Keeps the columns that have one of the headings, or all of them if none is given.
 pub fn select(meanings: [Meaning], headings: [Text]) -> List<Meaning> {

@@ -111,7 +111,7 @@ fn run_changes(words_file: cli.File, tree_file: cli.File, options: ChangesOption
   meanings = changes.select(words.meanings, options.meanings)
   proof parsimony.fits_the_table(tree, words)
   listing = changes.list(tree, labels, words.names, meanings)
-  summary = report.summary_of_changes(listing, words)
+  summary = listing.summary(words.names.size)
   format_tree(listing.tree, summary, warnings: "", as_newick: options.newick)
 }
 

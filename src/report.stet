@@ -1,6 +1,5 @@
-// What `search` and `changes` print.
+// The words that `search` prints: its summary, its warnings and its families' labels.
 import ./analysis { Analysis }
-import ./changes { Listing }
 import ./groups { Groups }
 import ./labeled { Labeled }
 import ./wordlist { Wordlist }
@@ -15,12 +14,8 @@ pub fn summary(analysis: Analysis, words: Wordlist) -> Text {
   text
 }
 
-pub fn summary_of_changes(listing: Listing, words: Wordlist) -> Text {
-  text = totals(listing.change_count, words.names.size, listing.meaning_count)
-  "{text}, with {listing.uncertain_count.with_commas()} uncertain"
-}
-
-fn totals(change_count: Int, language_count: Int, meaning_count: Int) -> Text {
+// The summary of `changes` begins in the same way.
+pub fn totals(change_count: Int, language_count: Int, meaning_count: Int) -> Text {
   score = change_count.with_noun("change", "changes")
   meanings = meaning_count.with_noun("meaning", "meanings")
   "{score} for {language_count.with_commas()} languages and {meanings}"

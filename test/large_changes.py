@@ -5,12 +5,10 @@ The times are only shown.
 """
 import collections
 import math
-import os
 import random
-import subprocess
 import sys
-import time
 
+import program
 import simulated
 
 sys.setrecursionlimit(100_000)
@@ -104,11 +102,6 @@ def add_lines(root, heading, column):
     return changes
 
 
-def run(command, *options):
-    arguments = [os.environ["PROGRAM"], command, "words.csv", "tree.nwk", *options]
-    return subprocess.run(arguments, capture_output=True, encoding="utf-8", check=True).stdout
-
-
 def save(rows, tree):
     simulated.save("words.csv", rows)
     with open("tree.nwk", "w") as file:
@@ -123,16 +116,14 @@ def matches_the_model(rows, tree, columns):
         f"with {sum(change[3] for change in changes):,} uncertain"
     )
     options = [word for i in reversed(columns) for word in ["--meaning", f"m{i}"]]
-    assert run("changes", *options).splitlines() == tree.draw("", "", [summary, ""])
+    drawing, _ = program.run("changes", "words.csv", "tree.nwk", *options)
+    assert drawing.splitlines() == tree.draw("", "", [summary, ""])
 
 
 def adds_up_to_the_score(name, rows, tree):
     save(rows, tree)
-    start = time.monotonic()
-    drawing = run("changes")
-    print(f"{time.monotonic() - start:.2f} s: {name}")
-    stated = int(drawing[:drawing.index(" ")].replace(",", ""))
-    assert drawing.count(" > ") == stated == int(run("score"))
+    drawing = program.timed(name, "changes", "words.csv", "tree.nwk")
+    assert drawing.count(" > ") == program.stated_score(drawing) == program.score()
 
 
 rng = random.Random(1)

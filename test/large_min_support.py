@@ -1,18 +1,10 @@
 #!/usr/bin/env python3
 """Compares --min-support on large tables with removing the weak branches from the printed tree."""
 import collections
-import os
 import re
-import subprocess
 
+import program
 import simulated
-
-
-def search(*options):
-    """Returns the tree in Newick, and its stated score."""
-    command = [os.environ["PROGRAM"], "search", "words.csv", "--newick", *options]
-    done = subprocess.run(command, capture_output=True, text=True, check=True)
-    return done.stdout, int(done.stderr.split()[0].replace(",", ""))
 
 
 def without_weak_branches(newick, min_support):
@@ -55,10 +47,10 @@ def score(newick, rows):
 def check(rows, minimums, *options):
     """Returns the scores, first of the whole tree and then for each minimum."""
     simulated.save("words.csv", rows)
-    whole, whole_score = search(*options)
+    whole, whole_score = program.search(*options)
     scores = [whole_score]
     for min_support in minimums:
-        printed, stated = search(*options, "--min-support", str(min_support))
+        printed, stated = program.search(*options, "--min-support", str(min_support))
         assert printed == without_weak_branches(whole, min_support), min_support
         assert stated == score(printed, rows), min_support
         scores.append(stated)
@@ -67,9 +59,7 @@ def check(rows, minimums, *options):
 
 def a_word_list_with_groups():
     rows, families = simulated.word_list(languages=1000, meanings=200, seed=2)
-    with open("groups.csv", "w") as file:
-        for number, members in enumerate(families[5::100]):
-            print(f"G{number}", *(f"L{member}" for member in members), sep=",", file=file)
+    simulated.save_groups("groups.csv", simulated.numbered(families[5::100]))
     scores = check(rows, [1, 70, 100], "--groups", "groups.csv", "--resamples", "30")
     assert scores == sorted(scores) and scores[0] < scores[-1], scores
 

@@ -2,21 +2,9 @@
 """Runs the built program on large tables, with real threads and real vector instructions."""
 import os
 import re
-import subprocess
 
+import program
 import simulated
-
-
-def run(*arguments):
-    done = subprocess.run([os.environ["PROGRAM"], *arguments], capture_output=True, text=True)
-    assert done.returncode == 0, done.stderr
-    return done
-
-
-def search(*options):
-    """Returns the tree in Newick, and its stated score."""
-    done = run("search", "words.csv", "--newick", *options)
-    return done.stdout, int(done.stderr.split()[0].replace(",", ""))
 
 
 def check(newick, score, rows):
@@ -44,14 +32,14 @@ def check(newick, score, rows):
     assert changes == score, (changes, score)
     with open("tree.nwk", "w") as file:
         file.write(newick)
-    assert int(run("score", "words.csv", "tree.nwk").stdout) == score
+    assert program.score() == score
     return labels
 
 
 def the_true_families_are_found():
     rows, families = simulated.family(languages=1000, meanings=200, seed=1)
     simulated.save("words.csv", rows)
-    labels = check(*search("--starts", "4", "--resamples", "20"), rows)
+    labels = check(*program.search("--starts", "4", "--resamples", "20"), rows)
 
     # The printed tree is rooted at L0, so a true family that has L0 is seen from its other side.
     everyone = frozenset(range(len(rows)))
@@ -65,8 +53,7 @@ def threads_make_no_difference():
     # With few meanings and much borrowing, many moves tie.
     rows, _ = simulated.family(languages=200, meanings=30, seed=2, noise=0.1)
     simulated.save("words.csv", rows)
-    with open("groups.csv", "w") as file:
-        print("Fixed", *(f"L{member}" for member in range(20, 50)), sep=",", file=file)
+    simulated.save_groups("groups.csv", {"Fixed": range(20, 50)})
 
     # The last has more starts and resamples than there are parts to share them out in.
     for work in [
@@ -74,9 +61,10 @@ def threads_make_no_difference():
         "--starts 5 --resamples 12",
         "--starts 300 --resamples 300 --groups groups.csv",
     ]:
-        results = {search(*work.split(), "--threads", count) for count in ["1", "2", "3", "64"]}
+        options = work.split()
+        results = {program.search(*options, "--threads", count) for count in ["1", "2", "3", "64"]}
         assert len(results) == 1
-        assert search(*work.split(), "--seed", "2") not in results
+        assert program.search(*options, "--seed", "2") not in results
         check(*results.pop(), rows)
 
 
@@ -84,7 +72,7 @@ def one_thread_uses_one_core():
     rows, _ = simulated.family(languages=400, meanings=200, seed=4)
     simulated.save("words.csv", rows)
     before = os.times()
-    search("--resamples", "1000", "--threads", "1")
+    program.search("--resamples", "1000", "--threads", "1")
     after = os.times()
     busy, elapsed = after.children_user - before.children_user, after.elapsed - before.elapsed
     assert busy <= elapsed + 0.1, (busy, elapsed)  # The clocks only count in ticks.
@@ -94,10 +82,9 @@ def groups_hold_against_the_words():
     rows, _ = simulated.family(languages=200, meanings=700, seed=3)
     simulated.save("words.csv", rows)
     groups = {"Pair": range(2), "Outer": range(120), "Inner": range(40), "Apart": range(150, 170)}
-    with open("groups.csv", "w") as file:
-        for name, members in groups.items():
-            print(name, *(f"L{member}" for member in members), sep=",", file=file)
-    labels = check(*search("--groups", "groups.csv", "--starts", "2", "--resamples", "4"), rows)
+    simulated.save_groups("groups.csv", groups)
+    found = program.search("--groups", "groups.csv", "--starts", "2", "--resamples", "4")
+    labels = check(*found, rows)
     for name, members in groups.items():
         assert labels[frozenset(members)] == name
 
@@ -106,7 +93,7 @@ def the_deepest_tree_fits_on_the_stack():
     # Identical languages end up in one long chain. This is more than the world has.
     rows = [["a"]] * 10_000
     simulated.save("words.csv", rows)
-    check(*search("--starts", "4", "--resamples", "0"), rows)
+    check(*program.search("--starts", "4", "--resamples", "0"), rows)
 
 
 the_true_families_are_found()

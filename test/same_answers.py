@@ -4,29 +4,22 @@
 Each digest is of what the program printed before it was first tuned. The times are only shown.
 """
 import hashlib
-import os
 import random
-import subprocess
-import time
 
+import program
 import simulated
 
 
 def check(digest, *arguments):
-    start = time.monotonic()
-    command = [os.environ["PROGRAM"], "search", *arguments]
-    printed = subprocess.run(command, capture_output=True, check=True).stdout
-    print(f"{time.monotonic() - start:.2f} s:", *arguments)
-    assert hashlib.sha256(printed).hexdigest()[:16] == digest, printed[:100]
+    printed = program.timed(" ".join(arguments), "search", *arguments)
+    assert hashlib.sha256(printed.encode()).hexdigest()[:16] == digest, printed[:100]
 
 
 rows, families = simulated.word_list(languages=400, meanings=210, seed=1)
 simulated.save("400.csv", rows)
 dozen = random.Random(1).sample([family for family in families if 8 <= len(family) <= 150], 12)
 assert any(inner < outer for inner in dozen for outer in dozen)
-with open("groups.csv", "w") as file:
-    for number, members in enumerate(dozen):
-        print(f"G{number}", *(f"L{member}" for member in sorted(members)), sep=",", file=file)
+simulated.save_groups("groups.csv", simulated.numbered(dozen))
 rows, _ = simulated.word_list(languages=1000, meanings=200, seed=2)
 simulated.save("1000.csv", rows)
 

@@ -93,3 +93,14 @@ def save(path, rows):
         print("language", *(f"m{i}" for i in range(len(rows[0]))), sep=",", file=file)
         for number, row in enumerate(rows):
             print(f"L{number}", ",".join(row), sep=",", file=file)
+
+
+def numbered(families):
+    """Names the families G0, G1 and so on."""
+    return {f"G{number}": members for number, members in enumerate(families)}
+
+
+def save_groups(path, members_by_name):
+    with open(path, "w") as file:
+        for name, members in members_by_name.items():
+            print(name, *(f"L{member}" for member in sorted(members)), sep=",", file=file)

@@ -127,7 +127,7 @@ def adds_up_to_the_score(name, rows, tree):
 
 
 rng = random.Random(1)
-rows, _ = simulated.word_list(languages=1000, meanings=200, seed=2)
+rows, _ = simulated.untidy_word_list(languages=1000, meanings=200, seed=2)
 by_word_count = sorted(range(200), key=lambda i: len({row[i] for row in rows}))
 all_different = [[str(language)] * 200 for language in range(1000)]
 for max_children in [2, 5]:

@@ -58,7 +58,7 @@ def check(rows, minimums, *options):
 
 
 def a_word_list_with_groups():
-    rows, families = simulated.word_list(languages=1000, meanings=200, seed=2)
+    rows, families = simulated.untidy_word_list(languages=1000, meanings=200, seed=2)
     simulated.save_groups("groups.csv", simulated.numbered(families[5::100]))
     scores = check(rows, [1, 70, 100], "--groups", "groups.csv", "--resamples", "30")
     assert scores == sorted(scores) and scores[0] < scores[-1], scores

@@ -37,7 +37,7 @@ def check(newick, score, rows):
 
 
 def the_true_families_are_found():
-    rows, families = simulated.family(languages=1000, meanings=200, seed=1)
+    rows, families = simulated.tidy_word_list(languages=1000, meanings=200, seed=1)
     simulated.save("words.csv", rows)
     labels = check(*program.search("--starts", "4", "--resamples", "20"), rows)
 
@@ -51,7 +51,7 @@ def the_true_families_are_found():
 
 def threads_make_no_difference():
     # With few meanings and much borrowing, many moves tie.
-    rows, _ = simulated.family(languages=200, meanings=30, seed=2, noise=0.1)
+    rows, _ = simulated.tidy_word_list(languages=200, meanings=30, seed=2, noise=0.1)
     simulated.save("words.csv", rows)
     simulated.save_groups("groups.csv", {"Fixed": range(20, 50)})
 
@@ -69,7 +69,7 @@ def threads_make_no_difference():
 
 
 def one_thread_uses_one_core():
-    rows, _ = simulated.family(languages=400, meanings=200, seed=4)
+    rows, _ = simulated.tidy_word_list(languages=400, meanings=200, seed=4)
     simulated.save("words.csv", rows)
     before = os.times()
     program.search("--resamples", "1000", "--threads", "1")
@@ -79,7 +79,7 @@ def one_thread_uses_one_core():
 
 
 def groups_hold_against_the_words():
-    rows, _ = simulated.family(languages=200, meanings=700, seed=3)
+    rows, _ = simulated.tidy_word_list(languages=200, meanings=700, seed=3)
     simulated.save("words.csv", rows)
     groups = {"Pair": range(2), "Outer": range(120), "Inner": range(40), "Apart": range(150, 170)}
     simulated.save_groups("groups.csv", groups)

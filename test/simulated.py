@@ -3,7 +3,7 @@ import math
 import random
 
 
-def family(languages, meanings, seed, rate=0.03, noise=0.02):
+def tidy_word_list(languages, meanings, seed, rate=0.03, noise=0.02):
     """Returns a table's rows of labels, and the true tree's families as sets of row numbers.
 
     A word is replaced on about `rate` of the branches, though some meanings are far less stable
@@ -37,8 +37,8 @@ def family(languages, meanings, seed, rate=0.03, noise=0.02):
     return [[cell(meaning, word) for meaning, word in enumerate(row)] for row in rows], families
 
 
-def word_list(languages, meanings, seed, rate=0.04):
-    """Like `family`, but as untidy as a real word list.
+def untidy_word_list(languages, meanings, seed, rate=0.04):
+    """Like `tidy_word_list`, but as untidy as a real word list.
 
     Many branches have hardly any replacements, and the least stable meanings have over a hundred
     classes. One cell in eight is unknown, mostly in a few languages. Words are borrowed from near

@@ -1,0 +1,1 @@
+(Greek,English,(French,Italian)Romance,(Russian,Czech)88);

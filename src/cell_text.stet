@@ -24,8 +24,8 @@ pub fn words_in(cell: Str) -> List<Text> {
   if kind_of(cell) is :words { cell.split('/').map(label => normalize(label)) } else { [] }
 }
 
-// This runs on every cell, so it allocates nothing.
-fn kind_of(cell: Str) -> Kind {
+// This runs on every cell, so it's inlined and allocates nothing.
+inline fn kind_of(cell: Str) -> Kind {
   if not cell.has('/') { return kind_of_label(cell, if_empty: :unknown) }
 
   var kind = if says_not_available(cell) { Kind.not_a_word } else { Kind.words }
@@ -37,7 +37,7 @@ fn kind_of(cell: Str) -> Kind {
   kind
 }
 
-fn kind_of_label(label: Str, if_empty: Kind) -> Kind {
+inline fn kind_of_label(label: Str, if_empty: Kind) -> Kind {
   if has_letter_or_digit(label) { return :words }
   match trim_unseen(label) {
     "" => if_empty

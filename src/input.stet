@@ -57,7 +57,8 @@ pub fn looks_empty(text: Str) -> Bool { text.chars.all(is_unseen) }
 
 // Some scripts' digits, such as 〇 and ፩, aren't decimal ones to Unicode.
 pub fn has_letter_or_digit(text: Str) -> Bool {
-  text.bytes.any(byte => byte.is_letter() or byte.is_digit()) or text.chars.any(char => {
+  if text.bytes.any(byte => byte.is_letter() or byte.is_digit()) { return true }
+  not text.is_ascii() and text.chars.any(char => {
     is_number = unicode.category(char) is :decimal_number | :letter_number | :other_number
     (is_number or unicode.is_letter(char)) and not is_unseen(char)
   })

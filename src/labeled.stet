@@ -18,32 +18,33 @@ pub type FamilyLabels = Map<(Language, Language), Text>
 
 // Asks for each family's label, given its languages.
 pub fn label_families(tree: Tree, label_of: fn(BitSet) -> Text?) -> FamilyLabels {
-  var labels = FamilyLabels(), seen = List<Language>()
-  _ = add_labels(edit labels, edit seen, tree, label_of)
+  var labels = FamilyLabels(), seen = List<Language>(), everyone = BitSet()
+  add_labels(edit labels, edit seen, edit everyone, tree, label_of)
   labels
 }
 
-// Adds the tree's languages to those that have been seen, and returns them.
+// Adds the tree's languages to those that have been seen, and to its parent's.
 fn add_labels(
   edit labels: FamilyLabels,
   edit seen: List<Language>,
+  edit parent: BitSet,
   tree: Tree,
   label_of: fn(BitSet) -> Text?,
-) -> BitSet {
+) {
   match tree {
     :language(language) => {
       seen.push(language)
-      BitSet.of([language])
+      parent.add(language)
     }
     :family(subtrees) => {
       start = seen.size
       var family = BitSet()
       for subtree in subtrees {
-        family.add_all(add_labels(edit labels, edit seen, subtree, label_of))
+        add_labels(edit labels, edit seen, edit family, subtree, label_of)
       }
 
       if label_of(family) is some(label) { labels.put(ends_of(seen[start..]), label) }
-      family
+      parent.add_all(family)
     }
   }
 }
